@@ -1,0 +1,87 @@
+// Matches each refund to the purchase that it pays back.
+import time
+import ./transaction { Transaction }
+
+const refund_window_days = 120
+
+// Whether the refund could be for this purchase, if enough of its price is still unrefunded.
+pub fn could_refund(refund: Transaction, purchase: Transaction) -> Bool {
+  claim if result {
+    refund.cents < 0 < purchase.cents and refund.merchant == purchase.merchant
+  }
+
+  claim if result { 0 <= time.days_between(purchase.date, refund.date) <= 120 }
+
+  refund.is_refund()
+    and purchase.is_purchase()
+    and refund.merchant == purchase.merchant
+    and 0 <= time.days_between(purchase.date, refund.date) <= refund_window_days
+}
+
+// The position of a refund's purchase among the transactions, and how much was paid back.
+pub data Match { purchase: Size, cents: Int }
+
+pub spec fn is_sound(refund: Int, found: Match, transactions: [Transaction]) -> Bool {
+  0 <= refund < transactions.size
+    and found.purchase < transactions.size
+    and could_refund(transactions[refund], transactions[found.purchase])
+    and found.cents == -transactions[refund].cents
+}
+
+spec fn paid_back(matches: Map<Int, Match>, purchase: Int) -> Int {
+  matches.values().sum(found => if found.purchase == purchase { found.cents } else { 0 })
+}
+
+// Returns the matches by their refunds' positions.
+pub fn match_refunds(transactions: [Transaction]) -> Map<Int, Match> {
+  claim every refund, found in result { is_sound(refund, found, transactions) }
+
+  // No purchase gets back more than it cost.
+  claim every at, purchase in transactions { paid_back(result, at) <= max(purchase.cents, 0) }
+
+  var matcher = Matcher { transactions, unrefunded: transactions.map(it => max(it.cents, 0)) }
+
+  // Refunds of a whole price go first, so that a partial one can't take their purchase.
+  matcher.match_each(must_be_whole: true)
+  matcher.match_each()
+  matcher.matches
+}
+
+type Matcher {
+  transactions: [Transaction],
+  unrefunded: List<Int>,
+  matches: Map<Int, Match> = Map(),
+}
+  claim @unrefunded.size == @transactions.size
+  claim every refund, found in @matches { is_sound(refund, found, @transactions) }
+  claim every at, left in @unrefunded {
+    left >= 0 and left + paid_back(@matches, at) == max(@transactions[at].cents, 0)
+  }
+
+fn Matcher.match_each(edit self, must_be_whole: Bool = false) {
+  for at in 0..@transactions.size {
+    refund = @transactions[at]
+    if not refund.is_refund() or @matches.has(at) { continue }
+    purchase = @latest_purchase(refund, must_be_whole) else continue
+    @unrefunded[purchase] += refund.cents
+    @matches[at] = Match { purchase, cents: -refund.cents }
+  }
+}
+
+fn Matcher.latest_purchase(self, refund: Transaction, must_be_whole: Bool) -> Size? {
+  claim if result is some(at) {
+    at < @transactions.size
+      and could_refund(refund, @transactions[at])
+      and @unrefunded[at] >= -refund.cents
+  }
+
+  var latest: Size? = none
+  for at, purchase in @transactions {
+    if not could_refund(refund, purchase) or @unrefunded[at] < -refund.cents { continue }
+    if must_be_whole and purchase.cents != -refund.cents { continue }
+    if latest is some(other) and @transactions[other].date > purchase.date { continue }
+    latest = at
+  }
+
+  latest
+}
