@@ -6,3 +6,9 @@ pub data Transaction { date: time.Date, merchant: Text, category: Text, cents: I
 pub fn Transaction.is_purchase(self) -> Bool { @cents > 0 }
 
 pub fn Transaction.is_refund(self) -> Bool { @cents < 0 }
+
+// What the searches for bills and habits need to know of a purchase. `position` is its place among
+// the transactions.
+pub data Purchase { position: Size, date: time.Date, cents: Int }
+
+pub fn Purchase.days_until(self, later: Purchase) -> Int { time.days_between(@date, later.date) }
