@@ -1,0 +1,63 @@
+// Finds all of one merchant's bills, which may be mixed with each other and with its shopping.
+import ./rhythm { Bill, are_similar, bill_among, is_on_beat }
+import ./transaction { Purchase }
+
+// Among many purchases, a price can recur on a beat this many times by chance.
+const most_coincidences = 3
+
+// `purchases` are in order of date.
+pub fn find_bills(purchases: [Purchase]) -> List<Bill> {
+  var bills = List<Bill>(), rest = purchases.list()
+  while next_bill(rest) is some(bill) {
+    paid = Set.of(bill.payments.map(it => it.position))
+    rest.retain(it => not paid.has(it.position))
+    bills.push(bill)
+  }
+
+  bills
+}
+
+fn next_bill(purchases: [Purchase]) -> Bill? {
+  if bill_among(purchases) is some(bill) { return bill }
+  for thread in price_threads(purchases) {
+    is_in_a_crowd = thread.size * 4 < purchases.size
+    if is_in_a_crowd and thread.size <= most_coincidences { continue }
+    if bill_among(thread) is some(bill) { return with_loose_ends(bill, purchases) }
+  }
+
+  none
+}
+
+// Groups the purchases whose price recurs. A price carries on the thread of a similar one that has
+// stopped, since that's how a price rise looks.
+fn price_threads(purchases: [Purchase]) -> List<List<Purchase>> {
+  var threads = List<List<Purchase>>()
+  for _, same_price in purchases.group_by(it => it.cents) {
+    if same_price.size < 2 { continue }
+    match threads.find_where(thread => carries_on(thread, same_price[0])) {
+      some(at) => threads[at].extend(same_price)
+      none => threads.push(same_price)
+    }
+  }
+
+  threads
+}
+
+fn carries_on(thread: [Purchase], next: Purchase) -> Bool {
+  thread.last() is some(last) and last.date < next.date and are_similar(last.cents, next.cents)
+}
+
+// A price that was paid only once is in no thread, so look for one on the beat at each end.
+fn with_loose_ends(take bill: Bill, purchases: [Purchase]) -> Bill {
+  (first, last) = (bill.payments[0], bill.payments[bill.payments.size - 1])
+  before = purchases.filter(it => is_on_beat(it, first, bill.cadence))
+  after = purchases.filter(it => is_on_beat(last, it, bill.cadence))
+  if closest_in_price(before, first.cents) is some(payment) { bill.payments.insert(0, payment) }
+  if closest_in_price(after, last.cents) is some(payment) { bill.payments.push(payment) }
+  bill
+}
+
+fn closest_in_price(purchases: [Purchase], cents: Int) -> Purchase? {
+  closest = try purchases.min_by(it => (it.cents - cents).abs())
+  if are_similar(closest.cents, cents) { closest } else { none }
+}

@@ -1,0 +1,37 @@
+import ./helpers { purchases_every, purchases_on }
+import ./kinds { Cadence }
+
+fn bills_on(rows: [(Str, Int)]) -> List<(Cadence, List<Int>)> {
+  find_bills(purchases_on(rows)).map(bill => (bill.cadence, bill.payments.map(it => it.cents)))
+}
+
+test "two subscriptions from one merchant are told apart" {
+  expect bills_on([
+    ("2026-01-03", 2_99), ("2026-02-03", 2_99), ("2026-03-03", 2_99), ("2026-04-03", 2_99),
+    ("2026-01-18", 9_99), ("2026-02-18", 9_99), ("2026-03-18", 11_99), ("2026-04-18", 11_99),
+  ]) == [(:monthly, [2_99, 2_99, 2_99, 2_99]), (:monthly, [9_99, 9_99, 11_99, 11_99])]
+}
+
+test "a subscription is found among shopping, with its oldest and newest prices" {
+  expect bills_on([
+    ("2025-12-09", 12_99), ("2026-01-09", 14_99), ("2026-02-09", 14_99), ("2026-03-10", 14_99),
+    ("2026-04-09", 16_99), ("2026-01-11", 31_20), ("2026-02-08", 15_40), ("2026-02-21", 8_75),
+    ("2026-04-08", 52_00),
+  ]) == [(:monthly, [12_99, 14_99, 14_99, 14_99, 16_99])]
+}
+
+test "a yearly fee is found beside a monthly one" {
+  expect bills_on([
+    ("2025-03-20", 95_00), ("2026-03-22", 99_00),
+    ("2026-01-05", 20_00), ("2026-02-05", 20_00), ("2026-03-05", 20_00),
+  ]) == [(:monthly, [20_00, 20_00, 20_00]), (:yearly, [95_00, 99_00])]
+}
+
+test "the same coffee every day isn't seven weekly bills" {
+  expect find_bills(purchases_every(1, List.filled(90, 4_50))).is_empty()
+}
+
+test "two grocery runs that happen to cost the same aren't a yearly bill" {
+  amounts = List.filled_by(60, week => if week == 52 { 100_00 } else { 100_00 + week * 37 })
+  expect find_bills(purchases_every(7, amounts)).is_empty()
+}
