@@ -40,10 +40,10 @@ pub fn is_on_beat(earlier: Purchase, later: Purchase, cadence: Cadence) -> Bool 
 // One price could be a rise from the other if it's at most a third higher.
 pub fn are_similar(a: Int, b: Int) -> Bool { max(a, b) * 3 <= min(a, b) * 4 }
 
-// Whether at least half of the amounts after the first repeat the one before.
+// Whether most of the amounts after the first repeat the one before.
 pub fn has_set_price(amounts: [Int]) -> Bool {
   steps = neighbors(amounts)
-  steps.count(((a, b)) => a == b) * 2 >= steps.size
+  steps.count(((a, b)) => a == b) * 2 > steps.size
 }
 
 fn neighbors<T: Copy + Owned>(items: [T]) -> List<(T, T)> {

@@ -58,3 +58,7 @@ test "two purchases a year apart are a bill only if their prices are similar" {
   expect cadence_of(purchases_every(358, [900_00, 1_200_00])) == :yearly
   expect cadence_of(purchases_every(358, [900_00, 1_200_01])) is none
 }
+
+test "an unlike third purchase doesn't turn two similar ones into a monthly bill" {
+  expect cadence_of(purchases_every(30, [30_00, 30_00, 100_00])) is none
+}
