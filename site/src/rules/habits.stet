@@ -1,0 +1,23 @@
+// A habit is somewhere that the household keeps going back to, on no schedule or at no set price.
+import ./transaction { Purchase }
+
+const least_weeks = 4
+const splurge_factor = 3
+const least_splurge_excess = 50_00
+
+// Returns those of one merchant's purchases that are part of a habit. They're in order of date.
+pub fn habitual(purchases: [Purchase]) -> List<Purchase> {
+  if purchases.is_empty() { return [] }
+  upper_quartile = purchases.map(it => it.cents).sorted()[(purchases.size - 1) * 3 / 4]
+  limit = max(upper_quartile * splurge_factor, upper_quartile + least_splurge_excess)
+  visits = purchases.filter(it => it.cents <= limit)
+  if keeps_coming_back(visits) { visits } else { [] }
+}
+
+// Counting weeks rather than visits leaves out the café of a week's vacation.
+fn keeps_coming_back(visits: [Purchase]) -> Bool {
+  if Set.of(visits.map(it => it.date.monday())).size < least_weeks { return false }
+  months = visits.map(it => it.date.year_month())
+  span = months[0].months_until(months[months.size - 1]) + 1
+  Set.of(months).size * 2 >= span
+}

@@ -1,0 +1,16 @@
+import ./helpers { purchases_every }
+
+test "visits in four different weeks are a habit" {
+  expect habitual(purchases_every(9, [20_00, 35_00, 12_00, 28_00])).size == 4
+  expect habitual(purchases_every(9, [20_00, 35_00, 12_00])).is_empty()
+}
+
+test "a vacation's café isn't a habit, and nor is a shop that's visited twice a year" {
+  expect habitual(purchases_every(1, List.filled(12, 9_00))).is_empty()
+  expect habitual(purchases_every(170, [20_00, 35_00, 12_00, 28_00])).is_empty()
+}
+
+test "a television isn't part of the shopping habit, but a large basket is" {
+  visits = habitual(purchases_every(8, [40_00, 8_00, 899_00, 55_00, 9_00, 150_00, 30_00]))
+  expect visits.map(it => it.cents) == [40_00, 8_00, 55_00, 9_00, 150_00, 30_00]
+}
