@@ -1,0 +1,95 @@
+// The ledger gives every transaction its one place. The searches for bills and habits only propose,
+// so the claims here hold however those are tuned.
+import time
+import ./kinds { Kind, Pattern }
+import ./patterns { propose_patterns }
+import ./refunds { could_refund, match_refunds }
+import ./transaction { Transaction }
+
+// One bill, one habit, or the one-time purchases that a merchant has in a category.
+pub data Source { merchant: Text, category: Text, pattern: Pattern }
+
+pub fn Source.kind(self) -> Kind { @pattern.kind() }
+
+// A transaction counts toward its source's category, whichever one the bank gave it. For a matched
+// refund, `refund_of` is the position of its purchase.
+pub data Entry { transaction: Transaction, source: Source, refund_of: Size? = none }
+
+pub fn Entry.cents(self) -> Int { @transaction.cents }
+
+pub fn Entry.date(self) -> time.Date { @transaction.date }
+
+pub fn Entry.month(self) -> time.YearMonth { @transaction.date.year_month() }
+
+pub fn classify(transactions: [Transaction]) -> List<Entry> {
+  // Each transaction has exactly one entry, and so exactly one kind.
+  claim result.size == transactions.size
+  claim every at, entry in result { entry.transaction == transactions[at] }
+  claim every entry in result { entry.source.merchant == entry.transaction.merchant }
+
+  // A matched refund reduces the category, and the kind, of its purchase.
+  claim every at, entry in result {
+    match entry.refund_of {
+      some(original) => original < result.size
+        and could_refund(transactions[at], transactions[original])
+        and entry.source == result[original].source
+        and entry.source.category == transactions[original].category
+      none => entry.source.category == transactions[at].category
+    }
+  }
+
+  // Two purchases alone never establish a monthly bill.
+  claim every entry in result {
+    if entry.source.kind() == :monthly { purchases_from(transactions, entry.source) >= 3 }
+  }
+
+  sources = established_sources(transactions, propose_patterns(transactions))
+  matches = match_refunds(transactions)
+  List.filled_by(transactions.size, at => {
+    refund_of = matches.get(at)?.purchase
+    Entry { transaction: transactions[at], source: sources[refund_of else at], refund_of }
+  })
+}
+
+spec fn purchases_from(transactions: [Transaction], source: Source) -> Int {
+  transactions.count(
+    it => it.cents > 0 and it.merchant == source.merchant and it.category == source.category
+  )
+}
+
+// A proposed bill stands only if it has as many payments as its cadence calls for.
+fn established_sources(transactions: [Transaction], patterns: [Pattern]) -> List<Source> {
+  require patterns.size == transactions.size
+  claim result.size == transactions.size
+  claim every at, source in result {
+    source.merchant == transactions[at].merchant and source.category == transactions[at].category
+  }
+
+  claim every source in result {
+    if source.kind() == :monthly { purchases_from(transactions, source) >= 3 }
+  }
+
+  var proposed = List<Source>(), payments = Map<Source, Int>()
+  for at, transaction in transactions {
+    invariant every source, count in payments {
+      count <= purchases_from(transactions[..at], source)
+    }
+
+    source = Source {
+      merchant: transaction.merchant,
+      category: transaction.category,
+      pattern: patterns[at],
+    }
+
+    if transaction.is_purchase() { payments.get_or_insert(source, 0) += 1 }
+    proposed.push(source)
+  }
+
+  proposed.map(source => match source.pattern {
+    :bill(cadence, _) if (payments.get(source) else 0) < cadence.least_payments => Source {
+      ..source,
+      pattern: :one_time,
+    }
+    else => source
+  })
+}

@@ -1,0 +1,45 @@
+import ./helpers { paid }
+import ./split { Split, split_by_kind }
+
+fn kinds_of(transactions: [Transaction]) -> List<Kind> {
+  classify(transactions).map(it => it.source.kind())
+}
+
+test "two similar purchases are one-time, until a third makes them a monthly bill" {
+  two: List<Transaction> = [paid("2026-01-05", "Gym", 40_00), paid("2026-02-05", "Gym", 40_00)]
+  expect kinds_of(two) == [:one_time, :one_time]
+  expect kinds_of(two + [paid("2026-03-05", "Gym", 40_00)]) == [:monthly, :monthly, :monthly]
+
+  false_third = each(
+    paid("2026-03-05", "Gym", -40_00),
+    paid("2026-03-05", "Gym", 0),
+    paid("2026-02-05", "Gym", 40_00),
+    paid("2026-03-05", "Pool", 40_00),
+  )
+  expect kinds_of(two + [false_third]) == [:one_time, :one_time, :one_time]
+}
+
+test "a matched refund takes its purchase's category, and an unmatched one keeps its own" {
+  entries = classify([
+    paid("2026-02-02", "Store", -60_00, category: "Refunds"),
+    paid("2026-01-20", "Store", 60_00, category: "Clothes"),
+    paid("2026-01-25", "Store", 80_00, category: "Toys"),
+    paid("2026-02-03", "Store", -95_00, category: "Refunds"),
+  ])
+  expect entries.map(it => it.source.category) == ["Clothes", "Clothes", "Toys", "Refunds"]
+  expect entries.map(it => it.refund_of) == [1, none, none, none]
+}
+
+test "the kinds add up, with a refunded payment coming off its bill" {
+  entries = classify([
+    paid("2026-03-05", "Gym", 40_01), paid("2026-01-05", "Gym", 40_01),
+    paid("2026-02-05", "Gym", 40_01),
+    paid("2026-03-09", "Gym", -10_00),
+    paid("2025-02-01", "Insurer", 500_00), paid("2026-02-03", "Insurer", 540_00),
+    paid("2026-01-02", "Deli", 7_10), paid("2026-01-13", "Deli", 9_20),
+    paid("2026-01-22", "Deli", 6_30), paid("2026-02-10", "Deli", 8_40),
+    paid("2026-02-14", "Deli", 180_00),
+  ])
+  expect split_by_kind(entries)
+    == Split { monthly: 110_03, yearly: 1_040_00, habit: 31_00, one_time: 180_00 }
+}
