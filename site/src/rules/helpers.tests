@@ -1,4 +1,5 @@
 import time
+import ./books { Books }
 import ./transaction { Purchase, Transaction }
 
 pub fn day(text: Str) -> time.Date { time.Date.parse(text) else panic("that isn't a date") }
@@ -23,4 +24,34 @@ pub fn purchases_every(days: Int, amounts: [Int]) -> List<Purchase> {
     date: day("2026-01-05").plus_days(days * at) else panic("that's too far ahead"),
     cents: amounts[at],
   })
+}
+
+// One payment for each amount, a month apart.
+pub fn paid_monthly(
+  first: Str,
+  merchant: Str,
+  amounts: [Int],
+  category: Str = "Home",
+) -> List<Transaction> {
+  List.filled_by(amounts.size, at => {
+    date = day(first).plus_months(at) else panic("that's too far ahead")
+    Transaction { date, merchant, category, cents: amounts[at] }
+  })
+}
+
+pub fn paid_every(
+  days: Int,
+  first: Str,
+  merchant: Str,
+  amounts: [Int],
+  category: Str = "Home",
+) -> List<Transaction> {
+  List.filled_by(amounts.size, at => {
+    date = day(first).plus_days(days * at) else panic("that's too far ahead")
+    Transaction { date, merchant, category, cents: amounts[at] }
+  })
+}
+
+pub fn books_of(transactions: [Transaction]) -> Books {
+  Books.of(transactions) else panic("there are no transactions")
 }

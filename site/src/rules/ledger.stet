@@ -12,8 +12,8 @@ pub data Source { merchant: Text, category: Text, pattern: Pattern }
 pub fn Source.kind(self) -> Kind { @pattern.kind() }
 
 // A transaction counts toward its source's category, whichever one the bank gave it. For a matched
-// refund, `refund_of` is the position of its purchase.
-pub data Entry { transaction: Transaction, source: Source, refund_of: Size? = none }
+// refund, `refund_of` is the position of its purchase, and `bought_on` is that purchase's date.
+pub data Entry { transaction: Transaction, source: Source, refund_of: Size?, bought_on: time.Date }
 
 pub fn Entry.cents(self) -> Int { @transaction.cents }
 
@@ -24,6 +24,7 @@ pub fn Entry.month(self) -> time.YearMonth { @transaction.date.year_month() }
 pub fn classify(transactions: [Transaction]) -> List<Entry> {
   // Each transaction has exactly one entry, and so exactly one kind.
   claim result.size == transactions.size
+  claim result.sum(Entry.cents) == transactions.sum(it => it.cents)
   claim every at, entry in result { entry.transaction == transactions[at] }
   claim every entry in result { entry.source.merchant == entry.transaction.merchant }
 
@@ -47,7 +48,13 @@ pub fn classify(transactions: [Transaction]) -> List<Entry> {
   matches = match_refunds(transactions)
   List.filled_by(transactions.size, at => {
     refund_of = matches.get(at)?.purchase
-    Entry { transaction: transactions[at], source: sources[refund_of else at], refund_of }
+    original = refund_of else at
+    Entry {
+      transaction: transactions[at],
+      source: sources[original],
+      refund_of,
+      bought_on: transactions[original].date,
+    }
   })
 }
 

@@ -1,0 +1,52 @@
+import ./helpers { books_of, paid, paid_every, paid_monthly }
+
+test "weekly, quarterly and yearly bills are spread over the months" {
+  lessons = books_of(paid_every(7, "2026-01-01", "Piano", List.filled(8, 30_00)))
+  expect lessons.ordinary() == Split { weekly: 130_00 }
+
+  water = books_of(paid_every(91, "2026-01-01", "Water", [90_00, 100_00, 110_00, 120_00]))
+  expect water.ordinary() == Split { yearly: 35_00 }
+
+  insurance = books_of(paid_every(365, "2025-03-01", "Insurer", [1_000_00, 1_200_00]))
+  expect insurance.ordinary() == Split { yearly: 83_33 }
+  expect insurance.at_latest_prices() == 100_00
+}
+
+test "a new price becomes the usual one once it has been paid for most of a year" {
+  (months_since, usual) = each((1, 900_00), (6, 900_00), (7, 950_00))
+  amounts = List.filled(20, 900_00) + List.filled(months_since, 950_00)
+  books = books_of(paid_monthly("2024-01-01", "Rent", amounts))
+  expect books.ordinary() == Split { monthly: usual }
+  expect books.at_latest_prices() == 950_00
+}
+
+test "a metered bill counts at its average, even after a cold month" {
+  books = books_of(paid_monthly("2026-08-10", "Gas", [30_00, 40_00, 50_00, 100_00, 180_00]))
+  expect books.ordinary().total() == 80_00 and books.at_latest_prices() == 80_00
+}
+
+test "bills and habits that have stopped aren't part of the ordinary month" {
+  books = books_of(
+    paid_monthly("2026-01-01", "Rent", List.filled(6, 900_00))
+      + paid_monthly("2026-01-15", "Gym", List.filled(3, 40_00))
+      + paid_every(9, "2026-01-02", "Deli", [7_00, 9_00, 6_00, 8_00])
+  )
+  expect books.ordinary() == Split { monthly: 900_00 }
+  expect books.at_latest_prices() == 900_00
+}
+
+test "a habit's average counts half a month as half, and is net of refunds" {
+  visits = paid_every(11, "2026-03-02", "Deli", [20_00, 45_00, 30_00, 25_00, 40_00])
+  books = books_of(visits + [paid("2026-04-14", "Deli", -10_00)])
+  expect books.ordinary() == Split { habit: 100_00 }
+}
+
+test "one-time purchases are averaged over the last year, outside the ordinary month" {
+  books = books_of([
+    paid("2025-01-02", "Roofer", 5_000_00),
+    paid("2026-05-10", "Vet", 500_00),
+    paid("2026-12-30", "Airline", 700_00),
+  ])
+  expect books.ordinary() == Split {}
+  expect books.one_time_average() == 100_00
+}
