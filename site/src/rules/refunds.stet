@@ -79,9 +79,12 @@ fn Matcher.latest_purchase(self, refund: Transaction, must_be_whole: Bool) -> Si
   for at, purchase in @transactions {
     if not could_refund(refund, purchase) or @unrefunded[at] < -refund.cents { continue }
     if must_be_whole and purchase.cents != -refund.cents { continue }
-    if latest is some(other) and @transactions[other].date > purchase.date { continue }
+    if latest is some(other) and recency(@transactions[other]) > recency(purchase) { continue }
     latest = at
   }
 
   latest
 }
+
+// Of one day's purchases the largest counts as the latest, whichever order the bank lists them in.
+fn recency(purchase: Transaction) -> (time.Date, Int) { (purchase.date, purchase.cents) }

@@ -1,0 +1,55 @@
+import time
+import ./books { Books }
+import ./reasons { Cause, Reason, reasons_for, spent_in }
+import ./split { Split }
+
+// One month, set against an ordinary one.
+pub data Month {
+  key month: time.YearMonth,
+  paid: Split = Split {},
+  // What the month would have cost if timing had played no part.
+  evened_out: Split = Split {},
+  reasons: List<Reason> = [],
+}
+
+pub fn Month.of(books: Books, month: time.YearMonth) -> Month {
+  claim result.paid.total() == books.streams.sum(it => spent_in(it, month))
+
+  // An ordinary month, timing, prices and extra spending add up to what was paid.
+  claim result.paid.total()
+    == books.streams.sum(it => it.ordinary())
+      + result.due_to(:timing)
+      + result.due_to(:prices)
+      + result.due_to(:extra)
+
+  var found = Month { month }
+  for at, stream in books.streams {
+    invariant found.paid.total()
+      == books.streams[..at].sum(it => it.ordinary()) + found.reasons.sum(it => it.cents)
+
+    reasons = reasons_for(stream, month, books.period)
+    spent = spent_in(stream, month)
+    found.paid.add(stream.source.kind(), spent)
+    found.evened_out.add(stream.source.kind(), spent - total_for(reasons, :timing))
+    found.reasons.append(reasons)
+  }
+
+  proof each_reason_has_one_cause(found.reasons)
+  found
+}
+
+pub fn Month.due_to(self, cause: Cause) -> Int { total_for(@reasons, cause) }
+
+// The reasons that have this cause, with the largest first.
+pub fn Month.reasons_by_size(self, cause: Cause) -> List<Reason> {
+  @reasons.filter(it => it.why.cause == cause and it.cents != 0).sorted_by(it => -it.cents.abs())
+}
+
+fn total_for(reasons: [Reason], cause: Cause) -> Int {
+  reasons.sum(it => if it.why.cause == cause { it.cents } else { 0 })
+}
+
+proof fn each_reason_has_one_cause(reasons: [Reason]) {
+  claim reasons.sum(it => it.cents)
+    == total_for(reasons, :timing) + total_for(reasons, :prices) + total_for(reasons, :extra)
+}

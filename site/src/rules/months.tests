@@ -1,0 +1,71 @@
+import ./helpers { books_of, day, paid, paid_every, paid_monthly }
+import ./transaction { Transaction }
+
+// Returns the month's timing, prices and extra spending.
+fn causes(transactions: [Transaction], month: Str) -> List<Int> {
+  found = Month.of(books_of(transactions), day("{month}-01").year_month())
+  Cause.all.map(cause => found.due_to(cause))
+}
+
+test "a yearly bill is timing in every month, and its rise is prices" {
+  insurance =
+    paid_every(365, "2025-03-01", "Insurer", [1_200_00, 1_320_00]) + [paid("2025-01-01", "Shop", 1)]
+  expect causes(insurance, "2026-03") == [1_100_00, 120_00, 0]
+  expect causes(insurance, "2025-08") == [-100_00, 0, 0]
+  expect causes(insurance, "2025-02") == [-100_00, 0, 0]
+  expect Month.of(books_of(insurance), day("2026-03-01").year_month()).evened_out
+    == Split { yearly: 220_00 }
+}
+
+test "a fifth Thursday is timing" {
+  lessons = paid_every(7, "2026-01-01", "Piano", List.filled(9, 30_00))
+  expect causes(lessons, "2026-01") == [20_00, 0, 0]
+  expect causes(lessons, "2026-02") == [-10_00, 0, 0]
+}
+
+test "rent that slips over the end of a month is timing in both months" {
+  rent = ["01-01", "01-30", "03-01", "04-01"].map(it => paid("2026-{it}", "Rent", 900_00))
+  expect causes(rent, "2026-01") == [900_00, 0, 0]
+  expect causes(rent, "2026-02") == [-900_00, 0, 0]
+}
+
+test "only what wasn't refunded is extra spending" {
+  coat: List<Transaction> = [
+    paid("2026-01-28", "Shop", 200_00), paid("2026-02-06", "Shop", -150_00),
+  ]
+  expect causes(coat, "2026-01") == [150_00, 0, 50_00]
+  expect causes(coat, "2026-02") == [-150_00, 0, 0]
+}
+
+test "half a month of a habit isn't mistaken for thrift" {
+  visits = paid_every(11, "2026-03-02", "Deli", [20_00, 40_00, 30_00, 25_00, 35_00])
+  expect causes(visits, "2026-03") == [0, 0, -10_00]
+  expect causes(visits, "2026-04") == [-50_00, 0, 10_00]
+}
+
+test "a bill that hadn't started, or has since stopped, isn't timing" {
+  bills = paid_monthly("2026-01-01", "Gym", List.filled(3, 40_00))
+    + paid_monthly("2026-05-01", "Pool", List.filled(3, 25_00))
+  expect causes(bills, "2026-02") == [0, 0, 15_00]
+  expect causes(bills, "2026-04") == [0, 0, -25_00]
+  expect causes(bills, "2026-06") == [0, 0, 0]
+}
+
+test "any transactions are explained to the cent, whatever their order" (
+  runs: List<(u8, u8, u8, i8, Bool)>,
+) {
+  transactions = runs.first_items(8).flat_map(
+    ((start, gap, count, dollars, is_shop)) => paid_every(
+      Int(gap),
+      "{day("2026-01-01").plus_days(Int(start)) else panic("that's in 2026")}",
+      if is_shop { "Shop" } else { "Club" },
+      List.filled(count % 7, Int(dollars) * 101),
+    )
+  )
+  books = Books.of(transactions) else return
+  ordinary = books.ordinary()
+  months = books.period.months().map(month => Month.of(books, month))
+  expect months.sum(it => ordinary.total() + it.reasons.sum(reason => reason.cents))
+    == transactions.sum(it => it.cents)
+  expect books_of(transactions.reversed()).ordinary() == ordinary
+}
