@@ -2,8 +2,8 @@
 import ./rhythm { Bill, are_similar, bill_among, is_on_beat }
 import ./transaction { Purchase }
 
-// Among many purchases, a price can recur on a beat this many times by chance.
-const most_coincidences = 3
+const least_repeats_in_a_crowd = 3
+const convincing_repeats = 8
 
 // `purchases` are in order of date.
 pub fn find_bills(purchases: [Purchase]) -> List<Bill> {
@@ -19,13 +19,21 @@ pub fn find_bills(purchases: [Purchase]) -> List<Bill> {
 
 fn next_bill(purchases: [Purchase]) -> Bill? {
   if bill_among(purchases) is some(bill) { return bill }
-  for thread in price_threads(purchases) {
-    is_in_a_crowd = thread.size * 4 < purchases.size
-    if is_in_a_crowd and thread.size <= most_coincidences { continue }
+  threads = price_threads(purchases)
+  for thread in threads {
+    if could_be_chance(thread, purchases.size, threads.size - 1) { continue }
     if bill_among(thread) is some(bill) { return with_loose_ends(bill, purchases) }
   }
 
   none
+}
+
+// In a crowd of purchases some prices recur by chance. The more of them do, the more often one has
+// to before it means anything.
+fn could_be_chance(thread: [Purchase], purchase_count: Int, other_threads: Int) -> Bool {
+  is_in_a_crowd = thread.size * 4 < purchase_count
+  repeats = thread.size - Set.of(thread.map(it => it.cents)).size
+  is_in_a_crowd and repeats < min(least_repeats_in_a_crowd + other_threads, convincing_repeats)
 }
 
 // Groups the purchases whose price recurs. A price carries on the thread of a similar one that has

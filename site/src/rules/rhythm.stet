@@ -21,7 +21,8 @@ pub fn bill_among(purchases: [Purchase]) -> Bill? {
   for cadence in Cadence.all {
     payments = follow_beat(plausible, cadence)
     if payments.size < cadence.least_payments or payments.size * 4 < purchases.size * 3 { continue }
-    if keeps_time(payments, cadence) and has_bill_prices(payments, cadence) {
+    strays = plausible.size - payments.size
+    if keeps_time(payments, strays, cadence) and has_bill_prices(payments, cadence) {
       return Bill { cadence, payments }
     }
   }
@@ -95,14 +96,16 @@ fn within_a_period(last: Purchase, later: [Purchase], cadence: Cadence) -> [Purc
   later[..later.partition_point(it => last.days_until(it) <= reach)]
 }
 
-// Two gaps in three have to be on the beat. A bill's early and late days also cancel out, so a
-// haircut every five weeks isn't monthly, although each of its gaps could pass for a month.
-fn keeps_time(payments: [Purchase], cadence: Cadence) -> Bool {
+// Two gaps in three have to be on the beat, and each stray counts as a gap that isn't. A bill's
+// early and late days also cancel out, so a haircut every five weeks isn't monthly, although each
+// of its gaps could pass for a month.
+fn keeps_time(payments: [Purchase], strays: Int, cadence: Cadence) -> Bool {
   gaps = neighbors(payments)
   beats = gaps.filter(((a, b)) => is_on_beat(a, b, cadence))
   expected_days = beats.size * 365 / cadence.times_a_year
   drift = beats.sum(((a, b)) => a.days_until(b)) - expected_days
-  beats.size * 3 >= gaps.size * 2 and drift.abs() <= cadence.slack_days + expected_days / 30
+  beats.size * 3 >= (gaps.size + strays) * 2
+    and drift.abs() <= cadence.slack_days + expected_days / 30
 }
 
 fn has_bill_prices(payments: [Purchase], cadence: Cadence) -> Bool {
