@@ -55,3 +55,17 @@ pub fn paid_every(
 pub fn books_of(transactions: [Transaction]) -> Books {
   Books.of(transactions) else panic("there are no transactions")
 }
+
+// A household that's small enough to work out by hand. It covers March 2025 to April 2026, and its
+// ordinary month is $1,000 of rent, $100 of insurance, $130 of piano and $90 at the deli.
+pub fn small_household() -> List<Transaction> {
+  paid_monthly("2025-03-01", "Landlord", List.filled(12, 1_000_00) + [1_050_00, 1_050_00])
+    + paid_every(365, "2025-03-10", "Insurer", [1_200_00, 1_320_00])
+    + paid_monthly("2025-03-15", "Gym", List.filled(3, 40_00), category: "Fun")
+    + paid_every(7, "2026-03-05", "Piano", List.filled(9, 30_00), category: "Fun")
+    + paid_every(11, "2026-03-02", "Deli", [20_00, 45_10, 50_00, 25_00, 39_90], category: "Food")
+    + [
+      paid("2026-03-10", "Outfitter", 300_00, category: "Clothes"),
+      paid("2026-04-03", "Outfitter", -60_00, category: "Refunds"),
+    ]
+}
