@@ -56,3 +56,8 @@ pub fn Books.one_time_average(self) -> Int {
     @period,
   )
 }
+
+// What to put by each month, to have the yearly bills covered at their latest prices.
+pub fn Books.to_set_aside(self) -> Int {
+  @streams.sum(it => if it.source.kind() == :yearly { it.at_latest_price() } else { 0 })
+}
