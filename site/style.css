@@ -38,6 +38,28 @@ h1, h2 { margin: 0; font: 600 1.3rem / 1.25 var(--font-heading); letter-spacing:
   gap: 1.25rem;
 }
 
+.panel {
+  display: grid;
+  grid-template-columns: minmax(0, 1fr);
+  align-content: start;
+  gap: 0.9rem;
+  padding: 1.25rem clamp(0.75rem, 2.5vw, 1.25rem);
+  background: var(--card);
+  border-radius: 0.75rem;
+  box-shadow: 0 0 0 0.5px var(--rule), 0 1px 2px #0002;
+}
+
+.panel > header {
+  display: flex;
+  flex-wrap: wrap;
+  align-items: start;
+  justify-content: space-between;
+  gap: 0.5rem 1rem;
+}
+
+.panel > header hgroup { flex: 1 1 14rem; }
+.panel hgroup p { margin: 0.15rem 0 0; color: var(--muted-foreground); }
+
 @media (max-width: 60rem) {
   .dashboard { grid-template-columns: minmax(0, 1fr); }
 }

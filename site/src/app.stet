@@ -1,3 +1,5 @@
+import widgets/tooltips
+import ./views/chart { MonthlyChart }
 import ./views/headline { Headline }
 import ./views/receipt { Receipt }
 
@@ -8,7 +10,11 @@ view Page() {
       <Headline/>
       <div class="dashboard">
         <Receipt/>
+        <div class="panels">
+          <MonthlyChart/>
+        </div>
       </div>
     </main>
+    <tooltips.Tooltips/>
   </div>
 }
