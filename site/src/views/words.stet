@@ -1,10 +1,6 @@
 // How amounts and dates are written on the page.
 import time
-
-const month_names: List<Text> = [
-  "January", "February", "March", "April", "May", "June", "July", "August", "September", "October",
-  "November", "December",
-]
+import ../reading/dates { month_names }
 
 pub fn money(cents: Int) -> Text {
   sign = if cents < 0 { "−" } else { "" }
