@@ -1,0 +1,28 @@
+// Guesses a category from a merchant's name, for a statement that gives none.
+import unicode
+
+// The first row that has a word of the name wins.
+table Guess | category: Str   | words: Str {
+  insurance | "Insurance"     | "insurance assurance geico allstate progressive aviva"
+  housing   | "Housing"       | "rent rentals mortgage landlord apartments property hoa plumbing"
+  eating    | "Eating out"    | "coffee cafe café pizza restaurant grill sushi starbucks doordash eats"
+  groceries | "Groceries"     | "grocery groceries market supermarket foods aldi kroger safeway tesco"
+  transport | "Transport"     | "fuel shell chevron exxon auto garage parking transit uber lyft"
+  utilities | "Utilities"     | "electric electricity energy gas water internet mobile phone comcast"
+  media     | "Subscriptions" | "subscription netflix spotify hulu disney youtube prime apple adobe"
+  health    | "Health"        | "pharmacy dental dentist clinic doctor gym fitness cvs walgreens"
+  kids      | "Kids"          | "school daycare childcare camp lessons tutor toys"
+  travel    | "Travel"        | "air airlines airways hotel inn airbnb"
+  shopping  | "Shopping"      | "amazon amzn target walmart costco ikea ebay store shop mart"
+}
+
+pub fn guess_category(merchant: Str) -> Text {
+  name = unicode.lower(merchant)
+  words = unicode.split_where(name, char => not unicode.is_letter(char))
+  Guess.all.first_where(guess => guess.words.words().list().any(it => words.has(it)))?.category
+    else "Other"
+}
+
+expect guess_category("Netflix.com") == "Subscriptions"
+expect guess_category("Uber Eats") == "Eating out" and guess_category("Uber") == "Transport"
+expect guess_category("Parent Council") == "Other"

@@ -1,0 +1,64 @@
+// Turns a bank's description, such as "SQ *BLUE DOOR COFFEE #0412", into a name that's the same
+// every time. Otherwise each payment of a bill would seem to go to a new merchant.
+import unicode
+import ./dates { month_names }
+
+const bank_words: List<Text> = [
+  "sq", "tst", "pp", "paypal", "pos", "ach", "debit", "checkcard", "card", "purchase", "recurring",
+  "payment", "to", "from",
+]
+
+const refund_words: List<Text> = ["refund", "return", "reversal"]
+
+pub fn merchant_name(description: Str) -> Text {
+  spaced = description.replace("*", " ")
+  words = unicode.words(spaced).filter(word => not refund_words.has(letters_of(word)))
+  start = words.find_where(starts_a_name) else return unicode.trim(description)
+  var name: Text = words[start]
+  for word in words[start + 1..] {
+    if not changes_each_time(word) { name.add(" {word}") }
+  }
+
+  if is_shouted(name) { title_case(name) } else { name }
+}
+
+// Names with the same key are one merchant.
+pub fn letters_of(name: Str) -> Text {
+  var key = ""
+  for char in unicode.name_key(name).chars {
+    if unicode.is_word_char(char) { key.push_char(char) }
+  }
+
+  key
+}
+
+pub fn mentions_refund(text: Str) -> Bool {
+  refund_words.any(it => text.lower_ascii().contains(it))
+}
+
+// A name may begin with a digit or two, as 7-Eleven's does.
+fn starts_a_name(word: Str) -> Bool {
+  key = letters_of(word)
+  not key.is_empty() and not bank_words.has(key) and word.bytes.count(it => it.is_digit()) <= 2
+}
+
+// Reference numbers, dates, dashes between them, and the month in "Rent March".
+fn changes_each_time(word: Str) -> Bool {
+  key = letters_of(word)
+  word.bytes.any(it => it.is_digit())
+    or (key.is_empty() and word != "&")
+    or month_names.any(it => it.equals_no_case_ascii(key))
+}
+
+// A short name in capitals is probably initials.
+fn is_shouted(name: Str) -> Bool { name.char_count() > 4 and name == unicode.upper(name) }
+
+fn title_case(name: Str) -> Text {
+  var title = ""
+  for char in name.chars {
+    starts_word = title.is_empty() or title.ends_with(" ") or title.ends_with("-")
+    title.push_char(if starts_word { char } else { unicode.lower_char(char) })
+  }
+
+  title
+}

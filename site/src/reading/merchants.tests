@@ -1,0 +1,21 @@
+test "a bank's prefixes and reference numbers are dropped" {
+  description = each(
+    "SQ *BLUE DOOR COFFEE #0412",
+    "POS DEBIT 03/05 BLUE DOOR COFFEE",
+    "Refund: Blue Door Coffee",
+    "Blue Door Coffee - return",
+    "  Blue  Door Coffee*2K4LM9 ",
+    "Blue Door Coffee (March)",
+  )
+  expect merchant_name(description) == "Blue Door Coffee"
+}
+
+test "a name that only looks like noise is kept" {
+  name = each("7-Eleven", "AT&T", "Spoke & Chain", "PayPal", "1234", "Refund", "May Flowers", "🍕")
+  expect merchant_name(name) == name
+}
+
+test "case and punctuation don't make a new merchant" {
+  expect merchant_name("CAFÉ O'NEIL") == "Café O'neil"
+  expect letters_of("Café O'neil") == letters_of("CAFÉ ONEIL")
+}
