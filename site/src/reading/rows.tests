@@ -1,0 +1,35 @@
+fn summary(text: Str) -> List<Text> {
+  read_rows(text).map(row => {
+    mark = if row.is_credit { " in" } else { "" }
+    "{row.line}: {row.date} {row.description} [{row.category}] {row.cents else 0}{mark}"
+  })
+}
+
+test "a header names the columns, in any order" {
+  text = "Amount,Post Date,Category,Description,Balance\n\n-4.50,1/5/26,Food,\"Deli, Inc\",900.00"
+  expect summary(text) == ["3: 1/5/26 Deli, Inc [Food] -450"]
+}
+
+test "money in may have its own column, or a word beside it" {
+  text = each(
+    "Date;Details;Paid out;Paid in\n1/5/26;Deli;4,50;\n1/6/26;Deli;;2,00",
+    "Date\tPayee\tAmount\tType\n1/5/26\tDeli\t4.50\tdebit\n1/6/26\tDeli\t2.00\tCredit",
+  )
+  expect summary(text) == ["2: 1/5/26 Deli [] 450", "3: 1/6/26 Deli [] 200 in"]
+}
+
+test "rows with no header are recognized by what's in them" {
+  expect summary("2026-01-05, Deli, 4.50\n2026-01-06, Gym, 40, Fun")
+    == ["1: 2026-01-05 Deli [] 450", "2: 2026-01-06 Gym [Fun] 4000"]
+}
+
+test "a thousands comma that splits an amount is noticed" {
+  header = each("", "date,merchant,amount\n", "date,merchant,amount,category\n")
+  expect read_rows("{header}2026-01-01,Rent,1,200.00")[0].has_split_amount
+  expect not read_rows("date,merchant,amount,balance\n2026-01-01,Gum,1,200.00")[0].has_split_amount
+}
+
+test "text that isn't a table of transactions is refused" {
+  expect read_rows(each("", "Dear Sam, hello", "a,b,c\n1,2,3")) fails Unreadable.no_columns
+  expect read_rows("2026-01-05,Deli,4\n2026-01-06,\"Gym,40") fails Unreadable.broken_quote(2)
+}
