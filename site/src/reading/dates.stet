@@ -1,7 +1,9 @@
 // Reads dates as banks write them, such as 2026-03-05, 3/5/26, 5 Mar 2026 and March 5, 2026.
+import json { Json }
 import time
 
 pub type DateOrder = month_first | day_first
+pub DateOrder is Json
 
 pub const month_names: List<Text> = [
   "January", "February", "March", "April", "May", "June", "July", "August", "September", "October",

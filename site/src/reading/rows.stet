@@ -33,7 +33,8 @@ pub fn read_rows(text: Str) -> List<Row> {
 
 fn split_into_cells(text: Str) -> List<Cells> {
   separator = csv.guess_separator(text)
-  repaired = csv.repair(text, separator, csv.Leniency { quotes: :allow_bare })
+  repaired =
+    csv.repair(text, separator, csv.Leniency { quotes: :allow_bare, trim_around_quotes: true })
   var reader = csv.reader(repaired, separator), lines = List<Cells>()
   while reader.next() catch problem { fail Unreadable.broken_quote(problem.line) } {
     cells: List<Text> = reader.row.map(it => Text(unicode.trim(it)))

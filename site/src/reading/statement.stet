@@ -1,0 +1,136 @@
+// Reads pasted text as transactions. A row that isn't one is listed, with the reason.
+import json { Json }
+import time
+import ../rules/transaction { Transaction }
+import ./amounts { currency_signs }
+import ./categories { guess_category }
+import ./dates { DateOrder, guess_order, read_date }
+import ./merchants { letters_of, mentions_refund, merchant_name }
+import ./rows { Row, read_rows }
+
+// A mistyped year would stretch the chart over decades, and make every bill look long stopped.
+const most_years_from_middle = 10
+
+const not_spending: List<Text> = [
+  "income", "salary", "paycheck", "transfer", "transfers", "creditcardpayment",
+]
+
+pub type Sign = positive | negative
+pub Sign is Json
+
+// What was pasted. A choice that's none is worked out from the text.
+pub data Pasted { text: Text = "", date_order: DateOrder? = none, spending_sign: Sign? = none }
+pub Pasted is Json
+
+pub table Problem | message: Str {
+  date            | "its date can't be read"
+  far_date        | "its date is more than ten years from most of the others"
+  amount          | "its amount can't be read"
+  split_amount    | "its amount has a comma, so it needs quotes around it"
+  merchant        | "it has no merchant"
+  not_spending    | "it looks like income or a transfer"
+}
+
+pub data Skipped { key line: Int, description: Text, problem: Problem }
+
+pub data Statement {
+  transactions: List<Transaction> = [],
+  skipped: List<Skipped> = [],
+  currency: Text = "$",
+}
+
+pub fn Pasted.read(self) -> Statement {
+  rows = read_rows(@text)
+  Statement {
+    ..sort_out(rows, Conventions.of(rows, self)),
+    currency: currency_signs.max_by(sign => (@text.split_text(sign).list().size, sign == "$"))
+      else "$",
+  }
+}
+
+fn sort_out(rows: [Row], conventions: Conventions) -> Statement {
+  // No row is dropped without a word.
+  claim result.transactions.size + result.skipped.size == rows.size
+
+  var statement = Statement {}
+  for row in rows {
+    transaction = conventions.transaction(row) catch problem {
+      statement.skipped.push(Skipped { line: row.line, description: row.description, problem })
+      continue
+    }
+
+    statement.transactions.push(transaction)
+  }
+
+  statement
+}
+
+data Merchant { name: Text, category: Text }
+
+// What can only be told from the statement as a whole.
+data Conventions {
+  date_order: DateOrder,
+  spending_sign: Sign,
+  middle_date: time.Date?,
+  merchants: Map<Text, Merchant> = Map(),  // Those that were paid, by `key_of` their names.
+}
+
+fn Conventions.of(rows: [Row], pasted: Pasted) -> Conventions {
+  date_order = pasted.date_order else guess_order(rows.map(it => it.date))
+  dates = rows.filter_map(it => read_date(it.date, date_order)).sorted()
+  spending_sign = pasted.spending_sign else commoner_sign(rows)
+  var found = Conventions { date_order, spending_sign, middle_date: dates.get(dates.size / 2) }
+  for row in rows {
+    if found.spent(row) is some(cents) and cents > 0 { found.note_merchant(row) }
+  }
+
+  found
+}
+
+fn commoner_sign(rows: [Row]) -> Sign {
+  amounts = rows.filter(it => not it.is_credit).filter_map(it => it.cents)
+  if amounts.count(it => it < 0) > amounts.count(it => it > 0) { :negative } else { :positive }
+}
+
+// A merchant keeps the first spelling that it has, and the first category.
+fn Conventions.note_merchant(edit self, row: Row) {
+  name = merchant_name(row.description)
+  edit merchant = @merchants.get_or_insert(key_of(name), Merchant { name, category: "" })
+  if merchant.category.is_empty() { merchant.category = row.category }
+}
+
+fn key_of(name: Str) -> Text {
+  letters = letters_of(name)
+  if letters.is_empty() { name } else { letters }
+}
+
+fn Conventions.spent(self, row: Row) -> Int? {
+  cents = try row.cents
+  if row.is_credit { -cents.abs() } else if @spending_sign == :negative { -cents } else { cents }
+}
+
+fn Conventions.transaction(self, row: Row) -> Transaction {
+  date = read_date(row.date, @date_order) else fail Problem.date
+  if @middle_date is some(middle) and (date.year - middle.year).abs() > most_years_from_middle {
+    fail Problem.far_date
+  }
+
+  if row.has_split_amount { fail Problem.split_amount }
+  cents = @spent(row) else fail Problem.amount
+  if row.description.is_empty() { fail Problem.merchant }
+
+  name = merchant_name(row.description)
+  known = @merchants.get(key_of(name))
+  is_income =
+    cents < 0 and known is none and not mentions_refund("{row.description} {row.category}")
+  if is_income or not_spending.has(letters_of(row.category)) { fail Problem.not_spending }
+
+  given = if row.category.is_empty() { known?.category else "" } else { row.category }
+  merchant = known?.name else name
+  Transaction {
+    date,
+    merchant,
+    category: if given.is_empty() { guess_category(merchant) } else { given },
+    cents,
+  }
+}

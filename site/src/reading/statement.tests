@@ -1,0 +1,65 @@
+import ../rules/helpers { paid }
+
+test "a bank's export becomes tidy transactions, without the paycheck" {
+  text = """
+    Date,Description,Amount
+    13/01/2026,NETFLIX.COM 866-579,-£15.49
+    14/01/2026,ACME PAYROLL,"£2,000.00"
+    02/02/2026,Netflix com,-£15.49
+    03/02/2026,NETFLIX.COM 866-580,£5.00
+    04/02/2026,Refund from Hatter,£9.00
+    05/02/2026,Deli,-£1.00
+    05/02/2026,Deli,-£1.00
+    """
+  statement = Pasted { text }.read()
+  expect statement.currency == "£"
+  expect statement.transactions == [
+    paid("2026-01-13", "Netflix.com", 15_49, category: "Subscriptions"),
+    paid("2026-02-02", "Netflix.com", 15_49, category: "Subscriptions"),
+    paid("2026-02-03", "Netflix.com", -5_00, category: "Subscriptions"),
+    paid("2026-02-04", "Hatter", -9_00, category: "Other"),
+    paid("2026-02-05", "Deli", 1_00, category: "Other"),
+    paid("2026-02-05", "Deli", 1_00, category: "Other"),
+  ]
+  expect statement.skipped
+    == [Skipped { line: 3, description: "ACME PAYROLL", problem: :not_spending }]
+}
+
+test "each row that's left out has its line and its reason" {
+  text = """
+    2026-01-05, "Deli, Inc", 4.50, Food
+    2026-02-30, Deli, 4.50
+    2062-01-07, Deli, 4.50
+    2026-01-08, Deli, four
+    2026-01-09, Rent, 1,200.00, Home
+    2026-01-10, , 4.50
+    2026-01-11, Savings, 100, Transfer
+    """
+  expect Pasted { text }.read().skipped.map(it => (it.line, it.problem)) == [
+    (2, :date), (3, :far_date), (4, :amount), (5, :split_amount), (6, :merchant),
+    (7, :not_spending),
+  ]
+}
+
+test "a row with no category takes its merchant's" {
+  statement = Pasted { text: "2026-01-05\tGym\t40\t\n2026-02-05\tGym\t40\tFun" }.read()
+  expect statement.transactions.map(it => it.category) == ["Fun", "Fun"]
+  expect statement.currency == "$"
+}
+
+test "the guesses about dates and signs can be overruled" {
+  pasted = Pasted {
+    text: "1/2/26,Deli,-4\n1/3/26,Deli,4",
+    date_order: :day_first,
+    spending_sign: :negative,
+  }
+
+  expect pasted.read().transactions.map(it => "{it.date} {it.cents}")
+    == ["2026-02-01 400", "2026-03-01 -400"]
+}
+
+test "no text makes the reader panic" (date: Text, merchant: Text, amount: Text) {
+  _ = Pasted { text: "2026-01-05,{merchant},4.50\n{date},{merchant},{amount}" }.read() catch _ {
+    return
+  }
+}
