@@ -1,11 +1,13 @@
+import widgets/dialog
 import widgets/tooltips
 import ./views/chart { MonthlyChart }
 import ./views/headline { Headline }
+import ./views/masthead { Masthead }
 import ./views/receipt { Receipt }
 
 view Page() {
   <div class="page">
-    <header><h1>"The Ordinary Month"</h1></header>
+    <Masthead/>
     <main>
       <Headline/>
       <div class="dashboard">
@@ -15,6 +17,7 @@ view Page() {
         </div>
       </div>
     </main>
+    <dialog.ConfirmDialog/>
     <tooltips.Tooltips/>
   </div>
 }

@@ -28,3 +28,8 @@ pub fn look_at(next: Focus) {
   @focus = next
   @chosen_month = if @entries.any(it => it.month() == current) { current } else { none }
 }
+
+pub fn clear() {
+  @focus = Focus {}
+  @chosen_month = none
+}

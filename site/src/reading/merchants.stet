@@ -54,10 +54,10 @@ fn changes_each_time(word: Str) -> Bool {
 fn is_shouted(name: Str) -> Bool { name.char_count() > 4 and name == unicode.upper(name) }
 
 fn title_case(name: Str) -> Text {
-  var title = ""
+  var title = "", starts_word = true
   for char in name.chars {
-    starts_word = title.is_empty() or title.ends_with(" ") or title.ends_with("-")
     title.push_char(if starts_word { char } else { unicode.lower_char(char) })
+    starts_word = char is ' ' | '-'
   }
 
   title

@@ -1,23 +1,24 @@
 // How amounts and dates are written on the page.
 import time
+import ../household
 import ../reading/dates { month_names }
 
-pub fn money(cents: Int) -> Text {
+pub fn money(cents: Int) -> Text { money_in(household.currency, cents) }
+
+pub fn money_in(currency: Str, cents: Int) -> Text {
   sign = if cents < 0 { "−" } else { "" }
-  "{sign}{whole_money(cents.abs() / 100)}.{(cents.abs() % 100).zero_pad(2)}"
+  "{sign}{currency}{(cents.abs() / 100).with_commas()}.{(cents.abs() % 100).zero_pad(2)}"
 }
 
 // Rounded to the dollar, for where there's little room.
 pub fn rough_money(cents: Int) -> Text {
   sign = if cents <= -50 { "−" } else { "" }
-  "{sign}{whole_money((cents.abs() + 50) / 100)}"
+  "{sign}{household.currency}{((cents.abs() + 50) / 100).with_commas()}"
 }
 
 pub fn signed_money(cents: Int) -> Text {
   if cents > 0 { "+{money(cents)}" } else { money(cents) }
 }
-
-fn whole_money(dollars: Int) -> Text { "${dollars.with_commas()}" }
 
 pub fn month_name(month: time.YearMonth) -> Text { "{month_names[month.month - 1]} {month.year}" }
 

@@ -1,0 +1,74 @@
+import test_tabs { css, open_tab }
+import ./helpers { open_small_household, open_with_rows }
+
+with test_tabs
+
+const gym = "2026-01-05, Gym, €40\n2026-02-05, Gym, €40\n2026-03-05, Gym, €40"
+
+test "the preview says what was read and what wasn't" {
+  tab = open_tab("/")
+  tab.click("Paste your own")
+  expect tab.is_disabled("Find my ordinary month")
+  tab.type("Rows", "my bank statement")
+  expect tab.has_text(css(".preview"), "No row has a date")
+    and tab.is_disabled("Find my ordinary month")
+  tab.type("Rows", "Date,Merchant,Amount")
+  expect tab.has_text(css(".preview"), "no transactions")
+    and tab.is_disabled("Find my ordinary month")
+
+  tab.type("Rows", "{gym}\n2026-03-32, Deli, 4")
+  expect tab.texts(css(".preview :is(p, li)")) == [
+    "3 transactions from Jan 5, 2026 to Mar 5, 2026, for €120.00 in all.",
+    "1 row will be left out:",
+    "Line 4 (Deli): its date can't be read.",
+  ]
+  tab.click("Find my ordinary month")
+  expect tab.texts(css(".answer strong")) == ["€40.00"]
+  expect tab.texts(css(".provenance"))
+    == ["Your 3 transactions, Jan 1, 2026 to Mar 5, 2026 (1 row left out)"]
+}
+
+test "pasted transactions outlast a reload and a canceled edit, until they're forgotten" {
+  tab = open_with_rows(gym)
+  tab.reload()
+  tab.click("Edit transactions")
+  expect tab.value("Rows") == gym
+  tab.type("Rows", "2026-01-05, Deli, 4")
+  tab.click("Cancel")
+  tab.click("Forget mine")
+  tab.click("Cancel")
+  expect tab.texts(css(".answer strong")) == ["€40.00"]
+  expect tab.stored(:local, "household")?.contains("Gym") == true
+
+  tab.click("Forget mine")
+  tab.click("Forget them")
+  expect tab.has_text(css(".provenance"), "A made-up family's")
+  expect tab.stored(:local, "household")?.contains("Gym") == false
+}
+
+test "a dropped file fills in the rows, and its dates can be read day first" {
+  tab = open_tab("/")
+  tab.click("Paste your own")
+  tab.add_file("bank.csv", "text/csv", "1/2/26,Deli,4".bytes)
+  tab.drop_files("Rows", ["bank.csv"])
+  expect tab.has_text(css(".preview"), "from Jan 2, 2026")
+  tab.type("Dates", "Day first")
+  expect tab.has_text(css(".preview"), "from Feb 1, 2026")
+}
+
+test "when one tab changes the transactions, another drops its picks and follows" {
+  first = open_small_household()
+  second = open_tab("/")
+  second.click("Food")
+  first.click("Edit transactions")
+  first.type("Rows", gym)
+  first.click("Find my ordinary month")
+  expect second.texts(css(".answer *")) == ["An ordinary month costs", "€40.00"]
+}
+
+test "another family has another ordinary month" {
+  tab = open_tab("/")
+  before = tab.texts(css(".answer strong"))
+  tab.click("Another family")
+  expect tab.texts(css(".answer strong")) != before
+}
