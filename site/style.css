@@ -58,6 +58,7 @@ h1, h2 { margin: 0; font: 600 1.3rem / 1.25 var(--font-heading); letter-spacing:
 }
 
 .panel > header hgroup { flex: 1 1 14rem; }
+.stepper { --gap: 0.35rem; }
 .panel hgroup p { margin: 0.15rem 0 0; color: var(--muted-foreground); }
 
 @media (max-width: 60rem) {

@@ -1,6 +1,7 @@
 import widgets/dialog
 import widgets/tooltips
 import ./views/chart { MonthlyChart }
+import ./views/explanation { Explanation }
 import ./views/headline { Headline }
 import ./views/masthead { Masthead }
 import ./views/receipt { Receipt }
@@ -14,6 +15,7 @@ view Page() {
         <Receipt/>
         <div class="panels">
           <MonthlyChart/>
+          <Explanation/>
         </div>
       </div>
     </main>

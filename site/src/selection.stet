@@ -20,6 +20,13 @@ pub live month: Month = @all_months.first_where(it => it.month == @chosen_month)
 
 pub fn choose_month(next: time.YearMonth) { @chosen_month = next }
 
+pub fn month_after(steps: Int) -> time.YearMonth? {
+  wanted = @month.month.plus_months(steps)
+  @all_months.first_where(it => it.month == wanted)?.month
+}
+
+pub fn step_month(steps: Int) { choose_month(month_after(steps) else return) }
+
 pub fn toggle(pick: Pick) { look_at(@focus.toggled(pick)) }
 
 // The month stays as it was, unless that would leave nothing to see.

@@ -47,7 +47,7 @@ pub table PlannedPurchase | merchant: Str | category: Str | day: Int | price: In
   washer   | "Harbor Appliances"     | "Housing"   | 409 | 749_00   | 0
   concert  | "Front Row Tickets"     | "Fun"       | 446 | 268_00   | 100
   vet      | "Four Paws Vet"         | "Health"    | 502 | 538_00   | 0
-  flights  | "Skylark Air"           | "Travel"    | 551 | 1_286_00 | 0
+  flights  | "Skylark Air"           | "Travel"    | 517 | 1_286_00 | 0
   hotel    | "Dune House Inn"        | "Travel"    | 570 | 874_00   | 0
   aquarium | "Tidepool Aquarium"     | "Fun"       | 568 | 118_00   | 0
   coats    | "Northbound Outfitters" | "Shopping"  | 660 | 342_00   | 50

@@ -1,0 +1,43 @@
+import test_tabs { css }
+import ../helpers { open_small_household }
+
+with test_tabs
+
+test "the page starts by explaining the most expensive month" {
+  tab = open_small_household()
+  expect tab.texts(css(".explanation hgroup *")) == [
+    "Why March 2026 cost $2,905.10",
+    "That's $1,585.10 more than an ordinary month. The main reason is timing.",
+  ]
+  expect tab.texts(css(".step b"))
+    == ["$1,320.00", "+$1,150.00", "+$170.00", "+$265.10", "$2,905.10"]
+  expect tab.texts(css(".cause-timing :is(span, b, small)")) == [
+    "Insurer", "+$1,100.00", "months of it, paid in one go",
+    "Outfitter", "+$60.00", "refunded in a later month",
+    "Piano", "−$10.00", "4 payments fell in this month",
+  ]
+  expect tab.texts(css(".cause-prices small"))
+    == ["$1,320.00, usually $1,200.00", "$1,050.00, usually $1,000.00"]
+  expect tab.texts(css(".cause-extra b")) == ["+$240.00", "+$25.10"]
+  expect tab.attribute(css(".step:nth-child(2) i"), "style") == "left: 45.44%; width: 39.59%;"
+}
+
+test "a cheap month steps backward, and the last month has no next" {
+  tab = open_small_household()
+  next = css(".explanation [aria-label='Next month']")
+  tab.click(next)
+  expect tab.is_visible("That's $115.10 less than an ordinary month. The main reason is timing.")
+  expect tab.texts(css(".step b")) == ["$1,320.00", "−$140.00", "+$50.00", "−$25.10", "$1,204.90"]
+  expect tab.texts(css(".cause h3")) == ["Timing", "Higher prices", "Less spending"]
+  expect tab.attribute(css(".step:nth-child(2) i"), "style") == "left: 89.39%; width: 10.61%;"
+  expect tab.is_disabled(next)
+}
+
+test "a reason narrows the page to its merchant" {
+  tab = open_small_household()
+  tab.click(css(".cause-prices .reason:last-child"))
+  expect tab.is_visible("Why March 2026 cost $1,050.00")
+  expect tab.is_visible(
+    "That's $50.00 more than an ordinary month. The main reason is higher prices."
+  )
+}
