@@ -1,5 +1,6 @@
 import widgets/dialog
 import widgets/tooltips
+import ./views/calendar { Calendar }
 import ./views/chart { MonthlyChart }
 import ./views/explanation { Explanation }
 import ./views/headline { Headline }
@@ -16,6 +17,7 @@ view Page() {
         <div class="panels">
           <MonthlyChart/>
           <Explanation/>
+          <Calendar/>
         </div>
       </div>
     </main>
