@@ -7,17 +7,25 @@
   --font-figures: ui-monospace, "SF Mono", Menlo, Consolas, "Liberation Mono", monospace;
   --paper: light-dark(#f6f2ea, #121110);
   --rule: light-dark(#ded7c9, #38342f);
+  --weekly: light-dark(#3aa392, #4fbfad);
+  --monthly: light-dark(#2f5d8c, #5f93c9);
+  --yearly: light-dark(#9670c4, #b394dc);
+  --habit: light-dark(#e6b04a, #dcae55);
+  --one-time: light-dark(#d9593d, #ec7a60);
+  --dearer: light-dark(#a83252, #e57f9b);
+  --cheaper: light-dark(#4f8a3c, #8cc578);
+  --total: light-dark(#cfc7b8, #57524a);
 }
 
 body { background: var(--paper); }
 h1, h2 { margin: 0; font: 600 1.3rem / 1.25 var(--font-heading); letter-spacing: 0; }
 
 /* Each kind of spending has one color, wherever it's drawn. */
-.kind-weekly { --kind: light-dark(#3aa392, #4fbfad); }
-.kind-monthly { --kind: light-dark(#2f5d8c, #5f93c9); }
-.kind-yearly { --kind: light-dark(#9670c4, #b394dc); }
-.kind-habit { --kind: light-dark(#e6b04a, #dcae55); }
-.kind-one_time { --kind: light-dark(#d9593d, #ec7a60); }
+.kind-weekly { --kind: var(--weekly); }
+.kind-monthly { --kind: var(--monthly); }
+.kind-yearly { --kind: var(--yearly); }
+.kind-habit { --kind: var(--habit); }
+.kind-one_time { --kind: var(--one-time); }
 
 .swatch {
   display: inline-block;

@@ -5,7 +5,7 @@ import ./rules/transaction { Transaction }
 pub fn open_with_rows(text: Str) -> BrowserTab {
   tab = open_tab("/")
   tab.click("Paste your own")
-  tab.type("Rows", text)
+  tab.paste("Rows", text)
   tab.click("Find my ordinary month")
   tab
 }

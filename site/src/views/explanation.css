@@ -1,15 +1,15 @@
 .waterfall { display: grid; grid-template-columns: auto minmax(0, 1fr) auto; gap: 0.3rem 0.9rem; }
 
 .step {
-  --fill: light-dark(#a83252, #e57f9b);
+  --fill: var(--dearer);
   grid-column: 1 / -1;
   display: grid;
   grid-template-columns: subgrid;
   align-items: center;
 }
 
-.saving { --fill: light-dark(#4f8a3c, #8cc578); }
-.whole { --fill: light-dark(#cfc7b8, #57524a); font-weight: 600; }
+.saving { --fill: var(--cheaper); }
+.whole { --fill: var(--total); font-weight: 600; }
 .track { position: relative; height: 1.3rem; }
 
 .track i {
