@@ -17,6 +17,8 @@
   --total: light-dark(#cfc7b8, #57524a);
 }
 
+/* What gets the focus is scrolled clear of the bar that sticks to the top. */
+html { scroll-padding-top: 6.5rem; }
 body { background: var(--paper); }
 h1, h2 { margin: 0; font: 600 1.3rem / 1.25 var(--font-heading); letter-spacing: 0; }
 

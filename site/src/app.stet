@@ -5,6 +5,7 @@ import ./views/chart { MonthlyChart }
 import ./views/explanation { Explanation }
 import ./views/headline { Headline }
 import ./views/masthead { Masthead }
+import ./views/pick_bar { PickBar }
 import ./views/receipt { Receipt }
 
 view Page() {
@@ -12,14 +13,15 @@ view Page() {
     <Masthead/>
     <main>
       <Headline/>
+      <PickBar/>
       <div class="dashboard">
         <Receipt/>
         <div class="panels">
           <MonthlyChart/>
           <Explanation/>
-          <Calendar/>
         </div>
       </div>
+      <Calendar/>
     </main>
     <dialog.ConfirmDialog/>
     <tooltips.Tooltips/>
