@@ -7,6 +7,7 @@ import ./views/headline { Headline }
 import ./views/masthead { Masthead }
 import ./views/pick_bar { PickBar }
 import ./views/receipt { Receipt }
+import ./views/records { Records }
 
 view Page() {
   <div class="page">
@@ -22,6 +23,7 @@ view Page() {
         </div>
       </div>
       <Calendar/>
+      <Records/>
     </main>
     <dialog.ConfirmDialog/>
     <tooltips.Tooltips/>

@@ -16,6 +16,7 @@ pub data Stream {
   monthly_share: Int = 0,  // What it costs each month for as long as it runs.
   usual_price: Int = 0,    // Only a bill has prices.
   latest_price: Int = 0,
+  is_metered: Bool = false,
 }
 
 pub fn Stream.of(source: Source, entries: [Entry], period: Period) -> Stream {
@@ -25,7 +26,9 @@ pub fn Stream.of(source: Source, entries: [Entry], period: Period) -> Stream {
   var stream = Stream { source, entries: entries.sorted_by(it => it.date()) }
   match source.pattern {
     :bill(cadence, _) => {
-      (stream.usual_price, stream.latest_price) = prices(stream.purchases(), cadence)
+      recent = stream.purchases().last_items(max(cadence.times_a_year, 2)).map(Entry.cents)
+      stream.is_metered = recent.size > 2 and not has_set_price(recent)
+      (stream.usual_price, stream.latest_price) = prices(recent, stream.is_metered)
       stream.monthly_share = spread(stream.usual_price, cadence)
       stream.has_stopped =
         stream.idle_days(period) > cadence.period_days() + days_overdue_until_stopped
@@ -61,10 +64,12 @@ pub fn monthly_average(entries: [Entry], start: time.YearMonth, period: Period) 
   divide(spent * whole_month, months.sum(month => period.coverage(month)))
 }
 
-fn Stream.idle_days(self, period: Period) -> Int {
+fn Stream.idle_days(self, period: Period) -> Int { time.days_between(@last_paid(), period.last) }
+
+pub fn Stream.last_paid(self) -> time.Date {
   last = @entries.last_where(it => it.transaction.is_purchase())
     else panic("bills and habits have purchases")
-  time.days_between(last.date(), period.last)
+  last.date()
 }
 
 fn spread(price: Int, cadence: Cadence) -> Int {
@@ -76,9 +81,8 @@ fn spread(price: Int, cadence: Cadence) -> Int {
 
 // Returns a bill's usual and latest prices, from its last year of payments. A metered bill's last
 // payment says more about the season than the price, so its average stands for both.
-fn prices(payments: [Entry], cadence: Cadence) -> (Int, Int) {
-  recent = payments.last_items(max(cadence.times_a_year, 2)).map(it => it.cents())
-  if recent.size <= 2 or has_set_price(recent) { return (median(recent), recent[recent.size - 1]) }
+fn prices(recent: [Int], is_metered: Bool) -> (Int, Int) {
+  if not is_metered { return (median(recent), recent[recent.size - 1]) }
   average = divide(recent.sum(), recent.size)
   (average, average)
 }

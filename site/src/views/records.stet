@@ -1,0 +1,38 @@
+import widgets/tabs
+import ../selection
+import ./bill_table { BillTable }
+import ./transaction_table { TransactionTable }
+import ./words { month_name }
+
+type Listing = bills | month | everything
+
+pub view Records() {
+  var listing = Listing.bills
+  live month = selection.month.month
+
+  <section class="panel" aria-labelledby="records-title">
+    <h2 id="records-title">"The evidence"</h2>
+    <tabs.Tabs
+      id="records"
+      aria-label="Records"
+      items={Listing.all}
+      selected={@listing}
+      on.select={@listing = value}
+    >
+      view label(choice) {
+        match choice {
+          :bills => "Repeating bills"
+          :month => "All of {month_name(@month)}"
+          :everything => "Every transaction"
+        }
+      }
+    </tabs.Tabs>
+    <tabs.Panel id="records" class="records">
+      match @listing {
+        :bills => <BillTable/>
+        :month => <TransactionTable entries={selection.entries.filter(it => it.month() == @month)}/>
+        :everything => <TransactionTable entries={selection.entries}/>
+      }
+    </tabs.Panel>
+  </section>
+}

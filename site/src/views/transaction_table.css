@@ -1,0 +1,12 @@
+.sum {
+  display: grid;
+  grid-template-columns: repeat(auto-fit, minmax(8.5rem, 1fr));
+  gap: 0.75rem;
+  margin: 0;
+}
+
+.sum div { padding-left: 0.7rem; border-left: 3px solid var(--kind); }
+.all { --kind: var(--foreground); }
+dt { font-size: 0.8125rem; color: var(--muted-foreground); }
+dd { margin: 0; font: 1.25rem var(--font-heading); }
+.all dd { font-weight: 700; }

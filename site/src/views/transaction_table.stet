@@ -1,0 +1,97 @@
+// Every transaction with its one kind, under a sum that shows the kinds adding up.
+import fields
+import time
+import extra/data_table
+import ../rules/kinds { Kind }
+import ../rules/ledger { Entry }
+import ../rules/split { split_by_kind }
+import ../selection
+import ./words { day_name, money }
+
+data TransactionRow {
+  position: Int,
+  merchant: Text,
+  date: time.Date,
+  category: Text,
+  kind: Kind,
+  note: Text,
+  cents: Int,
+}
+
+pub TransactionRow is fields.Fields
+
+pub view TransactionTable(entries: List<Entry>) {
+  live columns = [
+    data_table.column("merchant", "Merchant", also_shows: ["note"]),
+    data_table.column("date", "Date"),
+    data_table.column("category", "Category"),
+    data_table.column("kind", "Kind"),
+    data_table.column("cents", "Amount", searchable: false),
+  ]
+  live rows = List.filled_by(entries.size, at => row_of(entries[at], at))
+  live table = data_table.table(@rows, it => "{it.position}", @columns, default_sort: "-date")
+
+  <Sum entries={entries}/>
+  <data_table.Search table={@table}/>
+  <data_table.Table
+    table={@table}
+    label="Transactions"
+    class="transactions"
+    empty="There are no transactions here."
+  >
+    view cell(row, field) { <Cell row={row} field={field}/> }
+  </data_table.Table>
+  <data_table.Footer table={@table}/>
+}
+
+fn row_of(entry: Entry, position: Int) -> TransactionRow {
+  note = if entry.refund_of is not none {
+    "Refund of a purchase on {day_name(entry.bought_on)}"
+  } else if entry.transaction.is_refund() {
+    "Refund with no matching purchase"
+  } else {
+    ""
+  }
+
+  source = entry.source
+  TransactionRow {
+    position,
+    merchant: source.merchant,
+    date: entry.date(),
+    category: source.category,
+    kind: source.kind(),
+    note,
+    cents: entry.cents(),
+  }
+}
+
+view Cell(row: TransactionRow, field: Str) {
+  match field {
+    "merchant" => <span class="keyed">
+      <button class="link" on.click={selection.toggle(:merchant(row.merchant))}>
+        {row.merchant}
+      </button>
+      if not row.note.is_empty() { <small class="muted">{row.note}</small> }
+    </span>
+    "date" => "{day_name(row.date)}"
+    "category" => <button class="link" on.click={selection.toggle(:category(row.category))}>
+      {row.category}
+    </button>
+    "kind" => <span class="keyed"><i class="swatch kind-{row.kind.name}"></i>{row.kind.label}</span>
+    else => "{money(row.cents)}"
+  }
+}
+
+view Sum(entries: List<Entry>) {
+  live split = split_by_kind(entries)
+
+  <dl class="sum">
+    for kind in Kind.all {
+      <div class="kind-{kind.name}"><dt>{kind.label}</dt><dd>{money(@split.part(kind))}</dd></div>
+    }
+    <div class="all">
+      <dt>{entries.size.with_noun("transaction", "transactions")}</dt>
+      <dd>"= {money(entries.sum(Entry.cents))}"</dd>
+    </div>
+  </dl>
+}
