@@ -50,3 +50,14 @@ test "one-time purchases are averaged over the last year, outside the ordinary m
   expect books.ordinary() == Split {}
   expect books.one_time_average() == 100_00
 }
+
+test "a bill that breaks for the summer is spread by what's really paid in a year" {
+  terms = ["2024-09-05", "2025-09-05"].flat_map(
+    it => paid_monthly(it, "Preschool", List.filled(9, 400_00))
+  )
+  expect books_of(terms).ordinary() == Split { monthly: 300_00 }
+}
+
+test "one day's shopping isn't scaled up to a month" {
+  expect books_of([paid("2026-01-15", "Vet", 500_00)]).one_time_average() == 500_00
+}

@@ -66,7 +66,7 @@ fn reasons_for_kept(
 fn bill_reasons(stream: Stream, kept: Int, month: time.YearMonth) -> List<Reason> {
   payments = stream.entries.filter(it => it.transaction.is_purchase() and it.month() == month)
   paid = payments.sum(it => it.cents())
-  usual = payments.size * stream.usual_price
+  usual = payments.size * stream.pricing.usual
   [
     because(stream, :payments_due(payments.size), usual - stream.ordinary()),
     because(stream, :price_differs(paid, usual), paid - usual),

@@ -55,8 +55,8 @@ fn rows_of(streams: [Stream]) -> List<BillRow> {
       merchant: stream.source.merchant,
       rhythm: cadence.label,
       last_paid: stream.last_paid(),
-      usual: stream.usual_price,
-      latest: stream.latest_price,
+      usual: stream.pricing.usual,
+      latest: stream.pricing.latest,
       monthly: stream.ordinary(),
     })
   }
@@ -77,7 +77,7 @@ view Cell(row: BillRow, field: Str) {
     "payments" => <Beats stream={stream}/>
     "last_paid" => "{day_name(row.last_paid)}"
     "usual" => "{money(row.usual)}"
-    "latest" => if stream.is_metered {
+    "latest" => if stream.pricing.is_metered {
       <span class="muted">"varies"</span>
     } else {
       <LatestPrice row={row}/>

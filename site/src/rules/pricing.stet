@@ -1,0 +1,43 @@
+import time
+import ./averages { divide, median }
+import ./kinds { Cadence }
+import ./ledger { Entry }
+import ./rhythm { has_set_price }
+
+// What a bill costs, going by its last year of payments.
+pub data Pricing {
+  usual: Int = 0,
+  latest: Int = 0,
+  payments_a_year: Int = 0,
+  is_metered: Bool = false,
+}
+
+// A metered bill's last payment says more about the season than the price, so its average stands
+// for both prices.
+pub fn Pricing.of(payments: [Entry], cadence: Cadence) -> Pricing {
+  payments_a_year = count_in_a_year(payments, cadence)
+  recent = payments.last_items(max(payments_a_year, 2)).map(Entry.cents)
+  if recent.size <= 2 or has_set_price(recent) {
+    return Pricing { usual: median(recent), latest: recent[recent.size - 1], payments_a_year }
+  }
+
+  average = divide(recent.sum(), recent.size)
+  Pricing { usual: average, latest: average, payments_a_year, is_metered: true }
+}
+
+// A month's share of a year of payments at this price.
+pub fn Pricing.spread(self, price: Int) -> Int {
+  // Twelve shares come to the year's payments, to within half a cent each.
+  claim -6 <= 12 * result - price * @payments_a_year <= 6
+
+  divide(price * @payments_a_year, 12)
+}
+
+// Lessons that break for the summer are paid fewer times than their cadence says. It takes a full
+// year to see that, and a payment or so may be missing only because the dates have shifted.
+fn count_in_a_year(payments: [Entry], cadence: Cadence) -> Int {
+  last = payments[payments.size - 1].date()
+  count = payments.count(it => time.days_between(it.date(), last) < 365 - cadence.slack_days)
+  takes_breaks = count < payments.size and count < cadence.times_a_year - 1
+  if takes_breaks { count } else { cadence.times_a_year }
+}
