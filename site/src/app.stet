@@ -1,7 +1,9 @@
 import widgets/dialog
 import widgets/tooltips
+import ./selection
 import ./views/calendar { Calendar }
 import ./views/chart { MonthlyChart }
+import ./views/correction { MerchantCorrection }
 import ./views/explanation { Explanation }
 import ./views/headline { Headline }
 import ./views/masthead { Masthead }
@@ -16,7 +18,12 @@ view Page() {
       <Headline/>
       <PickBar/>
       <div class="dashboard">
-        <Receipt/>
+        <div class="panels">
+          <Receipt/>
+          if selection.focus.merchant is some(merchant) {
+            <MerchantCorrection merchant={merchant}/>
+          }
+        </div>
         <div class="panels">
           <MonthlyChart/>
           <Explanation/>

@@ -72,3 +72,12 @@ test "another family has another ordinary month" {
   tab.click("Another family")
   expect tab.texts(css(".answer strong")) != before
 }
+
+test "transactions are still shown when the browser has no room to keep them" {
+  tab = open_tab("/")
+  tab.set_storage_full(true)
+  tab.click("Paste your own")
+  tab.paste("Rows", gym)
+  tab.click("Find my ordinary month")
+  expect tab.texts(css(".answer strong")) == ["€40.00"]
+}

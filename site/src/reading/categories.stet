@@ -16,6 +16,8 @@ table Guess | category: Str   | words: Str {
   shopping  | "Shopping"      | "amazon amzn target walmart costco ikea ebay store shop mart"
 }
 
+pub fn usual_categories() -> List<Text> { Guess.all.map(it => Text(it.category)) }
+
 pub fn guess_category(merchant: Str) -> Text {
   name = unicode.lower(merchant)
   words = unicode.split_where(name, char => not unicode.is_letter(char))

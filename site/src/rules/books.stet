@@ -1,4 +1,5 @@
 // All that's known about a household's spending, from which each part of the page is worked out.
+import ./corrections { Corrections, recategorized }
 import ./ledger { Entry, classify }
 import ./period { Period }
 import ./split { Split }
@@ -8,12 +9,13 @@ import ./transaction { Transaction }
 pub data Books { period: Period, streams: List<Stream> }
 
 // Returns none if there are no transactions.
-pub fn Books.of(transactions: [Transaction]) -> Books? {
+pub fn Books.of(transactions: [Transaction], corrections: Corrections = Map()) -> Books? {
   claim (result is none) == transactions.is_empty()
   claim if result is some(books) { books.total() == transactions.sum(it => it.cents) }
 
   period = try Period.around(transactions.map(it => it.date))
-  Books { period, streams: streams_of(classify(transactions), period) }
+  entries = classify(recategorized(transactions, corrections), corrections: corrections)
+  Books { period, streams: streams_of(entries, period) }
 }
 
 fn streams_of(entries: [Entry], period: Period) -> List<Stream> {

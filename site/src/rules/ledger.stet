@@ -1,6 +1,7 @@
 // The ledger gives every transaction its one place. The searches for bills and habits only propose,
 // so the claims here hold however those are tuned.
 import time
+import ./corrections { Corrections }
 import ./kinds { Kind, Pattern }
 import ./patterns { propose_patterns }
 import ./refunds { could_refund, match_refunds }
@@ -21,7 +22,7 @@ pub fn Entry.date(self) -> time.Date { @transaction.date }
 
 pub fn Entry.month(self) -> time.YearMonth { @transaction.date.year_month() }
 
-pub fn classify(transactions: [Transaction]) -> List<Entry> {
+pub fn classify(transactions: [Transaction], corrections: Corrections = Map()) -> List<Entry> {
   // Each transaction has exactly one entry, and so exactly one kind.
   claim result.size == transactions.size
   claim result.sum(Entry.cents) == transactions.sum(it => it.cents)
@@ -44,7 +45,7 @@ pub fn classify(transactions: [Transaction]) -> List<Entry> {
     if entry.source.kind() == :monthly { purchases_from(transactions, entry.source) >= 3 }
   }
 
-  sources = established_sources(transactions, propose_patterns(transactions))
+  sources = established_sources(transactions, propose_patterns(transactions, corrections))
   matches = match_refunds(transactions)
   List.filled_by(transactions.size, at => {
     refund_of = matches.get(at)?.purchase

@@ -1,15 +1,21 @@
 import ./bills { find_bills }
+import ./corrections { Corrections }
 import ./habits { habitual }
 import ./kinds { Pattern }
 import ./transaction { Purchase, Transaction }
 
 // Returns how each transaction seems to recur. Bills are picked out first, then habits from what's
 // left, and the rest is one-time.
-pub fn propose_patterns(transactions: [Transaction]) -> List<Pattern> {
+pub fn propose_patterns(transactions: [Transaction], corrections: Corrections) -> List<Pattern> {
   claim result.size == transactions.size
 
   var patterns = List.filled(transactions.size, Pattern.one_time)
-  for _, purchases in by_merchant_and_category(transactions) {
+  for (merchant, _), purchases in by_merchant_and_category(transactions) {
+    if corrections.get(merchant)?.treatment is some(treatment) {
+      for purchase in purchases { patterns[purchase.position] = treatment.pattern }
+      continue
+    }
+
     for number, bill in find_bills(purchases) {
       for payment in bill.payments { patterns[payment.position] = :bill(bill.cadence, number) }
     }

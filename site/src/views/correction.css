@@ -1,0 +1,10 @@
+.correction {
+  display: grid;
+  gap: 0.6rem;
+  padding: 1rem 1.25rem;
+  border: 1px dashed var(--input);
+  border-radius: 0.75rem;
+}
+
+p { margin: 0; overflow-wrap: anywhere; }
+label { grid-template-columns: 5.5rem minmax(0, 1fr); align-items: center; }
