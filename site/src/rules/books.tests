@@ -61,3 +61,9 @@ test "a bill that breaks for the summer is spread by what's really paid in a yea
 test "one day's shopping isn't scaled up to a month" {
   expect books_of([paid("2026-01-15", "Vet", 500_00)]).one_time_average() == 500_00
 }
+
+test "a subscription that's taken up again after years counts in full" {
+  spells =
+    ["2023-01-05", "2026-01-05"].flat_map(it => paid_monthly(it, "Gym", List.filled(3, 40_00)))
+  expect books_of(spells).ordinary() == Split { monthly: 40_00 }
+}

@@ -37,7 +37,9 @@ pub fn Pricing.spread(self, price: Int) -> Int {
 // year to see that, and a payment or so may be missing only because the dates have shifted.
 fn count_in_a_year(payments: [Entry], cadence: Cadence) -> Int {
   last = payments[payments.size - 1].date()
-  count = payments.count(it => time.days_between(it.date(), last) < 365 - cadence.slack_days)
-  takes_breaks = count < payments.size and count < cadence.times_a_year - 1
+  ages = payments.map(it => time.days_between(it.date(), last))
+  count = ages.count(days => days < 365 - cadence.slack_days)
+  was_paid_a_year_ago = ages.any(days => 365 - cadence.slack_days <= days <= 365 + 31)
+  takes_breaks = was_paid_a_year_ago and count < cadence.times_a_year - 1
   if takes_breaks { count } else { cadence.times_a_year }
 }
