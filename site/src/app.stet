@@ -7,6 +7,7 @@ import ./views/correction { MerchantCorrection }
 import ./views/explanation { Explanation }
 import ./views/headline { Headline }
 import ./views/masthead { Masthead }
+import ./views/method { Method, ShortHistory }
 import ./views/pick_bar { PickBar }
 import ./views/receipt { Receipt }
 import ./views/records { Records }
@@ -16,6 +17,7 @@ view Page() {
     <Masthead/>
     <main>
       <Headline/>
+      <ShortHistory/>
       <PickBar/>
       <div class="dashboard">
         <div class="panels">
@@ -32,6 +34,7 @@ view Page() {
       <Calendar/>
       <Records/>
     </main>
+    <Method/>
     <dialog.ConfirmDialog/>
     <tooltips.Tooltips/>
   </div>

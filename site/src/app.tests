@@ -1,4 +1,5 @@
 import test_tabs { css, open_tab }
+import ./helpers { open_small_household, open_with_rows }
 
 with test_tabs
 
@@ -17,4 +18,39 @@ test "the chart has a bar for each month, and one of them is chosen" {
   tab.click("March 2025")
   expect tab.count(css(".bar")) == 24
   expect tab.attribute(css(".bar[aria-pressed=true]"), "aria-label") == "March 2025"
+}
+
+test "a short history says what it can't show" {
+  tab = open_with_rows("2026-01-05, Gym, 40\n2026-02-05, Gym, 40")
+  expect tab.has_text(css(".short-history"), "A monthly bill takes three payments")
+  expect tab.has_text(css(".explanation"), "Only part of this month is here.")
+}
+
+test "long lists of merchants and reasons unfold" {
+  tab = open_tab("/")
+  tab.click("Merchants")
+  expect tab.count(css(".items .line")) == 12
+  tab.click("Show all 39")
+  expect tab.count(css(".items .line")) == 39
+  expect tab.count(css(".cause-timing small")) == 4
+  tab.click(css(".cause-timing .rest"))
+  expect tab.count(css(".cause-timing small")) == 10
+}
+
+test "the page fits a phone" {
+  set_time_limit(120s)
+  tab = open_tab("/")
+  tab.resize(360, 740)
+  expect not tab.overflows_horizontally(css("html"))
+}
+
+test "clicking at random never breaks the page" {
+  set_time_limit(120s)
+  tab = match each(0..3) {
+    0 => open_small_household()
+    1 => open_with_rows("2026-01-15, Shop, 0")
+    else => open_with_rows("2026-01-15, Shop, 5\n2026-03-15, Shop, -50")
+  }
+
+  tab.run_random_steps(60)
 }

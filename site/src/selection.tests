@@ -62,7 +62,7 @@ test "picks that nothing fits say so, and can be removed" {
   tab = open_small_household()
   tab.click("Food")
   tab.click("Yearly bills")
-  expect tab.has_text(css(".alert"), "No transaction fits")
+  expect tab.has_text(css(".no-match"), "No transaction fits")
   tab.click("Remove Food")
-  expect tab.count(css(".alert")) == 0 and tab.texts(css(".answer strong")) == ["$100.00"]
+  expect tab.count(css(".no-match")) == 0 and tab.texts(css(".answer strong")) == ["$100.00"]
 }

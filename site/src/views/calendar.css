@@ -57,7 +57,7 @@
 }
 
 .dots {
-  height: 1.125rem;
+  height: 1.3rem;
   min-height: 0;
   border-radius: 0.3rem;
   font-size: inherit;
@@ -86,5 +86,10 @@
   .wall { gap: 2px; font-size: 0.625rem; }
   .day { padding: 2px; }
   .day time { width: 100%; }
-  .purchase { padding: 0.25rem 2px; text-overflow: clip; }
+
+  .purchase {
+    padding: 0.25rem 2px;
+    text-overflow: clip;
+    mask: linear-gradient(90deg, #000 70%, #0000);
+  }
 }

@@ -99,12 +99,5 @@
 @media (max-width: 40rem) {
   .plot { --left: 2.6rem; --right: 0rem; --body: 11rem; }
 
-  .ordinary-line span {
-    left: 0;
-    bottom: 0.3rem;
-    padding: 0 0.25rem;
-    translate: none;
-    white-space: nowrap;
-    background: var(--card);
-  }
+  .ordinary-line span { display: none; }
 }

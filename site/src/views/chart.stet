@@ -23,7 +23,10 @@ pub view MonthlyChart() {
     <header>
       <hgroup>
         <h2 id="chart-title">"Month by month"</h2>
-        <p>"Pick a month to see what made it unusual."</p>
+        <p>
+          "Pick a month to see what made it unusual."
+          if @ordinary > 0 { " The dashed line is an ordinary one." }
+        </p>
       </hgroup>
       <div class="segmented" role="group" aria-label="How bills are counted">
         <button aria-pressed={not @is_evened_out} on.click={@is_evened_out = false}>

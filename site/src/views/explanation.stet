@@ -17,7 +17,12 @@ pub view Explanation() {
         <h2 id="explanation-title">
           "Why {month_name(@month.month)} cost {money(@month.paid.total())}"
         </h2>
-        <p>{verdict(@month, selection.ordinary.total())}</p>
+        <p>
+          {verdict(@month, selection.ordinary.total())}
+          if not selection.books.period.is_whole(@month.month) {
+            " Only part of this month is here."
+          }
+        </p>
       </hgroup>
       <MonthStepper/>
     </header>

@@ -12,7 +12,7 @@ test "the page starts by explaining the most expensive month" {
   expect tab.texts(css(".step b"))
     == ["$1,320.00", "+$1,150.00", "+$170.00", "+$265.10", "$2,905.10"]
   expect tab.texts(css(".cause-timing :is(span, b, small)")) == [
-    "Insurer", "+$1,100.00", "months of it, paid in one go",
+    "Insurer", "+$1,100.00", "covers other months too",
     "Outfitter", "+$60.00", "refunded in a later month",
     "Piano", "−$10.00", "4 payments fell in this month",
   ]

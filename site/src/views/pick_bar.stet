@@ -39,7 +39,7 @@ pub view PickBar() {
     <Search/>
   </div>
   if selection.entries.is_empty() {
-    <p class="alert" role="status">
+    <p class="alert no-match" role="status">
       "No transaction fits what's picked. Remove a pick, or show everything."
     </p>
   }

@@ -15,7 +15,8 @@
   background: conic-gradient(from -45deg at bottom, var(--card) 90deg, transparent 0) 50% / 14px 100%;
 }
 
-h2 { margin: 0 0.5rem 0.5rem; }
+h2 { margin-inline: 0.5rem; }
+.hint { margin: 0.3rem 0.5rem 0.5rem; }
 .rhythms { margin-bottom: 0.5rem; }
 .receipt :global([role="tablist"]) { margin-inline: 0.5rem; }
 .items { margin: 0; padding: 0.5rem 0 0; }
@@ -26,7 +27,7 @@ h2 { margin: 0 0.5rem 0.5rem; }
   grid-template-columns: minmax(0, 1fr) auto;
   gap: 0.1rem 0.75rem;
   width: 100%;
-  padding: 0.4rem 0.5rem;
+  padding: 0.3rem 0.5rem;
   border-radius: 0.4rem;
   text-align: start;
 }
@@ -49,7 +50,7 @@ h2 { margin: 0 0.5rem 0.5rem; }
 
 .rhythms .line { position: relative; padding-left: 1.75rem; row-gap: 0; }
 .rhythms .name { font-weight: 600; }
-.rhythms .swatch { position: absolute; top: 0.7rem; left: 0.5rem; }
+.rhythms .swatch { position: absolute; top: 0.6rem; left: 0.5rem; }
 
 .total {
   display: flex;

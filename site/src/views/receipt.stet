@@ -27,6 +27,7 @@ pub view Receipt() {
 
   <section class="receipt" aria-labelledby="receipt-title">
     <h2 id="receipt-title">"One ordinary month"</h2>
+    <p class="hint muted">"Pick any line to see only that."</p>
     <div class="rhythms" role="group" aria-label="Rhythms">
       for at, kind in Kind.all key at {
         <Line share={@kinds[at]}>

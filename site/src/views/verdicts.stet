@@ -26,7 +26,7 @@ pub fn verdict(month: Month, ordinary: Int) -> Text {
 pub fn note_on(reason: Reason) -> Text {
   match reason.why {
     :payments_due(0) => "no payment fell in this month"
-    :payments_due(1) if reason.cents > 0 => "months of it, paid in one go"
+    :payments_due(1) if reason.cents > 0 => "covers other months too"
     :payments_due(count) => "{count.with_noun("payment", "payments")} fell in this month"
     :refund_in_other_month => if reason.cents > 0 {
       "refunded in a later month"
