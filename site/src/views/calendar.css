@@ -45,7 +45,7 @@
 .purchase.refund { border: 1px dashed var(--kind); background: none; }
 .purchase:hover { background: color-mix(in srgb, var(--kind) 40%, var(--card)); }
 
-.every-month { flex: 1 1 22rem; min-width: 0; max-height: 36rem; overflow: hidden auto; }
+.every-month { flex: 1 1 22rem; min-width: 0; }
 
 .ruler, .dots {
   display: grid;

@@ -8,6 +8,7 @@ import ./stepper { MonthStepper }
 import ./words { day_name, money, month_name, rough_money, short_month }
 
 const weekdays: List<Text> = ["Mon", "Tue", "Wed", "Thu", "Fri", "Sat", "Sun"]
+const rows_of_dots = 24
 const smallest_dot = 4.0
 const largest_dot = 17.0
 
@@ -61,13 +62,16 @@ view Purchase(entry: Entry) {
 }
 
 view EveryMonth(days: Map<time.YearMonth, List<Day>>) {
+  // A long history is shown two years at a time, counting back from its end.
+  live months =
+    selection.books.period.months().filter(it => page_of(it) == page_of(selection.month.month))
   live largest = days.values().flatten().map(it => it.total().abs()).max() else 0
 
   <div class="every-month" role="group" aria-label="Every month">
     <div class="ruler" aria-hidden="true">
       for day in [1, 8, 15, 22, 29] { <span style.grid-column="{day + 1}">"{day}"</span> }
     </div>
-    for at, month in selection.books.period.months() key month {
+    for at, month in @months key month {
       <button
         class="plain dots"
         aria-label="Days of {month_name(month)}"
@@ -81,6 +85,10 @@ view EveryMonth(days: Map<time.YearMonth, List<Day>>) {
       </button>
     }
   </div>
+}
+
+fn page_of(month: time.YearMonth) -> Int {
+  month.months_until(selection.books.period.last.year_month()) / rows_of_dots
 }
 
 // A dot's area is in proportion to the day's spending, down to a size that can still be seen.

@@ -1,5 +1,5 @@
 import test_tabs { css }
-import ../helpers { open_small_household }
+import ../helpers { open_small_household, open_with_rows }
 
 with test_tabs
 
@@ -23,4 +23,12 @@ test "picking a purchase leaves only its merchant's dots" {
   dot = css("[aria-label='Days of March 2025'] .kind-yearly")
   expect tab.attribute(dot, "data-tip") == "Mar 10, 2025: $1,200.00"
   expect tab.attribute(dot, "style") == "grid-column: 11; width: 16px;"
+}
+
+test "in a long history, the dots follow the chosen month" {
+  tab = open_with_rows("2021-12-01, Vet, 90\n2026-12-01, Deli, 5")
+  expect tab.texts(css(".year")) == ["2022", "2023", "2024", "2025", "2026"]
+  expect tab.texts(css(".dots b")) == ["2021", "2022"]
+  tab.click("March 2026")
+  expect tab.texts(css(".dots b")) == ["2025", "2026"] and tab.count(css(".dots")) == 24
 }

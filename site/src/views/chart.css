@@ -39,13 +39,13 @@
 .bars {
   display: flex;
   margin-inline: var(--left) var(--right);
-  padding-inline: 0.5rem;
+  padding-inline: 0.9rem;
   overflow-x: auto;
 }
 
 .bar {
   position: relative;
-  flex: 1 0 0.5rem;
+  flex: 1 0 0.25rem;
   display: grid;
   grid-template: var(--body) 1.4rem 1.1rem / minmax(0, 1fr);
   justify-items: center;

@@ -56,7 +56,7 @@ pub view MonthlyChart() {
             month={month}
             split={@splits[at]}
             scale={@scale}
-            shows_year={at == 0 or month.month.month == 1}
+            shows_year={is_labeled_with_year(month, at, @splits.size)}
           />
         }
       </div>
@@ -89,6 +89,11 @@ view Bar(month: Month, split: Split, scale: Scale, shows_year: Bool) {
     <span class="month">{short_month(month.month)}</span>
     if shows_year { <span class="year">"{month.month.year}"</span> }
   </button>
+}
+
+// Among thin bars, the year of a first month that's late in it would run into January's.
+fn is_labeled_with_year(bar: Month, at: Int, bar_count: Int) -> Bool {
+  bar.month.month == 1 or (at == 0 and (13 - bar.month.month) * 8 >= bar_count)
 }
 
 // How far a bar goes below and above zero. A kind is below it when its refunds outweigh the rest.
