@@ -2,6 +2,7 @@
 import ./transaction { Purchase }
 
 const least_weeks = 4
+const least_scattered_purchases = 12
 const splurge_factor = 3
 const least_splurge_excess = 50_00
 
@@ -14,9 +15,19 @@ pub fn habitual(purchases: [Purchase]) -> List<Purchase> {
   if keeps_coming_back(visits) { visits } else { [] }
 }
 
+// A different restaurant each week is a habit too. `purchases` are what's left of one category, and
+// have to turn up in half of all the weeks.
+pub fn habitual_across_merchants(purchases: [Purchase], weeks_of_history: Int) -> List<Purchase> {
+  is_steady =
+    purchases.size >= least_scattered_purchases and weeks_with(purchases) * 2 >= weeks_of_history
+  if is_steady { habitual(purchases) } else { [] }
+}
+
+fn weeks_with(purchases: [Purchase]) -> Int { Set.of(purchases.map(it => it.date.monday())).size }
+
 // Counting weeks rather than visits leaves out the café of a week's vacation.
 fn keeps_coming_back(visits: [Purchase]) -> Bool {
-  if Set.of(visits.map(it => it.date.monday())).size < least_weeks { return false }
+  if weeks_with(visits) < least_weeks { return false }
   months = visits.map(it => it.date.year_month())
   span = months[0].months_until(months[months.size - 1]) + 1
   Set.of(months).size * 2 >= span

@@ -14,3 +14,10 @@ test "a television isn't part of the shopping habit, but a large basket is" {
   visits = habitual(purchases_every(8, [40_00, 8_00, 899_00, 55_00, 9_00, 150_00, 30_00]))
   expect visits.map(it => it.cents) == [40_00, 8_00, 55_00, 9_00, 150_00, 30_00]
 }
+
+test "a category's purchases are a habit if there are twelve, in half of all the weeks" {
+  meals = purchases_every(7, List.filled(12, 30_00))
+  expect habitual_across_merchants(meals, 24).size == 12
+  expect habitual_across_merchants(meals, 25).is_empty()
+  expect habitual_across_merchants(meals[1..], 12).is_empty()
+}

@@ -21,13 +21,14 @@ pub table Cadence | label: Str | kind: Kind | times_a_year: Int | slack_days: In
 
 pub fn Cadence.period_days(self) -> Int { 365 / @times_a_year }
 
-// How a purchase recurs. A merchant may send several bills, which `number` tells apart.
-pub type Pattern = bill(cadence: Cadence, number: Int) | habit | one_time
+// How a purchase recurs. A merchant may send several bills, which `number` tells apart. A
+// `category_habit` goes from one merchant to another, as eating out does.
+pub type Pattern = bill(cadence: Cadence, number: Int) | habit | category_habit | one_time
 
 pub fn Pattern.kind(self) -> Kind {
   match self {
     :bill(cadence, _) => cadence.kind
-    :habit => :habit
+    :habit | :category_habit => :habit
     :one_time => :one_time
   }
 }

@@ -1,6 +1,7 @@
 import time
 import ./books { Books }
-import ./reasons { Cause, Reason, reasons_for, spent_in }
+import ./ledger { Source }
+import ./reasons { Cause, Reason, Why, reasons_for, spent_in }
 import ./split { Split }
 
 // One month, set against an ordinary one.
@@ -42,7 +43,22 @@ pub fn Month.due_to(self, cause: Cause) -> Int { total_for(@reasons, cause) }
 
 // The reasons that have this cause, with the largest first.
 pub fn Month.reasons_by_size(self, cause: Cause) -> List<Reason> {
-  @reasons.filter(it => it.why.cause == cause and it.cents != 0).sorted_by(it => -it.cents.abs())
+  var lines = Map<(Source, Why), Int>()
+  for reason in @reasons {
+    if reason.why.cause == cause { lines.get_or_insert(line_for(reason), 0) += reason.cents }
+  }
+
+  lines
+    .map((line, cents) => Reason { source: line.0, why: line.1, cents })
+    .filter(it => it.cents != 0)
+    .sorted_by(it => -it.cents.abs())
+}
+
+// A category's habit has one line, since no one merchant of it is expected in any month.
+fn line_for(reason: Reason) -> (Source, Why) {
+  if reason.source.pattern != :category_habit { return (reason.source, reason.why) }
+  why = if reason.why.cause == :extra { Why.category_differs } else { reason.why }
+  (Source { ..reason.source, merchant: "" }, why)
 }
 
 fn total_for(reasons: [Reason], cause: Cause) -> Int {

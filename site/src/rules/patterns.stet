@@ -1,38 +1,68 @@
+import time
 import ./bills { find_bills }
 import ./corrections { Corrections }
-import ./habits { habitual }
+import ./habits { habitual, habitual_across_merchants }
 import ./kinds { Pattern }
+import ./period { Period }
 import ./transaction { Purchase, Transaction }
 
-// Returns how each transaction seems to recur. Bills are picked out first, then habits from what's
-// left, and the rest is one-time.
+// Returns how each transaction seems to recur. Each search gets what the ones before it have left,
+// and what's left at the end is one-time.
 pub fn propose_patterns(transactions: [Transaction], corrections: Corrections) -> List<Pattern> {
   claim result.size == transactions.size
 
-  var patterns = List.filled(transactions.size, Pattern.one_time)
-  for (merchant, _), purchases in by_merchant_and_category(transactions) {
-    if corrections.get(merchant)?.treatment is some(treatment) {
-      for purchase in purchases { patterns[purchase.position] = treatment.pattern }
-      continue
-    }
-
-    for number, bill in find_bills(purchases) {
-      for payment in bill.payments { patterns[payment.position] = :bill(bill.cadence, number) }
-    }
-
-    rest = purchases.filter(it => patterns[it.position] is :one_time)
-    for visit in habitual(rest) { patterns[visit.position] = :habit }
-  }
-
-  patterns
+  var search = Search { transactions }
+  search.apply(corrections)
+  search.find_merchants_bills()
+  search.find_merchants_habits()
+  search.find_category_habits()
+  List.filled_by(transactions.size, at => search.found.get(at) else :one_time)
 }
 
-fn by_merchant_and_category(transactions: [Transaction]) -> Map<(Text, Text), List<Purchase>> {
-  var groups = Map<(Text, Text), List<Purchase>>()
-  for position, transaction in transactions {
-    if not transaction.is_purchase() { continue }
+// `found` has the patterns by their transactions' positions.
+type Search { transactions: [Transaction], found: Map<Int, Pattern> = Map() }
+
+fn Search.apply(edit self, corrections: Corrections) {
+  for merchant, purchases in @rest_by(it => it.merchant) {
+    treatment = corrections.get(merchant)?.treatment else continue
+    @mark(purchases, treatment.pattern)
+  }
+}
+
+fn Search.find_merchants_bills(edit self) {
+  for _, purchases in @rest_by(it => (it.merchant, it.category)) {
+    for number, bill in find_bills(purchases) { @mark(bill.payments, :bill(bill.cadence, number)) }
+  }
+}
+
+fn Search.find_merchants_habits(edit self) {
+  for _, purchases in @rest_by(it => (it.merchant, it.category)) {
+    @mark(habitual(purchases), :habit)
+  }
+}
+
+fn Search.find_category_habits(edit self) {
+  period = Period.around(@transactions.map(it => it.date)) else return
+  weeks = time.days_between(period.first, period.last) / 7
+  for _, purchases in @rest_by(it => it.category) {
+    @mark(habitual_across_merchants(purchases, weeks), :category_habit)
+  }
+}
+
+fn Search.mark(edit self, purchases: [Purchase], pattern: Pattern) {
+  for purchase in purchases { @found[purchase.position] = pattern }
+}
+
+// Groups the purchases that have no pattern yet, and puts each group in order of date.
+fn Search.rest_by<K: Key + Copy + Owned>(
+  self,
+  key_of: fn(Transaction) -> K,
+) -> Map<K, List<Purchase>> {
+  var groups = Map<K, List<Purchase>>()
+  for position, transaction in @transactions {
+    if not transaction.is_purchase() or @found.has(position) { continue }
     purchase = Purchase { position, date: transaction.date, cents: transaction.cents }
-    groups.get_or_insert((transaction.merchant, transaction.category), []).push(purchase)
+    groups.get_or_insert(key_of(transaction), []).push(purchase)
   }
 
   for _, edit purchases in groups { purchases.sort_by(it => (it.date, it.cents)) }

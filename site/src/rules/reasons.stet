@@ -14,6 +14,7 @@ pub table Why                          | cause: Cause {
   price_differs(paid: Int, usual: Int) | :prices
   habit_differs(paid: Int, usual: Int) | :extra
   one_time                             | :extra
+  category_differs                     | :extra
   bill_refunded                        | :extra
   not_started                          | :extra
   since_stopped                        | :extra
@@ -56,6 +57,7 @@ fn reasons_for_kept(
   excess = kept - stream.ordinary()
   match stream.source.pattern {
     :one_time => [because(stream, :one_time, excess)]
+    :category_habit => habit_reasons(stream, kept, period.coverage(month))
     _ if stream.has_stopped => [because(stream, :since_stopped, excess)]
     _ if not had_started(stream, month, period) => [because(stream, :not_started, excess)]
     :bill(_, _) => bill_reasons(stream, kept, month)

@@ -32,6 +32,8 @@ pub fn Stream.of(source: Source, entries: [Entry], period: Period) -> Stream {
       stream.monthly_share = monthly_average(entries, stream.entries[0].month(), period)
       stream.has_stopped = stream.idle_days(period) > days_away_until_stopped
     }
+    :category_habit =>
+      stream.monthly_share = monthly_average(entries, period.first.year_month(), period)
     :one_time => {}
   }
 

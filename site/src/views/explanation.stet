@@ -1,4 +1,5 @@
 // Walks from an ordinary month to the chosen one, by way of timing, prices and extra spending.
+import ../rules/focus { Pick }
 import ../rules/reasons { Cause, Reason }
 import ../selection
 import ./scale { Scale }
@@ -94,9 +95,14 @@ view Reasons(cause: Cause) {
 }
 
 view ReasonLine(reason: Reason) {
-  <button class="plain reason" on.click={selection.toggle(:merchant(reason.source.merchant))}>
+  live pick: Pick = match reason.source.pattern {
+    :category_habit => :category(reason.source.category)
+    else => :merchant(reason.source.merchant)
+  }
+
+  <button class="plain reason" on.click={selection.toggle(@pick)}>
     <i class="swatch kind-{reason.source.kind().name}"></i>
-    <span>{reason.source.merchant}</span>
+    <span>{@pick.label()}</span>
     <b>{signed_money(reason.cents)}</b>
     <small>{note_on(reason)}</small>
   </button>

@@ -1,5 +1,6 @@
 import test_tabs { css }
-import ../helpers { open_small_household }
+import ../helpers { open_small_household, open_with }
+import ../rules/helpers as fixtures
 
 with test_tabs
 
@@ -40,4 +41,20 @@ test "a reason narrows the page to its merchant" {
   expect tab.is_visible(
     "That's $50.00 more than an ordinary month. The main reason is higher prices."
   )
+}
+
+test "a different restaurant each week is one habit, apart from a banquet" {
+  names = "Ada Bo Cy Di Ed Flo Gus Hal Ida Jo Kit Lou".words().list()
+  meals = List.filled_by(
+    12,
+    at => fixtures.paid(
+      "2026-0{at / 4 + 1}-{(at % 4 * 8 + 4).zero_pad(2)}",
+      "{names[at]}'s",
+      if at < 8 { 21_00 } else { 36_00 },
+      category: "Meals",
+    ),
+  )
+  tab = open_with(meals + [fixtures.paid("2026-03-14", "Ritz", 400_00, category: "Meals")])
+  expect tab.texts(css(".answer strong")) == ["$104.00"]
+  expect tab.texts(css(".cause-extra :is(span, b)")) == ["Ritz", "+$400.00", "Meals", "+$40.00"]
 }

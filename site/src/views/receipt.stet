@@ -18,7 +18,7 @@ table meaning(kind: Kind) -> Str {
   :weekly   => "4⅓ weeks' worth"
   :monthly  => "at their usual prices"
   :yearly   => "spread over twelve months"
-  :habit    => "the places you keep going back to"
+  :habit    => "what you keep going back for"
   :one_time => "an average, not in the total"
 }
 

@@ -37,6 +37,7 @@ pub fn note_on(reason: Reason) -> Text {
     :price_differs(paid, usual) | :habit_differs(paid, usual) =>
       "{money(paid)}, usually {money(usual)}"
     :one_time => if reason.cents > 0 { "one-time" } else { "refund with no matching purchase" }
+    :category_differs => "against the usual, at various places"
     :bill_refunded => "refunded"
     :not_started => "hadn't started yet"
     :since_stopped => "has since stopped"
