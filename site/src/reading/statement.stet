@@ -11,8 +11,9 @@ import ./rows { Row, read_rows }
 // A mistyped year would stretch the chart over decades, and make every bill look long stopped.
 const most_years_from_middle = 10
 
+// "Income" isn't here, since some banks file refunds under it.
 const not_spending: List<Text> = [
-  "income", "salary", "paycheck", "transfer", "transfers", "creditcardpayment",
+  "salary", "paycheck", "transfer", "transfers", "creditcardpayment",
 ]
 
 pub type Sign = positive | negative
@@ -121,8 +122,7 @@ fn Conventions.transaction(self, row: Row) -> Transaction {
 
   name = merchant_name(row.description)
   known = @merchants.get(key_of(name))
-  is_income =
-    cents < 0 and known is none and not mentions_refund("{row.description} {row.category}")
+  is_income = cents < 0 and known is none and not is_called_a_refund(row)
   if is_income or not_spending.has(letters_of(row.category)) { fail Problem.not_spending }
 
   given = if row.category.is_empty() { known?.category else "" } else { row.category }
@@ -133,4 +133,9 @@ fn Conventions.transaction(self, row: Row) -> Transaction {
     category: if given.is_empty() { guess_category(merchant) } else { given },
     cents,
   }
+}
+
+// A tax refund is income, and not the return of a purchase.
+fn is_called_a_refund(row: Row) -> Bool {
+  mentions_refund("{row.description} {row.category}") and letters_of(row.category) != "income"
 }

@@ -63,3 +63,8 @@ test "no text makes the reader panic" (date: Text, merchant: Text, amount: Text)
     return
   }
 }
+
+test "a shop's refund is kept even if the bank calls it income, but a tax refund isn't" {
+  text = "2026-01-05,Shop,40,Toys\n2026-01-06,Shop,9,Toys\n2026-01-09,Shop,-40,Income\n2026-01-10,Tax refund,-900,Income"
+  expect Pasted { text }.read().transactions.map(it => it.cents) == [40_00, 9_00, -40_00]
+}
