@@ -28,7 +28,7 @@ These are **only tested**: finding bills and habits, the amounts that make up th
 
 - **Bills.** A weekly one takes four payments at a set price, a monthly one three, and a yearly one two. Dates may shift by 2, 7 and 16 days. Bills every two weeks count with the weekly ones, and those every three or six months with the yearly ones. A bill has stopped once it's over 40 days overdue.
 - **Habits.** A habit is a merchant that's visited in at least four weeks, and in half of the months from its first visit to its last. It has stopped after 90 days away. A category's leftover purchases are a habit too if there are at least twelve, and they turn up in half of all weeks. An unusually large purchase stays one-time.
-- **The ordinary month** has each running bill at its usual price, spread over the year, and each habit's average for the last twelve months. The usual price is the median of the bill's last year, or the mean if it varies. That's what lets a rise show as "higher prices", so the cost at the latest prices is shown beside it. One-time purchases are left out, and their average is shown too.
+- **The ordinary month** has each running bill at its usual price, spread over the year, and each habit's average for the last twelve months. The usual price is the median of the bill's last year, or the mean if it varies. A bill that breaks for part of each year counts only the payments that it really has. Using the usual price is what lets a rise show as "higher prices", so the cost at the latest prices is shown beside it. One-time purchases are left out, and their average is shown too.
 - **Prices** take in a metered bill's seasons, and a habit that costs more is extra spending, since a statement doesn't show quantities.
 - **Refunds** count in the month that they arrive, and between months they're timing. One with no matching purchase is one-time, in its own category.
 - **Rows left out** are counted and explained before you confirm. They're those that can't be read, those whose category is a transfer, a card payment or pay, and money in from someone who was never paid, unless it's called a refund. A transfer out with no such category counts as spending, and identical rows are all kept. A statement has one currency: $, € or £.

@@ -1,6 +1,6 @@
 // A stream is everything that one source has charged, and what that comes to in an ordinary month.
 import time
-import ./averages { divide, median }
+import ./averages { divide }
 import ./ledger { Entry, Source }
 import ./period { Period, whole_month }
 import ./pricing { Pricing }

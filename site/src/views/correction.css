@@ -7,4 +7,3 @@
 }
 
 p { margin: 0; overflow-wrap: anywhere; }
-label { grid-template-columns: 5.5rem minmax(0, 1fr); align-items: center; }

@@ -8,7 +8,14 @@ header {
   border-bottom: 1px solid var(--rule);
 }
 
-hgroup { display: flex; flex-flow: row wrap; align-items: center; gap: 0.1rem 1rem; }
+hgroup {
+  flex: 1 1 20rem;
+  display: flex;
+  flex-flow: row wrap;
+  align-items: center;
+  gap: 0.1rem 1rem;
+}
+
 h1 { display: flex; align-items: center; gap: 0.5rem; font-size: 1.45rem; }
 h1 :global(svg) { color: var(--primary-text); }
 .provenance { margin: 0; color: var(--muted-foreground); }

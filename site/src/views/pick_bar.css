@@ -35,11 +35,11 @@
   box-shadow: inset 0 0 0 1px var(--ring);
 }
 
-.search { flex: 0 1 15rem; margin-left: auto; }
-.search :global(input) { width: 100%; }
+.search { flex: 1 1 8rem; max-width: 15rem; margin-left: auto; }
+.search :global(input) { width: 100%; text-overflow: ellipsis; }
 .alert { margin: 0; }
 
 @media (max-width: 40rem) {
   .pills { flex-wrap: nowrap; width: 100%; overflow-x: auto; scrollbar-width: none; }
-  .search { flex: 1 1 8rem; }
+  .search { max-width: none; }
 }

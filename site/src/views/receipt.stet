@@ -15,7 +15,7 @@ table Itemizing | label: Str {
 }
 
 table meaning(kind: Kind) -> Str {
-  :weekly   => "4⅓ weeks' worth"
+  :weekly   => "with fifth weeks evened out"
   :monthly  => "at their usual prices"
   :yearly   => "spread over twelve months"
   :habit    => "what you keep going back for"

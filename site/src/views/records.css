@@ -1,6 +1,11 @@
 .records {
   --background: var(--card);
-  display: grid; grid-template-columns: minmax(0, 1fr); gap: 1rem; margin: 0; padding: 0; }
+  display: grid;
+  grid-template-columns: minmax(0, 1fr);
+  gap: 1rem;
+  margin: 0;
+  padding: 0;
+}
 
 .records :global(.keyed) {
   display: inline-flex;

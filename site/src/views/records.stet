@@ -23,7 +23,7 @@ pub view Records() {
         match choice {
           :bills => "Repeating bills"
           :month => "All of {month_name(@month)}"
-          :everything => "Every transaction"
+          :everything => "All months"
         }
       }
     </tabs.Tabs>

@@ -20,7 +20,7 @@ test "the kinds add up to the cent, for a month and for everything" {
   tab.click("All of March 2026")
   expect tab.texts(css(".sum dd"))
     == ["$120.00", "$1,050.00", "$1,320.00", "$115.10", "$300.00", "= $2,905.10"]
-  tab.click("Every transaction")
+  tab.click("All months")
   expect tab.texts(css(".sum dd"))
     == ["$270.00", "$14,220.00", "$2,520.00", "$180.00", "$240.00", "= $17,430.00"]
 }
@@ -28,7 +28,7 @@ test "the kinds add up to the cent, for a month and for everything" {
 test "a matched refund is listed under its purchase's category" {
   tab = open_small_household()
   tab.click("Clothes")
-  tab.click("Every transaction")
+  tab.click("All months")
   expect tab.texts(css(".transactions td:not(:first-child)")) == [
     "Apr 3, 2026", "Clothes", "One-time", "−$60.00", "Mar 10, 2026", "Clothes", "One-time",
     "$300.00",
