@@ -58,3 +58,9 @@ test "a different restaurant each week is one habit, apart from a banquet" {
   expect tab.texts(css(".answer strong")) == ["$104.00"]
   expect tab.texts(css(".cause-extra :is(span, b)")) == ["Ritz", "+$400.00", "Meals", "+$40.00"]
 }
+
+test "the reasons that are folded away show their sum" {
+  names = "Ada Bo Cy Di Ed Flo".words().list()
+  tab = open_with(List.filled_by(6, at => fixtures.paid("2026-01-05", names[at], (at + 1) * 10_00)))
+  expect tab.texts(css(".cause-extra .rest *")) == ["2 more", "+$30.00"]
+}

@@ -41,3 +41,8 @@ test "two similar purchases aren't listed as a bill" {
   expect tab.has_text(css(".bills"), "No bills here.")
   expect tab.texts(css(".answer strong")) == ["$0.00"]
 }
+
+test "a metered bill shows its average, and no latest price" {
+  tab = open_with_rows("2026-01-05, Gas, 80\n2026-02-05, Gas, 100\n2026-03-05, Gas, 105")
+  expect tab.texts(css(".bills td")).last_items(3) == ["$95.00", "varies", "$95.00"]
+}
