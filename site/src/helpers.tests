@@ -1,4 +1,4 @@
-import test_tabs { BrowserTab, open_tab }
+import test_tabs { BrowserTab, css, open_tab }
 import ./rules/helpers as fixtures
 import ./rules/transaction { Transaction }
 
@@ -18,3 +18,13 @@ pub fn open_with(transactions: [Transaction]) -> BrowserTab {
 }
 
 pub fn open_small_household() -> BrowserTab { open_with(fixtures.small_household()) }
+
+// Picks a month, and reads back the ordinary month, timing, prices, extra and what it cost.
+pub fn steps_to(tab: BrowserTab, month: Str) -> List<Text> {
+  tab.click(css(".bar[aria-label='{month}']"))
+  tab.texts(css(".step b"))
+}
+
+pub fn bill_rows(tab: BrowserTab) -> List<Text> {
+  tab.texts(css(".bills td")).chunks(7).list().map(it => it.join("|"))
+}

@@ -69,3 +69,9 @@ pub fn small_household() -> List<Transaction> {
       paid("2026-04-03", "Outfitter", -60_00, category: "Refunds"),
     ]
 }
+
+// A cold climate's gas, on the 12th of each month of 2026. It comes to $1,256.
+pub fn year_of_gas() -> List<Transaction> {
+  dollars = [260, 240, 150, 70, 35, 24, 22, 22, 25, 48, 130, 230]
+  paid_monthly("2026-01-12", "Gas", dollars.map(it => it * 100))
+}

@@ -1,11 +1,11 @@
 import test_tabs { css }
-import ../helpers { open_small_household, open_with_rows }
+import ../helpers { bill_rows, open_small_household, open_with_rows }
 
 with test_tabs
 
 test "each bill is listed with its rhythm and its prices" {
   tab = open_small_household()
-  expect tab.texts(css(".bills td")).chunks(7).list().map(it => it.join("|")) == [
+  expect bill_rows(tab) == [
     "Landlord|Every month||Apr 1, 2026|$1,000.00|up 5% $1,050.00|$1,000.00",
     "Piano|Every week||Apr 30, 2026|$30.00|$30.00|$130.00",
     "Insurer|Every year||Mar 10, 2026|$1,200.00|up 10% $1,320.00|$100.00",
