@@ -1,0 +1,61 @@
+import random
+import ./helpers { books_of, day }
+import ./months { Month }
+import ./transaction { Transaction }
+
+// Each month's heating, as a percentage of January's.
+const heating = [100, 90, 55, 20, 5, 0, 0, 0, 1, 12, 45, 85]
+
+// One to three years of a heating bill, whose winter costs up to forty times its summer. It starts
+// in any season, and may rest at a flat charge while the heating is off.
+fn draw_heating_bill(edit dice: random.Rng, months_apart: Int) -> List<Transaction> {
+  (summer, winter) = (dice.between(10_00, 40_00), dice.between(50_00, 400_00))
+  (first_month, due_day) = (dice.below(12), dice.between(1, 31))
+  (delay, rests) = (dice.below(4), dice.chance(0.3))
+  count = dice.between(max(12 / months_apart, 5), 36 / months_apart)
+  var payments = List<Transaction>()
+  for number in 0..count {
+    due = day("2024-01-01").with_day(due_day).plus_months(first_month + number * months_apart)
+      else panic("it's within four years")
+    used = heating[due.month - 1]
+    metered = (summer + winter * used / 100) * dice.between(85, 115) / 100
+    payments.push(Transaction {
+      date: due.plus_days(dice.between(0, delay)) else panic("it's within four years"),
+      merchant: "Gas",
+      category: "Home",
+      cents: if rests and used <= 20 { summer } else { metered },
+    })
+  }
+
+  payments
+}
+
+test "a bill that keeps its rhythm loses no payment to the seasons" (seed: u32) {
+  var dice = random.new(seed)
+  books = books_of(draw_heating_bill(edit dice, each(1, 3)))
+  expect books.streams.size == 1 and books.streams[0].source.pattern is :bill(_, _)
+  for month in books.period.months() { expect Month.of(books, month).due_to(:extra) == 0 }
+}
+
+test "a repair on any day leaves a heating bill as it was" (seed: u32) {
+  var dice = random.new(seed)
+  payments = draw_heating_bill(edit dice, each(1, 3))
+  near = payments[each(0, dice.below(payments.size), payments.size - 1)]
+  repair = Transaction {
+    ..near,
+    date: near.date.plus_days(dice.between(-20, 20)) else panic("it's within four years"),
+    cents: 2_500_00,
+  }
+
+  streams = books_of(payments + [repair]).streams.sorted_by(it => it.entries.size)
+  expect streams.map(it => it.entries.map(entry => entry.transaction)) == [[repair], payments]
+  expect streams[0].source.pattern == :one_time
+  expect streams[1].ordinary() == books_of(payments).ordinary().total()
+}
+
+test "a heating bill's ordinary month is a twelfth of its last year" (seed: u32) {
+  var dice = random.new(seed)
+  payments = draw_heating_bill(edit dice, 1)
+  year = payments.last_items(12).sum(it => it.cents)
+  expect (books_of(payments).ordinary().total() * 12 - year).abs() <= 6
+}
