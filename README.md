@@ -22,11 +22,15 @@ These are **proved**, for every call that returns:
 - A matched refund counts toward the category and the kind of its purchase, which is from the same merchant, on the same day or up to 120 days before. The matching never gives a purchase more back than it cost. That a refund does get matched, and to the best purchase, is only tested.
 - An ordinary month, timing, prices and extra spending add up to what a month cost, and only a bill is ever put down to prices. How the difference is otherwise divided among the three is only tested.
 
-These are **only tested**: finding bills and habits, the amounts that make up the ordinary month, reading pasted text, narrowing, saving, and everything that's drawn. The page tests compare it with a small household that was worked out by hand. The searches have been tried on made-up statements only, and they can be wrong: two similar purchases that happen to be a year apart look like a yearly bill.
+These are **only tested**: finding bills and habits, the amounts that make up the ordinary month, reading pasted text, narrowing, saving, and everything that's drawn. That a bill which keeps its rhythm loses no payment to the seasons is tested on heating bills drawn at random. The page tests compare the page with a small household that was worked out by hand. The searches have been tried on made-up statements only, and they can be wrong: two similar purchases that happen to be a year apart look like a yearly bill.
 
 ## What was decided where the brief is silent
 
 - **Bills.** A weekly one takes four payments at a set price, a monthly one three, and a yearly one two. Dates may shift by 2, 7 and 16 days. Bills every two weeks count with the weekly ones, and those every three or six months with the yearly ones. A bill has stopped once it's over 40 days overdue.
+- **Seasons.** Once it has five payments, a metered bill takes one purchase on each beat, however dear or cheap. The exception is a purchase that's over three times every other, or under a third, when the merchant has twelve or more. So a milder repair is taken for the bill if it falls on a beat that has no payment, including those just before the first and after the last. The finer points concern a *far* price, which is over four times the merchant's middle one, or under a quarter of it:
+  - The exception applies only to a far price. Off the beat, a far purchase can stand in for a missed payment only if another cost about as much.
+  - Of two purchases on one beat, the bill takes one that repeats the payment before, or else the one nearer its day. It passes over a far one that's over three times that payment, or under a third.
+  - A bill at a set price takes no far purchase, unless it has seasons. That's when its price goes both up and down and is away for three months, or when it has three different prices well above the usual one, as gas does that rests at a flat charge all summer.
 - **Habits.** A habit is a merchant that's visited in at least four weeks, and in half of the months from its first visit to its last. It has stopped after 90 days away. A category's leftover purchases are a habit too if there are at least twelve, and they turn up in half of all weeks. An unusually large purchase stays one-time.
 - **The ordinary month** has each running bill at its usual price, spread over the year, and each habit's average for the last twelve months. The usual price is the median of the bill's last year, or the mean if it varies. A bill that breaks for part of each year counts only the payments that it really has. Using the usual price is what lets a rise show as "higher prices", so the cost at the latest prices is shown beside it. One-time purchases are left out, and their average is shown too.
 - **Prices** take in a metered bill's seasons, and a habit that costs more is extra spending, since a statement doesn't show quantities.

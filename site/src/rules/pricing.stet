@@ -3,6 +3,7 @@ import ./averages { divide, median }
 import ./kinds { Cadence }
 import ./ledger { Entry }
 import ./rhythm { has_set_price }
+import ./seasons { follows_a_meter, is_far_from }
 
 // What a bill costs, going by its last year of payments.
 pub data Pricing {
@@ -17,12 +18,19 @@ pub data Pricing {
 pub fn Pricing.of(payments: [Entry], cadence: Cadence) -> Pricing {
   payments_a_year = count_in_a_year(payments, cadence)
   recent = payments.last_items(max(payments_a_year, 2)).map(Entry.cents)
-  if recent.size <= 2 or has_set_price(recent) {
+  if recent.size <= 2 or not is_metered(recent, cadence) {
     return Pricing { usual: median(recent), latest: recent[recent.size - 1], payments_a_year }
   }
 
   average = divide(recent.sum(), recent.size)
   Pricing { usual: average, latest: average, payments_a_year, is_metered: true }
+}
+
+// Only the seasons put a price in a bill that's far from its middle one.
+fn is_metered(amounts: [Int], cadence: Cadence) -> Bool {
+  if not cadence.can_vary { return not has_set_price(amounts) }
+  middle = median(amounts)
+  follows_a_meter(amounts) or amounts.any(it => is_far_from(it, middle))
 }
 
 // A month's share of a year of payments at this price.

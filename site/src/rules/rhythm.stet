@@ -1,15 +1,16 @@
 // Decides whether some purchases keep a bill's rhythm. They're always in order of date.
+import time
 import ./averages { median }
 import ./kinds { Cadence }
+import ./seasons { could_be_seasonal, has_seasons, is_far_from, leap }
 import ./transaction { Purchase }
-
-// Winter's gas may cost this many times the middle payment, and summer's this many times less.
-const widest_swing = 4
 
 // With fewer payments than this, a rhythm could be chance, so the prices have to agree too.
 const convincing_payments = 5
 
 pub data Bill { cadence: Cadence, payments: List<Purchase> }
+
+fn Bill.amounts(self) -> List<Int> { @payments.map(it => it.cents) }
 
 // Returns the bill that accounts for at least three quarters of these purchases, if there is one.
 pub fn bill_among(purchases: [Purchase]) -> Bill? {
@@ -17,25 +18,49 @@ pub fn bill_among(purchases: [Purchase]) -> Bill? {
 
   if purchases.is_empty() { return none }
   middle = median(purchases.map(it => it.cents))
-  plausible = purchases.filter(it => middle / widest_swing <= it.cents <= middle * widest_swing)
   for cadence in Cadence.all {
-    payments = follow_beat(plausible, cadence)
-    if payments.size < cadence.least_payments or payments.size * 4 < purchases.size * 3 { continue }
-    strays = plausible.size - payments.size
-    if keeps_time(payments, strays, cadence) and has_bill_prices(payments, cadence) {
-      return Bill { cadence, payments }
-    }
+    if bill_at(cadence, purchases, middle) is some(bill) { return bill }
   }
 
   none
 }
 
-pub fn days_off_beat(earlier: Purchase, later: Purchase, cadence: Cadence) -> Int {
+// Only a bill that has seasons may take in purchases that are far from the middle price.
+fn bill_at(cadence: Cadence, purchases: [Purchase], middle: Int) -> Bill? {
+  near = purchases.filter(it => not is_far_from(it.cents, middle))
+  if cadence.can_vary and near.size < purchases.size {
+    candidates = purchases.filter(
+      it => not is_far_from(it.cents, middle) or could_be_seasonal(it, purchases, cadence)
+    )
+    bill = Bill { cadence, payments: follow_beat(candidates, cadence, middle) }
+    if bill.explains(purchases, middle) and has_seasons(bill.amounts(), cadence) { return bill }
+  }
+
+  bill = Bill { cadence, payments: follow_beat(near, cadence, middle) }
+  if bill.explains(purchases, middle) { bill } else { none }
+}
+
+fn Bill.explains(self, purchases: [Purchase], middle: Int) -> Bool {
+  strays = purchases.count(it => not is_far_from(it.cents, middle))
+    - @payments.count(it => not is_far_from(it.cents, middle))
+  @payments.size >= @cadence.least_payments
+    and @payments.size * 4 >= purchases.size * 3
+    and keeps_time(@payments, strays, @cadence)
+    and has_bill_prices(@amounts(), @cadence)
+}
+
+// A bill that comes monthly or less often is due by the calendar, whatever the months' lengths.
+fn days_from_due(earlier: Purchase, later: Purchase, cadence: Cadence) -> Int {
+  if cadence.times_a_year <= 12
+      and earlier.date.plus_months(12 / cadence.times_a_year) is some(due) {
+    return time.days_between(due, later.date).abs()
+  }
+
   (earlier.days_until(later) - cadence.period_days()).abs()
 }
 
 pub fn is_on_beat(earlier: Purchase, later: Purchase, cadence: Cadence) -> Bool {
-  days_off_beat(earlier, later, cadence) <= cadence.slack_days
+  (earlier.days_until(later) - cadence.period_days()).abs() <= cadence.slack_days
 }
 
 // One price could be a rise from the other if it's at most a third higher.
@@ -47,48 +72,76 @@ pub fn has_set_price(amounts: [Int]) -> Bool {
   steps.count(((a, b)) => a == b) * 2 > steps.size
 }
 
-fn neighbors<T: Copy + Owned>(items: [T]) -> List<(T, T)> {
+pub fn neighbors<T: Copy + Owned>(items: [T]) -> List<(T, T)> {
   List.filled_by(max(items.size - 1, 0), at => (items[at], items[at + 1]))
 }
 
 // Picks one purchase for each period, which leaves out strays such as a fee or a double charge.
-fn follow_beat(purchases: [Purchase], cadence: Cadence) -> List<Purchase> {
-  var payments = List<Purchase>(), next = first_payment(purchases, cadence)
+fn follow_beat(purchases: [Purchase], cadence: Cadence, middle: Int) -> List<Purchase> {
+  var payments = List<Purchase>(), next = first_payment(purchases, cadence, middle)
   while next is some(at) {
     payments.push(purchases[at])
-    next = next_payment(payments, purchases[at + 1..], cadence).map(skipped => at + 1 + skipped)
+    next =
+      next_payment(payments, purchases[at + 1..], cadence, middle).map(skipped => at + 1 + skipped)
   }
 
   payments
 }
 
 // A purchase that's out of step with what closely follows it, as a joining fee is, can't be first.
-fn first_payment(purchases: [Purchase], cadence: Cadence) -> Int? {
+fn first_payment(purchases: [Purchase], cadence: Cadence, middle: Int) -> Int? {
   for at, purchase in purchases {
     soon = within_a_period(purchase, purchases[at + 1..], cadence)
-    if soon.is_empty() or soon.any(it => is_on_beat(purchase, it, cadence)) { return at }
+    if soon.is_empty() or soon.any(it => is_on_beat(purchase, it, cadence)) {
+      return at + best_start(purchases[at..], cadence, middle)
+    }
   }
 
   none
 }
 
-fn next_payment(paid: [Purchase], later: [Purchase], cadence: Cadence) -> Int? {
+fn next_payment(paid: [Purchase], later: [Purchase], cadence: Cadence, middle: Int) -> Int? {
   last = try paid.last()
-  best = within_a_period(last, later, cadence).find_min_by(
-    it => (
-      not is_on_beat(last, it, cadence),
-      it.cents != last.cents,
-      days_off_beat(last, it, cadence),
-    )
-  )
-  if best is some(at) and is_on_beat(last, later[at], cadence) { return at }
+  if best_beside(last, within_a_period(last, later, cadence), cadence, middle) is some(at) {
+    return at
+  }
 
   // The bill has paused, or was paid early or late. A late payment may be close to the next one.
   period = cadence.period_days()
   before_last = paid.get(paid.size - 2) else last
   was_late =
     period + cadence.slack_days < before_last.days_until(last) < 2 * period - cadence.slack_days
-  later.find_where(it => was_late or last.days_until(it) * 2 > period)
+  at = try later.find_where(it => was_late or last.days_until(it) * 2 > period)
+
+  // A far price isn't taken for an early payment until the bill is seen to go on after it.
+  ends_early = later.all(it => last.days_until(it) < period)
+  if ends_early and is_far_from(later[at].cents, middle) { return none }
+  at + best_start(later[at..], cadence, middle)
+}
+
+// The first purchase starts a run of payments, unless another leads better to the run's second.
+fn best_start(purchases: [Purchase], cadence: Cadence, middle: Int) -> Int {
+  soon = within_a_period(purchases[0], purchases, cadence)
+  second = best_beside(purchases[0], soon, cadence, middle) else return 0
+  best_beside(soon[second], soon[..second], cadence, middle) else panic("the first is on its beat")
+}
+
+// Of the purchases that are a period before or after this payment, finds the one that fits it best.
+fn best_beside(payment: Purchase, purchases: [Purchase], cadence: Cadence, middle: Int) -> Int? {
+  misfits = purchases.map(it => {
+    (earlier, later) = if it.date < payment.date { (it, payment) } else { (payment, it) }
+    (
+      not is_on_beat(earlier, later, cadence),
+      it.cents != payment.cents,
+      leap(it.cents, payment.cents, middle),
+      days_from_due(earlier, later, cadence),
+      (it.cents - payment.cents).abs(),
+    )
+  })
+
+  best = try misfits.find_min_by(it => it)
+  is_off_beat = misfits[best].0
+  if is_off_beat { none } else { best }
 }
 
 fn within_a_period(last: Purchase, later: [Purchase], cadence: Cadence) -> [Purchase] {
@@ -108,8 +161,7 @@ fn keeps_time(payments: [Purchase], strays: Int, cadence: Cadence) -> Bool {
     and drift.abs() <= cadence.slack_days + expected_days / 30
 }
 
-fn has_bill_prices(payments: [Purchase], cadence: Cadence) -> Bool {
-  amounts = payments.map(it => it.cents)
+fn has_bill_prices(amounts: [Int], cadence: Cadence) -> Bool {
   if not cadence.can_vary { return has_set_price(amounts) }
   amounts.size >= convincing_payments
     or has_set_price(amounts)

@@ -1,5 +1,5 @@
 import random
-import ./helpers { books_of, day }
+import ./helpers { books_of, day, paid, paid_monthly, year_of_gas }
 import ./months { Month }
 import ./transaction { Transaction }
 
@@ -58,4 +58,57 @@ test "a heating bill's ordinary month is a twelfth of its last year" (seed: u32)
   payments = draw_heating_bill(edit dice, 1)
   year = payments.last_items(12).sum(it => it.cents)
   expect (books_of(payments).ordinary().total() * 12 - year).abs() <= 6
+}
+
+// The amounts that aren't in any bill.
+fn left_out(transactions: [Transaction]) -> List<Int> {
+  books_of(transactions)
+    .entries()
+    .filter(it => it.source.pattern is not :bill(_, _))
+    .map(it => it.cents())
+}
+
+test "a fee or a repair on any day of the year stays out of a punctual bill" {
+  cents = each(3_00, 400_00, 900_00)
+  for date in day("2026-01-01").through(day("2026-12-31")) {
+    expect left_out(year_of_gas() + [paid("{date}", "Gas", cents)]) == [cents]
+  }
+}
+
+test "summer stays in a bill whose middle payment is a winter's" {
+  dollars = [310, 290, 260, 220, 140, 18, 12, 13, 60, 210, 270, 300]
+  expect left_out(paid_monthly("2026-01-12", "Gas", dollars.map(it => it * 100))).is_empty()
+}
+
+test "winter stays in the bill beside a missed month" {
+  var gas = year_of_gas()
+  _ = gas.remove(each(0..12))
+  expect left_out(gas).is_empty()
+}
+
+test "a winter's payment stays in the bill when it's late" {
+  var gas = year_of_gas()
+  edit late = gas[each(1, 11)]
+  late.date = late.date.with_day(24)
+  expect left_out([paid("2025-12-12", "Gas", 225_00)] + gas).is_empty()
+}
+
+test "a handset stays out of a steady bill, even in the place of a payment" {
+  calls = each(0, 1_25)
+  var phone = paid_monthly("2026-01-08", "Phone", List.filled_by(12, at => 50_00 + at % 5 * calls))
+  phone[each(0..12)].cents = 900_00
+  expect left_out(phone) == [900_00]
+}
+
+test "a trial's price isn't a season" {
+  amounts = List.filled(each(1..=3), 1_00) + List.filled(9, 50_00)
+  expect books_of(paid_monthly("2026-01-08", "News", amounts)).ordinary().total() == 50_00
+}
+
+test "a repair in the place of a payment is taken for it, up to three times the dearest" {
+  var gas = year_of_gas()
+  gas[6].cents = 780_01
+  expect left_out(gas) == [780_01]
+  gas[6].cents = 780_00
+  expect left_out(gas).is_empty()
 }
