@@ -1,5 +1,6 @@
 // The figures that a household budgets by, read back from the page for one bill at a time.
 import test_tabs { css }
+import time
 import ./helpers { bill_rows, open_with, steps_to }
 import ./rules/helpers as fixtures
 
@@ -23,4 +24,34 @@ test "a handset stays out of the phone bill" {
   tab = open_with(phone + [fixtures.paid("2026-06-09", "Phone", 900_00)])
   expect steps_to(tab, "June 2026") == ["$50.00", "$0.00", "$0.00", "+$900.00", "$950.00"]
   expect tab.texts(css(".cause-extra small")) == ["one-time"]
+}
+
+test "daycare on the 1st and the 15th is a monthly bill, and every month is ordinary" {
+  tab = open_with(fixtures.year_of_daycare([1, 15]))
+  expect bill_rows(tab) == ["Daycare|Twice a month||Dec 15, 2026|$600.00|$600.00|$1,200.00"]
+  for month in time.month_names {
+    expect steps_to(tab, "{month} 2026") == ["$1,200.00", "$0.00", "$0.00", "$0.00", "$1,200.00"]
+  }
+
+  tab.click("Monthly bills")
+  expect tab.texts(css(".answer strong")) == ["$1,200.00"]
+}
+
+test "daycare on the 5th and the 20th survives weekends and a price rise" {
+  var daycare = fixtures.year_of_daycare([5, 20])
+  for edit payment in daycare {
+    while payment.date.weekday() > 5 { payment.date = fixtures.shifted(payment.date, 1) }
+    if payment.date.month >= 10 { payment.cents = 650_00 }
+  }
+
+  tab = open_with(daycare)
+  expect bill_rows(tab) == ["Daycare|Twice a month||Dec 21, 2026|$600.00|up 8% $650.00|$1,200.00"]
+  expect tab.texts(css(".headline .figure")) == ["$1,300.00", "$0.00", "$0.00"]
+  expect steps_to(tab, "October 2026") == ["$1,200.00", "$0.00", "+$100.00", "$0.00", "$1,300.00"]
+}
+
+test "daycare every 14 days keeps its 26 payments" {
+  tab = open_with(fixtures.paid_every(14, "2026-01-02", "Daycare", List.filled(26, 600_00)))
+  expect bill_rows(tab) == ["Daycare|Every 2 weeks||Dec 18, 2026|$600.00|$600.00|$1,300.00"]
+  expect steps_to(tab, "January 2026") == ["$1,300.00", "+$500.00", "$0.00", "$0.00", "$1,800.00"]
 }

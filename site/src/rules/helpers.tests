@@ -75,3 +75,12 @@ pub fn year_of_gas() -> List<Transaction> {
   dollars = [260, 240, 150, 70, 35, 24, 22, 22, 25, 48, 130, 230]
   paid_monthly("2026-01-12", "Gas", dollars.map(it => it * 100))
 }
+
+// $600 of daycare on these days of every month of 2026.
+pub fn year_of_daycare(days: [Int]) -> List<Transaction> {
+  days.flat_map(it => paid_monthly("2026-01-{it.zero_pad(2)}", "Daycare", List.filled(12, 600_00))).sorted_by(it => it.date)
+}
+
+pub fn shifted(date: time.Date, days: Int) -> time.Date {
+  date.plus_days(days) else panic("that's too far off")
+}
