@@ -21,6 +21,11 @@ pub fn Stream.of(source: Source, entries: [Entry], period: Period) -> Stream {
   claim result.source == source and is_permutation(result.entries, entries)
   claim result.entries.sum(Entry.cents) == entries.sum(Entry.cents)
 
+  // A bill that has cost the same in each of its last twelve months counts at just that amount.
+  claim if source.pattern is :bill(_, _) and is_level(result.purchases()) {
+    result.monthly_share == cost_of_month(result.purchases(), 0)
+  }
+
   var stream = Stream { source, entries: entries.sorted_by(it => it.date()) }
   match source.pattern {
     :bill(cadence, _) => {
@@ -38,6 +43,16 @@ pub fn Stream.of(source: Source, entries: [Entry], period: Period) -> Stream {
   }
 
   stream
+}
+
+// What was paid in the month that's `back` months before the last payment's.
+spec fn cost_of_month(payments: [Entry], back: Int) -> Int {
+  last = payments.last() else return 0
+  payments.sum(it => if it.month().months_until(last.month()) == back { it.cents() } else { 0 })
+}
+
+spec fn is_level(payments: [Entry]) -> Bool {
+  every back in 1..12 { cost_of_month(payments, back) == cost_of_month(payments, 0) }
 }
 
 pub fn Stream.purchases(self) -> List<Entry> { @entries.filter(it => it.transaction.is_purchase()) }
