@@ -1,6 +1,7 @@
 // Finds all of one merchant's bills, which may be mixed with each other and with its shopping.
+import ./kinds { Cadence }
 import ./rhythm { Bill, are_similar, bill_among, is_on_beat }
-import ./transaction { Purchase }
+import ./transaction { Purchase, without }
 
 const least_repeats_in_a_crowd = 3
 const convincing_repeats = 8
@@ -9,8 +10,7 @@ const convincing_repeats = 8
 pub fn find_bills(purchases: [Purchase]) -> List<Bill> {
   var bills = List<Bill>(), rest = purchases.list()
   while next_bill(rest) is some(bill) {
-    paid = Set.of(bill.payments.map(it => it.position))
-    rest.retain(it => not paid.has(it.position))
+    rest = without(rest, bill.payments)
     bills.push(bill)
   }
 
@@ -58,8 +58,17 @@ fn carries_on(thread: [Purchase], next: Purchase) -> Bool {
 // A price that was paid only once is in no thread, so look for one on the beat at each end.
 fn with_loose_ends(take bill: Bill, purchases: [Purchase]) -> Bill {
   (first, last) = (bill.payments[0], bill.payments[bill.payments.size - 1])
-  before = purchases.filter(it => is_on_beat(it, first, bill.cadence))
-  after = purchases.filter(it => is_on_beat(last, it, bill.cadence))
+
+  // A twice-monthly payment is due a month from the next but one.
+  (skip, beat) = if bill.cadence == :twice_monthly {
+    (1, Cadence.monthly)
+  } else {
+    (0, bill.cadence)
+  }
+
+  (early, late) = (bill.payments[skip], bill.payments[bill.payments.size - 1 - skip])
+  before = purchases.filter(it => it.date < first.date and is_on_beat(it, early, beat))
+  after = purchases.filter(it => it.date > last.date and is_on_beat(late, it, beat))
   if closest_in_price(before, first.cents) is some(payment) { bill.payments.insert(0, payment) }
   if closest_in_price(after, last.cents) is some(payment) { bill.payments.push(payment) }
   bill

@@ -78,7 +78,9 @@ pub fn year_of_gas() -> List<Transaction> {
 
 // $600 of daycare on these days of every month of 2026.
 pub fn year_of_daycare(days: [Int]) -> List<Transaction> {
-  days.flat_map(it => paid_monthly("2026-01-{it.zero_pad(2)}", "Daycare", List.filled(12, 600_00))).sorted_by(it => it.date)
+  days
+    .flat_map(it => paid_monthly("2026-01-{it.zero_pad(2)}", "Daycare", List.filled(12, 600_00)))
+    .sorted_by(it => it.date)
 }
 
 pub fn shifted(date: time.Date, days: Int) -> time.Date {

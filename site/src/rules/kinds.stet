@@ -8,15 +8,17 @@ pub table Kind | label: Str {
 
 // How often a bill comes. A payment is on the beat if it's within `slack_days` of a period after
 // the one before. A bill that `can_vary` may cost something different each time, as electricity
-// does, whereas a weekly purchase that varies is somebody's shopping.
+// does, whereas a weekly purchase that varies is somebody's shopping. They're tried in this order,
+// so that a few double charges don't make a monthly bill a twice-monthly one.
 pub table Cadence | label: Str | kind: Kind | times_a_year: Int | slack_days: Int
     | least_payments: Int | can_vary: Bool {
-  weekly      | "Every week"     | :weekly  | 52 | 2  | 4 | false
-  fortnightly | "Every 2 weeks"  | :weekly  | 26 | 2  | 4 | false
-  monthly     | "Every month"    | :monthly | 12 | 7  | 3 | true
-  quarterly   | "Every 3 months" | :yearly  | 4  | 10 | 3 | true
-  half_yearly | "Every 6 months" | :yearly  | 2  | 14 | 3 | true
-  yearly      | "Every year"     | :yearly  | 1  | 16 | 2 | true
+  weekly        | "Every week"     | :weekly  | 52 | 2  | 4 | false
+  fortnightly   | "Every 2 weeks"  | :weekly  | 26 | 2  | 4 | false
+  monthly       | "Every month"    | :monthly | 12 | 7  | 3 | true
+  twice_monthly | "Twice a month"  | :monthly | 24 | 4  | 6 | false
+  quarterly     | "Every 3 months" | :yearly  | 4  | 10 | 3 | true
+  half_yearly   | "Every 6 months" | :yearly  | 2  | 14 | 3 | true
+  yearly        | "Every year"     | :yearly  | 1  | 16 | 2 | true
 }
 
 pub fn Cadence.period_days(self) -> Int { 365 / @times_a_year }

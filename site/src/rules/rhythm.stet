@@ -4,6 +4,7 @@ import ./averages { median }
 import ./kinds { Cadence }
 import ./seasons { could_be_seasonal, has_seasons, is_far_from, leap }
 import ./transaction { Purchase }
+import ./twice_monthly { follow_two_days, keeps_to_the_calendar }
 
 // With fewer payments than this, a rhythm could be chance, so the prices have to agree too.
 const convincing_payments = 5
@@ -19,7 +20,14 @@ pub fn bill_among(purchases: [Purchase]) -> Bill? {
   if purchases.is_empty() { return none }
   middle = median(purchases.map(it => it.cents))
   for cadence in Cadence.all {
-    if bill_at(cadence, purchases, middle) is some(bill) { return bill }
+    bill = bill_at(cadence, purchases, middle) else continue
+
+    // The 1st and the 15th can pass for every two weeks.
+    if cadence == :fortnightly and keeps_to_the_calendar(bill.payments) {
+      return twice_monthly_bill(purchases, middle) else bill
+    }
+
+    return bill
   }
 
   none
@@ -27,6 +35,7 @@ pub fn bill_among(purchases: [Purchase]) -> Bill? {
 
 // Only a bill that has seasons may take in purchases that are far from the middle price.
 fn bill_at(cadence: Cadence, purchases: [Purchase], middle: Int) -> Bill? {
+  if cadence == :twice_monthly { return twice_monthly_bill(purchases, middle) }
   near = purchases.filter(it => not is_far_from(it.cents, middle))
   if cadence.can_vary and near.size < purchases.size {
     candidates = purchases.filter(
@@ -40,17 +49,26 @@ fn bill_at(cadence: Cadence, purchases: [Purchase], middle: Int) -> Bill? {
   if bill.explains(purchases, middle) { bill } else { none }
 }
 
+fn twice_monthly_bill(purchases: [Purchase], middle: Int) -> Bill? {
+  near = purchases.filter(it => not is_far_from(it.cents, middle))
+  bill = Bill { cadence: :twice_monthly, payments: try follow_two_days(near, middle) }
+  if bill.is_enough_of(purchases) and has_set_price(bill.amounts()) { bill } else { none }
+}
+
+fn Bill.is_enough_of(self, purchases: [Purchase]) -> Bool {
+  @payments.size >= @cadence.least_payments and @payments.size * 4 >= purchases.size * 3
+}
+
 fn Bill.explains(self, purchases: [Purchase], middle: Int) -> Bool {
   strays = purchases.count(it => not is_far_from(it.cents, middle))
     - @payments.count(it => not is_far_from(it.cents, middle))
-  @payments.size >= @cadence.least_payments
-    and @payments.size * 4 >= purchases.size * 3
+  @is_enough_of(purchases)
     and keeps_time(@payments, strays, @cadence)
     and has_bill_prices(@amounts(), @cadence)
 }
 
 // A bill that comes monthly or less often is due by the calendar, whatever the months' lengths.
-fn days_from_due(earlier: Purchase, later: Purchase, cadence: Cadence) -> Int {
+pub fn days_from_due(earlier: Purchase, later: Purchase, cadence: Cadence) -> Int {
   if cadence.times_a_year <= 12
       and earlier.date.plus_months(12 / cadence.times_a_year) is some(due) {
     return time.days_between(due, later.date).abs()

@@ -29,8 +29,13 @@ pub fn Stream.of(source: Source, entries: [Entry], period: Period) -> Stream {
   var stream = Stream { source, entries: entries.sorted_by(it => it.date()) }
   match source.pattern {
     :bill(cadence, _) => {
-      stream.pricing = Pricing.of(stream.purchases(), cadence)
-      stream.monthly_share = stream.pricing.spread(stream.pricing.usual)
+      payments = stream.purchases()
+      stream.pricing = Pricing.of(payments, cadence)
+
+      // A year of equal months outweighs the cadence. The last month may not be over yet.
+      stream.monthly_share = level_cost(payments)
+        else level_cost(payments, back: 1)
+        else stream.pricing.spread(stream.pricing.usual)
       stream.has_stopped = stream.idle_days(period) > cadence.period_days() + days_of_grace
     }
     :habit => {
@@ -45,6 +50,29 @@ pub fn Stream.of(source: Source, entries: [Entry], period: Period) -> Stream {
   stream
 }
 
+// What each of twelve months cost, if they all cost the same. The latest of them is `back` months
+// before the last payment's.
+fn level_cost(payments: [Entry], back: Int = 0) -> Int? {
+  claim if back == 0 and is_level(payments) { result == cost_of_month(payments, 0) }
+
+  last = (try payments.last()).month()
+  var costs = [0; 12]
+  for done, payment in payments {
+    invariant every at in 0..12 {
+      costs[at] == payments[..done].sum(it => if it.month().months_until(last) == back + at {
+        it.cents()
+      } else {
+        0
+      })
+    }
+
+    age = payment.month().months_until(last) - back
+    if 0 <= age < 12 { costs[age] += payment.cents() }
+  }
+
+  if costs[0] > 0 and costs.all(it => it == costs[0]) { costs[0] } else { none }
+}
+
 // What was paid in the month that's `back` months before the last payment's.
 spec fn cost_of_month(payments: [Entry], back: Int) -> Int {
   last = payments.last() else return 0
@@ -53,6 +81,7 @@ spec fn cost_of_month(payments: [Entry], back: Int) -> Int {
 
 spec fn is_level(payments: [Entry]) -> Bool {
   every back in 1..12 { cost_of_month(payments, back) == cost_of_month(payments, 0) }
+    and cost_of_month(payments, 0) > 0
 }
 
 pub fn Stream.purchases(self) -> List<Entry> { @entries.filter(it => it.transaction.is_purchase()) }
@@ -64,7 +93,8 @@ pub fn Stream.ordinary(self) -> Int {
 
 pub fn Stream.at_latest_price(self) -> Int {
   match @source.pattern {
-    :bill(_, _) if not @has_stopped => @pricing.spread(@pricing.latest)
+    :bill(_, _) if not @has_stopped =>
+      @monthly_share + @pricing.spread(@pricing.latest) - @pricing.spread(@pricing.usual)
     else => @ordinary()
   }
 }

@@ -12,3 +12,8 @@ pub fn Transaction.is_refund(self) -> Bool { @cents < 0 }
 pub data Purchase { position: Size, date: time.Date, cents: Int }
 
 pub fn Purchase.days_until(self, later: Purchase) -> Int { time.days_between(@date, later.date) }
+
+pub fn without(purchases: [Purchase], payments: [Purchase]) -> List<Purchase> {
+  paid = Set.of(payments.map(it => it.position))
+  purchases.filter(it => not paid.has(it.position))
+}

@@ -1,6 +1,6 @@
 import random
 import time
-import ./helpers { books_of, day, shifted }
+import ./helpers { books_of, day, paid, paid_every, paid_monthly, shifted, year_of_daycare }
 import ./split { Split }
 import ./transaction { Transaction }
 
@@ -68,4 +68,90 @@ test "a bill that has cost the same in every month of a year adds just that" (se
   count = 12 * times + each(0, 1, dice.below(24))
   books = books_of(daycare_due(dates[from..from + count], 0))
   expect books.ordinary().total() == times * 600_00 and books.at_latest_prices() == times * 600_00
+}
+
+test "it takes six payments at a set price" {
+  expect rhythms(year_of_daycare([5, 20])[..6]) == ["Twice a month: 6"]
+  expect not rhythms(year_of_daycare([5, 20])[..5]).has("Twice a month: 5")
+
+  var shopping = year_of_daycare([5, 20])
+  for at, edit purchase in shopping { purchase.cents += at }
+
+  expect rhythms(shopping) == ["Habits: 24"]
+}
+
+test "a short history that fits both goes by whether every other payment is 28 days on" {
+  dates = ["02-01", "02-15", "03-01", "03-15"].map(it => day("2026-{it}"))
+  (fifth, sixth, rhythm) = each(
+    ("04-01", "04-15", "Twice a month"),
+    ("03-29", "04-12", "Every 2 weeks"),
+    ("03-30", "04-14", "Every 2 weeks"),  // This is a tie.
+  )
+  expect rhythms(daycare_due(dates + [day("2026-{fifth}"), day("2026-{sixth}")], 0))
+    == ["{rhythm}: 6"]
+}
+
+test "two days that are close together aren't mistaken for the day between" {
+  dates = List.filled_by(9, at => day("2023-11-18").plus_months(at) else panic("it's in 2024"))
+    + List.filled_by(9, at => day("2023-12-13").plus_months(at) else panic("it's in 2024"))
+  expect rhythms(daycare_due(dates, 1)) == ["Twice a month: 18"]
+}
+
+test "a late payment stays in the bill, and a missed one doesn't break it" {
+  var daycare = year_of_daycare([1, 15])
+  edit late = daycare[each(1..24)]
+  late.date = shifted(late.date, 9)
+  _ = daycare.remove(10)
+  expect rhythms(daycare) == ["Twice a month: 23"]
+  expect books_of(daycare).ordinary() == Split { monthly: 1_200_00 }
+}
+
+test "a fee or a double charge on any day stays out" {
+  cents = each(25_00, 200_00, 600_00)
+  for date in day("2026-01-01").through(day("2026-12-27")) {
+    daycare = year_of_daycare([1, 15]) + [paid("{date}", "Daycare", cents)]
+    expect rhythms(daycare).sorted() == ["One-time: 1", "Twice a month: 24"]
+    expect books_of(daycare).at_latest_prices() == 1_200_00
+  }
+}
+
+test "it's found among shopping, with a price that's been paid only once" {
+  var daycare = year_of_daycare(each([1, 15], [3, 10]))
+  daycare[23].cents = 650_00
+  books =
+    books_of(daycare + paid_every(11, "2026-01-04", "Daycare", List.filled_by(30, at => 9_00 + at)))
+  expect books.ordinary().monthly == 1_200_00
+  expect books.at_latest_prices() - books.ordinary().total() == 100_00
+}
+
+test "a summer's break counts only the payments that were made" {
+  terms = ["2024-09-01", "2024-09-15", "2025-09-01", "2025-09-15"].flat_map(
+    it => paid_monthly(it, "Daycare", List.filled(9, 600_00))
+  )
+  expect books_of(terms).ordinary() == Split { monthly: 900_00 }
+}
+
+test "other rhythms aren't taken for twice a month" {
+  expect rhythms(paid_every(each(10, 11, 18, 21), "2026-01-01", "Barber", List.filled(12, 30_00)))
+    == ["Habits: 12"]
+
+  visits = ["01-03", "01-22", "02-07", "02-18", "03-10", "03-26"].map(
+    it => paid("2026-{it}", "Barber", 30_00)
+  )
+  expect rhythms(visits) == ["Habits: 6"]
+
+  music = paid_monthly("2026-01-03", "Apps", List.filled(12, 9_99))
+  expect rhythms(music + paid_monthly("2026-01-18", "Apps", List.filled(12, 11_99)))
+    == ["Every month: 12", "Every month: 12"]
+  expect rhythms(music + music[4..7]) == ["Every month: 12", "Every month: 3"]
+}
+
+test "a month's fee counts as itself, though it's split over four weeks or five" {
+  var lessons = paid_every(7, "2026-01-01", "Piano", List.filled(53, 0))
+  months = lessons.map(it => it.date.month)
+  for edit lesson in lessons {
+    lesson.cents = 400_00 / months.count(it => it == lesson.date.month)
+  }
+
+  expect books_of(lessons).ordinary() == Split { weekly: 400_00 }
 }
