@@ -81,3 +81,29 @@ test "transactions are still shown when the browser has no room to keep them" {
   tab.click("Find my ordinary month")
   expect tab.texts(css(".answer strong")) == ["€40.00"]
 }
+
+test "income from a merchant who was also paid is left out, and listed" {
+  tab = open_tab("/")
+  tab.click("Paste your own")
+  tab.paste(
+    "Rows",
+    "2026-01-03,Venmo,80.00,Kids\n2026-01-15,Venmo,-2100.00,Income\n2026-01-20,Deli,17.00,Food",
+  )
+  expect tab.texts(css(".preview :is(p, li)")) == [
+    "2 transactions from Jan 3, 2026 to Jan 20, 2026, for $97.00 in all.",
+    "1 row will be left out:",
+    "Line 2 (Venmo): it looks like income or a transfer.",
+  ]
+  tab.click("Find my ordinary month")
+  expect tab.is_visible("Why January 2026 cost $97.00")
+}
+
+test "a refund that's filed as income reduces its purchase's category" {
+  tab = open_with_rows(
+    "2026-01-03,Shoe Shop,80.00,Clothes\n2026-01-15,Shoe Shop,-80.00,Income\n2026-01-20,Deli,17.00,Food"
+  )
+  expect tab.texts(css(".provenance")) == ["Your 3 transactions, Jan 1, 2026 to Jan 20, 2026"]
+  expect tab.is_visible("Why January 2026 cost $17.00")
+  tab.click("Clothes")
+  expect tab.is_visible("Why January 2026 cost $0.00")
+}
