@@ -1,4 +1,6 @@
-import ../rules/helpers { paid }
+import random
+import ../rules/helpers { day, paid, shifted }
+import ../rules/ledger { classify }
 
 test "a bank's export becomes tidy transactions, without the paycheck" {
   text = """
@@ -67,4 +69,41 @@ test "no text makes the reader panic" (date: Text, merchant: Text, amount: Text)
 test "a shop's refund is kept even if the bank calls it income, but a tax refund isn't" {
   text = "2026-01-05,Shop,40,Toys\n2026-01-06,Shop,9,Toys\n2026-01-09,Shop,-40,Income\n2026-01-10,Tax refund,-900,Income"
   expect Pasted { text }.read().transactions.map(it => it.cents) == [40_00, 9_00, -40_00]
+}
+
+test "money that's filed as income is kept just when it's the matched refund of a purchase" (
+  seed: u32,
+) {
+  var dice = random.new(seed)
+  categories = ["Toys", "Refunds", "Income", "INCOME", "Other income"]
+  rows = [paid("2026-03-01", "Shop", 40_00), paid("2026-03-01", "Venmo", 80_00)]
+    + List.filled_by(dice.below(12), _ => Transaction {
+      date: shifted(day("2026-01-01"), dice.below(300)),
+      merchant: ["Shop", "Venmo"][dice.below(2)],
+      category: categories[dice.below(categories.size)],
+      cents: [40_00, 80_00, -30_00, -40_00, -80_00, -2_100_00][dice.below(6)],
+    })
+
+  text = rows.map(it => "{it.date},{it.merchant},{it.cents / 100},{it.category}").join("\n")
+  statement = Pasted { text, spending_sign: :positive }.read()
+
+  // No income lowers spending in the books, except as a matched refund.
+  for entry in classify(statement.transactions) {
+    if entry.cents() < 0 and categories[2..].has(entry.transaction.category) {
+      expect entry.refund_of is not none
+    }
+  }
+
+  // Nothing else is left out, and what's left out is listed.
+  var kept = List<Transaction>(), listed = List<(Int, Problem)>()
+  for at, entry in classify(rows) {
+    if entry.cents() < 0 and categories[2..].has(rows[at].category) and entry.refund_of is none {
+      listed.push((at + 1, :not_spending))
+    } else {
+      kept.push(rows[at])
+    }
+  }
+
+  expect statement.transactions == kept
+  expect statement.skipped.map(it => (it.line, it.problem)) == listed
 }
