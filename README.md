@@ -23,7 +23,7 @@ These are **proved**, for every call that returns:
 - A bill that has cost the same in each of the twelve months up to its last payment has just that amount as its monthly share. Finding the bill and its payments, and whether it's still running, are only tested.
 - An ordinary month, timing, prices and extra spending add up to what a month cost, and only a bill is ever put down to prices. How the difference is otherwise divided among the three is only tested.
 
-These are **only tested**: finding bills and habits, the amounts that make up the ordinary month, reading pasted text, narrowing, saving, and everything that's drawn. That a bill which keeps its rhythm loses no payment to the seasons is tested on heating bills drawn at random. The page tests compare the page with a small household that was worked out by hand. The searches have been tried on made-up statements only, and they can be wrong: two similar purchases that happen to be a year apart look like a yearly bill.
+These are **only tested**: finding bills and habits, the amounts that make up the ordinary month, reading pasted text, narrowing, saving, and everything that's drawn. Statements drawn at random test that a bill which keeps its rhythm loses no payment to the seasons, that twice a month is told from every two weeks, and that money filed as income lowers spending only as a matched refund. The page tests compare the page with a small household that was worked out by hand. The searches have been tried on made-up statements only, and they can be wrong: two similar purchases that happen to be a year apart look like a yearly bill.
 
 ## What was decided where the brief is silent
 
@@ -37,7 +37,7 @@ These are **only tested**: finding bills and habits, the amounts that make up th
 - **The ordinary month** has each running bill at its usual price, spread over the year, and each habit's average for the last twelve months. The usual price is the median of the bill's last year, or the mean if it varies. A bill that has cost the same in each of its last twelve months, or in the twelve before its latest, counts at that amount. A bill that breaks for part of each year counts only the payments that it really has. Using the usual price is what lets a rise show as "higher prices", so the cost at the latest prices is shown beside it. One-time purchases are left out, and their average is shown too.
 - **Prices** take in a metered bill's seasons, and a habit that costs more is extra spending, since a statement doesn't show quantities.
 - **Refunds** count in the month that they arrive, and between months they're timing. One with no matching purchase is one-time, in its own category.
-- **Rows left out** are counted and explained before you confirm. They're those that can't be read, those whose category is a transfer, a card payment or pay, and money in from someone who was never paid, unless it's called a refund. A transfer out with no such category counts as spending, and identical rows are all kept. A statement has one currency: $, € or £.
+- **Rows left out** are counted and explained before you confirm. They're those that can't be read, those whose category is a transfer, a card payment or pay, and money in from someone who was never paid, unless it's called a refund. Money in whose category has the word "income" is kept only if it's matched to a purchase as its refund, whole or partial, and is otherwise listed as income. A transfer out with no such category counts as spending, and identical rows are all kept. A statement has one currency: $, € or £.
 
 ## The code
 

@@ -1,6 +1,7 @@
 // Reads pasted text as transactions. A row that isn't one is listed, with the reason.
 import json { Json }
 import time
+import ../rules/refunds { match_refunds }
 import ../rules/transaction { Transaction }
 import ./amounts { currency_signs }
 import ./categories { guess_category }
@@ -53,17 +54,41 @@ fn sort_out(rows: [Row], conventions: Conventions) -> Statement {
   // No row is dropped without a word.
   claim result.transactions.size + result.skipped.size == rows.size
 
-  var statement = Statement {}
-  for row in rows {
+  var statement = Statement {}, readable = List<(Row, Transaction)>()
+  for at, row in rows {
+    invariant statement.transactions.is_empty() and statement.skipped.size + readable.size == at
+
     transaction = conventions.transaction(row) catch problem {
-      statement.skipped.push(Skipped { line: row.line, description: row.description, problem })
+      statement.skip(row, problem)
       continue
     }
 
-    statement.transactions.push(transaction)
+    readable.push((row, transaction))
   }
 
+  // What isn't matched takes nothing from a purchase, so the ledger finds the same matches without
+  // it.
+  matches = match_refunds(readable.map(it => it.1))
+  for at, (row, transaction) in readable {
+    invariant statement.transactions.size + statement.skipped.size + readable.size - at == rows.size
+
+    if is_filed_as_income(transaction) and not matches.has(at) {
+      statement.skip(row, :not_spending)
+    } else {
+      statement.transactions.push(transaction)
+    }
+  }
+
+  statement.skipped.sort_by(it => it.line)
   statement
+}
+
+fn Statement.skip(edit self, row: Row, problem: Problem) {
+  @skipped.push(Skipped { line: row.line, description: row.description, problem })
+}
+
+fn is_filed_as_income(transaction: Transaction) -> Bool {
+  transaction.cents < 0 and letters_of(transaction.category).contains("income")
 }
 
 data Merchant { name: Text, category: Text }
@@ -122,7 +147,8 @@ fn Conventions.transaction(self, row: Row) -> Transaction {
 
   name = merchant_name(row.description)
   known = @merchants.get(key_of(name))
-  is_income = cents < 0 and known is none and not is_called_a_refund(row)
+  is_income =
+    cents < 0 and known is none and not mentions_refund("{row.description} {row.category}")
   if is_income or not_spending.has(letters_of(row.category)) { fail Problem.not_spending }
 
   given = if row.category.is_empty() { known?.category else "" } else { row.category }
@@ -133,9 +159,4 @@ fn Conventions.transaction(self, row: Row) -> Transaction {
     category: if given.is_empty() { guess_category(merchant) } else { given },
     cents,
   }
-}
-
-// A tax refund is income, and not the return of a purchase.
-fn is_called_a_refund(row: Row) -> Bool {
-  mentions_refund("{row.description} {row.category}") and letters_of(row.category) != "income"
 }
