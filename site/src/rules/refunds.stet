@@ -77,8 +77,8 @@ fn Matcher.latest_purchase(self, refund: Transaction, must_be_whole: Bool) -> Si
 
   var latest: Size? = none
   for at, purchase in @transactions {
-    if not could_refund(refund, purchase) or @unrefunded[at] < -refund.cents { continue }
     if must_be_whole and purchase.cents != -refund.cents { continue }
+    if not could_refund(refund, purchase) or @unrefunded[at] < -refund.cents { continue }
     if latest is some(other) and recency(@transactions[other]) > recency(purchase) { continue }
     latest = at
   }
