@@ -23,18 +23,18 @@ These are **proved**, for every call that returns:
 - A bill that has cost the same in each of the twelve months up to its last payment has just that amount as its monthly share. Finding the bill and its payments, and whether it's still running, are only tested.
 - An ordinary month, timing, prices and extra spending add up to what a month cost, and only a bill is ever put down to prices. How the difference is otherwise divided among the three is only tested.
 
-These are **only tested**: finding bills and habits, the amounts that make up the ordinary month, reading pasted text, narrowing, saving, and everything that's drawn. Statements drawn at random test that a bill which keeps its rhythm loses no payment to the seasons, that twice a month is told from every two weeks, and that money filed as income lowers spending only as a matched refund. The page tests compare the page with a small household that was worked out by hand. The searches have been tried on made-up statements only, and they can be wrong: two similar purchases that happen to be a year apart look like a yearly bill.
+These are **only tested**: finding bills and habits, the amounts that make up the ordinary month, reading pasted text, narrowing, saving, and everything that's drawn. Statements drawn at random test that a bill which keeps its rhythm loses no payment to the seasons, that twice a month is told from every two weeks, and that money filed as income lowers spending only as a matched refund. The page tests compare the page with a small household that was worked out by hand. The searches have been tried on made-up statements only, and they can be wrong: two similar purchases that happen to be a year apart look like a yearly bill, and a few months of fairly regular visits at one price can look like a twice-monthly one.
 
 ## What was decided where the brief is silent
 
 - **Bills.** A weekly one takes four payments at a set price, a monthly one three, and a yearly one two. Dates may shift by 2, 7 and 16 days. Bills every two weeks count with the weekly ones, and those every three or six months with the yearly ones. A bill has stopped once it's over 40 days overdue.
 - **Twice a month.** Such a bill takes six payments at a set price, has 24 a year, and counts with the monthly ones. It keeps to any two days of the month: four payments in five are within 4 days of theirs, and those average under two days off. Where a history fits every two weeks as well, each payment is compared with the one after next. If those gaps are nearer, in all, to a calendar month than to 28 days, the bill is twice a month, and otherwise it's every two weeks. Three payments a month are a habit.
-- **Seasons.** Once it has five payments, a metered bill takes one purchase on each beat, however dear or cheap. The exception is a purchase that's over three times every other, or under a third, when the merchant has twelve or more. So a milder repair is taken for the bill if it falls on a beat that has no payment, including those just before the first and after the last. The finer points concern a *far* price, which is over four times the merchant's middle one, or under a quarter of it:
-  - The exception applies only to a far price. Off the beat, a far purchase can stand in for a missed payment only if another cost about as much.
+- **Seasons.** Once it has five payments, a metered bill takes one purchase on each beat, however dear or cheap. So a repair is taken for the bill if it falls on a beat that has no payment, including those just before the first and after the last. The finer points concern a *far* price, which is over four times the merchant's middle one, or under a quarter of it:
+  - A far purchase isn't added at either end if the merchant has twelve others, and it's over three times each of them, or under a third. Off the beat, a far one can stand in for a missed payment only if another cost about as much.
   - Of two purchases on one beat, the bill takes one that repeats the payment before, or else the one nearer its day. It passes over a far one that's over three times that payment, or under a third.
   - A bill at a set price takes no far purchase, unless it has seasons. That's when its price goes both up and down and is away for three months, or when it has three different prices well above the usual one, as gas does that rests at a flat charge all summer.
 - **Habits.** A habit is a merchant that's visited in at least four weeks, and in half of the months from its first visit to its last. It has stopped after 90 days away. A category's leftover purchases are a habit too if there are at least twelve, and they turn up in half of all weeks. An unusually large purchase stays one-time.
-- **The ordinary month** has each running bill at its usual price, spread over the year, and each habit's average for the last twelve months. The usual price is the median of the bill's last year, or the mean if it varies. A bill that has cost the same in each of its last twelve months, or in the twelve before its latest, counts at that amount. A bill that breaks for part of each year counts only the payments that it really has. Using the usual price is what lets a rise show as "higher prices", so the cost at the latest prices is shown beside it. One-time purchases are left out, and their average is shown too.
+- **The ordinary month** has each running bill at its usual price, spread over the year, and each habit's average for the last twelve months. The usual price is the median of the bill's last year, or the mean if it varies, even if only in winter. A bill that has cost the same in each of its last twelve months, or in the twelve before its latest, counts at that amount. A bill that breaks for part of each year counts only the payments that it really has. Using the usual price is what lets a rise show as "higher prices", so the cost at the latest prices is shown beside it. One-time purchases are left out, and their average is shown too.
 - **Prices** take in a metered bill's seasons, and a habit that costs more is extra spending, since a statement doesn't show quantities.
 - **Refunds** count in the month that they arrive, and between months they're timing. One with no matching purchase is one-time, in its own category.
 - **Rows left out** are counted and explained before you confirm. They're those that can't be read, those whose category is a transfer, a card payment or pay, and money in from someone who was never paid, unless it's called a refund. Money in whose category has the word "income" is kept only if it's matched to a purchase as its refund, whole or partial, and is otherwise listed as income. A transfer out with no such category counts as spending, and identical rows are all kept. A statement has one currency: $, € or £.

@@ -12,7 +12,7 @@ import ./rows { Row, read_rows }
 // A mistyped year would stretch the chart over decades, and make every bill look long stopped.
 const most_years_from_middle = 10
 
-// "Income" isn't here, since some banks file refunds under it.
+// "Income" isn't here, since some banks file refunds under it. `sort_out` keeps just those.
 const not_spending: List<Text> = [
   "salary", "paycheck", "transfer", "transfers", "creditcardpayment",
 ]

@@ -27,12 +27,14 @@ pub fn leap(cents: Int, beside: Int, middle: Int) -> Int {
 // A far price could be a season's if it's a period away from another purchase. If it was paid early
 // or late, another purchase has to have cost about as much.
 pub fn could_be_seasonal(purchase: Purchase, purchases: [Purchase], cadence: Cadence) -> Bool {
-  // In a whole year, even the coldest month has another that comes near it.
-  is_alone = purchases.all(it => it == purchase or is_steep(it.cents, purchase.cents))
-  if is_alone and purchases.size >= 12 { return false }
+  if purchases.any(it => it != purchase and are_similar(it.cents, purchase.cents)) { return true }
+  follows = purchases.any(it => is_on_beat(it, purchase, cadence))
+  leads = purchases.any(it => is_on_beat(purchase, it, cadence))
 
-  purchases.any(it => it != purchase and are_similar(it.cents, purchase.cents))
-    or purchases.any(it => is_on_beat(it, purchase, cadence) or is_on_beat(purchase, it, cadence))
+  // Twelve others have been through every season, so a price that's nothing like theirs doesn't
+  // lengthen the bill. It only fills a beat inside it.
+  is_alone = purchases.all(it => it == purchase or is_steep(it.cents, purchase.cents))
+  if is_alone and purchases.size > 12 { follows and leads } else { follows or leads }
 }
 
 // A meter may rest at a flat charge all summer, so that only its winter's prices give it away.

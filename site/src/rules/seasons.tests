@@ -93,11 +93,15 @@ test "a winter's payment stays in the bill when it's late" {
   expect left_out([paid("2025-12-12", "Gas", 225_00)] + gas).is_empty()
 }
 
-test "a handset stays out of a steady bill, even in the place of a payment" {
-  calls = each(0, 1_25)
-  var phone = paid_monthly("2026-01-08", "Phone", List.filled_by(12, at => 50_00 + at % 5 * calls))
+test "a handset stays out of a set price, even in the place of a payment" {
+  var phone = paid_monthly("2026-01-08", "Phone", List.filled(12, 50_00))
   phone[each(0..12)].cents = 900_00
   expect left_out(phone) == [900_00]
+}
+
+test "a handset stays out of a year's metered bill, even on the beat before or after it" {
+  phone = paid_monthly("2026-01-08", "Phone", List.filled_by(12, at => 50_00 + at % 5 * 1_25))
+  expect left_out(phone + [paid(each("2025-12-08", "2027-01-08"), "Phone", 900_00)]) == [900_00]
 }
 
 test "a trial's price isn't a season" {
@@ -105,10 +109,8 @@ test "a trial's price isn't a season" {
   expect books_of(paid_monthly("2026-01-08", "News", amounts)).ordinary().total() == 50_00
 }
 
-test "a repair in the place of a payment is taken for it, up to three times the dearest" {
+test "a metered bill's only payment of a month belongs to it, however dear or cheap" {
   var gas = year_of_gas()
-  gas[6].cents = 780_01
-  expect left_out(gas) == [780_01]
-  gas[6].cents = 780_00
+  gas[each(0..12)].cents = each(4_00, 900_00)
   expect left_out(gas).is_empty()
 }
