@@ -23,7 +23,7 @@ These are **proved**, for every call that returns:
 - A bill that has cost the same in each of the twelve months up to its last payment has just that amount as its monthly share. Finding the bill and its payments, and whether it's still running, are only tested.
 - An ordinary month, timing, prices and extra spending add up to what a month cost, and only a bill is ever put down to prices. How the difference is otherwise divided among the three is only tested.
 
-These are **only tested**: finding bills and habits, the amounts that make up the ordinary month, reading pasted text, narrowing, saving, and everything that's drawn. Statements drawn at random test that a bill which keeps its rhythm loses no payment to the seasons, that twice a month is told from every two weeks, and that money filed as income lowers spending only as a matched refund. The page tests compare the page with a small household that was worked out by hand. The searches have been tried on made-up statements only, and they can be wrong: two similar purchases that happen to be a year apart look like a yearly bill, and a few months of fairly regular visits at one price can look like a twice-monthly one.
+These are **only tested**: finding bills and habits, the other amounts that make up the ordinary month, reading pasted text, narrowing, saving, and everything that's drawn. Statements drawn at random test that a bill which keeps its rhythm loses no payment to the seasons, that twice a month is told from every two weeks, and that money filed as income lowers spending only as a matched refund. The page tests compare the page with a small household that was worked out by hand. The searches have been tried on made-up statements only, and they can be wrong: two similar purchases that happen to be a year apart look like a yearly bill, and a few months of fairly regular visits at one price can look like a twice-monthly one.
 
 ## What was decided where the brief is silent
 
