@@ -21,6 +21,17 @@ pub table Cadence | label: Str | kind: Kind | times_a_year: Int | slack_days: In
   yearly        | "Every year"     | :yearly  | 1  | 16 | 2 | true
 }
 
+// The fewest payments that README.md lets a bill have. They're written out again for the claims, so
+// that a slip in the table can't loosen those too.
+pub spec fn payments_to_establish(cadence: Cadence) -> Int {
+  match cadence {
+    :twice_monthly => 6
+    :weekly | :fortnightly => 4
+    :monthly | :quarterly | :half_yearly => 3
+    :yearly => 2
+  }
+}
+
 pub fn Cadence.period_days(self) -> Int { 365 / @times_a_year }
 
 // How a purchase recurs. A merchant may send several bills, which `number` tells apart. A

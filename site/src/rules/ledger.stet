@@ -2,7 +2,7 @@
 // so the claims here hold however those are tuned.
 import time
 import ./corrections { Corrections }
-import ./kinds { Kind, Pattern }
+import ./kinds { Kind, Pattern, payments_to_establish }
 import ./patterns { propose_patterns }
 import ./refunds { could_refund, match_refunds }
 import ./transaction { Transaction }
@@ -40,14 +40,17 @@ pub fn classify(transactions: [Transaction], corrections: Corrections = Map()) -
     }
   }
 
+  // A bill has enough payments of its own, whatever else was bought from its merchant.
+  claim every entry in result { is_established(entry.source, result) }
+
   // Two purchases alone never establish a monthly bill.
   claim every entry in result {
-    if entry.source.kind() == :monthly { purchases_from(transactions, entry.source) >= 3 }
+    if entry.source.kind() == :monthly { payments_to(entry.source, result) >= 3 }
   }
 
   sources = established_sources(transactions, propose_patterns(transactions, corrections))
   matches = match_refunds(transactions)
-  List.filled_by(transactions.size, at => {
+  entries = List.filled_by(transactions.size, at => {
     refund_of = matches.get(at)?.purchase
     original = refund_of else at
     Entry {
@@ -57,12 +60,28 @@ pub fn classify(transactions: [Transaction], corrections: Corrections = Map()) -
       bought_on: transactions[original].date,
     }
   })
+
+  prove every source in sources {
+    payments_to(source, entries) == purchases_given(source, sources, transactions)
+  } by {
+    purchases_keep_their_sources(source, sources, transactions, entries)
+  }
+
+  entries
 }
 
-spec fn purchases_from(transactions: [Transaction], source: Source) -> Int {
-  transactions.count(
-    it => it.cents > 0 and it.merchant == source.merchant and it.category == source.category
-  )
+pub spec fn payments_to(source: Source, entries: [Entry]) -> Int {
+  entries.count(it => it.source == source and it.transaction.cents > 0)
+}
+
+pub spec fn is_established(source: Source, entries: [Entry]) -> Bool {
+  :bill(cadence, _) = source.pattern else return true
+  payments_to(source, entries) >= payments_to_establish(cadence)
+}
+
+// `sources` has one for each of the first transactions.
+spec fn purchases_given(source: Source, sources: [Source], transactions: [Transaction]) -> Int {
+  range_list(0, sources.size).count(at => sources[at] == source and transactions[at].cents > 0)
 }
 
 // A proposed bill stands only if it has as many payments as its cadence calls for.
@@ -74,13 +93,15 @@ fn established_sources(transactions: [Transaction], patterns: [Pattern]) -> List
   }
 
   claim every source in result {
-    if source.kind() == :monthly { purchases_from(transactions, source) >= 3 }
+    if source.pattern is :bill(cadence, _) {
+      purchases_given(source, result, transactions) >= payments_to_establish(cadence)
+    }
   }
 
   var proposed = List<Source>(), payments = Map<Source, Int>()
   for at, transaction in transactions {
     invariant every source, count in payments {
-      count <= purchases_from(transactions[..at], source)
+      count <= purchases_given(source, proposed, transactions)
     }
 
     source = Source {
@@ -100,4 +121,24 @@ fn established_sources(transactions: [Transaction], patterns: [Pattern]) -> List
     }
     else => source
   })
+}
+
+proof fn purchases_keep_their_sources(
+  source: Source,
+  sources: [Source],
+  transactions: [Transaction],
+  entries: [Entry],
+) {
+  require entries.size == sources.size <= transactions.size
+  require every at, entry in entries {
+    entry.transaction == transactions[at]
+      and (entry.transaction.cents <= 0 or entry.source == sources[at])
+  }
+
+  claim payments_to(source, entries) == purchases_given(source, sources, transactions)
+
+  if not entries.is_empty() {
+    last = entries.size - 1
+    purchases_keep_their_sources(source, sources[..last], transactions, entries[..last])
+  }
 }

@@ -1,4 +1,5 @@
-import ./helpers { paid }
+import ./helpers { paid, paid_every }
+import ./kinds { Cadence }
 import ./split { Split, split_by_kind }
 
 fn kinds_of(transactions: [Transaction]) -> List<Kind> {
@@ -15,8 +16,32 @@ test "two similar purchases are one-time, until a third makes them a monthly bil
     paid("2026-03-05", "Gym", 0),
     paid("2026-02-05", "Gym", 40_00),
     paid("2026-03-05", "Pool", 40_00),
+    paid("2026-03-05", "Gym", 40_00, category: "Clothes"),
+    paid("2026-02-19", "Gym", 3_50),
   )
   expect kinds_of(two + [false_third]) == [:one_time, :one_time, :one_time]
+}
+
+test "a proposed bill that's one payment short is one-time, whatever else its merchant sold" {
+  (cadence, least) = each(
+    (Cadence.weekly, 4),
+    (Cadence.fortnightly, 4),
+    (Cadence.monthly, 3),
+    (Cadence.twice_monthly, 6),
+    (Cadence.quarterly, 3),
+    (Cadence.half_yearly, 3),
+    (Cadence.yearly, 2),
+  )
+  bill = List.filled(least, Pattern.bill(cadence, 0))
+  var purchases = paid_every(30, "2026-01-05", "Gym", List.filled(least, 40_00))
+  expect established_sources(purchases, bill).map(it => it.pattern) == bill
+
+  var short = copy bill
+  short[0] = each(Pattern.one_time, Pattern.bill(cadence, 1))
+  expect established_sources(purchases, short).all(it => it.pattern == :one_time)
+
+  purchases[0].cents = each(0, -40_00)
+  expect established_sources(purchases, bill).all(it => it.pattern == :one_time)
 }
 
 test "a matched refund takes its purchase's category, and an unmatched one keeps its own" {
