@@ -16,9 +16,17 @@ pub Correction is Json
 
 pub type Corrections = Map<Text, Correction>
 
+// Only a transaction's category can change, and only to the one that its merchant was moved to.
+pub spec fn as_filed(given: Transaction, corrections: Corrections) -> Transaction {
+  correction = corrections.get(given.merchant) else return given
+  category = correction.category else return given
+  Transaction { date: given.date, merchant: given.merchant, category, cents: given.cents }
+}
+
 pub fn recategorized(transactions: [Transaction], corrections: Corrections) -> List<Transaction> {
   claim result.size == transactions.size
   claim result.sum(it => it.cents) == transactions.sum(it => it.cents)
+  claim result == transactions.map(it => as_filed(it, corrections))
 
   transactions.map(it => Transaction {
     ..it,
