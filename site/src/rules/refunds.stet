@@ -6,11 +6,10 @@ const refund_window_days = 120
 
 // Whether the refund could be for this purchase, if enough of its price is still unrefunded.
 pub fn could_refund(refund: Transaction, purchase: Transaction) -> Bool {
-  claim if result {
-    refund.cents < 0 < purchase.cents and refund.merchant == purchase.merchant
-  }
-
-  claim if result { 0 <= time.days_between(purchase.date, refund.date) <= 120 }
+  claim result
+    == (refund.cents < 0 < purchase.cents
+      and refund.merchant == purchase.merchant
+      and 0 <= time.days_between(purchase.date, refund.date) <= 120)
 
   refund.is_refund()
     and purchase.is_purchase()
@@ -28,8 +27,20 @@ pub spec fn is_sound(refund: Int, found: Match, transactions: [Transaction]) -> 
     and found.cents == -transactions[refund].cents
 }
 
-spec fn paid_back(matches: Map<Int, Match>, purchase: Int) -> Int {
+pub spec fn paid_back(matches: Map<Int, Match>, purchase: Int) -> Int {
   matches.values().sum(found => if found.purchase == purchase { found.cents } else { 0 })
+}
+
+pub spec fn has_no_room(
+  refund: Int,
+  matches: Map<Int, Match>,
+  transactions: [Transaction],
+) -> Bool {
+  every at, purchase in transactions {
+    if could_refund(transactions[refund], purchase) {
+      paid_back(matches, at) - transactions[refund].cents > purchase.cents
+    }
+  }
 }
 
 // Returns the matches by their refunds' positions.
@@ -38,6 +49,9 @@ pub fn match_refunds(transactions: [Transaction]) -> Map<Int, Match> {
 
   // No purchase gets back more than it cost.
   claim every at, purchase in transactions { paid_back(result, at) <= max(purchase.cents, 0) }
+
+  // A refund is left over only if no purchase that it could be for has room for it.
+  claim every at in 0..transactions.size { result.has(at) or has_no_room(at, result, transactions) }
 
   var matcher = Matcher { transactions, unrefunded: transactions.map(it => max(it.cents, 0)) }
 
@@ -58,8 +72,21 @@ type Matcher {
     left >= 0 and left + paid_back(@matches, at) == max(@transactions[at].cents, 0)
   }
 
+spec fn Matcher.is_settled(self, refund: Int) -> Bool {
+  @matches.has(refund) or every at, purchase in @transactions {
+    if could_refund(@transactions[refund], purchase) {
+      @unrefunded[at] < -@transactions[refund].cents
+    }
+  }
+}
+
 fn Matcher.match_each(edit self, must_be_whole: Bool = false) {
+  claim @transactions == old @transactions
+  claim must_be_whole or every at in 0..@transactions.size { @is_settled(at) }
+
   for at in 0..@transactions.size {
+    invariant must_be_whole or every done in 0..at { @is_settled(done) }
+
     refund = @transactions[at]
     if not refund.is_refund() or @matches.has(at) { continue }
     purchase = @latest_purchase(refund, must_be_whole) else continue
@@ -73,6 +100,12 @@ fn Matcher.latest_purchase(self, refund: Transaction, must_be_whole: Bool) -> Si
     at < @transactions.size
       and could_refund(refund, @transactions[at])
       and @unrefunded[at] >= -refund.cents
+  }
+
+  claim if result is none and not must_be_whole {
+    every at, purchase in @transactions {
+      if could_refund(refund, purchase) { @unrefunded[at] < -refund.cents }
+    }
   }
 
   var latest: Size? = none
