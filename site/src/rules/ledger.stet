@@ -4,7 +4,7 @@ import time
 import ./corrections { Corrections }
 import ./kinds { Kind, Pattern, payments_to_establish }
 import ./patterns { propose_patterns }
-import ./refunds { could_refund, match_refunds }
+import ./refunds { Match, could_refund, match_refunds, paid_back }
 import ./transaction { Transaction }
 
 // One bill, one habit, or the one-time purchases that a merchant has in a category.
@@ -36,9 +36,13 @@ pub fn classify(transactions: [Transaction], corrections: Corrections = Map()) -
         and could_refund(transactions[at], transactions[original])
         and entry.source == result[original].source
         and entry.source.category == transactions[original].category
+        and entry.bought_on == transactions[original].date
       none => entry.source.category == transactions[at].category
+        and entry.bought_on == transactions[at].date
     }
   }
+
+  claim refunds_fit(result, transactions)
 
   // A bill has enough payments of its own, whatever else was bought from its merchant.
   claim every entry in result { is_established(entry.source, result) }
@@ -61,6 +65,12 @@ pub fn classify(transactions: [Transaction], corrections: Corrections = Map()) -
     }
   })
 
+  prove every at in 0..transactions.size {
+    refunded(at, entries) == paid_back(at, matches, transactions)
+  } by {
+    refunds_keep_their_matches(at, matches, transactions, entries)
+  }
+
   prove every source in sources {
     payments_to(source, entries) == purchases_given(source, sources, transactions)
   } by {
@@ -68,6 +78,26 @@ pub fn classify(transactions: [Transaction], corrections: Corrections = Map()) -
   }
 
   entries
+}
+
+// No purchase gets back more than it cost, and a refund is left unmatched only if it's too large
+// for what's left of each purchase that it could be for.
+pub spec fn refunds_fit(entries: [Entry], transactions: [Transaction]) -> Bool {
+  every at, purchase in transactions {
+    refunded(at, entries) <= max(purchase.cents, 0) and every entry in entries {
+      if entry.refund_of is none and could_refund(entry.transaction, purchase) {
+        refunded(at, entries) - entry.transaction.cents > purchase.cents
+      }
+    }
+  }
+}
+
+pub spec fn refunded(purchase: Int, entries: [Entry]) -> Int {
+  entries.sum(it => if it.refund_of is some(original) and original == purchase {
+    -it.transaction.cents
+  } else {
+    0
+  })
 }
 
 pub spec fn payments_to(source: Source, entries: [Entry]) -> Int {
@@ -140,5 +170,24 @@ proof fn purchases_keep_their_sources(
   if not entries.is_empty() {
     last = entries.size - 1
     purchases_keep_their_sources(source, sources[..last], transactions, entries[..last])
+  }
+}
+
+proof fn refunds_keep_their_matches(
+  purchase: Int,
+  matches: Map<Int, Match>,
+  transactions: [Transaction],
+  entries: [Entry],
+) {
+  require entries.size == transactions.size
+  require every at, entry in entries {
+    entry.transaction == transactions[at] and entry.refund_of == matches.get(at)?.purchase
+  }
+
+  claim refunded(purchase, entries) == paid_back(purchase, matches, transactions)
+
+  if not entries.is_empty() {
+    last = entries.size - 1
+    refunds_keep_their_matches(purchase, matches, transactions[..last], entries[..last])
   }
 }

@@ -27,8 +27,13 @@ pub spec fn is_sound(refund: Int, found: Match, transactions: [Transaction]) -> 
     and found.cents == -transactions[refund].cents
 }
 
-pub spec fn paid_back(matches: Map<Int, Match>, purchase: Int) -> Int {
-  matches.values().sum(found => if found.purchase == purchase { found.cents } else { 0 })
+pub spec fn paid_back(purchase: Int, matches: Map<Int, Match>, transactions: [Transaction]) -> Int {
+  range_list(0, transactions.size)
+    .sum(at => if matches.get(at) is some(found) and found.purchase == purchase {
+      -transactions[at].cents
+    } else {
+      0
+    })
 }
 
 pub spec fn has_no_room(
@@ -38,7 +43,7 @@ pub spec fn has_no_room(
 ) -> Bool {
   every at, purchase in transactions {
     if could_refund(transactions[refund], purchase) {
-      paid_back(matches, at) - transactions[refund].cents > purchase.cents
+      paid_back(at, matches, transactions) - transactions[refund].cents > purchase.cents
     }
   }
 }
@@ -48,7 +53,9 @@ pub fn match_refunds(transactions: [Transaction]) -> Map<Int, Match> {
   claim every refund, found in result { is_sound(refund, found, transactions) }
 
   // No purchase gets back more than it cost.
-  claim every at, purchase in transactions { paid_back(result, at) <= max(purchase.cents, 0) }
+  claim every at, purchase in transactions {
+    paid_back(at, result, transactions) <= max(purchase.cents, 0)
+  }
 
   // A refund is left over only if no purchase that it could be for has room for it.
   claim every at in 0..transactions.size { result.has(at) or has_no_room(at, result, transactions) }
@@ -69,7 +76,7 @@ type Matcher {
   claim @unrefunded.size == @transactions.size
   claim every refund, found in @matches { is_sound(refund, found, @transactions) }
   claim every at, left in @unrefunded {
-    left >= 0 and left + paid_back(@matches, at) == max(@transactions[at].cents, 0)
+    left >= 0 and left + paid_back(at, @matches, @transactions) == max(@transactions[at].cents, 0)
   }
 
 spec fn Matcher.is_settled(self, refund: Int) -> Bool {
@@ -90,8 +97,16 @@ fn Matcher.match_each(edit self, must_be_whole: Bool = false) {
     refund = @transactions[at]
     if not refund.is_refund() or @matches.has(at) { continue }
     purchase = @latest_purchase(refund, must_be_whole) else continue
+    spec before = @matches
     @unrefunded[purchase] += refund.cents
     @matches[at] = Match { purchase, cents: -refund.cents }
+    prove every other in 0..@transactions.size {
+      paid_back(other, @matches, @transactions)
+        == paid_back(other, before, @transactions)
+          - (if other == purchase { refund.cents } else { 0 })
+    } by {
+      one_more_match(other, at, purchase, before, @matches, @transactions)
+    }
   }
 }
 
@@ -121,3 +136,26 @@ fn Matcher.latest_purchase(self, refund: Transaction, must_be_whole: Bool) -> Si
 
 // Of one day's purchases the largest counts as the latest, whichever order the bank lists them in.
 fn recency(purchase: Transaction) -> (time.Date, Int) { (purchase.date, purchase.cents) }
+
+proof fn one_more_match(
+  other: Int,
+  refund: Size,
+  purchase: Size,
+  before: Map<Int, Match>,
+  after: Map<Int, Match>,
+  transactions: [Transaction],
+) {
+  require not before.has(refund) and after.get(refund)?.purchase == purchase
+  require every at in 0..transactions.size { at == refund or after.get(at) == before.get(at) }
+  claim paid_back(other, after, transactions)
+    == paid_back(other, before, transactions)
+      - (if other == purchase and refund < transactions.size {
+        transactions[refund].cents
+      } else {
+        0
+      })
+
+  if not transactions.is_empty() {
+    one_more_match(other, refund, purchase, before, after, transactions[..transactions.size - 1])
+  }
+}
