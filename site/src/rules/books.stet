@@ -1,6 +1,6 @@
 // All that's known about a household's spending, from which each part of the page is worked out.
-import ./corrections { Corrections, recategorized }
-import ./ledger { Entry, classify }
+import ./corrections { Corrections, as_filed, recategorized }
+import ./ledger { Entry, classify, is_established, payments_to }
 import ./period { Period }
 import ./split { Split }
 import ./stream { Stream, monthly_average }
@@ -13,23 +13,86 @@ pub fn Books.of(transactions: [Transaction], corrections: Corrections = Map()) -
   claim (result is none) == transactions.is_empty()
   claim if result is some(books) { books.total() == transactions.sum(it => it.cents) }
 
+  // Each transaction is in the books exactly once, in the one stream that its source has.
+  claim if result is some(books) {
+    is_permutation(
+      entries_in(books.streams).map(it => it.transaction),
+      transactions.map(it => as_filed(it, corrections)),
+    )
+  }
+
+  claim if result is some(books) { are_kept_by_source(books.streams) }
+
+  // Every bill has enough payments of its own, so two purchases never make a monthly one.
+  claim if result is some(books) {
+    every stream in books.streams {
+      is_established(stream.source, stream.entries)
+        and (stream.source.kind() != :monthly or payments_to(stream.source, stream.entries) >= 3)
+    }
+  }
+
+  claim if result is some(books) {
+    every stream in books.streams { stream.counts_a_level_year() }
+  }
+
   period = try Period.around(transactions.map(it => it.date))
   entries = classify(recategorized(transactions, corrections), corrections: corrections)
-  Books { period, streams: streams_of(entries, period) }
+  streams = streams_of(entries, period)
+  prove entries.map(it => it.transaction) == transactions.map(it => as_filed(it, corrections))
+  proof permutation_map(entries_in(streams), entries, it => it.transaction)
+  Books { period, streams }
 }
 
 fn streams_of(entries: [Entry], period: Period) -> List<Stream> {
   claim result.sum(it => it.entries.sum(Entry.cents)) == entries.sum(Entry.cents)
+  claim is_permutation(entries_in(result), entries)
+  claim are_kept_by_source(result)
+  claim every stream in result { has_its_own(stream, entries) }
+  claim every stream in result {
+    stream.counts_a_level_year() and not stream.entries.is_empty()
+  }
+
+  claim every stream in result {
+    payments_to(stream.source, stream.entries) == payments_to(stream.source, entries)
+  }
 
   groups = entries.group_by(it => it.source)
   proof sum_by_groups(entries, it => it.source, groups, Entry.cents)
-  groups.map((source, group) => Stream.of(source, group, period))
+  streams = groups.map((source, group) => Stream.of(source, group, period))
+  prove every stream in streams { has_its_own(stream, entries) }
+  prove every stream in streams {
+    stream.entries.all(it => it.source == stream.source)
+      and payments_to(stream.source, stream.entries) == payments_to(stream.source, entries)
+  } by {
+    keeps_its_payments(stream, entries)
+  }
+
+  prove every entry in entries {
+    any stream in streams { stream.source == entry.source }
+  }
+
+  prove every entry in entries_in(streams) + entries {
+    entries_in(streams).count_of(entry) == entries.count_of(entry)
+  } by {
+    is_kept_once(entry, streams, entries)
+  }
+
+  streams
+}
+
+pub spec fn entries_in(streams: [Stream]) -> [Entry] { streams.flat_map(it => it.entries) }
+
+pub spec fn are_kept_by_source(streams: [Stream]) -> Bool {
+  streams.all_distinct(it => it.source) and every stream in streams {
+    every entry in stream.entries { entry.source == stream.source }
+  }
 }
 
 pub spec fn Books.total(self) -> Int { @streams.sum(it => it.entries.sum(Entry.cents)) }
 
 pub fn Books.entries(self) -> List<Entry> {
   claim result.sum(Entry.cents) == @total()
+  claim result == entries_in(@streams)
 
   var entries = List<Entry>()
   for stream in @streams { entries.extend(stream.entries) }
@@ -62,4 +125,37 @@ pub fn Books.one_time_average(self) -> Int {
 // What to put by each month, to have the yearly bills covered at their latest prices.
 pub fn Books.to_set_aside(self) -> Int {
   @streams.sum(it => if it.source.kind() == :yearly { it.at_latest_price() } else { 0 })
+}
+
+spec fn has_its_own(stream: Stream, entries: [Entry]) -> Bool {
+  is_permutation(stream.entries, entries.filter(it => it.source == stream.source))
+}
+
+proof fn keeps_its_payments(stream: Stream, entries: [Entry]) {
+  require has_its_own(stream, entries)
+  claim stream.entries.all(it => it.source == stream.source)
+  claim payments_to(stream.source, stream.entries) == payments_to(stream.source, entries)
+
+  own = entries.filter(it => it.source == stream.source)
+  permutation_all(stream.entries, own, it => it.source == stream.source)
+  prove payments_to(stream.source, own) == payments_to(stream.source, entries)
+}
+
+proof fn is_kept_once(entry: Entry, streams: [Stream], entries: [Entry]) {
+  require streams.all_distinct(it => it.source)
+  require every stream in streams { has_its_own(stream, entries) }
+  claim entries_in(streams).count_of(entry)
+    == if any stream in streams { stream.source == entry.source } {
+      entries.count_of(entry)
+    } else {
+      0
+    }
+
+  if streams.last() is some(last) {
+    is_kept_once(entry, streams[..streams.size - 1], entries)
+    permutation_count_of(last.entries, entries.filter(it => it.source == last.source), entry)
+    prove entries_in(streams) == entries_in(streams[..streams.size - 1]) + last.entries
+    prove last.entries.count_of(entry)
+      == if last.source == entry.source { entries.count_of(entry) } else { 0 }
+  }
 }

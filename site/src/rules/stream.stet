@@ -20,11 +20,7 @@ pub data Stream {
 pub fn Stream.of(source: Source, entries: [Entry], period: Period) -> Stream {
   claim result.source == source and is_permutation(result.entries, entries)
   claim result.entries.sum(Entry.cents) == entries.sum(Entry.cents)
-
-  // A bill that has cost the same in each of its last twelve months counts at just that amount.
-  claim if source.pattern is :bill(_, _) and is_level(result.purchases()) {
-    result.monthly_share == cost_of_month(result.purchases(), 0)
-  }
+  claim result.counts_a_level_year()
 
   var stream = Stream { source, entries: entries.sorted_by(it => it.date()) }
   match source.pattern {
@@ -71,6 +67,13 @@ fn level_cost(payments: [Entry], back: Int = 0) -> Int? {
   }
 
   if costs[0] > 0 and costs.all(it => it == costs[0]) { costs[0] } else { none }
+}
+
+// A bill that has cost the same in each of its last twelve months counts at just that amount.
+pub spec fn Stream.counts_a_level_year(self) -> Bool {
+  payments = @entries.filter(it => it.transaction.cents > 0)
+  if @source.pattern is not :bill(_, _) or not is_level(payments) { return true }
+  @monthly_share == cost_of_month(payments, 0) and (@has_stopped or @ordinary() == @monthly_share)
 }
 
 // What was paid in the month that's `back` months before the last payment's.
