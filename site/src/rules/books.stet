@@ -1,6 +1,7 @@
 // All that's known about a household's spending, from which each part of the page is worked out.
 import ./corrections { Corrections, as_filed, recategorized }
-import ./ledger { Entry, classify, is_established, payments_to }
+import ./ledger { Entry, classify, is_established, payments_to, refunded, refunds_fit }
+import ./refunds { could_refund }
 import ./period { Period }
 import ./split { Split }
 import ./stream { Stream, monthly_average }
@@ -35,11 +36,35 @@ pub fn Books.of(transactions: [Transaction], corrections: Corrections = Map()) -
     every stream in books.streams { stream.counts_a_level_year() }
   }
 
+  spec filed = transactions.map(it => as_filed(it, corrections))
+  claim if result is some(books) {
+    every stream in books.streams {
+      every entry in stream.entries { is_in_its_place(entry, stream.entries, filed) }
+    }
+  }
+
+  claim if result is some(books) { refunds_fit(entries_in(books.streams), filed) }
+
+  // No transaction falls outside the months that are shown.
+  claim if result is some(books) {
+    every transaction in transactions {
+      books.period.first <= transaction.date <= books.period.last
+    }
+  }
+
   period = try Period.around(transactions.map(it => it.date))
   entries = classify(recategorized(transactions, corrections), corrections: corrections)
   streams = streams_of(entries, period)
   prove entries.map(it => it.transaction) == transactions.map(it => as_filed(it, corrections))
   proof permutation_map(entries_in(streams), entries, it => it.transaction)
+  prove every entry in entries { is_in_its_place(entry, entries, filed) }
+  prove every stream in streams {
+    every entry in stream.entries { is_in_its_place(entry, stream.entries, filed) }
+  } by {
+    keeps_refunds_with_purchases(stream, entries, filed)
+  }
+
+  proof refunds_fit_in_any_order(entries_in(streams), entries, filed)
   Books { period, streams }
 }
 
@@ -86,6 +111,24 @@ pub spec fn are_kept_by_source(streams: [Stream]) -> Bool {
   streams.all_distinct(it => it.source) and every stream in streams {
     every entry in stream.entries { entry.source == stream.source }
   }
+}
+
+// A matched refund is in the same stream as its purchase, and so reduces that one's category and
+// kind. Anything else counts toward its own category.
+pub spec fn is_in_its_place(entry: Entry, others: [Entry], transactions: [Transaction]) -> Bool {
+  original = entry.refund_of
+    else return entry.source.category == entry.transaction.category
+      and entry.source.merchant == entry.transaction.merchant
+      and entry.bought_on == entry.transaction.date
+
+  purchase = transactions.get(original) else return false
+  could_refund(entry.transaction, purchase)
+    and entry.source.merchant == purchase.merchant
+    and entry.source.category == purchase.category
+    and entry.bought_on == purchase.date
+    and any other in others {
+      other.transaction == purchase and other.source == entry.source
+    }
 }
 
 pub spec fn Books.total(self) -> Int { @streams.sum(it => it.entries.sum(Entry.cents)) }
@@ -158,4 +201,31 @@ proof fn is_kept_once(entry: Entry, streams: [Stream], entries: [Entry]) {
     prove last.entries.count_of(entry)
       == if last.source == entry.source { entries.count_of(entry) } else { 0 }
   }
+}
+
+proof fn keeps_refunds_with_purchases(
+  stream: Stream,
+  entries: [Entry],
+  transactions: [Transaction],
+) {
+  require has_its_own(stream, entries)
+  require every entry in entries { is_in_its_place(entry, entries, transactions) }
+  claim every entry in stream.entries { is_in_its_place(entry, stream.entries, transactions) }
+
+  permutation_has_same_items(stream.entries, entries.filter(it => it.source == stream.source))
+  filter_is(entries, it => it.source == stream.source)
+  prove every entry in stream.entries { entries.has(entry) and entry.source == stream.source }
+  prove every entry in entries { entry.source != stream.source or stream.entries.has(entry) }
+}
+
+proof fn refunds_fit_in_any_order(
+  reordered: [Entry],
+  entries: [Entry],
+  transactions: [Transaction],
+) {
+  require is_permutation(reordered, entries) and refunds_fit(entries, transactions)
+  claim refunds_fit(reordered, transactions)
+
+  permutation_has_same_items(reordered, entries)
+  prove every at in 0..transactions.size { refunded(at, reordered) == refunded(at, entries) }
 }
