@@ -1,5 +1,6 @@
 // All that's known about a household's spending, from which each part of the page is worked out.
 import ./corrections { Corrections, as_filed, recategorized }
+import ./kinds { Kind }
 import ./ledger { Entry, classify, is_established, payments_to, refunded, refunds_fit }
 import ./refunds { could_refund }
 import ./period { Period }
@@ -145,6 +146,9 @@ pub fn Books.entries(self) -> List<Entry> {
 
 pub fn ordinary_month(streams: [Stream]) -> Split {
   claim result.total() == streams.sum(it => it.ordinary())
+  claim every kind: Kind {
+    result.part(kind) == streams.sum(it => if it.source.kind() == kind { it.ordinary() } else { 0 })
+  }
 
   var split = Split {}
   for stream in streams { split.add(stream.source.kind(), stream.ordinary()) }

@@ -3,6 +3,7 @@ import ./books { Books }
 import ./kinds { Kind }
 import ./ledger { Source }
 import ./split { Split }
+import ./stream { Stream }
 
 pub data Focus { kind: Kind? = none, category: Text? = none, merchant: Text? = none }
 
@@ -40,33 +41,172 @@ fn Focus.takes_in(self, source: Source) -> Bool {
     and (@merchant is none or @merchant == source.merchant)
 }
 
+// What the claims mean by a source that fits every pick. It's kept apart from `takes_in`, which it
+// checks.
+pub spec fn Focus.fits(self, source: Source) -> Bool {
+  if @kind is some(kind) and kind != source.kind() { return false }
+  if @category is some(name) and name != source.category { return false }
+  if @merchant is some(name) and name != source.merchant { return false }
+  true
+}
+
+// The ordinary month of all that fits the picks.
+pub spec fn Focus.total(self, books: Books) -> Int {
+  books.streams.sum(it => if @fits(it.source) { it.ordinary() } else { 0 })
+}
+
 pub fn Focus.narrow(self, books: Books) -> Books {
+  claim result.period == books.period
+  claim result.streams == books.streams.filter(it => @fits(it.source))
+
+  // This is the total at the foot of the receipt.
+  claim result.ordinary().total() == @total(books)
+
   Books { period: books.period, streams: books.streams.filter(it => @takes_in(it.source)) }
 }
 
 // One line of the ordinary month, with the average that one-time purchases add on top.
 pub data Share { pick: Pick, ordinary: Split, one_time: Int }
 
-// The other categories stay in the list when one is picked, so that they can be picked in turn.
+pub spec fn Share.amount(self) -> Int { @ordinary.exact_total() }
+
+pub spec fn total_of(lines: [Share]) -> Int { lines.sum(it => it.amount()) }
+
+// The other categories stay in the list when one is picked, so that they can be picked in turn. So
+// each line is the total that picking it gives, and they add up to the total with none picked. The
+// same goes for merchants and kinds.
 pub fn Focus.by_category(self, books: Books) -> List<Share> {
+  claim total_of(result) == Focus { ..self, category: none }.total(books)
+  claim every share in result {
+    share.pick is :category(name)
+      and share.amount() == Focus { ..self, category: name }.total(books)
+  }
+
   shares(Focus { ..self, category: none }.narrow(books), it => :category(it.category))
 }
 
 pub fn Focus.by_merchant(self, books: Books) -> List<Share> {
+  claim total_of(result) == Focus { ..self, merchant: none }.total(books)
+  claim every share in result {
+    share.pick is :merchant(name)
+      and share.amount() == Focus { ..self, merchant: name }.total(books)
+  }
+
   shares(Focus { ..self, merchant: none }.narrow(books), it => :merchant(it.merchant))
 }
 
 pub fn Focus.by_kind(self, books: Books) -> List<Share> {
-  Kind.all.map(kind => share_of(:kind(kind), Focus { ..self, kind }.narrow(books)))
+  claim total_of(result) == Focus { ..self, kind: none }.total(books)
+  claim every share in result {
+    share.pick is :kind(kind) and share.amount() == Focus { ..self, kind }.total(books)
+  }
+
+  lines = Kind.all.map(kind => share_of(:kind(kind), Focus { ..self, kind }.narrow(books)))
+  prove lines.size == 5
+  prove every at, line in lines {
+    line.amount() == Focus { ..self, kind: Kind.all[at] }.total(books)
+  }
+
+  prove total_of(lines)
+    == lines[0].amount()
+      + lines[1].amount()
+      + lines[2].amount()
+      + lines[3].amount()
+      + lines[4].amount()
+  proof each_stream_has_one_kind(self, books)
+  lines
 }
 
 fn shares(books: Books, pick_for: fn(Source) -> Pick) -> List<Share> {
-  books.streams
-    .group_by(it => pick_for(it.source))
-    .map((pick, streams) => share_of(pick, Books { period: books.period, streams }))
-    .sorted_by(it => (-it.ordinary.total(), -it.one_time, it.pick.label()))
+  claim total_of(result) == books.streams.sum(it => it.ordinary())
+  claim every share in result {
+    share.amount()
+      == books.streams.sum(it => if pick_for(it.source) == share.pick { it.ordinary() } else { 0 })
+  }
+
+  claim every share in result {
+    any stream in books.streams { pick_for(stream.source) == share.pick }
+  }
+
+  groups = books.streams.group_by(it => pick_for(it.source))
+  lines = groups.map((pick, streams) => share_of(pick, Books { period: books.period, streams }))
+  prove every at, line in lines {
+    line.pick == groups.entry_list()[at].key
+      and line.amount() == groups.entry_list()[at].value.sum(it => it.ordinary())
+  }
+
+  prove every pick, streams in groups {
+    streams.sum(it => it.ordinary())
+      == books.streams.sum(it => if pick_for(it.source) == pick { it.ordinary() } else { 0 })
+  } by {
+    filter_sum(books.streams, it => pick_for(it.source) == pick, it => it.ordinary())
+  }
+
+  prove every line in lines {
+    line.amount()
+      == books.streams.sum(it => if pick_for(it.source) == line.pick { it.ordinary() } else { 0 })
+  }
+
+  prove every line in lines {
+    any stream in books.streams { pick_for(stream.source) == line.pick }
+  }
+
+  prove every stream in books.streams {
+    any line in lines { line.pick == pick_for(stream.source) }
+  }
+
+  proof lines_add_up(lines, books.streams, pick_for)
+  lines.sorted_by(it => (-it.ordinary.total(), -it.one_time, it.pick.label()))
 }
 
 fn share_of(pick: Pick, books: Books) -> Share {
+  claim result.pick == pick and result.amount() == books.streams.sum(it => it.ordinary())
+
   Share { pick, ordinary: books.ordinary(), one_time: books.one_time_average() }
+}
+
+proof fn each_stream_has_one_kind(focus: Focus, books: Books) {
+  claim Focus { ..focus, kind: none }.total(books)
+    == Focus { ..focus, kind: :weekly }.total(books)
+      + Focus { ..focus, kind: :monthly }.total(books)
+      + Focus { ..focus, kind: :yearly }.total(books)
+      + Focus { ..focus, kind: :habit }.total(books)
+      + Focus { ..focus, kind: :one_time }.total(books)
+}
+
+proof fn lines_add_up(lines: [Share], streams: [Stream], pick_for: fn(Source) -> Pick) {
+  require lines.all_distinct(it => it.pick)
+  require every stream in streams {
+    any line in lines { line.pick == pick_for(stream.source) }
+  }
+
+  require every line in lines {
+    line.amount()
+      == streams.sum(it => if pick_for(it.source) == line.pick { it.ordinary() } else { 0 })
+  }
+
+  claim total_of(lines) == streams.sum(it => it.ordinary())
+
+  prove every stream in streams {
+    stream.ordinary()
+      == lines.sum(it => if pick_for(stream.source) == it.pick { stream.ordinary() } else { 0 })
+  } by {
+    is_on_one_line(pick_for(stream.source), stream.ordinary(), lines)
+  }
+
+  sum_by_rows_or_columns(
+    lines,
+    streams,
+    (line, stream) => if pick_for(stream.source) == line.pick { stream.ordinary() } else { 0 },
+    it => it.amount(),
+    it => it.ordinary(),
+  )
+}
+
+proof fn is_on_one_line(pick: Pick, cents: Int, lines: [Share]) {
+  require lines.all_distinct(it => it.pick)
+  claim lines.sum(it => if pick == it.pick { cents } else { 0 })
+    == if lines.any(it => it.pick == pick) { cents } else { 0 }
+
+  if not lines.is_empty() { is_on_one_line(pick, cents, lines[..lines.size - 1]) }
 }

@@ -1,4 +1,4 @@
-import ./helpers { books_of, small_household }
+import ./helpers { books_of, paid_every, small_household }
 
 fn lines(found: [Share]) -> Text {
   found.map(it => "{it.pick.label()} {it.ordinary.total() / 100}+{it.one_time / 100}").join(", ")
@@ -22,4 +22,15 @@ test "a pick narrows the other lists, but not its own" {
 test "a second click undoes the first" (pick: Pick) {
   expect Focus {}.toggled(pick).picks() == [pick]
   expect Focus {}.toggled(pick).toggled(pick) == Focus {}
+}
+
+test "the lists add up to the cent, though each yearly bill's share is rounded" {
+  books = books_of(
+    paid_every(365, "2025-03-10", "Insurer", [100_00, 100_00])
+      + paid_every(365, "2025-03-11", "Club", [100_00, 100_00], category: "Fun")
+      + paid_every(365, "2025-03-12", "Club", [100_00, 100_00])
+  )
+  expect books.ordinary().total() == 24_99
+  expect Focus {}.by_category(books).map(it => it.ordinary.total()) == [16_66, 8_33]
+  expect Focus {}.by_merchant(books).map(it => it.ordinary.total()) == [16_66, 8_33]
 }

@@ -25,7 +25,8 @@ pub fn Month.of(books: Books, month: time.YearMonth) -> Month {
 
   var found = Month { month }
   for at, stream in books.streams {
-    invariant found.paid.total()
+    invariant found.paid.exact_total() == books.streams[..at].sum(it => spent_in(it, month))
+    invariant found.paid.exact_total()
       == books.streams[..at].sum(it => it.ordinary()) + found.reasons.sum(it => it.cents)
 
     reasons = reasons_for(stream, month, books.period)

@@ -20,7 +20,14 @@ pub fn Split.part(self, kind: Kind) -> Int {
   }
 }
 
-pub fn Split.total(self) -> Int { @weekly + @monthly + @yearly + @habit + @one_time }
+pub fn Split.total(self) -> Int {
+  claim result == @exact_total()
+
+  @weekly + @monthly + @yearly + @habit + @one_time
+}
+
+// This can't overflow, so a claim can add it up over a list.
+pub spec fn Split.exact_total(self) -> Int { @weekly + @monthly + @yearly + @habit + @one_time }
 
 pub fn Split.add(edit self, kind: Kind, cents: Int) {
   claim every other: Kind {
