@@ -1,8 +1,10 @@
 import time
 import ./books { Books }
+import ./kinds { Kind }
 import ./ledger { Source }
 import ./reasons { Cause, Reason, Why, reasons_for, spent_in }
 import ./split { Split }
+import ./stream { Stream }
 
 // One month, set against an ordinary one.
 pub data Month {
@@ -16,6 +18,20 @@ pub data Month {
 pub fn Month.of(books: Books, month: time.YearMonth) -> Month {
   claim result.paid.total() == books.streams.sum(it => spent_in(it, month))
 
+  // Each kind has just its own transactions of that month.
+  claim result.month == month
+  claim every kind: Kind {
+    result.paid.part(kind) == books.streams.sum(it => paid_as(kind, it, month))
+  }
+
+  // Spreading the bills out takes away the timing, and nothing else.
+  claim result.evened_out.total() == result.paid.total() - result.due_to(:timing)
+
+  // Shopping is never excused as a price rise.
+  claim every reason in result.reasons {
+    reason.why.cause != :prices or reason.source.pattern is :bill(_, _)
+  }
+
   // An ordinary month, timing, prices and extra spending add up to what was paid.
   claim result.paid.total()
     == books.streams.sum(it => it.ordinary())
@@ -28,6 +44,12 @@ pub fn Month.of(books: Books, month: time.YearMonth) -> Month {
     invariant found.paid.exact_total() == books.streams[..at].sum(it => spent_in(it, month))
     invariant found.paid.exact_total()
       == books.streams[..at].sum(it => it.ordinary()) + found.reasons.sum(it => it.cents)
+    invariant found.evened_out.exact_total()
+      == found.paid.exact_total()
+        - found.reasons.sum(it => if it.why.cause == :timing { it.cents } else { 0 })
+    invariant every kind: Kind {
+      found.paid.part(kind) == books.streams[..at].sum(it => paid_as(kind, it, month))
+    }
 
     reasons = reasons_for(stream, month, books.period)
     spent = spent_in(stream, month)
@@ -40,12 +62,28 @@ pub fn Month.of(books: Books, month: time.YearMonth) -> Month {
   found
 }
 
+spec fn paid_as(kind: Kind, stream: Stream, month: time.YearMonth) -> Int {
+  if stream.source.kind() != kind { return 0 }
+  stream.entries.sum(it => if it.transaction.date.year_month() == month {
+    it.transaction.cents
+  } else {
+    0
+  })
+}
+
 pub fn Month.due_to(self, cause: Cause) -> Int { total_for(@reasons, cause) }
 
 // The reasons that have this cause, with the largest first.
 pub fn Month.reasons_by_size(self, cause: Cause) -> List<Reason> {
+  claim result.sum(it => it.cents) == @due_to(cause)
+  claim every reason in result { reason.why.cause == cause }
+
   var lines = Map<(Source, Why), Int>()
-  for reason in @reasons {
+  for at, reason in @reasons {
+    invariant lines.values().sum()
+      == @reasons[..at].sum(it => if it.why.cause == cause { it.cents } else { 0 })
+    invariant every line, _ in lines { line.1.cause == cause }
+
     if reason.why.cause == cause { lines.get_or_insert(line_for(reason), 0) += reason.cents }
   }
 

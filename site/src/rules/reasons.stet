@@ -29,6 +29,7 @@ pub fn spent_in(stream: Stream, month: time.YearMonth) -> Int {
 pub fn reasons_for(stream: Stream, month: time.YearMonth, period: Period) -> List<Reason> {
   // The reasons account for every cent of the difference.
   claim stream.ordinary() + result.sum(it => it.cents) == spent_in(stream, month)
+  claim every reason in result { reason.source == stream.source }
 
   // Shopping is never excused as a price rise.
   claim every reason in result {
@@ -50,6 +51,7 @@ fn reasons_for_kept(
   period: Period,
 ) -> List<Reason> {
   claim stream.ordinary() + result.sum(it => it.cents) == kept
+  claim every reason in result { reason.source == stream.source }
   claim every reason in result {
     reason.why.cause != :prices or stream.source.pattern is :bill(_, _)
   }
