@@ -1,6 +1,6 @@
 // Finds all of one merchant's bills, which may be mixed with each other and with its shopping.
 import ./kinds { Cadence }
-import ./rhythm { Bill, are_similar, bill_among, is_on_beat }
+import ./rhythm { Bill, are_similar, bill_among, is_on_beat, prices_agree_if_few }
 import ./transaction { Purchase, without }
 
 const least_repeats_in_a_crowd = 3
@@ -8,6 +8,8 @@ const convincing_repeats = 8
 
 // `purchases` are in order of date.
 pub fn find_bills(purchases: [Purchase]) -> List<Bill> {
+  claim every bill in result { prices_agree_if_few(bill.payments) }
+
   var bills = List<Bill>(), rest = purchases.list()
   while next_bill(rest) is some(bill) {
     rest = without(rest, bill.payments)
@@ -18,6 +20,8 @@ pub fn find_bills(purchases: [Purchase]) -> List<Bill> {
 }
 
 fn next_bill(purchases: [Purchase]) -> Bill? {
+  claim if result is some(bill) { prices_agree_if_few(bill.payments) }
+
   if bill_among(purchases) is some(bill) { return bill }
   threads = price_threads(purchases)
   for thread in threads {
@@ -57,6 +61,8 @@ fn carries_on(thread: [Purchase], next: Purchase) -> Bool {
 
 // A price that was paid only once is in no thread, so look for one on the beat at each end.
 fn with_loose_ends(take bill: Bill, purchases: [Purchase]) -> Bill {
+  claim if prices_agree_if_few(old bill.payments) { prices_agree_if_few(result.payments) }
+
   (first, last) = (bill.payments[0], bill.payments[bill.payments.size - 1])
 
   // A twice-monthly payment is due a month from the next but one.
@@ -75,6 +81,8 @@ fn with_loose_ends(take bill: Bill, purchases: [Purchase]) -> Bill {
 }
 
 fn closest_in_price(purchases: [Purchase], cents: Int) -> Purchase? {
+  claim if result is some(found) { 3 * found.cents <= 4 * cents and 3 * cents <= 4 * found.cents }
+
   closest = try purchases.min_by(it => (it.cents - cents).abs())
   if are_similar(closest.cents, cents) { closest } else { none }
 }

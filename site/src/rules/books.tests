@@ -1,4 +1,4 @@
-import ./helpers { books_of, paid, paid_every, paid_monthly }
+import ./helpers { books_of, day, paid, paid_every, paid_monthly }
 
 test "weekly, quarterly and yearly bills are spread over the months" {
   lessons = books_of(paid_every(7, "2026-01-01", "Piano", List.filled(8, 30_00)))
@@ -66,4 +66,31 @@ test "a subscription that's taken up again after years counts in full" {
   spells =
     ["2023-01-05", "2026-01-05"].flat_map(it => paid_monthly(it, "Gym", List.filled(3, 40_00)))
   expect books_of(spells).ordinary() == Split { monthly: 40_00 }
+}
+
+// The kinds that these amounts get, if they're paid on the 12th of every so many months.
+fn kinds_of_power(amounts: [Int], months_apart: Int) -> List<Kind> {
+  var payments = paid_monthly("2026-01-12", "Power", amounts)
+  for at, edit payment in payments {
+    payment.date = day("2026-01-12").plus_months(at * months_apart) else panic("it's by 2030")
+  }
+
+  books_of(payments).streams.map(it => it.source.kind())
+}
+
+test "with under five payments, a bill needs a set price, or each within a third of the next" {
+  (months_apart, kind) = each((1, Kind.monthly), (3, Kind.yearly), (6, Kind.yearly))
+  four_visits = if months_apart == 1 { Kind.habit } else { Kind.one_time }
+  expect kinds_of_power([100_00, 160_00, 210_00], months_apart) == [:one_time]
+  expect kinds_of_power([100_00, 160_00, 210_00, 190_00], months_apart) == [four_visits]
+  expect kinds_of_power([100_00, 160_00, 210_00, 190_00, 120_00], months_apart) == [kind]
+
+  // The third is of the lower price, whichever comes first.
+  expect kinds_of_power([90_00, 120_00, 160_00], months_apart) == [kind]
+  expect kinds_of_power([90_00, 120_00, 160_01], months_apart) == [:one_time]
+  expect kinds_of_power([160_00, 120_00, 90_00], months_apart) == [kind]
+  expect kinds_of_power([160_00, 120_00, 89_99], months_apart) == [:one_time]
+
+  expect kinds_of_power([100_00, 100_00, 160_00, 160_00], months_apart) == [kind]
+  expect kinds_of_power([100_00, 100_00, 160_00, 161_00], months_apart) == [four_visits]
 }

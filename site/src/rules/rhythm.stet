@@ -13,9 +13,24 @@ pub data Bill { cadence: Cadence, payments: List<Purchase> }
 
 fn Bill.amounts(self) -> List<Int> { @payments.map(it => it.cents) }
 
+// With under five payments, most prices repeat the one before, or none is over a third higher than
+// one beside it.
+pub spec fn prices_agree_if_few(payments: [Purchase]) -> Bool {
+  if payments.size >= 5 { return true }
+  repeats = Int(repeats_at(1, payments)) + Int(repeats_at(2, payments)) + Int(repeats_at(3, payments))
+  2 * repeats > payments.size - 1 or every at in 1..payments.size {
+    3 * payments[at].cents <= 4 * payments[at - 1].cents and 3 * payments[at - 1].cents <= 4 * payments[at].cents
+  }
+}
+
+spec fn repeats_at(at: Int, payments: [Purchase]) -> Bool {
+  0 < at < payments.size and payments[at].cents == payments[at - 1].cents
+}
+
 // Returns the bill that accounts for at least three quarters of these purchases, if there is one.
 pub fn bill_among(purchases: [Purchase]) -> Bill? {
   claim if result is some(bill) { bill.payments.size >= bill.cadence.least_payments }
+  claim if result is some(bill) { prices_agree_if_few(bill.payments) }
 
   if purchases.is_empty() { return none }
   middle = median(purchases.map(it => it.cents))
@@ -60,6 +75,8 @@ fn Bill.is_enough_of(self, purchases: [Purchase]) -> Bool {
 }
 
 fn Bill.explains(self, purchases: [Purchase], middle: Int) -> Bool {
+  claim if result { @payments.size >= @cadence.least_payments and prices_agree_if_few(@payments) }
+
   strays = purchases.count(it => not is_far_from(it.cents, middle))
     - @payments.count(it => not is_far_from(it.cents, middle))
   @is_enough_of(purchases)
