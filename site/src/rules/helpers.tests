@@ -1,3 +1,4 @@
+import random
 import time
 import ./books { Books }
 import ./transaction { Purchase, Transaction }
@@ -85,4 +86,41 @@ pub fn year_of_daycare(days: [Int]) -> List<Transaction> {
 
 pub fn shifted(date: time.Date, days: Int) -> time.Date {
   date.plus_days(days) else panic("that's too far off")
+}
+
+// Bills, shopping and refunds that get in each other's way, since they share a few merchants,
+// categories and prices. They're in no order.
+pub fn draw_statement(edit dice: random.Rng) -> List<Transaction> {
+  var rows = List<Transaction>()
+  for _ in 0..dice.between(1, 6) { rows.append(draw_run(edit dice)) }
+  for _ in 0..dice.below(12) {
+    bought = copy rows[dice.below(rows.size)]
+    rows.push(Transaction {
+      date: shifted(bought.date, [0, 1, 30, 120, 121, dice.between(-5, 130)][dice.below(6)]),
+      merchant: bought.merchant,
+      category: ["Refunds", "Home"][dice.below(2)],
+      cents: -[bought.cents.abs(), 15_00, 30_00][dice.below(3)],
+    })
+  }
+
+  dice.shuffle(edit rows)
+  rows
+}
+
+// Up to fourteen purchases from one merchant, on a rhythm or on none.
+fn draw_run(edit dice: random.Rng) -> List<Transaction> {
+  var run = paid_every(
+    [0, 7, 14, 15, 30, 30, 91, 365, dice.below(60)][dice.below(9)],
+    "{shifted(day("2024-01-01"), dice.below(70))}",
+    ["Shop", "Club", "Gas"][dice.below(3)],
+    List.filled(dice.between(1, 14), [0, 40_00, 40_00, 45_01, 900_00][dice.below(5)]),
+    category: ["Home", "Fun"][dice.below(2)],
+  )
+  (drift, swing) = ([0, 0, 2, 9][dice.below(4)], [0, 0, 5_00, 300_00][dice.below(4)])
+  for edit purchase in run {
+    purchase.date = shifted(purchase.date, dice.between(0, drift))
+    purchase.cents += dice.between(0, swing)
+  }
+
+  run
 }

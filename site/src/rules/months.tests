@@ -1,4 +1,9 @@
-import ./helpers { books_of, day, paid, paid_every, paid_monthly }
+import random
+import ./days { days_by_month }
+import ./focus { Focus }
+import ./ledger { classify }
+import ./split { split_by_kind }
+import ./helpers { books_of, day, draw_statement, paid, paid_every, paid_monthly }
 import ./transaction { Transaction }
 
 // Returns the month's timing, prices and extra spending.
@@ -68,4 +73,41 @@ test "any transactions are explained to the cent, whatever their order" (
   expect months.sum(it => ordinary.total() + it.reasons.sum(reason => reason.cents))
     == transactions.sum(it => it.cents)
   expect books_of(transactions.reversed()).ordinary() == ordinary
+}
+
+test "whatever's picked, the chart and the calendar show each of its transactions once" (
+  seed: u32,
+) {
+  var dice = random.new(seed)
+  statement = draw_statement(edit dice)
+  entries = classify(statement)
+  picked = entries[0].source
+  (focus, shown) = match each(0..4) {
+    0 => (Focus {}, entries)
+    1 => (Focus { kind: picked.kind() }, entries.filter(it => it.source.kind() == picked.kind()))
+    2 => (
+      Focus { category: picked.category },
+      entries.filter(it => it.source.category == picked.category),
+    )
+    else => (
+      Focus { merchant: picked.merchant },
+      entries.filter(it => it.source.merchant == picked.merchant),
+    )
+  }
+
+  books = focus.narrow(books_of(statement))
+  bars = books.period.months().map(it => Month.of(books, it))
+  expect bars.sum(it => it.paid.total()) == shown.sum(it => it.cents())
+
+  calendar = days_by_month(books.entries())
+  for bar in bars {
+    days = calendar.get(bar.month) else []
+    expect split_by_kind(days.flat_map(it => it.entries)) == bar.paid
+    for square in days {
+      expected = shown.filter(it => it.date() == square.date)
+      expect square.entries.size == expected.size
+        and square.total() == expected.sum(it => it.cents())
+      expect expected.map(it => it.cents().abs()).max() == square.entries[0].cents().abs()
+    }
+  }
 }
