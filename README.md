@@ -37,7 +37,7 @@ These are **only tested**: finding bills and habits, the other amounts that make
 - **Habits.** A habit is a merchant that's visited in at least four weeks, and in half of the months from its first visit to its last. It has stopped after 90 days away. A category's leftover purchases are a habit too if there are at least twelve, and they turn up in half of all weeks. An unusually large purchase stays one-time.
 - **The ordinary month** has each running bill at its usual price, spread over the year, and each habit's average for the last twelve months. The usual price is the median of the bill's last year, or the mean if it varies, even if only in winter. A bill that has cost the same in each of its last twelve months, or in the twelve before its latest, counts at that amount. A bill that breaks for part of each year counts only the payments that it really has. Using the usual price is what lets a rise show as "higher prices", so the cost at the latest prices is shown beside it. One-time purchases are left out, and their average is shown too.
 - **Prices** take in a metered bill's seasons, and a habit that costs more is extra spending, since a statement doesn't show quantities.
-- **Refunds** count in the month that they arrive, and between months they're timing. One with no matching purchase is one-time, in its own category.
+- **Refunds** count in the month that they arrive, and between months they're timing. One with no matching purchase is one-time, in its own category. Those of a whole price are matched first, and then the rest, each in order of date and then the largest first. Each takes the latest purchase that has room for it, and of one day's, the largest. So the order of the rows makes no difference.
 - **Rows left out** are counted and explained before you confirm. They're those that can't be read, those whose category is a transfer, a card payment or pay, and money in from someone who was never paid, unless it's called a refund. Money in whose category has the word "income" is kept only if it's matched to a purchase as its refund, whole or partial, and is otherwise listed as income. A transfer out with no such category counts as spending, and identical rows are all kept. A statement has one currency: $, € or £.
 
 ## The code

@@ -1,4 +1,5 @@
-import ./helpers { paid, paid_every }
+import random
+import ./helpers { draw_statement, paid, paid_every }
 import ./kinds { Cadence }
 import ./split { Split, split_by_kind }
 
@@ -67,4 +68,20 @@ test "the kinds add up, with a refunded payment coming off its bill" {
   ])
   expect split_by_kind(entries)
     == Split { monthly: 110_03, yearly: 1_040_00, habit: 31_00, one_time: 180_00 }
+}
+
+// Where each transaction ends up, in an order that doesn't depend on the statement's.
+fn places(transactions: [Transaction]) -> List<Text> {
+  classify(transactions)
+    .map(
+      it => "{it.date()} {it.source.merchant} {it.cents()}: "
+        + "{it.source.category}, {it.source.kind().name}, bought on {it.bought_on}"
+    )
+    .sorted()
+}
+
+test "no transaction's place depends on the order of the rows" (seed: u32) {
+  var dice = random.new(seed)
+  statement = draw_statement(edit dice)
+  expect places(statement.reversed()) == places(statement)
 }

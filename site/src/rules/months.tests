@@ -111,3 +111,10 @@ test "whatever's picked, the chart and the calendar show each of its transaction
     }
   }
 }
+
+test "a statement with the newest rows first has the same ordinary month" {
+  statement = paid_every(71, "2026-01-01", "Club", List.filled(3, -2_02))
+    + paid_every(31, "2026-01-22", "Club", List.filled(2, 2_02))
+    + paid_every(2, "2026-01-01", "Club", List.filled(3, 1_01))
+  expect books_of(statement.reversed()).ordinary() == books_of(statement).ordinary()
+}

@@ -91,11 +91,12 @@ fn Matcher.match_each(edit self, must_be_whole: Bool = false) {
   claim @transactions == old @transactions
   claim must_be_whole or every at in 0..@transactions.size { @is_settled(at) }
 
-  for at in 0..@transactions.size {
-    invariant must_be_whole or every done in 0..at { @is_settled(done) }
+  refunds = refunds_in_turn(@transactions)
+  for turn, at in refunds {
+    invariant must_be_whole or every done in refunds[..turn] { @is_settled(done) }
 
     refund = @transactions[at]
-    if not refund.is_refund() or @matches.has(at) { continue }
+    if @matches.has(at) { continue }
     purchase = @latest_purchase(refund, must_be_whole) else continue
     spec before = @matches
     @unrefunded[purchase] += refund.cents
@@ -108,6 +109,21 @@ fn Matcher.match_each(edit self, must_be_whole: Bool = false) {
       one_more_match(other, at, purchase, before, @matches, @transactions)
     }
   }
+}
+
+// The refunds' positions, with the earliest first and then the largest. They compete for purchases,
+// so their turns mustn't depend on how the bank lists them.
+fn refunds_in_turn(transactions: [Transaction]) -> List<Size> {
+  claim every at, transaction in transactions {
+    if transaction.cents < 0 { result.has(at) }
+  }
+
+  var refunds = List<Size>()
+  for at, transaction in transactions {
+    if transaction.is_refund() { refunds.push(at) }
+  }
+
+  refunds.sorted_by(at => rank(transactions[at]))
 }
 
 fn Matcher.latest_purchase(self, refund: Transaction, must_be_whole: Bool) -> Size? {
@@ -127,7 +143,7 @@ fn Matcher.latest_purchase(self, refund: Transaction, must_be_whole: Bool) -> Si
   for at, purchase in @transactions {
     if must_be_whole and purchase.cents != -refund.cents { continue }
     if not could_refund(refund, purchase) or @unrefunded[at] < -refund.cents { continue }
-    if latest is some(other) and recency(@transactions[other]) > recency(purchase) { continue }
+    if latest is some(other) and rank(@transactions[other]) > rank(purchase) { continue }
     latest = at
   }
 
@@ -135,7 +151,9 @@ fn Matcher.latest_purchase(self, refund: Transaction, must_be_whole: Bool) -> Si
 }
 
 // Of one day's purchases the largest counts as the latest, whichever order the bank lists them in.
-fn recency(purchase: Transaction) -> (time.Date, Int) { (purchase.date, purchase.cents) }
+fn rank(transaction: Transaction) -> (time.Date, Int, Str) {
+  (transaction.date, transaction.cents, transaction.category)
+}
 
 proof fn one_more_match(
   other: Int,

@@ -46,3 +46,23 @@ test "a refund comes from the same merchant, in the 120 days after the purchase"
   expect pairs([purchase, paid("2025-12-31", "Shop", -50_00)]).is_empty()
   expect pairs([purchase, paid("2026-01-02", "Stall", -50_00)]).is_empty()
 }
+
+test "of two refunds for one purchase, the earlier gets it, and then the larger" {
+  coat = paid("2026-03-01", "Shop", 50_00)
+  first = paid("2026-03-05", "Shop", -30_00, category: "Clothes")
+  second = each(
+    paid("2026-03-06", "Shop", -40_00),
+    paid("2026-03-05", "Shop", -25_00),
+    paid("2026-03-05", "Shop", -30_00, category: "Refunds"),
+  )
+  expect pairs([coat, first, second]) == [(1, 0)]
+  expect pairs([second, first, coat]) == [(1, 2)]
+}
+
+test "of two purchases on one day, a refund goes to the same one in either order" {
+  refund = paid("2026-03-05", "Shop", -30_00)
+  toy = paid("2026-03-01", "Shop", 50_00, category: "Toys")
+  other = paid("2026-03-01", "Shop", each(40_00, 50_00), category: "Clothes")
+  expect pairs([other, toy, refund]) == [(2, 1)]
+  expect pairs([refund, toy, other]) == [(0, 1)]
+}
