@@ -1,5 +1,6 @@
 import widgets/dialog
 import widgets/tooltips
+import ./household
 import ./selection
 import ./views/calendar { Calendar }
 import ./views/chart { MonthlyChart }
@@ -11,6 +12,9 @@ import ./views/method { Method, ShortHistory }
 import ./views/pick_bar { PickBar }
 import ./views/receipt { Receipt }
 import ./views/records { Records }
+
+// A household's own transactions are forgotten only once it has said yes.
+claim before household.use_pasted(text) { text is not none or dialog.confirm returned true }
 
 view Page() {
   <div class="page">
