@@ -107,3 +107,27 @@ test "money that's filed as income is kept just when it's the matched refund of 
   expect statement.transactions == kept
   expect statement.skipped.map(it => (it.line, it.problem)) == listed
 }
+
+test "money that's marked as a credit is money in, whatever its sign" {
+  text = each(
+    "Date,Description,Debit,Credit\n2026-01-05,Shop,40,\n2026-01-06,Shop,,15\n2026-01-07,Acme,,900",
+    "Date,Description,Debit,Credit\n2026-01-05,Shop,40,\n2026-01-06,Shop,,-15\n2026-01-07,Acme,,-900",
+    "Date,Description,Debit,Credit\n2026-01-05,Shop,-40,\n2026-01-06,Shop,,15\n2026-01-07,Acme,,900",
+    "Date,Name,Amount,Type\n2026-01-05,Shop,40,Debit\n2026-01-06,Shop,15,Credit\n2026-01-07,Acme,900,CR",
+  )
+  statement = Pasted { text }.read()
+  expect statement.transactions.map(it => it.cents) == [40_00, -15_00]
+  expect statement.skipped == [Skipped { line: 4, description: "Acme", problem: :not_spending }]
+}
+
+test "a transfer, a card payment or pay is left out, whichever way the money goes" {
+  category = each("Transfer", "TRANSFERS", "Credit Card Payment", "Salary", "Paycheck")
+  text = "2026-01-05,Bank,4,Fees\n2026-01-06,Bank,{each(3, -3)},{category}"
+  expect Pasted { text }.read().skipped.map(it => (it.line, it.problem)) == [(2, :not_spending)]
+}
+
+test "a date ten years from the others is kept, and one eleven years off isn't" {
+  text = [2015, 2016, 2026, 2036, 2037].map(it => "{it}-01-05,Deli,4").join("\n")
+  expect Pasted { text }.read().skipped.map(it => (it.line, it.problem))
+    == [(1, :far_date), (5, :far_date)]
+}
