@@ -34,7 +34,9 @@ pub fn Books.of(transactions: [Transaction], corrections: Corrections = Map()) -
   }
 
   claim if result is some(books) {
-    every stream in books.streams { stream.counts_a_level_year() }
+    every stream in books.streams {
+      stream.counts_a_level_year() and stream.counts_while_it_runs(books.period)
+    }
   }
 
   spec filed = transactions.map(it => as_filed(it, corrections))
@@ -73,6 +75,7 @@ fn streams_of(entries: [Entry], period: Period) -> List<Stream> {
   claim result.sum(it => it.entries.sum(Entry.cents)) == entries.sum(Entry.cents)
   claim is_permutation(entries_in(result), entries)
   claim are_kept_by_source(result)
+  claim every stream in result { stream.counts_while_it_runs(period) }
   claim every stream in result { has_its_own(stream, entries) }
   claim every stream in result {
     stream.counts_a_level_year() and not stream.entries.is_empty()

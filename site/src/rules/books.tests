@@ -1,4 +1,4 @@
-import ./helpers { books_of, day, paid, paid_every, paid_monthly }
+import ./helpers { books_of, day, paid, paid_every, paid_monthly, shifted }
 
 test "weekly, quarterly and yearly bills are spread over the months" {
   lessons = books_of(paid_every(7, "2026-01-01", "Piano", List.filled(8, 30_00)))
@@ -93,4 +93,19 @@ test "with under five payments, a bill needs a set price, or each within a third
 
   expect kinds_of_power([100_00, 100_00, 160_00, 160_00], months_apart) == [kind]
   expect kinds_of_power([100_00, 100_00, 160_00, 161_00], months_apart) == [four_visits]
+}
+
+test "a bill stops once it's over 40 days overdue, and a habit after 90 days away" {
+  (history, last_day_running, ordinary) = each(
+    (paid_every(7, "2026-03-10", "Club", List.filled(4, 30_00)), "2026-05-17", 130_00),
+    (paid_monthly("2026-01-05", "Club", List.filled(3, 40_00)), "2026-05-14", 40_00),
+    (paid_every(365, "2025-03-01", "Club", [120_00, 120_00]), "2027-04-10", 10_00),
+    (paid_every(7, "2026-02-24", "Club", [7_00, 9_00, 6_00, 14_79]), "2026-06-15", 10_00),
+  )
+  last = paid(last_day_running, "Vet", 80_00, category: "Pets")
+  expect books_of(history + [last]).ordinary().total() == ordinary
+
+  // A refund isn't a payment, so it keeps nothing running.
+  refund = paid("{shifted(last.date, 1)}", "Club", -1_00)
+  expect books_of(history + [refund]).ordinary().total() == 0
 }

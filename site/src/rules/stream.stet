@@ -21,6 +21,7 @@ pub fn Stream.of(source: Source, entries: [Entry], period: Period) -> Stream {
   claim result.source == source and is_permutation(result.entries, entries)
   claim result.entries.sum(Entry.cents) == entries.sum(Entry.cents)
   claim result.counts_a_level_year()
+  claim result.counts_while_it_runs(period)
 
   var stream = Stream { source, entries: entries.sorted_by(it => it.date()) }
   match source.pattern {
@@ -76,6 +77,23 @@ pub spec fn Stream.counts_a_level_year(self) -> Bool {
   @monthly_share == cost_of_month(payments, 0) and (@has_stopped or @ordinary() == @monthly_share)
 }
 
+// A bill is in the ordinary month until it's over 40 days overdue, and a merchant's habit until
+// over 90 days away. One-time purchases never are.
+pub spec fn Stream.counts_while_it_runs(self, period: Period) -> Bool {
+  is_running = match @source.pattern {
+    :bill(cadence, _) => was_paid_within(365 / cadence.times_a_year + 40, @entries, period)
+    :habit => was_paid_within(90, @entries, period)
+    :category_habit => true
+    :one_time => false
+  }
+
+  @ordinary() == if is_running { @monthly_share } else { 0 }
+}
+
+spec fn was_paid_within(days: Int, entries: [Entry], period: Period) -> Bool {
+  any entry in entries { entry.transaction.cents > 0 and time.days_between(entry.transaction.date, period.last) <= days }
+}
+
 // What was paid in the month that's `back` months before the last payment's.
 spec fn cost_of_month(payments: [Entry], back: Int) -> Int {
   last = payments.last() else return 0
@@ -111,7 +129,12 @@ pub fn monthly_average(entries: [Entry], start: time.YearMonth, period: Period) 
   divide(spent * whole_month, max(months.sum(month => period.coverage(month)), whole_month))
 }
 
-fn Stream.idle_days(self, period: Period) -> Int { time.days_between(@last_paid(), period.last) }
+fn Stream.idle_days(self, period: Period) -> Int {
+  proved require every later in 0..@entries.size { every earlier in 0..later { @entries[earlier].transaction.date <= @entries[later].transaction.date } }
+  claim was_paid_within(result, @entries, period) and not was_paid_within(result - 1, @entries, period)
+
+  time.days_between(@last_paid(), period.last)
+}
 
 pub fn Stream.last_paid(self) -> time.Date {
   last = @entries.last_where(it => it.transaction.is_purchase())
