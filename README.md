@@ -27,15 +27,16 @@ These are **only tested**: finding bills and habits, the other amounts that make
 
 ## What was decided where the brief is silent
 
-- **Bills.** A weekly one takes four payments at a set price, a monthly one three, and a yearly one two. Dates may shift by 2, 7 and 16 days. Bills every two weeks count with the weekly ones, and those every three or six months with the yearly ones. A bill has stopped once it's over 40 days overdue.
+- **Bills.** A weekly one takes four payments at a set price, a monthly one three, and a yearly one two. Dates may shift by 2, 7 and 16 days. Bills every two weeks count with the weekly ones. Those every three or six months count with the yearly ones, but take three payments, and may shift by 10 and 14 days. A bill has stopped once it's over 40 days overdue.
 - **Few payments.** A *set price* is one where most payments after the first repeat the one before. Until it has five payments, a monthly or rarer bill needs a set price, or else each price within a third of the next, going by the lower of the two. So power at $100, $160 and $210 on the 12th of three months in a row is one-time. A fourth month's payment makes it a habit, and with a fifth, all five become a bill.
 - **Twice a month.** Such a bill takes six payments at a set price, has 24 a year, and counts with the monthly ones. It keeps to any two days of the month: four payments in five are within 4 days of theirs, and those average under two days off. Where a history fits every two weeks as well, each payment is compared with the one after next. If those gaps are nearer, in all, to a calendar month than to 28 days, the bill is twice a month, and otherwise it's every two weeks. Three payments a month are a habit.
 - **Seasons.** Once it has five payments, a metered bill takes one purchase on each beat, however dear or cheap. So a repair is taken for the bill if it falls on a beat that has no payment, including those just before the first and after the last. The finer points concern a *far* price, which is over four times the merchant's middle one, or under a quarter of it:
   - A far purchase isn't added at either end if the merchant has twelve others, and it's over three times each of them, or under a third. Off the beat, a far one can stand in for a missed payment only if another cost about as much.
   - Of two purchases on one beat, the bill takes one that repeats the payment before, or else the one nearer its day. It passes over a far one that's over three times that payment, or under a third.
   - A bill at a set price takes no far purchase, unless it has seasons. That's when its price goes both up and down and is away for three months, or when it has three different prices well above the usual one, as gas does that rests at a flat charge all summer.
-- **Habits.** A habit is a merchant that's visited in at least four weeks, and in half of the months from its first visit to its last. It has stopped after 90 days away. A category's leftover purchases are a habit too if there are at least twelve, and they turn up in half of all weeks. An unusually large purchase stays one-time.
+- **Habits.** A habit is a merchant that's visited in at least four weeks, and in half of the months from its first visit to its last. It has stopped after 90 days away. A category's leftover purchases are a habit too if there are at least twelve, and they turn up in half of all weeks. An unusually large purchase stays one-time: it's over three times the upper quartile of the purchases, and over $50 above it.
 - **The ordinary month** has each running bill at its usual price, spread over the year, and each habit's average for the last twelve months. The usual price is the median of the bill's last year, or the mean if it varies, even if only in winter. A bill that has cost the same in each of its last twelve months, or in the twelve before its latest, counts at that amount. A bill that breaks for part of each year counts only the payments that it really has. Using the usual price is what lets a rise show as "higher prices", so the cost at the latest prices is shown beside it. One-time purchases are left out, and their average is shown too.
+- **The months shown** run from the first transaction to the last. A month at either end counts as whole if no more than four of its days are missing there.
 - **Prices** take in a metered bill's seasons, and a habit that costs more is extra spending, since a statement doesn't show quantities.
 - **Refunds** count in the month that they arrive, and between months they're timing. One with no matching purchase is one-time, in its own category. Those of a whole price are matched first, and then the rest, each in order of date and then the largest first. Each takes the latest purchase that has room for it, and of one day's, the largest. So the order of the rows makes no difference.
 - **Rows left out** are counted and explained before you confirm. They're those that can't be read, those whose category is a transfer, a card payment or pay, and money in from someone who was never paid, unless it's called a refund. Money in whose category has the word "income" is kept only if it's matched to a purchase as its refund, whole or partial, and is otherwise listed as income. A transfer out with no such category counts as spending, and identical rows are all kept. A statement has one currency: $, € or £.

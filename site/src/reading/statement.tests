@@ -131,3 +131,8 @@ test "a date ten years from the others is kept, and one eleven years off isn't" 
   expect Pasted { text }.read().skipped.map(it => (it.line, it.problem))
     == [(1, :far_date), (5, :far_date)]
 }
+
+test "a row for nothing is kept, but doesn't make its merchant one that was paid" {
+  text = "2026-01-05,Acme,0,Income\n2026-01-06,Acme,-900,Work\n2026-01-07,Deli,4,Food"
+  expect Pasted { text }.read().transactions.map(it => it.cents) == [0, 4_00]
+}

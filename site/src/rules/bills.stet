@@ -81,7 +81,9 @@ fn with_loose_ends(take bill: Bill, purchases: [Purchase]) -> Bill {
 }
 
 fn closest_in_price(purchases: [Purchase], cents: Int) -> Purchase? {
-  claim if result is some(found) { 3 * found.cents <= 4 * cents and 3 * cents <= 4 * found.cents }
+  claim if result is some(found) {
+    3 * found.cents <= 4 * cents and 3 * cents <= 4 * found.cents
+  }
 
   closest = try purchases.min_by(it => (it.cents - cents).abs())
   if are_similar(closest.cents, cents) { closest } else { none }

@@ -35,3 +35,10 @@ test "two grocery runs that happen to cost the same aren't a yearly bill" {
   amounts = List.filled_by(60, week => if week == 52 { 100_00 } else { 100_00 + week * 37 })
   expect find_bills(purchases_every(7, amounts)).is_empty()
 }
+
+test "a similar price off the beat doesn't lengthen a subscription" {
+  expect bills_on([
+    ("2025-12-28", 12_99), ("2026-01-09", 14_99), ("2026-02-09", 14_99), ("2026-03-10", 14_99),
+    ("2026-03-20", 16_99), ("2026-01-11", 31_20), ("2026-02-21", 8_75),
+  ]) == [(:monthly, [14_99, 14_99, 14_99])]
+}

@@ -21,3 +21,15 @@ test "a category's purchases are a habit if there are twelve, in half of all the
   expect habitual_across_merchants(meals, 25).is_empty()
   expect habitual_across_merchants(meals[1..], 12).is_empty()
 }
+
+test "a habit has visits in half of its months" {
+  amounts = [20_00, 35_00, 12_00, 28_00]
+  expect habitual(purchases_every(79, amounts)).size == 4  // From January to August.
+  expect habitual(purchases_every(80, amounts)).is_empty()
+}
+
+test "a purchase is unusually large if it's over three times the usual, and over $50 more" {
+  (usual, limit) = each((40_00, 120_00), (5_00, 55_00))
+  expect habitual(purchases_every(9, [usual, usual, limit, usual, usual])).size == 5
+  expect habitual(purchases_every(9, [usual, usual, limit + 1, usual, usual])).size == 4
+}

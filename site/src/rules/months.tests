@@ -118,3 +118,9 @@ test "a statement with the newest rows first has the same ordinary month" {
     + paid_every(2, "2026-01-01", "Club", List.filled(3, 1_01))
   expect books_of(statement.reversed()).ordinary() == books_of(statement).ordinary()
 }
+
+test "a new bill has started in the month of its first payment" {
+  bills = paid_monthly("2026-05-01", "Pool", [20_00, 25_00, 25_00, 25_00])
+    + [paid("2026-01-01", "Shop", 1)]
+  expect causes(bills, "2026-05") == [0, -5_00, 0]
+}

@@ -12,7 +12,9 @@ pub data Period { first: time.Date, last: time.Date }
 
 pub fn Period.around(dates: [time.Date]) -> Period? {
   claim (result is none) == dates.is_empty()
-  claim if result is some(period) { every date in dates { period.first <= date <= period.last } }
+  claim if result is some(period) {
+    every date in dates { period.first <= date <= period.last }
+  }
 
   (first, last) = (try dates.min(), try dates.max())
   (start, end) = (first.year_month().first_day(), last.year_month().last_day())

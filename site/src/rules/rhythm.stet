@@ -17,9 +17,11 @@ fn Bill.amounts(self) -> List<Int> { @payments.map(it => it.cents) }
 // one beside it.
 pub spec fn prices_agree_if_few(payments: [Purchase]) -> Bool {
   if payments.size >= 5 { return true }
-  repeats = Int(repeats_at(1, payments)) + Int(repeats_at(2, payments)) + Int(repeats_at(3, payments))
+  repeats =
+    Int(repeats_at(1, payments)) + Int(repeats_at(2, payments)) + Int(repeats_at(3, payments))
   2 * repeats > payments.size - 1 or every at in 1..payments.size {
-    3 * payments[at].cents <= 4 * payments[at - 1].cents and 3 * payments[at - 1].cents <= 4 * payments[at].cents
+    3 * payments[at].cents <= 4 * payments[at - 1].cents
+      and 3 * payments[at - 1].cents <= 4 * payments[at].cents
   }
 }
 
@@ -75,7 +77,9 @@ fn Bill.is_enough_of(self, purchases: [Purchase]) -> Bool {
 }
 
 fn Bill.explains(self, purchases: [Purchase], middle: Int) -> Bool {
-  claim if result { @payments.size >= @cadence.least_payments and prices_agree_if_few(@payments) }
+  claim if result {
+    @payments.size >= @cadence.least_payments and prices_agree_if_few(@payments)
+  }
 
   strays = purchases.count(it => not is_far_from(it.cents, middle))
     - @payments.count(it => not is_far_from(it.cents, middle))

@@ -1,4 +1,4 @@
-import ./helpers { purchases_every, purchases_on }
+import ./helpers { purchases_every, purchases_on, shifted }
 
 fn cadence_of(purchases: [Purchase]) -> Cadence? { bill_among(purchases)?.cadence }
 
@@ -61,4 +61,22 @@ test "two purchases a year apart are a bill only if their prices are similar" {
 
 test "an unlike third purchase doesn't turn two similar ones into a monthly bill" {
   expect cadence_of(purchases_every(30, [30_00, 30_00, 100_00])) is none
+}
+
+test "a payment may shift by its cadence's slack, and by no more" {
+  (days, count, slack, cadence) = each(
+    (7, 4, 2, Cadence.weekly),
+    (14, 4, 2, Cadence.fortnightly),
+    (30, 3, 7, Cadence.monthly),
+    (91, 3, 10, Cadence.quarterly),
+    (182, 3, 14, Cadence.half_yearly),
+    (365, 2, 16, Cadence.yearly),
+  )
+  direction = each(-1, 1)
+  var purchases = purchases_every(days, List.filled(count, 9_99))
+  purchases[1].date = shifted(purchases[1].date, direction * slack)
+  expect bill_among(purchases) == Bill { cadence, payments: purchases }
+
+  purchases[1].date = shifted(purchases[1].date, direction)
+  expect bill_among(purchases) is none
 }

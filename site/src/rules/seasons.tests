@@ -114,3 +114,44 @@ test "a metered bill's only payment of a month belongs to it, however dear or ch
   gas[each(0..12)].cents = each(4_00, 900_00)
   expect left_out(gas).is_empty()
 }
+
+test "a set price takes in up to four times itself, and down to a quarter" {
+  var phone = paid_monthly("2026-01-08", "Phone", List.filled(12, 50_00))
+  (near, far) = each((200_00, 200_01), (12_50, 12_49))
+  phone[5].cents = near
+  expect left_out(phone).is_empty()
+
+  phone[5].cents = far
+  expect left_out(phone) == [far]
+}
+
+test "after twelve payments, and not eleven, the next can't be over three times each of them" {
+  expect left_out(year_of_gas() + [paid("2027-01-12", "Gas", 780_00)]).is_empty()
+  expect left_out(year_of_gas() + [paid("2027-01-12", "Gas", 780_01)]) == [780_01]
+  expect left_out(year_of_gas()[1..].list() + [paid("2027-01-12", "Gas", 780_01)]).is_empty()
+}
+
+test "of two purchases on a beat the nearer is taken, unless it's far and triples the last" {
+  var gas = year_of_gas()
+  gas[11].date = day("2026-12-14")
+  expect left_out(gas + [paid("2026-12-12", "Gas", 390_00)]) == [230_00]
+  expect left_out(gas + [paid("2026-12-12", "Gas", 390_01)]) == [390_01]
+}
+
+test "a set price has seasons once it's away for three months" {
+  summer = List.filled(5, 20_00)
+  expect left_out(paid_monthly("2026-07-12", "Gas", summer + List.filled(3, 100_00) + summer))
+    .is_empty()
+  expect left_out(paid_monthly("2026-07-12", "Gas", summer + List.filled(2, 100_00) + summer))
+    == [100_00, 100_00]
+}
+
+test "a flat charge counts at its average once it has three different prices well above it" {
+  (winter, ordinary) = each(
+    ([50_00, 60_00, 70_00], 30_00),
+    ([50_00, 65_00, 65_00], 20_00),
+    ([22_00, 24_00, 26_00], 20_00),
+  )
+  gas = paid_monthly("2026-03-12", "Gas", List.filled(9, 20_00) + winter.list())
+  expect books_of(gas).ordinary().total() == ordinary
+}

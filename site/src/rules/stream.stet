@@ -91,7 +91,9 @@ pub spec fn Stream.counts_while_it_runs(self, period: Period) -> Bool {
 }
 
 spec fn was_paid_within(days: Int, entries: [Entry], period: Period) -> Bool {
-  any entry in entries { entry.transaction.cents > 0 and time.days_between(entry.transaction.date, period.last) <= days }
+  any entry in entries {
+    entry.transaction.cents > 0 and time.days_between(entry.transaction.date, period.last) <= days
+  }
 }
 
 // What was paid in the month that's `back` months before the last payment's.
@@ -130,8 +132,14 @@ pub fn monthly_average(entries: [Entry], start: time.YearMonth, period: Period) 
 }
 
 fn Stream.idle_days(self, period: Period) -> Int {
-  proved require every later in 0..@entries.size { every earlier in 0..later { @entries[earlier].transaction.date <= @entries[later].transaction.date } }
-  claim was_paid_within(result, @entries, period) and not was_paid_within(result - 1, @entries, period)
+  proved require every later in 0..@entries.size {
+    every earlier in 0..later {
+      @entries[earlier].transaction.date <= @entries[later].transaction.date
+    }
+  }
+
+  claim was_paid_within(result, @entries, period)
+    and not was_paid_within(result - 1, @entries, period)
 
   time.days_between(@last_paid(), period.last)
 }

@@ -155,3 +155,13 @@ test "a month's fee counts as itself, though it's split over four weeks or five"
 
   expect books_of(lessons).ordinary() == Split { weekly: 400_00 }
 }
+
+test "four payments in five have to be within 4 days of theirs" {
+  (late_count, days_late, is_found) = each((5, 4, true), (4, 5, true), (5, 5, false))
+  var daycare = year_of_daycare([5, 20])[..20].list()
+  for at in [2, 5, 10, 13, 18][..late_count] {
+    daycare[at].date = shifted(daycare[at].date, days_late)
+  }
+
+  expect (rhythms(daycare) == ["Twice a month: 20"]) == is_found
+}
