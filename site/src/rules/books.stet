@@ -2,25 +2,25 @@
 import ./corrections { Corrections, as_filed, recategorized }
 import ./kinds { Kind }
 import ./ledger { Entry, classify, is_established, payments_to, refunded, refunds_fit }
-import ./refunds { could_refund }
 import ./period { Period }
+import ./refunds { could_refund }
 import ./split { Split }
 import ./stream { Stream, monthly_average }
 import ./transaction { Transaction }
+
+part proofs/books
 
 pub data Books { period: Period, streams: List<Stream> }
 
 // Returns none if there are no transactions.
 pub fn Books.of(transactions: [Transaction], corrections: Corrections = Map()) -> Books? {
+  spec filed = transactions.map(it => as_filed(it, corrections))
   claim (result is none) == transactions.is_empty()
   claim if result is some(books) { books.total() == transactions.sum(it => it.cents) }
 
   // Each transaction is in the books exactly once, in the one stream that its source has.
   claim if result is some(books) {
-    is_permutation(
-      entries_in(books.streams).map(it => it.transaction),
-      transactions.map(it => as_filed(it, corrections)),
-    )
+    is_permutation(entries_in(books.streams).map(it => it.transaction), filed)
   }
 
   claim if result is some(books) { are_kept_by_source(books.streams) }
@@ -33,13 +33,14 @@ pub fn Books.of(transactions: [Transaction], corrections: Corrections = Map()) -
     }
   }
 
+  // The ordinary month has just what's running, and a year of equal months counts as itself.
   claim if result is some(books) {
     every stream in books.streams {
       stream.counts_a_level_year() and stream.counts_while_it_runs(books.period)
     }
   }
 
-  spec filed = transactions.map(it => as_filed(it, corrections))
+  // A refund is matched if it can be, and then it reduces its purchase's category.
   claim if result is some(books) {
     every stream in books.streams {
       every entry in stream.entries { is_in_its_place(entry, stream.entries, filed) }
@@ -58,9 +59,7 @@ pub fn Books.of(transactions: [Transaction], corrections: Corrections = Map()) -
   period = try Period.around(transactions.map(it => it.date))
   entries = classify(recategorized(transactions, corrections), corrections: corrections)
   streams = streams_of(entries, period)
-  prove entries.map(it => it.transaction) == transactions.map(it => as_filed(it, corrections))
-  proof permutation_map(entries_in(streams), entries, it => it.transaction)
-  prove every entry in entries { is_in_its_place(entry, entries, filed) }
+  prove entries.map(it => it.transaction) == filed
   prove every stream in streams {
     every entry in stream.entries { is_in_its_place(entry, stream.entries, filed) }
   } by {
@@ -179,60 +178,4 @@ pub fn Books.to_set_aside(self) -> Int {
 
 spec fn has_its_own(stream: Stream, entries: [Entry]) -> Bool {
   is_permutation(stream.entries, entries.filter(it => it.source == stream.source))
-}
-
-proof fn keeps_its_payments(stream: Stream, entries: [Entry]) {
-  require has_its_own(stream, entries)
-  claim stream.entries.all(it => it.source == stream.source)
-  claim payments_to(stream.source, stream.entries) == payments_to(stream.source, entries)
-
-  own = entries.filter(it => it.source == stream.source)
-  permutation_all(stream.entries, own, it => it.source == stream.source)
-  prove payments_to(stream.source, own) == payments_to(stream.source, entries)
-}
-
-proof fn is_kept_once(entry: Entry, streams: [Stream], entries: [Entry]) {
-  require streams.all_distinct(it => it.source)
-  require every stream in streams { has_its_own(stream, entries) }
-  claim entries_in(streams).count_of(entry)
-    == if any stream in streams { stream.source == entry.source } {
-      entries.count_of(entry)
-    } else {
-      0
-    }
-
-  if streams.last() is some(last) {
-    is_kept_once(entry, streams[..streams.size - 1], entries)
-    permutation_count_of(last.entries, entries.filter(it => it.source == last.source), entry)
-    prove entries_in(streams) == entries_in(streams[..streams.size - 1]) + last.entries
-    prove last.entries.count_of(entry)
-      == if last.source == entry.source { entries.count_of(entry) } else { 0 }
-  }
-}
-
-proof fn keeps_refunds_with_purchases(
-  stream: Stream,
-  entries: [Entry],
-  transactions: [Transaction],
-) {
-  require has_its_own(stream, entries)
-  require every entry in entries { is_in_its_place(entry, entries, transactions) }
-  claim every entry in stream.entries { is_in_its_place(entry, stream.entries, transactions) }
-
-  permutation_has_same_items(stream.entries, entries.filter(it => it.source == stream.source))
-  filter_is(entries, it => it.source == stream.source)
-  prove every entry in stream.entries { entries.has(entry) and entry.source == stream.source }
-  prove every entry in entries { entry.source != stream.source or stream.entries.has(entry) }
-}
-
-proof fn refunds_fit_in_any_order(
-  reordered: [Entry],
-  entries: [Entry],
-  transactions: [Transaction],
-) {
-  require is_permutation(reordered, entries) and refunds_fit(entries, transactions)
-  claim refunds_fit(reordered, transactions)
-
-  permutation_has_same_items(reordered, entries)
-  prove every at in 0..transactions.size { refunded(at, reordered) == refunded(at, entries) }
 }

@@ -5,6 +5,8 @@ import ./ledger { Source }
 import ./split { Split }
 import ./stream { Stream }
 
+part proofs/focus
+
 pub data Focus { kind: Kind? = none, category: Text? = none, merchant: Text? = none }
 
 // One thing that can be clicked.
@@ -102,7 +104,6 @@ pub fn Focus.by_kind(self, books: Books) -> List<Share> {
   }
 
   lines = Kind.all.map(kind => share_of(:kind(kind), Focus { ..self, kind }.narrow(books)))
-  prove lines.size == 5
   prove every at, line in lines {
     line.amount() == Focus { ..self, kind: Kind.all[at] }.total(books)
   }
@@ -130,29 +131,9 @@ fn shares(books: Books, pick_for: fn(Source) -> Pick) -> List<Share> {
 
   groups = books.streams.group_by(it => pick_for(it.source))
   lines = groups.map((pick, streams) => share_of(pick, Books { period: books.period, streams }))
-  prove every at, line in lines {
-    line.pick == groups.entry_list()[at].key
-      and line.amount() == groups.entry_list()[at].value.sum(it => it.ordinary())
-  }
-
-  prove every pick, streams in groups {
-    streams.sum(it => it.ordinary())
-      == books.streams.sum(it => if pick_for(it.source) == pick { it.ordinary() } else { 0 })
-  } by {
-    filter_sum(books.streams, it => pick_for(it.source) == pick, it => it.ordinary())
-  }
-
-  prove every line in lines {
-    line.amount()
-      == books.streams.sum(it => if pick_for(it.source) == line.pick { it.ordinary() } else { 0 })
-  }
 
   prove every line in lines {
     any stream in books.streams { pick_for(stream.source) == line.pick }
-  }
-
-  prove every stream in books.streams {
-    any line in lines { line.pick == pick_for(stream.source) }
   }
 
   proof lines_add_up(lines, books.streams, pick_for)
@@ -163,50 +144,4 @@ fn share_of(pick: Pick, books: Books) -> Share {
   claim result.pick == pick and result.amount() == books.streams.sum(it => it.ordinary())
 
   Share { pick, ordinary: books.ordinary(), one_time: books.one_time_average() }
-}
-
-proof fn each_stream_has_one_kind(focus: Focus, books: Books) {
-  claim Focus { ..focus, kind: none }.total(books)
-    == Focus { ..focus, kind: :weekly }.total(books)
-      + Focus { ..focus, kind: :monthly }.total(books)
-      + Focus { ..focus, kind: :yearly }.total(books)
-      + Focus { ..focus, kind: :habit }.total(books)
-      + Focus { ..focus, kind: :one_time }.total(books)
-}
-
-proof fn lines_add_up(lines: [Share], streams: [Stream], pick_for: fn(Source) -> Pick) {
-  require lines.all_distinct(it => it.pick)
-  require every stream in streams {
-    any line in lines { line.pick == pick_for(stream.source) }
-  }
-
-  require every line in lines {
-    line.amount()
-      == streams.sum(it => if pick_for(it.source) == line.pick { it.ordinary() } else { 0 })
-  }
-
-  claim total_of(lines) == streams.sum(it => it.ordinary())
-
-  prove every stream in streams {
-    stream.ordinary()
-      == lines.sum(it => if pick_for(stream.source) == it.pick { stream.ordinary() } else { 0 })
-  } by {
-    is_on_one_line(pick_for(stream.source), stream.ordinary(), lines)
-  }
-
-  sum_by_rows_or_columns(
-    lines,
-    streams,
-    (line, stream) => if pick_for(stream.source) == line.pick { stream.ordinary() } else { 0 },
-    it => it.amount(),
-    it => it.ordinary(),
-  )
-}
-
-proof fn is_on_one_line(pick: Pick, cents: Int, lines: [Share]) {
-  require lines.all_distinct(it => it.pick)
-  claim lines.sum(it => if pick == it.pick { cents } else { 0 })
-    == if lines.any(it => it.pick == pick) { cents } else { 0 }
-
-  if not lines.is_empty() { is_on_one_line(pick, cents, lines[..lines.size - 1]) }
 }

@@ -7,6 +7,8 @@ import ./patterns { propose_patterns }
 import ./refunds { Match, could_refund, match_refunds, paid_back }
 import ./transaction { Transaction }
 
+part proofs/ledger
+
 // One bill, one habit, or the one-time purchases that a merchant has in a category.
 pub data Source { merchant: Text, category: Text, pattern: Pattern }
 
@@ -151,43 +153,4 @@ fn established_sources(transactions: [Transaction], patterns: [Pattern]) -> List
     }
     else => source
   })
-}
-
-proof fn purchases_keep_their_sources(
-  source: Source,
-  sources: [Source],
-  transactions: [Transaction],
-  entries: [Entry],
-) {
-  require entries.size == sources.size <= transactions.size
-  require every at, entry in entries {
-    entry.transaction == transactions[at]
-      and (entry.transaction.cents <= 0 or entry.source == sources[at])
-  }
-
-  claim payments_to(source, entries) == purchases_given(source, sources, transactions)
-
-  if not entries.is_empty() {
-    last = entries.size - 1
-    purchases_keep_their_sources(source, sources[..last], transactions, entries[..last])
-  }
-}
-
-proof fn refunds_keep_their_matches(
-  purchase: Int,
-  matches: Map<Int, Match>,
-  transactions: [Transaction],
-  entries: [Entry],
-) {
-  require entries.size == transactions.size
-  require every at, entry in entries {
-    entry.transaction == transactions[at] and entry.refund_of == matches.get(at)?.purchase
-  }
-
-  claim refunded(purchase, entries) == paid_back(purchase, matches, transactions)
-
-  if not entries.is_empty() {
-    last = entries.size - 1
-    refunds_keep_their_matches(purchase, matches, transactions[..last], entries[..last])
-  }
 }

@@ -1,0 +1,44 @@
+// Shows that what holds of the ledger's entries still does once they're grouped into streams.
+part of books
+
+proof fn keeps_its_payments(stream: Stream, entries: [Entry]) {
+  require has_its_own(stream, entries)
+  claim stream.entries.all(it => it.source == stream.source)
+  claim payments_to(stream.source, stream.entries) == payments_to(stream.source, entries)
+}
+
+proof fn is_kept_once(entry: Entry, streams: [Stream], entries: [Entry]) {
+  require streams.all_distinct(it => it.source)
+  require every stream in streams { has_its_own(stream, entries) }
+  claim entries_in(streams).count_of(entry)
+    == if any stream in streams { stream.source == entry.source } {
+      entries.count_of(entry)
+    } else {
+      0
+    }
+
+  if streams.last() is some(last) { is_kept_once(entry, streams[..streams.size - 1], entries) }
+}
+
+proof fn keeps_refunds_with_purchases(
+  stream: Stream,
+  entries: [Entry],
+  transactions: [Transaction],
+) {
+  require has_its_own(stream, entries)
+  require every entry in entries { is_in_its_place(entry, entries, transactions) }
+  claim every entry in stream.entries { is_in_its_place(entry, stream.entries, transactions) }
+
+  permutation_has_same_items(stream.entries, entries.filter(it => it.source == stream.source))
+  filter_is(entries, it => it.source == stream.source)
+  prove every entry in stream.entries { entries.has(entry) and entry.source == stream.source }
+}
+
+proof fn refunds_fit_in_any_order(
+  reordered: [Entry],
+  entries: [Entry],
+  transactions: [Transaction],
+) {
+  require is_permutation(reordered, entries) and refunds_fit(entries, transactions)
+  claim refunds_fit(reordered, transactions)
+}
