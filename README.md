@@ -15,15 +15,25 @@ Every month feels unusual. This page finds a household's repeating bills, separa
 
 ## The rules, and how they're checked
 
-These are **proved**, for every call that returns:
+These are **proved**, for every call that returns. The proofs begin with the transactions that were read, and end with the figures that the views are given.
 
-- Each transaction gets exactly one kind. The kinds' totals add up to the transactions' total, to the cent, and each has only its own transactions.
-- Nothing is a monthly bill unless there are at least three purchases from that merchant in that category. That they keep a monthly rhythm is only tested.
-- A matched refund counts toward the category and the kind of its purchase, which is from the same merchant, on the same day or up to 120 days before. The matching never gives a purchase more back than it cost. That a refund does get matched, and to the best purchase, is only tested.
-- A bill that has cost the same in each of the twelve months up to its last payment has just that amount as its monthly share. Finding the bill and its payments, and whether it's still running, are only tested.
-- An ordinary month, timing, prices and extra spending add up to what a month cost, and only a bill is ever put down to prices. How the difference is otherwise divided among the three is only tested.
+| What's proved | Where that stops, and tests take over |
+|-|-|
+| Each transaction is in the books exactly once, with one kind. The kinds' totals add up to the transactions' total, to the cent, and each has only its own transactions. | Which kind it gets. |
+| Every bill has enough payments of its own, whatever else its merchant sold: three for a monthly one, six for twice a month, and the others' as below. The searches only propose bills. This is checked on every call, and one that falls short becomes one-time. | That a bill is found, and that its payments keep its rhythm. |
+| A bill that the search finds with under five payments has a set price, or each price within a third of the next. | That the books give the bill just the payments that were found. |
+| A matched refund counts toward the category and the kind of its purchase, which is from the same merchant, on the same day or up to 120 days before. No purchase gets back more than it cost. A refund is left unmatched only if no such purchase has enough left. | Which purchase it gets, and which refund goes first. |
+| Moving a merchant changes the category of just its transactions. No correction changes a date, a merchant or an amount. | Counting a merchant as a habit, or as one-time. |
+| A bill is in the ordinary month until it's over 40 days overdue, and a merchant's habit until over 90 days away. One-time purchases never are. A running bill that has cost the same in each of the twelve months up to its last payment adds just that amount. | What any other bill or habit adds, and the three figures beside the headline. |
+| Picks leave just the transactions that fit them all. Each line of the receipt has the ordinary month that picking it gives. Its rhythms, its categories and its merchants each add up to its total. A list keeps its other lines when one is picked, and then adds up to the total without that pick. | The lines' order, and their one-time averages. Those aren't in the total, and each is rounded by itself. |
+| In a month as it was paid, each kind has just its own transactions of that month. Spreading the bills out changes its total by just the timing. Every transaction is between the first and last days shown. | That each month between those days has a bar, and each kind's part once bills are spread out. |
+| An ordinary month, timing, prices and extra spending add up to what a month cost, and the lines under each of the three add up to it. Only a bill is ever put down to prices. | How the difference is otherwise divided among the three. |
 
-These are **only tested**: finding bills and habits, the other amounts that make up the ordinary month, reading pasted text, narrowing, saving, and everything that's drawn. Statements drawn at random test that a bill which keeps its rhythm loses no payment to the seasons, that twice a month is told from every two weeks, and that money filed as income lowers spending only as a matched refund. The page tests compare the page with a small household that was worked out by hand. The searches have been tried on made-up statements only, and they can be wrong: two similar purchases that happen to be a year apart look like a yearly bill, and a few months of fairly regular visits at one price can look like a twice-monthly one.
+It's also proved that the page runs **Forget mine** only after a yes, which assumes that Stet's page runtime keeps to its model. That this erases them is only tested. The build refuses any Stet code that would send a request, or load or link to an address (package.stet). That doesn't cover the style sheets or index.html.
+
+These are **checked at run time**: a total that's too large for 64 bits stops the calculation rather than wrapping around, and so does a bill or a merchant's habit with no purchase.
+
+These are **only tested**, as the table's right side is: reading pasted text, the calendar, saving, passing the right transactions and picks to the rules, and everything that's drawn. Statements drawn at random test that a bill which keeps its rhythm loses no payment to the seasons, that twice a month is told from every two weeks, and that money filed as income lowers spending only as a matched refund. They also test that the chart and the calendar have each transaction once, and that once the transactions are read, their order changes no kind or category. The page tests compare the page with a small household that was worked out by hand. The searches have been tried on made-up statements only, and they can be wrong: two similar purchases that happen to be a year apart look like a yearly bill, and a few months of fairly regular visits at one price can look like a twice-monthly one.
 
 ## What was decided where the brief is silent
 
@@ -34,15 +44,15 @@ These are **only tested**: finding bills and habits, the other amounts that make
   - A far purchase isn't added at either end if the merchant has twelve others, and it's over three times each of them, or under a third. Off the beat, a far one can stand in for a missed payment only if another cost about as much.
   - Of two purchases on one beat, the bill takes one that repeats the payment before, or else the one nearer its day. It passes over a far one that's over three times that payment, or under a third.
   - A bill at a set price takes no far purchase, unless it has seasons. That's when its price goes both up and down and is away for three months, or when it has three different prices well above the usual one, as gas does that rests at a flat charge all summer.
-- **Habits.** A habit is a merchant that's visited in at least four weeks, and in half of the months from its first visit to its last. It has stopped after 90 days away. A category's leftover purchases are a habit too if there are at least twelve, and they turn up in half of all weeks. An unusually large purchase stays one-time: it's over three times the upper quartile of the purchases, and over $50 above it.
+- **Habits.** A habit is a merchant that's visited in at least four weeks, and in half of the months from its first visit to its last. It has stopped after more than 90 days away. A category's leftover purchases are a habit too if there are at least twelve, and they turn up in half of all weeks. An unusually large purchase stays one-time: it's over three times the upper quartile of the purchases, and over $50 above it.
 - **The ordinary month** has each running bill at its usual price, spread over the year, and each habit's average for the last twelve months. The usual price is the median of the bill's last year, or the mean if it varies, even if only in winter. A bill that has cost the same in each of its last twelve months, or in the twelve before its latest, counts at that amount. A bill that breaks for part of each year counts only the payments that it really has. Using the usual price is what lets a rise show as "higher prices", so the cost at the latest prices is shown beside it. One-time purchases are left out, and their average is shown too.
 - **The months shown** run from the first transaction to the last. A month at either end counts as whole if no more than four of its days are missing there.
 - **Prices** take in a metered bill's seasons, and a habit that costs more is extra spending, since a statement doesn't show quantities.
-- **Refunds** count in the month that they arrive, and between months they're timing. One with no matching purchase is one-time, in its own category. Those of a whole price are matched first, and then the rest, each in order of date and then the largest first. Each takes the latest purchase that has room for it, and of one day's, the largest. So the order of the rows makes no difference.
+- **Refunds** count in the month that they arrive, and between months they're timing. One with no matching purchase is one-time, in its own category. Those of a whole price are matched first, and then the rest, each in order of date and then the largest first. Each takes the latest purchase that has room for it, and of one day's, the largest. So the order of the rows doesn't decide what's matched.
 - **Rows left out** are counted and explained before you confirm. They're those that can't be read, those whose category is a transfer, a card payment or pay, and money in from someone who was never paid, unless it's called a refund. Money in whose category has the word "income" is kept only if it's matched to a purchase as its refund, whole or partial, and is otherwise listed as income. A transfer out with no such category counts as spending, and identical rows are all kept. A statement has one currency: $, € or £.
 
 ## The code
 
-In site/src, rules/ has the analysis and its claims, reading/ reads pasted text, and sample/ makes up families. household.stet and selection.stet hold the state, and views/ draws it.
+In site/src, rules/ has the analysis and its claims (the longer lemmas are in rules/proofs/), reading/ reads pasted text, and sample/ makes up families. household.stet and selection.stet hold the state, and views/ draws it.
 
 It uses Stet's look, data_table, dialog, tabs, tooltips, combobox, uploads and icons. Stet has no part for charts, so those are drawn here. The receipt doesn't use tree_view, since its lists are flat and several lines can be picked at once. The choices are plain selects rather than menus, since their options need no markup, and there are no toasts or shortcuts, since every change shows in place and is one click away.
