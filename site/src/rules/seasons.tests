@@ -140,8 +140,8 @@ test "of two purchases on a beat the nearer is taken, unless it's far and triple
 
 test "a set price has seasons once it's away for three months" {
   summer = List.filled(5, 20_00)
-  expect left_out(paid_monthly("2026-07-12", "Gas", summer + List.filled(3, 100_00) + summer))
-    .is_empty()
+  books = books_of(paid_monthly("2026-07-12", "Gas", summer + List.filled(3, 100_00) + summer))
+  expect books.streams.map(it => it.source.kind()) == [:monthly]
   expect left_out(paid_monthly("2026-07-12", "Gas", summer + List.filled(2, 100_00) + summer))
     == [100_00, 100_00]
 }
