@@ -136,3 +136,12 @@ test "a row for nothing is kept, but doesn't make its merchant one that was paid
   text = "2026-01-05,Acme,0,Income\n2026-01-06,Acme,-900,Work\n2026-01-07,Deli,4,Food"
   expect Pasted { text }.read().transactions.map(it => it.cents) == [0, 4_00]
 }
+
+test "pay and refunds that the bank marks as money in aren't spending" {
+  text = each(
+    "Date,Name,Amount,DR/CR\n2026-01-05,Shop,40,DR\n2026-01-06,Shop,15,CR\n2026-01-07,Acme,900,CR",
+    "Date,Name,Amount,Type\n2026-01-05,Shop,40,Sale\n2026-01-06,Shop,15,Refund\n2026-01-07,Acme,900,Deposit",
+    "Date,Name,Amount\n2026-01-05,Shop,40 DR\n2026-01-06,Shop,15 CR\n2026-01-07,Acme,900 CR",
+  )
+  expect Pasted { text }.read().transactions.map(it => it.cents) == [40_00, -15_00]
+}
