@@ -1,0 +1,71 @@
+// Writes transactions out in the ways that banks do, and expects to read the same ones back.
+import random
+import ../rules/helpers { day, shifted }
+import ../rules/transaction { Transaction }
+import ./statement { Pasted }
+
+data Column { heading: Text, cells: List<Text> }
+
+// Some purchases, and refunds for fewer than all of them.
+fn draw_transactions(edit dice: random.Rng) -> List<Transaction> {
+  purchases = List.filled_by(dice.between(3, 8), _ => Transaction {
+    date: shifted(day("2026-01-01"), dice.below(90)),
+    merchant: ["Deli", "Costco", "Update Salon", "Name Tags"][dice.below(4)],
+    category: ["Food", "Home"][dice.below(2)],
+    cents: dice.between(1, 2_000_00),
+  })
+
+  purchases
+    + purchases[..dice.below(purchases.size)].map(it => Transaction { ..it, cents: -it.cents })
+}
+
+fn figures(cents: Int) -> Text { "{cents.abs() / 100}.{(cents.abs() % 100).zero_pad(2)}" }
+
+// A column that has one thing for money out, and another for money in. A # stands for the amount.
+fn by_direction(rows: [Transaction], heading: Str, out: Str, back: Str) -> Column {
+  Column {
+    heading,
+    cells: rows.map(it => (if it.cents > 0 { out } else { back }).replace("#", figures(it.cents))),
+  }
+}
+
+fn draw_columns(edit dice: random.Rng, rows: [Transaction]) -> List<Column> {
+  out = ["#", "-#"][dice.below(2)]
+  var columns: List<Column> = match dice.below(6) {
+    0 => [by_direction(rows, "Amount", "#", ["-#", "(#)", "#-", "# CR"][dice.below(4)])]
+    1 => [by_direction(rows, "Amount", ["-#", "(#)"][dice.below(2)], ["#", "#CR"][dice.below(2)])]
+    2 => [by_direction(rows, "Amount", "# DR", "# CR")]
+    3 => [by_direction(rows, "Debit", out, ""), by_direction(rows, "Credit", "", "#")]
+    4 => [
+      by_direction(rows, "Amount", out, "#"),
+      by_direction(rows, "Type", "Card", ["Credit", "DEPOSIT", "Refund", "Return"][dice.below(4)]),
+    ]
+    else => {
+      (heading, debit, credit) = [
+        ("DR/CR", "DR", "CR"), ("D/C", "D", "C"), ("Credit/Debit", "Debit", "Credit"),
+      ][dice.below(3)]
+      [
+        by_direction(rows, "Amount", out, "#"),
+        by_direction(rows, heading, debit, credit),
+        by_direction(rows, "Type", "Card", "Card"),
+      ]
+    }
+  }
+
+  columns.push(Column { heading: "Date", cells: rows.map(it => "{it.date}") })
+  columns.push(Column { heading: "Description", cells: rows.map(it => it.merchant) })
+  columns.push(Column { heading: "Category", cells: rows.map(it => it.category) })
+  dice.shuffle(edit columns)
+  columns
+}
+
+fn exported(columns: [Column]) -> Text {
+  rows = List.filled_by(columns[0].cells.size, at => columns.map(it => it.cells[at]).join(","))
+  "{columns.map(it => it.heading).join(",")}\n{rows.join("\n")}"
+}
+
+test "however a bank tells money out from money in, each is read as what it is" (seed: u32) {
+  var dice = random.new(seed)
+  rows = draw_transactions(edit dice)
+  expect Pasted { text: exported(draw_columns(edit dice, rows)) }.read().transactions == rows
+}
