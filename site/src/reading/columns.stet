@@ -2,7 +2,8 @@
 import ./amounts { read_cents }
 import ./dates { read_date }
 
-// `credit` is a separate column for money in, and `direction` is one that says Debit or Credit.
+// `credit` is a separate column for money in. `direction` is one that says only debit or credit,
+// however briefly, and `activity` is one that says what happened, such as a sale or a deposit.
 pub data Columns {
   date: Int,
   merchant: Int,
@@ -10,6 +11,7 @@ pub data Columns {
   category: Int? = none,
   credit: Int? = none,
   direction: Int? = none,
+  activity: Int? = none,
   header_size: Int = 0,
 }
 
@@ -31,7 +33,12 @@ pub fn Columns.from_header(cells: [Text]) -> Columns? {
     }),
     category: find_name(names, ["category"]),
     credit: if has_two_amounts { credit } else { none },
-    direction: if has_two_amounts { none } else { find_name(names, ["debit", "type"]) },
+    direction: if has_two_amounts {
+      none
+    } else {
+      find_name(names, ["debit", "dr/cr", "cr/dr", "d/c", "c/d"])
+    },
+    activity: if has_two_amounts { none } else { find_name(names, ["type"]) },
     header_size: cells.size,
   }
 }

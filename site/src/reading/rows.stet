@@ -52,9 +52,15 @@ fn Cells.row(self, columns: Columns) -> Row {
     description: @at(columns.merchant),
     category: @at(columns.category),
     cents: if credit != 0 { credit } else { read_cents(@at(columns.amount)) },
-    is_credit: credit != 0 or @at(columns.direction).lower_ascii() is "credit" | "cr",
+    is_credit: credit != 0 or @is_marked_as_credit(columns),
     has_split_amount: @has_split_amount(columns),
   }
+}
+
+fn Cells.is_marked_as_credit(self, columns: Columns) -> Bool {
+  @at(columns.amount).lower_ascii().ends_with("cr")
+    or @at(columns.direction).lower_ascii() is "credit" | "cr" | "c"
+    or @at(columns.activity).lower_ascii() is "credit" | "cr" | "deposit" | "refund" | "return"
 }
 
 // Without quotes, 1,200.00 is two cells, and would be read as one dollar.
