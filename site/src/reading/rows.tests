@@ -33,3 +33,13 @@ test "text that isn't a table of transactions is refused" {
   expect read_rows(each("", "Dear Sam, hello", "a,b,c\n1,2,3")) fails Unreadable.no_columns
   expect read_rows("2026-01-05,Deli,4\n2026-01-06,\"Gym,40") fails Unreadable.broken_quote(2)
 }
+
+test "a column that's about something else isn't taken for the one that its heading mentions" {
+  text = each(
+    "Date,Merchant Category,Description,Amount\n1/5/26,Food,Deli,4.50",
+    "Date,Account Name,Name,Amount,Category\n1/5/26,Checking,Deli,4.50,Food",
+    "Date,Description,Foreign Amount,Amount,Category\n1/5/26,Deli,700,4.50,Food",
+    "Date,Description,Account Type,Amount,Category\n1/5/26,Deli,Credit,4.50,Food",
+  )
+  expect summary(text) == ["2: 1/5/26 Deli [Food] 450"]
+}
