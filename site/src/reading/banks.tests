@@ -69,3 +69,27 @@ test "however a bank tells money out from money in, each is read as what it is" 
   rows = draw_transactions(edit dice)
   expect Pasted { text: exported(draw_columns(edit dice, rows)) }.read().transactions == rows
 }
+
+// Columns that exports have besides, each with what it might hold.
+const other_columns: List<(Text, Text)> = [
+  ("Last Updated", "2026-06-30"), ("Account Name", "Checking"), ("Cardholder Name", "Sam"),
+  ("Merchant City", "Boston"), ("Merchant ID", "X12"), ("Merchant Category Code", "5812"),
+  ("Subcategory", "Lunch"), ("Category Group", "Needs"), ("Foreign Amount", "700"),
+  ("Original Amount", "6.10"), ("Local amount", "9"), ("Balance Amount", "900.00"),
+  ("Account Type", "Credit"), ("Card Type", "Credit"), ("Credit Card Number", "1234"),
+  ("Debit Card", "5678"), ("Memo", "Thanks"), ("Value Date", "2026-06-29"),
+]
+
+test "an export's other columns change nothing, wherever they are" (seed: u32) {
+  var dice = random.new(seed)
+  rows = draw_transactions(edit dice)
+  var columns = draw_columns(edit dice, rows)
+  for (heading, cell) in other_columns {
+    if dice.chance(0.3) {
+      columns.push(Column { heading, cells: List.filled(rows.size, cell) })
+    }
+  }
+
+  dice.shuffle(edit columns)
+  expect Pasted { text: exported(columns) }.read().transactions == rows
+}
