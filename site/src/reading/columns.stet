@@ -1,4 +1,5 @@
 // Works out which column is which, from a header or else from what's in a row.
+import unicode
 import ./amounts { read_cents }
 import ./dates { read_date }
 
@@ -15,30 +16,45 @@ pub data Columns {
   header_size: Int = 0,
 }
 
+// A column's heading has one of its role's names in it. The earlier that name, the better.
+table Role  | names: Str {
+  date      | "date,posted"
+  merchant  | "merchant,payee,description,name,details,narrative,memo"
+  amount    | "amount,cost,price"
+  category  | "category"
+  debit     | "debit,withdrawal,paid out,money out,outflow"
+  credit    | "credit,deposit,paid in,money in,inflow"
+  direction | "debit,dr/cr,cr/dr,d/c,c/d"
+  activity  | "type"
+}
+
+// A heading that also has one of these words is about something else, as Merchant City is.
+table other_subjects(role: Role) -> Str {
+  :date                           => "updated"
+  :merchant                       => "account card cardholder category city state country address code id"
+  :amount                         => "foreign local original balance"
+  :category                       => "code"
+  :debit or :credit or :direction => "card"
+  :activity                       => "account card"
+}
+
 pub fn Columns.from_header(cells: [Text]) -> Columns? {
   if cells.any(is_date) { return none }
-  names = cells.map(it => it.lower_ascii())
-  debit = find_name(names, ["debit", "withdrawal", "paid out", "money out", "outflow"])
-  credit = find_name(names, ["credit", "deposit", "paid in", "money in", "inflow"])
+  headings = cells.map(it => it.lower_ascii())
+  (debit, credit) = (Role.debit.find(headings), Role.credit.find(headings))
   has_two_amounts = debit is not none and credit is not none and debit != credit
   Columns {
-    date: try find_name(names, ["date", "posted"]),
-    merchant: try find_name(names, [
-      "merchant", "payee", "description", "name", "details", "narrative", "memo",
-    ]),
+    date: try (Role.date.find(headings) else Role.date.closest(headings)),
+    merchant: try (Role.merchant.find(headings) else Role.merchant.closest(headings)),
     amount: try (if has_two_amounts {
       debit
     } else {
-      find_name(names, ["amount", "cost", "price"]) else debit
+      Role.amount.find(headings) else debit else Role.amount.closest(headings)
     }),
-    category: find_name(names, ["category"]),
+    category: Role.category.find(headings),
     credit: if has_two_amounts { credit } else { none },
-    direction: if has_two_amounts {
-      none
-    } else {
-      find_name(names, ["debit", "dr/cr", "cr/dr", "d/c", "c/d"])
-    },
-    activity: if has_two_amounts { none } else { find_name(names, ["type"]) },
+    direction: if has_two_amounts { none } else { Role.direction.find(headings) },
+    activity: if has_two_amounts { none } else { Role.activity.find(headings) },
     header_size: cells.size,
   }
 }
@@ -53,10 +69,20 @@ pub fn Columns.from_row(cells: [Text]) -> Columns? {
   }
 }
 
-// The earlier a word is among `wanted`, the better a match it is.
-fn find_name(names: [Text], wanted: [Str]) -> Int? {
-  for word in wanted {
-    if names.find_where(it => it.contains(word)) is some(at) { return at }
+fn Role.find(self, headings: [Text]) -> Int? {
+  @closest(headings.map(it => if @is_misled_by(it) { "" } else { it }))
+}
+
+fn Role.is_misled_by(self, heading: Str) -> Bool {
+  words = unicode.split_where(heading, char => not unicode.is_letter(char))
+  other_subjects(self).words().list().any(it => words.has(it))
+}
+
+// This doesn't mind what else a heading is about, so it's a last resort.
+fn Role.closest(self, headings: [Text]) -> Int? {
+  for name in @names.split(',') {
+    found = headings.find_where(it => it == name) else headings.find_where(it => it.contains(name))
+    if found is not none { return found }
   }
 
   none

@@ -43,3 +43,7 @@ test "a column that's about something else isn't taken for the one that its head
   )
   expect summary(text) == ["2: 1/5/26 Deli [Food] 450"]
 }
+
+test "such a column will do if there's no better" {
+  expect summary("Date,Account Name,Local amount\n1/5/26,Deli,4.50") == ["2: 1/5/26 Deli [] 450"]
+}
