@@ -145,3 +145,11 @@ test "pay and refunds that the bank marks as money in aren't spending" {
   )
   expect Pasted { text }.read().transactions.map(it => it.cents) == [40_00, -15_00]
 }
+
+test "a row whose date can't be read is listed, even if its words could be a header's" {
+  header = each("", "Date,Description,Amount\n")
+  statement = Pasted { text: "{header}2026-01-05,Deli,4\nPending,Costco name update,40" }.read()
+  expect statement.transactions.map(it => it.cents) == [4_00]
+  expect statement.skipped.map(it => (it.description, it.problem))
+    == [("Costco name update", :date)]
+}
