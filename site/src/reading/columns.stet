@@ -14,7 +14,7 @@ pub data Columns {
   direction: Int? = none,
   activity: Int? = none,
   header_size: Int = 0,
-}
+} where date != merchant and date != amount and merchant != amount
 
 // A column's heading has one of its role's names in it. The earlier that name, the better.
 table Role  | names: Str {
