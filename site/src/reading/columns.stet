@@ -43,14 +43,19 @@ pub fn Columns.from_header(cells: [Text]) -> Columns? {
   headings = cells.map(it => it.lower_ascii())
   (debit, credit) = (Role.debit.find(headings), Role.credit.find(headings))
   has_two_amounts = debit is not none and credit is not none and debit != credit
+  date = try (Role.date.find(headings) else Role.date.closest(headings))
+  merchant = try (Role.merchant.find(headings) else Role.merchant.closest(headings))
+  amount = try (if has_two_amounts {
+    debit
+  } else {
+    Role.amount.find(headings) else debit else Role.amount.closest(headings)
+  })
+
+  if date == merchant or date == amount or merchant == amount { return none }
   Columns {
-    date: try (Role.date.find(headings) else Role.date.closest(headings)),
-    merchant: try (Role.merchant.find(headings) else Role.merchant.closest(headings)),
-    amount: try (if has_two_amounts {
-      debit
-    } else {
-      Role.amount.find(headings) else debit else Role.amount.closest(headings)
-    }),
+    date,
+    merchant,
+    amount,
     category: Role.category.find(headings),
     credit: if has_two_amounts { credit } else { none },
     direction: if has_two_amounts { none } else { Role.direction.find(headings) },
@@ -64,7 +69,7 @@ pub fn Columns.from_row(cells: [Text]) -> Columns? {
   Columns {
     date: try cells.find_where(is_date),
     merchant,
-    amount: try cells.find_where(it => read_cents(it) is not none),
+    amount: try cells.find_where(is_amount),
     category: cells[merchant + 1..].find_where(is_words).map(after => merchant + 1 + after),
   }
 }
@@ -92,6 +97,6 @@ fn is_date(cell: Text) -> Bool {
   read_date(cell, :month_first) is not none or read_date(cell, :day_first) is not none
 }
 
-fn is_words(cell: Text) -> Bool {
-  cell.size > 1 and not is_date(cell) and read_cents(cell) is none
-}
+fn is_amount(cell: Text) -> Bool { not is_date(cell) and read_cents(cell) is not none }
+
+fn is_words(cell: Text) -> Bool { cell.size > 1 and not is_date(cell) and not is_amount(cell) }

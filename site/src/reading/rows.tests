@@ -47,3 +47,7 @@ test "a column that's about something else isn't taken for the one that its head
 test "such a column will do if there's no better" {
   expect summary("Date,Account Name,Local amount\n1/5/26,Deli,4.50") == ["2: 1/5/26 Deli [] 450"]
 }
+
+test "a date with spaces in it isn't an amount too" {
+  expect summary("5 1 2026,Deli,4.50") == ["1: 5 1 2026 Deli [] 450"]
+}
