@@ -153,3 +153,13 @@ test "a row whose date can't be read is listed, even if its words could be a hea
   expect statement.skipped.map(it => (it.description, it.problem))
     == [("Costco name update", :date)]
 }
+
+test "a second account's export is read by its own header, and its own sign" {
+  card = "Date,Description,Amount\n2026-01-05,Deli,4\n2026-01-06,Deli,5\n"
+  checking = each(
+    "Date,Description,Balance,Amount\n2026-01-07,Gym,900.00,40",
+    "Posted,Payee,Amount\n2026-01-07,Gym,-40",
+  )
+  expect Pasted { text: card + checking }.read().transactions.map(it => it.cents)
+    == [4_00, 5_00, 40_00]
+}
