@@ -2,7 +2,7 @@
 import random
 import ../rules/helpers { day, shifted }
 import ../rules/transaction { Transaction }
-import ./statement { Pasted }
+import ./statement { Pasted, Statement }
 
 data Column { heading: Text, cells: List<Text> }
 
@@ -92,4 +92,19 @@ test "an export's other columns change nothing, wherever they are" (seed: u32) {
 
   dice.shuffle(edit columns)
   expect Pasted { text: exported(columns) }.read().transactions == rows
+}
+
+test "several exports, one under another, give all that each gives alone" (seed: u32) {
+  var dice = random.new(seed)
+  var rows = List<Transaction>(), exports = List<Text>()
+  for account in 0..dice.between(2, 4) {
+    own = draw_transactions(edit dice)
+
+    // Two banks with the very same header are taken to agree about signs.
+    note = Column { heading: "Note {account}", cells: List.filled(own.size, "") }
+    exports.push(exported(draw_columns(edit dice, own) + [note]))
+    rows.append(own)
+  }
+
+  expect Pasted { text: exports.join("\n") }.read() == Statement { transactions: rows }
 }
