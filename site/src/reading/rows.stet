@@ -7,8 +7,10 @@ import ./columns { Columns }
 pub type Unreadable = no_columns | broken_quote(line: Int)
 
 // `cents` has whichever sign the bank gave it, and `is_credit` says that it's marked as money in.
+// Rows under the same `header` are taken to be from one bank.
 pub data Row {
   line: Int,
+  header: Text,
   date: Text,
   description: Text,
   category: Text,
@@ -23,12 +25,23 @@ pub fn read_rows(text: Str) -> List<Row> {
   lines = split_into_cells(text)
 
   // With no header, prefer a row that no stray comma has shifted, and then one with a category.
-  columns = lines.filter_map(it => Columns.from_header(it.cells)).first()
+  var columns = lines.filter_map(it => Columns.from_header(it.cells)).first()
     else lines
       .filter_map(it => Columns.from_row(it.cells))
       .min_by(it => (it.amount, it.category is none))
     else fail Unreadable.no_columns
-  lines.filter(it => Columns.from_header(it.cells) is none).map(it => it.row(columns))
+
+  // Each account's export may bring a header of its own.
+  var rows = List<Row>(), header = ""
+  for line in lines {
+    if Columns.from_header(line.cells) is some(next) {
+      (columns, header) = (next, line.cells.join(","))
+    } else {
+      rows.push(line.row(columns, header))
+    }
+  }
+
+  rows
 }
 
 fn split_into_cells(text: Str) -> List<Cells> {
@@ -44,10 +57,11 @@ fn split_into_cells(text: Str) -> List<Cells> {
   lines
 }
 
-fn Cells.row(self, columns: Columns) -> Row {
+fn Cells.row(self, columns: Columns, header: Str) -> Row {
   credit = read_cents(@at(columns.credit)) else 0
   Row {
     line: @line,
+    header,
     date: @at(columns.date),
     description: @at(columns.merchant),
     category: @at(columns.category),

@@ -96,7 +96,7 @@ data Merchant { name: Text, category: Text }
 // What can only be told from the statement as a whole.
 data Conventions {
   date_order: DateOrder,
-  spending_sign: Sign,
+  spending_signs: Map<Text, Sign>,  // By header, since a card and a bank account often differ.
   middle_date: time.Date?,
   merchants: Map<Text, Merchant> = Map(),  // Those that were paid, by `key_of` their names.
 }
@@ -104,8 +104,12 @@ data Conventions {
 fn Conventions.of(rows: [Row], pasted: Pasted) -> Conventions {
   date_order = pasted.date_order else guess_order(rows.map(it => it.date))
   dates = rows.filter_map(it => read_date(it.date, date_order)).sorted()
-  spending_sign = pasted.spending_sign else commoner_sign(rows)
-  var found = Conventions { date_order, spending_sign, middle_date: dates.get(dates.size / 2) }
+  var spending_signs = Map<Text, Sign>()
+  for header, same_bank in rows.group_by(it => it.header) {
+    spending_signs[header] = pasted.spending_sign else commoner_sign(same_bank)
+  }
+
+  var found = Conventions { date_order, spending_signs, middle_date: dates.get(dates.size / 2) }
   for row in rows {
     if found.spent(row) is some(cents) and cents > 0 { found.note_merchant(row) }
   }
@@ -132,7 +136,8 @@ fn key_of(name: Str) -> Text {
 
 fn Conventions.spent(self, row: Row) -> Int? {
   cents = try row.cents
-  if row.is_credit { -cents.abs() } else if @spending_sign == :negative { -cents } else { cents }
+  if row.is_credit { return -cents.abs() }
+  if @spending_signs[row.header] == :negative { -cents } else { cents }
 }
 
 fn Conventions.transaction(self, row: Row) -> Transaction {

@@ -163,3 +163,9 @@ test "a second account's export is read by its own header, and its own sign" {
   expect Pasted { text: card + checking }.read().transactions.map(it => it.cents)
     == [4_00, 5_00, 40_00]
 }
+
+test "a month that has only a refund keeps the sign of the others under its header" {
+  months = ["2026-01-05,Shop,40\n2026-01-06,Shop,9", "2026-02-05,Shop,-40"]
+  text = months.map(it => "Date,Description,Amount\n{it}").join("\n")
+  expect Pasted { text }.read().transactions.map(it => it.cents) == [40_00, 9_00, -40_00]
+}
