@@ -169,3 +169,11 @@ test "a month that has only a refund keeps the sign of the others under its head
   text = months.map(it => "Date,Description,Amount\n{it}").join("\n")
   expect Pasted { text }.read().transactions.map(it => it.cents) == [40_00, 9_00, -40_00]
 }
+
+test "with no header, a reference number isn't the amount, and one odd row moves no column" {
+  text = each(
+    "2026-01-05,1001,Deli,4.50\n2026-01-06,1002,Gym,40",
+    "2026-01-05,Deli,4.50\n2026-01-06,Gym,40\n2026-01-07,-9.00,Interest",
+  )
+  expect Pasted { text }.read().transactions.map(it => it.cents) == [4_50, 40_00]
+}
