@@ -108,3 +108,22 @@ test "several exports, one under another, give all that each gives alone" (seed:
 
   expect Pasted { text: exports.join("\n") }.read() == Statement { transactions: rows }
 }
+
+test "rows with no header are read in any order of columns, and beside an odd row" (seed: u32) {
+  var dice = random.new(seed)
+  rows = draw_transactions(edit dice)
+  (date, amount) = (rows.map(it => "{it.date}"), by_direction(rows, "", "#", "-#").cells)
+  (merchant, category) = (rows.map(it => it.merchant), rows.map(it => it.category))
+  reference = rows.map(_ => "{dice.between(1, 999_999)}")
+  balance = rows.map(_ => figures(dice.below(9_000_00)))
+  order = each(
+    [date, merchant, amount, category, balance],
+    [date, amount, merchant, category, balance],
+    [date, reference, merchant, amount, category],
+    [reference, date, merchant, category, amount],
+    [reference, amount, date, merchant, category],
+  )
+  var lines = List.filled_by(rows.size, at => order.map(it => it[at]).join(","))
+  lines.insert(dice.below(lines.size + 1), each("", "900.00,Brought forward,,,,2026-01-01"))
+  expect Pasted { text: lines.join("\n") }.read().transactions == rows
+}
