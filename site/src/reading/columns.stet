@@ -64,14 +64,34 @@ pub fn Columns.from_header(cells: [Text]) -> Columns? {
   }
 }
 
-pub fn Columns.from_row(cells: [Text]) -> Columns? {
+// With no header, the amount is the first number in a row, from the column `start` on. The columns
+// are those that most rows agree on, and then those that no stray comma has shifted.
+pub fn Columns.from_rows(rows: [List<Text>], start: Size = 0) -> Columns? {
+  guesses = rows.filter_map(it => Columns.from_row(it, start))
+  agreeing = try guesses
+    .group_by(it => (it.date, it.merchant, it.amount))
+    .values()
+    .max_by(it => (it.size, -it[0].amount))
+  columns = agreeing.first_where(it => it.category is not none) else agreeing[0]
+  if not columns.takes_references_for_amounts(rows) { return columns }
+  Columns.from_rows(rows, start: columns.amount + 1) else columns
+}
+
+fn Columns.from_row(cells: [Text], start: Size) -> Columns? {
   merchant = try cells.find_where(is_words)
   Columns {
     date: try cells.find_where(is_date),
     merchant,
-    amount: try cells.find_where(is_amount),
+    amount: start + try cells[min(start, cells.size)..].find_where(is_amount),
     category: cells[merchant + 1..].find_where(is_words).map(after => merchant + 1 + after),
   }
+}
+
+// References come before the merchant, and none of them has a sign or cents.
+fn Columns.takes_references_for_amounts(self, rows: [List<Text>]) -> Bool {
+  dated = rows.filter(it => is_date(it.get(@date) else ""))
+  @amount < @merchant
+    and dated.filter_map(it => it.get(@amount)).all(cell => cell.bytes.all(it => it.is_digit()))
 }
 
 fn Role.find(self, headings: [Text]) -> Int? {

@@ -23,12 +23,8 @@ data Cells { line: Int, cells: List<Text> }
 
 pub fn read_rows(text: Str) -> List<Row> {
   lines = split_into_cells(text)
-
-  // With no header, prefer a row that no stray comma has shifted, and then one with a category.
   var columns = lines.filter_map(it => Columns.from_header(it.cells)).first()
-    else lines
-      .filter_map(it => Columns.from_row(it.cells))
-      .min_by(it => (it.amount, it.category is none))
+    else Columns.from_rows(lines.map(it => it.cells))
     else fail Unreadable.no_columns
 
   // Each account's export may bring a header of its own.

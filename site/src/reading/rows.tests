@@ -51,3 +51,9 @@ test "such a column will do if there's no better" {
 test "a date with spaces in it isn't an amount too" {
   expect summary("5 1 2026,Deli,4.50") == ["1: 5 1 2026 Deli [] 450"]
 }
+
+test "a whole number before the merchant is the amount if another has cents, or none follows" {
+  expect summary("1/5/26,40,Gym,900.00\n1/6/26,40,Gym,860.00\n1/7/26,4.5,Deli,855.50")[0]
+    == "1: 1/5/26 Gym [] 4000"
+  expect summary("1/5/26,40,Gym") == ["1: 1/5/26 Gym [] 4000"]
+}
