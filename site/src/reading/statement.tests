@@ -177,3 +177,18 @@ test "with no header, a reference number isn't the amount, and one odd row moves
   )
   expect Pasted { text }.read().transactions.map(it => it.cents) == [4_50, 40_00]
 }
+
+test "an amount that a comma has cut in two is never read as part of itself" {
+  text = each(
+    "2026-01-05,Deli,4,50",
+    "Date,Name,Debit,Credit\n2026-01-05,Refund from Deli,,1,200.00",
+    "Date,Name,Debit,Credit\n2026-01-05,Refund from Deli,1,200.00",
+  )
+  statement = Pasted { text }.read()
+  expect statement.transactions.is_empty() and statement.skipped.size == 1
+}
+
+test "between tabs, no comma has cut an amount" {
+  expect Pasted { text: "2026-01-05\tRent\t900\t123.45" }.read().transactions.map(it => it.cents)
+    == [900_00]
+}
