@@ -127,3 +127,29 @@ test "rows with no header are read in any order of columns, and beside an odd ro
   lines.insert(dice.below(lines.size + 1), each("", "900.00,Brought forward,,,,2026-01-01"))
   expect Pasted { text: lines.join("\n") }.read().transactions == rows
 }
+
+test "an amount with commas and no quotes is read exactly, unless they separate the cells" (
+  seed: u32,
+) {
+  var dice = random.new(seed)
+
+  // Under Debit and Credit, 0,50 is a well-formed credit of 50, so amounts start at 1.00.
+  cents = dice.between(1_00, [999_99, 9_999_99, 9_999_999_99][dice.below(3)])
+  (whole, fraction) = (cents / 100, (cents % 100).zero_pad(2))
+  amount = each("{whole.with_commas()}.{fraction}", "{whole},{fraction}", "{whole},{fraction} €")
+  (layout, sign) = each(
+    ("2026-01-05|Shop|#|Home", 1),
+    ("Date|Name|Amount\n2026-01-05|Shop|#", 1),
+    ("Date|Name|Amount|Category\n2026-01-05|Shop|#", 1),
+    ("Date|Name|Debit|Credit\n2026-01-05|Shop|#|", 1),
+    ("Date|Name|Debit|Credit\n2026-01-05|Shop|#", 1),
+    ("Date|Name|Debit|Credit\n2026-01-05|Shop refund||#", -1),
+  )
+  separator = each(",", ";", "\t")
+  statement = Pasted { text: layout.replace("|", separator).replace("#", amount) }.read()
+  if separator == "," and amount.has(',') {
+    expect statement.transactions.is_empty() and statement.skipped.size == 1
+  } else {
+    expect statement.transactions.map(it => it.cents) == [sign * cents]
+  }
+}
