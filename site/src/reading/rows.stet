@@ -19,7 +19,7 @@ pub data Row {
   has_split_amount: Bool,
 }
 
-data Cells { line: Int, cells: List<Text> }
+data Cells { line: Int, cells: List<Text>, is_split_at_commas: Bool }
 
 pub fn read_rows(text: Str) -> List<Row> {
   lines = split_into_cells(text)
@@ -47,7 +47,8 @@ fn split_into_cells(text: Str) -> List<Cells> {
   var reader = csv.reader(repaired, separator), lines = List<Cells>()
   while reader.next() catch problem { fail Unreadable.broken_quote(problem.line) } {
     cells: List<Text> = reader.row.map(it => Text(unicode.trim(it)))
-    if cells.any(it => not it.is_empty()) { lines.push(Cells { line: reader.line, cells }) }
+    if cells.all(it => it.is_empty()) { continue }
+    lines.push(Cells { line: reader.line, cells, is_split_at_commas: separator == ',' })
   }
 
   lines
@@ -63,7 +64,8 @@ fn Cells.row(self, columns: Columns, header: Str) -> Row {
     category: @at(columns.category),
     cents: if credit != 0 { credit } else { read_cents(@at(columns.amount)) },
     is_credit: credit != 0 or @is_marked_as_credit(columns),
-    has_split_amount: @has_split_amount(columns),
+    has_split_amount: @is_split(columns.amount, columns)
+      or (columns.credit is some(at) and @is_split(at, columns)),
   }
 }
 
@@ -73,14 +75,19 @@ fn Cells.is_marked_as_credit(self, columns: Columns) -> Bool {
     or @at(columns.activity).lower_ascii() is "credit" | "cr" | "deposit" | "refund" | "return"
 }
 
-// Without quotes, 1,200.00 is two cells, and would be read as one dollar.
-fn Cells.has_split_amount(self, columns: Columns) -> Bool {
-  next = @at(columns.amount + 1)
-  is_out_of_place = @cells.size > columns.header_size or columns.category == columns.amount + 1
-  is_out_of_place
-    and not @at(columns.amount).has('.')
-    and next.cut('.').0.size == 3
-    and read_cents(next) is not none
+// Without quotes, 1,200.00 and 1,20 are each two cells, and would be read as one dollar.
+fn Cells.is_split(self, column: Int, columns: Columns) -> Bool {
+  (start, rest) = (@at(column), @at(column + 1))
+  cents = read_cents(start) else return false
+  is_out_of_place = @cells.size > columns.header_size
+    or columns.category == column + 1
+    or (cents != 0 and (columns.credit == column + 1 or columns.amount == column + 1))
+  digits = rest.bytes.find_where(it => not it.is_digit()) else rest.size
+  @is_split_at_commas
+    and is_out_of_place
+    and not start.has('.')
+    and read_cents(rest) is not none
+    and (digits == 3 or (digits == 2 and not rest.has('.')))
 }
 
 fn Cells.at(self, column: Int?) -> Str {
