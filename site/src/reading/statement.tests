@@ -192,3 +192,13 @@ test "between tabs, no comma has cut an amount" {
   expect Pasted { text: "2026-01-05\tRent\t900\t123.45" }.read().transactions.map(it => it.cents)
     == [900_00]
 }
+
+test "wages from a shop that the family also uses aren't a refund" {
+  text = "2026-01-05,Target,40,Home\n2026-01-06,Deli,4,Food\n2026-01-09,Target,-2000,Payroll"
+  expect Pasted { text }.read().transactions.map(it => it.cents) == [40_00, 4_00]
+}
+
+test "a transfer to savings doesn't make what comes back from them a refund" {
+  text = "2026-01-05,Savings,100,Transfer\n2026-01-09,Savings,-5000,\n2026-01-10,Deli,4,Food"
+  expect Pasted { text }.read().transactions.map(it => it.cents) == [4_00]
+}
