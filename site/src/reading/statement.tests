@@ -202,3 +202,31 @@ test "a transfer to savings doesn't make what comes back from them a refund" {
   text = "2026-01-05,Savings,100,Transfer\n2026-01-09,Savings,-5000,\n2026-01-10,Deli,4,Food"
   expect Pasted { text }.read().transactions.map(it => it.cents) == [4_00]
 }
+
+test "pay, transfers and card payments change nothing about a statement's other rows" (seed: u32) {
+  var dice = random.new(seed)
+  names = ["Shop", "Bank", "Acme"]
+  others = List.filled_by(dice.between(1, 6), _ => {
+    (dollars, category) = ([40, -40, -900][dice.below(3)], ["", "Toys"][dice.below(2)])
+    "2026-01-05,{names[dice.below(3)]},{dollars},{category}"
+  })
+
+  pay = ["Pay", "Payroll", "WAGES", "Salary", "Paychecks"]
+  moves = [
+    "Transfer", "Internal transfer", "Bank Transfers", "Transfer in", "Transfer Out",
+    "Card payment", "Credit Card Payments",
+  ]
+  var lines = copy others
+  for _ in 0..dice.between(1, 4) {
+    row = if dice.chance(0.5) {
+      "-30,{pay[dice.below(pay.size)]}"
+    } else {
+      "{[500, -30][dice.below(2)]},{moves[dice.below(moves.size)]}"
+    }
+
+    lines.insert(dice.below(lines.size + 1), "2026-01-05,{names[dice.below(3)]},{row}")
+  }
+
+  expect Pasted { text: lines.join("\n"), spending_sign: :positive }.read().transactions
+    == Pasted { text: others.join("\n"), spending_sign: :positive }.read().transactions
+}
