@@ -14,8 +14,12 @@ const most_years_from_middle = 10
 
 // "Income" isn't here, since some banks file refunds under it. `sort_out` keeps just those.
 const not_spending: List<Text> = [
-  "salary", "paycheck", "transfer", "transfers", "creditcardpayment",
+  "salary", "paycheck", "transfer", "banktransfer", "internaltransfer", "transferin", "transferout",
+  "cardpayment", "creditcardpayment",
 ]
+
+// These are pay only when they come in, since a nanny's wages are spending.
+const pay: List<Text> = ["pay", "payroll", "wage"]
 
 pub type Sign = positive | negative
 pub Sign is Json
@@ -87,6 +91,12 @@ fn Statement.skip(edit self, row: Row, problem: Problem) {
   @skipped.push(Skipped { line: row.line, description: row.description, problem })
 }
 
+fn is_pay_or_transfer(category: Str, cents: Int) -> Bool {
+  letters = letters_of(category)
+  singular = letters.strip_suffix("s") else letters
+  not_spending.has(singular) or (cents < 0 and pay.has(singular))
+}
+
 fn is_filed_as_income(transaction: Transaction) -> Bool {
   transaction.cents < 0 and letters_of(transaction.category).contains("income")
 }
@@ -111,7 +121,8 @@ fn Conventions.of(rows: [Row], pasted: Pasted) -> Conventions {
 
   var found = Conventions { date_order, spending_signs, middle_date: dates.get(dates.size / 2) }
   for row in rows {
-    if found.spent(row) is some(cents) and cents > 0 { found.note_merchant(row) }
+    cents = found.spent(row) else continue
+    if cents > 0 and not is_pay_or_transfer(row.category, cents) { found.note_merchant(row) }
   }
 
   found
@@ -154,7 +165,7 @@ fn Conventions.transaction(self, row: Row) -> Transaction {
   known = @merchants.get(key_of(name))
   is_income =
     cents < 0 and known is none and not mentions_refund("{row.description} {row.category}")
-  if is_income or not_spending.has(letters_of(row.category)) { fail Problem.not_spending }
+  if is_income or is_pay_or_transfer(row.category, cents) { fail Problem.not_spending }
 
   given = if row.category.is_empty() { known?.category else "" } else { row.category }
   merchant = known?.name else name

@@ -230,3 +230,8 @@ test "pay, transfers and card payments change nothing about a statement's other 
   expect Pasted { text: lines.join("\n"), spending_sign: :positive }.read().transactions
     == Pasted { text: others.join("\n"), spending_sign: :positive }.read().transactions
 }
+
+test "wages that the household pays are spending, and so is an airport transfer" {
+  text = "2026-01-05,Nanny,400,Wages\n2026-01-06,Cabs,60,Airport transfer"
+  expect Pasted { text }.read().transactions.map(it => it.cents) == [400_00, 60_00]
+}
