@@ -235,3 +235,10 @@ test "wages that the household pays are spending, and so is an airport transfer"
   text = "2026-01-05,Nanny,400,Wages\n2026-01-06,Cabs,60,Airport transfer"
   expect Pasted { text }.read().transactions.map(it => it.cents) == [400_00, 60_00]
 }
+
+test "a bill stays whole though its category is typed in another case, or left blank" {
+  latest = each("2026-03-01,Alder,900,home", "2026-03-20,Alder,9,Fees\n2026-03-01,Alder,900,")
+  text = "{latest}\n2026-02-01,Alder,900,Home\n2026-01-01,Alder,900,Home"
+  entries = classify(Pasted { text }.read().transactions)
+  expect entries.count(it => it.source.kind() == :monthly) == 3
+}
