@@ -1,6 +1,6 @@
 // Writes transactions out in the ways that banks do, and expects to read the same ones back.
 import random
-import ../rules/helpers { day, shifted }
+import ../rules/helpers { day, draw_statement, shifted }
 import ../rules/transaction { Transaction }
 import ./statement { Pasted, Statement }
 
@@ -152,4 +152,36 @@ test "an amount with commas and no quotes is read exactly, unless they separate 
   } else {
     expect statement.transactions.map(it => it.cents) == [sign * cents]
   }
+}
+
+// What's read from these rows, but for the order and the capitals.
+fn gist(rows: [Transaction]) -> (List<Text>, Int) {
+  text = exported([
+    Column { heading: "Date", cells: rows.map(it => "{it.date}") },
+    Column { heading: "Name", cells: rows.map(it => it.merchant) },
+    Column { heading: "Category", cells: rows.map(it => it.category) },
+    by_direction(rows, "Amount", "#", "-#"),
+  ])
+  found = Pasted { text }.read().transactions
+  (
+    found.map(it => "{it.date} {it.merchant} {it.category} {it.cents}".lower_ascii()).sorted(),
+    Set.of(found.map(it => it.category)).size,
+  )
+}
+
+test "neither the rows' order nor their capitals change what's read" (seed: u32) {
+  var dice = random.new(seed)
+  var rows = draw_statement(edit dice)
+  for edit row in rows {
+    row.category = [row.category, "", "Utilities"][dice.below(3)]
+  }
+
+  var retyped = rows.map(it => if dice.chance(0.5) {
+    it
+  } else {
+    Transaction { ..it, merchant: it.merchant.lower_ascii(), category: it.category.upper_ascii() }
+  })
+
+  dice.shuffle(edit retyped)
+  expect gist(retyped) == gist(rows)
 }
