@@ -1,10 +1,11 @@
 // Reads pasted text as transactions. A row that isn't one is listed, with the reason.
 import json { Json }
 import time
+import unicode
 import ../rules/refunds { match_refunds }
 import ../rules/transaction { Transaction }
 import ./amounts { currency_signs }
-import ./categories { guess_category }
+import ./categories { guess_category, usual_categories }
 import ./dates { DateOrder, guess_order, read_date }
 import ./merchants { letters_of, mentions_refund, merchant_name }
 import ./rows { Row, read_rows }
@@ -106,21 +107,27 @@ data Merchant { name: Text, category: Text }
 // What can only be told from the statement as a whole.
 data Conventions {
   date_order: DateOrder,
-  spending_signs: Map<Text, Sign>,  // By header, since a card and a bank account often differ.
   middle_date: time.Date?,
-  merchants: Map<Text, Merchant> = Map(),  // Those that were paid, by `key_of` their names.
+  spending_signs: Map<Text, Sign> = Map(),  // By header, since a card and a bank often differ.
+  categories: Map<Text, Text> = Map(),      // How each is spelled, by its `name_key`.
+  merchants: Map<Text, Merchant> = Map(),   // Those that were paid, by `key_of` their names.
 }
 
 fn Conventions.of(rows: [Row], pasted: Pasted) -> Conventions {
   date_order = pasted.date_order else guess_order(rows.map(it => it.date))
-  dates = rows.filter_map(it => read_date(it.date, date_order)).sorted()
-  var spending_signs = Map<Text, Sign>()
+  by_date = rows
+    .filter_map(row => read_date(row.date, date_order).map(date => (date, row)))
+    .sorted_by(((date, row)) => (date, unicode.name_key(row.category)))
+  var found = Conventions { date_order, middle_date: by_date.get(by_date.size / 2)?.0 }
   for header, same_bank in rows.group_by(it => it.header) {
-    spending_signs[header] = pasted.spending_sign else commoner_sign(same_bank)
+    found.spending_signs[header] = pasted.spending_sign else commoner_sign(same_bank)
   }
 
-  var found = Conventions { date_order, spending_signs, middle_date: dates.get(dates.size / 2) }
-  for row in rows {
+  for name in usual_categories() + rows.map(it => it.category) {
+    _ = found.categories.get_or_insert(unicode.name_key(name), name)
+  }
+
+  for (_, row) in by_date {
     cents = found.spent(row) else continue
     if cents > 0 and not is_pay_or_transfer(row.category, cents) { found.note_merchant(row) }
   }
@@ -133,7 +140,7 @@ fn commoner_sign(rows: [Row]) -> Sign {
   if amounts.count(it => it < 0) > amounts.count(it => it > 0) { :negative } else { :positive }
 }
 
-// A merchant keeps the first spelling that it has, and the first category.
+// A merchant keeps the earliest spelling that it has, and the earliest category.
 fn Conventions.note_merchant(edit self, row: Row) {
   name = merchant_name(row.description)
   edit merchant = @merchants.get_or_insert(key_of(name), Merchant { name, category: "" })
@@ -172,7 +179,11 @@ fn Conventions.transaction(self, row: Row) -> Transaction {
   Transaction {
     date,
     merchant,
-    category: if given.is_empty() { guess_category(merchant) } else { given },
+    category: if given.is_empty() {
+      guess_category(merchant)
+    } else {
+      @categories[unicode.name_key(given)]
+    },
     cents,
   }
 }

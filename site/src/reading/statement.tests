@@ -100,7 +100,9 @@ test "money that's filed as income is kept just when it's the matched refund of 
     if entry.cents() < 0 and categories[2..].has(rows[at].category) and entry.refund_of is none {
       listed.push((at + 1, :not_spending))
     } else {
-      kept.push(rows[at])
+      first =
+        rows.first_where(it => it.category.equals_no_case_ascii(rows[at].category)) else rows[at]
+      kept.push(Transaction { ..rows[at], category: first.category })
     }
   }
 
