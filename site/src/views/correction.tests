@@ -1,5 +1,5 @@
 import test_tabs { css }
-import ../helpers { open_small_household }
+import ../helpers { open_small_household, open_with_rows }
 
 with test_tabs
 
@@ -29,4 +29,19 @@ test "a refund follows its purchase to another category, and forgetting erases t
   tab.click("Forget mine")
   tab.click("Forget them")
   expect tab.stored(:local, "household")?.contains("Outfitter") == false
+}
+
+test "a correction outlasts an edit that spells its merchant another way, or empties its category" {
+  tab = open_with_rows("2026-02-05,Netflix.com,4,Media\n2026-02-06,Gym,40,Fun")
+  tab.click(css(".purchase", text: "Netflix.com"))
+  tab.type("File it under", "Fun")
+  tab.click("Edit transactions")
+  tab.type("Rows", each("2026-01-05,NETFLIX COM,3,Media\n", "") + "2026-02-05,Netflix.com,4,Media")
+  tab.click("Find my ordinary month")
+  expect tab.texts(css(".items .name")) == ["Fun"]
+
+  tab.click(css(".purchase"))
+  expect tab.value("File it under") == "Fun"
+  tab.type("File it under", "its own category")
+  expect tab.texts(css(".items .name")) == ["Media"]
 }
