@@ -45,3 +45,21 @@ test "a correction outlasts an edit that spells its merchant another way, or emp
   tab.type("File it under", "its own category")
   expect tab.texts(css(".items .name")) == ["Media"]
 }
+
+test "the latest correction holds through a run of edits, however they spell things" {
+  spellings = [("Book Club", "Fun"), ("BOOK-CLUB", "FUN"), ("bookclub #12", "fun")]
+  tab = open_with_rows("2026-01-05,Book Club,4,Media\n2026-01-06,Gym,40,Fun")
+  for (treatment, next) in [("a habit", each(1, 2)), ("one-time", 0), ("a habit", each(0, 2))] {
+    tab.click(css(".purchase[data-tip*='$4.00']"))
+    tab.type("Count it as", treatment)
+    if tab.value("File it under") == "" { tab.type("File it under", "Fun") }
+
+    (merchant, category) = spellings[next]
+    tab.click("Edit transactions")
+    tab.type("Rows", "2026-01-05,{merchant},4,Media\n2026-01-06,Gym,40,{category}")
+    tab.click("Find my ordinary month")
+    expect tab.texts(css(".items .name")) == [category]
+    expect tab.texts(css(".answer strong"))
+      == [if treatment == "a habit" { "$4.00" } else { "$0.00" }]
+  }
+}
