@@ -1,7 +1,9 @@
 // Whose transactions the page is showing. They're kept in this browser, and go nowhere else.
 import json { Json }
 import storage
+import unicode
 import ./reading/categories { usual_categories }
+import ./reading/merchants { merchant_key }
 import ./reading/statement { Pasted, Statement }
 import ./rules/books { Books }
 import ./rules/corrections { Correction, Corrections }
@@ -23,10 +25,14 @@ pub live currency: Text = @shown.currency
 pub live transaction_count: Int = @shown.transactions.size
 pub live skipped_count: Int = @shown.skipped.size
 
-pub live categories: List<Text> =
-  Set.of(@shown.transactions.map(it => it.category) + usual_categories()).keys().sorted()
+live own_categories: List<Text> = @shown.transactions.map(it => it.category) + usual_categories()
 
-pub live corrections: Corrections = @saved.value.corrections
+pub live corrections: Corrections =
+  respelled(@saved.value.corrections, @shown.transactions.map(it => it.merchant), @own_categories)
+
+// A category that a merchant was moved to may have lost its own rows since.
+pub live categories: List<Text> =
+  Set.of(@own_categories + @corrections.values().filter_map(it => it.category)).keys().sorted()
 
 pub live books: Books = Books.of(@shown.transactions, corrections: @corrections)
   else panic("only a statement with transactions is shown")
@@ -47,7 +53,10 @@ pub fn make_up_another() {
 }
 
 pub fn correct(merchant: Text, correction: Correction) {
-  @saved.change(it => it.corrections[merchant] = copy correction)
+  @saved.change(it => {
+    it.corrections.retain((name, _) => merchant_key(name) != merchant_key(merchant))
+    it.corrections[merchant] = copy correction
+  })
 
   // The merchant may no longer be in the rhythm or the category that was picked.
   selection.look_at(Focus { merchant })
@@ -56,4 +65,20 @@ pub fn correct(merchant: Text, correction: Correction) {
 fn readable(text: Pasted) -> Statement? {
   found = text.read() catch _ { return none }
   if found.transactions.is_empty() { none } else { found }
+}
+
+// An edit may have changed how the statement spells a merchant or a category.
+fn respelled(given: Corrections, merchants: [Text], categories: [Text]) -> Corrections {
+  merchant_for = Map.of(Set.of(merchants).keys(), it => (merchant_key(it), it))
+  category_for = Map.of(Set.of(categories).keys(), it => (unicode.name_key(it), it))
+  var found: Corrections = Map()
+  for merchant, correction in given {
+    category = correction.category.map(it => category_for.get(unicode.name_key(it)) else it)
+    found[merchant_for.get(merchant_key(merchant)) else merchant] = Correction {
+      ..correction,
+      category,
+    }
+  }
+
+  found
 }

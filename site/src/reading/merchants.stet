@@ -23,6 +23,11 @@ pub fn merchant_name(description: Str) -> Text {
 }
 
 // Names with the same key are one merchant.
+pub fn merchant_key(name: Str) -> Text {
+  letters = letters_of(name)
+  if letters.is_empty() { name } else { letters }
+}
+
 pub fn letters_of(name: Str) -> Text {
   var key = ""
   for char in unicode.name_key(name).chars {

@@ -7,7 +7,7 @@ import ../rules/transaction { Transaction }
 import ./amounts { currency_signs }
 import ./categories { guess_category, usual_categories }
 import ./dates { DateOrder, guess_order, read_date }
-import ./merchants { letters_of, mentions_refund, merchant_name }
+import ./merchants { letters_of, mentions_refund, merchant_key, merchant_name }
 import ./rows { Row, read_rows }
 
 // A mistyped year would stretch the chart over decades, and make every bill look long stopped.
@@ -110,7 +110,7 @@ data Conventions {
   middle_date: time.Date?,
   spending_signs: Map<Text, Sign> = Map(),  // By header, since a card and a bank often differ.
   categories: Map<Text, Text> = Map(),      // How each is spelled, by its `name_key`.
-  merchants: Map<Text, Merchant> = Map(),   // Those that were paid, by `key_of` their names.
+  merchants: Map<Text, Merchant> = Map(),   // Those that were paid, by `merchant_key`.
 }
 
 fn Conventions.of(rows: [Row], pasted: Pasted) -> Conventions {
@@ -143,13 +143,8 @@ fn commoner_sign(rows: [Row]) -> Sign {
 // A merchant keeps the earliest spelling that it has, and the earliest category.
 fn Conventions.note_merchant(edit self, row: Row) {
   name = merchant_name(row.description)
-  edit merchant = @merchants.get_or_insert(key_of(name), Merchant { name, category: "" })
+  edit merchant = @merchants.get_or_insert(merchant_key(name), Merchant { name, category: "" })
   if merchant.category.is_empty() { merchant.category = row.category }
-}
-
-fn key_of(name: Str) -> Text {
-  letters = letters_of(name)
-  if letters.is_empty() { name } else { letters }
 }
 
 fn Conventions.spent(self, row: Row) -> Int? {
@@ -169,7 +164,7 @@ fn Conventions.transaction(self, row: Row) -> Transaction {
   if row.description.is_empty() { fail Problem.merchant }
 
   name = merchant_name(row.description)
-  known = @merchants.get(key_of(name))
+  known = @merchants.get(merchant_key(name))
   is_income =
     cents < 0 and known is none and not mentions_refund("{row.description} {row.category}")
   if is_income or is_pay_or_transfer(row.category, cents) { fail Problem.not_spending }

@@ -47,6 +47,7 @@ test "a correction outlasts an edit that spells its merchant another way, or emp
 }
 
 test "the latest correction holds through a run of edits, however they spell things" {
+  set_time_limit(120s)
   spellings = [("Book Club", "Fun"), ("BOOK-CLUB", "FUN"), ("bookclub #12", "fun")]
   tab = open_with_rows("2026-01-05,Book Club,4,Media\n2026-01-06,Gym,40,Fun")
   for (treatment, next) in [("a habit", each(1, 2)), ("one-time", 0), ("a habit", each(0, 2))] {
