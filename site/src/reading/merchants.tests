@@ -19,3 +19,7 @@ test "case and punctuation don't make a new merchant" {
   expect merchant_name("CAFÉ O'NEIL") == "Café O'neil"
   expect letters_of("Café O'neil") == letters_of("CAFÉ ONEIL")
 }
+
+test "a short date before the name doesn't make a new merchant" {
+  expect merchant_name("POS DEBIT 1/5 NETFLIX") == "Netflix"
+}
