@@ -1,3 +1,5 @@
+import ../rules/helpers { day }
+
 test "a bank's prefixes and reference numbers are dropped" {
   description = each(
     "SQ *BLUE DOOR COFFEE #0412",
@@ -22,4 +24,15 @@ test "case and punctuation don't make a new merchant" {
 
 test "a short date before the name doesn't make a new merchant" {
   expect merchant_name("POS DEBIT 1/5 NETFLIX") == "Netflix"
+}
+
+test "no day of the year changes a name, wherever it stands" {
+  name = each("Netflix", "7-Eleven", "24 Hour Fitness")
+  (mark, width) = (each("/", "-", "."), each(1, 2))
+  for date in day("2026-01-01").through(day("2026-12-31")) {
+    stamp = "{date.month.zero_pad(width)}{mark}{date.day.zero_pad(width)}"
+    for description in ["{stamp} {name}", "Debit {stamp} {name}", "{name} {stamp}"] {
+      expect merchant_name(description) == name
+    }
+  }
 }
