@@ -41,8 +41,12 @@ pub fn mentions_refund(text: Str) -> Bool {
   refund_words.any(it => text.lower_ascii().contains(it))
 }
 
-// A name may begin with a digit or two, as 7-Eleven's does.
+// A name may begin with a digit or two, as 7-Eleven's does, but not with a date such as 1/5.
 fn starts_a_name(word: Str) -> Bool {
+  if word.size == 3 and word[0].is_digit() and word[1] is '/' | '-' | '.' and word[2].is_digit() {
+    return false
+  }
+
   key = letters_of(word)
   not key.is_empty() and not bank_words.has(key) and word.bytes.count(it => it.is_digit()) <= 2
 }
