@@ -107,3 +107,13 @@ test "a refund that's filed as income reduces its purchase's category" {
   tab.click("Clothes")
   expect tab.is_visible("Why January 2026 cost $0.00")
 }
+
+test "two files that are dropped together are both read" {
+  tab = open_tab("/")
+  tab.click("Paste your own")
+  tab.add_file("january.csv", "text/csv", "2026-01-05,Deli,4".bytes)
+  tab.add_file("february.csv", "text/csv", "2026-02-05,Gym,40".bytes)
+  tab.drop_files("Rows", ["january.csv", "february.csv"])
+  expect tab.texts(css(".preview p"))
+    == ["2 transactions from Jan 5, 2026 to Feb 5, 2026, for $44.00 in all."]
+}
