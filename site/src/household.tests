@@ -117,3 +117,26 @@ test "two files that are dropped together are both read" {
   expect tab.texts(css(".preview p"))
     == ["2 transactions from Jan 5, 2026 to Feb 5, 2026, for $44.00 in all."]
 }
+
+test "files that are dropped together are all read, or else none is and the page says so" {
+  (count, unreadable) = each((3, -1), (2, 0), (3, 2))
+  tab = open_tab("/")
+  tab.click("Paste your own")
+  tab.paste("Rows", gym)
+  names = List.filled_by(count, at => "{at}.csv")
+  for at, name in names {
+    text = "\u{feff}\"Date\",Name,Amount\r\n2026-0{at + 1}-05,Deli,4{"\r\n".repeat(at % 2)}"
+    tab.add_file(name, "text/csv", if at == unreadable { [0xff, 0xfe] } else { text.bytes })
+  }
+
+  tab.drop_files("Rows", names)
+  expect tab.texts(css(".preview p"))
+    == if unreadable < 0 {
+      ["3 transactions from Jan 5, 2026 to Mar 5, 2026, for $12.00 in all."]
+    } else {
+      [
+        "That file isn't UTF-8 text. Try pasting its rows.",
+        "3 transactions from Jan 5, 2026 to Mar 5, 2026, for €120.00 in all.",
+      ]
+    }
+}
