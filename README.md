@@ -8,7 +8,7 @@ Every month feels unusual. This page finds a household's repeating bills, separa
 
 ## Using it
 
-- It opens on a made-up family. **Paste your own** takes rows from a spreadsheet or a bank's CSV, with a date, a merchant, an amount and perhaps a category. They stay in this browser until **Forget mine**.
+- It opens on a made-up family. **Paste your own** takes rows from a spreadsheet or a bank's CSV, with a date, a merchant, an amount and perhaps a category. They stay in this browser until **Forget mine**. Opening or dropping one or several files replaces the rows in the box.
 - Pick a rhythm, a category or a merchant to narrow the receipt, the chart, the calendar and the tables.
 - Pick a month to see how much of it was timing, prices or real extra spending.
 - With a merchant picked, you can move it to another category, or count it as a habit or as one-time.

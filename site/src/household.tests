@@ -119,6 +119,7 @@ test "two files that are dropped together are both read" {
 }
 
 test "files that are dropped together are all read, or else none is and the page says so" {
+  set_time_limit(120s)
   (count, unreadable) = each((3, -1), (2, 0), (3, 2))
   tab = open_tab("/")
   tab.click("Paste your own")

@@ -28,12 +28,16 @@ pub view PasteDialog(on.close) {
   live reading = reading_of(@draft)
   live is_ready = @reading is :found(found) and not found.transactions.is_empty()
 
-  action open_file(files: List<File>) {
+  action open_files(files: List<File>) {
     restart if running
 
-    contents = await Files.read_text(files.first() else return)
-    @is_file_unreadable = contents is none
-    if contents is some(text) { @draft.text = text }
+    var texts = List<Text>()
+    for file in files {
+      if await Files.read_text(file) is some(text) { texts.push(text) }
+    }
+
+    @is_file_unreadable = texts.size < files.size
+    if not @is_file_unreadable and not texts.is_empty() { @draft.text = texts.join("\n") }
   }
 
   fn submit() {
@@ -50,7 +54,7 @@ pub view PasteDialog(on.close) {
         "Paste rows from a spreadsheet or your bank's CSV. Three months will find your monthly "
         "bills, and two years your yearly ones. Nothing leaves this browser."
       </p>
-      <uploads.DropZone on.files={open_file(value)}>
+      <uploads.DropZone on.files={open_files(value)}>
         <textarea
           aria-label="Rows"
           placeholder={example}
@@ -63,7 +67,7 @@ pub view PasteDialog(on.close) {
       </uploads.DropZone>
       <div class="choices">
         <Choices date_order={edit @draft.date_order} spending_sign={edit @draft.spending_sign}/>
-        <uploads.FileButton accept=".csv,.tsv,.txt" multiple={false} on.files={open_file(value)}>
+        <uploads.FileButton accept=".csv,.tsv,.txt" on.files={open_files(value)}>
           "Open a file"
         </uploads.FileButton>
       </div>
