@@ -141,3 +141,12 @@ test "files that are dropped together are all read, or else none is and the page
       ]
     }
 }
+
+test "Escape doesn't throw away rows that were just typed" {
+  tab = open_tab("/")
+  tab.click("Paste your own")
+  tab.paste("Rows", gym)
+  tab.press("escape")
+  tab.click("Keep editing")
+  expect tab.value("Rows") == gym
+}
