@@ -150,3 +150,24 @@ test "Escape doesn't throw away rows that were just typed" {
   tab.click("Keep editing")
   expect tab.value("Rows") == gym
 }
+
+test "Escape closes the dialog at once just when nothing in it has changed" {
+  set_time_limit(120s)
+  tab = open_with_rows(gym)
+  tab.click("Edit transactions")
+  tab.press("escape")
+  expect tab.count(css(".paste")) == 0
+
+  for (field, text) in [("Rows", ""), ("Dates", "Day first"), ("Spending is", "Positive")] {
+    tab.click("Edit transactions")
+    tab.type(field, text)
+
+    // A second press only answers the question.
+    for _ in 0..4 { tab.press("escape") }
+    expect tab.count(css(".paste")) == 1
+
+    tab.press("escape")
+    tab.click("Discard them")
+    expect tab.count(css(".paste")) == 0 and tab.texts(css(".answer strong")) == ["€40.00"]
+  }
+}
