@@ -46,8 +46,22 @@ pub view PasteDialog(on.close) {
     on.close()
   }
 
+  fn dismiss() {
+    if @draft != (household.pasted else Pasted {}) {
+      is_sure = await dialog.confirm(
+        "Discard your changes?",
+        accept: "Discard them",
+        decline: "Keep editing",
+        is_destructive: true,
+      )
+      if not is_sure { return }
+    }
+
+    await on.close()
+  }
+
   // A stray click outside mustn't throw away what's been typed, so this is an AlertDialog.
-  <dialog.AlertDialog class="paste" aria-labelledby="paste-title" on.close={on.close()}>
+  <dialog.AlertDialog class="paste" aria-labelledby="paste-title" on.close={await dismiss()}>
     <form on.submit={submit()}>
       <h2 id="paste-title">"Your own transactions"</h2>
       <p class="muted">
