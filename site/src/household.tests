@@ -171,3 +171,12 @@ test "Escape closes the dialog at once just when nothing in it has changed" {
     expect tab.count(css(".paste")) == 0 and tab.texts(css(".answer strong")) == ["€40.00"]
   }
 }
+
+test "forgetting erases the transactions even when nothing can be saved" {
+  tab = open_with_rows(gym)
+  tab.set_storage_full(true)
+  tab.click("Forget mine")
+  tab.click("Forget them")
+  tab.reload()
+  expect tab.has_text(css(".provenance"), "A made-up family's")
+}
