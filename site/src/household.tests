@@ -180,3 +180,27 @@ test "forgetting erases the transactions even when nothing can be saved" {
   tab.reload()
   expect tab.has_text(css(".provenance"), "A made-up family's")
 }
+
+test "whatever the browser was holding, forgetting leaves none of it" {
+  set_time_limit(120s)
+  tab = open_with_rows(gym)
+
+  // Another version of the page may have saved what this one can't read, in part or at all.
+  match each(0..3) {
+    0 => tab.store(:local, "household", `{"pasted":{"text":"Gym"}}`)
+    1 => tab.store(:local, "household", `{"pasted":{"text":"Gym","date_order":"newer"}}`)
+    else => {
+      tab.store(:local, "household", `{"pasted":{"text":"2026-01-05,Gym,4"},"newer":1}`)
+      tab.click(css(".purchase"))
+      tab.type("Count it as", "a habit")
+    }
+  }
+
+  tab.click("Forget mine")
+  tab.click("Forget them")
+  for key in ["household", "household.unread", "household.replaced"] {
+    expect not (tab.stored(:local, key) else "").contains("Gym")
+  }
+
+  expect not tab.is_visible("Forget mine")
+}
