@@ -11,16 +11,19 @@ import ./rules/focus { Focus }
 import ./sample/family { make_up }
 import ./selection
 
+const storage_key = "household"
+
 data Saved { pasted: Pasted? = none, family: u16 = 0, corrections: Corrections = Map() }
 Saved is Json
 
-live saved = storage.slot("household", Saved {}, on.outside_change: selection.clear())
+live saved = storage.slot(storage_key, Saved {}, on.outside_change: selection.clear())
 
 pub live pasted: Pasted? = @saved.value.pasted
 live own_statement: Statement? = if @pasted is some(text) { readable(text) } else { none }
 live shown: Statement = @own_statement else Statement { transactions: make_up(@saved.value.family) }
 
 pub live is_made_up: Bool = @own_statement is none
+pub live has_own_saved: Bool = @pasted is not none or @saved.is_unreadable
 pub live currency: Text = @shown.currency
 pub live transaction_count: Int = @shown.transactions.size
 pub live skipped_count: Int = @shown.skipped.size
@@ -44,7 +47,17 @@ pub fn use_pasted(text: Pasted?) {
     it.pasted = copy text
   })
 
+  if text is none { erase_leftovers() }
   selection.clear()
+}
+
+// The slot keeps spare copies of what it couldn't read, and its old text if it couldn't save.
+fn erase_leftovers() {
+  for key in Storage.keys(:local) {
+    if key.starts_with("{storage_key}.") or (key == storage_key and @saved.has_failed) {
+      _ = Storage.set(:local, key, none)
+    }
+  }
 }
 
 pub fn make_up_another() {

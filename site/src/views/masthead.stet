@@ -17,7 +17,8 @@ pub view Masthead() {
         <button class="ghost" on.click={household.make_up_another()}>
           <Icon name={icons.dices}/>"Another family"
         </button>
-      } else {
+      }
+      if household.has_own_saved {
         <button class="ghost" on.click={await forget()}>
           <Icon name={icons.trash}/>"Forget mine"
         </button>
