@@ -1,5 +1,5 @@
 import random
-import ./helpers { books_of, day, paid, paid_monthly, year_of_gas }
+import ./helpers { books_of, day, paid, paid_every, paid_monthly, year_of_gas }
 import ./months { Month }
 import ./transaction { Transaction }
 
@@ -154,4 +154,10 @@ test "a flat charge counts at its average once it has three different prices wel
   )
   gas = paid_monthly("2026-03-12", "Gas", List.filled(9, 20_00) + winter.list())
   expect books_of(gas).ordinary().total() == ordinary
+}
+
+test "oil that's bought dear in winter and cheap in summer counts at a twelfth of its year" {
+  oil = paid_every(182, "2024-01-10", "Oil", [900_00, 300_00, 900_00, 300_00, 900_00, 300_00])
+  books = books_of(oil[..each(5, 6)])
+  expect books.ordinary().total() == 100_00 and books.at_latest_prices() == 100_00
 }
