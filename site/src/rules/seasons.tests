@@ -161,3 +161,24 @@ test "oil that's bought dear in winter and cheap in summer counts at a twelfth o
   books = books_of(oil[..each(5, 6)])
   expect books.ordinary().total() == 100_00 and books.at_latest_prices() == 100_00
 }
+
+test "a rarer bill that has the same seasons each year counts at a twelfth of its year" (
+  seed: u32,
+) {
+  var dice = random.new(seed)
+  times = each(2, 4)
+
+  // It's at a flat charge for all but one or two of each year's payments.
+  var year = List.filled(times, dice.between(20_00, 400_00))
+  for _ in 0..times / 2 { year[dice.below(times)] += dice.between(1, 900_00) }
+
+  amounts = List.filled_by(dice.between(5, 12), at => year[at % times])
+  books = books_of(paid_every(365 / times, "2021-01-10", "Oil", amounts))
+  expect (books.ordinary().total() * 12 - year.sum()).abs() <= 8
+  expect books.at_latest_prices() == books.ordinary().total()
+}
+
+test "a rarer bill whose price only rises still shows the rise" {
+  books = books_of(paid_every(182, "2024-01-10", "Insurer", [540_00, 570_00, 600_00, 660_00]))
+  expect books.ordinary().total() == 100_00 and books.at_latest_prices() == 110_00
+}
