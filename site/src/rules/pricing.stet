@@ -2,7 +2,7 @@ import time
 import ./averages { divide, median }
 import ./kinds { Cadence }
 import ./ledger { Entry }
-import ./rhythm { has_set_price }
+import ./rhythm { has_set_price, neighbors }
 import ./seasons { follows_a_meter, is_far_from }
 
 // What a bill costs, going by its last year of payments.
@@ -18,12 +18,20 @@ pub data Pricing {
 pub fn Pricing.of(payments: [Entry], cadence: Cadence) -> Pricing {
   payments_a_year = count_in_a_year(payments, cadence)
   recent = payments.last_items(max(payments_a_year, 2)).map(Entry.cents)
-  if recent.size <= 2 or not is_metered(recent, cadence) {
+  varies = swings_in_a_year(payments, cadence) or (recent.size > 2 and is_metered(recent, cadence))
+  if not varies {
     return Pricing { usual: median(recent), latest: recent[recent.size - 1], payments_a_year }
   }
 
   average = divide(recent.sum(), recent.size)
   Pricing { usual: average, latest: average, payments_a_year, is_metered: true }
+}
+
+// A bill that's rarer than monthly has too few payments a year to show a meter any other way. Its
+// price has gone both up and down since this time last year, which a rise alone doesn't do.
+fn swings_in_a_year(payments: [Entry], cadence: Cadence) -> Bool {
+  steps = neighbors(payments.last_items(cadence.times_a_year + 1).map(Entry.cents))
+  cadence.times_a_year < 12 and steps.any(((a, b)) => a < b) and steps.any(((a, b)) => a > b)
 }
 
 // Only the seasons put a price in a bill that's far from its middle one.
