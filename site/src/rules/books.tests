@@ -109,3 +109,11 @@ test "a bill stops once it's over 40 days overdue, and a habit after 90 days awa
   refund = paid("{shifted(last.date, 1)}", "Club", -1_00)
   expect books_of(history + [refund]).ordinary().total() == 0
 }
+
+test "daycare that's closed every August is spread over eleven payments" {
+  years = ["2024-09-05", "2025-09-05"].flat_map(
+    it => paid_monthly(it, "Daycare", List.filled(11, 600_00))
+  )
+  autumn = paid_monthly("2026-09-05", "Daycare", List.filled(4, 600_00))
+  expect books_of(years + autumn).ordinary() == Split { monthly: 550_00 }
+}
