@@ -1,3 +1,4 @@
+import random
 import ./helpers { books_of, day, paid, paid_every, paid_monthly, shifted }
 
 test "weekly, quarterly and yearly bills are spread over the months" {
@@ -116,4 +117,31 @@ test "daycare that's closed every August is spread over eleven payments" {
   )
   autumn = paid_monthly("2026-09-05", "Daycare", List.filled(4, 600_00))
   expect books_of(years + autumn).ordinary() == Split { monthly: 550_00 }
+}
+
+test "a bill that takes the same break each year counts just the payments that it has" (seed: u32) {
+  var dice = random.new(seed)
+  (times, off) = (each(12, 52), each(0..4))
+  (start, first_off) = (shifted(day("2020-01-01"), dice.below(1500)), dice.between(1, times - off))
+  var payments = List<Transaction>()
+  for number in 0..dice.between(2 * times + 1, 4 * times) {
+    if first_off <= number % times < first_off + off { continue }
+    due = if times == 52 {
+      shifted(start, 7 * number)
+    } else {
+      start.plus_months(number) else panic("it's by 2030")
+    }
+
+    payments.push(
+      paid("{shifted(due, dice.below(if times == 52 { 2 } else { 6 }))}", "Club", 120_00)
+    )
+  }
+
+  expect books_of(payments).ordinary().total() == (times - off) * 10_00
+}
+
+test "one missed payment isn't a break" {
+  var rent = paid_monthly("2025-01-01", "Rent", List.filled(24, 900_00))
+  _ = rent.remove(each(0..24))
+  expect books_of(rent).ordinary() == Split { monthly: 900_00 }
 }
