@@ -50,12 +50,27 @@ pub fn Pricing.spread(self, price: Int) -> Int {
 }
 
 // Lessons that break for the summer are paid fewer times than their cadence says. It takes a full
-// year to see that, and a payment or so may be missing only because the dates have shifted.
+// year to see that, and one payment may be missing only because the dates have shifted.
 fn count_in_a_year(payments: [Entry], cadence: Cadence) -> Int {
   last = payments[payments.size - 1].date()
   ages = payments.map(it => time.days_between(it.date(), last))
   count = ages.count(days => days < 365 - cadence.slack_days)
   was_paid_a_year_ago = ages.any(days => 365 - cadence.slack_days <= days <= 365 + 31)
-  takes_breaks = was_paid_a_year_ago and count < cadence.times_a_year - 1
+  missing = cadence.times_a_year - count
+  takes_breaks =
+    was_paid_a_year_ago and (missing > 1 or (missing == 1 and skips_each_year(ages, cadence)))
   if takes_breaks { count } else { cadence.times_a_year }
+}
+
+// Whether a payment was skipped in the last year, and at the same time the year before. A
+// twice-monthly bill's gaps are too uneven to tell.
+fn skips_each_year(ages: [Int], cadence: Cadence) -> Bool {
+  skips = neighbors(ages)
+    .filter(((before, after)) => before - after >= 2 * cadence.period_days() - cadence.slack_days)
+    .map(it => it.1)
+  cadence != :twice_monthly
+    and skips.any(
+      latest => latest < 365
+        and skips.any(it => (it - latest - 365).abs() <= Cadence.yearly.slack_days)
+    )
 }
