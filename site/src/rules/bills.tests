@@ -1,4 +1,4 @@
-import ./helpers { purchases_every, purchases_on }
+import ./helpers { books_of, paid_monthly, purchases_every, purchases_on }
 import ./kinds { Cadence }
 
 fn bills_on(rows: [(Str, Int)]) -> List<(Cadence, List<Int>)> {
@@ -41,4 +41,11 @@ test "a similar price off the beat doesn't lengthen a subscription" {
     ("2025-12-28", 12_99), ("2026-01-09", 14_99), ("2026-02-09", 14_99), ("2026-03-10", 14_99),
     ("2026-03-20", 16_99), ("2026-01-11", 31_20), ("2026-02-21", 8_75),
   ]) == [(:monthly, [14_99, 14_99, 14_99])]
+}
+
+test "a canceled subscription doesn't take a payment from the one that goes on" {
+  music = paid_monthly("2026-01-03", "Apps", List.filled(9, 9_99))
+  books = books_of(music + paid_monthly("2026-01-05", "Apps", List.filled(12, 11_99)))
+  expect books.streams.map(it => it.entries.size) == [9, 12]
+  expect books.ordinary().total() == 11_99
 }
