@@ -1,4 +1,5 @@
-import ./helpers { books_of, paid_monthly, purchases_every, purchases_on }
+import random
+import ./helpers { books_of, day, paid_monthly, purchases_every, purchases_on }
 import ./kinds { Cadence }
 
 fn bills_on(rows: [(Str, Int)]) -> List<(Cadence, List<Int>)> {
@@ -48,4 +49,21 @@ test "a canceled subscription doesn't take a payment from the one that goes on" 
   books = books_of(music + paid_monthly("2026-01-05", "Apps", List.filled(12, 11_99)))
   expect books.streams.map(it => it.entries.size) == [9, 12]
   expect books.ordinary().total() == 11_99
+}
+
+test "two subscriptions from one merchant cost what they would from two" (seed: u32) {
+  var dice = random.new(seed)
+  months = dice.between(12, 24)
+  long = paid_monthly("2025-01-{dice.between(10, 28)}", "Apps", List.filled(months, 10_00))
+  count = dice.between(3, months)
+  start = day("2025-01-{dice.between(10, 28)}").plus_months(dice.between(0, months - count))
+    else panic("it's by 2027")
+  prices = List.filled(count, [8_00, 9_99, 11_99, 25_00][dice.below(4)])
+
+  together = books_of(long + paid_monthly("{start}", "Apps", prices))
+  apart = books_of(long + paid_monthly("{start}", "Music", prices))
+  expect together.ordinary() == apart.ordinary()
+  expect together.at_latest_prices() == apart.at_latest_prices()
+  expect together.streams.map(it => it.entries.map(entry => entry.cents())).sorted()
+    == apart.streams.map(it => it.entries.map(entry => entry.cents())).sorted()
 }
