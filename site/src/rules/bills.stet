@@ -22,14 +22,21 @@ pub fn find_bills(purchases: [Purchase]) -> List<Bill> {
 fn next_bill(purchases: [Purchase]) -> Bill? {
   claim if result is some(bill) { prices_agree_if_few(bill.payments) }
 
-  if bill_among(purchases) is some(bill) { return bill }
+  whole = bill_among(purchases)
   threads = price_threads(purchases)
+  if whole is some(bill) and not threads.any(it => takes_part_of(bill, it)) { return bill }
   for thread in threads {
     if could_be_chance(thread, purchases.size, threads.size - 1) { continue }
     if bill_among(thread) is some(bill) { return with_loose_ends(bill, purchases) }
   }
 
-  none
+  whole
+}
+
+// Following the beat can lead from one bill into another, and leave just a part of that one.
+fn takes_part_of(bill: Bill, thread: [Purchase]) -> Bool {
+  other = bill_among(thread) else return false
+  0 < without(other.payments, bill.payments).size < other.payments.size
 }
 
 // In a crowd of purchases some prices recur by chance. The more of them do, the more often one has
@@ -73,8 +80,9 @@ fn with_loose_ends(take bill: Bill, purchases: [Purchase]) -> Bill {
   }
 
   (early, late) = (bill.payments[skip], bill.payments[bill.payments.size - 1 - skip])
-  before = purchases.filter(it => it.date < first.date and is_on_beat(it, early, beat))
-  after = purchases.filter(it => it.date > last.date and is_on_beat(late, it, beat))
+  loose = purchases.group_by(it => it.cents).values().filter(it => it.size == 1).flatten()
+  before = loose.filter(it => it.date < first.date and is_on_beat(it, early, beat))
+  after = loose.filter(it => it.date > last.date and is_on_beat(late, it, beat))
   if closest_in_price(before, first.cents) is some(payment) { bill.payments.insert(0, payment) }
   if closest_in_price(after, last.cents) is some(payment) { bill.payments.push(payment) }
   bill

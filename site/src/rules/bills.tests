@@ -67,3 +67,16 @@ test "two subscriptions from one merchant cost what they would from two" (seed: 
   expect together.streams.map(it => it.entries.map(entry => entry.cents())).sorted()
     == apart.streams.map(it => it.entries.map(entry => entry.cents())).sorted()
 }
+
+test "a subscription that stops early doesn't carry on with another's payments" {
+  music = paid_monthly("2026-01-03", "Apps", List.filled(3, 9_99))
+  books = books_of(music + paid_monthly("2026-01-05", "Apps", List.filled(12, 11_99)))
+  expect books.streams.map(it => it.entries.map(entry => entry.cents()))
+    == [List.filled(3, 9_99), List.filled(12, 11_99)]
+}
+
+test "a new subscription's last payment isn't taken for an early one of the old" {
+  music = paid_monthly("2026-01-10", "Apps", List.filled(12, 10_00))
+  books = books_of(music + paid_monthly("2026-10-26", "Apps", List.filled(3, 11_99)))
+  expect books.ordinary().total() == 21_99
+}
