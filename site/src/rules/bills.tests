@@ -1,5 +1,5 @@
 import random
-import ./helpers { books_of, day, paid_monthly, purchases_every, purchases_on }
+import ./helpers { books_of, day, paid, paid_monthly, purchases_every, purchases_on }
 import ./kinds { Cadence }
 
 fn bills_on(rows: [(Str, Int)]) -> List<(Cadence, List<Int>)> {
@@ -79,4 +79,9 @@ test "a new subscription's last payment isn't taken for an early one of the old"
   music = paid_monthly("2026-01-10", "Apps", List.filled(12, 10_00))
   books = books_of(music + paid_monthly("2026-10-26", "Apps", List.filled(3, 11_99)))
   expect books.ordinary().total() == 21_99
+}
+
+test "a day pass doesn't bring back a gym that was canceled" {
+  gym = paid_monthly("2026-01-05", "Gym", List.filled(6, 40_00))
+  expect books_of(gym + [paid("2026-12-20", "Gym", 15_00)]).ordinary().total() == 0
 }
