@@ -1,5 +1,7 @@
 import random
-import ./helpers { books_of, day, paid, paid_monthly, purchases_every, purchases_on }
+import ./helpers {
+  books_of, day, paid, paid_every, paid_monthly, purchases_every, purchases_on, shifted,
+}
 import ./kinds { Cadence }
 
 fn bills_on(rows: [(Str, Int)]) -> List<(Cadence, List<Int>)> {
@@ -84,4 +86,26 @@ test "a new subscription's last payment isn't taken for an early one of the old"
 test "a day pass doesn't bring back a gym that was canceled" {
   gym = paid_monthly("2026-01-05", "Gym", List.filled(6, 40_00))
   expect books_of(gym + [paid("2026-12-20", "Gym", 15_00)]).ordinary().total() == 0
+}
+
+test "an unlike purchase that's on no beat changes nothing about a bill at a set price" (
+  seed: u32,
+) {
+  var dice = random.new(seed)
+  (days, slack) = each((7, 2), (14, 2), (30, 7), (91, 10), (365, 16))
+  count = dice.between(4, 8)
+  bill = paid_every(days, "2020-01-05", "Gym", List.filled(count, 40_00))
+
+  // It comes between two beats, before the bill, during it or after it.
+  away = dice.between(-4, count + 3) * days + dice.between(slack + 1, days - slack - 1)
+  cents = [dice.between(1, 29_99), dice.between(53_34, 200_00)][dice.below(2)]
+  stray = paid("{shifted(bill[0].date, away)}", "Gym", cents)
+  streams = books_of(bill + [stray]).streams
+  expect streams.map(it => it.entries.map(entry => entry.transaction)) == [bill, [stray]]
+  expect streams[0].source.pattern is :bill(_, _)
+}
+
+test "a price rise is still part of the bill when it's paid late" {
+  rent = paid_monthly("2026-01-01", "Rent", List.filled(6, 900_00))
+  expect books_of(rent + [paid("2026-07-14", "Rent", 950_00)]).at_latest_prices() == 950_00
 }
