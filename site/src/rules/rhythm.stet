@@ -2,7 +2,7 @@
 import time
 import ./averages { median }
 import ./kinds { Cadence }
-import ./seasons { could_be_seasonal, has_seasons, is_far_from, leap }
+import ./seasons { could_be_seasonal, follows_a_meter, has_seasons, is_far_from, leap }
 import ./transaction { Purchase }
 import ./twice_monthly { follow_two_days, keeps_to_the_calendar }
 
@@ -62,7 +62,7 @@ fn bill_at(cadence: Cadence, purchases: [Purchase], middle: Int) -> Bill? {
     if bill.explains(purchases, middle) and has_seasons(bill.amounts(), cadence) { return bill }
   }
 
-  bill = Bill { cadence, payments: follow_beat(near, cadence, middle) }
+  bill = Bill { cadence, payments: without_stray_ends(follow_beat(near, cadence, middle), cadence) }
   if bill.explains(purchases, middle) { bill } else { none }
 }
 
@@ -125,6 +125,24 @@ fn follow_beat(purchases: [Purchase], cadence: Cadence, middle: Int) -> List<Pur
   }
 
   payments
+}
+
+// Nothing vouches for a purchase at either end of a set price but its date or its price.
+fn without_stray_ends(take payments: List<Purchase>, cadence: Cadence) -> List<Purchase> {
+  if payments.is_empty() or follows_a_meter(payments.map(it => it.cents)) { return payments }
+  while payments is [first, second, ..] and not could_follow(first, second, cadence) {
+    _ = payments.remove(0)
+  }
+
+  while payments is [.., before, last] and not could_follow(before, last, cadence) {
+    _ = payments.pop()
+  }
+
+  payments
+}
+
+fn could_follow(earlier: Purchase, later: Purchase, cadence: Cadence) -> Bool {
+  is_on_beat(earlier, later, cadence) or are_similar(earlier.cents, later.cents)
 }
 
 // A purchase that's out of step with what closely follows it, as a joining fee is, can't be first.
