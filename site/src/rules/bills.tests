@@ -109,3 +109,10 @@ test "a price rise is still part of the bill when it's paid late" {
   rent = paid_monthly("2026-01-01", "Rent", List.filled(6, 900_00))
   expect books_of(rent + [paid("2026-07-14", "Rent", 950_00)]).at_latest_prices() == 950_00
 }
+
+test "two yearly policies from one insurer are found, though both went up" {
+  expect bills_on([
+    ("2025-03-10", 500_00), ("2026-03-10", 540_00),
+    ("2025-07-10", 1_200_00), ("2026-07-12", 1_320_00),
+  ]) == [(:yearly, [500_00, 540_00]), (:yearly, [1_200_00, 1_320_00])]
+}
