@@ -116,3 +116,30 @@ test "two yearly policies from one insurer are found, though both went up" {
     ("2025-07-10", 1_200_00), ("2026-07-12", 1_320_00),
   ]) == [(:yearly, [500_00, 540_00]), (:yearly, [1_200_00, 1_320_00])]
 }
+
+test "up to three yearly bills from one merchant cost what they would from three" (seed: u32) {
+  var dice = random.new(seed)
+  (first, years) = (shifted(day("2022-01-01"), dice.below(365)), dice.between(2, 4))
+
+  // Policies that renew one, three or six months apart are rightly taken for one bill.
+  days_apart = each(0, 60, 240)
+  var policies = List<transaction.Transaction>(), renamed = List<transaction.Transaction>()
+  for number in 0..each(2, 3) {
+    var price = dice.between(100_00, 110_00) * 2.pow(number)
+    for year in 0..years {
+      date = "{shifted(first, days_apart * number + 365 * year + dice.below(15))}"
+      policies.push(paid(date, "Insurer", price))
+      renamed.push(paid(date, "Insurer {number}", price))
+      if dice.chance(0.7) { price += price * dice.between(1, 10) / 100 }
+    }
+  }
+
+  expect books_of(policies).ordinary() == books_of(renamed).ordinary()
+  expect books_of(policies).to_set_aside() == books_of(renamed).to_set_aside()
+}
+
+test "two of a few trips to a shop aren't a yearly bill for being a year apart" {
+  expect bills_on([
+    ("2025-03-10", 50_00), ("2026-03-12", 54_00), ("2025-07-01", 31_00), ("2026-10-20", 80_00),
+  ]).is_empty()
+}
