@@ -38,6 +38,7 @@ These are **only tested**, as the table's right side is: reading pasted text, th
 ## What was decided where the brief is silent
 
 - **Bills.** A weekly one takes four payments at a set price, a monthly one three, and a yearly one two. Dates may shift by 2, 7 and 16 days. Bills every two weeks count with the weekly ones. Those every three or six months count with the yearly ones, but take three payments, and may shift by 10 and 14 days. At either end of a bill at a set price, a purchase that's off the beat has to be within a third of the payment beside it. A bill has stopped once it's over 40 days overdue.
+- **Several bills from one merchant** are told apart by prices that repeat. Up to three yearly ones are also told apart by their dates, if they're three quarters of its purchases.
 - **Few payments.** A *set price* is one where most payments after the first repeat the one before. Until it has five payments, a monthly or rarer bill needs a set price, or else each price within a third of the next, going by the lower of the two. So power at $100, $160 and $210 on the 12th of three months in a row is one-time. A fourth month's payment makes it a habit, and with a fifth, all five become a bill.
 - **Twice a month.** Such a bill takes six payments at a set price, has 24 a year, and counts with the monthly ones. It keeps to any two days of the month: four payments in five are within 4 days of theirs, and those average under two days off. Where a history fits every two weeks as well, each payment is compared with the one after next. If those gaps are nearer, in all, to a calendar month than to 28 days, the bill is twice a month, and otherwise it's every two weeks. Three payments a month are a habit.
 - **Seasons.** Once it has five payments, a metered bill takes one purchase on each beat, however dear or cheap. So a repair is taken for the bill if it falls on a beat that has no payment, including those just before the first and after the last. The finer points concern a *far* price, which is over four times the merchant's middle one, or under a quarter of it:

@@ -5,32 +5,62 @@ import ./transaction { Purchase, without }
 
 const least_repeats_in_a_crowd = 3
 const convincing_repeats = 8
+const most_renewals = 3
 
 // `purchases` are in order of date.
 pub fn find_bills(purchases: [Purchase]) -> List<Bill> {
   claim every bill in result { prices_agree_if_few(bill.payments) }
 
   var bills = List<Bill>(), rest = purchases.list()
-  while next_bill(rest) is some(bill) {
-    rest = without(rest, bill.payments)
-    bills.push(bill)
+  loop {
+    found = next_bills(rest)
+    if found.is_empty() { return bills }
+    rest = without(rest, found.flat_map(it => it.payments))
+    bills.append(found)
   }
-
-  bills
 }
 
-fn next_bill(purchases: [Purchase]) -> Bill? {
-  claim if result is some(bill) { prices_agree_if_few(bill.payments) }
+fn next_bills(purchases: [Purchase]) -> List<Bill> {
+  claim every bill in result { prices_agree_if_few(bill.payments) }
 
   whole = bill_among(purchases)
   threads = price_threads(purchases)
-  if whole is some(bill) and not threads.any(it => takes_part_of(bill, it)) { return bill }
+  if whole is some(bill) and not threads.any(it => takes_part_of(bill, it)) { return [bill] }
+
+  renewals = yearly_renewals(purchases)
+  if not renewals.is_empty() { return renewals }
   for thread in threads {
     if could_be_chance(thread, purchases.size, threads.size - 1) { continue }
-    if bill_among(thread) is some(bill) { return with_loose_ends(bill, purchases) }
+    if bill_among(thread) is some(bill) { return [with_loose_ends(bill, purchases)] }
   }
 
-  whole
+  if whole is some(bill) { [bill] } else { [] }
+}
+
+// A yearly bill may never repeat its price, so it's followed by its date. Any two purchases can be
+// a year apart, so this takes only a few bills that make up three quarters of a merchant's
+// purchases.
+fn yearly_renewals(purchases: [Purchase]) -> List<Bill> {
+  claim every bill in result { prices_agree_if_few(bill.payments) }
+
+  var threads = List<List<Purchase>>()
+  for purchase in purchases {
+    match threads.find_where(thread => is_renewed_by(thread, purchase)) {
+      some(at) => threads[at].push(purchase)
+      none => threads.push([purchase])
+    }
+  }
+
+  bills = threads.filter_map(it => bill_among(it))
+  is_convincing =
+    bills.size <= most_renewals and bills.sum(it => it.payments.size) * 4 >= purchases.size * 3
+  if is_convincing { bills } else { [] }
+}
+
+fn is_renewed_by(thread: [Purchase], next: Purchase) -> Bool {
+  thread.last() is some(last)
+    and is_on_beat(last, next, :yearly)
+    and are_similar(last.cents, next.cents)
 }
 
 // Following the beat can lead from one bill into another, and leave just a part of that one.
