@@ -124,3 +124,9 @@ test "a new bill has started in the month of its first payment" {
     + [paid("2026-01-01", "Shop", 1)]
   expect causes(bills, "2026-05") == [0, -5_00, 0]
 }
+
+test "the years between two spells at a gym aren't timing" {
+  spells =
+    ["2023-01-05", "2026-01-05"].flat_map(it => paid_monthly(it, "Gym", List.filled(3, 40_00)))
+  expect causes(spells, "2024-06") == [0, 0, -40_00]
+}
