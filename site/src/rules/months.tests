@@ -130,3 +130,29 @@ test "the years between two spells at a gym aren't timing" {
     ["2023-01-05", "2026-01-05"].flat_map(it => paid_monthly(it, "Gym", List.filled(3, 40_00)))
   expect causes(spells, "2024-06") == [0, 0, -40_00]
 }
+
+test "over whole years, a bill's timing comes to nothing, whatever pause it had" (seed: u32) {
+  var dice = random.new(seed)
+  apart = each(1, 3, 6, 12)
+
+  // It's paid for a while, not at all for a while, and then for three years.
+  (before, skipped) = (dice.between(3, 8), [0, dice.between(2, 40)][dice.below(2)] / apart * apart)
+  months = List.filled_by(before, at => at * apart)
+    + List.filled_by(36 / apart, at => (before + at) * apart + skipped)
+  payments = months.map(
+    it => paid("{day("2010-01-03").plus_months(it) else panic("it's by 2030")}", "Club", 120_00)
+  )
+
+  // This takes the statement to the end of what the last payment covers.
+  end = day("2010-01-28").plus_months(before * apart + skipped + 35) else panic("it's by 2030")
+  books = books_of(payments + [paid("{end}", "Deli", 0)])
+  bars = books.period.months().map(it => Month.of(books, it))
+  expect books.ordinary().total() == 120_00 / apart
+  expect bars.sum(it => it.evened_out.total()) == payments.sum(it => it.cents)
+}
+
+test "a summer's break that's spread over the year is timing" {
+  terms =
+    ["2024-09-05", "2025-09-05"].flat_map(it => paid_monthly(it, "School", List.filled(9, 400_00)))
+  expect causes(terms, "2025-07") == [-300_00, 0, 0]
+}
