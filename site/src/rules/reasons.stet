@@ -17,6 +17,7 @@ pub table Why                          | cause: Cause {
   category_differs                     | :extra
   bill_refunded                        | :extra
   not_started                          | :extra
+  paused                               | :extra
   since_stopped                        | :extra
 }
 
@@ -62,6 +63,7 @@ fn reasons_for_kept(
     :category_habit => habit_reasons(stream, kept, period.coverage(month))
     _ if stream.has_stopped => [because(stream, :since_stopped, excess)]
     _ if not had_started(stream, month, period) => [because(stream, :not_started, excess)]
+    _ if stream.was_paused(month) => [because(stream, :paused, excess)]
     :bill(_, _) => bill_reasons(stream, kept, month)
     :habit => habit_reasons(stream, kept, period.coverage(month))
   }

@@ -122,6 +122,20 @@ pub fn Stream.at_latest_price(self) -> Int {
   }
 }
 
+// Whether a bill was due by this month, and then went unpaid for long enough to have stopped. A
+// break that it takes each year isn't a pause, since its other payments are spread over that.
+pub fn Stream.was_paused(self, month: time.YearMonth) -> Bool {
+  :bill(cadence, _) = @source.pattern else return false
+  last = @entries.last_where(it => it.transaction.is_purchase() and it.month() <= month)
+    else return false
+  next = @entries.first_where(it => it.transaction.is_purchase() and it.month() > month)
+    else return false
+  takes_breaks = @pricing.payments_a_year < cadence.times_a_year
+  longest_gap = if takes_breaks { 365 } else { cadence.period_days() + days_of_grace }
+  last.month().months_until(month) * cadence.times_a_year >= 12
+    and time.days_between(last.date(), next.date()) > longest_gap
+}
+
 // The monthly average over the last year, or since `start` if that's later, net of refunds.
 pub fn monthly_average(entries: [Entry], start: time.YearMonth, period: Period) -> Int {
   months = period.last_twelve_months().filter(month => month >= start)

@@ -64,3 +64,13 @@ test "the reasons that are folded away show their sum" {
   tab = open_with(List.filled_by(6, at => fixtures.paid("2026-01-05", names[at], (at + 1) * 10_00)))
   expect tab.texts(css(".cause-extra .rest *")) == ["2 more", "+$30.00"]
 }
+
+test "a bill that was paused says so" {
+  tab = open_with(
+    ["2025-01-05", "2026-06-05"].flat_map(
+      it => fixtures.paid_monthly(it, "Gym", List.filled(3, 40_00))
+    )
+  )
+  tab.click("October 2025")
+  expect tab.texts(css(".cause-extra :is(span, b, small)")) == ["Gym", "−$40.00", "was paused"]
+}

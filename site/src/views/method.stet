@@ -36,8 +36,8 @@ pub view Method() {
     </p>
     <p>
       <b>"Extra spending"</b>
-      "is the rest: one-time purchases, habits above their average, and anything that has started "
-      "or stopped since."
+      "is the rest: one-time purchases, habits above their average, and anything that has started, "
+      "paused or stopped."
     </p>
   </footer>
 }

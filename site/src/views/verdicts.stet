@@ -40,6 +40,7 @@ pub fn note_on(reason: Reason) -> Text {
     :category_differs => "against the usual, at various places"
     :bill_refunded => "refunded"
     :not_started => "hadn't started yet"
+    :paused => "was paused"
     :since_stopped => "has since stopped"
   }
 }
