@@ -57,3 +57,7 @@ test "a whole number before the merchant is the amount if another has cents, or 
     == "1: 1/5/26 Gym [] 4000"
   expect summary("1/5/26,40,Gym") == ["1: 1/5/26 Gym [] 4000"]
 }
+
+test "an amount such as 2,028.33 isn't taken for February 28, 2033" {
+  expect summary("2026-01-05\tShop\t2,028.33") == ["1: 2026-01-05 Shop [] 202833"]
+}
