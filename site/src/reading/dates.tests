@@ -29,3 +29,8 @@ test "one date past the twelfth settles the order" {
   expect guess_order(["01/02/2026", "02/13/2026"]) == :month_first
   expect guess_order(["01/02/2026"]) == :month_first
 }
+
+test "no amount with a thousands mark is a date" {
+  order = each(DateOrder.month_first, DateOrder.day_first)
+  for whole in 1_000..32_000 { expect read_date("{whole.with_commas()}.26", order) is none }
+}
