@@ -32,6 +32,7 @@ fn fit(cells: [Text], order: DateOrder) -> Int {
 }
 
 fn date_of(year: Str, month: Str, day: Str) -> time.Date? {
+  if day.size > 2 { return none }
   time.Date.of(try year_number(year), try month_number(month), try day.parse_digits(10))
 }
 
