@@ -61,3 +61,8 @@ test "a whole number before the merchant is the amount if another has cents, or 
 test "an amount such as 2,028.33 isn't taken for February 28, 2033" {
   expect summary("2026-01-05\tShop\t2,028.33") == ["1: 2026-01-05 Shop [] 202833"]
 }
+
+test "rows from a spreadsheet are read though their merchants are full of commas" {
+  expect summary("1/5/26\tDeli, Inc, NY, US\t4\n1/6/26\tGym, NY\t40")
+    == ["1: 1/5/26 Deli, Inc, NY, US [] 400", "2: 1/6/26 Gym, NY [] 4000"]
+}
