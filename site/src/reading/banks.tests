@@ -2,6 +2,7 @@
 import random
 import ../rules/helpers { day, draw_statement, shifted }
 import ../rules/transaction { Transaction }
+import ./rows { read_rows }
 import ./statement { Pasted, Statement }
 
 data Column { heading: Text, cells: List<Text> }
@@ -184,4 +185,15 @@ test "neither the rows' order nor their capitals change what's read" (seed: u32)
 
   dice.shuffle(edit retyped)
   expect gist(retyped) == gist(rows)
+}
+
+test "between tabs, any number of commas stay in their cells" (seed: u32) {
+  var dice = random.new(seed)
+  var rows = draw_transactions(edit dice)
+  for edit row in rows { row.merchant += ", Inc".repeat(dice.below(5)) }
+
+  amounts = by_direction(rows, "", "#", "-#").cells
+  lines = List.filled_by(rows.size, at => "{rows[at].date}\t{rows[at].merchant}\t{amounts[at]}")
+  expect read_rows(lines.join("\n")).map(it => (it.description, it.cents))
+    == rows.map(it => (it.merchant, some(it.cents)))
 }
