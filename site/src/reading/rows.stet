@@ -41,7 +41,12 @@ pub fn read_rows(text: Str) -> List<Row> {
 }
 
 fn split_into_cells(text: Str) -> List<Cells> {
-  separator = csv.guess_separator(text)
+  separator: csv.Separator = if is_from_a_spreadsheet(text) {
+    '\t'
+  } else {
+    csv.guess_separator(text)
+  }
+
   repaired =
     csv.repair(text, separator, csv.Leniency { quotes: :allow_bare, trim_around_quotes: true })
   var reader = csv.reader(repaired, separator), lines = List<Cells>()
@@ -52,6 +57,12 @@ fn split_into_cells(text: Str) -> List<Cells> {
   }
 
   lines
+}
+
+// Every row has tabs between its cells, and not just as padding after commas.
+fn is_from_a_spreadsheet(text: Str) -> Bool {
+  not text.contains(",\t")
+    and text.lines().all(it => it.is_blank() or it.split('\t').list().size >= 3)
 }
 
 fn Cells.row(self, columns: Columns, header: Str) -> Row {
