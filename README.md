@@ -6,6 +6,19 @@ Every month feels unusual. This page finds a household's repeating bills, separa
     stet prove --thorough             # proves the claims
     stet test --thorough --scripts    # runs the tests
 
+## Questions for the owner
+
+The brief doesn't settle these. Each can give a wrong figure with no warning, and every proof below permits it.
+
+1. **Should one late row stop every bill?** Overdue is measured to the statement's last day. So a year of rent and one row mistyped into the next year give an ordinary month of $0.00, and so does an account whose export ends months before another's. A lone row after a long silence could be left out and listed instead.
+2. **Should a bill follow its merchant into another category?** Today it doesn't. Rent that the bank refiles is one-time until its third payment there, and can be out of the ordinary month meanwhile. **File it under** joins the two.
+3. **Does a payment that's refunded in full count?** Today it does. It can be the third that establishes a monthly bill, and a refunded yearly renewal stays in the ordinary month for 13 months.
+4. **Should a refund's own category choose its purchase?** Today the latest with room gets it. Buy clothes and then toys at one shop, and a partial refund that's filed under Clothes reduces Toys.
+5. **Has a bill stopped during its yearly break?** Today it has, after 40 days overdue, so preschool is missing from a statement that ends in August.
+6. **Should a change of rhythm be followed at once?** Today the old one can hold for a long time. Insurance at $100 a month and then $300 a quarter counts as $150 a month a year later.
+7. **Should the preview warn of doubtful rows?** Exports that overlap are counted twice, $ and € are added together, and money in with no category from someone who was once paid is a refund, however large.
+8. **Are these bills?** Payments every four weeks or two months end up a habit. "Rent Jan" and "Rent Feb" are two merchants, and all numbered checks are one. Power at $100, $160 and $210 is one-time (see *Few payments*).
+
 ## Using it
 
 - It opens on a made-up family. **Paste your own** takes rows from a spreadsheet or a bank's CSV, with a date, a merchant, an amount and perhaps a category. They stay in this browser until **Forget mine**. Opening or dropping one or several files replaces the rows in the box.
@@ -27,17 +40,17 @@ These are **proved**, for every call that returns. The proofs begin with the tra
 | A bill is in the ordinary month until it's over 40 days overdue, and a merchant's habit until over 90 days away. One-time purchases never are. A running bill that has cost the same in each of the twelve months up to its last payment adds just that amount. | What any other bill or habit adds, and the three figures beside the headline. |
 | Picks leave just the transactions that fit them all. Each line of the receipt has the ordinary month that picking it gives. Its rhythms, its categories and its merchants each add up to its total. A list keeps its other lines when one is picked, and then adds up to the total without that pick. | The lines' order, and their one-time averages. Those aren't in the total, and each is rounded by itself. |
 | In a month as it was paid, each kind has just its own transactions of that month. Spreading the bills out changes its total by just the timing. Every transaction is between the first and last days shown. | That each month between those days has a bar, and each kind's part once bills are spread out. |
-| An ordinary month, timing, prices and extra spending add up to what a month cost, and the lines under each of the three add up to it. Only a bill is ever put down to prices. | How the difference is otherwise divided among the three. |
+| An ordinary month, timing, prices and extra spending add up to what a month cost, and the lines under each of the three add up to it. Only a bill is ever put down to prices. | How the difference is otherwise divided among the three. No proof limits how much of it is timing. |
 
 It's also proved that the page runs **Forget mine** only after a yes, which assumes that Stet's page runtime keeps to its model. That this erases them is only tested. The build refuses any Stet code that would send a request, or load or link to an address (package.stet). That doesn't cover the style sheets or index.html.
 
 These are **checked at run time**: a total that's too large for 64 bits stops the calculation rather than wrapping around, and so does a bill or a merchant's habit with no purchase.
 
-These are **only tested**, as the table's right side is: reading pasted text, the calendar, saving, passing the right transactions and picks to the rules, and everything that's drawn. Statements drawn at random test that a bill which keeps its rhythm loses no payment to the seasons, that twice a month is told from every two weeks, and that money filed as income lowers spending only as a matched refund. They also test that the chart and the calendar have each transaction once, and that once the transactions are read, their order changes no kind or category. The page tests compare the page with a small household that was worked out by hand. The searches have been tried on made-up statements only, and they can be wrong: two similar purchases that happen to be a year apart look like a yearly bill, and a few months of fairly regular visits at one price can look like a twice-monthly one.
+These are **only tested**, as the table's right side is: reading pasted text, the calendar, saving, passing the right transactions and picks to the rules, and everything that's drawn. Statements drawn at random test that a bill which keeps its rhythm loses no payment to the seasons, that twice a month is told from every two weeks, and that money filed as income lowers spending only as a matched refund. They also test that the chart and the calendar have each transaction once, that the rows' order changes no kind or category, that one merchant's bills are kept apart, that a pause isn't timing, and that transactions written out in banks' various ways are read back the same. The page tests compare the page with a small household that was worked out by hand. The searches have been tried on made-up statements only, and they can be wrong: two similar purchases that happen to be a year apart look like a yearly bill, and a few months of fairly regular visits at one price can look like a twice-monthly one.
 
 ## What was decided where the brief is silent
 
-- **Bills.** A weekly one takes four payments at a set price, a monthly one three, and a yearly one two. Dates may shift by 2, 7 and 16 days. Bills every two weeks count with the weekly ones. Those every three or six months count with the yearly ones, but take three payments, and may shift by 10 and 14 days. At either end of a bill at a set price, a purchase that's off the beat has to be within a third of the payment beside it. A bill has stopped once it's over 40 days overdue.
+- **Bills.** A weekly one takes four payments at a set price, a monthly one three, and a yearly one two. The gap between two payments may be off by 2, 7 and 16 days, from 7, 30 and 365. Bills every two weeks count with the weekly ones. Those every three or six months count with the yearly ones, but take three payments, and may shift by 10 and 14 days. At either end of a bill at a set price, a purchase that's off the beat has to be within a third of the payment beside it. A bill has stopped once it's over 40 days overdue.
 - **Several bills from one merchant** are told apart by prices that repeat. Up to three yearly ones are also told apart by their dates, if they're three quarters of its purchases.
 - **Few payments.** A *set price* is one where most payments after the first repeat the one before. Until it has five payments, a monthly or rarer bill needs a set price, or else each price within a third of the next, going by the lower of the two. So power at $100, $160 and $210 on the 12th of three months in a row is one-time. A fourth month's payment makes it a habit, and with a fifth, all five become a bill.
 - **Twice a month.** Such a bill takes six payments at a set price, has 24 a year, and counts with the monthly ones. It keeps to any two days of the month: four payments in five are within 4 days of theirs, and those average under two days off. Where a history fits every two weeks as well, each payment is compared with the one after next. If those gaps are nearer, in all, to a calendar month than to 28 days, the bill is twice a month, and otherwise it's every two weeks. Three payments a month are a habit.
