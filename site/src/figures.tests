@@ -55,3 +55,20 @@ test "daycare every 14 days keeps its 26 payments" {
   expect bill_rows(tab) == ["Daycare|Every 2 weeks||Dec 18, 2026|$600.00|$600.00|$1,300.00"]
   expect steps_to(tab, "January 2026") == ["$1,300.00", "+$500.00", "$0.00", "$0.00", "$1,800.00"]
 }
+
+test "a partial refund reduces its own category, and a whole one the purchase of its price" {
+  (refund, category, clothes, toys) = each(
+    (40_00, "Clothes", "$160.00", "$90.00"),
+    (40_00, "Refunds", "$200.00", "$50.00"),
+    (90_00, "Clothes", "$200.00", "$0.00"),
+  )
+  tab = open_with([
+    fixtures.paid("2026-01-05", "Target", 200_00, category: "Clothes"),
+    fixtures.paid("2026-01-12", "Target", 90_00, category: "Toys"),
+    fixtures.paid("2026-01-15", "Target", -refund, category: category),
+  ])
+  tab.click("Clothes")
+  expect tab.is_visible("Why January 2026 cost {clothes}")
+  tab.click("Toys")
+  expect tab.is_visible("Why January 2026 cost {toys}")
+}
