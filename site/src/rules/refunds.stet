@@ -48,9 +48,30 @@ pub spec fn has_no_room(
   }
 }
 
+// A refund reduces another category than its own only if it's a purchase's whole price, or if no
+// purchase in its own has enough left.
+spec fn keeps_to_its_category(
+  refund: Transaction,
+  found: Match,
+  matches: Map<Int, Match>,
+  transactions: [Transaction],
+) -> Bool {
+  taken = transactions[found.purchase]
+  taken.category == refund.category
+    or taken.cents == -refund.cents
+    or every at, purchase in transactions {
+      if purchase.category == refund.category and could_refund(refund, purchase) {
+        paid_back(at, matches, transactions) - refund.cents > purchase.cents
+      }
+    }
+}
+
 // Returns the matches by their refunds' positions.
 pub fn match_refunds(transactions: [Transaction]) -> Map<Int, Match> {
   claim every refund, found in result { is_sound(refund, found, transactions) }
+  claim every refund, found in result {
+    keeps_to_its_category(transactions[refund], found, result, transactions)
+  }
 
   // No purchase gets back more than it cost.
   claim every at, purchase in transactions {
