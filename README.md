@@ -13,11 +13,10 @@ The brief doesn't settle these. Each can give a wrong figure with no warning, an
 1. **Should one late row stop every bill?** Overdue is measured to the statement's last day. So a year of rent and one row mistyped into the next year give an ordinary month of $0.00, and so does an account whose export ends months before another's. A lone row after a long silence could be left out and listed instead.
 2. **Should a bill follow its merchant into another category?** Today it doesn't. Rent that the bank refiles is one-time until its third payment there, and can be out of the ordinary month meanwhile. **File it under** joins the two.
 3. **Does a payment that's refunded in full count?** Today it does. It can be the third that establishes a monthly bill, and a refunded yearly renewal stays in the ordinary month for 13 months.
-4. **Should a refund's own category choose its purchase?** Today the latest with room gets it. Buy clothes and then toys at one shop, and a partial refund that's filed under Clothes reduces Toys.
-5. **Has a bill stopped during its yearly break?** Today it has, after 40 days overdue, so preschool is missing from a statement that ends in August.
-6. **Should a change of rhythm be followed at once?** Today the old one can hold for a long time. Insurance at $100 a month and then $300 a quarter counts as $150 a month a year later.
-7. **Should the preview warn of doubtful rows?** Exports that overlap are counted twice, $ and € are added together, and money in with no category from someone who was once paid is a refund, however large.
-8. **Are these bills?** Payments every four weeks or two months end up a habit. "Rent Jan" and "Rent Feb" are two merchants, and all numbered checks are one. Power at $100, $160 and $210 is one-time (see *Few payments*).
+4. **Has a bill stopped during its yearly break?** Today it has, after 40 days overdue, so preschool is missing from a statement that ends in August.
+5. **Should a change of rhythm be followed at once?** Today the old one can hold for a long time. Insurance at $100 a month and then $300 a quarter counts as $150 a month a year later.
+6. **Should the preview warn of doubtful rows?** Exports that overlap are counted twice, $ and € are added together, and money in with no category from someone who was once paid is a refund, however large.
+7. **Are these bills?** Payments every four weeks or two months end up a habit. "Rent Jan" and "Rent Feb" are two merchants, and all numbered checks are one. Power at $100, $160 and $210 is one-time (see *Few payments*).
 
 ## Using it
 
@@ -35,7 +34,7 @@ These are **proved**, for every call that returns. The proofs begin with the tra
 | Each transaction is in the books exactly once, with one kind. The kinds' totals add up to the transactions' total, to the cent, and each has only its own transactions. | Which kind it gets. |
 | Every bill has enough payments of its own, whatever else its merchant sold: three for a monthly one, six for twice a month, and the others' as below. The searches only propose bills. This is checked on every call, and one that falls short becomes one-time. | That a bill is found, and that its payments keep its rhythm. |
 | A bill that the search finds with under five payments has a set price, or each price within a third of the next. | That the books give the bill just the payments that were found. |
-| A matched refund counts toward the category and the kind of its purchase, which is from the same merchant, on the same day or up to 120 days before. No purchase gets back more than it cost. A refund is left unmatched only if no such purchase has enough left. | Which purchase it gets, and which refund goes first. |
+| A matched refund counts toward the category and the kind of its purchase, which is from the same merchant, on the same day or up to 120 days before. No purchase gets back more than it cost. A refund is left unmatched only if no such purchase has enough left. It goes to a purchase in another category only if it's that one's whole price, or none in its own has enough left. | Which purchase it gets otherwise, and which refund goes first. |
 | Moving a merchant changes the category of just its transactions. No correction changes a date, a merchant or an amount. | Counting a merchant as a habit, or as one-time. |
 | A bill is in the ordinary month until it's over 40 days overdue, and a merchant's habit until over 90 days away. One-time purchases never are. A running bill that has cost the same in each of the twelve months up to its last payment adds just that amount. | What any other bill or habit adds, and the three figures beside the headline. |
 | Picks leave just the transactions that fit them all. Each line of the receipt has the ordinary month that picking it gives. Its rhythms, its categories and its merchants each add up to its total. A list keeps its other lines when one is picked, and then adds up to the total without that pick. | The lines' order, and their one-time averages. Those aren't in the total, and each is rounded by itself. |
@@ -63,7 +62,7 @@ These are **only tested**, as the table's right side is: reading pasted text, th
 - **The months shown** run from the first transaction to the last. A month at either end counts as whole if no more than four of its days are missing there.
 - **A pause** is when a bill goes over 40 days overdue and is then paid again. Its empty months are less spending and not timing, unless the ordinary month counts them as its yearly break.
 - **Prices** take in a metered bill's seasons, and a habit that costs more is extra spending, since a statement doesn't show quantities.
-- **Refunds** count in the month that they arrive, and between months they're timing. One with no matching purchase is one-time, in its own category. Those of a whole price are matched first, and then the rest, each in order of date and then the largest first. Each takes the latest purchase that has room for it, and of one day's, the largest. So the order of the rows doesn't decide what's matched.
+- **Refunds** count in the month that they arrive, and between months they're timing. One with no matching purchase is one-time, in its own category. Those of a whole price are matched first, and then the rest, each in order of date and then the largest first. Of the purchases that have room for it, each prefers those in its own category, then the latest, and of one day's, the largest. So the order of the rows doesn't decide what's matched.
 - **With no header,** the merchant is the first column of words, and the amount is the first column of numbers, going by most of the rows. Plain whole numbers before the merchant are passed over as references, if another number follows.
 - **Names.** Merchants are the same whatever their capitals, punctuation, reference numbers and dates, and categories whatever their capitals. A row with no category takes its merchant's earliest, or else one is guessed from the name.
 - **Money in** is an amount that's marked CR, is in a column for credits, or has a debit-or-credit column or a type beside it that says so (Credit, Deposit, Refund or Return). Of the other amounts, the commoner sign is spending, unless you choose one.

@@ -96,6 +96,9 @@ type Matcher {
 }
   claim @unrefunded.size == @transactions.size
   claim every refund, found in @matches { is_sound(refund, found, @transactions) }
+  claim every refund, found in @matches {
+    keeps_to_its_category(@transactions[refund], found, @matches, @transactions)
+  }
   claim every at, left in @unrefunded {
     left >= 0 and left + paid_back(at, @matches, @transactions) == max(@transactions[at].cents, 0)
   }
@@ -118,7 +121,7 @@ fn Matcher.match_each(edit self, must_be_whole: Bool = false) {
 
     refund = @transactions[at]
     if @matches.has(at) { continue }
-    purchase = @latest_purchase(refund, must_be_whole) else continue
+    purchase = @likeliest_purchase(refund, must_be_whole) else continue
     spec before = @matches
     @unrefunded[purchase] += refund.cents
     @matches[at] = Match { purchase, cents: -refund.cents }
@@ -147,7 +150,7 @@ fn refunds_in_turn(transactions: [Transaction]) -> List<Size> {
   refunds.sorted_by(at => rank(transactions[at]))
 }
 
-fn Matcher.latest_purchase(self, refund: Transaction, must_be_whole: Bool) -> Size? {
+fn Matcher.likeliest_purchase(self, refund: Transaction, must_be_whole: Bool) -> Size? {
   claim if result is some(at) {
     at < @transactions.size
       and could_refund(refund, @transactions[at])
@@ -160,15 +163,36 @@ fn Matcher.latest_purchase(self, refund: Transaction, must_be_whole: Bool) -> Si
     }
   }
 
-  var latest: Size? = none
+  // Those in the refund's own category come first, and then the latest.
+  claim if result is some(best) {
+    every at, purchase in @transactions {
+      if could_refund(refund, purchase)
+          and @unrefunded[at] >= -refund.cents
+          and (purchase.cents == -refund.cents or not must_be_whole) {
+        likelihood(refund, purchase) <= likelihood(refund, @transactions[best])
+      }
+    }
+  }
+
+  claim if result is some(at) and must_be_whole { @transactions[at].cents == -refund.cents }
+
+  var best: Size? = none
   for at, purchase in @transactions {
     if must_be_whole and purchase.cents != -refund.cents { continue }
     if not could_refund(refund, purchase) or @unrefunded[at] < -refund.cents { continue }
-    if latest is some(other) and rank(@transactions[other]) > rank(purchase) { continue }
-    latest = at
+    if best is some(other)
+        and likelihood(refund, @transactions[other]) > likelihood(refund, purchase) {
+      continue
+    }
+
+    best = at
   }
 
-  latest
+  best
+}
+
+fn likelihood(refund: Transaction, purchase: Transaction) -> (Bool, (time.Date, Int, Str)) {
+  (purchase.category == refund.category, rank(purchase))
 }
 
 // Of one day's purchases the largest counts as the latest, whichever order the bank lists them in.

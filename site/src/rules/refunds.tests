@@ -66,3 +66,14 @@ test "of two purchases on one day, a refund goes to the same one in either order
   expect pairs([other, toy, refund]) == [(2, 1)]
   expect pairs([refund, toy, other]) == [(0, 1)]
 }
+
+test "a refund takes the latest purchase in its own category, until those have no room" {
+  expect pairs([
+    paid("2026-03-01", "Shop", 50_00, category: "Clothes"),
+    paid("2026-03-02", "Shop", 50_00, category: "Clothes"),
+    paid("2026-03-03", "Shop", 50_00, category: "Toys"),
+    paid("2026-03-04", "Shop", -each(30_00, 50_00), category: "Clothes"),
+    paid("2026-03-05", "Shop", -each(30_00, 25_00), category: "Clothes"),
+    paid("2026-03-06", "Shop", -30_00, category: "Clothes"),
+  ]) == [(3, 1), (4, 0), (5, 2)]
+}
