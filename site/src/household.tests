@@ -204,3 +204,20 @@ test "whatever the browser was holding, forgetting leaves none of it" {
 
   expect not tab.is_visible("Forget mine")
 }
+
+test "money in with no category is left out as income, unless a purchase has room for it" {
+  tab = open_tab("/")
+  tab.click("Paste your own")
+  tab.paste("Rows", "2026-01-03,Costco,80.00\n2026-01-15,Costco,-2100.00\n2026-01-20,Deli,17.00")
+  expect tab.texts(css(".preview :is(p, li)")) == [
+    "2 transactions from Jan 3, 2026 to Jan 20, 2026, for $97.00 in all.",
+    "1 row will be left out:",
+    "Line 2 (Costco): it looks like income or a transfer.",
+  ]
+
+  tab.type("Rows", "2026-01-03,Costco,80.00\n2026-01-15,Costco,-30.00\n2026-01-20,Deli,17.00")
+  expect tab.texts(css(".preview :is(p, li)"))
+    == ["3 transactions from Jan 3, 2026 to Jan 20, 2026, for $67.00 in all."]
+  tab.click("Find my ordinary month")
+  expect tab.is_visible("Why January 2026 cost $67.00")
+}
