@@ -244,3 +244,32 @@ test "a bill stays whole though its category is typed in another case, or left b
   entries = classify(Pasted { text }.read().transactions)
   expect entries.count(it => it.source.kind() == :monthly) == 3
 }
+
+test "money in with no category lowers spending only if it's matched, or called a refund" (
+  seed: u32,
+) {
+  var dice = random.new(seed)
+  bought = "Date,Name,Amount,Type,Category\n2026-03-01,Shop,40,,{each("", "Toys")}\n2026-03-02,Shop,80,,Home"
+  rows = List.filled_by(
+    dice.between(1, 8),
+    _ => (shifted(day("2026-01-01"), dice.below(300)), [30, 40, 80, 2_100][dice.below(4)]),
+  )
+  ways = [("Shop", ""), ("Shop", "Credit"), ("Shop refund", ""), ("Shop", "Return")]
+  statements = ways.map(((name, activity)) => {
+    lines = rows.map(((date, dollars)) => "{date},{name},-{dollars},{activity},")
+    Pasted { text: "{bought}\n{lines.join("\n")}", spending_sign: :positive }.read()
+  })
+
+  // The last two ways call it a refund.
+  all = statements[2].transactions
+  expect all.size == 2 + rows.size and statements[3].transactions == all
+
+  entries = classify(all)
+  for statement in statements[..2] {
+    expect statement.transactions
+      == entries.filter(it => it.cents() > 0 or it.refund_of is not none).map(it => it.transaction)
+    expect statement.skipped.map(it => it.problem)
+      == List.filled(all.size - statement.transactions.size, Problem.not_spending)
+    expect classify(statement.transactions).all(it => it.cents() > 0 or it.refund_of is not none)
+  }
+}
