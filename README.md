@@ -15,7 +15,7 @@ The brief doesn't settle these. Each can give a wrong figure with no warning, an
 3. **Does a payment that's refunded in full count?** Today it does. It can be the third that establishes a monthly bill, and a refunded yearly renewal stays in the ordinary month for 13 months.
 4. **Has a bill stopped during its yearly break?** Today it has, after 40 days overdue, so preschool is missing from a statement that ends in August.
 5. **Should a change of rhythm be followed at once?** Today the old one can hold for a long time. Insurance at $100 a month and then $300 a quarter counts as $150 a month a year later.
-6. **Should the preview warn of doubtful rows?** Exports that overlap are counted twice, $ and € are added together, and money in with no category from someone who was once paid is a refund, however large.
+6. **Should the preview warn of doubtful rows?** Exports that overlap are counted twice, and $ and € are added together.
 7. **Are these bills?** Payments every four weeks or two months end up a habit. "Rent Jan" and "Rent Feb" are two merchants, and all numbered checks are one. Power at $100, $160 and $210 is one-time (see *Few payments*).
 
 ## Using it
@@ -45,7 +45,7 @@ It's also proved that the page runs **Forget mine** only after a yes, which assu
 
 These are **checked at run time**: a total that's too large for 64 bits stops the calculation rather than wrapping around, and so does a bill or a merchant's habit with no purchase.
 
-These are **only tested**, as the table's right side is: reading pasted text, the calendar, saving, passing the right transactions and picks to the rules, and everything that's drawn. Statements drawn at random test that a bill which keeps its rhythm loses no payment to the seasons, that twice a month is told from every two weeks, and that money filed as income lowers spending only as a matched refund. They also test that the chart and the calendar have each transaction once, that the rows' order changes no kind or category, that one merchant's bills are kept apart, that a pause isn't timing, and that transactions written out in banks' various ways are read back the same. The page tests compare the page with a small household that was worked out by hand. The searches have been tried on made-up statements only, and they can be wrong: two similar purchases that happen to be a year apart look like a yearly bill, and a few months of fairly regular visits at one price can look like a twice-monthly one.
+These are **only tested**, as the table's right side is: reading pasted text, the calendar, saving, passing the right transactions and picks to the rules, and everything that's drawn. Statements drawn at random test that a bill which keeps its rhythm loses no payment to the seasons, that twice a month is told from every two weeks, and that money that's filed as income, or under nothing, lowers spending only as a matched refund. They also test that the chart and the calendar have each transaction once, that the rows' order changes no kind or category, that one merchant's bills are kept apart, that a pause isn't timing, and that transactions written out in banks' various ways are read back the same. The page tests compare the page with a small household that was worked out by hand. The searches have been tried on made-up statements only, and they can be wrong: two similar purchases that happen to be a year apart look like a yearly bill, and a few months of fairly regular visits at one price can look like a twice-monthly one.
 
 ## What was decided where the brief is silent
 
@@ -67,7 +67,7 @@ These are **only tested**, as the table's right side is: reading pasted text, th
 - **Names.** Merchants are the same whatever their capitals, punctuation, reference numbers and dates, and categories whatever their capitals. A row with no category takes its merchant's earliest, or else one is guessed from the name.
 - **Money in** is an amount that's marked CR, is in a column for credits, or has a debit-or-credit column or a type beside it that says so (Credit, Deposit, Refund or Return). Of the other amounts, the commoner sign is spending, unless you choose one.
 - **Several accounts** can be pasted one under another. Each is read by its own header, and the sign is worked out for each different header. They have to share a separator and an order of day and month.
-- **Rows left out** are counted and explained before you confirm. They're those that can't be read, those dated over ten years from the middle one, those whose category is a transfer, a card payment or pay, and money in from someone who was never paid, unless it's called a refund. Those categories are Transfer (also Bank, Internal, In or Out), Card payment, Credit card payment, Salary and Paycheck, and for money in, Pay, Payroll and Wages. Money in whose category has the word "income" is kept only if it's matched to a purchase as its refund, whole or partial, and is otherwise listed as income. A transfer out with no such category counts as spending, and identical rows are all kept. A statement has one currency: $, € or £.
+- **Rows left out** are counted and explained before you confirm. They're those that can't be read, those dated over ten years from the middle one, those whose category is a transfer, a card payment or pay, and money in from someone who was never paid, unless it's called a refund. Those categories are Transfer (also Bank, Internal, In or Out), Card payment, Credit card payment, Salary and Paycheck, and for money in, Pay, Payroll and Wages. Money in whose category has the word "income" is kept only if it's matched to a purchase as its refund, whole or partial, and is otherwise listed as income. So is money in whose row has no category, unless its description or its type calls it a refund. Pay that happens to fit a recent purchase from the same shop is therefore taken for its refund. A transfer out with no such category counts as spending, and identical rows are all kept. A statement has one currency: $, € or £.
 
 ## The code
 

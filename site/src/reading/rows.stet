@@ -16,6 +16,7 @@ pub data Row {
   category: Text,
   cents: Int?,
   is_credit: Bool,
+  is_marked_as_refund: Bool,
   has_split_amount: Bool,
 }
 
@@ -75,6 +76,7 @@ fn Cells.row(self, columns: Columns, header: Str) -> Row {
     category: @at(columns.category),
     cents: if credit != 0 { credit } else { read_cents(@at(columns.amount)) },
     is_credit: credit != 0 or @is_marked_as_credit(columns),
+    is_marked_as_refund: @is_marked_as_refund(columns),
     has_split_amount: @is_split(columns.amount, columns)
       or (columns.credit is some(at) and @is_split(at, columns)),
   }
@@ -83,7 +85,12 @@ fn Cells.row(self, columns: Columns, header: Str) -> Row {
 fn Cells.is_marked_as_credit(self, columns: Columns) -> Bool {
   @at(columns.amount).lower_ascii().ends_with("cr")
     or @at(columns.direction).lower_ascii() is "credit" | "cr" | "c"
-    or @at(columns.activity).lower_ascii() is "credit" | "cr" | "deposit" | "refund" | "return"
+    or @at(columns.activity).lower_ascii() is "credit" | "cr" | "deposit"
+    or @is_marked_as_refund(columns)
+}
+
+fn Cells.is_marked_as_refund(self, columns: Columns) -> Bool {
+  @at(columns.activity).lower_ascii() is "refund" | "return"
 }
 
 // Without quotes, 1,200.00 and 1,20 are each two cells, and would be read as one dollar.

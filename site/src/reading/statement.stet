@@ -77,7 +77,7 @@ fn sort_out(rows: [Row], conventions: Conventions) -> Statement {
   for at, (row, transaction) in readable {
     invariant statement.transactions.size + statement.skipped.size + readable.size - at == rows.size
 
-    if is_filed_as_income(transaction) and not matches.has(at) {
+    if could_be_income(row, transaction) and not matches.has(at) {
       statement.skip(row, :not_spending)
     } else {
       statement.transactions.push(transaction)
@@ -98,8 +98,11 @@ fn is_pay_or_transfer(category: Str, cents: Int) -> Bool {
   not_spending.has(singular) or (cents < 0 and pay.has(singular))
 }
 
-fn is_filed_as_income(transaction: Transaction) -> Bool {
-  transaction.cents < 0 and letters_of(transaction.category).contains("income")
+// It's the row that has to have no category, since the transaction's has been filled in.
+fn could_be_income(row: Row, transaction: Transaction) -> Bool {
+  is_unexplained =
+    row.category.is_empty() and not row.is_marked_as_refund and not mentions_refund(row.description)
+  transaction.cents < 0 and (is_unexplained or letters_of(transaction.category).contains("income"))
 }
 
 data Merchant { name: Text, category: Text }
