@@ -10,11 +10,13 @@ pub fn open_with_rows(text: Str) -> BrowserTab {
   tab
 }
 
-pub fn open_with(transactions: [Transaction]) -> BrowserTab {
+pub fn open_with(transactions: [Transaction]) -> BrowserTab { open_with_rows(as_rows(transactions)) }
+
+pub fn as_rows(transactions: [Transaction]) -> Text {
   rows = transactions.map(
     it => "{it.date},{it.merchant},{(F64(it.cents) / 100.0).to_fixed(2)},{it.category}"
   )
-  open_with_rows(rows.join("\n"))
+  rows.join("\n")
 }
 
 pub fn open_small_household() -> BrowserTab { open_with(fixtures.small_household()) }

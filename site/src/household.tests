@@ -1,5 +1,6 @@
 import test_tabs { css, open_tab }
-import ./helpers { open_small_household, open_with_rows }
+import ./helpers { as_rows, open_small_household, open_with_rows }
+import ./rules/helpers as fixtures
 
 with test_tabs
 
@@ -220,4 +221,27 @@ test "money in with no category is left out as income, unless a purchase has roo
     == ["3 transactions from Jan 3, 2026 to Jan 20, 2026, for $67.00 in all."]
   tab.click("Find my ordinary month")
   expect tab.is_visible("Why January 2026 cost $67.00")
+}
+
+test "a row that's mistyped into next year is left out and listed, and the rent still runs" {
+  rent = as_rows(fixtures.paid_monthly("2026-01-01", "Landlord", List.filled(12, 1_000_00)))
+  (date, is_kept) = each(("2027-11-20", false), ("2027-01-20", true))
+  tab = open_tab("/")
+  tab.click("Paste your own")
+  tab.paste("Rows", "{rent}\n2026-12-30,Deli,5.00,Food\n{date},Deli,8.00,Food")
+  if is_kept {
+    expect tab.texts(css(".preview :is(p, li)"))
+      == ["14 transactions from Jan 1, 2026 to Jan 20, 2027, for $12,013.00 in all."]
+  } else {
+    expect tab.texts(css(".preview :is(p, li)")) == [
+      "13 transactions from Jan 1, 2026 to Dec 30, 2026, for $12,005.00 in all.",
+      "1 row will be left out:",
+      "Line 14 (Deli): it's dated long after the rest.",
+    ]
+  }
+
+  tab.click("Find my ordinary month")
+  expect tab.texts(css(".answer strong")) == ["$1,000.00"]
+  expect tab.attribute(css(".bar:last-child"), "aria-label")
+    == if is_kept { "January 2027" } else { "December 2026" }
 }
