@@ -1,5 +1,5 @@
 import random
-import ../rules/helpers { day, paid, shifted }
+import ../rules/helpers { day, paid, shifted, without_late_rows }
 import ../rules/ledger { classify }
 
 test "a bank's export becomes tidy transactions, without the paycheck" {
@@ -271,5 +271,35 @@ test "money in with no category lowers spending only if it's matched, or called 
     expect statement.skipped.map(it => it.problem)
       == List.filled(all.size - statement.transactions.size, Problem.not_spending)
     expect classify(statement.transactions).all(it => it.cents() > 0 or it.refund_of is not none)
+  }
+}
+
+test "just the last few transactions after a long silence are left out, and each is listed" (
+  seed: u32,
+) {
+  var dice = random.new(seed)
+  longest = each(0, 13, 14, 31)
+  gaps = List.filled_by(dice.between(7, 12), _ => dice.between(0, longest))
+    + [longest, [40, 41, 3 * longest, 3 * longest + 1, 300][dice.below(5)]]
+    + List.filled_by(dice.below(4), _ => [0, 5, 950][dice.below(3)])
+  var rows = List.filled_by(gaps.size + 1, at => {
+    paid("{shifted(day("2026-01-01"), gaps[..at].sum())}", "Shop", (at + 1) * 100)
+  })
+
+  // Pay isn't a transaction, so it doesn't end a silence, and it isn't one of the three.
+  dice.shuffle(edit rows)
+  lines = rows.map(it => "{it.date},Shop,{it.cents / 100},Home")
+    + List.filled_by(dice.below(5), _ => "{shifted(day("2026-01-01"), dice.below(700))},Shop,-900,")
+  statement = Pasted { text: lines.join("\n") }.read()
+
+  kept = without_late_rows(rows)
+  expect statement.transactions == kept
+  expect statement.skipped.size == lines.size - kept.size
+  for skipped in statement.skipped {
+    if rows.get(skipped.line - 1) is some(row) {
+      expect not kept.has(row) and skipped.problem.message == "it's dated long after the rest"
+    } else {
+      expect skipped.problem == :not_spending
+    }
   }
 }

@@ -124,3 +124,19 @@ fn draw_run(edit dice: random.Rng) -> List<Transaction> {
 
   run
 }
+
+// A slow model of the rule for rows that are dated long after the rest. It keeps the others.
+pub fn without_late_rows(rows: [Transaction]) -> List<Transaction> {
+  dates = rows.map(it => it.date).sorted()
+  for late in [3, 2, 1] {
+    before = dates.size - late
+    if before < 10 { continue }
+    silences = List.filled_by(before, at => time.days_between(dates[at], dates[at + 1]))
+    last = silences[before - 1]
+    if last > 40 and silences[..before - 1].all(it => last > 3 * it) {
+      return rows.filter(it => it.date < dates[before])
+    }
+  }
+
+  rows.list()
+}
