@@ -10,13 +10,12 @@ Every month feels unusual. This page finds a household's repeating bills, separa
 
 The brief doesn't settle these. Each can give a wrong figure with no warning, and every proof below permits it.
 
-1. **Should one late row stop every bill?** Overdue is measured to the statement's last day. So a year of rent and one row mistyped into the next year give an ordinary month of $0.00, and so does an account whose export ends months before another's. A lone row after a long silence could be left out and listed instead.
-2. **Should a bill follow its merchant into another category?** Today it doesn't. Rent that the bank refiles is one-time until its third payment there, and can be out of the ordinary month meanwhile. **File it under** joins the two.
-3. **Does a payment that's refunded in full count?** Today it does. It can be the third that establishes a monthly bill, and a refunded yearly renewal stays in the ordinary month for 13 months.
-4. **Has a bill stopped during its yearly break?** Today it has, after 40 days overdue, so preschool is missing from a statement that ends in August.
-5. **Should a change of rhythm be followed at once?** Today the old one can hold for a long time. Insurance at $100 a month and then $300 a quarter counts as $150 a month a year later.
-6. **Should the preview warn of doubtful rows?** Exports that overlap are counted twice, and $ and € are added together.
-7. **Are these bills?** Payments every four weeks or two months end up a habit. "Rent Jan" and "Rent Feb" are two merchants, and all numbered checks are one. Power at $100, $160 and $210 is one-time (see *Few payments*).
+1. **Should a bill follow its merchant into another category?** Today it doesn't. Rent that the bank refiles is one-time until its third payment there, and can be out of the ordinary month meanwhile. **File it under** joins the two.
+2. **Does a payment that's refunded in full count?** Today it does. It can be the third that establishes a monthly bill, and a refunded yearly renewal stays in the ordinary month for 13 months.
+3. **Has a bill stopped during its yearly break?** Today it has, after 40 days overdue, so preschool is missing from a statement that ends in August.
+4. **Should a change of rhythm be followed at once?** Today the old one can hold for a long time. Insurance at $100 a month and then $300 a quarter counts as $150 a month a year later.
+5. **Should the preview warn of doubtful rows?** Exports that overlap are counted twice, and $ and € are added together.
+6. **Are these bills?** Payments every four weeks or two months end up a habit. "Rent Jan" and "Rent Feb" are two merchants, and all numbered checks are one. Power at $100, $160 and $210 is one-time (see *Few payments*).
 
 ## Using it
 
@@ -67,7 +66,8 @@ These are **only tested**, as the table's right side is: reading pasted text, th
 - **Names.** Merchants are the same whatever their capitals, punctuation, reference numbers and dates, and categories whatever their capitals. A row with no category takes its merchant's earliest, or else one is guessed from the name.
 - **Money in** is an amount that's marked CR, is in a column for credits, or has a debit-or-credit column or a type beside it that says so (Credit, Deposit, Refund or Return). Of the other amounts, the commoner sign is spending, unless you choose one.
 - **Several accounts** can be pasted one under another. Each is read by its own header, and the sign is worked out for each different header. They have to share a separator and an order of day and month.
-- **Rows left out** are counted and explained before you confirm. They're those that can't be read, those dated over ten years from the middle one, those whose category is a transfer, a card payment or pay, and money in from someone who was never paid, unless it's called a refund. Those categories are Transfer (also Bank, Internal, In or Out), Card payment, Credit card payment, Salary and Paycheck, and for money in, Pay, Payroll and Wages. Money in whose category has the word "income" is kept only if it's matched to a purchase as its refund, whole or partial, and is otherwise listed as income. So is money in whose row has no category, unless its description or its type calls it a refund. Pay that happens to fit a recent purchase from the same shop is therefore taken for its refund. A transfer out with no such category counts as spending, and identical rows are all kept. A statement has one currency: $, € or £.
+- **Dated long after the rest** are the latest transactions, three at most, if at least ten come before them, and the silence between is over 40 days and over three times any earlier one. Rows that are left out anyway, such as pay, play no part in that. A statement can't tell a mistyped date from a true one, so a real payment after such a silence is left out too, even a bill's. A fourth late row is kept with the others, and a year that's mistyped backward is kept, and makes an earlier silence.
+- **Rows left out** are counted and explained before you confirm. They're those that can't be read, those dated over ten years from the middle one or long after the rest, those whose category is a transfer, a card payment or pay, and money in from someone who was never paid, unless it's called a refund. Those categories are Transfer (also Bank, Internal, In or Out), Card payment, Credit card payment, Salary and Paycheck, and for money in, Pay, Payroll and Wages. Money in whose category has the word "income" is kept only if it's matched to a purchase as its refund, whole or partial, and is otherwise listed as income. So is money in whose row has no category, unless its description or its type calls it a refund. Pay that happens to fit a recent purchase from the same shop is therefore taken for its refund. A transfer out with no such category counts as spending, and identical rows are all kept. A statement has one currency: $, € or £.
 
 ## The code
 

@@ -10,7 +10,9 @@ pub fn open_with_rows(text: Str) -> BrowserTab {
   tab
 }
 
-pub fn open_with(transactions: [Transaction]) -> BrowserTab { open_with_rows(as_rows(transactions)) }
+pub fn open_with(transactions: [Transaction]) -> BrowserTab {
+  open_with_rows(as_rows(transactions))
+}
 
 pub fn as_rows(transactions: [Transaction]) -> Text {
   rows = transactions.map(

@@ -1,9 +1,9 @@
 // Writes transactions out in the ways that banks do, and expects to read the same ones back.
 import random
-import ../rules/helpers { day, draw_statement, shifted }
+import ../rules/helpers { day, draw_statement, shifted, without_late_rows }
 import ../rules/transaction { Transaction }
 import ./rows { read_rows }
-import ./statement { Pasted, Statement }
+import ./statement { Pasted, Problem, Statement }
 
 data Column { heading: Text, cells: List<Text> }
 
@@ -68,7 +68,8 @@ fn exported(columns: [Column]) -> Text {
 test "however a bank tells money out from money in, each is read as what it is" (seed: u32) {
   var dice = random.new(seed)
   rows = draw_transactions(edit dice)
-  expect Pasted { text: exported(draw_columns(edit dice, rows)) }.read().transactions == rows
+  expect Pasted { text: exported(draw_columns(edit dice, rows)) }.read().transactions
+    == without_late_rows(rows)
 }
 
 // Columns that exports have besides, each with what it might hold.
@@ -92,7 +93,7 @@ test "an export's other columns change nothing, wherever they are" (seed: u32) {
   }
 
   dice.shuffle(edit columns)
-  expect Pasted { text: exported(columns) }.read().transactions == rows
+  expect Pasted { text: exported(columns) }.read().transactions == without_late_rows(rows)
 }
 
 test "several exports, one under another, give all that each gives alone" (seed: u32) {
@@ -107,7 +108,11 @@ test "several exports, one under another, give all that each gives alone" (seed:
     rows.append(own)
   }
 
-  expect Pasted { text: exports.join("\n") }.read() == Statement { transactions: rows }
+  statement = Pasted { text: exports.join("\n") }.read()
+  kept = without_late_rows(rows)
+  expect statement == Statement { transactions: kept, skipped: statement.skipped }
+  expect statement.skipped.map(it => it.problem)
+    == List.filled(rows.size - kept.size, Problem.late_date)
 }
 
 test "rows with no header are read in any order of columns, and beside an odd row" (seed: u32) {
@@ -126,7 +131,7 @@ test "rows with no header are read in any order of columns, and beside an odd ro
   )
   var lines = List.filled_by(rows.size, at => order.map(it => it[at]).join(","))
   lines.insert(dice.below(lines.size + 1), each("", "900.00,Brought forward,,,,2026-01-01"))
-  expect Pasted { text: lines.join("\n") }.read().transactions == rows
+  expect Pasted { text: lines.join("\n") }.read().transactions == without_late_rows(rows)
 }
 
 test "an amount with commas and no quotes is read exactly, unless they separate the cells" (

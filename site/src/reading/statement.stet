@@ -9,6 +9,7 @@ import ./categories { guess_category, usual_categories }
 import ./dates { DateOrder, guess_order, read_date }
 import ./merchants { letters_of, mentions_refund, merchant_key, merchant_name }
 import ./rows { Row, read_rows }
+import ./silences { first_late_date }
 
 // A mistyped year would stretch the chart over decades, and make every bill look long stopped.
 const most_years_from_middle = 10
@@ -32,6 +33,7 @@ pub Pasted is Json
 pub table Problem | message: Str {
   date            | "its date can't be read"
   far_date        | "its date is more than ten years from most of the others"
+  late_date       | "it's dated long after the rest"
   amount          | "its amount can't be read"
   split_amount    | "its amount has a comma, so it needs quotes around it"
   merchant        | "it has no merchant"
@@ -71,13 +73,20 @@ fn sort_out(rows: [Row], conventions: Conventions) -> Statement {
     readable.push((row, transaction))
   }
 
-  // What isn't matched takes nothing from a purchase, so the ledger finds the same matches without
-  // it.
-  matches = match_refunds(readable.map(it => it.1))
+  // Income isn't a transaction, so it doesn't end a silence.
+  var is_income = income_among(readable)
+  spent = List.filled_by(readable.size, at => at).filter(at => not is_income[at])
+  if first_late_date(spent.map(at => readable[at].1.date)) is some(late) {
+    readable = statement.skip_from(late, readable, is_income)
+
+    // A late refund may have taken a purchase that's now free for another.
+    is_income = income_among(readable)
+  }
+
   for at, (row, transaction) in readable {
     invariant statement.transactions.size + statement.skipped.size + readable.size - at == rows.size
 
-    if could_be_income(row, transaction) and not matches.has(at) {
+    if is_income[at] {
       statement.skip(row, :not_spending)
     } else {
       statement.transactions.push(transaction)
@@ -86,6 +95,38 @@ fn sort_out(rows: [Row], conventions: Conventions) -> Statement {
 
   statement.skipped.sort_by(it => it.line)
   statement
+}
+
+// What isn't matched takes nothing from a purchase, so the ledger finds the same matches without
+// it.
+fn income_among(readable: [(Row, Transaction)]) -> List<Bool> {
+  matches = match_refunds(readable.map(it => it.1))
+  List.filled_by(
+    readable.size,
+    at => could_be_income(readable[at].0, readable[at].1) and not matches.has(at),
+  )
+}
+
+// Lists the rows from this date on, and returns the others.
+fn Statement.skip_from(
+  edit self,
+  late: time.Date,
+  readable: [(Row, Transaction)],
+  is_income: [Bool],
+) -> List<(Row, Transaction)> {
+  var earlier = List<(Row, Transaction)>()
+  for at, (row, transaction) in readable {
+    invariant @skipped.size + earlier.size == old @skipped.size + at
+    invariant @transactions == old @transactions
+
+    if transaction.date < late {
+      earlier.push((row, transaction))
+    } else {
+      @skip(row, if is_income[at] { :not_spending } else { :late_date })
+    }
+  }
+
+  earlier
 }
 
 fn Statement.skip(edit self, row: Row, problem: Problem) {

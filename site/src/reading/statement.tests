@@ -83,6 +83,7 @@ test "money that's filed as income is kept just when it's the matched refund of 
       category: categories[dice.below(categories.size)],
       cents: [40_00, 80_00, -30_00, -40_00, -80_00, -2_100_00][dice.below(6)],
     })
+    + List.filled(4, paid("2026-12-01", "Deli", 4_00))  // So that no row is long after the rest.
 
   text = rows.map(it => "{it.date},{it.merchant},{it.cents / 100},{it.category}").join("\n")
   statement = Pasted { text, spending_sign: :positive }.read()
@@ -302,4 +303,13 @@ test "just the last few transactions after a long silence are left out, and each
       expect skipped.problem == :not_spending
     }
   }
+}
+
+test "a late refund that's left out doesn't keep a purchase from an earlier one" {
+  text = "2026-01-05,Shop,40,Toys\n"
+    + "2026-01-05,Deli,4,Food\n".repeat(9)
+    + "2026-01-06,Shop,-15,\n2026-04-01,Shop,-40,Toys"
+  statement = Pasted { text }.read()
+  expect statement.transactions.last()?.cents == -15_00
+  expect statement.skipped.map(it => (it.line, it.problem)) == [(12, :late_date)]
 }
