@@ -72,3 +72,26 @@ test "a partial refund reduces its own category, and a whole one the purchase of
   tab.click("Toys")
   expect tab.is_visible("Why January 2026 cost {toys}")
 }
+
+test "shoes that went back aren't the third payment of a bill, unless just part came back" {
+  shoes = fixtures.paid_monthly("2026-01-05", "Shoes", List.filled(3, 80_00))
+  refund = each(80_00, 30_00)
+  tab = open_with(shoes + [fixtures.paid("2026-03-07", "Shoes", -refund)])
+  if refund == 80_00 {
+    expect tab.has_text(css(".bills"), "No bills here.")
+  } else {
+    expect bill_rows(tab) == ["Shoes|Every month||Mar 5, 2026|$80.00|$80.00|$80.00"]
+  }
+
+  expect tab.texts(css(".answer strong")) == [if refund == 80_00 { "$0.00" } else { "$80.00" }]
+  tab.click("All months")
+  expect tab.count(css(".transactions .swatch")) == 4
+  expect tab.count(css(".transactions .kind-one_time")) == if refund == 80_00 { 4 } else { 0 }
+}
+
+test "a renewal that was refunded doesn't make a yearly bill" {
+  renewals = fixtures.paid_every(365, "2025-03-10", "Club", [600_00, 600_00])
+  tab = open_with(renewals + [fixtures.paid("2026-03-15", "Club", -600_00)])
+  expect tab.has_text(css(".bills"), "No bills here.")
+  expect tab.texts(css(".answer strong")) == ["$0.00"]
+}
