@@ -46,6 +46,13 @@ pub fn classify(transactions: [Transaction], corrections: Corrections = Map()) -
 
   claim refunds_fit(result, transactions)
 
+  // No bill rests on a purchase that was refunded in full.
+  claim every at, entry in result {
+    if entry.source.pattern is :bill(_, _) and entry.transaction.cents > 0 {
+      refunded(at, result) < entry.transaction.cents
+    }
+  }
+
   // A bill has enough payments of its own, whatever else was bought from its merchant.
   claim every entry in result { is_established(entry.source, result) }
 

@@ -1,5 +1,5 @@
 import random
-import ./helpers { draw_statement, paid, paid_every }
+import ./helpers { draw_statement, paid, paid_every, shifted }
 import ./kinds { Cadence }
 import ./split { Split, split_by_kind }
 
@@ -84,4 +84,34 @@ test "no transaction's place depends on the order of the rows" (seed: u32) {
   var dice = random.new(seed)
   statement = draw_statement(edit dice)
   expect places(statement.reversed()) == places(statement)
+}
+
+test "the bills are those that there'd be without the purchases that were refunded in full" (
+  seed: u32,
+) {
+  var dice = random.new(seed)
+  var statement = draw_statement(edit dice)
+  for bought in statement.filter(it => it.cents > 1 and dice.chance(0.15)) {
+    part = dice.below(bought.cents)
+    for cents in [part, bought.cents - part] {
+      statement.push(Transaction {
+        ..bought,
+        date: shifted(bought.date, dice.below(3)),
+        cents: -cents,
+      })
+    }
+  }
+
+  entries = classify(statement)
+  var kept = List<Entry>()
+  for at, entry in entries {
+    if entry.cents() + entries.sum(it => if it.refund_of == at { it.cents() } else { 0 }) > 0 {
+      kept.push(entry)
+    } else if entry.cents() > 0 {
+      expect entry.source.pattern is not :bill(_, _)
+    }
+  }
+
+  expect classify(kept.map(it => it.transaction)).filter(it => it.source.pattern is :bill(_, _))
+    == kept.filter(it => it.source.pattern is :bill(_, _))
 }
