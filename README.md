@@ -11,11 +11,10 @@ Every month feels unusual. This page finds a household's repeating bills, separa
 The brief doesn't settle these. Each can give a wrong figure with no warning, and every proof below permits it.
 
 1. **Should a bill follow its merchant into another category?** Today it doesn't. Rent that the bank refiles is one-time until its third payment there, and can be out of the ordinary month meanwhile. **File it under** joins the two.
-2. **Does a payment that's refunded in full count?** Today it does. It can be the third that establishes a monthly bill, and a refunded yearly renewal stays in the ordinary month for 13 months.
-3. **Has a bill stopped during its yearly break?** Today it has, after 40 days overdue, so preschool is missing from a statement that ends in August.
-4. **Should a change of rhythm be followed at once?** Today the old one can hold for a long time. Insurance at $100 a month and then $300 a quarter counts as $150 a month a year later.
-5. **Should the preview warn of doubtful rows?** Exports that overlap are counted twice, and $ and € are added together.
-6. **Are these bills?** Payments every four weeks or two months end up a habit. "Rent Jan" and "Rent Feb" are two merchants, and all numbered checks are one. Power at $100, $160 and $210 is one-time (see *Few payments*).
+2. **Has a bill stopped during its yearly break?** Today it has, after 40 days overdue, so preschool is missing from a statement that ends in August.
+3. **Should a change of rhythm be followed at once?** Today the old one can hold for a long time. Insurance at $100 a month and then $300 a quarter counts as $150 a month a year later.
+4. **Should the preview warn of doubtful rows?** Exports that overlap are counted twice, and $ and € are added together.
+5. **Are these bills?** Payments every four weeks or two months end up a habit. "Rent Jan" and "Rent Feb" are two merchants, and all numbered checks are one. Power at $100, $160 and $210 is one-time (see *Few payments*).
 
 ## Using it
 
@@ -31,7 +30,7 @@ These are **proved**, for every call that returns. The proofs begin with the tra
 | What's proved | Where that stops, and tests take over |
 |-|-|
 | Each transaction is in the books exactly once, with one kind. The kinds' totals add up to the transactions' total, to the cent, and each has only its own transactions. | Which kind it gets. |
-| Every bill has enough payments of its own, whatever else its merchant sold: three for a monthly one, six for twice a month, and the others' as below. The searches only propose bills. This is checked on every call, and one that falls short becomes one-time. | That a bill is found, and that its payments keep its rhythm. |
+| Every bill has enough payments of its own, whatever else its merchant sold: three for a monthly one, six for twice a month, and the others' as below. None of its payments was refunded in full. The searches only propose bills. This is checked on every call, and one that falls short becomes one-time. | That a bill is found, and that its payments keep its rhythm. |
 | A bill that the search finds with under five payments has a set price, or each price within a third of the next. | That the books give the bill just the payments that were found. |
 | A matched refund counts toward the category and the kind of its purchase, which is from the same merchant, on the same day or up to 120 days before. No purchase gets back more than it cost. A refund is left unmatched only if no such purchase has enough left. It goes to a purchase in another category only if it's that one's whole price, or none in its own has enough left. | Which purchase it gets otherwise, and which refund goes first. |
 | Moving a merchant changes the category of just its transactions. No correction changes a date, a merchant or an amount. | Counting a merchant as a habit, or as one-time. |
@@ -61,7 +60,7 @@ These are **only tested**, as the table's right side is: reading pasted text, th
 - **The months shown** run from the first transaction to the last. A month at either end counts as whole if no more than four of its days are missing there.
 - **A pause** is when a bill goes over 40 days overdue and is then paid again. Its empty months are less spending and not timing, unless the ordinary month counts them as its yearly break.
 - **Prices** take in a metered bill's seasons, and a habit that costs more is extra spending, since a statement doesn't show quantities.
-- **Refunds** count in the month that they arrive, and between months they're timing. One with no matching purchase is one-time, in its own category. Those of a whole price are matched first, and then the rest, each in order of date and then the largest first. Of the purchases that have room for it, each prefers those in its own category, then the latest, and of one day's, the largest. So the order of the rows doesn't decide what's matched.
+- **Refunds** count in the month that they arrive, and between months they're timing. One with no matching purchase is one-time, in its own category. A purchase that gets all its money back, in one refund or several, is never a bill's payment. It's a habit's or one-time as any other purchase is, along with its refunds, and to the bill it's a missed payment. Those of a whole price are matched first, and then the rest, each in order of date and then the largest first. Of the purchases that have room for it, each prefers those in its own category, then the latest, and of one day's, the largest. So the order of the rows doesn't decide what's matched.
 - **With no header,** the merchant is the first column of words, and the amount is the first column of numbers, going by most of the rows. Plain whole numbers before the merchant are passed over as references, if another number follows.
 - **Names.** Merchants are the same whatever their capitals, punctuation, reference numbers and dates, and categories whatever their capitals. A row with no category takes its merchant's earliest, or else one is guessed from the name.
 - **Money in** is an amount that's marked CR, is in a column for credits, or has a debit-or-credit column or a type beside it that says so (Credit, Deposit, Refund or Return). Of the other amounts, the commoner sign is spending, unless you choose one.

@@ -100,7 +100,7 @@ fn sort_out(rows: [Row], conventions: Conventions) -> Statement {
 // What isn't matched takes nothing from a purchase, so the ledger finds the same matches without
 // it.
 fn income_among(readable: [(Row, Transaction)]) -> List<Bool> {
-  matches = match_refunds(readable.map(it => it.1))
+  matches = match_refunds(readable.map(it => it.1)).matches
   List.filled_by(
     readable.size,
     at => could_be_income(readable[at].0, readable[at].1) and not matches.has(at),

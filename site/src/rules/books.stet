@@ -33,6 +33,9 @@ pub fn Books.of(transactions: [Transaction], corrections: Corrections = Map()) -
     }
   }
 
+  // No bill rests on a purchase that was refunded in full.
+  claim if result is some(books) { bills_keep_some_of_each(entries_in(books.streams), filed) }
+
   // The ordinary month has just what's running, and a year of equal months counts as itself.
   claim if result is some(books) {
     every stream in books.streams {
@@ -67,6 +70,7 @@ pub fn Books.of(transactions: [Transaction], corrections: Corrections = Map()) -
   }
 
   proof refunds_fit_in_any_order(entries_in(streams), entries, filed)
+  proof bills_keep_some_in_any_order(entries_in(streams), entries, filed)
   Books { period, streams }
 }
 
@@ -132,6 +136,16 @@ pub spec fn is_in_its_place(entry: Entry, others: [Entry], transactions: [Transa
     and any other in others {
       other.transaction == purchase and other.source == entry.source
     }
+}
+
+// A refund is in its purchase's stream, so this is true of a bill just if none of its payments got all
+// its money back.
+pub spec fn bills_keep_some_of_each(entries: [Entry], transactions: [Transaction]) -> Bool {
+  every entry in entries {
+    if entry.source.pattern is :bill(_, _) and entry.refund_of is some(original) {
+      original < transactions.size and refunded(original, entries) < transactions[original].cents
+    }
+  }
 }
 
 pub spec fn Books.total(self) -> Int { @streams.sum(it => it.entries.sum(Entry.cents)) }

@@ -4,7 +4,7 @@ import time
 import ./corrections { Corrections }
 import ./kinds { Kind, Pattern, payments_to_establish }
 import ./patterns { propose_patterns }
-import ./refunds { Match, could_refund, match_refunds, paid_back }
+import ./refunds { Match, Refunds, could_refund, match_refunds, paid_back }
 import ./transaction { Transaction }
 
 part proofs/ledger
@@ -61,8 +61,9 @@ pub fn classify(transactions: [Transaction], corrections: Corrections = Map()) -
     if entry.source.kind() == :monthly { payments_to(entry.source, result) >= 3 }
   }
 
-  sources = established_sources(transactions, propose_patterns(transactions, corrections))
-  matches = match_refunds(transactions)
+  Refunds { matches, unrefunded } = match_refunds(transactions)
+  patterns = propose_patterns(transactions, unrefunded, corrections)
+  sources = established_sources(transactions, unrefunded, patterns)
   entries = List.filled_by(transactions.size, at => {
     refund_of = matches.get(at)?.purchase
     original = refund_of else at
@@ -123,14 +124,20 @@ spec fn purchases_given(source: Source, sources: [Source], transactions: [Transa
   range_list(0, sources.size).count(at => sources[at] == source and transactions[at].cents > 0)
 }
 
-// A proposed bill stands only if it has as many payments as its cadence calls for.
-fn established_sources(transactions: [Transaction], patterns: [Pattern]) -> List<Source> {
-  require patterns.size == transactions.size
+// A proposed bill stands only if it has as many payments as its cadence calls for. What was
+// refunded in full isn't a payment.
+fn established_sources(
+  transactions: [Transaction],
+  unrefunded: [Int],
+  patterns: [Pattern],
+) -> List<Source> {
+  require patterns.size == transactions.size and unrefunded.size == transactions.size
   claim result.size == transactions.size
   claim every at, source in result {
     source.merchant == transactions[at].merchant and source.category == transactions[at].category
   }
 
+  claim every at, source in result { source.pattern is not :bill(_, _) or unrefunded[at] > 0 }
   claim every source in result {
     if source.pattern is :bill(cadence, _) {
       purchases_given(source, result, transactions) >= payments_to_establish(cadence)
@@ -146,7 +153,11 @@ fn established_sources(transactions: [Transaction], patterns: [Pattern]) -> List
     source = Source {
       merchant: transaction.merchant,
       category: transaction.category,
-      pattern: patterns[at],
+      pattern: if patterns[at] is :bill(_, _) and unrefunded[at] <= 0 {
+        :one_time
+      } else {
+        patterns[at]
+      },
     }
 
     if transaction.is_purchase() { payments.get_or_insert(source, 0) += 1 }

@@ -35,14 +35,15 @@ test "a proposed bill that's one payment short is one-time, whatever else its me
   )
   bill = List.filled(least, Pattern.bill(cadence, 0))
   var purchases = paid_every(30, "2026-01-05", "Gym", List.filled(least, 40_00))
-  expect established_sources(purchases, bill).map(it => it.pattern) == bill
+  var unrefunded = List.filled(least, 1)
+  expect established_sources(purchases, unrefunded, bill).map(it => it.pattern) == bill
 
   var short = copy bill
   short[0] = each(Pattern.one_time, Pattern.bill(cadence, 1))
-  expect established_sources(purchases, short).all(it => it.pattern == :one_time)
+  expect established_sources(purchases, unrefunded, short).all(it => it.pattern == :one_time)
 
-  purchases[0].cents = each(0, -40_00)
-  expect established_sources(purchases, bill).all(it => it.pattern == :one_time)
+  (purchases[0].cents, unrefunded[0]) = each((0, 1), (-40_00, 1), (40_00, 0))
+  expect established_sources(purchases, unrefunded, bill).all(it => it.pattern == :one_time)
 }
 
 test "a matched refund takes its purchase's category, and an unmatched one keeps its own" {

@@ -8,12 +8,12 @@ import ./transaction { Purchase, Transaction }
 
 // Returns how each transaction seems to recur. Each search gets what the ones before it have left,
 // and what's left at the end is one-time.
-pub fn propose_patterns(transactions: [Transaction], corrections: Corrections) -> List<Pattern> {
+pub fn propose_patterns(transactions: [Transaction], unrefunded: [Int], corrections: Corrections) -> List<Pattern> {
   claim result.size == transactions.size
 
   var search = Search { transactions }
   search.apply(corrections)
-  search.find_merchants_bills()
+  search.find_merchants_bills(unrefunded)
   search.find_merchants_habits()
   search.find_category_habits()
   List.filled_by(transactions.size, at => search.found.get(at) else :one_time)
@@ -29,9 +29,11 @@ fn Search.apply(edit self, corrections: Corrections) {
   }
 }
 
-fn Search.find_merchants_bills(edit self) {
+// A purchase that got all its money back is left to the later searches.
+fn Search.find_merchants_bills(edit self, unrefunded: [Int]) {
   for _, purchases in @rest_by(it => (it.merchant, it.category)) {
-    for number, bill in find_bills(purchases) { @mark(bill.payments, :bill(bill.cadence, number)) }
+    kept = purchases.filter(it => unrefunded[it.position] > 0)
+    for number, bill in find_bills(kept) { @mark(bill.payments, :bill(bill.cadence, number)) }
   }
 }
 

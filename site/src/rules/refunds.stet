@@ -66,27 +66,34 @@ spec fn keeps_to_its_category(
     }
 }
 
-// Returns the matches by their refunds' positions.
-pub fn match_refunds(transactions: [Transaction]) -> Map<Int, Match> {
-  claim every refund, found in result { is_sound(refund, found, transactions) }
-  claim every refund, found in result {
-    keeps_to_its_category(transactions[refund], found, result, transactions)
+// The matches by their refunds' positions, and what's left of each transaction's price.
+pub data Refunds { matches: Map<Int, Match>, unrefunded: List<Int> }
+
+pub fn match_refunds(transactions: [Transaction]) -> Refunds {
+  claim every refund, found in result.matches { is_sound(refund, found, transactions) }
+  claim every refund, found in result.matches {
+    keeps_to_its_category(transactions[refund], found, result.matches, transactions)
   }
 
   // No purchase gets back more than it cost.
   claim every at, purchase in transactions {
-    paid_back(at, result, transactions) <= max(purchase.cents, 0)
+    paid_back(at, result.matches, transactions) <= max(purchase.cents, 0)
+  }
+
+  claim result.unrefunded.size == transactions.size
+  claim every at, left in result.unrefunded {
+    left + paid_back(at, result.matches, transactions) == max(transactions[at].cents, 0)
   }
 
   // A refund is left over only if no purchase that it could be for has room for it.
-  claim every at in 0..transactions.size { result.has(at) or has_no_room(at, result, transactions) }
+  claim every at in 0..transactions.size { result.matches.has(at) or has_no_room(at, result.matches, transactions) }
 
   var matcher = Matcher { transactions, unrefunded: transactions.map(it => max(it.cents, 0)) }
 
   // Refunds of a whole price go first, so that a partial one can't take their purchase.
   matcher.match_each(must_be_whole: true)
   matcher.match_each()
-  matcher.matches
+  Refunds { matches: matcher.matches, unrefunded: matcher.unrefunded }
 }
 
 type Matcher {

@@ -1,7 +1,7 @@
 import ./helpers { paid }
 
 fn pairs(transactions: [Transaction]) -> List<(Int, Int)> {
-  match_refunds(transactions).map((refund, found) => (refund, Int(found.purchase))).sorted()
+  match_refunds(transactions).matches.map((refund, found) => (refund, Int(found.purchase))).sorted()
 }
 
 test "a refund goes to the purchase of the same price, rather than a later one" {

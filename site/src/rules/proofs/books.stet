@@ -42,3 +42,12 @@ proof fn refunds_fit_in_any_order(
   require is_permutation(reordered, entries) and refunds_fit(entries, transactions)
   claim refunds_fit(reordered, transactions)
 }
+
+proof fn bills_keep_some_in_any_order(
+  reordered: [Entry],
+  entries: [Entry],
+  transactions: [Transaction],
+) {
+  require is_permutation(reordered, entries) and bills_keep_some_of_each(entries, transactions)
+  claim bills_keep_some_of_each(reordered, transactions)
+}
