@@ -95,3 +95,14 @@ test "a renewal that was refunded doesn't make a yearly bill" {
   expect tab.has_text(css(".bills"), "No bills here.")
   expect tab.texts(css(".answer strong")) == ["$0.00"]
 }
+
+test "preschool runs through its summer break, and stops if it doesn't come back" {
+  terms = ["2024-09-01", "2025-09-01"].flat_map(
+    it => fixtures.paid_monthly(it, "Preschool", List.filled(10, 500_00))
+  )
+  (last_day, each_month, ordinary) =
+    each(("2026-08-31", "$416.67", "$416.67"), ("2026-10-20", "Stopped", "$0.00"))
+  tab = open_with(terms + [fixtures.paid(last_day, "Deli", 5_00, category: "Food")])
+  expect bill_rows(tab) == ["Preschool|Every month||Jun 1, 2026|$500.00|$500.00|{each_month}"]
+  expect tab.texts(css(".answer strong")) == [ordinary]
+}
