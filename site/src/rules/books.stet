@@ -138,8 +138,8 @@ pub spec fn is_in_its_place(entry: Entry, others: [Entry], transactions: [Transa
     }
 }
 
-// A refund is in its purchase's stream, so this is true of a bill just if none of its payments got all
-// its money back.
+// A refund is in its purchase's stream, so this is true of a bill just if none of its payments got
+// all its money back.
 pub spec fn bills_keep_some_of_each(entries: [Entry], transactions: [Transaction]) -> Bool {
   every entry in entries {
     if entry.source.pattern is :bill(_, _) and entry.refund_of is some(original) {

@@ -1,5 +1,6 @@
 import random
-import ./helpers { books_of, day, paid, paid_every, paid_monthly, shifted }
+import time
+import ./helpers { books_of, day, due_date, paid, paid_every, paid_monthly, shifted }
 
 test "weekly, quarterly and yearly bills are spread over the months" {
   lessons = books_of(paid_every(7, "2026-01-01", "Piano", List.filled(8, 30_00)))
@@ -151,4 +152,52 @@ test "one missed payment isn't a break" {
   var rent = paid_monthly("2025-01-01", "Rent", List.filled(24, 900_00))
   _ = rent.remove(each(0..24))
   expect books_of(rent).ordinary() == Split { monthly: 900_00 }
+}
+
+test "a bill on its yearly break runs until 40 days after it came back last year" (seed: u32) {
+  var dice = random.new(seed)
+  (times, off) = each(
+    (52, dice.between(2, 16)),
+    (26, dice.between(2, 8)),
+    (24, dice.between(2, 8)),
+    (12, dice.between(1, 6)),
+    (4, 1),
+  )
+
+  // A break of one payment takes two years to see.
+  years = dice.between(if off == 1 { 3 } else { 2 }, 4)
+  start = shifted(day("2020-01-01"), dice.below(1500)).with_day(dice.between(1, 10))
+  terms = List.filled_by(years, year => List.filled_by(times - off, at => {
+    due = due_date(start, times, year * times + at)
+    paid("{shifted(due, dice.below(2))}", "School", 120_00)
+  }))
+
+  due_back = terms[years - 1][0].date.plus_months(12) else panic("it's by 2030")
+  ordinary = (times - off) * 10_00
+  expect ordinary_on(shifted(due_back, -dice.below(14)), terms.flatten()) == ordinary
+  expect ordinary_on(shifted(due_back, 40), terms.flatten()) == ordinary
+  expect ordinary_on(shifted(due_back, 41), terms.flatten()) == 0
+}
+
+test "a bill that ends at any other time than its yearly break stops as any bill does" {
+  last_year = paid_monthly("2024-09-05", "School", List.filled(10, 500_00))
+  this_year = paid_monthly("2025-09-05", "School", List.filled(each(1..10), 500_00))
+  last = this_year[this_year.size - 1].date
+  expect ordinary_on(shifted(last, 70), last_year + this_year) > 0
+  expect ordinary_on(shifted(last, 71), last_year + this_year) == 0
+}
+
+test "one missed payment last year, or a pause of a year, isn't a yearly break" {
+  before = paid_monthly("2024-09-05", "Gym", List.filled(10, 40_00))
+  since = each(
+    paid_monthly("2025-08-05", "Gym", List.filled(11, 40_00)),
+    paid_monthly("2026-06-05", "Gym", [40_00]),
+  )
+  expect ordinary_on(day("2026-08-15"), before + since) == 0
+}
+
+// The ordinary month of a statement that ends on just this day.
+fn ordinary_on(last: time.Date, payments: [Transaction]) -> Int {
+  period = Period { first: payments[0].date, last }
+  streams_of(classify(payments), period).sum(it => it.ordinary())
 }

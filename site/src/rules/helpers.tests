@@ -140,3 +140,10 @@ pub fn without_late_rows(rows: [Transaction]) -> List<Transaction> {
 
   rows.list()
 }
+
+// When a bill with this many payments a year is due for the one with this number, counting from 0.
+pub fn due_date(start: time.Date, times_a_year: Int, number: Int) -> time.Date {
+  if times_a_year > 24 { return shifted(start, 364 / times_a_year * number) }
+  month = start.plus_months(number * 12 / times_a_year) else panic("that's too far ahead")
+  shifted(month, if times_a_year == 24 { number % 2 * 14 } else { 0 })
+}
