@@ -11,10 +11,9 @@ Every month feels unusual. This page finds a household's repeating bills, separa
 The brief doesn't settle these. Each can give a wrong figure with no warning, and every proof below permits it.
 
 1. **Should a bill follow its merchant into another category?** Today it doesn't. Rent that the bank refiles is one-time until its third payment there, and can be out of the ordinary month meanwhile. **File it under** joins the two.
-2. **Has a bill stopped during its yearly break?** Today it has, after 40 days overdue, so preschool is missing from a statement that ends in August.
-3. **Should a change of rhythm be followed at once?** Today the old one can hold for a long time. Insurance at $100 a month and then $300 a quarter counts as $150 a month a year later.
-4. **Should the preview warn of doubtful rows?** Exports that overlap are counted twice, and $ and € are added together.
-5. **Are these bills?** Payments every four weeks or two months end up a habit. "Rent Jan" and "Rent Feb" are two merchants, and all numbered checks are one. Power at $100, $160 and $210 is one-time (see *Few payments*).
+2. **Should a change of rhythm be followed at once?** Today the old one can hold for a long time. Insurance at $100 a month and then $300 a quarter counts as $150 a month a year later.
+3. **Should the preview warn of doubtful rows?** Exports that overlap are counted twice, and $ and € are added together.
+4. **Are these bills?** Payments every four weeks or two months end up a habit. "Rent Jan" and "Rent Feb" are two merchants, and all numbered checks are one. Power at $100, $160 and $210 is one-time (see *Few payments*).
 
 ## Using it
 
@@ -34,7 +33,7 @@ These are **proved**, for every call that returns. The proofs begin with the tra
 | A bill that the search finds with under five payments has a set price, or each price within a third of the next. | That the books give the bill just the payments that were found. |
 | A matched refund counts toward the category and the kind of its purchase, which is from the same merchant, on the same day or up to 120 days before. No purchase gets back more than it cost. A refund is left unmatched only if no such purchase has enough left. It goes to a purchase in another category only if it's that one's whole price, or none in its own has enough left. | Which purchase it gets otherwise, and which refund goes first. |
 | Moving a merchant changes the category of just its transactions. No correction changes a date, a merchant or an amount. | Counting a merchant as a habit, or as one-time. |
-| A bill is in the ordinary month until it's over 40 days overdue, and a merchant's habit until over 90 days away. One-time purchases never are. A running bill that has cost the same in each of the twelve months up to its last payment adds just that amount. | What any other bill or habit adds, and the three figures beside the headline. |
+| A bill is in the ordinary month until it's over 40 days overdue, and a merchant's habit until over 90 days away. A bill on its yearly break is due a year after one of its payments. One-time purchases never are. A running bill that has cost the same in each of the twelve months up to its last payment adds just that amount. | That a bill is on its break, and which payment it came back with. What any other bill or habit adds, and the three figures beside the headline. |
 | Picks leave just the transactions that fit them all. Each line of the receipt has the ordinary month that picking it gives. Its rhythms, its categories and its merchants each add up to its total. A list keeps its other lines when one is picked, and then adds up to the total without that pick. | The lines' order, and their one-time averages. Those aren't in the total, and each is rounded by itself. |
 | In a month as it was paid, each kind has just its own transactions of that month. Spreading the bills out changes its total by just the timing. Every transaction is between the first and last days shown. | That each month between those days has a bar, and each kind's part once bills are spread out. |
 | An ordinary month, timing, prices and extra spending add up to what a month cost, and the lines under each of the three add up to it. Only a bill is ever put down to prices. | How the difference is otherwise divided among the three. No proof limits how much of it is timing. |
@@ -58,6 +57,7 @@ These are **only tested**, as the table's right side is: reading pasted text, th
 - **Habits.** A habit is a merchant that's visited in at least four weeks, and in half of the months from its first visit to its last. It has stopped after more than 90 days away. A category's leftover purchases are a habit too if there are at least twelve, and they turn up in half of all weeks. An unusually large purchase stays one-time: it's over three times the upper quartile of the purchases, and over $50 above it.
 - **The ordinary month** has each running bill at its usual price, spread over the year, and each habit's average for the last twelve months. The usual price is the median of the bill's last year, or the mean if it varies, even if only in winter. One that comes every three or six months varies if its price has gone both up and down within a year, and a yearly one counts at the lower of its last two prices. A bill that has cost the same in each of its last twelve months, or in the twelve before its latest, counts at that amount. A bill that breaks for part of each year counts only the payments that it really has. A break of just one payment has to be seen in two years running. Using the usual price is what lets a rise show as "higher prices", so the cost at the latest prices is shown beside it. One-time purchases are left out, and their average is shown too.
 - **The months shown** run from the first transaction to the last. A month at either end counts as whole if no more than four of its days are missing there.
+- **A yearly break.** A bill that took its yearly break at this time last year is next due a year after the day that it came back, and stops once it's over 40 days overdue from then. "At this time" means that its last payment is no more than 16 days short of a year after the last one before that break, and the break has to be one that the ordinary month counts. A statement can't tell a break from an end, so a child's last term of preschool counts until the autumn, and a first break, or one that starts a month early, counts as a stop.
 - **A pause** is when a bill goes over 40 days overdue and is then paid again. Its empty months are less spending and not timing, unless the ordinary month counts them as its yearly break.
 - **Prices** take in a metered bill's seasons, and a habit that costs more is extra spending, since a statement doesn't show quantities.
 - **Refunds** count in the month that they arrive, and between months they're timing. One with no matching purchase is one-time, in its own category. A purchase that gets all its money back, in one refund or several, is never a bill's payment. It's a habit's or one-time as any other purchase is, along with its refunds, and to the bill it's a missed payment. Those of a whole price are matched first, and then the rest, each in order of date and then the largest first. Of the purchases that have room for it, each prefers those in its own category, then the latest, and of one day's, the largest. So the order of the rows doesn't decide what's matched.

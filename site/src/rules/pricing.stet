@@ -1,5 +1,5 @@
-import time
 import ./averages { divide, median }
+import ./breaks { count_in_a_year }
 import ./kinds { Cadence }
 import ./ledger { Entry }
 import ./rhythm { has_set_price, neighbors }
@@ -16,7 +16,7 @@ pub data Pricing {
 // A metered bill's last payment says more about the season than the price, so its average stands
 // for both prices.
 pub fn Pricing.of(payments: [Entry], cadence: Cadence) -> Pricing {
-  payments_a_year = count_in_a_year(payments, cadence)
+  payments_a_year = count_in_a_year(payments.map(Entry.date), cadence)
   recent = payments.last_items(max(payments_a_year, 2)).map(Entry.cents)
   varies = swings_in_a_year(payments, cadence) or (recent.size > 2 and is_metered(recent, cadence))
   if not varies {
@@ -47,30 +47,4 @@ pub fn Pricing.spread(self, price: Int) -> Int {
   claim -6 <= 12 * result - price * @payments_a_year <= 6
 
   divide(price * @payments_a_year, 12)
-}
-
-// Lessons that break for the summer are paid fewer times than their cadence says. It takes a full
-// year to see that, and one payment may be missing only because the dates have shifted.
-fn count_in_a_year(payments: [Entry], cadence: Cadence) -> Int {
-  last = payments[payments.size - 1].date()
-  ages = payments.map(it => time.days_between(it.date(), last))
-  count = ages.count(days => days < 365 - cadence.slack_days)
-  was_paid_a_year_ago = ages.any(days => 365 - cadence.slack_days <= days <= 365 + 31)
-  missing = cadence.times_a_year - count
-  takes_breaks =
-    was_paid_a_year_ago and (missing > 1 or (missing == 1 and skips_each_year(ages, cadence)))
-  if takes_breaks { count } else { cadence.times_a_year }
-}
-
-// Whether a payment was skipped in the last year, and at the same time the year before. A
-// twice-monthly bill's gaps are too uneven to tell.
-fn skips_each_year(ages: [Int], cadence: Cadence) -> Bool {
-  skips = neighbors(ages)
-    .filter(((before, after)) => before - after >= 2 * cadence.period_days() - cadence.slack_days)
-    .map(it => it.1)
-  cadence != :twice_monthly
-    and skips.any(
-      latest => latest < 365
-        and skips.any(it => (it - latest - 365).abs() <= Cadence.yearly.slack_days)
-    )
 }

@@ -1,6 +1,7 @@
 // A stream is everything that one source has charged, and what that comes to in an ordinary month.
 import time
 import ./averages { divide }
+import ./breaks { due_after_break }
 import ./ledger { Entry, Source }
 import ./period { Period, whole_month }
 import ./pricing { Pricing }
@@ -13,6 +14,7 @@ pub data Stream {
   source: Source,
   entries: List<Entry>,  // In order of date.
   has_stopped: Bool = false,
+  due_back: time.Date? = none,    // Only a bill that's on its yearly break has this.
   monthly_share: Int = 0,         // What it costs each month for as long as it runs.
   pricing: Pricing = Pricing {},  // Only a bill has prices.
 }
@@ -33,7 +35,9 @@ pub fn Stream.of(source: Source, entries: [Entry], period: Period) -> Stream {
       stream.monthly_share = level_cost(payments)
         else level_cost(payments, back: 1)
         else stream.pricing.spread(stream.pricing.usual)
+      stream.due_back = due_after_break(payments.map(Entry.date), cadence)
       stream.has_stopped = stream.idle_days(period) > cadence.period_days() + days_of_grace
+        and not (stream.due_back is some(due) and time.days_between(due, period.last) <= days_of_grace)
     }
     :habit => {
       stream.monthly_share = monthly_average(entries, stream.entries[0].month(), period)
@@ -78,16 +82,20 @@ pub spec fn Stream.counts_a_level_year(self) -> Bool {
 }
 
 // A bill is in the ordinary month until it's over 40 days overdue, and a merchant's habit until
-// over 90 days away. One-time purchases never are.
+// over 90 days away. One-time purchases never are. After a yearly break, a bill is due a year after one of its payments.
 pub spec fn Stream.counts_while_it_runs(self, period: Period) -> Bool {
   is_running = match @source.pattern {
     :bill(cadence, _) => was_paid_within(365 / cadence.times_a_year + 40, @entries, period)
+      or (@due_back is some(due) and time.days_between(due, period.last) <= 40)
     :habit => was_paid_within(90, @entries, period)
     :category_habit => true
     :one_time => false
   }
 
-  @ordinary() == if is_running { @monthly_share } else { 0 }
+  @ordinary() == (if is_running { @monthly_share } else { 0 })
+    and if @due_back is some(due) {
+      any entry in @entries { entry.transaction.cents > 0 and entry.transaction.date.plus_months(12) == due }
+    }
 }
 
 spec fn was_paid_within(days: Int, entries: [Entry], period: Period) -> Bool {
