@@ -106,3 +106,36 @@ test "preschool runs through its summer break, and stops if it doesn't come back
   expect bill_rows(tab) == ["Preschool|Every month||Jun 1, 2026|$500.00|$500.00|{each_month}"]
   expect tab.texts(css(".answer strong")) == [ordinary]
 }
+
+test "insurance that goes from monthly to quarterly costs what it did, with no rise" {
+  monthly = fixtures.paid_monthly("2025-01-10", "Insurer", List.filled(12, 100_00))
+  quarterly = ["01", "04", "07", "10"].map(it => fixtures.paid("2026-{it}-10", "Insurer", 300_00))
+  tab = open_with(monthly + quarterly)
+  expect bill_rows(tab) == [
+    "Insurer|Every 3 months||Oct 10, 2026|$300.00|$300.00|$100.00",
+    "Insurer|Every month||Dec 10, 2025|$100.00|$100.00|Stopped",
+  ]
+  expect tab.texts(css(".answer strong")) == ["$100.00"]
+  expect tab.texts(css(".headline .figure")) == ["$100.00", "$100.00", "$0.00"]
+  for at in 0..22 {
+    expect steps_to(tab, "{time.month_names[at % 12]} {2025 + at / 12}")[2] == "$0.00"
+  }
+
+  tab.click("All months")
+  expect tab.texts(css(".sum dd"))
+    == ["$0.00", "$1,200.00", "$1,200.00", "$0.00", "$0.00", "= $2,400.00"]
+}
+
+test "daycare that drops from twice a month to once counts once" {
+  daycare = fixtures.year_of_daycare([1, 15]).filter(it => it.date.day == 1 or it.date.month <= 6)
+  tab = open_with(daycare)
+  expect bill_rows(tab) == [
+    "Daycare|Every month||Dec 1, 2026|$600.00|$600.00|$600.00",
+    "Daycare|Twice a month||Jun 15, 2026|$600.00|$600.00|Stopped",
+  ]
+  expect tab.texts(css(".headline .figure")) == ["$600.00", "$0.00", "$0.00"]
+  expect steps_to(tab, "December 2026") == ["$600.00", "$0.00", "$0.00", "$0.00", "$600.00"]
+  tab.click("All months")
+  expect tab.texts(css(".sum dd"))
+    == ["$0.00", "$10,800.00", "$0.00", "$0.00", "$0.00", "= $10,800.00"]
+}
