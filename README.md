@@ -11,9 +11,8 @@ Every month feels unusual. This page finds a household's repeating bills, separa
 The brief doesn't settle these. Each can give a wrong figure with no warning, and every proof below permits it.
 
 1. **Should a bill follow its merchant into another category?** Today it doesn't. Rent that the bank refiles is one-time until its third payment there, and can be out of the ordinary month meanwhile. **File it under** joins the two.
-2. **Should a change of rhythm be followed at once?** Today the old one can hold for a long time. Insurance at $100 a month and then $300 a quarter counts as $150 a month a year later.
-3. **Should the preview warn of doubtful rows?** Exports that overlap are counted twice, and $ and € are added together.
-4. **Are these bills?** Payments every four weeks or two months end up a habit. "Rent Jan" and "Rent Feb" are two merchants, and all numbered checks are one. Power at $100, $160 and $210 is one-time (see *Few payments*).
+2. **Should the preview warn of doubtful rows?** Exports that overlap are counted twice, and $ and € are added together.
+3. **Are these bills?** Payments every four weeks or two months end up a habit. "Rent Jan" and "Rent Feb" are two merchants, and all numbered checks are one. Power at $100, $160 and $210 is one-time (see *Few payments*).
 
 ## Using it
 
@@ -33,7 +32,7 @@ These are **proved**, for every call that returns. The proofs begin with the tra
 | A bill that the search finds with under five payments has a set price, or each price within a third of the next. | That the books give the bill just the payments that were found. |
 | A matched refund counts toward the category and the kind of its purchase, which is from the same merchant, on the same day or up to 120 days before. No purchase gets back more than it cost. A refund is left unmatched only if no such purchase has enough left. It goes to a purchase in another category only if it's that one's whole price, or none in its own has enough left. | Which purchase it gets otherwise, and which refund goes first. |
 | Moving a merchant changes the category of just its transactions. No correction changes a date, a merchant or an amount. | Counting a merchant as a habit, or as one-time. |
-| A bill is in the ordinary month until it's over 40 days overdue, and a merchant's habit until over 90 days away. A bill on its yearly break is due a year after one of its payments. One-time purchases never are. A running bill that has cost the same in each of the twelve months up to its last payment adds just that amount. | That a bill is on its break, and which payment it came back with. What any other bill or habit adds, and the three figures beside the headline. |
+| A bill is in the ordinary month until it's over 40 days overdue or has been replaced, and a merchant's habit until over 90 days away. A bill on its yearly break is due a year after one of its payments. It's replaced only by one from the same merchant, with another rhythm, that began after its last payment. One-time purchases never are. A running bill that has cost the same in each of the twelve months up to its last payment adds just that amount. | That a bill is on its break, and which payment it came back with. Finding a change of rhythm, and whether such a later bill replaces it. What any other bill or habit adds, and the three figures beside the headline. |
 | Picks leave just the transactions that fit them all. Each line of the receipt has the ordinary month that picking it gives. Its rhythms, its categories and its merchants each add up to its total. A list keeps its other lines when one is picked, and then adds up to the total without that pick. | The lines' order, and their one-time averages. Those aren't in the total, and each is rounded by itself. |
 | In a month as it was paid, each kind has just its own transactions of that month. Spreading the bills out changes its total by just the timing. Every transaction is between the first and last days shown. | That each month between those days has a bar, and each kind's part once bills are spread out. |
 | An ordinary month, timing, prices and extra spending add up to what a month cost, and the lines under each of the three add up to it. Only a bill is ever put down to prices. | How the difference is otherwise divided among the three. No proof limits how much of it is timing. |
@@ -48,6 +47,9 @@ These are **only tested**, as the table's right side is: reading pasted text, th
 
 - **Bills.** A weekly one takes four payments at a set price, a monthly one three, and a yearly one two. The gap between two payments may be off by 2, 7 and 16 days, from 7, 30 and 365. Bills every two weeks count with the weekly ones. Those every three or six months count with the yearly ones, but take three payments, and may shift by 10 and 14 days. At either end of a bill at a set price, a purchase that's off the beat has to be within a third of the payment beside it. A bill has stopped once it's over 40 days overdue.
 - **Several bills from one merchant** are told apart by prices that repeat. Up to three yearly ones are also told apart by their dates, if they're three quarters of its purchases.
+- **A change of rhythm.** Once a bill's latest payments, three at least, would establish another rhythm by themselves, they're a bill of their own. The earlier ones remain a bill at their old rhythm and price, which is listed as stopped. A payment that's on both beats goes with the price that it's nearer, or else starts the new rhythm. It has these limits:
+  - A change shows only once each rhythm has three payments in a row on its beat, or four if it's more often than monthly. Between twice a month and every two weeks, it takes twelve payments every two weeks.
+  - A statement can't tell a change from a second bill that starts before the first is next due. So the old rhythm counts until the new one has been paid past the last day for its next payment, unless the new one follows a beat after the old one's last payment and costs within a third of it each month.
 - **Few payments.** A *set price* is one where most payments after the first repeat the one before. Until it has five payments, a monthly or rarer bill needs a set price, or else each price within a third of the next, going by the lower of the two. So power at $100, $160 and $210 on the 12th of three months in a row is one-time. A fourth month's payment makes it a habit, and with a fifth, all five become a bill.
 - **Twice a month.** Such a bill takes six payments at a set price, has 24 a year, and counts with the monthly ones. It keeps to any two days of the month: four payments in five are within 4 days of theirs, and those average under two days off. Where a history fits every two weeks as well, each payment is compared with the one after next. If those gaps are nearer, in all, to a calendar month than to 28 days, the bill is twice a month, and otherwise it's every two weeks. Three payments a month are a habit.
 - **Seasons.** Once it has five payments, a metered bill takes one purchase on each beat, however dear or cheap. So a repair is taken for the bill if it falls on a beat that has no payment, including those just before the first and after the last. The finer points concern a *far* price, which is over four times the merchant's middle one, or under a quarter of it:

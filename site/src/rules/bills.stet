@@ -1,4 +1,5 @@
 // Finds all of one merchant's bills, which may be mixed with each other and with its shopping.
+import ./changes { spells_among }
 import ./kinds { Cadence }
 import ./rhythm { Bill, are_similar, bill_among, is_on_beat, prices_agree_if_few }
 import ./transaction { Purchase, without }
@@ -23,18 +24,20 @@ pub fn find_bills(purchases: [Purchase]) -> List<Bill> {
 fn next_bills(purchases: [Purchase]) -> List<Bill> {
   claim every bill in result { prices_agree_if_few(bill.payments) }
 
-  whole = bill_among(purchases)
+  whole = spells_among(purchases)
   threads = price_threads(purchases)
-  if whole is some(bill) and not threads.any(it => takes_part_of(bill, it)) { return [bill] }
+  payments = whole.flat_map(it => it.payments)
+  if not whole.is_empty() and not threads.any(it => take_part_of(payments, it)) { return whole }
 
   renewals = yearly_renewals(purchases)
   if not renewals.is_empty() { return renewals }
   for thread in threads {
     if could_be_chance(thread, purchases.size, threads.size - 1) { continue }
-    if bill_among(thread) is some(bill) { return [with_loose_ends(bill, purchases)] }
+    var spells = spells_among(thread)
+    if spells.pop() is some(latest) { return spells + [with_loose_ends(latest, purchases)] }
   }
 
-  if whole is some(bill) { [bill] } else { [] }
+  whole
 }
 
 // A yearly bill may never repeat its price, so it's followed by its date. Any two purchases can be
@@ -64,9 +67,9 @@ fn is_renewed_by(thread: [Purchase], next: Purchase) -> Bool {
 }
 
 // Following the beat can lead from one bill into another, and leave just a part of that one.
-fn takes_part_of(bill: Bill, thread: [Purchase]) -> Bool {
+fn take_part_of(payments: [Purchase], thread: [Purchase]) -> Bool {
   other = bill_among(thread) else return false
-  0 < without(other.payments, bill.payments).size < other.payments.size
+  0 < without(other.payments, payments).size < other.payments.size
 }
 
 // In a crowd of purchases some prices recur by chance. The more of them do, the more often one has

@@ -43,6 +43,8 @@ pub fn Books.of(transactions: [Transaction], corrections: Corrections = Map()) -
     }
   }
 
+  claim if result is some(books) { are_rightly_replaced(books.streams) }
+
   // A refund is matched if it can be, and then it reduces its purchase's category.
   claim if result is some(books) {
     every stream in books.streams {
@@ -79,6 +81,7 @@ fn streams_of(entries: [Entry], period: Period) -> List<Stream> {
   claim is_permutation(entries_in(result), entries)
   claim are_kept_by_source(result)
   claim every stream in result { stream.counts_while_it_runs(period) }
+  claim are_rightly_replaced(result)
   claim every stream in result { has_its_own(stream, entries) }
   claim every stream in result {
     stream.counts_a_level_year() and not stream.entries.is_empty()
@@ -90,7 +93,8 @@ fn streams_of(entries: [Entry], period: Period) -> List<Stream> {
 
   groups = entries.group_by(it => it.source)
   proof sum_by_groups(entries, it => it.source, groups, Entry.cents)
-  streams = groups.map((source, group) => Stream.of(source, group, period))
+  each_alone = groups.map((source, group) => Stream.of(source, group, period))
+  streams = each_alone.map(it => it.among(each_alone))
   prove every stream in streams { has_its_own(stream, entries) }
   prove every stream in streams {
     stream.entries.all(it => it.source == stream.source)
@@ -117,6 +121,15 @@ pub spec fn entries_in(streams: [Stream]) -> [Entry] { streams.flat_map(it => it
 pub spec fn are_kept_by_source(streams: [Stream]) -> Bool {
   streams.all_distinct(it => it.source) and every stream in streams {
     every entry in stream.entries { entry.source == stream.source }
+  }
+}
+
+// A bill that's been replaced has another to take its place.
+pub spec fn are_rightly_replaced(streams: [Stream]) -> Bool {
+  every stream in streams {
+    if stream.was_replaced {
+      any other in streams { other.could_replace(stream) }
+    }
   }
 }
 

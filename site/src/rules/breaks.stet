@@ -3,10 +3,12 @@ import time
 import ./kinds { Cadence }
 import ./rhythm { neighbors }
 
-// If the bill began its yearly break about a year before its last payment, it's due a year after the
-// day that it came back.
+// If the bill began its yearly break about a year before its last payment, it's due a year after
+// the day that it came back.
 pub fn due_after_break(paid: [time.Date], cadence: Cadence) -> time.Date? {
-  claim if result is some(due) { any back in paid { back.plus_months(12) == due } }
+  claim if result is some(due) {
+    any back in paid { back.plus_months(12) == due }
+  }
 
   if count_in_a_year(paid, cadence) >= cadence.times_a_year { return none }
   ages = ages_of(paid)

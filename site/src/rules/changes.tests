@@ -1,7 +1,7 @@
 import random
 import time
 import ./averages { divide }
-import ./helpers { books_of, day, due_date, paid, shifted }
+import ./helpers { books_of, day, due_date, paid, paid_every, paid_monthly, shifted }
 import ./kinds { Cadence }
 import ./transaction { Transaction }
 
@@ -37,4 +37,88 @@ test "after a change from any rhythm to any other, just the new one counts" (see
   expect latest.pricing.usual == new_price
   expect books.ordinary().total() == divide(new_price * after.times_a_year, 12)
   expect books.at_latest_prices() == books.ordinary().total()
+}
+
+// Each stream's rhythm or kind, its number of transactions, and what it adds to an ordinary month.
+fn summary(transactions: [Transaction]) -> List<Text> {
+  books_of(transactions).streams.sorted_by(it => it.entries[0].date()).map(it => {
+    name = if it.source.pattern is :bill(cadence, _) { cadence.name } else { it.source.kind().name }
+    "{name} {it.entries.size}: {it.ordinary()}"
+  })
+}
+
+test "it takes three payments in the new rhythm" {
+  monthly = paid_monthly("2025-01-10", "Club", List.filled(12, 100_00))
+  quarterly = spell(day("2026-01-10"), :quarterly, 3, 300_00)
+  expect books_of(monthly + quarterly[..2]).streams.map(it => it.source.kind()) == [:monthly]
+  expect summary(monthly + quarterly) == ["monthly 12: 0", "quarterly 3: 10000"]
+}
+
+test "a rhythm can change back" {
+  monthly = ["2024-01-10", "2025-10-10"].map(it => spell(day(it), :monthly, 12, 100_00))
+  expect summary(monthly[0] + spell(day("2025-01-10"), :quarterly, 3, 300_00) + monthly[1][..3])
+    == ["monthly 12: 0", "quarterly 3: 0", "monthly 3: 10000"]
+}
+
+test "a fee on any day doesn't hide a change" {
+  payments =
+    spell(day("2025-01-10"), :monthly, 12, 100_00) + spell(day("2026-01-10"), :quarterly, 4, 300_00)
+  for date in day("2025-01-01").through(day("2026-11-30")) {
+    expect summary(payments + [paid("{date}", "Club", 20_00)]).sorted()
+      == ["monthly 12: 0", "one_time 1: 0", "quarterly 4: 10000"]
+  }
+}
+
+test "a change is found among shopping, and in a metered bill" {
+  weekly = spell(day("2025-01-06"), :weekly, 20, 30_00)
+  monthly = spell(day("2025-05-26"), :monthly, 8, each(30_00, 130_00))
+  shopping = paid_every(11, "2025-01-02", "Club", List.filled_by(33, at => 4_00 + at))
+  books = books_of(weekly + monthly + shopping)
+  expect books.ordinary().weekly == 0 and books.ordinary().monthly == monthly[0].cents
+
+  var water =
+    spell(day("2025-01-10"), :monthly, 12, 40_00) + spell(day("2026-01-10"), :quarterly, 3, 120_00)
+  for at, edit payment in water { payment.cents += at * 1_00 }
+
+  expect summary(water) == ["monthly 12: 0", "quarterly 3: 4433"]
+}
+
+test "a new bill doesn't replace one that isn't due, unless it follows on at the same cost" {
+  fee = spell(day("2025-03-10"), :yearly, 2, 120_00)
+  (start, count, cents, ordinary) = each(
+    ("2026-06-12", 10, 10_00, 20_00),  // The fee could still be paid on time.
+    ("2026-06-28", 10, 10_00, 10_00),
+    ("2026-04-10", 3, 10_00, 10_00),
+    ("2026-04-10", 3, 25_00, 35_00),
+  )
+  expect books_of(fee + spell(day(start), :monthly, count, cents)).ordinary().total() == ordinary
+}
+
+test "a summer camp doesn't replace the school that's on its break" {
+  terms = ["2024-09-01", "2025-09-01"].flat_map(it => spell(day(it), :monthly, 10, 500_00))
+  camp = spell(day("2026-07-06"), :weekly, 7, 90_00)
+  expect summary(terms + camp) == ["monthly 20: 41667", "weekly 7: 39000"]
+}
+
+test "of two bills side by side, the one that goes on stays whole" (seed: u32) {
+  var dice = random.new(seed)
+  (often, rarely) = each((Cadence.weekly, Cadence.monthly), (Cadence.monthly, Cadence.quarterly))
+  bills = [(often, 20_00), (rarely, 55_00)].map(
+    ((cadence, cents)) => spell(
+      shifted(day("2024-01-01"), dice.below(28)),
+      cadence,
+      dice.between(cadence.times_a_year, 3 * cadence.times_a_year),
+      cents,
+    )
+  )
+  expect books_of(bills[0] + bills[1]).ordinary()
+    == books_of(bills[0] + bills[1].map(it => Transaction { ..it, merchant: "Pool" })).ordinary()
+}
+
+test "a metered bill that began beside another isn't cut where that one ends" {
+  var water = spell(day("2025-01-17"), :monthly, 12, 55_00)
+  for at, edit payment in water { payment.cents += at * 12 }
+
+  expect summary(spell(day("2025-01-06"), :weekly, 20, 20_00) + water)
+    == ["weekly 20: 0", "monthly 12: 5566"]
 }

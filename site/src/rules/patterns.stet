@@ -8,7 +8,11 @@ import ./transaction { Purchase, Transaction }
 
 // Returns how each transaction seems to recur. Each search gets what the ones before it have left,
 // and what's left at the end is one-time.
-pub fn propose_patterns(transactions: [Transaction], unrefunded: [Int], corrections: Corrections) -> List<Pattern> {
+pub fn propose_patterns(
+  transactions: [Transaction],
+  unrefunded: [Int],
+  corrections: Corrections,
+) -> List<Pattern> {
   claim result.size == transactions.size
 
   var search = Search { transactions }

@@ -86,7 +86,9 @@ pub fn match_refunds(transactions: [Transaction]) -> Refunds {
   }
 
   // A refund is left over only if no purchase that it could be for has room for it.
-  claim every at in 0..transactions.size { result.matches.has(at) or has_no_room(at, result.matches, transactions) }
+  claim every at in 0..transactions.size {
+    result.matches.has(at) or has_no_room(at, result.matches, transactions)
+  }
 
   var matcher = Matcher { transactions, unrefunded: transactions.map(it => max(it.cents, 0)) }
 

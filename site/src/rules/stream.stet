@@ -5,6 +5,7 @@ import ./breaks { due_after_break }
 import ./ledger { Entry, Source }
 import ./period { Period, whole_month }
 import ./pricing { Pricing }
+import ./rhythm { are_similar }
 
 // A bill has stopped once it's this overdue.
 const days_of_grace = 40
@@ -14,6 +15,7 @@ pub data Stream {
   source: Source,
   entries: List<Entry>,  // In order of date.
   has_stopped: Bool = false,
+  was_replaced: Bool = false,     // A bill has also stopped once another rhythm has taken over.
   due_back: time.Date? = none,    // Only a bill that's on its yearly break has this.
   monthly_share: Int = 0,         // What it costs each month for as long as it runs.
   pricing: Pricing = Pricing {},  // Only a bill has prices.
@@ -23,7 +25,7 @@ pub fn Stream.of(source: Source, entries: [Entry], period: Period) -> Stream {
   claim result.source == source and is_permutation(result.entries, entries)
   claim result.entries.sum(Entry.cents) == entries.sum(Entry.cents)
   claim result.counts_a_level_year()
-  claim result.counts_while_it_runs(period)
+  claim result.counts_while_it_runs(period) and not result.was_replaced
 
   var stream = Stream { source, entries: entries.sorted_by(it => it.date()) }
   match source.pattern {
@@ -37,7 +39,8 @@ pub fn Stream.of(source: Source, entries: [Entry], period: Period) -> Stream {
         else stream.pricing.spread(stream.pricing.usual)
       stream.due_back = due_after_break(payments.map(Entry.date), cadence)
       stream.has_stopped = stream.idle_days(period) > cadence.period_days() + days_of_grace
-        and not (stream.due_back is some(due) and time.days_between(due, period.last) <= days_of_grace)
+        and not (stream.due_back is some(due)
+          and time.days_between(due, period.last) <= days_of_grace)
     }
     :habit => {
       stream.monthly_share = monthly_average(entries, stream.entries[0].month(), period)
@@ -49,6 +52,51 @@ pub fn Stream.of(source: Source, entries: [Entry], period: Period) -> Stream {
   }
 
   stream
+}
+
+// Stops a bill if one of the others has taken its place.
+pub fn Stream.among(take self, others: [Stream]) -> Stream {
+  proved require not @was_replaced
+  claim result.source == old @source and result.entries == old @entries
+  claim result.monthly_share == old @monthly_share and result.due_back == old @due_back
+  claim result.has_stopped == (old @has_stopped or result.was_replaced)
+  claim if result.was_replaced {
+    any other in others { other.could_replace(result) }
+  }
+
+  if @source.pattern is :bill(_, _) and others.any(it => it.replaces(self)) {
+    (@was_replaced, @has_stopped) = (true, true)
+  }
+
+  self
+}
+
+// Only a bill can be replaced, by one from its merchant that has another rhythm and began after its
+// last payment.
+pub spec fn Stream.could_replace(self, earlier: Stream) -> Bool {
+  (:bill(cadence, _), :bill(old_cadence, _)) =
+    (@source.pattern, earlier.source.pattern) else return false
+  first = @entries.first() else return false
+  last = earlier.entries.last_where(it => it.transaction.cents > 0) else return false
+  @source.merchant == earlier.source.merchant
+    and cadence != old_cadence
+    and last.transaction.date < first.transaction.date
+}
+
+// A bill that starts after another's last payment could be a second one beside it, so it has to
+// outlast that one's next due date, or else follow straight on at about the same cost.
+fn Stream.replaces(self, earlier: Stream) -> Bool {
+  claim if result { @could_replace(earlier) }
+
+  (:bill(cadence, _), :bill(old_cadence, _)) =
+    (@source.pattern, earlier.source.pattern) else return false
+  if @source.merchant != earlier.source.merchant or cadence == old_cadence { return false }
+  last = earlier.last_paid()
+  gap = time.days_between(last, @entries[0].date())
+  follows_on = (gap - cadence.period_days()).abs() <= cadence.slack_days
+    and are_similar(@monthly_share, earlier.monthly_share)
+  wait = max(old_cadence.period_days(), time.days_between(last, earlier.due_back else last))
+  gap > 0 and (follows_on or time.days_between(last, @last_paid()) > wait + old_cadence.slack_days)
 }
 
 // What each of twelve months cost, if they all cost the same. The latest of them is `back` months
@@ -81,10 +129,12 @@ pub spec fn Stream.counts_a_level_year(self) -> Bool {
   @monthly_share == cost_of_month(payments, 0) and (@has_stopped or @ordinary() == @monthly_share)
 }
 
-// A bill is in the ordinary month until it's over 40 days overdue, and a merchant's habit until
-// over 90 days away. One-time purchases never are. After a yearly break, a bill is due a year after one of its payments.
+// A bill is in the ordinary month until it's over 40 days overdue or has been replaced, and a
+// merchant's habit until over 90 days away. One-time purchases never are. After a yearly break, a
+// bill is due a year after one of its payments.
 pub spec fn Stream.counts_while_it_runs(self, period: Period) -> Bool {
   is_running = match @source.pattern {
+    :bill(_, _) if @was_replaced => false
     :bill(cadence, _) => was_paid_within(365 / cadence.times_a_year + 40, @entries, period)
       or (@due_back is some(due) and time.days_between(due, period.last) <= 40)
     :habit => was_paid_within(90, @entries, period)
@@ -94,7 +144,9 @@ pub spec fn Stream.counts_while_it_runs(self, period: Period) -> Bool {
 
   @ordinary() == (if is_running { @monthly_share } else { 0 })
     and if @due_back is some(due) {
-      any entry in @entries { entry.transaction.cents > 0 and entry.transaction.date.plus_months(12) == due }
+      any entry in @entries {
+        entry.transaction.cents > 0 and entry.transaction.date.plus_months(12) == due
+      }
     }
 }
 

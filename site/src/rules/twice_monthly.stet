@@ -37,9 +37,34 @@ pub fn follow_two_days(purchases: [Purchase], middle: Int) -> List<Purchase>? {
 
 // Whether every other payment is nearer to a calendar month apart than to 28 days.
 pub fn keeps_to_the_calendar(payments: [Purchase]) -> Bool {
-  pairs = a_month_apart(payments)
-  pairs.sum(((a, b)) => days_from_due(a, b, :monthly))
-    < pairs.sum(((a, b)) => (a.days_until(b) - 28).abs())
+  a_month_apart(payments).sum(((a, b)) => lean_to_calendar(a, b)) > 0
+}
+
+// If the payments keep to the calendar up to some point and then don't, or the other way around,
+// returns the position where they turn.
+pub fn turn_of_calendar(payments: [Purchase]) -> Int? {
+  var leans = List.filled(1, 0)
+  for at in 2..payments.size {
+    (a, b) = (payments[at - 2], payments[at])
+    leans.push(
+      leans[at - 2] + (if is_on_beat(a, b, :monthly) { lean_to_calendar(a, b) } else { 0 })
+    )
+  }
+
+  total = leans[leans.size - 1]
+
+  // February's payments fit both, and a tie is every two weeks.
+  turn = try List.filled_by(leans.size, at => at).max_by(at => {
+    shift = total - 2 * leans[at]
+    (shift.abs(), if shift > 0 { at } else { -at })
+  })
+
+  if leans[turn] * (total - leans[turn]) < 0 { turn } else { none }
+}
+
+// How many days nearer the gap is to a calendar month than to 28 days.
+fn lean_to_calendar(earlier: Purchase, later: Purchase) -> Int {
+  (earlier.days_until(later) - 28).abs() - days_from_due(earlier, later, :monthly)
 }
 
 // Pairs each payment with the one after next, if that came about a month later.
