@@ -139,3 +139,31 @@ test "daycare that drops from twice a month to once counts once" {
   expect tab.texts(css(".sum dd"))
     == ["$0.00", "$10,800.00", "$0.00", "$0.00", "$0.00", "= $10,800.00"]
 }
+
+test "rent that the bank refiles is one bill, under the category that it had" {
+  tab = open_with(
+    fixtures.paid_monthly("2026-01-01", "Landlord", List.filled(10, 1_500_00))
+      + fixtures.paid_monthly("2026-11-01", "Landlord", List.filled(2, 1_500_00), category: "Rent")
+      + [fixtures.paid("2026-12-30", "Deli", 5_00, category: "Food")]
+  )
+  expect bill_rows(tab) == ["Landlord|Every month||Dec 1, 2026|$1,500.00|$1,500.00|$1,500.00"]
+  expect tab.attribute(css(".beats"), "aria-label") == "12 payments"
+  expect tab.texts(css(".items .name")) == ["Home", "Food"]
+  expect tab.texts(css(".answer strong")) == ["$1,500.00"]
+
+  tab.click(css(".bills button", text: "Landlord"))
+  tab.type("File it under", "Rent")
+  expect tab.texts(css(".items .name")) == ["Rent"]
+  expect tab.texts(css(".answer strong")) == ["$1,500.00"]
+}
+
+test "water and trash from one city are two bills" {
+  tab = open_with(
+    fixtures.paid_monthly("2026-01-01", "City", List.filled(12, 60_00), category: "Water")
+      + fixtures.paid_monthly("2026-01-15", "City", List.filled(12, 60_00), category: "Trash")
+  )
+  for (category, day) in [("Water", 1), ("Trash", 15)] {
+    tab.click(category)
+    expect bill_rows(tab) == ["City|Every month||Dec {day}, 2026|$60.00|$60.00|$60.00"]
+  }
+}
