@@ -10,9 +10,8 @@ Every month feels unusual. This page finds a household's repeating bills, separa
 
 The brief doesn't settle these. Each can give a wrong figure with no warning, and every proof below permits it.
 
-1. **Should a bill follow its merchant into another category?** Today it doesn't. Rent that the bank refiles is one-time until its third payment there, and can be out of the ordinary month meanwhile. **File it under** joins the two.
-2. **Should the preview warn of doubtful rows?** Exports that overlap are counted twice, and $ and € are added together.
-3. **Are these bills?** Payments every four weeks or two months end up a habit. "Rent Jan" and "Rent Feb" are two merchants, and all numbered checks are one. Power at $100, $160 and $210 is one-time (see *Few payments*).
+1. **Should the preview warn of doubtful rows?** Exports that overlap are counted twice, and $ and € are added together.
+2. **Are these bills?** Payments every four weeks or two months end up a habit. "Rent Jan" and "Rent Feb" are two merchants, and all numbered checks are one. Power at $100, $160 and $210 is one-time (see *Few payments*).
 
 ## Using it
 
@@ -30,6 +29,7 @@ These are **proved**, for every call that returns. The proofs begin with the tra
 | Each transaction is in the books exactly once, with one kind. The kinds' totals add up to the transactions' total, to the cent, and each has only its own transactions. | Which kind it gets. |
 | Every bill has enough payments of its own, whatever else its merchant sold: three for a monthly one, six for twice a month, and the others' as below. None of its payments was refunded in full. The searches only propose bills. This is checked on every call, and one that falls short becomes one-time. | That a bill is found, and that its payments keep its rhythm. |
 | A bill that the search finds with under five payments has a set price, or each price within a third of the next. | That the books give the bill just the payments that were found. |
+| A transaction other than a matched refund counts toward its own category, unless it's a bill's payment. That counts toward the bill's, which one of its payments was filed under. | Following a bill into another category. |
 | A matched refund counts toward the category and the kind of its purchase, which is from the same merchant, on the same day or up to 120 days before. No purchase gets back more than it cost. A refund is left unmatched only if no such purchase has enough left. It goes to a purchase in another category only if it's that one's whole price, or none in its own has enough left. | Which purchase it gets otherwise, and which refund goes first. |
 | Moving a merchant changes the category of just its transactions. No correction changes a date, a merchant or an amount. | Counting a merchant as a habit, or as one-time. |
 | A bill is in the ordinary month until it's over 40 days overdue or has been replaced, and a merchant's habit until over 90 days away. A bill on its yearly break is due a year after one of its payments. It's replaced only by one from the same merchant, with another rhythm, that began after its last payment. One-time purchases never are. A running bill that has cost the same in each of the twelve months up to its last payment adds just that amount. | That a bill is on its break, and which payment it came back with. Finding a change of rhythm, and whether such a later bill replaces it. What any other bill or habit adds, and the three figures beside the headline. |
@@ -47,6 +47,10 @@ These are **only tested**, as the table's right side is: reading pasted text, th
 
 - **Bills.** A weekly one takes four payments at a set price, a monthly one three, and a yearly one two. The gap between two payments may be off by 2, 7 and 16 days, from 7, 30 and 365. Bills every two weeks count with the weekly ones. Those every three or six months count with the yearly ones, but take three payments, and may shift by 10 and 14 days. At either end of a bill at a set price, a purchase that's off the beat has to be within a third of the payment beside it. A bill has stopped once it's over 40 days overdue.
 - **Several bills from one merchant** are told apart by prices that repeat. Up to three yearly ones are also told apart by their dates, if they're three quarters of its purchases.
+- **A refiled bill.** An established bill goes on when its merchant's next payments keep its rhythm under another category. They join it, and count under its category. One of them has to fall on a beat before the bill has stopped, and for a set price, be within a third of the last or be repeated. The rest are then judged as if they had the bill's category. Bills that run side by side stay apart, and a payment that either could take goes to the one whose price it repeats, or else whose day it's nearer. It has these limits:
+  - A statement can't tell a refiled payment from an unrelated purchase, or a new bill, that begins on the empty beat at a likely price. Those join the bill.
+  - Where a third or more of the other category is shopping, only a set price is picked out from it.
+  - Two bills that keep being moved among the same categories can be mixed up, as can two with one price and one day.
 - **A change of rhythm.** Once a bill's latest payments, three at least, would establish another rhythm by themselves, they're a bill of their own. The earlier ones remain a bill at their old rhythm and price, which is listed as stopped. A payment that's on both beats goes with the price that it's nearer, or else starts the new rhythm. It has these limits:
   - A change shows only once each rhythm has three payments in a row on its beat, or four if it's more often than monthly. Between twice a month and every two weeks, it takes twelve payments every two weeks.
   - A statement can't tell a change from a second bill that starts before the first is next due. So the old rhythm counts until the new one has been paid past the last day for its next payment, unless the new one follows a beat after the old one's last payment and costs within a third of it each month.

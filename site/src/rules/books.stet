@@ -1,7 +1,9 @@
 // All that's known about a household's spending, from which each part of the page is worked out.
 import ./corrections { Corrections, as_filed, recategorized }
 import ./kinds { Kind }
-import ./ledger { Entry, classify, is_established, payments_to, refunded, refunds_fit }
+import ./ledger {
+  Entry, classify, has_its_category, is_established, payments_to, refunded, refunds_fit,
+}
 import ./period { Period }
 import ./refunds { could_refund }
 import ./split { Split }
@@ -134,20 +136,19 @@ pub spec fn are_rightly_replaced(streams: [Stream]) -> Bool {
 }
 
 // A matched refund is in the same stream as its purchase, and so reduces that one's category and
-// kind. Anything else counts toward its own category.
+// kind. Anything else counts toward its own category, or its bill's.
 pub spec fn is_in_its_place(entry: Entry, others: [Entry], transactions: [Transaction]) -> Bool {
   original = entry.refund_of
-    else return entry.source.category == entry.transaction.category
+    else return has_its_category(entry, others)
       and entry.source.merchant == entry.transaction.merchant
       and entry.bought_on == entry.transaction.date
 
   purchase = transactions.get(original) else return false
   could_refund(entry.transaction, purchase)
     and entry.source.merchant == purchase.merchant
-    and entry.source.category == purchase.category
     and entry.bought_on == purchase.date
     and any other in others {
-      other.transaction == purchase and other.source == entry.source
+      other.transaction == purchase and other.source == entry.source and other.refund_of is none
     }
 }
 

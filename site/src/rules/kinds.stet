@@ -32,6 +32,9 @@ pub spec fn payments_to_establish(cadence: Cadence) -> Int {
   }
 }
 
+// A bill has stopped once it's this overdue.
+pub const days_of_grace = 40
+
 pub fn Cadence.period_days(self) -> Int { 365 / @times_a_year }
 
 // How a purchase recurs. A merchant may send several bills, which `number` tells apart. A

@@ -3,7 +3,7 @@
 import time
 import ./corrections { Corrections }
 import ./kinds { Kind, Pattern, payments_to_establish }
-import ./patterns { propose_patterns }
+import ./patterns { Proposal, propose_patterns }
 import ./refunds { Match, Refunds, could_refund, match_refunds, paid_back }
 import ./transaction { Transaction }
 
@@ -37,10 +37,9 @@ pub fn classify(transactions: [Transaction], corrections: Corrections = Map()) -
       some(original) => original < result.size
         and could_refund(transactions[at], transactions[original])
         and entry.source == result[original].source
-        and entry.source.category == transactions[original].category
+        and result[original].refund_of is none
         and entry.bought_on == transactions[original].date
-      none => entry.source.category == transactions[at].category
-        and entry.bought_on == transactions[at].date
+      none => has_its_category(entry, result) and entry.bought_on == transactions[at].date
     }
   }
 
@@ -62,8 +61,8 @@ pub fn classify(transactions: [Transaction], corrections: Corrections = Map()) -
   }
 
   Refunds { matches, unrefunded } = match_refunds(transactions)
-  patterns = propose_patterns(transactions, unrefunded, corrections)
-  sources = established_sources(transactions, unrefunded, patterns)
+  proposals = propose_patterns(transactions, unrefunded, corrections)
+  sources = established_sources(transactions, unrefunded, proposals)
   entries = List.filled_by(transactions.size, at => {
     refund_of = matches.get(at)?.purchase
     original = refund_of else at
@@ -88,6 +87,19 @@ pub fn classify(transactions: [Transaction], corrections: Corrections = Map()) -
   }
 
   entries
+}
+
+// Only a bill's payment counts toward another category than its own, and then toward one that
+// another of that bill's payments was filed under.
+pub spec fn has_its_category(entry: Entry, others: [Entry]) -> Bool {
+  entry.source.category == entry.transaction.category
+    or (entry.source.pattern is :bill(_, _)
+      and entry.transaction.cents > 0
+      and any other in others {
+        other.source == entry.source
+          and other.transaction.cents > 0
+          and other.transaction.category == entry.source.category
+      })
 }
 
 // No purchase gets back more than it cost, and a refund is left unmatched only if it's too large
@@ -124,17 +136,19 @@ spec fn purchases_given(source: Source, sources: [Source], transactions: [Transa
   range_list(0, sources.size).count(at => sources[at] == source and transactions[at].cents > 0)
 }
 
-// A proposed bill stands only if it has as many payments as its cadence calls for. What was
-// refunded in full isn't a payment.
+// A proposed bill stands only if it has as many payments as its cadence calls for, and some were
+// filed under its category. What was refunded in full isn't a payment.
 fn established_sources(
   transactions: [Transaction],
   unrefunded: [Int],
-  patterns: [Pattern],
+  proposals: [Proposal],
 ) -> List<Source> {
-  require patterns.size == transactions.size and unrefunded.size == transactions.size
+  require proposals.size == transactions.size and unrefunded.size == transactions.size
   claim result.size == transactions.size
+  claim every at, source in result { source.merchant == transactions[at].merchant }
   claim every at, source in result {
-    source.merchant == transactions[at].merchant and source.category == transactions[at].category
+    source.category == transactions[at].category
+      or (source.pattern is :bill(_, _) and was_filed_there(source, result, transactions))
   }
 
   claim every at, source in result { source.pattern is not :bill(_, _) or unrefunded[at] > 0 }
@@ -144,31 +158,44 @@ fn established_sources(
     }
   }
 
-  var proposed = List<Source>(), payments = Map<Source, Int>()
-  for at, transaction in transactions {
-    invariant every source, count in payments {
-      count <= purchases_given(source, proposed, transactions)
+  proposed = List.filled_by(transactions.size, at => match proposals[at].pattern {
+    :bill(_, _) if unrefunded[at] > 0 => Source {
+      ..own_source(transactions[at], proposals[at].pattern),
+      category: proposals[at].category else transactions[at].category,
+    }
+    :bill(_, _) => own_source(transactions[at], :one_time)
+    else => own_source(transactions[at], proposals[at].pattern)
+  })
+
+  var payments = Map<Source, Int>(), filed_there = Set<Source>()
+  for at, source in proposed {
+    invariant every counted, count in payments {
+      count <= purchases_given(counted, proposed[..at], transactions)
     }
 
-    source = Source {
-      merchant: transaction.merchant,
-      category: transaction.category,
-      pattern: if patterns[at] is :bill(_, _) and unrefunded[at] <= 0 {
-        :one_time
-      } else {
-        patterns[at]
-      },
-    }
+    invariant every filed in filed_there { was_filed_there(filed, proposed, transactions) }
 
-    if transaction.is_purchase() { payments.get_or_insert(source, 0) += 1 }
-    proposed.push(source)
+    if not transactions[at].is_purchase() { continue }
+    payments.get_or_insert(source, 0) += 1
+    if source.category == transactions[at].category { _ = filed_there.add(source) }
   }
 
-  proposed.map(source => match source.pattern {
-    :bill(cadence, _) if (payments.get(source) else 0) < cadence.least_payments => Source {
-      ..source,
-      pattern: :one_time,
-    }
-    else => source
+  List.filled_by(proposed.size, at => match proposed[at].pattern {
+    :bill(cadence, _)
+      if (payments.get(proposed[at]) else 0) < cadence.least_payments
+        or not filed_there.has(proposed[at]) => own_source(transactions[at], :one_time)
+    else => proposed[at]
   })
+}
+
+fn own_source(transaction: Transaction, pattern: Pattern) -> Source {
+  Source { merchant: transaction.merchant, category: transaction.category, pattern }
+}
+
+spec fn was_filed_there(source: Source, sources: [Source], transactions: [Transaction]) -> Bool {
+  any at in 0..sources.size {
+    sources[at] == source
+      and transactions[at].cents > 0
+      and transactions[at].category == source.category
+  }
 }

@@ -33,13 +33,14 @@ test "a proposed bill that's one payment short is one-time, whatever else its me
     (Cadence.half_yearly, 3),
     (Cadence.yearly, 2),
   )
-  bill = List.filled(least, Pattern.bill(cadence, 0))
+  bill = List.filled(least, Proposal { pattern: :bill(cadence, 0) })
   var purchases = paid_every(30, "2026-01-05", "Gym", List.filled(least, 40_00))
   var unrefunded = List.filled(least, 1)
-  expect established_sources(purchases, unrefunded, bill).map(it => it.pattern) == bill
+  expect established_sources(purchases, unrefunded, bill).map(it => it.pattern)
+    == bill.map(it => it.pattern)
 
   var short = copy bill
-  short[0] = each(Pattern.one_time, Pattern.bill(cadence, 1))
+  short[0].pattern = each(Pattern.one_time, Pattern.bill(cadence, 1))
   expect established_sources(purchases, unrefunded, short).all(it => it.pattern == :one_time)
 
   (purchases[0].cents, unrefunded[0]) = each((0, 1), (-40_00, 1), (40_00, 0))
@@ -115,4 +116,11 @@ test "the bills are those that there'd be without the purchases that were refund
 
   expect classify(kept.map(it => it.transaction)).filter(it => it.source.pattern is :bill(_, _))
     == kept.filter(it => it.source.pattern is :bill(_, _))
+}
+
+test "a proposed bill is one-time if none of its payments was filed under its category" {
+  purchases = paid_every(30, "2026-01-05", "Gym", List.filled(3, 40_00))
+  bill = List.filled(3, Proposal { pattern: :bill(:monthly, 0), category: "Fun" })
+  expect established_sources(purchases, [1, 1, 1], bill)
+    == List.filled(3, Source { merchant: "Gym", category: "Home", pattern: :one_time })
 }

@@ -1,10 +1,13 @@
 import time
-import ./bills { find_bills }
 import ./corrections { Corrections }
 import ./habits { habitual, habitual_across_merchants }
 import ./kinds { Pattern }
 import ./period { Period }
+import ./refiling { bills_across }
 import ./transaction { Purchase, Transaction }
+
+// Only a bill has a category of its own, which its later payments may not have been filed under.
+pub data Proposal { pattern: Pattern, category: Text? = none }
 
 // Returns how each transaction seems to recur. Each search gets what the ones before it have left,
 // and what's left at the end is one-time.
@@ -12,7 +15,7 @@ pub fn propose_patterns(
   transactions: [Transaction],
   unrefunded: [Int],
   corrections: Corrections,
-) -> List<Pattern> {
+) -> List<Proposal> {
   claim result.size == transactions.size
 
   var search = Search { transactions }
@@ -20,11 +23,11 @@ pub fn propose_patterns(
   search.find_merchants_bills(unrefunded)
   search.find_merchants_habits()
   search.find_category_habits()
-  List.filled_by(transactions.size, at => search.found.get(at) else :one_time)
+  List.filled_by(transactions.size, at => search.found.get(at) else Proposal { pattern: :one_time })
 }
 
-// `found` has the patterns by their transactions' positions.
-type Search { transactions: [Transaction], found: Map<Int, Pattern> = Map() }
+// `found` has the proposals by their transactions' positions.
+type Search { transactions: [Transaction], found: Map<Int, Proposal> = Map() }
 
 fn Search.apply(edit self, corrections: Corrections) {
   for merchant, purchases in @rest_by(it => it.merchant) {
@@ -35,9 +38,11 @@ fn Search.apply(edit self, corrections: Corrections) {
 
 // A purchase that got all its money back is left to the later searches.
 fn Search.find_merchants_bills(edit self, unrefunded: [Int]) {
-  for _, purchases in @rest_by(it => (it.merchant, it.category)) {
+  for _, purchases in @rest_by(it => it.merchant) {
     kept = purchases.filter(it => unrefunded[it.position] > 0)
-    for number, bill in find_bills(kept) { @mark(bill.payments, :bill(bill.cadence, number)) }
+    for number, bill in bills_across(kept.group_by(it => @transactions[it.position].category)) {
+      @mark(bill.payments, :bill(bill.cadence, number), category: bill.category)
+    }
   }
 }
 
@@ -55,8 +60,8 @@ fn Search.find_category_habits(edit self) {
   }
 }
 
-fn Search.mark(edit self, purchases: [Purchase], pattern: Pattern) {
-  for purchase in purchases { @found[purchase.position] = pattern }
+fn Search.mark(edit self, purchases: [Purchase], pattern: Pattern, category: Text? = none) {
+  for purchase in purchases { @found[purchase.position] = Proposal { pattern, category } }
 }
 
 // Groups the purchases that have no pattern yet, and puts each group in order of date.

@@ -1,5 +1,5 @@
 import random
-import ./helpers { books_of, day, due_date, paid, shifted }
+import ./helpers { books_of, day, due_date, paid, paid_every, paid_monthly, shifted }
 import ./kinds { Cadence }
 import ./transaction { Transaction }
 
@@ -19,12 +19,13 @@ fn outline(transactions: [Transaction]) -> List<Text> {
     .sorted()
 }
 
-// Files the payments from this one on under one other category, or each under any.
+// Files the payments from this one on under Bills, or else each under its own category or one of
+// two others.
 fn refile(edit dice: random.Rng, edit payments: [Transaction], from: Int) {
   is_mixed = dice.chance(0.5)
   for edit payment in payments[from..] {
-    payment.category =
-      [payment.category, "Bills", "Other"][if is_mixed { dice.below(3) } else { 1 }]
+    suffix = ["", " bills", " fees"][dice.below(3)]
+    payment.category = if is_mixed { "{payment.category}{suffix}" } else { "Bills" }
   }
 }
 
@@ -53,8 +54,10 @@ test "an established bill is the same, whatever categories its later payments ge
 test "bills that run side by side stay apart, when one ends or either is refiled" (seed: u32) {
   var dice = random.new(seed)
   price = each(60_00, 65_00, 25_00)
-  (first, apart) = (shifted(day("2025-01-01"), dice.below(28)), dice.between(3, 25))
-  var bills = [(first, 60_00, "Water"), (shifted(first, apart), price, "Trash")].map(
+  (due, apart) = (dice.below(28), dice.between(3, 25))
+  (first, second) =
+    (shifted(day("2025-01-01"), due), shifted(day("2025-01-01"), (due + apart) % 28))
+  var bills = [(first, 60_00, "Water"), (second, price, "Trash")].map(
     ((start, cents, category)) => List.filled_by(
       [24, dice.between(4, 24)][dice.below(2)],
       at => paid("{due_date(start, 12, at)}", "City", cents, category: category),
@@ -68,4 +71,84 @@ test "bills that run side by side stay apart, when one ends or either is refiled
   }
 
   expect outline(bills.flatten()) == before
+}
+
+// Each bill's category and number of payments.
+fn bills_in(transactions: [Transaction]) -> List<(Text, Int)> {
+  books_of(transactions).streams
+    .filter(it => it.source.pattern is :bill(_, _))
+    .map(it => (it.source.category, it.entries.size))
+    .sorted()
+}
+
+fn rent_and(later: [(Str, Int)]) -> List<Transaction> {
+  paid_monthly("2026-01-01", "Landlord", List.filled(6, 900_00))
+    + later.map(((date, cents)) => paid("2026-{date}", "Landlord", cents, category: "Rent"))
+}
+
+test "a refiled bill may be late or miss a month, but one payment has to be on its beat in time" {
+  expect bills_in(rent_and([("07-13", 900_00), ("08-01", 900_00)])) == [("Home", 8)]
+  expect bills_in(rent_and([("08-01", 950_00)])) == [("Home", 7)]
+  expect bills_in(rent_and([("07-17", 900_00)])) == [("Home", 6)]
+  expect bills_in(rent_and([("09-01", 900_00), ("10-01", 900_00), ("11-01", 900_00)]))
+    == [("Home", 6), ("Rent", 3)]
+}
+
+test "a refiled payment is within a third of a set price, unless its own price repeats" {
+  expect bills_in(rent_and([("07-01", 1_200_00)])) == [("Home", 7)]
+  expect bills_in(rent_and([("07-01", 1_200_01)])) == [("Home", 6)]
+  expect bills_in(rent_and([("07-01", 1_400_00), ("08-01", 1_400_00)])) == [("Home", 8)]
+}
+
+test "a payment that was refunded in full doesn't carry a bill on" {
+  expect bills_in(rent_and([("07-01", 900_00), ("07-03", -900_00)])) == [("Home", 6)]
+}
+
+test "a partial refund of a refiled payment reduces the bill's category" {
+  expect bills_in(rent_and([("07-01", 900_00), ("07-03", -50_00)])) == [("Home", 8)]
+}
+
+test "a bill comes back from its yearly break under another category, at a new price" {
+  terms =
+    ["2024-09-01", "2025-09-01"].flat_map(it => paid_monthly(it, "School", List.filled(10, 500_00)))
+  expect bills_in(terms + [paid("2026-09-03", "School", 540_00, category: "Kids")])
+    == [("Home", 21)]
+}
+
+test "a bill that changes its rhythm is the same wherever it's refiled" {
+  monthly = paid_monthly("2025-01-10", "Insurer", List.filled(12, 100_00))
+  (days, cents) = each((91, 300_00), (7, 25_00))
+  payments = monthly + paid_every(days, "2026-01-10", "Insurer", List.filled(4, cents))
+  var refiled = copy payments
+  for edit payment in refiled[each(3..16)..] { payment.category = "Insurance" }
+
+  expect books_of(refiled).ordinary() == books_of(payments).ordinary()
+  expect books_of(refiled).streams.map(it => it.entries.size) == [12, 4]
+}
+
+test "shopping in another category joins no subscription, and hides none that's refiled there" (
+  seed: u32,
+) {
+  set_time_limit(120s)
+  var dice = random.new(seed)
+  var fees = paid_monthly(
+    "2025-01-{dice.between(10, 28)}",
+    "Shop",
+    List.filled(dice.between(4, 24), 14_99),
+    category: "Media",
+  )
+  for edit fee in fees[each(fees.size, dice.between(3, fees.size))..] { fee.category = "Home" }
+
+  shopping = List.filled_by(
+    dice.between(50, 100),
+    at => paid("{shifted(day("2025-01-01"), dice.below(730))}", "Shop", 9_00 + at * 25),
+  )
+  expect bills_in(fees + shopping) == [("Media", fees.size)]
+}
+
+test "a bill that starts during another's break, at a price of its own, stays apart" {
+  terms =
+    ["2024-09-01", "2025-09-01"].flat_map(it => paid_monthly(it, "School", List.filled(10, 500_00)))
+  meals = paid_monthly("2025-07-01", "School", List.filled(14, 200_00), category: "Food")
+  expect bills_in(terms + meals) == [("Food", 14), ("Home", 20)]
 }

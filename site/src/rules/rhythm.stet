@@ -89,13 +89,18 @@ fn Bill.explains(self, purchases: [Purchase], middle: Int) -> Bool {
 }
 
 // A bill that comes monthly or less often is due by the calendar, whatever the months' lengths.
-pub fn days_from_due(earlier: Purchase, later: Purchase, cadence: Cadence) -> Int {
+pub fn days_from_due(
+  earlier: Purchase,
+  later: Purchase,
+  cadence: Cadence,
+  periods: Int = 1,
+) -> Int {
   if cadence.times_a_year <= 12
-      and earlier.date.plus_months(12 / cadence.times_a_year) is some(due) {
+      and earlier.date.plus_months(periods * 12 / cadence.times_a_year) is some(due) {
     return time.days_between(due, later.date).abs()
   }
 
-  (earlier.days_until(later) - cadence.period_days()).abs()
+  (earlier.days_until(later) - periods * cadence.period_days()).abs()
 }
 
 pub fn is_on_beat(earlier: Purchase, later: Purchase, cadence: Cadence) -> Bool {

@@ -2,13 +2,12 @@
 import time
 import ./averages { divide }
 import ./breaks { due_after_break }
+import ./kinds { days_of_grace }
 import ./ledger { Entry, Source }
 import ./period { Period, whole_month }
 import ./pricing { Pricing }
 import ./rhythm { are_similar }
 
-// A bill has stopped once it's this overdue.
-const days_of_grace = 40
 const days_away_until_stopped = 90
 
 pub data Stream {
