@@ -1,7 +1,9 @@
 // Finds where a bill changes its rhythm. Each spell is then a bill of its own, with its own price.
 // Purchases are in order of date.
 import ./kinds { Cadence }
-import ./rhythm { Bill, are_similar, bill_among, is_on_beat, neighbors, prices_agree_if_few }
+import ./rhythm {
+  Bill, are_similar, bill_among, has_set_price, is_on_beat, neighbors, prices_agree_if_few,
+}
 import ./seasons { is_far_from }
 import ./transaction { Purchase, without }
 import ./twice_monthly { turn_of_calendar }
@@ -60,14 +62,18 @@ fn could_end(bill: Bill, stray: Purchase) -> Bool {
 
 fn last_change(purchases: [Purchase]) -> Change? {
   // A fee would break a run, and so would leaving out a meter's dearest month.
-  change_between(runs_in(without_odd_prices(purchases)), purchases)
-    else change_between(runs_in(purchases), purchases)
-    else change_of_calendar(purchases)
+  usual = without_odd_prices(purchases)
+  if usual.size < purchases.size and change_between(runs_in(usual), purchases) is some(change) {
+    return change
+  }
+
+  change_between(runs_in(purchases), purchases) else change_of_calendar(purchases)
 }
 
 // Twice a month and every two weeks make one run, so a change between them has to be found within
 // it.
 fn change_of_calendar(purchases: [Purchase]) -> Change? {
+  if not has_set_price(purchases.map(it => it.cents)) { return none }
   change = try change_at(try turn_of_calendar(purchases), purchases)
   are_alike =
     [change.before.cadence, change.after.cadence].all(it => it is :fortnightly | :twice_monthly)
@@ -90,9 +96,8 @@ fn change_between(runs: [Run], purchases: [Purchase]) -> Change? {
     from = try purchases.find(before.payments[0])
     end = try purchases.find(before.payments[before.payments.size - 1])
     start = try purchases.find(after.payments[0])
-    changes = [end - 1, end, end + 1, start, start + 1].filter_map(
-      it => change_at(it, purchases, from: from)
-    )
+    cuts = Set.of([end - 1, end, end + 1, start, start + 1]).keys()
+    changes = cuts.filter_map(it => change_at(it, purchases, from: from))
 
     // A payment that's on both beats goes with the price that it's nearer, or else starts the new.
     return changes.min_by(it => (it.misfit(), it.before.cadence != before.cadence, it.cut))
@@ -133,7 +138,8 @@ fn is_a_change(before: Bill, after: Bill) -> Bool {
 // every two weeks is found as twice a month.
 fn runs_in(purchases: [Purchase]) -> List<Run> {
   var runs = List<Run>()
-  found = Cadence.all.filter(it => it != :fortnightly).flat_map(it => runs_at(it, purchases))
+  days = purchases.map(it => Int(it.date.day_number()))
+  found = Cadence.all.filter(it => it != :fortnightly).flat_map(it => runs_at(it, purchases, days))
   for run in found.sorted_by(it => it.payments[0].date) {
     if edit runs.last() is some(last) and last.cadence == run.cadence {
       last.payments.extend(run.payments)
@@ -145,17 +151,23 @@ fn runs_in(purchases: [Purchase]) -> List<Run> {
   runs
 }
 
-fn runs_at(cadence: Cadence, purchases: [Purchase]) -> List<Run> {
+// `days` has each purchase's date as a number.
+fn runs_at(cadence: Cadence, purchases: [Purchase], days: [Int]) -> List<Run> {
   // A twice-monthly payment is due a month from the last but one.
   (back, beat) = if cadence == :twice_monthly { (2, Cadence.monthly) } else { (1, cadence) }
   least = if cadence.times_a_year > 12 { 4 } else { least_in_a_new_rhythm }
   var runs = List<Run>(), from = 0
   for to in back..=purchases.size {
-    goes_on = purchases.get(to) is some(next)
-      and is_on_beat(purchases[to - back], next, beat)
-      and purchases[to - 1].days_until(next) > cadence.slack_days
+    goes_on = days.get(to) is some(next)
+      and beat.fits(next - days[to - back])
+      and next - days[to - 1] > cadence.slack_days
     if goes_on { continue }
-    if to - from >= least { runs.push(Run { cadence, payments: purchases[from..to] }) }
+    payments = purchases[from..to]
+    if payments.size >= least
+        and (cadence.can_vary or has_set_price(payments.map(it => it.cents))) {
+      runs.push(Run { cadence, payments })
+    }
+
     from = to + 1 - back
   }
 

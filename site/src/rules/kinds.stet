@@ -37,6 +37,10 @@ pub const days_of_grace = 40
 
 pub fn Cadence.period_days(self) -> Int { 365 / @times_a_year }
 
+pub fn Cadence.fits(self, gap_days: Int) -> Bool {
+  (gap_days - @period_days()).abs() <= @slack_days
+}
+
 // How a purchase recurs. A merchant may send several bills, which `number` tells apart. A
 // `category_habit` goes from one merchant to another, as eating out does.
 pub type Pattern = bill(cadence: Cadence, number: Int) | habit | category_habit | one_time

@@ -5,9 +5,15 @@ import ./averages { divide }
 import ./bills { find_bills }
 import ./breaks { due_after_break }
 import ./kinds { Cadence, days_of_grace }
-import ./rhythm { Bill, are_similar, days_from_due, has_set_price, is_on_beat }
+import ./rhythm { Bill, are_similar, bill_among, days_from_due, has_set_price, is_on_beat }
 import ./seasons { follows_a_meter }
 import ./transaction { Purchase, without }
+
+// A category is the merchant's shopping if it had more other purchases than this while a bill ran.
+const most_beside_a_bill = 2
+
+// This many payments can establish a bill of any rhythm.
+const enough_for_any_bill = 6
 
 // A bill counts under the category that established it.
 pub data FiledBill { category: Text, cadence: Cadence, payments: List<Purchase> }
@@ -52,7 +58,11 @@ fn broken_up(bills: [FiledBill], by_category: Map<Text, List<Purchase>>) -> List
   for category, purchases in by_category {
     for first_day in reverse first_days {
       before = purchases.filter(it => it.date < first_day)
-      if before.size == purchases.size { continue }
+      if before.size == purchases.size
+          or bill_among(before.last_items(enough_for_any_bill)) is none {
+        continue
+      }
+
       for bill in filed(category, find_bills(before)) {
         is_known = bills.any(it => it.payments.starts_with(bill.payments))
           or found.any(it => it.payments.starts_with(bill.payments))
@@ -77,23 +87,32 @@ fn FiledBill.with_later_payments(
   own = by_category[@category]
   if without(offered, own).is_empty() { return [] }
 
-  // Shopping is often on the beat by chance, so two in three of what's free in the other categories
-  // have to be timely payments.
-  spells = @search_with(offered, own)
+  // Shopping is often on the beat by chance, so only a set price can be picked out from it.
+  picked = @at_its_price(offered)
+  meanwhile = free.filter(it => @was_paid_near(it))
+  shopping = by_category.filter(
+    (category, purchases) => category != @category
+      and count_shared(purchases, meanwhile) > most_beside_a_bill
+  )
+  spells = @search_with(without(offered, without(shopping.values().flatten(), picked)), own)
+
+  // A category that's new may turn out to be shopping too, unless two in three are timely payments.
   payments = spells.flat_map(it => it.payments)
   joined = without(payments, own)
-  drawn_on = by_category.values().filter(it => share_any(it, joined)).flatten()
+  drawn_on = by_category.values().filter(it => count_shared(it, joined) > 0).flatten()
   timely = joined.count(
     it => @is_continued_by(it) or payments.any(earlier => is_on_beat(earlier, it, @cadence))
   )
-  if spells.size > 1 or timely * 3 >= (free.size - without(free, drawn_on).size) * 2 {
-    return spells
-  }
+  is_convincing = spells.size > 1 or (timely > 0 and timely * 3 >= count_shared(free, drawn_on) * 2)
+  if is_convincing { spells } else { @search_with(picked, own) }
+}
 
-  // Otherwise only a set price can be picked out from it.
+// The purchases that repeat the bill's set price, or each other after a small change to it.
+fn FiledBill.at_its_price(self, purchases: [Purchase]) -> List<Purchase> {
   if not has_set_price(@payments.map(it => it.cents)) { return [] }
-  alike = offered.filter(it => are_similar(it.cents, last.cents))
-  @search_with(alike.filter(it => it.cents == last.cents or @is_repeated(it, alike)), own)
+  price = @payments[@payments.size - 1].cents
+  alike = purchases.filter(it => are_similar(it.cents, price))
+  alike.filter(it => it.cents == price or @is_repeated(it, alike))
 }
 
 // The other purchases, but for those that belong to the bills that run beside this one.
@@ -110,7 +129,7 @@ fn FiledBill.left_by_rivals(self, bills: [FiledBill], purchases: [Purchase]) -> 
 // payments and goes on with some that aren't from its `own` category.
 fn FiledBill.search_with(self, offered: [Purchase], own: [Purchase]) -> List<Bill> {
   spells = find_bills((@payments + offered).sorted_by(it => (it.date, it.cents)))
-    .filter(it => share_any(it.payments, @payments))
+    .filter(it => count_shared(it.payments, @payments) > 0)
   payments = spells.flat_map(it => it.payments)
   joined = without(payments, own)
   goes_on = joined.any(it => spells.size > 1 or @is_continued_by(it, joined))
@@ -148,12 +167,15 @@ fn FiledBill.has_room_for(self, purchase: Purchase) -> Bool {
 }
 
 fn FiledBill.was_paid_near(self, purchase: Purchase) -> Bool {
-  @payments.any(it => it.days_until(purchase).abs() * 2 <= @cadence.period_days())
+  next = @paid_before(purchase).size
+  @payments[max(next - 1, 0)..].first_items(2)
+    .any(it => it.days_until(purchase).abs() * 2 <= @cadence.period_days())
 }
 
 // One payment may be near by chance, where one bill ends and the other begins.
 fn FiledBill.runs_beside(self, other: FiledBill) -> Bool {
-  other.payments.count(it => @was_paid_near(it)) > 1 and not share_any(@payments, other.payments)
+  other.payments.count(it => @was_paid_near(it)) > 1
+    and count_shared(@payments, other.payments) == 0
 }
 
 fn FiledBill.leads_into(self, other: FiledBill) -> Bool {
@@ -187,6 +209,6 @@ fn FiledBill.paid_before(self, purchase: Purchase) -> [Purchase] {
   @payments[..@payments.partition_point(it => it.date < purchase.date)]
 }
 
-fn share_any(some_purchases: [Purchase], others: [Purchase]) -> Bool {
-  without(some_purchases, others).size < some_purchases.size
+fn count_shared(purchases: [Purchase], others: [Purchase]) -> Int {
+  purchases.size - without(purchases, others).size
 }

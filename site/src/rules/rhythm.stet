@@ -104,7 +104,7 @@ pub fn days_from_due(
 }
 
 pub fn is_on_beat(earlier: Purchase, later: Purchase, cadence: Cadence) -> Bool {
-  (earlier.days_until(later) - cadence.period_days()).abs() <= cadence.slack_days
+  cadence.fits(earlier.days_until(later))
 }
 
 // One price could be a rise from the other if it's at most a third higher.

@@ -92,8 +92,7 @@ fn Stream.replaces(self, earlier: Stream) -> Bool {
   if @source.merchant != earlier.source.merchant or cadence == old_cadence { return false }
   last = earlier.last_paid()
   gap = time.days_between(last, @entries[0].date())
-  follows_on = (gap - cadence.period_days()).abs() <= cadence.slack_days
-    and are_similar(@monthly_share, earlier.monthly_share)
+  follows_on = cadence.fits(gap) and are_similar(@monthly_share, earlier.monthly_share)
   wait = max(old_cadence.period_days(), time.days_between(last, earlier.due_back else last))
   gap > 0 and (follows_on or time.days_between(last, @last_paid()) > wait + old_cadence.slack_days)
 }
