@@ -47,9 +47,10 @@ These are **only tested**, as the table's right side is: reading pasted text, th
 
 - **Bills.** A weekly one takes four payments at a set price, a monthly one three, and a yearly one two. The gap between two payments may be off by 2, 7 and 16 days, from 7, 30 and 365. Bills every two weeks count with the weekly ones. Those every three or six months count with the yearly ones, but take three payments, and may shift by 10 and 14 days. At either end of a bill at a set price, a purchase that's off the beat has to be within a third of the payment beside it. A bill has stopped once it's over 40 days overdue.
 - **Several bills from one merchant** are told apart by prices that repeat. Up to three yearly ones are also told apart by their dates, if they're three quarters of its purchases.
-- **A refiled bill.** An established bill goes on when its merchant's next payments keep its rhythm under another category. They join it, and count under its category. One of them has to fall on a beat before the bill has stopped, and for a set price, be within a third of the last or be repeated. The rest are then judged as if they had the bill's category. Bills that run side by side stay apart, and a payment that either could take goes to the one whose price it repeats, or else whose day it's nearer. It has these limits:
+- **A refiled bill.** An established bill goes on when its merchant's next payments keep its rhythm under another category. They join it, and count under its category. One of them has to fall on a beat before the bill has stopped, or a year after it began if it ran for over half of that, and for a set price, be within a third of the last or be repeated. The rest are then judged as if they had the bill's category. Bills that run side by side stay apart, and a payment that either could take goes to the one whose price it repeats, or else whose day it's nearer. It has these limits:
   - A statement can't tell a refiled payment from an unrelated purchase, or a new bill, that begins on the empty beat at a likely price. Those join the bill.
   - Only a set price is picked out from shopping. That's a category that had three other purchases while the bill ran, or where over a third aren't on the beat.
+  - A bill that's refiled while it changes its rhythm may not show the change until the new rhythm is established under one category.
   - Two bills that keep being moved among the same categories can be mixed up, as can two with one price and one day.
 - **A change of rhythm.** Once a bill's latest payments, three at least, would establish another rhythm by themselves, they're a bill of their own. The earlier ones remain a bill at their old rhythm and price, which is listed as stopped. A payment that's on both beats goes with the price that it's nearer, or else starts the new rhythm. It has these limits:
   - A change shows only once each rhythm has three payments in a row on its beat, or four if it's more often than monthly. Between twice a month and every two weeks, it takes twelve payments every two weeks.

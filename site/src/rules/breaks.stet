@@ -19,6 +19,12 @@ pub fn due_after_break(paid: [time.Date], cadence: Cadence) -> time.Date? {
   if is_break { paid[back].plus_months(12) } else { none }
 }
 
+// A bill that has run for over half a year may be taking its first break, and would then be back a
+// year after it began.
+pub fn due_after_first_term(paid: [time.Date]) -> time.Date? {
+  if 365 / 2 < ages_of(paid)[0] < 365 { paid[0].plus_months(12) } else { none }
+}
+
 // Lessons that break for the summer are paid fewer times than their cadence says. It takes a full
 // year to see that, and one payment may be missing only because the dates have shifted.
 pub fn count_in_a_year(paid: [time.Date], cadence: Cadence) -> Int {

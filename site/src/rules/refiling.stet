@@ -3,7 +3,7 @@
 import time
 import ./averages { divide }
 import ./bills { find_bills }
-import ./breaks { due_after_break }
+import ./breaks { due_after_break, due_after_first_term }
 import ./kinds { Cadence, days_of_grace }
 import ./rhythm { Bill, are_similar, bill_among, days_from_due, has_set_price, is_on_beat }
 import ./seasons { follows_a_meter }
@@ -82,8 +82,7 @@ fn FiledBill.with_later_payments(
   by_category: Map<Text, List<Purchase>>,
 ) -> List<Bill> {
   free = @left_by_rivals(bills, by_category.values().flatten())
-  last = @payments[@payments.size - 1]
-  offered = free.filter(it => it.date > last.date or @has_room_for(it))
+  offered = free.filter(it => it.date > @last().date or @has_room_for(it))
   own = by_category[@category]
   if without(offered, own).is_empty() { return [] }
 
@@ -94,7 +93,8 @@ fn FiledBill.with_later_payments(
     (category, purchases) => category != @category
       and count_shared(purchases, meanwhile) > most_beside_a_bill
   )
-  spells = @search_with(without(offered, without(shopping.values().flatten(), picked)), own)
+  found = @search_with(without(offered, without(shopping.values().flatten(), picked)))
+  spells = @spells_in(found, own)
 
   // A category that's new may turn out to be shopping too, unless two in three are timely payments.
   payments = spells.flat_map(it => it.payments)
@@ -104,13 +104,15 @@ fn FiledBill.with_later_payments(
     it => @is_continued_by(it) or payments.any(earlier => is_on_beat(earlier, it, @cadence))
   )
   is_convincing = spells.size > 1 or (timely > 0 and timely * 3 >= count_shared(free, drawn_on) * 2)
-  if is_convincing { spells } else { @search_with(picked, own) }
+  if is_convincing { return spells }
+  in_other_rhythms = found.filter(it => it.cadence != @cadence).flat_map(it => it.payments)
+  @spells_in(@search_with(without(picked, in_other_rhythms)), own)
 }
 
 // The purchases that repeat the bill's set price, or each other after a small change to it.
 fn FiledBill.at_its_price(self, purchases: [Purchase]) -> List<Purchase> {
   if not has_set_price(@payments.map(it => it.cents)) { return [] }
-  price = @payments[@payments.size - 1].cents
+  price = @last().cents
   alike = purchases.filter(it => are_similar(it.cents, price))
   alike.filter(it => it.cents == price or @is_repeated(it, alike))
 }
@@ -121,15 +123,20 @@ fn FiledBill.left_by_rivals(self, bills: [FiledBill], purchases: [Purchase]) -> 
   beside = bills.filter(it => @runs_beside(it))
   rivals =
     beside.filter(it => not @leads_into(it) and not beside.any(other => other.leads_into(it)))
-  without(purchases, @payments + payments_of(rivals))
-    .filter(it => not rivals.any(rival => rival.has_first_call(it, self)))
+  free = without(purchases, @payments + payments_of(rivals))
+  going_on = rivals.filter(rival => free.any(it => rival.is_continued_by(it, free)))
+  free.filter(it => not going_on.any(rival => rival.has_first_call(it, self)))
 }
 
-// What the usual search makes of the bill with these purchases added, if it keeps all of its
-// payments and goes on with some that aren't from its `own` category.
-fn FiledBill.search_with(self, offered: [Purchase], own: [Purchase]) -> List<Bill> {
-  spells = find_bills((@payments + offered).sorted_by(it => (it.date, it.cents)))
-    .filter(it => count_shared(it.payments, @payments) > 0)
+// What the usual search finds if these purchases are put with the bill's.
+fn FiledBill.search_with(self, offered: [Purchase]) -> List<Bill> {
+  find_bills((@payments + offered).sorted_by(it => (it.date, it.cents)))
+}
+
+// What has become of the bill, if it has kept all of its payments and goes on with some that aren't
+// from its `own` category.
+fn FiledBill.spells_in(self, found: [Bill], own: [Purchase]) -> List<Bill> {
+  spells = found.filter(it => count_shared(it.payments, @payments) > 0)
   payments = spells.flat_map(it => it.payments)
   joined = without(payments, own)
   goes_on = joined.any(it => spells.size > 1 or @is_continued_by(it, joined))
@@ -141,8 +148,8 @@ fn FiledBill.search_with(self, offered: [Purchase], own: [Purchase]) -> List<Bil
 fn FiledBill.is_continued_by(self, purchase: Purchase, others: [Purchase] = []) -> Bool {
   if not @has_room_for(purchase) { return false }
   paid = @paid_before(purchase)
-  last = paid[paid.size - 1]
-  is_due = match due_after_break(paid.map(it => it.date), @cadence) {
+  (last, dates) = (paid[paid.size - 1], paid.map(it => it.date))
+  is_due = match due_after_break(dates, @cadence) else due_after_first_term(dates) {
     some(due) if time.days_between(due, purchase.date).abs() <= Cadence.yearly.slack_days => true
     else => @days_off_beat(purchase) <= @cadence.slack_days
       and last.days_until(purchase) <= @cadence.period_days() + days_of_grace
@@ -174,7 +181,9 @@ fn FiledBill.was_paid_near(self, purchase: Purchase) -> Bool {
 
 // One payment may be near by chance, where one bill ends and the other begins.
 fn FiledBill.runs_beside(self, other: FiledBill) -> Bool {
-  other.payments.count(it => @was_paid_near(it)) > 1
+  other.payments[0].date <= @last().date
+    and @payments[0].date <= other.last().date
+    and other.payments.count(it => @was_paid_near(it)) > 1
     and count_shared(@payments, other.payments) == 0
 }
 
@@ -204,6 +213,8 @@ fn FiledBill.days_off_beat(self, purchase: Purchase) -> Int {
 
   offsets.min() else panic("the bill was established by then")
 }
+
+fn FiledBill.last(self) -> Purchase { @payments[@payments.size - 1] }
 
 fn FiledBill.paid_before(self, purchase: Purchase) -> [Purchase] {
   @payments[..@payments.partition_point(it => it.date < purchase.date)]

@@ -152,3 +152,30 @@ test "a bill that starts during another's break, at a price of its own, stays ap
   meals = paid_monthly("2025-07-01", "School", List.filled(14, 200_00), category: "Food")
   expect bills_in(terms + meals) == [("Food", 14), ("Home", 20)]
 }
+
+test "a bill is followed over its first break, if it's back a year after it began" {
+  (count, back, bills) = each((10, "2025-09-01", 1), (10, "2025-10-01", 2), (6, "2025-09-01", 2))
+  first = paid_monthly("2024-09-01", "School", List.filled(count, 500_00))
+  second = paid_monthly(back, "School", List.filled(10, 500_00), category: "Kids")
+  expect bills_in(first + second).size == bills
+}
+
+test "a bill isn't counted twice when it's refiled just after its rhythm has changed" {
+  yearly = paid_every(365, "2023-03-10", "Club", List.filled(4, 120_00))
+  monthly = paid_monthly("2026-04-10", "Club", List.filled(3, 120_00), category: "Fun")
+  expect bills_in(yearly + monthly) == [("Home", 3), ("Home", 4)]
+  expect books_of(yearly + monthly).ordinary().total() == 120_00
+}
+
+test "a bill doesn't pick its price out of a new rhythm in another category" {
+  lessons = paid_every(14, "2025-01-06", "Club", List.filled(20, 50_00))
+  monthly = paid_monthly("2025-10-13", "Club", [50_00, 50_00, 55_00], category: "Fun")
+  expect bills_in(lessons + monthly) == [("Fun", 3), ("Home", 20)]
+}
+
+test "a bill that ended long ago has no call on another's refiled payment" {
+  ended = paid_monthly("2025-01-05", "City", List.filled(4, 60_00), category: "Trash")
+  water = paid_monthly("2025-01-03", "City", List.filled(12, 60_00), category: "Water")
+  expect bills_in(ended + water + [paid("2026-01-05", "City", 60_00)])
+    == [("Trash", 4), ("Water", 13)]
+}
