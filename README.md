@@ -6,13 +6,6 @@ Every month feels unusual. This page finds a household's repeating bills, separa
     stet prove --thorough             # proves the claims
     stet test --thorough --scripts    # runs the tests
 
-## Questions for the owner
-
-The brief doesn't settle these. Each can give a wrong figure with no warning, and every proof below permits it.
-
-1. **Should the preview warn of doubtful rows?** Exports that overlap are counted twice, and $ and € are added together.
-2. **Are these bills?** Payments every four weeks or two months end up a habit. "Rent Jan" and "Rent Feb" are two merchants, and all numbered checks are one. Power at $100, $160 and $210 is one-time (see *Few payments*).
-
 ## Using it
 
 - It opens on a made-up family. **Paste your own** takes rows from a spreadsheet or a bank's CSV, with a date, a merchant, an amount and perhaps a category. They stay in this browser until **Forget mine**. Opening or dropping one or several files replaces the rows in the box.
@@ -20,9 +13,19 @@ The brief doesn't settle these. Each can give a wrong figure with no warning, an
 - Pick a month to see how much of it was timing, prices or real extra spending.
 - With a merchant picked, you can move it to another category, or count it as a habit or as one-time.
 
+## Limits
+
+Each of these can give a wrong figure with no warning, and every proof below permits it. The limits of single rules are given with them, further down.
+
+- Exports that overlap are counted twice.
+- Overdue is measured to the whole statement's last day, so the bills of an account whose export ends months before another's count as stopped.
+- Mixed currencies are added together, as if they were one.
+- Payments every four weeks or two months end up a habit.
+- "Rent Jan" and "Rent Feb" are two merchants, and all numbered checks are one.
+
 ## The rules, and how they're checked
 
-These are **proved**, for every call that returns. The proofs begin with the transactions that were read, and end with the figures that the views are given.
+These are **proved**, for every call that returns. These proofs begin with the transactions that were read, and end with the figures that the views are given.
 
 | What's proved | Where that stops, and tests take over |
 |-|-|
@@ -30,24 +33,26 @@ These are **proved**, for every call that returns. The proofs begin with the tra
 | Every bill has enough payments of its own, whatever else its merchant sold: three for a monthly one, six for twice a month, and the others' as below. None of its payments was refunded in full. The searches only propose bills. This is checked on every call, and one that falls short becomes one-time. | That a bill is found, and that its payments keep its rhythm. |
 | A bill that the search finds with under five payments has a set price, or each price within a third of the next. | That the books give the bill just the payments that were found. |
 | A transaction other than a matched refund counts toward its own category, unless it's a bill's payment. That counts toward the bill's, which one of its payments was filed under. | Following a bill into another category. |
-| A matched refund counts toward the category and the kind of its purchase, which is from the same merchant, on the same day or up to 120 days before. No purchase gets back more than it cost. A refund is left unmatched only if no such purchase has enough left. It goes to a purchase in another category only if it's that one's whole price, or none in its own has enough left. | Which purchase it gets otherwise, and which refund goes first. |
+| A matched refund counts toward the category and the kind of its purchase, which is from the same merchant, on the same day or up to 120 days before. No purchase gets back more than it cost. A refund is left unmatched only if no such purchase has enough left. It goes to a purchase that was filed under another category only if it's that one's whole price, or none under its own has enough left. | Which purchase it gets otherwise, and which refund goes first. |
 | Moving a merchant changes the category of just its transactions. No correction changes a date, a merchant or an amount. | Counting a merchant as a habit, or as one-time. |
-| A bill is in the ordinary month until it's over 40 days overdue or has been replaced, and a merchant's habit until over 90 days away. A bill on its yearly break is due a year after one of its payments. It's replaced only by one from the same merchant, with another rhythm, that began after its last payment. One-time purchases never are. A running bill that has cost the same in each of the twelve months up to its last payment adds just that amount. | That a bill is on its break, and which payment it came back with. Finding a change of rhythm, and whether such a later bill replaces it. What any other bill or habit adds, and the three figures beside the headline. |
+| A bill is in the ordinary month until it's over 40 days overdue or has been replaced, and a merchant's habit until over 90 days away. One-time purchases never are. A bill on its yearly break is due a year after one of its payments. A bill is replaced only by one from the same merchant, with another rhythm, that began after its last payment. A running bill that has cost the same in each of the twelve months up to its last payment adds just that amount. | That a bill is on its break, and which payment it came back with. Finding a change of rhythm, and whether such a later bill replaces it. What any other bill or habit adds, and the three figures beside the headline. |
 | Picks leave just the transactions that fit them all. Each line of the receipt has the ordinary month that picking it gives. Its rhythms, its categories and its merchants each add up to its total. A list keeps its other lines when one is picked, and then adds up to the total without that pick. | The lines' order, and their one-time averages. Those aren't in the total, and each is rounded by itself. |
 | In a month as it was paid, each kind has just its own transactions of that month. Spreading the bills out changes its total by just the timing. Every transaction is between the first and last days shown. | That each month between those days has a bar, and each kind's part once bills are spread out. |
 | An ordinary month, timing, prices and extra spending add up to what a month cost, and the lines under each of the three add up to it. Only a bill is ever put down to prices. | How the difference is otherwise divided among the three. No proof limits how much of it is timing. |
+
+One thing is proved about reading: the transactions and the rows that are left out add up to the number of rows that the text was split into, headers aside. The preview names the first 50 that are left out, and counts the rest.
 
 It's also proved that the page runs **Forget mine** only after a yes, which assumes that Stet's page runtime keeps to its model. That this erases them is only tested. The build refuses any Stet code that would send a request, or load or link to an address (package.stet). That doesn't cover the style sheets or index.html.
 
 These are **checked at run time**: a total that's too large for 64 bits stops the calculation rather than wrapping around, and so does a bill or a merchant's habit with no purchase.
 
-These are **only tested**, as the table's right side is: reading pasted text, the calendar, saving, passing the right transactions and picks to the rules, and everything that's drawn. Statements drawn at random test that a bill which keeps its rhythm loses no payment to the seasons, that twice a month is told from every two weeks, and that money that's filed as income, or under nothing, lowers spending only as a matched refund. They also test that the chart and the calendar have each transaction once, that the rows' order changes no kind or category, that one merchant's bills are kept apart, that a pause isn't timing, and that transactions written out in banks' various ways are read back the same. The page tests compare the page with a small household that was worked out by hand. The searches have been tried on made-up statements only, and they can be wrong: two similar purchases that happen to be a year apart look like a yearly bill, and a few months of fairly regular visits at one price can look like a twice-monthly one.
+These are **only tested**, as the table's right side is: reading pasted text, the calendar, saving, passing the right transactions and picks to the rules, and everything that's drawn. Statements drawn at random test that a bill which keeps its rhythm loses no payment to the seasons, that twice a month is told from every two weeks, and that what could be income lowers spending only as a matched refund. They also test that the chart and the calendar have each transaction once, that the rows' order changes no kind or category, that one merchant's bills are kept apart, that a pause isn't timing, that a bill is the same whatever its later payments are filed under, that just the new rhythm counts after a change, that a bill runs through its yearly break, that just the last few rows after a long silence are left out, and that transactions written out in banks' various ways are read back the same. The page tests compare the page with a small household that was worked out by hand. The searches have been tried on made-up statements only, and they can be wrong: two similar purchases that happen to be a year apart look like a yearly bill, and a few months of fairly regular visits at one price can look like a twice-monthly one, or like a change of rhythm.
 
 ## What was decided where the brief is silent
 
 - **Bills.** A weekly one takes four payments at a set price, a monthly one three, and a yearly one two. The gap between two payments may be off by 2, 7 and 16 days, from 7, 30 and 365. Bills every two weeks count with the weekly ones. Those every three or six months count with the yearly ones, but take three payments, and may shift by 10 and 14 days. At either end of a bill at a set price, a purchase that's off the beat has to be within a third of the payment beside it. A bill has stopped once it's over 40 days overdue.
-- **Several bills from one merchant** are told apart by prices that repeat. Up to three yearly ones are also told apart by their dates, if they're three quarters of its purchases.
-- **A refiled bill.** An established bill goes on when its merchant's next payments keep its rhythm under another category. They join it, and count under its category. One of them has to fall on a beat before the bill has stopped, or a year after it began if it ran for over half of that, and for a set price, be within a third of the last or be repeated. The rest are then judged as if they had the bill's category. Bills that run side by side stay apart, and a payment that either could take goes to the one whose price it repeats, or else whose day it's nearer. It has these limits:
+- **Several bills from one merchant** are told apart by prices that repeat. Up to three yearly ones are also told apart by their dates, if they're three quarters of its purchases. A metered bill has no such price, so it can lose a payment or two to another bill in its category.
+- **A refiled bill.** An established bill goes on when its merchant's next payments keep its rhythm under another category. They join it, and count under its category. One of them has to fall on a beat before the bill has stopped, or when it's due back from a break. A bill that has run for over six months may be back from its first break a year after it began. For a set price, that payment also has to be within a third of the last, or be repeated a beat later. The rest are then judged as if they had the bill's category. Bills that run side by side stay apart, and a payment that either could take goes to the one whose price it repeats, or else whose day it's nearer. It has these limits:
   - A statement can't tell a refiled payment from an unrelated purchase, or a new bill, that begins on the empty beat at a likely price. Those join the bill.
   - Only a set price is picked out from shopping. That's a category that had three other purchases while the bill ran, or where over a third aren't on the beat.
   - A bill that's refiled while it changes its rhythm may not show the change until the new rhythm is established under one category.
@@ -67,7 +72,8 @@ These are **only tested**, as the table's right side is: reading pasted text, th
 - **A yearly break.** A bill that took its yearly break at this time last year is next due a year after the day that it came back, and stops once it's over 40 days overdue from then. "At this time" means that its last payment is no more than 16 days short of a year after the last one before that break, and the break has to be one that the ordinary month counts. A statement can't tell a break from an end, so a child's last term of preschool counts until the autumn, and a first break, or one that starts a month early, counts as a stop.
 - **A pause** is when a bill goes over 40 days overdue and is then paid again. Its empty months are less spending and not timing, unless the ordinary month counts them as its yearly break.
 - **Prices** take in a metered bill's seasons, and a habit that costs more is extra spending, since a statement doesn't show quantities.
-- **Refunds** count in the month that they arrive, and between months they're timing. One with no matching purchase is one-time, in its own category. A purchase that gets all its money back, in one refund or several, is never a bill's payment. It's a habit's or one-time as any other purchase is, along with its refunds, and to the bill it's a missed payment. Those of a whole price are matched first, and then the rest, each in order of date and then the largest first. Of the purchases that have room for it, each prefers those in its own category, then the latest, and of one day's, the largest. So the order of the rows doesn't decide what's matched.
+- **Refunds** count in the month that they arrive, and between months they're timing. One with no matching purchase is one-time, in its own category. Those of a whole price are matched first, and then the rest, each in order of date and then the largest first. Of the purchases that have room for it, each prefers those in its own category, then the latest, and of one day's, the largest. So the order of the rows doesn't decide what's matched. The categories are those of the rows, once blanks are filled in, so **File it under** can change a match, and even leave one unmatched.
+- **A purchase that gets all its money back,** in one refund or several, is never a bill's payment. It's a habit's or one-time as any other purchase is, along with its refunds, and to the bill it's a missed payment.
 - **With no header,** the merchant is the first column of words, and the amount is the first column of numbers, going by most of the rows. Plain whole numbers before the merchant are passed over as references, if another number follows.
 - **Names.** Merchants are the same whatever their capitals, punctuation, reference numbers and dates, and categories whatever their capitals. A row with no category takes its merchant's earliest, or else one is guessed from the name.
 - **Money in** is an amount that's marked CR, is in a column for credits, or has a debit-or-credit column or a type beside it that says so (Credit, Deposit, Refund or Return). Of the other amounts, the commoner sign is spending, unless you choose one.
