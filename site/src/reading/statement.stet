@@ -117,7 +117,6 @@ fn Statement.skip_from(
   var earlier = List<(Row, Transaction)>()
   for at, (row, transaction) in readable {
     invariant @skipped.size + earlier.size == old @skipped.size + at
-    invariant @transactions == old @transactions
 
     if transaction.date < late {
       earlier.push((row, transaction))

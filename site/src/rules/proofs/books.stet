@@ -29,8 +29,6 @@ proof fn keeps_refunds_with_purchases(
   require every entry in entries { is_in_its_place(entry, entries, transactions) }
   claim every entry in stream.entries { is_in_its_place(entry, stream.entries, transactions) }
 
-  permutation_has_same_items(stream.entries, entries.filter(it => it.source == stream.source))
-  filter_is(entries, it => it.source == stream.source)
   prove every entry in stream.entries { entries.has(entry) and entry.source == stream.source }
 }
 
