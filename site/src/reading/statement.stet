@@ -100,11 +100,16 @@ fn sort_out(rows: [Row], conventions: Conventions) -> Statement {
 // What isn't matched takes nothing from a purchase, so the ledger finds the same matches without
 // it.
 fn income_among(readable: [(Row, Transaction)]) -> List<Bool> {
-  matches = match_refunds(readable.map(it => it.1)).matches
-  List.filled_by(
-    readable.size,
-    at => could_be_income(readable[at].0, readable[at].1) and not matches.has(at),
-  )
+  var is_income = readable.map(((row, transaction)) => could_be_income(row, transaction))
+
+  // Of two that are otherwise alike, what's surely a refund goes first, however the rows are
+  // ordered.
+  order = List.filled_by(readable.size, at => at).sorted_by(at => is_income[at])
+  for matched, _ in match_refunds(order.map(at => readable[at].1)).matches {
+    is_income[order[matched]] = false
+  }
+
+  is_income
 }
 
 // Lists the rows from this date on, and returns the others.

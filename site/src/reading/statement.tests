@@ -97,13 +97,16 @@ test "money that's filed as income is kept just when it's the matched refund of 
 
   // Nothing else is left out, and what's left out is listed.
   var kept = List<Transaction>(), listed = List<(Int, Problem)>()
-  for at, entry in classify(rows) {
+  respelled = rows.map(row => {
+    first = rows.first_where(it => it.category.equals_no_case_ascii(row.category)) else row
+    Transaction { ..row, category: first.category }
+  })
+
+  for at, entry in classify(respelled) {
     if entry.cents() < 0 and categories[2..].has(rows[at].category) and entry.refund_of is none {
       listed.push((at + 1, :not_spending))
     } else {
-      first =
-        rows.first_where(it => it.category.equals_no_case_ascii(rows[at].category)) else rows[at]
-      kept.push(Transaction { ..rows[at], category: first.category })
+      kept.push(entry.transaction)
     }
   }
 
@@ -312,4 +315,11 @@ test "a late refund that's left out doesn't keep a purchase from an earlier one"
   statement = Pasted { text }.read()
   expect statement.transactions.last()?.cents == -15_00
   expect statement.skipped.map(it => (it.line, it.problem)) == [(12, :late_date)]
+}
+
+test "of two like rows that one purchase has room for, the one that's a refund gets it" {
+  (blank, filed) = ("2026-01-09,Shop,-40,", "2026-01-09,Shop,-40,Toys")
+  text = "2026-01-05,Shop,40,Toys\n{each("{blank}\n{filed}", "{filed}\n{blank}")}"
+  expect Pasted { text, spending_sign: :positive }.read().transactions.map(it => it.cents)
+    == [40_00, -40_00]
 }
