@@ -13,6 +13,9 @@ const least_in_a_new_rhythm = 3
 // Twice a month can pass for every two weeks, for fewer payments than this.
 const least_to_rule_out_the_calendar = 12
 
+// That's the payments of February and March.
+const most_that_fit_both = 4
+
 // The purchases from the one at `cut` on make up the bill `after`.
 data Change { cut: Int, before: Bill, after: Bill }
 
@@ -74,10 +77,20 @@ fn last_change(purchases: [Purchase]) -> Change? {
 // it.
 fn change_of_calendar(purchases: [Purchase]) -> Change? {
   if not has_set_price(purchases.map(it => it.cents)) { return none }
-  change = try change_at(try turn_of_calendar(purchases), purchases)
-  are_alike =
-    [change.before.cadence, change.after.cadence].all(it => it is :fortnightly | :twice_monthly)
-  if are_alike { change } else { none }
+  turn = try turn_of_calendar(purchases)
+
+  // Payments around the turn may fit both, so a new price there is the better sign.
+  new_prices = List
+    .filled_by(purchases.size - 1, at => at + 1)
+    .filter(
+      at => (at - turn).abs() <= most_that_fit_both
+        and purchases[at].cents != purchases[at - 1].cents
+    )
+  (new_prices + [turn, turn + 1, turn - 1])
+    .filter_map(it => change_at(it, purchases))
+    .first_where(
+      change => [change.before, change.after].all(it => it.cadence is :fortnightly | :twice_monthly)
+    )
 }
 
 // Keeps the purchases that cost about as much as another that's one or two places away.

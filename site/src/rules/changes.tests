@@ -122,3 +122,15 @@ test "a metered bill that began beside another isn't cut where that one ends" {
   expect summary(spell(day("2025-01-06"), :weekly, 20, 20_00) + water)
     == ["weekly 20: 0", "monthly 12: 5566"]
 }
+
+test "February's payments, which fit every two weeks too, go by their price" {
+  fortnightly = spell(day("2025-08-02"), :fortnightly, 13, 624_00)
+  twice_monthly = spell(day("2026-02-01"), :twice_monthly, 12, 676_00)
+  expect summary(fortnightly + twice_monthly) == ["fortnightly 13: 0", "twice_monthly 12: 135200"]
+}
+
+test "the twelfth payment every two weeks counts, though it's on one of the new days" {
+  fortnightly = spell(day("2013-11-03"), :fortnightly, 12, 600_00)
+  expect summary(fortnightly + spell(day("2014-04-20"), :twice_monthly, 13, 600_00))
+    == ["fortnightly 12: 0", "twice_monthly 13: 120000"]
+}

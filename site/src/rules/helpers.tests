@@ -145,5 +145,7 @@ pub fn without_late_rows(rows: [Transaction]) -> List<Transaction> {
 pub fn due_date(start: time.Date, times_a_year: Int, number: Int) -> time.Date {
   if times_a_year > 24 { return shifted(start, 364 / times_a_year * number) }
   month = start.plus_months(number * 12 / times_a_year) else panic("that's too far ahead")
-  shifted(month, if times_a_year == 24 { number % 2 * 14 } else { 0 })
+  if times_a_year < 24 or number % 2 == 0 { return month }
+  if start.day <= 14 { return month.with_day(start.day + 14) }
+  (month.plus_months(1) else panic("that's too far ahead")).with_day(start.day - 14)
 }
