@@ -8,17 +8,19 @@ Every month feels unusual. This page finds a household's repeating bills, separa
 
 ## Using it
 
-- It opens on a made-up family. **Paste your own** takes rows from a spreadsheet or a bank's CSV, with a date, a merchant, an amount and perhaps a category. They stay in this browser until **Forget mine**. Opening or dropping one or several files replaces the rows in the box.
+- It opens on a made-up family. **Paste your own** takes rows from a spreadsheet or a bank's CSV, with a date, a merchant, an amount and perhaps a category. Opening or dropping files adds to what's there. The rows, and all that you name or choose, stay in this browser until **Forget mine**.
+- The preview shows each export, and lets you name its account, say which sign its spending has, or remove it.
 - Pick a rhythm, a category or a merchant to narrow the receipt, the chart, the calendar and the tables.
 - Pick a month to see how much of it was timing, prices or real extra spending.
-- With a merchant picked, you can move it to another category, or count it as a habit or as one-time.
+- With a merchant picked, the box beside the picks moves it to another category, or counts it as a habit, as one-time or as not spending.
+- **What's left out** lists every row that isn't counted. From there you can bring a merchant back, or undo a transfer.
 
 ## Limits
 
 Each of these can give a wrong figure with no warning, and every proof below permits it. The limits of single rules are given with them, further down.
 
-- Exports that overlap are counted twice.
-- Overdue is measured to the whole statement's last day, so the bills of an account whose export ends months before another's count as stopped.
+- Two accounts whose exports have the same header, or none, are one account until you rename one. Until then, no transfer between them is found, and their like rows are taken for repeats.
+- A savings account's commoner sign is often its deposits', so it may need its **Spending is** chosen.
 - Mixed currencies are added together, as if they were one.
 - Payments every four weeks or two months end up a habit.
 - "Rent Jan" and "Rent Feb" are two merchants, and all numbered checks are one.
@@ -77,9 +79,29 @@ These are **only tested**, as the table's right side is: reading pasted text, th
 - **With no header,** the merchant is the first column of words, and the amount is the first column of numbers, going by most of the rows. Plain whole numbers before the merchant are passed over as references, if another number follows.
 - **Names.** Merchants are the same whatever their capitals, punctuation, reference numbers and dates, and categories whatever their capitals. A row with no category takes its merchant's earliest, or else one is guessed from the name.
 - **Money in** is an amount that's marked CR, is in a column for credits, or has a debit-or-credit column or a type beside it that says so (Credit, Deposit, Refund or Return). Of the other amounts, the commoner sign is spending, unless you choose one.
-- **Several accounts** can be pasted one under another. Each is read by its own header, and the sign is worked out for each different header. They have to share a separator and an order of day and month.
-- **Dated long after the rest** are the latest transactions, three at most, if at least ten come before them, and the silence between is over 40 days and over three times any earlier one. Rows that are left out anyway, such as pay, play no part in that. A statement can't tell a mistyped date from a true one, so a real payment after such a silence is left out too, even a bill's. A fourth late row is kept with the others, and a year that's mistyped backward is kept, and makes an earlier silence.
-- **Rows left out** are counted and explained before you confirm. They're those that can't be read, those dated over ten years from the middle one or long after the rest, those whose category is a transfer, a card payment or pay, and money in from someone who was never paid, unless it's called a refund. Those categories are Transfer (also Bank, Internal, In or Out), Card payment, Credit card payment, Salary and Paycheck, and for money in, Pay, Payroll and Wages. Money in whose category has the word "income" is kept only if it's matched to a purchase as its refund, whole or partial, and is otherwise listed as income. So is money in whose row has no category, unless its description or its type calls it a refund. Pay that happens to fit a recent purchase from the same shop is therefore taken for its refund. A transfer out with no such category counts as spending, and identical rows are all kept. A statement has one currency: $, € or £.
+- **Dated long after the rest** are the latest transactions, three at most, if at least ten come before them, and the silence between is over 40 days and over three times any earlier one. Rows that are left out anyway, such as pay, repeats, transfers and merchants that aren't spending, play no part in that. A statement can't tell a mistyped date from a true one, so a real payment after such a silence is left out too, even a bill's. A fourth late row is kept with the others, and a year that's mistyped backward is kept, and makes an earlier silence.
+- **Rows left out** are counted and explained before you confirm. They're those that can't be read, those dated over ten years from the middle one or long after the rest, those whose category is a transfer, a card payment or pay, and money in from someone who was never paid, unless it's called a refund. Those categories are Transfer (also Bank, Internal, In or Out), Card payment, Credit card payment, Salary and Paycheck, and for money in, Pay, Payroll and Wages. Money in whose category has the word "income" is kept only if it's matched to a purchase as its refund, whole or partial, and is otherwise listed as income. So is money in whose row has no category, unless its description or its type calls it a refund. Pay that happens to fit a recent purchase from the same shop is therefore taken for its refund. Money out with no such category and no partner counts as spending, and one export's identical rows are all kept. A statement has one currency: $, € or £.
+
+## Several accounts
+
+Three things must always hold. Giving an account the same export twice changes no figure. A transfer is two rows of the same amount, out of one account and into another, and no row is in two. Every row is counted once or listed as left out, and the kinds add up to the cent.
+
+Repeats are taken out first, then transfers, and then the rows that are left are read as one statement. So bills, habits and refunds are found across all accounts.
+
+- **Exports.** Each file, and each run of rows under a header, is an export. A title above the first header goes with that export. Each file is read by itself, but exports in one box or one file have to share a separator, and rows with no header that are pasted under others become part of their export. The dates and the spending in the preview are the export's own, and its spending is what's counted from it, so the exports add up to the total.
+- **Accounts.** Exports with the same name, whatever its capitals, are one account. A new export starts with the name of one that has the same header, or likewise none. Of several, that's the one that it shares most rows with, or else the first. If they share a row, it starts with that one's **Spending is** too. An export keeps its name and choices while its rows are edited.
+- **Work it out.** The commoner sign is counted over the exports with the same account and header, without their repeats. An export's order of day and month goes by its own dates. If those read either way, it goes by its account's other exports, and then by the others in its box or file. Choosing **Dates** sets it for every export.
+- **Repeats.** Within an account, rows with the same date, description and amount count only as often as the one export that has most of them. Descriptions have to match exactly, so a row that the bank has since reworded or redated counts twice. Two exports can't show that a like purchase in each was really two, so it counts once. Where the copies differ, one that has a category is kept, and of two categories, the first in the alphabet.
+- **Transfers.** Money out of one account and the same amount into another, at most five days apart in either order, are a transfer, and neither is spending. The money in must have "payment", "pmt", "autopay", "transfer" or "xfer" within its description, category or type, and none of those may have "refund", "return" or "reversal". Rows that their category leaves out pair too. Where rows compete, money out that also has such a word goes first, then the closest dates, then the earliest, and then the descriptions' order in the alphabet. It has these limits:
+  - A purchase can't be told from a payment of the same amount that came from an account that isn't here. Undo that transfer.
+  - A transfer with a fee taken out, or one that's paid in two parts, isn't found.
+  - The best pair is taken first, even if another choice would have made two.
+- **An undone transfer's** two rows are treated as any others, and don't pair with anything else, even in an export that's added later. **Pair them again** takes back every undo.
+- **Not spending.** Such a merchant's transactions, refunds included, leave every figure, and the months shown too. Its rows still pair as transfers, and money in that was left out as income is still listed as that.
+- **An account that ends early.** An account's last day is that of its last transaction, or the month's end if that's within four days. If it's over 40 days before the statement's, the bills and habits last paid from it are judged and averaged as if the statement ended then. What they'd have cost since is put down to timing, as the missing part of a month is. A category's habit is one habit, and goes by its latest purchase. What was last paid from two accounts on one day goes by the one that ends later. **Nothing since** turns all this off for that account, until it's unticked. It has these limits:
+  - Transfers and income aren't transactions, so an account that has only had those lately seems to have ended, and one that has nothing else has no last day.
+  - One later transaction, even a mistyped one, moves an account's last day. Months that are missing before an account's first export, or between two, aren't noticed.
+  - One-time purchases are still averaged over the whole statement.
 
 ## The code
 
