@@ -4,7 +4,8 @@ import storage
 import unicode
 import ./reading/categories { usual_categories }
 import ./reading/merchants { merchant_key }
-import ./reading/statement { Pasted, Statement }
+import ./reading/pasted { Pasted }
+import ./reading/statement { Statement }
 import ./rules/books { Books }
 import ./rules/corrections { Correction, Corrections }
 import ./rules/focus { Focus }

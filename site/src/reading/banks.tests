@@ -2,8 +2,9 @@
 import random
 import ../rules/helpers { day, draw_statement, shifted, without_late_rows }
 import ../rules/transaction { Transaction }
-import ./rows { read_rows }
-import ./statement { Pasted, Problem, Statement }
+import ./pasted { Pasted }
+import ./rows { read_runs }
+import ./statement { Problem }
 
 data Column { heading: Text, cells: List<Text> }
 
@@ -105,12 +106,12 @@ test "several exports, one under another, give all that each gives alone" (seed:
     // Two banks with the very same header are taken to agree about signs.
     note = Column { heading: "Note {account}", cells: List.filled(own.size, "") }
     exports.push(exported(draw_columns(edit dice, own) + [note]))
-    rows.append(own)
+    rows.append(own.map(it => Transaction { ..it, account }))
   }
 
   statement = Pasted { text: exports.join("\n") }.read()
   kept = without_late_rows(rows)
-  expect statement == Statement { transactions: kept, skipped: statement.skipped }
+  expect statement.transactions == kept and statement.currency == "$"
   expect statement.skipped.map(it => it.problem)
     == List.filled(rows.size - kept.size, Problem.late_date)
 }
@@ -199,6 +200,6 @@ test "between tabs, any number of commas stay in their cells" (seed: u32) {
 
   amounts = by_direction(rows, "", "#", "-#").cells
   lines = List.filled_by(rows.size, at => "{rows[at].date}\t{rows[at].merchant}\t{amounts[at]}")
-  expect read_rows(lines.join("\n")).map(it => (it.description, it.cents))
+  expect read_runs(lines.join("\n"))[0].rows.map(it => (it.description, it.cents))
     == rows.map(it => (it.merchant, some(it.cents)))
 }

@@ -113,7 +113,7 @@ fn Role.closest(self, headings: [Text]) -> Int? {
   none
 }
 
-fn is_date(cell: Text) -> Bool {
+pub fn is_date(cell: Text) -> Bool {
   read_date(cell, :month_first) is not none or read_date(cell, :day_first) is not none
 }
 

@@ -22,9 +22,10 @@ pub fn read_date(cell: Str, order: DateOrder) -> time.Date? {
   if is_day_first { date_of(third, second, first) } else { date_of(third, first, second) }
 }
 
-// Dates are taken to have the month first, unless more of them read with the day first.
-pub fn guess_order(cells: [Text]) -> DateOrder {
-  if fit(cells, :day_first) > fit(cells, :month_first) { :day_first } else { :month_first }
+// The order in which more of the dates can be read, if there is one.
+pub fn order_shown_by(cells: [Text]) -> DateOrder? {
+  lead = fit(cells, :day_first) - fit(cells, :month_first)
+  if lead == 0 { none } else if lead > 0 { :day_first } else { :month_first }
 }
 
 fn fit(cells: [Text], order: DateOrder) -> Int {

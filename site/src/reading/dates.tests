@@ -25,9 +25,9 @@ test "what isn't a date is refused" {
 }
 
 test "one date past the twelfth settles the order" {
-  expect guess_order(["01/02/2026", "13/02/2026"]) == :day_first
-  expect guess_order(["01/02/2026", "02/13/2026"]) == :month_first
-  expect guess_order(["01/02/2026"]) == :month_first
+  expect order_shown_by(["01/02/2026", "13/02/2026"]) == :day_first
+  expect order_shown_by(["01/02/2026", "02/13/2026"]) == :month_first
+  expect order_shown_by(["01/02/2026"]) is none
 }
 
 test "no amount with a thousands mark is a date" {

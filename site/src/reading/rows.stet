@@ -2,7 +2,7 @@
 import csv
 import unicode
 import ./amounts { read_cents }
-import ./columns { Columns }
+import ./columns { Columns, is_date }
 
 pub type Unreadable = no_columns | broken_quote(line: Int)
 
@@ -20,26 +20,56 @@ pub data Row {
   has_split_amount: Bool,
 }
 
-data Cells { line: Int, cells: List<Text>, is_split_at_commas: Bool }
+// The rows under one header, or under none. It has the text's lines from `start` up to `end`.
+pub data Run { header: Text = "", start: Size = 1, end: Size? = none, rows: List<Row> = [] }
 
-pub fn read_rows(text: Str) -> List<Row> {
+data Cells { line: Size, cells: List<Text>, is_split_at_commas: Bool }
+
+pub fn read_runs(text: Str) -> List<Run> {
   lines = split_into_cells(text)
   var columns = lines.filter_map(it => Columns.from_header(it.cells)).first()
     else Columns.from_rows(lines.map(it => it.cells))
     else fail Unreadable.no_columns
 
-  // Each account's export may bring a header of its own.
-  var rows = List<Row>(), header = ""
+  var runs = List<Run>(), run = Run {}
   for line in lines {
     if Columns.from_header(line.cells) is some(next) {
-      (columns, header) = (next, line.cells.join(","))
+      // A title above the first header isn't an export of its own.
+      if not run.header.is_empty()
+          or run.rows.any(it => is_date(it.date) and it.cents is not none) {
+        run.end = line.line
+        runs.push(replace(edit run, Run { start: line.line }))
+      }
+
+      (columns, run.header) = (next, line.cells.join(","))
     } else {
-      rows.push(line.row(columns, header))
+      run.rows.push(line.row(columns, run.header))
     }
   }
 
-  rows
+  runs.push(run)
+  runs
 }
+
+// Returns the rest of the text that this run was read from.
+pub fn Run.cut_from(self, text: Str) -> Text {
+  lines = text.split(if text.has('\n') { '\n' } else { '\r' }).list()
+  after = lines[(@end else lines.size + 1) - 1..]
+  (lines[..@start - 1].list() + after.list()).join("\n")
+}
+
+pub fn Run.is_same_as(self, other: Run) -> Bool {
+  @header == other.header
+    and @rows.size == other.rows.size
+    and @rows.map(Row.gist) == other.rows.map(Row.gist)
+}
+
+pub fn Run.count_shared(self, other: Run) -> Int {
+  theirs = Set.of(other.rows.map(Row.gist))
+  @rows.count(it => theirs.has(it.gist()))
+}
+
+fn Row.gist(self) -> (Text, Text, Int?) { (@date, @description, @cents) }
 
 fn split_into_cells(text: Str) -> List<Cells> {
   separator: csv.Separator = if is_from_a_spreadsheet(text) {

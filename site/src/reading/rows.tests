@@ -1,5 +1,7 @@
+fn rows_of(text: Str) -> List<Row> { read_runs(text).flat_map(it => it.rows) }
+
 fn summary(text: Str) -> List<Text> {
-  read_rows(text).map(row => {
+  rows_of(text).map(row => {
     mark = if row.is_credit { " in" } else { "" }
     "{row.line}: {row.date} {row.description} [{row.category}] {row.cents else 0}{mark}"
   })
@@ -25,13 +27,13 @@ test "rows with no header are recognized by what's in them" {
 
 test "a thousands comma that splits an amount is noticed" {
   header = each("", "date,merchant,amount\n", "date,merchant,amount,category\n")
-  expect read_rows("{header}2026-01-01,Rent,1,200.00")[0].has_split_amount
-  expect not read_rows("date,merchant,amount,balance\n2026-01-01,Gum,1,200.00")[0].has_split_amount
+  expect rows_of("{header}2026-01-01,Rent,1,200.00")[0].has_split_amount
+  expect not rows_of("date,merchant,amount,balance\n2026-01-01,Gum,1,200.00")[0].has_split_amount
 }
 
 test "text that isn't a table of transactions is refused" {
-  expect read_rows(each("", "Dear Sam, hello", "a,b,c\n1,2,3")) fails Unreadable.no_columns
-  expect read_rows("2026-01-05,Deli,4\n2026-01-06,\"Gym,40") fails Unreadable.broken_quote(2)
+  expect read_runs(each("", "Dear Sam, hello", "a,b,c\n1,2,3")) fails Unreadable.no_columns
+  expect read_runs("2026-01-05,Deli,4\n2026-01-06,\"Gym,40") fails Unreadable.broken_quote(2)
 }
 
 test "a column that's about something else isn't taken for the one that its heading mentions" {

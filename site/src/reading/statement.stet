@@ -1,14 +1,14 @@
-// Reads pasted text as transactions. A row that isn't one is listed, with the reason.
-import json { Json }
+// Reads exports as transactions. A row that isn't one is listed, with the reason.
 import time
 import unicode
 import ../rules/refunds { match_refunds }
 import ../rules/transaction { Transaction }
-import ./amounts { currency_signs }
 import ./categories { guess_category, usual_categories }
-import ./dates { DateOrder, guess_order, read_date }
+import ./dates { DateOrder }
+import ./exports { Export }
+import ./lines { Line, by_account, lines_of }
 import ./merchants { letters_of, mentions_refund, merchant_key, merchant_name }
-import ./rows { Row, read_rows }
+import ./rows { Row }
 import ./silences { first_late_date }
 
 // A mistyped year would stretch the chart over decades, and make every bill look long stopped.
@@ -23,13 +23,6 @@ const not_spending: List<Text> = [
 // These are pay only when they come in, since a nanny's wages are spending.
 const pay: List<Text> = ["pay", "payroll", "wage"]
 
-pub type Sign = positive | negative
-pub Sign is Json
-
-// What was pasted. A choice that's none is worked out from the text.
-pub data Pasted { text: Text = "", date_order: DateOrder? = none, spending_sign: Sign? = none }
-pub Pasted is Json
-
 pub table Problem | message: Str {
   date            | "its date can't be read"
   far_date        | "its date is more than ten years from most of the others"
@@ -40,37 +33,39 @@ pub table Problem | message: Str {
   not_spending    | "it looks like income or a transfer"
 }
 
-pub data Skipped { key line: Int, description: Text, problem: Problem }
+pub data Skipped { export: Int = 0, line: Int, description: Text, problem: Problem }
+
+pub data Account { name: Text }
 
 pub data Statement {
+  accounts: List<Account> = [],
   transactions: List<Transaction> = [],
   skipped: List<Skipped> = [],
   currency: Text = "$",
 }
 
-pub fn Pasted.read(self) -> Statement {
-  rows = read_rows(@text)
+pub fn Statement.of(exports: [Export], date_order: DateOrder?) -> Statement {
+  lines = lines_of(exports, date_order)
   Statement {
-    ..sort_out(rows, Conventions.of(rows, self)),
-    currency: currency_signs.max_by(sign => (@text.split_text(sign).list().size, sign == "$"))
-      else "$",
+    ..sort_out(lines, Conventions.of(lines)),
+    accounts: by_account(exports).map(own => Account { name: exports[own[0]].account_name() }),
   }
 }
 
-fn sort_out(rows: [Row], conventions: Conventions) -> Statement {
+fn sort_out(lines: [Line], conventions: Conventions) -> Statement {
   // No row is dropped without a word.
-  claim result.transactions.size + result.skipped.size == rows.size
+  claim result.transactions.size + result.skipped.size == lines.size
 
-  var statement = Statement {}, readable = List<(Row, Transaction)>()
-  for at, row in rows {
+  var statement = Statement {}, readable = List<(Line, Transaction)>()
+  for at, line in lines {
     invariant statement.transactions.is_empty() and statement.skipped.size + readable.size == at
 
-    transaction = conventions.transaction(row) catch problem {
-      statement.skip(row, problem)
+    transaction = conventions.transaction(line) catch problem {
+      statement.skip(line, problem)
       continue
     }
 
-    readable.push((row, transaction))
+    readable.push((line, transaction))
   }
 
   // Income isn't a transaction, so it doesn't end a silence.
@@ -83,24 +78,25 @@ fn sort_out(rows: [Row], conventions: Conventions) -> Statement {
     is_income = income_among(readable)
   }
 
-  for at, (row, transaction) in readable {
-    invariant statement.transactions.size + statement.skipped.size + readable.size - at == rows.size
+  for at, (line, transaction) in readable {
+    invariant statement.transactions.size + statement.skipped.size + readable.size - at
+      == lines.size
 
     if is_income[at] {
-      statement.skip(row, :not_spending)
+      statement.skip(line, :not_spending)
     } else {
       statement.transactions.push(transaction)
     }
   }
 
-  statement.skipped.sort_by(it => it.line)
+  statement.skipped.sort_by(it => (it.export, it.line))
   statement
 }
 
 // What isn't matched takes nothing from a purchase, so the ledger finds the same matches without
 // it.
-fn income_among(readable: [(Row, Transaction)]) -> List<Bool> {
-  var is_income = readable.map(((row, transaction)) => could_be_income(row, transaction))
+fn income_among(readable: [(Line, Transaction)]) -> List<Bool> {
+  var is_income = readable.map(((line, transaction)) => could_be_income(line.row, transaction))
 
   // Of two that are otherwise alike, what's surely a refund goes first, however the rows are
   // ordered.
@@ -116,25 +112,30 @@ fn income_among(readable: [(Row, Transaction)]) -> List<Bool> {
 fn Statement.skip_from(
   edit self,
   late: time.Date,
-  readable: [(Row, Transaction)],
+  readable: [(Line, Transaction)],
   is_income: [Bool],
-) -> List<(Row, Transaction)> {
-  var earlier = List<(Row, Transaction)>()
-  for at, (row, transaction) in readable {
+) -> List<(Line, Transaction)> {
+  var earlier = List<(Line, Transaction)>()
+  for at, (line, transaction) in readable {
     invariant @skipped.size + earlier.size == old @skipped.size + at
 
     if transaction.date < late {
-      earlier.push((row, transaction))
+      earlier.push((line, transaction))
     } else {
-      @skip(row, if is_income[at] { :not_spending } else { :late_date })
+      @skip(line, if is_income[at] { :not_spending } else { :late_date })
     }
   }
 
   earlier
 }
 
-fn Statement.skip(edit self, row: Row, problem: Problem) {
-  @skipped.push(Skipped { line: row.line, description: row.description, problem })
+fn Statement.skip(edit self, line: Line, problem: Problem) {
+  @skipped.push(Skipped {
+    export: line.export,
+    line: line.row.line,
+    description: line.row.description,
+    problem,
+  })
 }
 
 fn is_pay_or_transfer(category: Str, cents: Int) -> Bool {
@@ -154,38 +155,28 @@ data Merchant { name: Text, category: Text }
 
 // What can only be told from the statement as a whole.
 data Conventions {
-  date_order: DateOrder,
   middle_date: time.Date?,
-  spending_signs: Map<Text, Sign> = Map(),  // By header, since a card and a bank often differ.
-  categories: Map<Text, Text> = Map(),      // How each is spelled, by its `name_key`.
-  merchants: Map<Text, Merchant> = Map(),   // Those that were paid, by `merchant_key`.
+  categories: Map<Text, Text> = Map(),     // How each is spelled, by its `name_key`.
+  merchants: Map<Text, Merchant> = Map(),  // Those that were paid, by `merchant_key`.
 }
 
-fn Conventions.of(rows: [Row], pasted: Pasted) -> Conventions {
-  date_order = pasted.date_order else guess_order(rows.map(it => it.date))
-  by_date = rows
-    .filter_map(row => read_date(row.date, date_order).map(date => (date, row)))
-    .sorted_by(((date, row)) => (date, unicode.name_key(row.category)))
-  var found = Conventions { date_order, middle_date: by_date.get(by_date.size / 2)?.0 }
-  for header, same_bank in rows.group_by(it => it.header) {
-    found.spending_signs[header] = pasted.spending_sign else commoner_sign(same_bank)
-  }
-
-  for name in usual_categories() + rows.map(it => it.category) {
+fn Conventions.of(lines: [Line]) -> Conventions {
+  by_date = lines
+    .filter_map(line => line.date.map(date => (date, line)))
+    .sorted_by(((date, line)) => (date, unicode.name_key(line.row.category)))
+  var found = Conventions { middle_date: by_date.get(by_date.size / 2)?.0 }
+  for name in usual_categories() + lines.map(it => it.row.category) {
     _ = found.categories.get_or_insert(unicode.name_key(name), name)
   }
 
-  for (_, row) in by_date {
-    cents = found.spent(row) else continue
-    if cents > 0 and not is_pay_or_transfer(row.category, cents) { found.note_merchant(row) }
+  for (_, line) in by_date {
+    cents = line.cents else continue
+    if cents > 0 and not is_pay_or_transfer(line.row.category, cents) {
+      found.note_merchant(line.row)
+    }
   }
 
   found
-}
-
-fn commoner_sign(rows: [Row]) -> Sign {
-  amounts = rows.filter(it => not it.is_credit).filter_map(it => it.cents)
-  if amounts.count(it => it < 0) > amounts.count(it => it > 0) { :negative } else { :positive }
 }
 
 // A merchant keeps the earliest spelling that it has, and the earliest category.
@@ -195,20 +186,15 @@ fn Conventions.note_merchant(edit self, row: Row) {
   if merchant.category.is_empty() { merchant.category = row.category }
 }
 
-fn Conventions.spent(self, row: Row) -> Int? {
-  cents = try row.cents
-  if row.is_credit { return -cents.abs() }
-  if @spending_signs[row.header] == :negative { -cents } else { cents }
-}
-
-fn Conventions.transaction(self, row: Row) -> Transaction {
-  date = read_date(row.date, @date_order) else fail Problem.date
+fn Conventions.transaction(self, line: Line) -> Transaction {
+  row = line.row
+  date = line.date else fail Problem.date
   if @middle_date is some(middle) and (date.year - middle.year).abs() > most_years_from_middle {
     fail Problem.far_date
   }
 
   if row.has_split_amount { fail Problem.split_amount }
-  cents = @spent(row) else fail Problem.amount
+  cents = line.cents else fail Problem.amount
   if row.description.is_empty() { fail Problem.merchant }
 
   name = merchant_name(row.description)
@@ -228,5 +214,6 @@ fn Conventions.transaction(self, row: Row) -> Transaction {
       @categories[unicode.name_key(given)]
     },
     cents,
+    account: line.account,
   }
 }

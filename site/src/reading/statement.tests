@@ -1,6 +1,7 @@
 import random
 import ../rules/helpers { day, paid, shifted, without_late_rows }
 import ../rules/ledger { classify }
+import ./pasted { Pasted }
 
 test "a bank's export becomes tidy transactions, without the paycheck" {
   text = """

@@ -20,7 +20,13 @@ pub type Corrections = Map<Text, Correction>
 pub spec fn as_filed(given: Transaction, corrections: Corrections) -> Transaction {
   correction = corrections.get(given.merchant) else return given
   category = correction.category else return given
-  Transaction { date: given.date, merchant: given.merchant, category, cents: given.cents }
+  Transaction {
+    date: given.date,
+    merchant: given.merchant,
+    category,
+    cents: given.cents,
+    account: given.account,
+  }
 }
 
 pub fn recategorized(transactions: [Transaction], corrections: Corrections) -> List<Transaction> {

@@ -1,7 +1,14 @@
 import time
 
-// Money that was spent is positive, and money that came back is negative.
-pub data Transaction { date: time.Date, merchant: Text, category: Text, cents: Int }
+// Money that was spent is positive, and money that came back is negative. `account` is a
+// position among the statement's accounts.
+pub data Transaction {
+  date: time.Date,
+  merchant: Text,
+  category: Text,
+  cents: Int,
+  account: Int = 0,
+}
 
 pub fn Transaction.is_purchase(self) -> Bool { @cents > 0 }
 

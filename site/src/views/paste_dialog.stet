@@ -3,8 +3,10 @@ import uploads
 import widgets/dialog
 import ../household
 import ../reading/dates { DateOrder }
+import ../reading/exports { Sign }
+import ../reading/pasted { Pasted }
 import ../reading/rows { Unreadable }
-import ../reading/statement { Pasted, Sign, Skipped, Statement }
+import ../reading/statement { Skipped, Statement }
 import ./words { day_name, money_in }
 
 const most_skipped_shown = 50
@@ -19,7 +21,7 @@ type Reading = blank | unreadable(Unreadable) | found(Statement)
 
 fn reading_of(pasted: Pasted) -> Reading {
   if pasted.text.is_blank() { return :blank }
-  :found(pasted.read() catch problem { return :unreadable(problem) })
+  :found(pasted.read() catch problem { return :unreadable(problem.problem) })
 }
 
 pub view PasteDialog(on.close) {
@@ -155,9 +157,8 @@ view SkippedRows(skipped: List<Skipped>) {
   <p class="warning">"{skipped.size.with_noun("row", "rows")} will be left out:"</p>
   <ul tabindex="0" aria-label="Rows left out">
     // Mistakes come first, since two years of paychecks would bury them.
-    for row in skipped
-        .sorted_by(it => it.problem == :not_spending)
-        .first_items(most_skipped_shown) {
+    for row in skipped.sorted_by(it => it.problem == :not_spending).first_items(most_skipped_shown)
+        key (row.export, row.line) {
       name = if row.description.is_empty() { "" } else { " ({row.description})" }
       <li>"Line {row.line}{name}: {row.problem.message}."</li>
     }

@@ -1,0 +1,82 @@
+// An export is a file, or a run of rows under a header, with what the household has said about it.
+import json { Json }
+import unicode
+import ./rows { Run }
+
+pub type Sign = positive | negative
+pub Sign is Json
+
+// `account` is a name, as it was typed. A sign that's none is worked out from the rows.
+pub data Choices { account: Text, spending_sign: Sign? = none }
+pub Choices is Json
+
+// `file` is a position among the files, or none for the pasted text.
+pub data Export { file: Int?, run: Run, choices: Choices }
+
+// Exports with the same key are one account.
+pub fn Export.account_key(self) -> Text { unicode.name_key(@account_name()) }
+
+pub fn Export.account_name(self) -> Text {
+  name = unicode.trim(@choices.account)
+  if name.is_empty() { "Unnamed account" } else { name }
+}
+
+// The ways in which an export can be one from before an edit, with the surest first.
+type Likeness = same_rows | some_rows | same_header
+
+// Gives each export the name and the choices that it had before an edit, or those that a new one
+// starts with.
+pub fn following(take exports: List<Export>, known: [Export]) -> List<Export> {
+  var new = List.filled_by(exports.size, at => at), unclaimed = known.list()
+  for likeness in Likeness.all {
+    for at in copy new {
+      earlier = likeness.find(exports[at], unclaimed) else continue
+      exports[at].choices = unclaimed.remove(earlier).choices
+      new.retain(it => it != at)
+    }
+  }
+
+  var names_by_header = Map<Text, Text>()
+  for at in new {
+    header = copy exports[at].run.header
+    if starting_choices(exports[at].run, known) is some(choices) {
+      exports[at].choices = choices
+    } else {
+      name = unused_name(exports, known)
+      exports[at].choices.account = names_by_header.get_or_insert(header, name)
+    }
+  }
+
+  exports
+}
+
+// An edit doesn't move an export between the pasted text and the files.
+fn Likeness.find(self, export: Export, known: [Export]) -> Int? {
+  candidates = List
+    .filled_by(known.size, at => at)
+    .filter(at => (known[at].file is none) == (export.file is none))
+  match self {
+    :same_rows => candidates.first_where(at => known[at].run.is_same_as(export.run))
+    :some_rows => {
+      shared = candidates.map(at => (at, export.run.count_shared(known[at].run)))
+      shared.filter(it => it.1 > 0).max_by(((at, count)) => (count, -at))?.0
+    }
+    :same_header => candidates.first_where(at => known[at].run.header == export.run.header)
+  }
+}
+
+// Rows that two exports share have to be read alike, or they wouldn't be seen as repeats.
+fn starting_choices(run: Run, known: [Export]) -> Choices? {
+  alike = known.filter(it => it.run.header == run.header)
+  shared = alike.map(it => run.count_shared(it.run))
+  at = try shared.find(try shared.max())
+  if shared[at] > 0 { alike[at].choices } else { Choices { account: alike[at].choices.account } }
+}
+
+fn unused_name(exports: [Export], known: [Export]) -> Text {
+  taken = Set.of(exports.map(Export.account_key) + known.map(Export.account_key))
+  var number = 1
+  while taken.has("account {number}") { number += 1 }
+
+  "Account {number}"
+}

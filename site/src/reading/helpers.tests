@@ -1,0 +1,33 @@
+// A checking account and a card, for the first three months of 2026.
+import ./exports { Choices }
+import ./pasted { Pasted }
+
+pub const checking_header = "Posted,Description,Amount"
+pub const card_header = "Date,Description,Amount"
+
+// A row for each month from January on. `rest` has the description and the amount.
+pub fn each_month(day: Int, rest: Str, months: Int = 3) -> Text {
+  List.filled_by(months, at => "2026-{(at + 1).zero_pad(2)}-{day.zero_pad(2)},{rest}\n").join("")
+}
+
+pub fn checking() -> Text {
+  "{checking_header}\n" + each_month(1, "Landlord,-1000.00") + each_month(25, "Visa Autopay,-60.00")
+}
+
+pub fn card_rows() -> Text {
+  each_month(3, "Gym,60.00")
+    + each_month(24, "Payment Thank You,-60.00")
+    + "2026-03-29,Deli,7.00\n2026-03-30,Deli,5.00\n"
+}
+
+pub fn card() -> Text { "{card_header}\n{card_rows()}" }
+
+// Two accounts with one header, whose spending has opposite signs.
+pub fn bank_and_visa() -> Text {
+  "{card_header}\n{each_month(1, "Landlord,-1500.00")}2026-01-15,Acme Payroll,3000.00\n"
+    + "{card_header}\n{each_month(3, "Gym,60.00")}2026-03-30,Deli,5.00\n"
+}
+
+pub fn named(text: Str, names: [Str]) -> Pasted {
+  Pasted { text, choices: names.map(account => Choices { account }) }
+}

@@ -1,0 +1,63 @@
+// Settles what each export's dates and signs mean, so that rows of different exports compare.
+import time
+import ./dates { DateOrder, order_shown_by, read_date }
+import ./exports { Export, Sign }
+import ./rows { Row }
+
+// A row, with the positions of its export and its account. Money that was spent is positive.
+pub data Line { row: Row, export: Int, account: Int, date: time.Date?, cents: Int? }
+
+// The exports' positions, for each account.
+pub fn by_account(exports: [Export]) -> List<List<Int>> {
+  List.filled_by(exports.size, at => at).group_by(at => exports[at].account_key()).values()
+}
+
+pub fn lines_of(exports: [Export], date_order: DateOrder?) -> List<Line> {
+  shown = exports.map(it => order_shown_by(it.run.rows.map(row => row.date)))
+  var lines = List<Line>()
+  for account, own in by_account(exports) {
+    for export in own {
+      beside = List
+        .filled_by(exports.size, at => at)
+        .filter(at => exports[at].file == exports[export].file)
+      order = date_order
+        else shown[export]
+        else agreed(own.map(at => shown[at]))
+        else agreed(beside.map(at => shown[at]))
+        else :month_first
+      for row in exports[export].run.rows {
+        lines.push(Line { row, export, account, date: read_date(row.date, order), cents: none })
+      }
+    }
+  }
+
+  signs = commoner_signs(lines)
+  for edit line in lines {
+    sign = exports[line.export].choices.spending_sign else signs[(line.account, line.row.header)]
+    line.cents = spent(line.row, sign)
+  }
+
+  lines.sorted_by(it => it.export)
+}
+
+fn agreed(orders: [DateOrder?]) -> DateOrder? {
+  shown = orders.filter_map(it => it)
+  if shown.has(:month_first) { :month_first } else { shown.first() }
+}
+
+// These go by header as well as by account, since a bank may change how it writes its exports.
+fn commoner_signs(lines: [Line]) -> Map<(Int, Text), Sign> {
+  var leads = Map<(Int, Text), Int>()
+  for line in lines {
+    edit lead = leads.get_or_insert((line.account, line.row.header), 0)
+    if not line.row.is_credit and line.row.cents is some(cents) { lead += cents.clamp(-1, 1) }
+  }
+
+  Map.of(leads.keys(), it => (it, if leads[it] < 0 { Sign.negative } else { Sign.positive }))
+}
+
+fn spent(row: Row, sign: Sign) -> Int? {
+  cents = try row.cents
+  if row.is_credit { return -cents.abs() }
+  if sign == :negative { -cents } else { cents }
+}

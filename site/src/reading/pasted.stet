@@ -1,0 +1,74 @@
+// What the household has pasted and opened, and has said about it. This is what's saved.
+import json { Json }
+import ./amounts { currency_signs }
+import ./dates { DateOrder }
+import ./exports { Choices, Export, Sign, following }
+import ./rows { Unreadable, read_runs }
+import ./statement { Statement }
+
+pub data OpenedFile { name: Text, text: Text }
+pub OpenedFile is Json
+
+// `choices` has one for each export, with those of the pasted text before the files'. Until they've
+// been chosen, as in what an earlier page saved, every export has `spending_sign`.
+pub data Pasted {
+  text: Text = "",
+  files: List<OpenedFile> = [],
+  choices: List<Choices> = [],
+  date_order: DateOrder? = none,
+  spending_sign: Sign? = none,
+}
+
+pub Pasted is Json
+
+pub data UnreadableText { file: Int?, problem: Unreadable }
+
+pub fn Pasted.read(self) -> Statement { @read_as(@exports()) }
+
+pub fn Pasted.read_as(self, exports: [Export]) -> Statement {
+  texts = [@text] + @files.map(it => it.text)
+  currency =
+    currency_signs.max_by(sign => (texts.sum(it => it.split_text(sign).list().size), sign == "$"))
+  Statement { ..Statement.of(exports, @date_order), currency: currency else "$" }
+}
+
+pub fn Pasted.exports(self) -> List<Export> {
+  var exports = @unnamed_exports()
+  if exports.size != @choices.size { return following(exports, []) }
+  for at, edit export in exports { export.choices = @choices[at] }
+
+  exports
+}
+
+// `known` are the exports from before an edit.
+pub fn Pasted.exports_after(self, known: [Export]) -> List<Export> {
+  following(@unnamed_exports(), known)
+}
+
+pub fn Pasted.with_choices_of(self, exports: [Export]) -> Pasted {
+  Pasted { ..self, choices: exports.map(it => it.choices), spending_sign: none }
+}
+
+// Cuts an export's lines out of its text. A file goes when its last export does.
+pub fn Pasted.remove(edit self, export: Export) {
+  at = export.file else {
+    @text = export.run.cut_from(@text)
+    return
+  }
+
+  @files[at].text = export.run.cut_from(@files[at].text)
+  if @files[at].text.is_blank() { _ = @files.remove(at) }
+}
+
+fn Pasted.unnamed_exports(self) -> List<Export> {
+  choices = Choices { account: "", spending_sign: @spending_sign }
+  var exports = if @text.is_blank() { List<Export>() } else { exports_in(@text, none, choices) }
+  for at, file in @files { exports.append(exports_in(file.text, at, choices)) }
+
+  exports
+}
+
+fn exports_in(text: Str, file: Int?, choices: Choices) -> List<Export> {
+  runs = read_runs(text) catch problem { fail UnreadableText { file, problem } }
+  runs.map(run => Export { file, run, choices })
+}
