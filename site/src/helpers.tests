@@ -2,13 +2,39 @@ import test_tabs { BrowserTab, css, open_tab }
 import ./rules/helpers as fixtures
 import ./rules/transaction { Transaction }
 
-pub fn open_with_rows(text: Str) -> BrowserTab {
+// Pastes the text, and leaves the dialog open.
+pub fn preview(text: Str) -> BrowserTab {
   tab = open_tab("/")
   tab.click("Paste your own")
   tab.paste("Rows", text)
-  tab.click("Find my ordinary month")
   tab
 }
+
+pub fn confirm(tab: BrowserTab) { tab.click("Find my ordinary month") }
+
+pub fn open_with_rows(text: Str) -> BrowserTab {
+  tab = preview(text)
+  confirm(tab)
+  tab
+}
+
+pub fn open_file(tab: BrowserTab, name: Str, text: Str) {
+  tab.add_file(name, "text/csv", text.bytes)
+  tab.drop_files("Rows", [name])
+}
+
+// Exports are numbered from 1.
+pub fn of_export(number: Int, part: Str) -> Text { css(".export:nth-child({number}) {part}") }
+
+pub fn name_export(tab: BrowserTab, number: Int, name: Str) {
+  tab.type(of_export(number, "input"), name)
+}
+
+pub fn export_names(tab: BrowserTab) -> List<Text> {
+  List.filled_by(tab.count(css(".export")), at => tab.value(of_export(at + 1, "input")))
+}
+
+pub fn ordinary(tab: BrowserTab) -> Text { tab.texts(css(".answer strong")).join("") }
 
 pub fn open_with(transactions: [Transaction]) -> BrowserTab {
   open_with_rows(as_rows(transactions))

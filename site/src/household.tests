@@ -47,7 +47,7 @@ test "pasted transactions outlast a reload and a canceled edit, until they're fo
   expect tab.stored(:local, "household")?.contains("Gym") == false
 }
 
-test "a dropped file fills in the rows, and its dates can be read day first" {
+test "a dropped file is read, and its dates can be read day first" {
   tab = open_tab("/")
   tab.click("Paste your own")
   tab.add_file("bank.csv", "text/csv", "1/2/26,Deli,4".bytes)
@@ -119,7 +119,7 @@ test "two files that are dropped together are both read" {
     == ["2 transactions from Jan 5, 2026 to Feb 5, 2026, for $44.00 in all."]
 }
 
-test "files that are dropped together are all read, or else none is and the page says so" {
+test "files that are dropped together are all added, or else none is and the page says so" {
   set_time_limit(120s)
   (count, unreadable) = each((3, -1), (2, 0), (3, 2))
   tab = open_tab("/")
@@ -134,7 +134,7 @@ test "files that are dropped together are all read, or else none is and the page
   tab.drop_files("Rows", names)
   expect tab.texts(css(".preview p"))
     == if unreadable < 0 {
-      ["3 transactions from Jan 5, 2026 to Mar 5, 2026, for $12.00 in all."]
+      ["6 transactions from Jan 5, 2026 to Mar 5, 2026, for €132.00 in all."]
     } else {
       [
         "That file isn't UTF-8 text. Try pasting its rows.",

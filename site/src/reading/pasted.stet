@@ -29,11 +29,16 @@ pub fn Pasted.read_as(self, exports: [Export]) -> Statement {
   texts = [@text] + @files.map(it => it.text)
   currency =
     currency_signs.max_by(sign => (texts.sum(it => it.split_text(sign).list().size), sign == "$"))
-  Statement { ..Statement.of(exports, @date_order), currency: currency else "$" }
+  var statement = Statement { ..Statement.of(exports, @date_order), currency: currency else "$" }
+  for edit row in statement.skipped {
+    row.file = exports[row.export].file.map(at => @files[at].name)
+  }
+
+  statement
 }
 
 pub fn Pasted.exports(self) -> List<Export> {
-  var exports = @unnamed_exports()
+  var exports = @unnamed_exports(@spending_sign)
   if exports.size != @choices.size { return following(exports, []) }
   for at, edit export in exports { export.choices = @choices[at] }
 
@@ -42,7 +47,7 @@ pub fn Pasted.exports(self) -> List<Export> {
 
 // `known` are the exports from before an edit.
 pub fn Pasted.exports_after(self, known: [Export]) -> List<Export> {
-  following(@unnamed_exports(), known)
+  following(@unnamed_exports(none), known)
 }
 
 pub fn Pasted.with_choices_of(self, exports: [Export]) -> Pasted {
@@ -60,8 +65,8 @@ pub fn Pasted.remove(edit self, export: Export) {
   if @files[at].text.is_blank() { _ = @files.remove(at) }
 }
 
-fn Pasted.unnamed_exports(self) -> List<Export> {
-  choices = Choices { account: "", spending_sign: @spending_sign }
+fn Pasted.unnamed_exports(self, spending_sign: Sign?) -> List<Export> {
+  choices = Choices { account: "", spending_sign }
   var exports = if @text.is_blank() { List<Export>() } else { exports_in(@text, none, choices) }
   for at, file in @files { exports.append(exports_in(file.text, at, choices)) }
 

@@ -33,11 +33,26 @@ pub table Problem | message: Str {
   not_spending    | "it looks like income or a transfer"
 }
 
-pub data Skipped { export: Int = 0, line: Int, description: Text, problem: Problem }
+// `file` is the name of the file that the row is in, unless it was pasted.
+pub data Skipped {
+  export: Int = 0,
+  file: Text? = none,
+  line: Int,
+  description: Text,
+  problem: Problem,
+}
+
+pub fn Skipped.place(self) -> Text {
+  if @file is some(name) { "{name}, line {@line}" } else { "Line {@line}" }
+}
 
 pub data Account { name: Text }
 
+// What one export has: the first and last dates of its rows, and the transactions that it adds.
+pub data Tally { dates: (time.Date, time.Date)? = none, count: Int = 0, cents: Int = 0 }
+
 pub data Statement {
+  tallies: List<Tally> = [],  // One for each export.
   accounts: List<Account> = [],
   transactions: List<Transaction> = [],
   skipped: List<Skipped> = [],
@@ -46,17 +61,32 @@ pub data Statement {
 
 pub fn Statement.of(exports: [Export], date_order: DateOrder?) -> Statement {
   lines = lines_of(exports, date_order)
-  Statement {
-    ..sort_out(lines, Conventions.of(lines)),
-    accounts: by_account(exports).map(own => Account { name: exports[own[0]].account_name() }),
+  var statement = sort_out(lines, Conventions.of(lines), exports.size)
+  statement.accounts =
+    by_account(exports).map(own => Account { name: exports[own[0]].account_name() })
+  statement.note_dates(lines)
+  statement
+}
+
+// A date that's taken for a mistake isn't one of its export's.
+fn Statement.note_dates(edit self, lines: [Line]) {
+  mistyped = Set.of(
+    @skipped.filter(it => it.problem is :far_date | :late_date).map(it => (it.export, it.line))
+  )
+  for line in lines {
+    date = line.date else continue
+    if mistyped.has((line.export, line.row.line)) { continue }
+    (first, last) = @tallies[line.export].dates else (date, date)
+    @tallies[line.export].dates = (min(first, date), max(last, date))
   }
 }
 
-fn sort_out(lines: [Line], conventions: Conventions) -> Statement {
+fn sort_out(lines: [Line], conventions: Conventions, export_count: Size) -> Statement {
   // No row is dropped without a word.
   claim result.transactions.size + result.skipped.size == lines.size
 
-  var statement = Statement {}, readable = List<(Line, Transaction)>()
+  var statement = Statement { tallies: List.filled(export_count, Tally {}) }
+  var readable = List<(Line, Transaction)>()
   for at, line in lines {
     invariant statement.transactions.is_empty() and statement.skipped.size + readable.size == at
 
@@ -86,6 +116,8 @@ fn sort_out(lines: [Line], conventions: Conventions) -> Statement {
       statement.skip(line, :not_spending)
     } else {
       statement.transactions.push(transaction)
+      statement.tallies[line.export].count += 1
+      statement.tallies[line.export].cents += transaction.cents
     }
   }
 

@@ -10,6 +10,7 @@ textarea {
   white-space: pre;
 }
 
+summary { overflow-wrap: anywhere; }
 form :global(.drop-zone) { padding: 0; border: 0; }
 .choices { display: flex; flex-wrap: wrap; align-items: end; gap: 0.75rem; }
 .choices label { flex: 1 1 8rem; }

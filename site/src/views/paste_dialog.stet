@@ -3,10 +3,10 @@ import uploads
 import widgets/dialog
 import ../household
 import ../reading/dates { DateOrder }
-import ../reading/exports { Sign }
-import ../reading/pasted { Pasted }
-import ../reading/rows { Unreadable }
+import ../reading/exports { Choices, Export }
+import ../reading/pasted { OpenedFile, Pasted, UnreadableText }
 import ../reading/statement { Skipped, Statement }
+import ./export_list { ExportList }
 import ./words { day_name, money_in }
 
 const most_skipped_shown = 50
@@ -17,34 +17,57 @@ const example = """
   2026-01-09, Greenway Market, -12.00
   """
 
-type Reading = blank | unreadable(Unreadable) | found(Statement)
+type Reading = blank | unreadable(UnreadableText) | found(List<Export>, Statement)
 
-fn reading_of(pasted: Pasted) -> Reading {
-  if pasted.text.is_blank() { return :blank }
-  :found(pasted.read() catch problem { return :unreadable(problem.problem) })
+fn reading_of(pasted: Pasted, known: [Export]) -> Reading {
+  exports = pasted.exports_after(known) catch problem { return :unreadable(problem) }
+  if exports.is_empty() { return :blank }
+  found = pasted.read_as(exports)
+  :found(exports, found)
 }
+
+fn saved_exports() -> List<Export> { (household.pasted else Pasted {}).exports() catch _ { [] } }
 
 pub view PasteDialog(on.close) {
   var draft = household.pasted else Pasted {}
   var is_file_unreadable = false
-  live reading = reading_of(@draft)
-  live is_ready = @reading is :found(found) and not found.transactions.is_empty()
+
+  // The exports as they were when something was last chosen, so that a name outlasts an edit that
+  // leaves the rows unreadable for a moment.
+  var known = saved_exports()
+  live reading = reading_of(@draft, @known)
+  live exports: List<Export> = if @reading is :found(all, _) { all } else { [] }
+  live is_ready = @reading is :found(_, found) and not found.transactions.is_empty()
 
   action open_files(files: List<File>) {
-    restart if running
+    queue if running
 
-    var texts = List<Text>()
+    var opened = List<OpenedFile>()
     for file in files {
-      if await Files.read_text(file) is some(text) { texts.push(text) }
+      text = await Files.read_text(file) else continue
+      opened.push(OpenedFile { name: Files.name(file), text })
     }
 
-    @is_file_unreadable = texts.size < files.size
-    if not @is_file_unreadable and not texts.is_empty() { @draft.text = texts.join("\n") }
+    @is_file_unreadable = opened.size < files.size
+    if not @is_file_unreadable { @draft.files.append(opened) }
+  }
+
+  fn choose(at: Int, choices: Choices) {
+    var chosen = copy @exports
+    chosen[at].choices = choices
+    @draft = @draft.with_choices_of(chosen)
+    @known = chosen
+  }
+
+  fn remove(at: Int) {
+    var others = copy @exports
+    @draft.remove(others.remove(at))
+    @known = others
   }
 
   fn submit() {
     if not @is_ready { return }
-    household.use_pasted(@draft)
+    household.use_pasted(@draft.with_choices_of(@exports))
     on.close()
   }
 
@@ -67,8 +90,8 @@ pub view PasteDialog(on.close) {
     <form on.submit={submit()}>
       <h2 id="paste-title">"Your own transactions"</h2>
       <p class="muted">
-        "Paste rows from a spreadsheet or your bank's CSV. Three months will find your monthly "
-        "bills, and two years your yearly ones. Nothing leaves this browser."
+        "Paste rows from a spreadsheet, or open a CSV from each of your accounts. Three months "
+        "will find your monthly bills, and two years your yearly ones. Nothing leaves this browser."
       </p>
       <uploads.DropZone on.files={open_files(value)}>
         <textarea
@@ -81,17 +104,37 @@ pub view PasteDialog(on.close) {
           on.input={@is_file_unreadable = false}
         ></textarea>
       </uploads.DropZone>
+      for at, file in @draft.files key at {
+        <details>
+          <summary>"Rows of {file.name}"</summary>
+          <textarea
+            aria-label="Text of {file.name}"
+            spellcheck="false"
+            wrap="off"
+            value={edit @draft.files[at].text}
+          ></textarea>
+        </details>
+      }
       <div class="choices">
-        <Choices date_order={edit @draft.date_order} spending_sign={edit @draft.spending_sign}/>
+        <Dates date_order={edit @draft.date_order}/>
         <uploads.FileButton accept=".csv,.tsv,.txt" on.files={open_files(value)}>
           "Open a file"
         </uploads.FileButton>
       </div>
+      if @reading is :found(all, found) {
+        <ExportList
+          exports={all}
+          files={@draft.files}
+          found={found}
+          on.choose={choose(value.0, value.1)}
+          on.remove={remove(value)}
+        />
+      }
       <div class="preview" role="status">
         if @is_file_unreadable {
           <p class="danger">"That file isn't UTF-8 text. Try pasting its rows."</p>
         }
-        <Preview reading={@reading}/>
+        <Preview reading={@reading} files={@draft.files} on.remove={_ = @draft.files.remove(value)}/>
       </div>
       <footer>
         <button type="button" on.click={on.close()}>"Cancel"</button>
@@ -101,7 +144,7 @@ pub view PasteDialog(on.close) {
   </dialog.AlertDialog>
 }
 
-view Choices(edit date_order: DateOrder?, edit spending_sign: Sign?) {
+view Dates(edit date_order: DateOrder?) {
   <label>
     "Dates"
     <select value={edit @date_order}>
@@ -110,28 +153,24 @@ view Choices(edit date_order: DateOrder?, edit spending_sign: Sign?) {
       <option value="day_first">"Day first"</option>
     </select>
   </label>
-  <label>
-    "Spending is"
-    <select value={edit @spending_sign}>
-      <option value="">"Work it out"</option>
-      <option value="positive">"Positive"</option>
-      <option value="negative">"Negative"</option>
-    </select>
-  </label>
 }
 
-view Preview(reading: Reading) {
+view Preview(reading: Reading, files: List<OpenedFile>, on.remove: Int) {
   match reading {
     :blank => <p class="muted">
       "Each row needs a date, a merchant and an amount. A category is optional."
     </p>
-    :unreadable(:no_columns) => <p class="danger">
-      "No row has a date, a merchant and an amount, with commas or tabs between."
+    :unreadable(text) => <p class="danger">
+      if text.file is some(at) { "{files[at].name}: " }
+      match text.problem {
+        :no_columns => "No row has a date, a merchant and an amount, with commas or tabs between."
+        :broken_quote(line) => "Line {line} has a quotation mark out of place."
+      }
+      if text.file is some(at) {
+        " " <button type="button" class="link" on.click={on.remove(at)}>"Remove this file"</button>
+      }
     </p>
-    :unreadable(:broken_quote(line)) => <p class="danger">
-      "Line {line} has a quotation mark out of place."
-    </p>
-    :found(found) => {
+    :found(_, found) => {
       <Summary found={found}/>
       <SkippedRows skipped={found.skipped}/>
     }
@@ -160,7 +199,7 @@ view SkippedRows(skipped: List<Skipped>) {
     for row in skipped.sorted_by(it => it.problem == :not_spending).first_items(most_skipped_shown)
         key (row.export, row.line) {
       name = if row.description.is_empty() { "" } else { " ({row.description})" }
-      <li>"Line {row.line}{name}: {row.problem.message}."</li>
+      <li>"{row.place()}{name}: {row.problem.message}."</li>
     }
     if skipped.size > most_skipped_shown {
       <li>"…and {skipped.size - most_skipped_shown} more."</li>

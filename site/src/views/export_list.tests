@@ -1,0 +1,90 @@
+import test_tabs { css, open_tab }
+import ../helpers { confirm, export_names, name_export, of_export, open_file, ordinary, preview }
+import ../reading/helpers as samples
+
+with test_tabs
+
+test "two accounts with one header are told apart by their names, or by their signs" {
+  tab = preview(samples.bank_and_visa())
+  expect export_names(tab) == ["Account 1", "Account 1"]
+  is_named = each(true, false)
+  if is_named {
+    name_export(tab, 1, "Bank")
+    name_export(tab, 2, "Visa")
+  } else {
+    tab.type(of_export(1, "select"), "Negative")
+    tab.type(of_export(2, "select"), "Positive")
+  }
+
+  expect tab.texts(css(".export .about *")) == [
+    "Pasted rows, from line 1",
+    "Jan 1, 2026 to Mar 1, 2026 · 3 transactions, for $4,500.00",
+    "Pasted rows, from line 6",
+    "Jan 3, 2026 to Mar 30, 2026 · 4 transactions, for $185.00",
+  ]
+  expect tab.texts(css(".preview li"))
+    == ["Line 5 (Acme Payroll): it looks like income or a transfer."]
+  confirm(tab)
+  expect ordinary(tab) == "$1,560.00"
+
+  // They last through a reload, a broken edit and another export.
+  tab.reload()
+  expect ordinary(tab) == "$1,560.00"
+  tab.click("Edit transactions")
+  tab.type("Rows", "\"")
+  tab.type("Rows", samples.checking() + samples.bank_and_visa())
+  expect export_names(tab)
+    == if is_named {
+      ["Account 1", "Bank", "Visa"]
+    } else {
+      ["Account 2", "Account 1", "Account 1"]
+    }
+
+  expect tab.value(of_export(2, "select")) == if is_named { "" } else { "negative" }
+}
+
+test "an export can be removed, and the others keep their names" {
+  tab = preview(samples.bank_and_visa())
+  name_export(tab, 2, "Visa")
+  tab.click("Remove Pasted rows, from line 1")
+  expect export_names(tab) == ["Visa"] and not tab.value("Rows").contains("Landlord")
+  tab.click("Remove Pasted rows")
+  expect tab.value("Rows") == "" and tab.is_disabled("Find my ordinary month")
+}
+
+test "a file's mistakes are given by its name and its own lines, and can be mended" {
+  tab = preview(samples.checking())
+  open_file(tab, "card.csv", "2026-01-05;Deli;4\n2026-01-32;Vet;9")
+  expect tab.texts(css(".preview li")) == ["card.csv, line 2 (Vet): its date can't be read."]
+  tab.click("Rows of card.csv")
+  tab.type("Text of card.csv", "2026-01-05;Deli;4\n2026-01-31;Vet;9")
+  expect tab.texts(of_export(2, "small"))
+    == ["Jan 5, 2026 to Jan 31, 2026 · 2 transactions, for $13.00"]
+
+  open_file(tab, "letter.txt", "Dear Sam")
+  expect tab.has_text(css(".preview"), "letter.txt: No row has a date")
+  expect tab.is_disabled("Find my ordinary month")
+  tab.click("Remove this file")
+  expect export_names(tab) == ["Account 1", "Account 2"]
+}
+
+test "a statement that an earlier page saved still opens, with its sign and its corrections" {
+  tab = open_tab("/")
+  rows = `1/2/26,Deli,-4\n1/3/26,Deli,4\n2/3/26,Vet,9`
+  choices = `"date_order":"day_first","spending_sign":"negative"`
+  corrections = `"corrections":{"Deli":{"treatment":"habit","category":"Pets"}}`
+  tab.store(
+    :local,
+    "household",
+    `{"pasted":{"text":"` + rows + `",` + choices + "}," + corrections + "}",
+  )
+  tab.reload()
+  for _ in 0..2 {
+    expect tab.texts(css(".provenance"))
+      == ["Your 2 transactions, Feb 1, 2026 to Mar 1, 2026 (1 row left out)"]
+    expect tab.texts(css(".items .name")) == ["Pets"]
+    tab.click("Edit transactions")
+    expect tab.value("Spending is") == "negative"
+    confirm(tab)
+  }
+}
