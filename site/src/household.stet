@@ -27,7 +27,7 @@ pub live is_made_up: Bool = @own_statement is none
 pub live has_own_saved: Bool = @pasted is not none or @saved.is_unreadable
 pub live currency: Text = @shown.currency
 pub live transaction_count: Int = @shown.transactions.size
-pub live skipped_count: Int = @shown.skipped.size
+pub live left_out_count: Int = @shown.left_out_count()
 
 live own_categories: List<Text> = @shown.transactions.map(it => it.category) + usual_categories()
 

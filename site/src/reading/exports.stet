@@ -56,7 +56,7 @@ fn Likeness.find(self, export: Export, known: [Export]) -> Int? {
     .filled_by(known.size, at => at)
     .filter(at => (known[at].file is none) == (export.file is none))
   match self {
-    :same_rows => candidates.first_where(at => known[at].run.is_same_as(export.run))
+    :same_rows => candidates.first_where(at => known[at].run.cells == export.run.cells)
     :some_rows => {
       shared = candidates.map(at => (at, export.run.count_shared(known[at].run)))
       shared.filter(it => it.1 > 0).max_by(((at, count)) => (count, -at))?.0

@@ -1,4 +1,7 @@
 // A checking account and a card, for the first three months of 2026.
+import random
+import time
+import ../rules/helpers { day, shifted }
 import ./exports { Choices }
 import ./pasted { Pasted }
 
@@ -6,8 +9,8 @@ pub const checking_header = "Posted,Description,Amount"
 pub const card_header = "Date,Description,Amount"
 
 // A row for each month from January on. `rest` has the description and the amount.
-pub fn each_month(day: Int, rest: Str, months: Int = 3) -> Text {
-  List.filled_by(months, at => "2026-{(at + 1).zero_pad(2)}-{day.zero_pad(2)},{rest}\n").join("")
+pub fn each_month(on: Int, rest: Str, months: Int = 3) -> Text {
+  List.filled_by(months, at => "2026-{(at + 1).zero_pad(2)}-{on.zero_pad(2)},{rest}\n").join("")
 }
 
 pub fn checking() -> Text {
@@ -30,4 +33,25 @@ pub fn bank_and_visa() -> Text {
 
 pub fn named(text: Str, names: [Str]) -> Pasted {
   Pasted { text, choices: names.map(account => Choices { account }) }
+}
+
+// A row of a drawn export. Money that was spent is positive.
+pub data Drawn { date: time.Date, description: Text, dollars: Int, category: Text, activity: Text }
+
+// Rows that are often alike, and that often could pair as transfers in several ways.
+pub fn draw_rows(edit dice: random.Rng, days: Int = 14) -> List<Drawn> {
+  List.filled_by(dice.between(1, 9), _ => Drawn {
+    date: shifted(day("2026-03-05"), dice.below(days)),
+    description: ["Shop", "Shop", "Club", "Visa PMT", "Xfers", "Payment reversal"][dice.below(6)],
+    dollars: [40, 40, 40, -40, -40, 9, -9, 0][dice.below(8)],
+    category: ["", "", "", "Toys", "Transfer", "Refunds", "AutoPay"][dice.below(7)],
+    activity: ["", "", "", "Sale", "Payment"][dice.below(5)],
+  })
+}
+
+// `bank` tells one header from another.
+pub fn exported(rows: [Drawn], bank: Int, sign: Int = 1) -> Text {
+  lines =
+    rows.map(it => "{it.date},{it.description},{it.dollars * sign},{it.category},{it.activity},\n")
+  "Date,Description,Amount,Category,Type,Note {bank}\n{lines.join("")}"
 }

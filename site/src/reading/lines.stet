@@ -1,11 +1,27 @@
 // Settles what each export's dates and signs mean, so that rows of different exports compare.
 import time
+import ../rules/overlaps { Sighting, repeats_among }
 import ./dates { DateOrder, order_shown_by, read_date }
 import ./exports { Export, Sign }
 import ./rows { Row }
 
 // A row, with the positions of its export and its account. Money that was spent is positive.
-pub data Line { row: Row, export: Int, account: Int, date: time.Date?, cents: Int? }
+pub data Line {
+  row: Row,
+  export: Int,
+  account: Int,
+  date: time.Date?,
+  cents: Int? = none,
+  is_repeat: Bool = false,
+}
+
+// Money that went out of an account or came into it, as its export describes it.
+pub data Movement { account: Int, date: time.Date, description: Text, cents: Int }
+
+pub fn Line.movement(self) -> Movement? {
+  if @row.has_split_amount { return none }
+  Movement { account: @account, date: try @date, description: @row.description, cents: try @cents }
+}
 
 // The exports' positions, for each account.
 pub fn by_account(exports: [Export]) -> List<List<Int>> {
@@ -26,7 +42,7 @@ pub fn lines_of(exports: [Export], date_order: DateOrder?) -> List<Line> {
         else agreed(beside.map(at => shown[at]))
         else :month_first
       for row in exports[export].run.rows {
-        lines.push(Line { row, export, account, date: read_date(row.date, order), cents: none })
+        lines.push(Line { row, export, account, date: read_date(row.date, order) })
       }
     }
   }
@@ -37,7 +53,23 @@ pub fn lines_of(exports: [Export], date_order: DateOrder?) -> List<Line> {
     line.cents = spent(line.row, sign)
   }
 
+  mark_repeats(edit lines)
   lines.sorted_by(it => it.export)
+}
+
+// Two copies of a row may be filed differently, and the exports' order mustn't choose between them.
+fn mark_repeats(edit lines: List<Line>) {
+  order = List.filled_by(lines.size, at => at).sorted_by(at => lines[at].row.precedence())
+  sightings = order.map(at => {
+    line = lines[at]
+    cents = if line.row.has_split_amount { none } else { line.cents }
+    Sighting {
+      export: line.export,
+      identity: (line.account, line.date, line.row.description, cents),
+    }
+  })
+
+  for turn, is_repeat in repeats_among(sightings) { lines[order[turn]].is_repeat = is_repeat }
 }
 
 fn agreed(orders: [DateOrder?]) -> DateOrder? {
@@ -45,12 +77,20 @@ fn agreed(orders: [DateOrder?]) -> DateOrder? {
   if shown.has(:month_first) { :month_first } else { shown.first() }
 }
 
-// These go by header as well as by account, since a bank may change how it writes its exports.
+// These go by header as well as by account, since a bank may change how it writes its exports. A
+// repeat has no say, and has to be known by its amount as it's written.
 fn commoner_signs(lines: [Line]) -> Map<(Int, Text), Sign> {
+  is_repeat = repeats_among(lines.map(it => {
+    row = it.row
+    written = (row.header, row.description, row.cents, row.is_credit)
+    Sighting { export: it.export, identity: (it.account, it.date, written) }
+  }))
+
   var leads = Map<(Int, Text), Int>()
-  for line in lines {
+  for at, line in lines {
     edit lead = leads.get_or_insert((line.account, line.row.header), 0)
-    if not line.row.is_credit and line.row.cents is some(cents) { lead += cents.clamp(-1, 1) }
+    if is_repeat[at] or line.row.is_credit { continue }
+    if line.row.cents is some(cents) { lead += cents.clamp(-1, 1) }
   }
 
   Map.of(leads.keys(), it => (it, if leads[it] < 0 { Sign.negative } else { Sign.positive }))

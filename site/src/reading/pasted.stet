@@ -1,6 +1,5 @@
 // What the household has pasted and opened, and has said about it. This is what's saved.
 import json { Json }
-import ./amounts { currency_signs }
 import ./dates { DateOrder }
 import ./exports { Choices, Export, Sign, following }
 import ./rows { Unreadable, read_runs }
@@ -26,10 +25,7 @@ pub data UnreadableText { file: Int?, problem: Unreadable }
 pub fn Pasted.read(self) -> Statement { @read_as(@exports()) }
 
 pub fn Pasted.read_as(self, exports: [Export]) -> Statement {
-  texts = [@text] + @files.map(it => it.text)
-  currency =
-    currency_signs.max_by(sign => (texts.sum(it => it.split_text(sign).list().size), sign == "$"))
-  var statement = Statement { ..Statement.of(exports, @date_order), currency: currency else "$" }
+  var statement = Statement.of(exports, @date_order)
   for edit row in statement.skipped {
     row.file = exports[row.export].file.map(at => @files[at].name)
   }

@@ -20,8 +20,15 @@ pub data Row {
   has_split_amount: Bool,
 }
 
-// The rows under one header, or under none. It has the text's lines from `start` up to `end`.
-pub data Run { header: Text = "", start: Size = 1, end: Size? = none, rows: List<Row> = [] }
+// The rows under one header, or under none. It has the text's lines from `start` up to `end`, and
+// `cells` has all that's in them.
+pub data Run {
+  header: Text = "",
+  cells: Text = "",
+  start: Size = 1,
+  end: Size? = none,
+  rows: List<Row> = [],
+}
 
 data Cells { line: Size, cells: List<Text>, is_split_at_commas: Bool }
 
@@ -45,6 +52,8 @@ pub fn read_runs(text: Str) -> List<Run> {
     } else {
       run.rows.push(line.row(columns, run.header))
     }
+
+    run.cells.add("{line.cells.join(",")}\n")
   }
 
   runs.push(run)
@@ -58,15 +67,14 @@ pub fn Run.cut_from(self, text: Str) -> Text {
   (lines[..@start - 1].list() + after.list()).join("\n")
 }
 
-pub fn Run.is_same_as(self, other: Run) -> Bool {
-  @header == other.header
-    and @rows.size == other.rows.size
-    and @rows.map(Row.gist) == other.rows.map(Row.gist)
-}
-
 pub fn Run.count_shared(self, other: Run) -> Int {
   theirs = Set.of(other.rows.map(Row.gist))
   @rows.count(it => theirs.has(it.gist()))
+}
+
+// Of a row's copies, the first by this is kept, which is the one that says most.
+pub fn Row.precedence(self) -> (Bool, Text, Bool, Text) {
+  (@category.is_empty(), @category.lower_ascii(), not @is_marked_as_refund, @header)
 }
 
 fn Row.gist(self) -> (Text, Text, Int?) { (@date, @description, @cents) }

@@ -3,10 +3,11 @@ import time
 import unicode
 import ../rules/refunds { match_refunds }
 import ../rules/transaction { Transaction }
+import ./amounts { currency_signs }
 import ./categories { guess_category, usual_categories }
 import ./dates { DateOrder }
 import ./exports { Export }
-import ./lines { Line, by_account, lines_of }
+import ./lines { Line, Movement, by_account, lines_of }
 import ./merchants { letters_of, mentions_refund, merchant_key, merchant_name }
 import ./rows { Row }
 import ./silences { first_late_date }
@@ -48,24 +49,41 @@ pub fn Skipped.place(self) -> Text {
 
 pub data Account { name: Text }
 
-// What one export has: the first and last dates of its rows, and the transactions that it adds.
-pub data Tally { dates: (time.Date, time.Date)? = none, count: Int = 0, cents: Int = 0 }
+// What one export has: the first and last dates of its rows, the transactions that it adds, and
+// its repeats.
+pub data Tally {
+  dates: (time.Date, time.Date)? = none,
+  count: Int = 0,
+  cents: Int = 0,
+  repeats: Int = 0,
+}
 
 pub data Statement {
   tallies: List<Tally> = [],  // One for each export.
   accounts: List<Account> = [],
   transactions: List<Transaction> = [],
+  repeats: List<Movement> = [],
   skipped: List<Skipped> = [],
   currency: Text = "$",
 }
+
+pub fn Statement.left_out_count(self) -> Int { @repeats.size + @skipped.size }
+
+spec fn Statement.row_count(self) -> Int { @transactions.size + @left_out_count() }
 
 pub fn Statement.of(exports: [Export], date_order: DateOrder?) -> Statement {
   lines = lines_of(exports, date_order)
   var statement = sort_out(lines, Conventions.of(lines), exports.size)
   statement.accounts =
     by_account(exports).map(own => Account { name: exports[own[0]].account_name() })
+  statement.currency = commonest_currency(Set.of(exports.map(it => it.run.cells)).keys())
   statement.note_dates(lines)
   statement
+}
+
+fn commonest_currency(texts: [Text]) -> Text {
+  currency_signs.max_by(sign => (texts.sum(it => it.split_text(sign).list().size - 1), sign == "$"))
+    else "$"
 }
 
 // A date that's taken for a mistake isn't one of its export's.
@@ -83,12 +101,18 @@ fn Statement.note_dates(edit self, lines: [Line]) {
 
 fn sort_out(lines: [Line], conventions: Conventions, export_count: Size) -> Statement {
   // No row is dropped without a word.
-  claim result.transactions.size + result.skipped.size == lines.size
+  claim result.row_count() == lines.size
 
   var statement = Statement { tallies: List.filled(export_count, Tally {}) }
   var readable = List<(Line, Transaction)>()
   for at, line in lines {
-    invariant statement.transactions.is_empty() and statement.skipped.size + readable.size == at
+    invariant statement.row_count() + readable.size == at
+
+    if line.is_repeat and line.movement() is some(repeat) {
+      statement.repeats.push(repeat)
+      statement.tallies[line.export].repeats += 1
+      continue
+    }
 
     transaction = conventions.transaction(line) catch problem {
       statement.skip(line, problem)
@@ -109,8 +133,7 @@ fn sort_out(lines: [Line], conventions: Conventions, export_count: Size) -> Stat
   }
 
   for at, (line, transaction) in readable {
-    invariant statement.transactions.size + statement.skipped.size + readable.size - at
-      == lines.size
+    invariant statement.row_count() + readable.size - at == lines.size
 
     if is_income[at] {
       statement.skip(line, :not_spending)
@@ -194,6 +217,7 @@ data Conventions {
 
 fn Conventions.of(lines: [Line]) -> Conventions {
   by_date = lines
+    .filter(it => not it.is_repeat)
     .filter_map(line => line.date.map(date => (date, line)))
     .sorted_by(((date, line)) => (date, unicode.name_key(line.row.category)))
   var found = Conventions { middle_date: by_date.get(by_date.size / 2)?.0 }

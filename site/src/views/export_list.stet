@@ -68,5 +68,12 @@ fn title_of(export: Export, files: [OpenedFile]) -> Text {
 fn summary(tally: Tally, currency: Str) -> Text {
   (first, last) = tally.dates else return "No rows with dates"
   counted = tally.count.with_noun("transaction", "transactions")
-  "{day_name(first)} to {day_name(last)} · {counted}, for {money_in(currency, tally.cents)}"
+  spending = "{counted}, for {money_in(currency, tally.cents)}"
+  repeats = if tally.repeats == 0 {
+    ""
+  } else {
+    " · {tally.repeats.with_noun("repeat", "repeats")}"
+  }
+
+  "{day_name(first)} to {day_name(last)} · {spending}{repeats}"
 }

@@ -43,6 +43,25 @@ test "two accounts with one header are told apart by their names, or by their si
   expect tab.value(of_export(2, "select")) == if is_named { "" } else { "negative" }
 }
 
+test "rows that two exports of an account both have count once, until they're two accounts" {
+  cafe = "2026-02-10,Cafe,4.00\n"
+  first = "2026-01-01,Landlord,1000.00\n2026-02-01,Landlord,1000.00\n{cafe.repeat(2)}"
+  second = "2026-02-01,Landlord,1000.00\n2026-03-01,Landlord,1000.00\n{cafe.repeat(3)}"
+  tab = preview("{samples.card_header}\n{first}{samples.card_header}\n{second}")
+  expect tab.texts(css(".preview p")) == [
+    "6 transactions from Jan 1, 2026 to Mar 1, 2026, for $3,012.00 in all.",
+    "3 repeats will be left out.",
+  ]
+  expect tab.texts(of_export(2, "small"))
+    == ["Feb 1, 2026 to Mar 1, 2026 · 2 transactions, for $1,004.00 · 3 repeats"]
+
+  name_export(tab, 2, "ACCOUNT 1")
+  expect tab.is_visible("3 repeats will be left out.")
+  name_export(tab, 2, "Visa")
+  expect tab.texts(css(".preview p"))
+    == ["9 transactions from Jan 1, 2026 to Mar 1, 2026, for $4,020.00 in all."]
+}
+
 test "an export can be removed, and the others keep their names" {
   tab = preview(samples.bank_and_visa())
   name_export(tab, 2, "Visa")

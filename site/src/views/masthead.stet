@@ -39,8 +39,8 @@ view Provenance() {
     if household.is_made_up { "A made-up family's " } else { "Your " }
     {household.transaction_count.with_noun("transaction", "transactions")}
     ", {day_name(period.first)} to {day_name(period.last)}"
-    if household.skipped_count > 0 {
-      " ({household.skipped_count.with_noun("row", "rows")} left out)"
+    if household.left_out_count > 0 {
+      " ({household.left_out_count.with_noun("row", "rows")} left out)"
     }
   </p>
 }

@@ -26,7 +26,9 @@ fn reading_of(pasted: Pasted, known: [Export]) -> Reading {
   :found(exports, found)
 }
 
-fn saved_exports() -> List<Export> { (household.pasted else Pasted {}).exports() catch _ { [] } }
+fn saved_exports() -> List<Export> {
+  (household.pasted else Pasted {}).exports() catch _ { [] }
+}
 
 pub view PasteDialog(on.close) {
   var draft = household.pasted else Pasted {}
@@ -134,7 +136,11 @@ pub view PasteDialog(on.close) {
         if @is_file_unreadable {
           <p class="danger">"That file isn't UTF-8 text. Try pasting its rows."</p>
         }
-        <Preview reading={@reading} files={@draft.files} on.remove={_ = @draft.files.remove(value)}/>
+        <Preview
+          reading={@reading}
+          files={@draft.files}
+          on.remove={_ = @draft.files.remove(value)}
+        />
       </div>
       <footer>
         <button type="button" on.click={on.close()}>"Cancel"</button>
@@ -172,6 +178,9 @@ view Preview(reading: Reading, files: List<OpenedFile>, on.remove: Int) {
     </p>
     :found(_, found) => {
       <Summary found={found}/>
+      if not found.repeats.is_empty() {
+        <p>"{found.repeats.size.with_noun("repeat", "repeats")} will be left out."</p>
+      }
       <SkippedRows skipped={found.skipped}/>
     }
   }
