@@ -5,7 +5,7 @@ import unicode
 import ./reading/categories { usual_categories }
 import ./reading/merchants { merchant_key }
 import ./reading/pasted { Pasted }
-import ./reading/statement { Statement }
+import ./reading/statement { Account, Statement }
 import ./rules/books { Books }
 import ./rules/corrections { Correction, Corrections }
 import ./rules/focus { Focus }
@@ -21,10 +21,15 @@ live saved = storage.slot(storage_key, Saved {}, on.outside_change: selection.cl
 
 pub live pasted: Pasted? = @saved.value.pasted
 live own_statement: Statement? = if @pasted is some(text) { readable(text) } else { none }
-live shown: Statement = @own_statement else Statement { transactions: make_up(@saved.value.family) }
+
+live shown: Statement = @own_statement else Statement {
+  accounts: [Account { name: "Checking" }],
+  transactions: make_up(@saved.value.family),
+}
 
 pub live is_made_up: Bool = @own_statement is none
 pub live has_own_saved: Bool = @pasted is not none or @saved.is_unreadable
+pub live has_several_accounts: Bool = @shown.accounts.size > 1
 pub live currency: Text = @shown.currency
 pub live transaction_count: Int = @shown.transactions.size
 pub live left_out_count: Int = @shown.left_out_count()
@@ -40,6 +45,8 @@ pub live categories: List<Text> =
 
 pub live books: Books = Books.of(@shown.transactions, corrections: @corrections)
   else panic("only a statement with transactions is shown")
+
+pub fn account_name(account: Int) -> Text { @shown.accounts[account].name }
 
 // Corrections outlast an edit, but not a change between the made-up family and a real one.
 pub fn use_pasted(text: Pasted?) {

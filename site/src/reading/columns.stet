@@ -59,7 +59,7 @@ pub fn Columns.from_header(cells: [Text]) -> Columns? {
     category: Role.category.find(headings),
     credit: if has_two_amounts { credit } else { none },
     direction: if has_two_amounts { none } else { Role.direction.find(headings) },
-    activity: if has_two_amounts { none } else { Role.activity.find(headings) },
+    activity: Role.activity.find(headings),
     header_size: cells.size,
   }
 }

@@ -14,6 +14,7 @@ pub data Row {
   date: Text,
   description: Text,
   category: Text,
+  activity: Text,
   cents: Int?,
   is_credit: Bool,
   is_marked_as_refund: Bool,
@@ -73,8 +74,8 @@ pub fn Run.count_shared(self, other: Run) -> Int {
 }
 
 // Of a row's copies, the first by this is kept, which is the one that says most.
-pub fn Row.precedence(self) -> (Bool, Text, Bool, Text) {
-  (@category.is_empty(), @category.lower_ascii(), not @is_marked_as_refund, @header)
+pub fn Row.precedence(self) -> (Bool, Text, Bool, Text, Text) {
+  (@category.is_empty(), @category.lower_ascii(), @activity.is_empty(), @activity, @header)
 }
 
 fn Row.gist(self) -> (Text, Text, Int?) { (@date, @description, @cents) }
@@ -112,6 +113,7 @@ fn Cells.row(self, columns: Columns, header: Str) -> Row {
     date: @at(columns.date),
     description: @at(columns.merchant),
     category: @at(columns.category),
+    activity: @at(columns.activity),
     cents: if credit != 0 { credit } else { read_cents(@at(columns.amount)) },
     is_credit: credit != 0 or @is_marked_as_credit(columns),
     is_marked_as_refund: @is_marked_as_refund(columns),
@@ -123,12 +125,17 @@ fn Cells.row(self, columns: Columns, header: Str) -> Row {
 fn Cells.is_marked_as_credit(self, columns: Columns) -> Bool {
   @at(columns.amount).lower_ascii().ends_with("cr")
     or @at(columns.direction).lower_ascii() is "credit" | "cr" | "c"
-    or @at(columns.activity).lower_ascii() is "credit" | "cr" | "deposit"
+    or @marking(columns) is "credit" | "cr" | "deposit"
     or @is_marked_as_refund(columns)
 }
 
 fn Cells.is_marked_as_refund(self, columns: Columns) -> Bool {
-  @at(columns.activity).lower_ascii() is "refund" | "return"
+  @marking(columns) is "refund" | "return"
+}
+
+// Beside separate columns for money out and money in, a type doesn't say which way it went.
+fn Cells.marking(self, columns: Columns) -> Text {
+  if columns.credit is none { @at(columns.activity).lower_ascii() } else { "" }
 }
 
 // Without quotes, 1,200.00 and 1,20 are each two cells, and would be read as one dollar.

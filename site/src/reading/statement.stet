@@ -11,6 +11,7 @@ import ./lines { Line, Movement, by_account, lines_of }
 import ./merchants { letters_of, mentions_refund, merchant_key, merchant_name }
 import ./rows { Row }
 import ./silences { first_late_date }
+import ./transfers { Transfer, take_transfers }
 
 // A mistyped year would stretch the chart over decades, and make every bill look long stopped.
 const most_years_from_middle = 10
@@ -62,18 +63,21 @@ pub data Statement {
   tallies: List<Tally> = [],  // One for each export.
   accounts: List<Account> = [],
   transactions: List<Transaction> = [],
+  transfers: List<Transfer> = [],
   repeats: List<Movement> = [],
   skipped: List<Skipped> = [],
   currency: Text = "$",
 }
 
-pub fn Statement.left_out_count(self) -> Int { @repeats.size + @skipped.size }
+pub fn Statement.left_out_count(self) -> Int { 2 * @transfers.size + @repeats.size + @skipped.size }
 
 spec fn Statement.row_count(self) -> Int { @transactions.size + @left_out_count() }
 
 pub fn Statement.of(exports: [Export], date_order: DateOrder?) -> Statement {
   lines = lines_of(exports, date_order)
-  var statement = sort_out(lines, Conventions.of(lines), exports.size)
+  (transfers, others) = take_transfers(lines, exports)
+  var statement = sort_out(others, Conventions.of(others), exports.size)
+  statement.transfers = transfers
   statement.accounts =
     by_account(exports).map(own => Account { name: exports[own[0]].account_name() })
   statement.currency = commonest_currency(Set.of(exports.map(it => it.run.cells)).keys())

@@ -178,6 +178,12 @@ view Preview(reading: Reading, files: List<OpenedFile>, on.remove: Int) {
     </p>
     :found(_, found) => {
       <Summary found={found}/>
+      if not found.transfers.is_empty() {
+        total = money_in(found.currency, found.transfers.sum(it => it.from.cents))
+        <p>
+          "{found.transfers.size.with_noun("transfer", "transfers")}, for {total}, will be left out."
+        </p>
+      }
       if not found.repeats.is_empty() {
         <p>"{found.repeats.size.with_noun("repeat", "repeats")} will be left out."</p>
       }

@@ -2,6 +2,7 @@
 import fields
 import time
 import extra/data_table
+import ../household
 import ../rules/kinds { Kind }
 import ../rules/ledger { Entry }
 import ../rules/split { split_by_kind }
@@ -12,6 +13,7 @@ data TransactionRow {
   position: Int,
   merchant: Text,
   date: time.Date,
+  account: Text,
   category: Text,
   kind: Kind,
   note: Text,
@@ -21,13 +23,14 @@ data TransactionRow {
 pub TransactionRow is fields.Fields
 
 pub view TransactionTable(entries: List<Entry>) {
-  live columns = [
+  live columns = fitted([
     data_table.column("merchant", "Merchant", also_shows: ["note"]),
     data_table.column("date", "Date"),
+    data_table.column("account", "Account"),
     data_table.column("category", "Category"),
     data_table.column("kind", "Kind"),
     data_table.column("cents", "Amount", searchable: false),
-  ]
+  ])
   live rows = List.filled_by(entries.size, at => row_of(entries[at], at))
   live table = data_table.table(@rows, it => "{it.position}", @columns, default_sort: "-date")
 
@@ -44,6 +47,11 @@ pub view TransactionTable(entries: List<Entry>) {
   <data_table.Footer table={@table}/>
 }
 
+// The account is shown only if there are several.
+pub fn fitted(columns: [data_table.Column]) -> List<data_table.Column> {
+  columns.filter(it => it.field != "account" or household.has_several_accounts)
+}
+
 fn row_of(entry: Entry, position: Int) -> TransactionRow {
   note = if entry.refund_of is not none {
     "Refund of a purchase on {day_name(entry.bought_on)}"
@@ -58,6 +66,7 @@ fn row_of(entry: Entry, position: Int) -> TransactionRow {
     position,
     merchant: source.merchant,
     date: entry.date(),
+    account: household.account_name(entry.transaction.account),
     category: source.category,
     kind: source.kind(),
     note,
@@ -74,6 +83,7 @@ view Cell(row: TransactionRow, field: Str) {
       if not row.note.is_empty() { <small class="muted">{row.note}</small> }
     </span>
     "date" => "{day_name(row.date)}"
+    "account" => "{row.account}"
     "category" => <button class="link" on.click={selection.toggle(:category(row.category))}>
       {row.category}
     </button>

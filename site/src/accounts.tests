@@ -1,0 +1,57 @@
+// A household with several accounts, read back from the page.
+import test_tabs { css, open_tab }
+import ./helpers { bill_rows, confirm, export_names, open_file, open_with_rows, ordinary, preview }
+import ./reading/helpers as samples
+
+with test_tabs
+
+test "paying the card isn't spending, however often the card is pasted" {
+  copies = each(1, 2)
+  tab = preview(samples.checking() + samples.card().repeat(copies))
+  expect export_names(tab) == ["Account 1"] + List.filled(copies, Text("Account 2"))
+  expect tab.texts(css(".preview p"))
+    == [
+      "8 transactions from Jan 1, 2026 to Mar 30, 2026, for $3,192.00 in all.",
+      "3 transfers, for $180.00, will be left out.",
+      "8 repeats will be left out.",
+    ].first_items(copies + 1).map(it => Text(it))
+  confirm(tab)
+  expect ordinary(tab) == "$1,060.00"
+  expect tab.texts(css(".bills td:first-child")) == ["Landlord", "Gym"]
+}
+
+test "paying a card that isn't here is spending" {
+  tab = open_with_rows(samples.checking())
+  expect ordinary(tab) == "$1,060.00"
+  expect bill_rows(tab)[1] == "Visa Autopay|Every month||Mar 25, 2026|$60.00|$60.00|$60.00"
+}
+
+test "a second file is read by itself, and a bill is found across both" {
+  set_time_limit(120s)
+  tab = open_tab("/")
+  tab.click("Paste your own")
+  open_file(
+    tab,
+    "checking.csv",
+    samples.checking() + samples.each_month(9, "Netflix,-15.00", months: 2),
+  )
+  confirm(tab)
+  tab.click("Edit transactions")
+  open_file(tab, "card.csv", "{samples.card_rows()}2026-03-09,Netflix,15.00".replace(",", ";"))
+  expect export_names(tab) == ["Account 1", "Account 2"]
+  expect tab.is_visible("3 transfers, for $180.00, will be left out.")
+  confirm(tab)
+  expect ordinary(tab) == "$1,075.00"
+  expect bill_rows(tab)[2] == "Netflix|Every month||Mar 9, 2026|$15.00|$15.00|$15.00"
+  tab.click("All of March 2026")
+  expect tab.texts(css(".transactions tbody tr:first-child td"))
+    == ["Deli", "Mar 30, 2026", "Account 2", "Other", "One-time", "$5.00"]
+
+  tab.click("Edit transactions")
+  tab.click("Remove card.csv")
+  confirm(tab)
+  expect ordinary(tab) == "$1,060.00"
+  expect tab.texts(css(".transactions th")) == ["Merchant", "Date", "Category", "Kind", "Amount"]
+  tab.click("Repeating bills")
+  expect tab.texts(css(".bills td:first-child")) == ["Landlord", "Visa Autopay"]
+}

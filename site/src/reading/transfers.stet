@@ -1,0 +1,64 @@
+// Takes the transfers between the household's accounts out of its rows.
+import ../rules/transfers { Leg, pair_up }
+import ./exports { Export }
+import ./lines { Line, Movement }
+import ./merchants { mentions_refund }
+
+const transfer_words: List<Text> = ["payment", "pmt", "autopay", "transfer", "xfer"]
+
+pub data Transfer { from: Movement, to: Movement }
+
+// Returns the transfers, and the other lines.
+pub fn take_transfers(take lines: List<Line>, exports: [Export]) -> (List<Transfer>, List<Line>) {
+  candidates = candidates_among(lines, exports)
+  var transfers = List<Transfer>(), is_paired = List.filled(lines.size, false)
+  for pair in pair_up(candidates.map(it => it.leg)) {
+    (from, to) = (candidates[pair.from], candidates[pair.to])
+    is_paired[from.position] = true
+    is_paired[to.position] = true
+    transfers.push(Transfer { from: from.movement, to: to.movement })
+  }
+
+  var others = List<Line>()
+  for at, line in take lines {
+    if not is_paired[at] { others.push(line) }
+  }
+
+  (transfers, others)
+}
+
+data Candidate { position: Size, movement: Movement, leg: Leg }
+
+// The rows that could be in a transfer, in an order that depends only on what's in them. A name
+// comes last in that, since those that exports start with are numbered by their places.
+fn candidates_among(lines: [Line], exports: [Export]) -> List<Candidate> {
+  received = Set.of(lines.filter_map(it => it.cents).filter(it => it < 0))
+  var candidates = List<Candidate>()
+  for position, line in lines {
+    cents = line.cents else continue
+    if line.is_repeat or not received.has(-cents.abs()) { continue }
+    movement = line.movement() else continue
+    leg = leg_of(line, movement)
+    if cents > 0 or leg.could_receive() { candidates.push(Candidate { position, movement, leg }) }
+  }
+
+  candidates.sorted_by(it => {
+    line = lines[it.position]
+    (wording(line), line.row.header, exports[line.export].account_key())
+  })
+}
+
+fn leg_of(line: Line, movement: Movement) -> Leg {
+  words = wording(line).lower_ascii()
+  Leg {
+    account: movement.account,
+    date: movement.date,
+    cents: movement.cents,
+    is_named: transfer_words.any(it => words.contains(it)),
+    is_called_refund: mentions_refund(words),
+  }
+}
+
+fn wording(line: Line) -> Text {
+  "{line.row.description}\n{line.row.category}\n{line.row.activity}"
+}
