@@ -7,6 +7,7 @@ import ./views/chart { MonthlyChart }
 import ./views/correction { MerchantCorrection }
 import ./views/explanation { Explanation }
 import ./views/headline { Headline }
+import ./views/left_out { LeftOut }
 import ./views/masthead { Masthead }
 import ./views/method { Method, ShortHistory }
 import ./views/pick_bar { PickBar }
@@ -37,6 +38,7 @@ view Page() {
       </div>
       <Calendar/>
       <Records/>
+      <LeftOut/>
     </main>
     <Method/>
     <dialog.ConfirmDialog/>

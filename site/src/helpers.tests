@@ -58,3 +58,11 @@ pub fn steps_to(tab: BrowserTab, month: Str) -> List<Text> {
 pub fn bill_rows(tab: BrowserTab) -> List<Text> {
   tab.texts(css(".bills td")).chunks(7).list().map(it => it.join("|"))
 }
+
+// The rows of the table that has this class.
+pub fn table_rows(tab: BrowserTab, class: Str) -> List<Text> {
+  List.filled_by(
+    tab.count(css(".{class} tbody tr")),
+    at => tab.texts(css(".{class} tbody tr:nth-child({at + 1}) td")).join("|"),
+  )
+}

@@ -3,9 +3,11 @@ import json { Json }
 import storage
 import unicode
 import ./reading/categories { usual_categories }
+import ./reading/exports { UndoneRow }
 import ./reading/merchants { merchant_key }
 import ./reading/pasted { Pasted }
 import ./reading/statement { Account, Statement }
+import ./reading/transfers { Transfer }
 import ./rules/books { Books }
 import ./rules/corrections { Correction, Corrections }
 import ./rules/focus { Focus }
@@ -22,7 +24,7 @@ live saved = storage.slot(storage_key, Saved {}, on.outside_change: selection.cl
 pub live pasted: Pasted? = @saved.value.pasted
 live own_statement: Statement? = if @pasted is some(text) { readable(text) } else { none }
 
-live shown: Statement = @own_statement else Statement {
+pub live shown: Statement = @own_statement else Statement {
   accounts: [Account { name: "Checking" }],
   transactions: make_up(@saved.value.family),
 }
@@ -30,6 +32,7 @@ live shown: Statement = @own_statement else Statement {
 pub live is_made_up: Bool = @own_statement is none
 pub live has_own_saved: Bool = @pasted is not none or @saved.is_unreadable
 pub live has_several_accounts: Bool = @shown.accounts.size > 1
+pub live has_undone_transfers: Bool = @pasted?.choices.any(it => not it.undone.is_empty()) == true
 pub live currency: Text = @shown.currency
 pub live transaction_count: Int = @shown.transactions.size
 pub live left_out_count: Int = @shown.left_out_count()
@@ -81,6 +84,25 @@ pub fn correct(merchant: Text, correction: Correction) {
 
   // The merchant may no longer be in the rhythm or the category that was picked.
   selection.look_at(Focus { merchant })
+}
+
+pub fn undo(transfer: Transfer) {
+  rows = [transfer.from, transfer.to].map(it => {
+    row = UndoneRow { date: it.date, description: it.description, cents: it.cents }
+    (account_name(it.account), row)
+  })
+
+  @saved.change(it => {
+    edit own = it.pasted else return
+    for (account, row) in rows { own.choose_for(account, choices => choices.undone.push(row)) }
+  })
+}
+
+pub fn redo_transfers() {
+  @saved.change(it => {
+    edit own = it.pasted else return
+    for edit choices in own.choices { choices.undone = [] }
+  })
 }
 
 fn readable(text: Pasted) -> Statement? {

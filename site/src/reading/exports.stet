@@ -1,13 +1,19 @@
 // An export is a file, or a run of rows under a header, with what the household has said about it.
 import json { Json }
+import time
 import unicode
 import ./rows { Run }
 
 pub type Sign = positive | negative
 pub Sign is Json
 
-// `account` is a name, as it was typed. A sign that's none is worked out from the rows.
-pub data Choices { account: Text, spending_sign: Sign? = none }
+// A row of a transfer that was undone.
+pub data UndoneRow { date: time.Date, description: Text, cents: Int }
+pub UndoneRow is Json
+
+// `account` is a name, as it was typed. A sign that's none is worked out from the rows. What's said
+// about a whole account is kept with each of its exports, so that it outlasts a change of name.
+pub data Choices { account: Text, spending_sign: Sign? = none, undone: List<UndoneRow> = [] }
 pub Choices is Json
 
 // `file` is a position among the files, or none for the pasted text.

@@ -1,5 +1,6 @@
 // What the household has pasted and opened, and has said about it. This is what's saved.
 import json { Json }
+import unicode
 import ./dates { DateOrder }
 import ./exports { Choices, Export, Sign, following }
 import ./rows { Unreadable, read_runs }
@@ -46,8 +47,19 @@ pub fn Pasted.exports_after(self, known: [Export]) -> List<Export> {
   following(@unnamed_exports(none), known)
 }
 
-pub fn Pasted.with_choices_of(self, exports: [Export]) -> Pasted {
-  Pasted { ..self, choices: exports.map(it => it.choices), spending_sign: none }
+pub fn Pasted.set_choices(edit self, exports: [Export]) {
+  @choices = exports.map(it => it.choices)
+  @spending_sign = none
+}
+
+// Changes the choices of each export that the account has.
+pub fn Pasted.choose_for(edit self, account: Str, change: fn(edit Choices)) {
+  var exports = @exports()
+  for edit export in exports {
+    if export.account_key() == unicode.name_key(account) { change(edit export.choices) }
+  }
+
+  @set_choices(exports)
 }
 
 // Cuts an export's lines out of its text. A file goes when its last export does.

@@ -38,6 +38,7 @@ pub table Problem | message: Str {
 // `file` is the name of the file that the row is in, unless it was pasted.
 pub data Skipped {
   export: Int = 0,
+  account: Int = 0,
   file: Text? = none,
   line: Int,
   description: Text,
@@ -191,6 +192,7 @@ fn Statement.skip_from(
 fn Statement.skip(edit self, line: Line, problem: Problem) {
   @skipped.push(Skipped {
     export: line.export,
+    account: line.account,
     line: line.row.line,
     description: line.row.description,
     problem,

@@ -1,7 +1,8 @@
 // Takes the transfers between the household's accounts out of its rows.
+import ../rules/overlaps { Sighting, repeats_among }
 import ../rules/transfers { Leg, pair_up }
-import ./exports { Export }
-import ./lines { Line, Movement }
+import ./exports { Export, UndoneRow }
+import ./lines { Line, Movement, by_account }
 import ./merchants { mentions_refund }
 
 const transfer_words: List<Text> = ["payment", "pmt", "autopay", "transfer", "xfer"]
@@ -10,7 +11,7 @@ pub data Transfer { from: Movement, to: Movement }
 
 // Returns the transfers, and the other lines.
 pub fn take_transfers(take lines: List<Line>, exports: [Export]) -> (List<Transfer>, List<Line>) {
-  candidates = candidates_among(lines, exports)
+  candidates = without_undone(candidates_among(lines, exports), exports)
   var transfers = List<Transfer>(), is_paired = List.filled(lines.size, false)
   for pair in pair_up(candidates.map(it => it.leg)) {
     (from, to) = (candidates[pair.from], candidates[pair.to])
@@ -44,8 +45,30 @@ fn candidates_among(lines: [Line], exports: [Export]) -> List<Candidate> {
 
   candidates.sorted_by(it => {
     line = lines[it.position]
-    (wording(line), line.row.header, exports[line.export].account_key())
+    (not it.leg.is_named, wording(line), line.row.header, exports[line.export].account_key())
   })
+}
+
+// Each undo takes one row from each of two accounts, so a second transfer that's just like it
+// stays.
+fn without_undone(take candidates: List<Candidate>, exports: [Export]) -> List<Candidate> {
+  var undone = List<Sighting<Movement>>()
+  for account, own in by_account(exports) {
+    for export in own {
+      for UndoneRow { date, description, cents } in exports[export].choices.undone {
+        undone.push(Sighting { export, identity: Movement { account, date, description, cents } })
+      }
+    }
+  }
+
+  for at, is_repeat in repeats_among(undone) {
+    if is_repeat { continue }
+    _ = candidates.remove(
+      candidates.find_where(it => it.movement == undone[at].identity) else continue
+    )
+  }
+
+  candidates
 }
 
 fn leg_of(line: Line, movement: Movement) -> Leg {

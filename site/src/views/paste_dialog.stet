@@ -57,7 +57,7 @@ pub view PasteDialog(on.close) {
   fn choose(at: Int, choices: Choices) {
     var chosen = copy @exports
     chosen[at].choices = choices
-    @draft = @draft.with_choices_of(chosen)
+    @draft.set_choices(chosen)
     @known = chosen
   }
 
@@ -69,7 +69,8 @@ pub view PasteDialog(on.close) {
 
   fn submit() {
     if not @is_ready { return }
-    household.use_pasted(@draft.with_choices_of(@exports))
+    @draft.set_choices(copy @exports)
+    household.use_pasted(@draft)
     on.close()
   }
 

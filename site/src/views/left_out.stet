@@ -1,0 +1,167 @@
+// Every row that isn't counted, and the ways to have one counted after all.
+import fields
+import time
+import extra/data_table { Query }
+import ../household
+import ../reading/lines { Movement }
+import ../reading/transfers { Transfer }
+import ./transaction_table { fitted }
+import ./words { day_name, money }
+
+const first_page = Query { page_size: 10 }
+
+pub view LeftOut() {
+  statement = household.shown
+
+  if statement.left_out_count() == 0 and not household.has_undone_transfers { return }
+  <section class="panel left-out" aria-labelledby="left-out-title" tabindex="-1">
+    <h2 id="left-out-title">"What's left out"</h2>
+    if not statement.transfers.is_empty() { <Transfers transfers={statement.transfers}/> }
+    if household.has_undone_transfers {
+      <p class="muted">
+        "The rows of transfers that you've undone are treated as any others. "
+        <button class="link" on.click={household.redo_transfers()}>"Pair them again"</button>
+      </p>
+    }
+    if not statement.repeats.is_empty() { <Repeats repeats={statement.repeats}/> }
+    if not statement.skipped.is_empty() { <OtherRows/> }
+  </section>
+}
+
+view Heading(title: Str, children: view()) {
+  <hgroup><h3>{title}</h3><p>children()</p></hgroup>
+}
+
+data TransferRow { position: Int, from: time.Date, to: time.Date, cents: Int }
+pub TransferRow is fields.Fields
+
+view Transfers(transfers: List<Transfer>) {
+  var query = first_page
+  live columns = [
+    data_table.column("from", "Out of"),
+    data_table.column("to", "Into"),
+    data_table.column("cents", "Amount"),
+    data_table.actions_column("Undo", width: 96),
+  ]
+  live rows = List.filled_by(transfers.size, position => {
+    Transfer { from, to } = transfers[position]
+    TransferRow { position, from: from.date, to: to.date, cents: from.cents }
+  })
+
+  live table = data_table.table(
+    @rows,
+    it => "{it.position}",
+    @columns,
+    @query,
+    default_sort: "-from",
+    on.query: @query = value,
+  )
+
+  <Heading title="{transfers.size.with_noun("transfer", "transfers")}, for {money(@rows.sum(it => it.cents))}">
+    "Money that only moved between your accounts. Undo one if it was really a purchase."
+  </Heading>
+  <data_table.Table table={@table} label="Transfers" class="transfers">
+    view cell(row, field) {
+      transfer = transfers.get(row.position) else return
+      match field {
+        "from" => <Side movement={transfer.from}/>
+        "to" => <Side movement={transfer.to}/>
+        "cents" => "{money(row.cents)}"
+        else => <button
+          class="small"
+          aria-label="Undo {transfer.from.description}, {day_name(row.from)}"
+          on.click={household.undo(transfer)}
+        >
+          "Undo"
+        </button>
+      }
+    }
+  </data_table.Table>
+  <data_table.Footer table={@table} label="Pages of transfers"/>
+}
+
+view Side(movement: Movement) {
+  <span class="side">
+    "{movement.description} "
+    <small class="muted">
+      "{household.account_name(movement.account)} · {day_name(movement.date)}"
+    </small>
+  </span>
+}
+
+data RepeatRow { position: Int, description: Text, date: time.Date, account: Text, cents: Int }
+pub RepeatRow is fields.Fields
+
+view Repeats(repeats: List<Movement>) {
+  var query = first_page
+  live columns = fitted([
+    data_table.column("description", "Description"),
+    data_table.column("date", "Date"),
+    data_table.column("account", "Account"),
+    data_table.column("cents", "Amount"),
+  ])
+  live rows = List.filled_by(repeats.size, position => {
+    Movement { account, date, description, cents } = repeats[position]
+    RepeatRow { position, description, date, account: household.account_name(account), cents }
+  })
+
+  live table = data_table.table(
+    @rows,
+    it => "{it.position}",
+    @columns,
+    @query,
+    default_sort: "-date",
+    on.query: @query = value,
+  )
+  live total = repeats.sum(it => it.cents)
+  live money_in = repeats.sum(it => max(-it.cents, 0))
+
+  <Heading title="{repeats.size.with_noun("repeat", "repeats")}, for {money(@total)}">
+    "Rows that another export of the same account has too."
+    if @money_in > 0 {
+      " That's {money(@total + @money_in)} out, less {money(@money_in)} in."
+    }
+  </Heading>
+  <data_table.Table table={@table} label="Repeats" class="repeats">
+    view cell(row, field) {
+      match field {
+        "date" => "{day_name(row.date)}"
+        "cents" => "{money(row.cents)}"
+        else => "{@table.cell_text(row, field)}"
+      }
+    }
+  </data_table.Table>
+  <data_table.Footer table={@table} label="Pages of repeats"/>
+}
+
+data OtherRow { position: Int, description: Text, place: Text, account: Text, reason: Text }
+pub OtherRow is fields.Fields
+
+view OtherRows() {
+  var query = first_page
+  live columns = fitted([
+    data_table.column("description", "Description"),
+    data_table.column("place", "Where", sortable: false),
+    data_table.column("account", "Account"),
+    data_table.column("reason", "Why"),
+  ])
+  live rows = List.filled_by(household.shown.skipped.size, position => {
+    row = household.shown.skipped[position]
+    OtherRow {
+      position,
+      description: row.description,
+      place: row.place(),
+      account: household.account_name(row.account),
+      reason: row.problem.message,
+    }
+  })
+
+  live table =
+    data_table.table(@rows, it => "{it.position}", @columns, @query, on.query: @query = value)
+
+  <Heading title={@rows.size.with_noun("other row", "other rows")}>
+    "Income, transfers with no partner here, and rows that can't be used."
+  </Heading>
+  <data_table.Table table={@table} label="Other rows left out" class="other-rows"/>
+  <data_table.Footer table={@table} label="Pages of other rows"/>
+}
