@@ -19,6 +19,7 @@
 
 /* What gets the focus is scrolled clear of the bar that sticks to the top. */
 html { scroll-padding-top: 6.5rem; }
+html:has(.correction) { scroll-padding-top: 13rem; }
 body { background: var(--paper); }
 h1, h2 { margin: 0; font: 600 1.3rem / 1.25 var(--font-heading); letter-spacing: 0; }
 

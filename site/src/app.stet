@@ -1,10 +1,8 @@
 import widgets/dialog
 import widgets/tooltips
 import ./household
-import ./selection
 import ./views/calendar { Calendar }
 import ./views/chart { MonthlyChart }
-import ./views/correction { MerchantCorrection }
 import ./views/explanation { Explanation }
 import ./views/headline { Headline }
 import ./views/left_out { LeftOut }
@@ -25,12 +23,7 @@ view Page() {
       <ShortHistory/>
       <PickBar/>
       <div class="dashboard">
-        <div class="panels">
-          <Receipt/>
-          if selection.focus.merchant is some(merchant) {
-            <MerchantCorrection merchant={merchant}/>
-          }
-        </div>
+        <Receipt/>
         <div class="panels">
           <MonthlyChart/>
           <Explanation/>

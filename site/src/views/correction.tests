@@ -64,3 +64,13 @@ test "the latest correction holds through a run of edits, however they spell thi
       == [if treatment == "a habit" { "$4.00" } else { "$0.00" }]
   }
 }
+
+test "the box is beside the picks, and stays in view on a phone" {
+  set_time_limit(120s)
+  tab = open_small_household()
+  tab.resize(360, 740)
+  tab.click(css(".bills button", text: "Insurer"))
+  box = tab.bounding_box(css(".pick-bar .correction"))
+  expect box.y >= 0.0 and box.y + box.height < 240.0
+  expect not tab.overflows_horizontally(css("html"))
+}

@@ -43,3 +43,8 @@
   .pills { flex-wrap: nowrap; width: 100%; overflow-x: auto; scrollbar-width: none; }
   .search { max-width: none; }
 }
+
+/* On a phone that's held sideways, a bar with the box for corrections would fill the window. */
+@media (max-height: 32rem) {
+  .pick-bar:has(:global(.correction)) { position: static; }
+}

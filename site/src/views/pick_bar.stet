@@ -6,6 +6,7 @@ import ../household
 import ../rules/focus { Focus, Pick }
 import ../rules/kinds { Kind }
 import ../selection
+import ./correction { MerchantCorrection }
 
 const most_suggestions = 10
 
@@ -37,6 +38,7 @@ pub view PickBar() {
       <button class="link" on.click={selection.look_at(Focus {})}>"Show everything"</button>
     }
     <Search/>
+    if selection.focus.merchant is some(merchant) { <MerchantCorrection merchant={merchant}/> }
   </div>
   if selection.entries.is_empty() {
     <p class="alert no-match" role="status">
