@@ -5,7 +5,7 @@ import ./views/calendar { Calendar }
 import ./views/chart { MonthlyChart }
 import ./views/explanation { Explanation }
 import ./views/headline { Headline }
-import ./views/left_out { LeftOut }
+import ./views/left_out { LeftOut, NothingToCount }
 import ./views/masthead { Masthead }
 import ./views/method { Method, ShortHistory }
 import ./views/pick_bar { PickBar }
@@ -19,22 +19,26 @@ view Page() {
   <div class="page">
     <Masthead/>
     <main>
-      <Headline/>
-      <ShortHistory/>
-      <PickBar/>
-      <div class="dashboard">
-        <Receipt/>
-        <div class="panels">
-          <MonthlyChart/>
-          <Explanation/>
-        </div>
-      </div>
-      <Calendar/>
-      <Records/>
+      if household.transaction_count > 0 { <Dashboard/> } else { <NothingToCount/> }
       <LeftOut/>
     </main>
     <Method/>
     <dialog.ConfirmDialog/>
     <tooltips.Tooltips/>
   </div>
+}
+
+view Dashboard() {
+  <Headline/>
+  <ShortHistory/>
+  <PickBar/>
+  <div class="dashboard">
+    <Receipt/>
+    <div class="panels">
+      <MonthlyChart/>
+      <Explanation/>
+    </div>
+  </div>
+  <Calendar/>
+  <Records/>
 }

@@ -4,9 +4,9 @@ import storage
 import unicode
 import ./reading/categories { usual_categories }
 import ./reading/exports { UndoneRow }
-import ./reading/merchants { merchant_key }
+import ./reading/merchants { Excluded, merchant_key }
 import ./reading/pasted { Pasted }
-import ./reading/statement { Account, Statement }
+import ./reading/statement { Statement }
 import ./reading/transfers { Transfer }
 import ./rules/books { Books }
 import ./rules/corrections { Correction, Corrections }
@@ -22,12 +22,24 @@ Saved is Json
 live saved = storage.slot(storage_key, Saved {}, on.outside_change: selection.clear())
 
 pub live pasted: Pasted? = @saved.value.pasted
-live own_statement: Statement? = if @pasted is some(text) { readable(text) } else { none }
 
-pub live shown: Statement = @own_statement else Statement {
-  accounts: [Account { name: "Checking" }],
-  transactions: make_up(@saved.value.family),
+pub live excluded = Excluded {
+  keys: Set.of(
+    @saved.value.corrections
+      .filter((_, it) => it.treatment == :not_spending)
+      .keys()
+      .map(it => merchant_key(it))
+  ),
 }
+
+live own_statement: Statement? = if @pasted is some(text) {
+  readable(text, @excluded)
+} else {
+  none
+}
+
+pub live shown: Statement =
+  @own_statement else Statement.made_of(make_up(@saved.value.family), @excluded)
 
 pub live is_made_up: Bool = @own_statement is none
 pub live has_own_saved: Bool = @pasted is not none or @saved.is_unreadable
@@ -37,17 +49,19 @@ pub live currency: Text = @shown.currency
 pub live transaction_count: Int = @shown.transactions.size
 pub live left_out_count: Int = @shown.left_out_count()
 
+live merchants: List<Text> =
+  @shown.transactions.map(it => it.merchant) + @shown.set_aside.map(it => it.merchant)
+
 live own_categories: List<Text> = @shown.transactions.map(it => it.category) + usual_categories()
 
-pub live corrections: Corrections =
-  respelled(@saved.value.corrections, @shown.transactions.map(it => it.merchant), @own_categories)
+pub live corrections: Corrections = respelled(@saved.value.corrections, @merchants, @own_categories)
 
 // A category that a merchant was moved to may have lost its own rows since.
 pub live categories: List<Text> =
   Set.of(@own_categories + @corrections.values().filter_map(it => it.category)).keys().sorted()
 
 pub live books: Books = Books.of(@shown.transactions, corrections: @corrections)
-  else panic("only a statement with transactions is shown")
+  else panic("the books are shown only if there are transactions")
 
 pub fn account_name(account: Int) -> Text { @shown.accounts[account].name }
 
@@ -77,13 +91,26 @@ pub fn make_up_another() {
 }
 
 pub fn correct(merchant: Text, correction: Correction) {
+  save_correction(merchant, correction)
+
+  // The merchant may no longer be in the rhythm or the category that was picked, or here at all.
+  if correction.treatment == :not_spending {
+    selection.clear()
+  } else {
+    selection.look_at(Focus { merchant })
+  }
+}
+
+pub fn bring_back(merchant: Text) {
+  correction = @corrections.get(merchant) else return
+  save_correction(merchant, Correction { ..correction, treatment: none })
+}
+
+fn save_correction(merchant: Text, correction: Correction) {
   @saved.change(it => {
     it.corrections.retain((name, _) => merchant_key(name) != merchant_key(merchant))
     it.corrections[merchant] = copy correction
   })
-
-  // The merchant may no longer be in the rhythm or the category that was picked.
-  selection.look_at(Focus { merchant })
 }
 
 pub fn undo(transfer: Transfer) {
@@ -105,9 +132,9 @@ pub fn redo_transfers() {
   })
 }
 
-fn readable(text: Pasted) -> Statement? {
-  found = text.read() catch _ { return none }
-  if found.transactions.is_empty() { none } else { found }
+fn readable(text: Pasted, not_spending: Excluded) -> Statement? {
+  found = text.read(excluded: not_spending) catch _ { return none }
+  if found.transactions.is_empty() and found.left_out_count() == 0 { none } else { found }
 }
 
 // An edit may have changed how the statement spells a merchant or a category.

@@ -28,6 +28,13 @@ pub fn merchant_key(name: Str) -> Text {
   if letters.is_empty() { name } else { letters }
 }
 
+// The merchants that the household has said aren't spending, by their keys.
+pub data Excluded { keys: Set<Text> = Set() }
+
+pub fn Excluded.has(self, merchant: Str) -> Bool {
+  not @keys.is_empty() and @keys.has(merchant_key(merchant))
+}
+
 pub fn letters_of(name: Str) -> Text {
   var key = ""
   for char in unicode.name_key(name).chars {

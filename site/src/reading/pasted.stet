@@ -3,6 +3,7 @@ import json { Json }
 import unicode
 import ./dates { DateOrder }
 import ./exports { Choices, Export, Sign, following }
+import ./merchants { Excluded }
 import ./rows { Unreadable, read_runs }
 import ./statement { Statement }
 
@@ -23,10 +24,12 @@ pub Pasted is Json
 
 pub data UnreadableText { file: Int?, problem: Unreadable }
 
-pub fn Pasted.read(self) -> Statement { @read_as(@exports()) }
+pub fn Pasted.read(self, excluded: Excluded = Excluded {}) -> Statement {
+  @read_as(@exports(), excluded)
+}
 
-pub fn Pasted.read_as(self, exports: [Export]) -> Statement {
-  var statement = Statement.of(exports, @date_order)
+pub fn Pasted.read_as(self, exports: [Export], excluded: Excluded) -> Statement {
+  var statement = Statement.of(exports, @date_order, excluded)
   for edit row in statement.skipped {
     row.file = exports[row.export].file.map(at => @files[at].name)
   }

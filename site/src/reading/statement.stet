@@ -8,7 +8,7 @@ import ./categories { guess_category, usual_categories }
 import ./dates { DateOrder }
 import ./exports { Export }
 import ./lines { Line, Movement, by_account, lines_of }
-import ./merchants { letters_of, mentions_refund, merchant_key, merchant_name }
+import ./merchants { Excluded, letters_of, mentions_refund, merchant_key, merchant_name }
 import ./rows { Row }
 import ./silences { first_late_date }
 import ./transfers { Transfer, take_transfers }
@@ -65,19 +65,30 @@ pub data Statement {
   accounts: List<Account> = [],
   transactions: List<Transaction> = [],
   transfers: List<Transfer> = [],
+  set_aside: List<Transaction> = [],  // Those of merchants that aren't spending.
   repeats: List<Movement> = [],
   skipped: List<Skipped> = [],
   currency: Text = "$",
 }
 
-pub fn Statement.left_out_count(self) -> Int { 2 * @transfers.size + @repeats.size + @skipped.size }
+pub fn Statement.left_out_count(self) -> Int {
+  2 * @transfers.size + @set_aside.size + @repeats.size + @skipped.size
+}
 
 spec fn Statement.row_count(self) -> Int { @transactions.size + @left_out_count() }
 
-pub fn Statement.of(exports: [Export], date_order: DateOrder?) -> Statement {
+pub fn Statement.made_of(transactions: [Transaction], excluded: Excluded) -> Statement {
+  Statement {
+    accounts: [Account { name: "Checking" }],
+    transactions: transactions.filter(it => not excluded.has(it.merchant)),
+    set_aside: transactions.filter(it => excluded.has(it.merchant)),
+  }
+}
+
+pub fn Statement.of(exports: [Export], date_order: DateOrder?, excluded: Excluded) -> Statement {
   lines = lines_of(exports, date_order)
   (transfers, others) = take_transfers(lines, exports)
-  var statement = sort_out(others, Conventions.of(others), exports.size)
+  var statement = sort_out(others, Conventions.of(others), excluded, exports.size)
   statement.transfers = transfers
   statement.accounts =
     by_account(exports).map(own => Account { name: exports[own[0]].account_name() })
@@ -104,7 +115,12 @@ fn Statement.note_dates(edit self, lines: [Line]) {
   }
 }
 
-fn sort_out(lines: [Line], conventions: Conventions, export_count: Size) -> Statement {
+fn sort_out(
+  lines: [Line],
+  conventions: Conventions,
+  excluded: Excluded,
+  export_count: Size,
+) -> Statement {
   // No row is dropped without a word.
   claim result.row_count() == lines.size
 
@@ -127,11 +143,13 @@ fn sort_out(lines: [Line], conventions: Conventions, export_count: Size) -> Stat
     readable.push((line, transaction))
   }
 
-  // Income isn't a transaction, so it doesn't end a silence.
+  // What's left out anyway, as income is, doesn't end a silence.
   var is_income = income_among(readable)
-  spent = List.filled_by(readable.size, at => at).filter(at => not is_income[at])
+  spent = List
+    .filled_by(readable.size, at => at)
+    .filter(at => not is_income[at] and not excluded.has(readable[at].1.merchant))
   if first_late_date(spent.map(at => readable[at].1.date)) is some(late) {
-    readable = statement.skip_from(late, readable, is_income)
+    readable = statement.skip_from(late, readable, is_income, excluded)
 
     // A late refund may have taken a purchase that's now free for another.
     is_income = income_among(readable)
@@ -142,6 +160,8 @@ fn sort_out(lines: [Line], conventions: Conventions, export_count: Size) -> Stat
 
     if is_income[at] {
       statement.skip(line, :not_spending)
+    } else if excluded.has(transaction.merchant) {
+      statement.set_aside.push(transaction)
     } else {
       statement.transactions.push(transaction)
       statement.tallies[line.export].count += 1
@@ -174,12 +194,13 @@ fn Statement.skip_from(
   late: time.Date,
   readable: [(Line, Transaction)],
   is_income: [Bool],
+  excluded: Excluded,
 ) -> List<(Line, Transaction)> {
   var earlier = List<(Line, Transaction)>()
   for at, (line, transaction) in readable {
     invariant @skipped.size + earlier.size == old @skipped.size + at
 
-    if transaction.date < late {
+    if transaction.date < late or excluded.has(transaction.merchant) {
       earlier.push((line, transaction))
     } else {
       @skip(line, if is_income[at] { :not_spending } else { :late_date })

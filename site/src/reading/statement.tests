@@ -1,5 +1,5 @@
 import random
-import ../rules/helpers { day, paid, shifted, without_late_rows }
+import ../rules/helpers { day, draw_statement, paid, shifted, without_late_rows }
 import ../rules/ledger { classify }
 import ./pasted { Pasted }
 
@@ -323,4 +323,25 @@ test "of two like rows that one purchase has room for, the one that's a refund g
   text = "2026-01-05,Shop,40,Toys\n{each("{blank}\n{filed}", "{filed}\n{blank}")}"
   expect Pasted { text, spending_sign: :positive }.read().transactions.map(it => it.cents)
     == [40_00, -40_00]
+}
+
+test "a merchant that isn't spending is left out as a transfer is, and its income is still income" (
+  seed: u32,
+) {
+  var dice = random.new(seed)
+  rows = draw_statement(edit dice)
+  lines =
+    rows.map(it => "{it.date},{it.merchant},{it.cents / 100},{["", it.category][dice.below(2)]}")
+
+  // Like any row that's left out, its rows still help to tell which years the statement is from.
+  others = lines.map(it => if it.contains("Shop") { "{it.cut_last(',').0},Transfer" } else { it })
+  whole = Pasted { text: lines.join("\n"), spending_sign: :positive }
+  statement = whole.read(excluded: Excluded { keys: Set.of([merchant_key("SHOP")]) })
+  expect statement.transactions == Pasted { ..whole, text: others.join("\n") }.read().transactions
+  expect statement.transactions.size + statement.left_out_count() == rows.size
+
+  // A row that's long after the rest is the merchant's too.
+  plain = whole.read()
+  if plain.skipped.any(it => it.problem == :late_date) { return }
+  expect statement.set_aside == plain.transactions.filter(it => it.merchant == "Shop")
 }

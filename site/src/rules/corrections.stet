@@ -3,10 +3,12 @@ import json { Json }
 import ./kinds { Pattern }
 import ./transaction { Transaction }
 
-// Nothing can be declared a bill by hand, since only its payments can establish one.
-pub table Treatment | label: Str | pattern: Pattern {
-  habit             | "a habit"  | :habit
-  one_time          | "one-time" | :one_time
+// Nothing can be declared a bill by hand, since only its payments can establish one. What isn't
+// spending has no pattern, and never reaches the books.
+pub table Treatment | label: Str     | pattern: Pattern? {
+  habit             | "a habit"      | :habit
+  one_time          | "one-time"     | :one_time
+  not_spending      | "not spending" | none
 }
 
 pub Treatment is Json

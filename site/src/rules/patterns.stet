@@ -31,8 +31,8 @@ type Search { transactions: [Transaction], found: Map<Int, Proposal> = Map() }
 
 fn Search.apply(edit self, corrections: Corrections) {
   for merchant, purchases in @rest_by(it => it.merchant) {
-    treatment = corrections.get(merchant)?.treatment else continue
-    @mark(purchases, treatment.pattern)
+    pattern = corrections.get(merchant)?.treatment?.pattern else continue
+    @mark(purchases, pattern)
   }
 }
 

@@ -5,10 +5,15 @@ import extra/data_table { Query }
 import ../household
 import ../reading/lines { Movement }
 import ../reading/transfers { Transfer }
+import ../rules/transaction { Transaction }
 import ./transaction_table { fitted }
 import ./words { day_name, money }
 
 const first_page = Query { page_size: 10 }
+
+pub view NothingToCount() {
+  <p class="alert" role="status">"Nothing is left to count. Every row is listed below."</p>
+}
 
 pub view LeftOut() {
   statement = household.shown
@@ -16,6 +21,7 @@ pub view LeftOut() {
   if statement.left_out_count() == 0 and not household.has_undone_transfers { return }
   <section class="panel left-out" aria-labelledby="left-out-title" tabindex="-1">
     <h2 id="left-out-title">"What's left out"</h2>
+    if not statement.set_aside.is_empty() { <NotSpending transactions={statement.set_aside}/> }
     if not statement.transfers.is_empty() { <Transfers transfers={statement.transfers}/> }
     if household.has_undone_transfers {
       <p class="muted">
@@ -30,6 +36,54 @@ pub view LeftOut() {
 
 view Heading(title: Str, children: view()) {
   <hgroup><h3>{title}</h3><p>children()</p></hgroup>
+}
+
+data MerchantRow { merchant: Text, count: Int, cents: Int }
+pub MerchantRow is fields.Fields
+
+view NotSpending(transactions: List<Transaction>) {
+  var query = first_page
+  live columns = [
+    data_table.column("merchant", "Merchant"),
+    data_table.column("count", "Transactions"),
+    data_table.column("cents", "Amount"),
+    data_table.actions_column("Bring back", width: 128),
+  ]
+  live rows = transactions.group_by(it => it.merchant).map((merchant, own) => MerchantRow {
+    merchant,
+    count: own.size,
+    cents: own.sum(it => it.cents),
+  })
+
+  live table = data_table.table(
+    @rows,
+    it => it.merchant,
+    @columns,
+    @query,
+    default_sort: "-cents",
+    on.query: @query = value,
+  )
+  live merchants = @rows.size.with_noun("merchant that isn't", "merchants that aren't")
+
+  <Heading title="{@merchants} spending, for {money(@rows.sum(it => it.cents))}">
+    "What you paid them, less their refunds."
+  </Heading>
+  <data_table.Table table={@table} label="Not spending" class="not-spending">
+    view cell(row, field) {
+      match field {
+        "cents" => "{money(row.cents)}"
+        "actions" => <button
+          class="small"
+          aria-label="Bring back {row.merchant}"
+          on.click={household.bring_back(row.merchant)}
+        >
+          "Bring back"
+        </button>
+        else => "{@table.cell_text(row, field)}"
+      }
+    }
+  </data_table.Table>
+  <data_table.Footer table={@table} label="Pages of merchants"/>
 }
 
 data TransferRow { position: Int, from: time.Date, to: time.Date, cents: Int }

@@ -1,5 +1,5 @@
 import test_tabs { BrowserTab, css, open_tab }
-import ../helpers { confirm, name_export, open_file, open_with_rows, table_rows }
+import ../helpers { confirm, name_export, open_file, open_with_rows, ordinary, table_rows }
 import ../reading/helpers as samples
 
 with test_tabs
@@ -73,4 +73,62 @@ test "every row that's left out is listed, however many there are" {
   expect table_rows(tab, "other-rows")[9] == "Vet|Line 11|its date can't be read"
   tab.click(css(".left-out [aria-label='Next page']"))
   expect table_rows(tab, "other-rows")[0] == "Vet|Line 12|its date can't be read"
+}
+
+fn count_as_not_spending(tab: BrowserTab, merchant: Str) {
+  tab.click(css(".bills button", text: merchant))
+  tab.type("Count it as", "not spending")
+}
+
+test "a merchant that isn't spending leaves every figure, until it's brought back" {
+  set_time_limit(120s)
+  ally = samples.each_month(16, "Ally Bank,-500.00") + "2026-03-20,Ally Bank,200.00\n"
+  tab = open_with_rows(samples.checking() + ally)
+  expect ordinary(tab) == "$1,560.00"
+  count_as_not_spending(tab, "Ally Bank")
+  for _ in 0..2 {
+    expect ordinary(tab) == "$1,060.00" and tab.is_visible("Why March 2026 cost $1,060.00")
+    expect table_rows(tab, "not-spending") == ["Ally Bank|4|$1,300.00|Bring back"]
+    tab.reload()
+  }
+
+  count_as_not_spending(tab, "Landlord")
+  count_as_not_spending(tab, "Visa Autopay")
+  tab.reload()
+  expect tab.is_visible("Nothing is left to count. Every row is listed below.")
+  expect tab.texts(css(".provenance, .left-out h3"))
+    == ["Your 0 transactions (10 rows left out)", "3 merchants that aren't spending, for $4,480.00"]
+
+  // The choice outlasts an edit that spells the merchant another way.
+  tab.click("Edit transactions")
+  tab.type("Rows", samples.checking() + ally.replace("Ally Bank", "ALLY-BANK"))
+  expect tab.is_visible("10 rows that you count as not spending will be left out.")
+  confirm(tab)
+  for merchant in ["Ally-Bank", "Landlord", "Visa Autopay"] { tab.click("Bring back {merchant}") }
+  expect ordinary(tab) == "$1,560.00" and tab.count(css(".left-out")) == 0
+}
+
+test "a made-up family's merchant can be left out too, but not one's own of that name" {
+  set_time_limit(120s)
+  tab = open_tab("/")
+  before = ordinary(tab)
+  count_as_not_spending(tab, "Treehouse Club")
+  expect ordinary(tab) != before and tab.is_visible("Bring back Treehouse Club")
+  tab.click("Paste your own")
+  tab.paste("Rows", "2026-01-05,Treehouse Club,4")
+  expect tab.texts(css(".preview p"))
+    == ["1 transaction from Jan 5, 2026 to Jan 5, 2026, for $4.00 in all."]
+  confirm(tab)
+  expect tab.count(css(".left-out")) == 0
+}
+
+test "a saved statement that turns out to be all transfers still opens" {
+  tab = open_tab("/")
+  rows = `Date,Name,Amount\n2026-01-05,Visa,60\nDate,Payee,Amount\n2026-01-05,Payment,60 CR`
+  tab.store(:local, "household", `{"pasted":{"text":"` + rows + `"}}`)
+  expect tab.is_visible("Nothing is left to count. Every row is listed below.")
+  tab.click("Undo Visa, Jan 5, 2026")
+  expect tab.is_visible("Why January 2026 cost $60.00")
+  tab.click("Pair them again")
+  expect tab.is_visible("1 transfer, for $60.00")
 }

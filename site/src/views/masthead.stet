@@ -33,12 +33,13 @@ pub view Masthead() {
 }
 
 view Provenance() {
-  period = household.books.period
-
   <p class="provenance">
     if household.is_made_up { "A made-up family's " } else { "Your " }
     {household.transaction_count.with_noun("transaction", "transactions")}
-    ", {day_name(period.first)} to {day_name(period.last)}"
+    if household.transaction_count > 0 {
+      period = household.books.period
+      ", {day_name(period.first)} to {day_name(period.last)}"
+    }
     if household.left_out_count > 0 {
       " ({household.left_out_count.with_noun("row", "rows")} left out)"
     }

@@ -4,6 +4,7 @@ import widgets/dialog
 import ../household
 import ../reading/dates { DateOrder }
 import ../reading/exports { Choices, Export }
+import ../reading/merchants { Excluded }
 import ../reading/pasted { OpenedFile, Pasted, UnreadableText }
 import ../reading/statement { Skipped, Statement }
 import ./export_list { ExportList }
@@ -19,10 +20,10 @@ const example = """
 
 type Reading = blank | unreadable(UnreadableText) | found(List<Export>, Statement)
 
-fn reading_of(pasted: Pasted, known: [Export]) -> Reading {
+fn reading_of(pasted: Pasted, known: [Export], excluded: Excluded) -> Reading {
   exports = pasted.exports_after(known) catch problem { return :unreadable(problem) }
   if exports.is_empty() { return :blank }
-  found = pasted.read_as(exports)
+  found = pasted.read_as(exports, excluded)
   :found(exports, found)
 }
 
@@ -37,9 +38,13 @@ pub view PasteDialog(on.close) {
   // The exports as they were when something was last chosen, so that a name outlasts an edit that
   // leaves the rows unreadable for a moment.
   var known = saved_exports()
-  live reading = reading_of(@draft, @known)
+
+  // The made-up family's corrections don't carry over.
+  live excluded = if household.pasted is none { Excluded {} } else { household.excluded }
+  live reading = reading_of(@draft, @known, @excluded)
   live exports: List<Export> = if @reading is :found(all, _) { all } else { [] }
-  live is_ready = @reading is :found(_, found) and not found.transactions.is_empty()
+  live is_ready = @reading is :found(_, found)
+    and not (found.transactions.is_empty() and found.set_aside.is_empty())
 
   action open_files(files: List<File>) {
     queue if running
@@ -187,6 +192,10 @@ view Preview(reading: Reading, files: List<OpenedFile>, on.remove: Int) {
       }
       if not found.repeats.is_empty() {
         <p>"{found.repeats.size.with_noun("repeat", "repeats")} will be left out."</p>
+      }
+      if not found.set_aside.is_empty() {
+        rows = found.set_aside.size.with_noun("row", "rows")
+        <p>"{rows} that you count as not spending will be left out."</p>
       }
       <SkippedRows skipped={found.skipped}/>
     }
