@@ -23,9 +23,14 @@ pub fn Line.movement(self) -> Movement? {
   Movement { account: @account, date: try @date, description: @row.description, cents: try @cents }
 }
 
-// The exports' positions, for each account.
+// The exports' positions, for each account. The accounts go by name, so that an export's place
+// can't break a tie between two of them.
 pub fn by_account(exports: [Export]) -> List<List<Int>> {
-  List.filled_by(exports.size, at => at).group_by(at => exports[at].account_key()).values()
+  List
+    .filled_by(exports.size, at => at)
+    .sorted_by(at => exports[at].account_key())
+    .group_by(at => exports[at].account_key())
+    .values()
 }
 
 pub fn lines_of(exports: [Export], date_order: DateOrder?) -> List<Line> {
@@ -54,7 +59,7 @@ pub fn lines_of(exports: [Export], date_order: DateOrder?) -> List<Line> {
   }
 
   mark_repeats(edit lines)
-  lines.sorted_by(it => it.export)
+  lines
 }
 
 // Two copies of a row may be filed differently, and the exports' order mustn't choose between them.

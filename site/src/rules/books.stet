@@ -1,5 +1,6 @@
 // All that's known about a household's spending, from which each part of the page is worked out.
 import ./corrections { Corrections, as_filed, recategorized }
+import ./endings { Endings, period_for }
 import ./kinds { Kind }
 import ./ledger {
   Entry, classify, has_its_category, is_established, payments_to, refunded, refunds_fit,
@@ -15,7 +16,11 @@ part proofs/books
 pub data Books { period: Period, streams: List<Stream> }
 
 // Returns none if there are no transactions.
-pub fn Books.of(transactions: [Transaction], corrections: Corrections = Map()) -> Books? {
+pub fn Books.of(
+  transactions: [Transaction],
+  corrections: Corrections = Map(),
+  endings: Endings = Map(),
+) -> Books? {
   spec filed = transactions.map(it => as_filed(it, corrections))
   claim (result is none) == transactions.is_empty()
   claim if result is some(books) { books.total() == transactions.sum(it => it.cents) }
@@ -41,7 +46,7 @@ pub fn Books.of(transactions: [Transaction], corrections: Corrections = Map()) -
   // The ordinary month has just what's running, and a year of equal months counts as itself.
   claim if result is some(books) {
     every stream in books.streams {
-      stream.counts_a_level_year() and stream.counts_while_it_runs(books.period)
+      stream.counts_a_level_year() and stream.counts_while_it_runs(stream.period)
     }
   }
 
@@ -64,8 +69,9 @@ pub fn Books.of(transactions: [Transaction], corrections: Corrections = Map()) -
   }
 
   period = try Period.around(transactions.map(it => it.date))
-  entries = classify(recategorized(transactions, corrections), corrections: corrections)
-  streams = streams_of(entries, period)
+  entries =
+    classify(recategorized(transactions, corrections), corrections: corrections, endings: endings)
+  streams = streams_of(entries, period, endings)
   prove entries.map(it => it.transaction) == filed
   prove every stream in streams {
     every entry in stream.entries { is_in_its_place(entry, stream.entries, filed) }
@@ -78,11 +84,11 @@ pub fn Books.of(transactions: [Transaction], corrections: Corrections = Map()) -
   Books { period, streams }
 }
 
-fn streams_of(entries: [Entry], period: Period) -> List<Stream> {
+fn streams_of(entries: [Entry], period: Period, endings: Endings) -> List<Stream> {
   claim result.sum(it => it.entries.sum(Entry.cents)) == entries.sum(Entry.cents)
   claim is_permutation(entries_in(result), entries)
   claim are_kept_by_source(result)
-  claim every stream in result { stream.counts_while_it_runs(period) }
+  claim every stream in result { stream.counts_while_it_runs(stream.period) }
   claim are_rightly_replaced(result)
   claim every stream in result { has_its_own(stream, entries) }
   claim every stream in result {
@@ -95,7 +101,13 @@ fn streams_of(entries: [Entry], period: Period) -> List<Stream> {
 
   groups = entries.group_by(it => it.source)
   proof sum_by_groups(entries, it => it.source, groups, Entry.cents)
-  each_alone = groups.map((source, group) => Stream.of(source, group, period))
+  habits = category_habit_periods(entries, period, endings)
+  each_alone = groups.map((source, group) => Stream.of(source, group, match source.pattern {
+    :one_time => period
+    :category_habit => habits[source.category]
+    else => period_for(group.map(it => it.transaction), period, endings)
+  }))
+
   streams = each_alone.map(it => it.among(each_alone))
   prove every stream in streams { has_its_own(stream, entries) }
   prove every stream in streams {
@@ -116,6 +128,18 @@ fn streams_of(entries: [Entry], period: Period) -> List<Stream> {
   }
 
   streams
+}
+
+// A category's habit has a stream for each merchant, but it's judged as one.
+fn category_habit_periods(entries: [Entry], period: Period, endings: Endings) -> Map<Text, Period> {
+  var periods = Map<Text, Period>()
+  for category, own in entries
+      .filter(it => it.source.pattern == :category_habit)
+      .group_by(it => it.source.category) {
+    periods[category] = period_for(own.map(it => it.transaction), period, endings)
+  }
+
+  periods
 }
 
 pub spec fn entries_in(streams: [Stream]) -> [Entry] { streams.flat_map(it => it.entries) }

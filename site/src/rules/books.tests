@@ -199,5 +199,5 @@ test "one missed payment last year, or a pause of a year, isn't a yearly break" 
 // The ordinary month of a statement that ends on just this day.
 fn ordinary_on(last: time.Date, payments: [Transaction]) -> Int {
   period = Period { first: payments[0].date, last }
-  streams_of(classify(payments), period).sum(it => it.ordinary())
+  streams_of(classify(payments), period, Map()).sum(it => it.ordinary())
 }

@@ -2,6 +2,7 @@
 // so the claims here hold however those are tuned.
 import time
 import ./corrections { Corrections }
+import ./endings { Endings }
 import ./kinds { Kind, Pattern, payments_to_establish }
 import ./patterns { Proposal, propose_patterns }
 import ./refunds { Match, Refunds, could_refund, match_refunds, paid_back }
@@ -24,7 +25,11 @@ pub fn Entry.date(self) -> time.Date { @transaction.date }
 
 pub fn Entry.month(self) -> time.YearMonth { @transaction.date.year_month() }
 
-pub fn classify(transactions: [Transaction], corrections: Corrections = Map()) -> List<Entry> {
+pub fn classify(
+  transactions: [Transaction],
+  corrections: Corrections = Map(),
+  endings: Endings = Map(),
+) -> List<Entry> {
   // Each transaction has exactly one entry, and so exactly one kind.
   claim result.size == transactions.size
   claim result.sum(Entry.cents) == transactions.sum(it => it.cents)
@@ -61,7 +66,7 @@ pub fn classify(transactions: [Transaction], corrections: Corrections = Map()) -
   }
 
   Refunds { matches, unrefunded } = match_refunds(transactions)
-  proposals = propose_patterns(transactions, unrefunded, corrections)
+  proposals = propose_patterns(transactions, unrefunded, corrections, endings)
   sources = established_sources(transactions, unrefunded, proposals)
   entries = List.filled_by(transactions.size, at => {
     refund_of = matches.get(at)?.purchase

@@ -51,7 +51,7 @@ pub fn Month.of(books: Books, month: time.YearMonth) -> Month {
       found.paid.part(kind) == books.streams[..at].sum(it => paid_as(kind, it, month))
     }
 
-    reasons = reasons_for(stream, month, books.period)
+    reasons = reasons_for(stream, month)
     spent = spent_in(stream, month)
     found.paid.add(stream.source.kind(), spent)
     found.evened_out.add(stream.source.kind(), spent - total_for(reasons, :timing))

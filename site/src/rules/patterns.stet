@@ -1,5 +1,6 @@
 import time
 import ./corrections { Corrections }
+import ./endings { Endings, period_for }
 import ./habits { habitual, habitual_across_merchants }
 import ./kinds { Pattern }
 import ./period { Period }
@@ -15,6 +16,7 @@ pub fn propose_patterns(
   transactions: [Transaction],
   unrefunded: [Int],
   corrections: Corrections,
+  endings: Endings,
 ) -> List<Proposal> {
   claim result.size == transactions.size
 
@@ -22,7 +24,7 @@ pub fn propose_patterns(
   search.apply(corrections)
   search.find_merchants_bills(unrefunded)
   search.find_merchants_habits()
-  search.find_category_habits()
+  search.find_category_habits(endings)
   List.filled_by(transactions.size, at => search.found.get(at) else Proposal { pattern: :one_time })
 }
 
@@ -52,10 +54,12 @@ fn Search.find_merchants_habits(edit self) {
   }
 }
 
-fn Search.find_category_habits(edit self) {
-  period = Period.around(@transactions.map(it => it.date)) else return
-  weeks = time.days_between(period.first, period.last) / 7
+fn Search.find_category_habits(edit self, endings: Endings) {
+  statement = Period.around(@transactions.map(it => it.date)) else return
   for _, purchases in @rest_by(it => it.category) {
+    visits = habitual(purchases).map(it => @transactions[it.position])
+    period = period_for(visits, statement, endings)
+    weeks = time.days_between(period.first, period.last) / 7
     @mark(habitual_across_merchants(purchases, weeks), :category_habit)
   }
 }

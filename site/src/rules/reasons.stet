@@ -2,7 +2,7 @@
 import time
 import ./averages { divide }
 import ./ledger { Source }
-import ./period { Period, whole_month }
+import ./period { whole_month }
 import ./stream { Stream }
 
 pub type Cause = timing | prices | extra
@@ -11,6 +11,7 @@ pub table Why                          | cause: Cause {
   payments_due(count: Int)             | :timing
   refund_in_other_month                | :timing
   part_of_month                        | :timing
+  account_missing                      | :timing
   price_differs(paid: Int, usual: Int) | :prices
   habit_differs(paid: Int, usual: Int) | :extra
   one_time                             | :extra
@@ -27,7 +28,7 @@ pub fn spent_in(stream: Stream, month: time.YearMonth) -> Int {
   stream.entries.sum(it => if it.month() == month { it.cents() } else { 0 })
 }
 
-pub fn reasons_for(stream: Stream, month: time.YearMonth, period: Period) -> List<Reason> {
+pub fn reasons_for(stream: Stream, month: time.YearMonth) -> List<Reason> {
   // The reasons account for every cent of the difference.
   claim stream.ordinary() + result.sum(it => it.cents) == spent_in(stream, month)
   claim every reason in result { reason.source == stream.source }
@@ -39,18 +40,13 @@ pub fn reasons_for(stream: Stream, month: time.YearMonth, period: Period) -> Lis
 
   // A purchase that's refunded in a later month only moves money from one month to the other.
   kept = stream.entries.sum(it => if it.bought_on.year_month() == month { it.cents() } else { 0 })
-  var reasons = reasons_for_kept(stream, kept, month, period)
+  var reasons = reasons_for_kept(stream, kept, month)
   reasons.push(because(stream, :refund_in_other_month, spent_in(stream, month) - kept))
   reasons
 }
 
 // `kept` is what the month's purchases cost after their refunds, whenever those came.
-fn reasons_for_kept(
-  stream: Stream,
-  kept: Int,
-  month: time.YearMonth,
-  period: Period,
-) -> List<Reason> {
+fn reasons_for_kept(stream: Stream, kept: Int, month: time.YearMonth) -> List<Reason> {
   claim stream.ordinary() + result.sum(it => it.cents) == kept
   claim every reason in result { reason.source == stream.source }
   claim every reason in result {
@@ -60,12 +56,13 @@ fn reasons_for_kept(
   excess = kept - stream.ordinary()
   match stream.source.pattern {
     :one_time => [because(stream, :one_time, excess)]
-    :category_habit => habit_reasons(stream, kept, period.coverage(month))
+    _ if month > stream.period.last.year_month() => [because(stream, :account_missing, excess)]
+    :category_habit => habit_reasons(stream, kept, stream.period.coverage(month))
     _ if stream.has_stopped => [because(stream, :since_stopped, excess)]
-    _ if not had_started(stream, month, period) => [because(stream, :not_started, excess)]
+    _ if not had_started(stream, month) => [because(stream, :not_started, excess)]
     _ if stream.was_paused(month) => [because(stream, :paused, excess)]
     :bill(_, _) => bill_reasons(stream, kept, month)
-    :habit => habit_reasons(stream, kept, period.coverage(month))
+    :habit => habit_reasons(stream, kept, stream.period.coverage(month))
   }
 }
 
@@ -89,11 +86,11 @@ fn habit_reasons(stream: Stream, kept: Int, coverage: Int) -> List<Reason> {
 }
 
 // A bill that's first paid within one period of the start was already running then.
-fn had_started(stream: Stream, month: time.YearMonth, period: Period) -> Bool {
+fn had_started(stream: Stream, month: time.YearMonth) -> Bool {
   first = stream.entries[0].date()
   if month >= first.year_month() { return true }
   stream.source.pattern is :bill(cadence, _)
-    and time.days_between(period.first, first) <= cadence.period_days() + cadence.slack_days
+    and time.days_between(stream.period.first, first) <= cadence.period_days() + cadence.slack_days
 }
 
 fn because(stream: Stream, why: Why, cents: Int) -> Reason {

@@ -13,6 +13,7 @@ const days_away_until_stopped = 90
 pub data Stream {
   source: Source,
   entries: List<Entry>,  // In order of date.
+  period: Period,        // The days that it's judged by, which end early if its account does.
   has_stopped: Bool = false,
   was_replaced: Bool = false,     // A bill has also stopped once another rhythm has taken over.
   due_back: time.Date? = none,    // Only a bill that's on its yearly break has this.
@@ -21,12 +22,14 @@ pub data Stream {
 }
 
 pub fn Stream.of(source: Source, entries: [Entry], period: Period) -> Stream {
-  claim result.source == source and is_permutation(result.entries, entries)
+  claim result.source == source
+    and result.period == period
+    and is_permutation(result.entries, entries)
   claim result.entries.sum(Entry.cents) == entries.sum(Entry.cents)
   claim result.counts_a_level_year()
   claim result.counts_while_it_runs(period) and not result.was_replaced
 
-  var stream = Stream { source, entries: entries.sorted_by(it => it.date()) }
+  var stream = Stream { source, entries: entries.sorted_by(it => it.date()), period }
   match source.pattern {
     :bill(cadence, _) => {
       payments = stream.purchases()
@@ -56,7 +59,9 @@ pub fn Stream.of(source: Source, entries: [Entry], period: Period) -> Stream {
 // Stops a bill if one of the others has taken its place.
 pub fn Stream.among(take self, others: [Stream]) -> Stream {
   proved require not @was_replaced
-  claim result.source == old @source and result.entries == old @entries
+  claim result.source == old @source
+    and result.period == old @period
+    and result.entries == old @entries
   claim result.monthly_share == old @monthly_share and result.due_back == old @due_back
   claim result.has_stopped == (old @has_stopped or result.was_replaced)
   claim if result.was_replaced {

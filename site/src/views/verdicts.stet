@@ -34,6 +34,7 @@ pub fn note_on(reason: Reason) -> Text {
       "refund for an earlier month"
     }
     :part_of_month => "only part of the month is here"
+    :account_missing => "its account is missing"
     :price_differs(paid, usual) | :habit_differs(paid, usual) =>
       "{money(paid)}, usually {money(usual)}"
     :one_time => if reason.cents > 0 { "one-time" } else { "refund with no matching purchase" }
