@@ -3,6 +3,7 @@ import widgets/tooltips
 import ./household
 import ./views/calendar { Calendar }
 import ./views/chart { MonthlyChart }
+import ./views/endings { EarlyEndings }
 import ./views/explanation { Explanation }
 import ./views/headline { Headline }
 import ./views/left_out { LeftOut, NothingToCount }
@@ -30,6 +31,7 @@ view Page() {
 
 view Dashboard() {
   <Headline/>
+  <EarlyEndings/>
   <ShortHistory/>
   <PickBar/>
   <div class="dashboard">

@@ -10,6 +10,7 @@ import ./reading/statement { Statement }
 import ./reading/transfers { Transfer }
 import ./rules/books { Books }
 import ./rules/corrections { Correction, Corrections }
+import ./rules/endings { Endings, early_endings }
 import ./rules/focus { Focus }
 import ./sample/family { make_up }
 import ./selection
@@ -60,7 +61,13 @@ pub live corrections: Corrections = respelled(@saved.value.corrections, @merchan
 pub live categories: List<Text> =
   Set.of(@own_categories + @corrections.values().filter_map(it => it.category)).keys().sorted()
 
-pub live books: Books = Books.of(@shown.transactions, corrections: @corrections)
+pub live endings: Endings = early_endings(@shown.transactions)
+
+// The accounts that end early, but for those that have had nothing since.
+pub live missing: Endings =
+  @endings.filter((account, _) => not @shown.accounts[account].has_nothing_since)
+
+pub live books: Books = Books.of(@shown.transactions, corrections: @corrections, endings: @missing)
   else panic("the books are shown only if there are transactions")
 
 pub fn account_name(account: Int) -> Text { @shown.accounts[account].name }
@@ -110,6 +117,14 @@ fn save_correction(merchant: Text, correction: Correction) {
   @saved.change(it => {
     it.corrections.retain((name, _) => merchant_key(name) != merchant_key(merchant))
     it.corrections[merchant] = copy correction
+  })
+}
+
+pub fn set_nothing_since(account: Int, is_ticked: Bool) {
+  name = account_name(account)
+  @saved.change(it => {
+    edit own = it.pasted else return
+    own.choose_for(name, choices => choices.has_nothing_since = is_ticked)
   })
 }
 

@@ -13,7 +13,13 @@ pub UndoneRow is Json
 
 // `account` is a name, as it was typed. A sign that's none is worked out from the rows. What's said
 // about a whole account is kept with each of its exports, so that it outlasts a change of name.
-pub data Choices { account: Text, spending_sign: Sign? = none, undone: List<UndoneRow> = [] }
+pub data Choices {
+  account: Text,
+  spending_sign: Sign? = none,
+  undone: List<UndoneRow> = [],
+  has_nothing_since: Bool = false,
+}
+
 pub Choices is Json
 
 // `file` is a position among the files, or none for the pasted text.

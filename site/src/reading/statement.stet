@@ -49,7 +49,7 @@ pub fn Skipped.place(self) -> Text {
   if @file is some(name) { "{name}, line {@line}" } else { "Line {@line}" }
 }
 
-pub data Account { name: Text }
+pub data Account { name: Text, has_nothing_since: Bool = false }
 
 // What one export has: the first and last dates of its rows, the transactions that it adds, and
 // its repeats.
@@ -90,8 +90,11 @@ pub fn Statement.of(exports: [Export], date_order: DateOrder?, excluded: Exclude
   (transfers, others) = take_transfers(lines, exports)
   var statement = sort_out(others, Conventions.of(others), excluded, exports.size)
   statement.transfers = transfers
-  statement.accounts =
-    by_account(exports).map(own => Account { name: exports[own[0]].account_name() })
+  statement.accounts = by_account(exports).map(own => Account {
+    name: exports[own[0]].account_name(),
+    has_nothing_since: own.any(at => exports[at].choices.has_nothing_since),
+  })
+
   statement.currency = commonest_currency(Set.of(exports.map(it => it.run.cells)).keys())
   statement.note_dates(lines)
   statement

@@ -2,6 +2,7 @@
 import ../rules/focus { Pick }
 import ../rules/reasons { Cause, Reason }
 import ../selection
+import ./endings { MissingAccounts }
 import ./scale { Scale }
 import ./stepper { MonthStepper }
 import ./verdicts { note_on, title_of, verdict }
@@ -23,6 +24,7 @@ pub view Explanation() {
           if not selection.books.period.is_whole(@month.month) {
             " Only part of this month is here."
           }
+          <MissingAccounts month={@month.month}/>
         </p>
       </hgroup>
       <MonthStepper/>
