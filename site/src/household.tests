@@ -132,7 +132,7 @@ test "files that are dropped together are all added, or else none is and the pag
   }
 
   tab.drop_files("Rows", names)
-  expect tab.texts(css(".preview p"))
+  expect tab.texts(css(".paste [role=alert], .preview p"))
     == if unreadable < 0 {
       ["6 transactions from Jan 5, 2026 to Mar 5, 2026, for €132.00 in all."]
     } else {

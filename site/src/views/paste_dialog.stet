@@ -129,6 +129,9 @@ pub view PasteDialog(on.close) {
           "Open a file"
         </uploads.FileButton>
       </div>
+      if @is_file_unreadable {
+        <p class="danger" role="alert">"That file isn't UTF-8 text. Try pasting its rows."</p>
+      }
       if @reading is :found(all, found) {
         <ExportList
           exports={all}
@@ -139,9 +142,6 @@ pub view PasteDialog(on.close) {
         />
       }
       <div class="preview" role="status">
-        if @is_file_unreadable {
-          <p class="danger">"That file isn't UTF-8 text. Try pasting its rows."</p>
-        }
         <Preview
           reading={@reading}
           files={@draft.files}
