@@ -34,24 +34,30 @@ pub fn by_account(exports: [Export]) -> List<List<Int>> {
 }
 
 pub fn lines_of(exports: [Export], date_order: DateOrder?) -> List<Line> {
+  claim result.size == exports.sum(it => it.run.rows.size)
+
   shown = exports.map(it => order_shown_by(it.run.rows.map(row => row.date)))
+  accounts = by_account(exports)
   var lines = List<Line>()
-  for account, own in by_account(exports) {
-    for export in own {
-      beside = List
-        .filled_by(exports.size, at => at)
-        .filter(at => exports[at].file == exports[export].file)
-      order = date_order
-        else shown[export]
-        else agreed(own.map(at => shown[at]))
-        else agreed(beside.map(at => shown[at]))
-        else :month_first
-      for row in exports[export].run.rows {
-        lines.push(Line { row, export, account, date: read_date(row.date, order) })
-      }
-    }
+  for at, export in exports {
+    invariant lines.size == exports[..at].sum(it => it.run.rows.size)
+
+    account = accounts.find_where(it => it.has(at)) else panic("each export has an account")
+    beside = List.filled_by(exports.size, it => it).filter(it => exports[it].file == export.file)
+    order = date_order
+      else shown[at]
+      else agreed(accounts[account].map(it => shown[it]))
+      else agreed(beside.map(it => shown[it]))
+      else :month_first
+    lines.append(export.run.rows.map(row => Line {
+      row,
+      export: at,
+      account,
+      date: read_date(row.date, order),
+    }))
   }
 
+  lines.sort_by(it => it.account)
   signs = commoner_signs(lines)
   for edit line in lines {
     sign = exports[line.export].choices.spending_sign else signs[(line.account, line.row.header)]
@@ -64,6 +70,8 @@ pub fn lines_of(exports: [Export], date_order: DateOrder?) -> List<Line> {
 
 // Two copies of a row may be filed differently, and the exports' order mustn't choose between them.
 fn mark_repeats(edit lines: List<Line>) {
+  claim lines.size == old lines.size
+
   order = List.filled_by(lines.size, at => at).sorted_by(at => lines[at].row.precedence())
   sightings = order.map(at => {
     line = lines[at]

@@ -86,6 +86,12 @@ pub fn Statement.made_of(transactions: [Transaction], excluded: Excluded) -> Sta
 }
 
 pub fn Statement.of(exports: [Export], date_order: DateOrder?, excluded: Excluded) -> Statement {
+  // Every row of every export is counted, or is in one of the lists of what's left out.
+  claim result.row_count() == exports.sum(it => it.run.rows.size)
+  claim every transfer in result.transfers { transfer.is_sound() }
+  claim every transaction in result.transactions { not excluded.has(transaction.merchant) }
+  claim every transaction in result.set_aside { excluded.has(transaction.merchant) }
+
   lines = lines_of(exports, date_order)
   (transfers, others) = take_transfers(lines, exports)
   var statement = sort_out(others, Conventions.of(others), excluded, exports.size)
@@ -125,7 +131,9 @@ fn sort_out(
   export_count: Size,
 ) -> Statement {
   // No row is dropped without a word.
-  claim result.row_count() == lines.size
+  claim result.row_count() == lines.size and result.transfers.is_empty()
+  claim every transaction in result.transactions { not excluded.has(transaction.merchant) }
+  claim every transaction in result.set_aside { excluded.has(transaction.merchant) }
 
   var statement = Statement { tallies: List.filled(export_count, Tally {}) }
   var readable = List<(Line, Transaction)>()

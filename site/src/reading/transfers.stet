@@ -9,11 +9,29 @@ const transfer_words: List<Text> = ["payment", "pmt", "autopay", "transfer", "xf
 
 pub data Transfer { from: Movement, to: Movement }
 
+// A transfer neither makes money nor loses any.
+pub spec fn Transfer.is_sound(self) -> Bool {
+  @from.cents > 0 and @from.cents + @to.cents == 0 and @from.account != @to.account
+}
+
 // Returns the transfers, and the other lines.
 pub fn take_transfers(take lines: List<Line>, exports: [Export]) -> (List<Transfer>, List<Line>) {
+  claim every transfer in result.0 { transfer.is_sound() }
+
+  // Each transfer takes two rows of its own.
+  claim 2 * result.0.size + result.1.size == old lines.size
+
   candidates = without_undone(candidates_among(lines, exports), exports)
   var transfers = List<Transfer>(), is_paired = List.filled(lines.size, false)
-  for pair in pair_up(candidates.map(it => it.leg)) {
+  pairs = pair_up(candidates.map(it => it.leg))
+  for done, pair in pairs {
+    invariant every transfer in transfers { transfer.is_sound() }
+    invariant is_paired.count(it => it) == 2 * transfers.size
+    invariant every later in pairs[done..] {
+      not is_paired[candidates[later.from].position]
+        and not is_paired[candidates[later.to].position]
+    }
+
     (from, to) = (candidates[pair.from], candidates[pair.to])
     is_paired[from.position] = true
     is_paired[to.position] = true
@@ -22,6 +40,8 @@ pub fn take_transfers(take lines: List<Line>, exports: [Export]) -> (List<Transf
 
   var others = List<Line>()
   for at, line in take lines {
+    invariant others.size + is_paired[..at].count(it => it) == at
+
     if not is_paired[at] { others.push(line) }
   }
 
@@ -29,13 +49,19 @@ pub fn take_transfers(take lines: List<Line>, exports: [Export]) -> (List<Transf
 }
 
 data Candidate { position: Size, movement: Movement, leg: Leg }
+  where leg.account == movement.account and leg.cents == movement.cents
 
 // The rows that could be in a transfer, in an order that depends only on what's in them. A name
 // comes last in that, since those that exports start with are numbered by their places.
 fn candidates_among(lines: [Line], exports: [Export]) -> List<Candidate> {
+  claim result.all_distinct(it => it.position) and result.all(it => it.position < lines.size)
+
   received = Set.of(lines.filter_map(it => it.cents).filter(it => it < 0))
   var candidates = List<Candidate>()
   for position, line in lines {
+    invariant candidates.all_distinct(it => it.position)
+    invariant candidates.all(it => it.position < position)
+
     cents = line.cents else continue
     if line.is_repeat or not received.has(-cents.abs()) { continue }
     movement = line.movement() else continue
@@ -52,6 +78,10 @@ fn candidates_among(lines: [Line], exports: [Export]) -> List<Candidate> {
 // Each undo takes one row from each of two accounts, so a second transfer that's just like it
 // stays.
 fn without_undone(take candidates: List<Candidate>, exports: [Export]) -> List<Candidate> {
+  proved require candidates.all_distinct(it => it.position)
+  claim result.all_distinct(it => it.position)
+  claim every candidate in result { (old candidates).has(candidate) }
+
   var undone = List<Sighting<Movement>>()
   for account, own in by_account(exports) {
     for export in own {

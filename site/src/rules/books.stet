@@ -1,9 +1,9 @@
 // All that's known about a household's spending, from which each part of the page is worked out.
 import ./corrections { Corrections, as_filed, recategorized }
-import ./endings { Endings, period_for }
+import ./endings { Endings, ends_with_last_payer, period_for }
 import ./kinds { Kind }
 import ./ledger {
-  Entry, classify, has_its_category, is_established, payments_to, refunded, refunds_fit,
+  Entry, Source, classify, has_its_category, is_established, payments_to, refunded, refunds_fit,
 }
 import ./period { Period }
 import ./refunds { could_refund }
@@ -50,6 +50,11 @@ pub fn Books.of(
     }
   }
 
+  // Each is judged up to the statement's last day, unless the account that last paid it ends early.
+  claim if result is some(books) {
+    every stream in books.streams { has_its_period(stream, books.period, endings) }
+  }
+
   claim if result is some(books) { are_rightly_replaced(books.streams) }
 
   // A refund is matched if it can be, and then it reduces its purchase's category.
@@ -89,6 +94,7 @@ fn streams_of(entries: [Entry], period: Period, endings: Endings) -> List<Stream
   claim is_permutation(entries_in(result), entries)
   claim are_kept_by_source(result)
   claim every stream in result { stream.counts_while_it_runs(stream.period) }
+  claim every stream in result { has_its_period(stream, period, endings) }
   claim are_rightly_replaced(result)
   claim every stream in result { has_its_own(stream, entries) }
   claim every stream in result {
@@ -102,13 +108,9 @@ fn streams_of(entries: [Entry], period: Period, endings: Endings) -> List<Stream
   groups = entries.group_by(it => it.source)
   proof sum_by_groups(entries, it => it.source, groups, Entry.cents)
   habits = category_habit_periods(entries, period, endings)
-  each_alone = groups.map((source, group) => Stream.of(source, group, match source.pattern {
-    :one_time => period
-    :category_habit => habits[source.category]
-    else => period_for(group.map(it => it.transaction), period, endings)
-  }))
-
+  each_alone = groups.map((source, group) => judged_alone(source, group, habits, period, endings))
   streams = each_alone.map(it => it.among(each_alone))
+  prove streams.all_distinct(it => it.source)
   prove every stream in streams { has_its_own(stream, entries) }
   prove every stream in streams {
     stream.entries.all(it => it.source == stream.source)
@@ -132,14 +134,45 @@ fn streams_of(entries: [Entry], period: Period, endings: Endings) -> List<Stream
 
 // A category's habit has a stream for each merchant, but it's judged as one.
 fn category_habit_periods(entries: [Entry], period: Period, endings: Endings) -> Map<Text, Period> {
+  claim every _, own in result {
+    own.first == period.first and (own == period or not endings.is_empty())
+  }
+
+  habits = entries.filter(it => it.source.pattern == :category_habit)
   var periods = Map<Text, Period>()
-  for category, own in entries
-      .filter(it => it.source.pattern == :category_habit)
-      .group_by(it => it.source.category) {
+  for category, own in habits.group_by(it => it.source.category) {
     periods[category] = period_for(own.map(it => it.transaction), period, endings)
   }
 
   periods
+}
+
+fn judged_alone(
+  source: Source,
+  entries: [Entry],
+  habits: Map<Text, Period>,
+  statement: Period,
+  endings: Endings,
+) -> Stream {
+  proved require every _, own in habits {
+    own.first == statement.first and (own == statement or not endings.is_empty())
+  }
+
+  claim result.source == source and is_permutation(result.entries, entries)
+  claim result.entries.sum(Entry.cents) == entries.sum(Entry.cents)
+  claim result.counts_a_level_year() and has_its_period(result, statement, endings)
+  claim result.counts_while_it_runs(result.period) and not result.was_replaced
+
+  paid = entries.map(it => it.transaction)
+  period = match source.pattern {
+    :one_time => statement
+    :category_habit => habits[source.category]
+    else => period_for(paid, statement, endings)
+  }
+
+  stream = Stream.of(source, entries, period)
+  proof has_the_same_payers(stream.entries, entries)
+  stream
 }
 
 pub spec fn entries_in(streams: [Stream]) -> [Entry] { streams.flat_map(it => it.entries) }
@@ -148,6 +181,19 @@ pub spec fn are_kept_by_source(streams: [Stream]) -> Bool {
   streams.all_distinct(it => it.source) and every stream in streams {
     every entry in stream.entries { entry.source == stream.source }
   }
+}
+
+// Which account a category's habit goes by is left to the tests.
+pub spec fn has_its_period(stream: Stream, statement: Period, endings: Endings) -> Bool {
+  if endings.is_empty() or stream.source.pattern == :one_time { return stream.period == statement }
+  stream.period.first == statement.first
+    and (stream.source.pattern == :category_habit
+      or ends_with_last_payer(
+        stream.period,
+        stream.entries.map(it => it.transaction),
+        statement,
+        endings,
+      ))
 }
 
 // A bill that's been replaced has another to take its place.

@@ -49,3 +49,9 @@ proof fn bills_keep_some_in_any_order(
   require is_permutation(reordered, entries) and bills_keep_some_of_each(entries, transactions)
   claim bills_keep_some_of_each(reordered, transactions)
 }
+
+proof fn has_the_same_payers(reordered: [Entry], entries: [Entry]) {
+  require is_permutation(reordered, entries)
+  claim every entry in entries { reordered.map(it => it.transaction).has(entry.transaction) }
+  claim every entry in reordered { entries.map(it => it.transaction).has(entry.transaction) }
+}
