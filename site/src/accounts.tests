@@ -1,6 +1,8 @@
 // A household with several accounts, read back from the page.
 import test_tabs { css, open_tab }
-import ./helpers { bill_rows, confirm, export_names, open_file, open_with_rows, ordinary, preview }
+import ./helpers {
+  bill_rows, confirm, export_names, name_export, open_file, open_with_rows, ordinary, preview,
+}
 import ./reading/helpers as samples
 
 with test_tabs
@@ -54,4 +56,33 @@ test "a second file is read by itself, and a bill is found across both" {
   expect tab.texts(css(".transactions th")) == ["Merchant", "Date", "Category", "Kind", "Amount"]
   tab.click("Repeating bills")
   expect tab.texts(css(".bills td:first-child")) == ["Landlord", "Visa Autopay"]
+}
+
+// It has transfers, repeats, income and a card that ends early.
+fn bit_of_everything() -> Text {
+  "{samples.checking()}2026-06-01,Landlord,-1000.00\n2026-06-02,Acme,900.00\n{samples.card().repeat(2)}"
+}
+
+test "several accounts fit a phone, however long their names" {
+  set_time_limit(120s)
+  tab = preview(bit_of_everything())
+  tab.resize(360, 740)
+  name = "Household".repeat(8)
+  for number in [2, 3] { name_export(tab, number, name) }
+  open_file(tab, "{name}.csv", "2026-06-03,{name},4")
+  expect not tab.overflows_horizontally(css(".paste"))
+  confirm(tab)
+  tab.click("All months")
+  tab.click(css(".transactions button", text: name))
+  expect not tab.overflows_horizontally(css("html"))
+  tab.type("Count it as", "not spending")
+  expect tab.count(css(".left-out h3")) == 4 and tab.is_visible("Nothing since")
+  expect not tab.overflows_horizontally(css("html"))
+}
+
+test "clicking at random never breaks a page with several accounts" {
+  set_time_limit(120s)
+  tab = preview(bit_of_everything())
+  if each(true, false) { confirm(tab) }
+  tab.run_random_steps(40)
 }

@@ -54,8 +54,8 @@ pub fn following(take exports: List<Export>, known: [Export]) -> List<Export> {
     if starting_choices(exports[at].run, known) is some(choices) {
       exports[at].choices = choices
     } else {
-      name = unused_name(exports, known)
-      exports[at].choices.account = names_by_header.get_or_insert(header, name)
+      if not names_by_header.has(header) { names_by_header[header] = unused_name(exports, known) }
+      exports[at].choices.account = names_by_header[header]
     }
   }
 

@@ -1,3 +1,4 @@
+hgroup { overflow-wrap: anywhere; }
 .waterfall { display: grid; grid-template-columns: auto minmax(0, 1fr) auto; gap: 0.3rem 0.9rem; }
 
 .step {

@@ -107,3 +107,10 @@ test "a statement that an earlier page saved still opens, with its sign and its 
     confirm(tab)
   }
 }
+
+test "a file keeps the name that it started with when rows are pasted before it" {
+  tab = preview("")
+  open_file(tab, "card.csv", samples.card())
+  tab.type("Rows", samples.checking())
+  expect export_names(tab) == ["Account 2", "Account 1"]
+}

@@ -35,8 +35,8 @@ pub view PasteDialog(on.close) {
   var draft = household.pasted else Pasted {}
   var is_file_unreadable = false
 
-  // The exports as they were when something was last chosen, so that a name outlasts an edit that
-  // leaves the rows unreadable for a moment.
+  // The exports as they were when something was last chosen or opened, so that a name outlasts an
+  // edit that leaves the rows unreadable for a moment.
   var known = saved_exports()
 
   // The made-up family's corrections don't carry over.
@@ -56,7 +56,9 @@ pub view PasteDialog(on.close) {
     }
 
     @is_file_unreadable = opened.size < files.size
-    if not @is_file_unreadable { @draft.files.append(opened) }
+    if @is_file_unreadable { return }
+    @draft.files.append(opened)
+    if @reading is :found(_, _) { @known = copy @exports }
   }
 
   fn choose(at: Int, choices: Choices) {
