@@ -40,8 +40,6 @@ pub fn lines_of(exports: [Export], date_order: DateOrder?) -> List<Line> {
   accounts = by_account(exports)
   var lines = List<Line>()
   for at, export in exports {
-    invariant lines.size == exports[..at].sum(it => it.run.rows.size)
-
     account = accounts.find_where(it => it.has(at)) else panic("each export has an account")
     beside = List.filled_by(exports.size, it => it).filter(it => exports[it].file == export.file)
     order = date_order

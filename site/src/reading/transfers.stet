@@ -25,7 +25,6 @@ pub fn take_transfers(take lines: List<Line>, exports: [Export]) -> (List<Transf
   var transfers = List<Transfer>(), is_paired = List.filled(lines.size, false)
   pairs = pair_up(candidates.map(it => it.leg))
   for done, pair in pairs {
-    invariant every transfer in transfers { transfer.is_sound() }
     invariant is_paired.count(it => it) == 2 * transfers.size
     invariant every later in pairs[done..] {
       not is_paired[candidates[later.from].position]

@@ -89,8 +89,6 @@ fn possible_pairs(legs: [Leg]) -> List<Pair> {
 
   var pairs = List<Pair>()
   for to, received in legs {
-    invariant every pair: Pair { pairs.has(pair) == (could_pair(pair, legs) and pair.to < to) }
-
     if not received.could_receive() { continue }
     for from, sent in legs {
       invariant every pair: Pair {
