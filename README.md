@@ -37,18 +37,24 @@ These are **proved**, for every call that returns. These proofs begin with the t
 | A transaction other than a matched refund counts toward its own category, unless it's a bill's payment. That counts toward the bill's, which one of its payments was filed under. | Following a bill into another category. |
 | A matched refund counts toward the category and the kind of its purchase, which is from the same merchant, on the same day or up to 120 days before. No purchase gets back more than it cost. A refund is left unmatched only if no such purchase has enough left. It goes to a purchase that was filed under another category only if it's that one's whole price, or none under its own has enough left. | Which purchase it gets otherwise, and which refund goes first. |
 | Moving a merchant changes the category of just its transactions. No correction changes a date, a merchant or an amount. | Counting a merchant as a habit, or as one-time. |
-| A bill is in the ordinary month until it's over 40 days overdue or has been replaced, and a merchant's habit until over 90 days away. One-time purchases never are. A bill on its yearly break is due a year after one of its payments. A bill is replaced only by one from the same merchant, with another rhythm, that began after its last payment. A running bill that has cost the same in each of the twelve months up to its last payment adds just that amount. | That a bill is on its break, and which payment it came back with. Finding a change of rhythm, and whether such a later bill replaces it. What any other bill or habit adds, and the three figures beside the headline. |
+| A bill is in the ordinary month until it's over 40 days overdue or has been replaced, and a merchant's habit until over 90 days away. One-time purchases never are. Those days are counted to the statement's last day, or to the end of the account that last paid it, if that's been found to end early. No transaction comes after its account's end. A bill on its yearly break is due a year after one of its payments. A bill is replaced only by one from the same merchant, with another rhythm, that began after its last payment. A running bill that has cost the same in each of the twelve months up to its last payment adds just that amount. | Finding the accounts that end early, and which one a category's habit goes by. That a bill is on its break, and which payment it came back with. Finding a change of rhythm, and whether such a later bill replaces it. What any other bill or habit adds, and the three figures beside the headline. |
 | Picks leave just the transactions that fit them all. Each line of the receipt has the ordinary month that picking it gives. Its rhythms, its categories and its merchants each add up to its total. A list keeps its other lines when one is picked, and then adds up to the total without that pick. | The lines' order, and their one-time averages. Those aren't in the total, and each is rounded by itself. |
 | In a month as it was paid, each kind has just its own transactions of that month. Spreading the bills out changes its total by just the timing. Every transaction is between the first and last days shown. | That each month between those days has a bar, and each kind's part once bills are spread out. |
 | An ordinary month, timing, prices and extra spending add up to what a month cost, and the lines under each of the three add up to it. Only a bill is ever put down to prices. | How the difference is otherwise divided among the three. No proof limits how much of it is timing. |
 
-One thing is proved about reading: the transactions and the rows that are left out add up to the number of rows that the text was split into, headers aside. The preview names the first 50 that are left out, and counts the rest.
+These are **proved** about reading, again for every call that returns.
+
+| What's proved | Where that stops, and tests take over |
+|-|-|
+| The transactions and the lists of what's left out add up to the number of rows in the exports, headers aside. No transaction that's counted is from a merchant that isn't spending, and that list has only such merchants'. | Splitting text into exports and rows, which list any other row goes in, and telling a merchant by its name. |
+| Of rows that are taken to be the same, as many count as the one export with most of them has. | That it's the account, the date, the description and the amount that are compared, and which copy is kept. So it's only tested that the same export twice changes no figure. |
+| A transfer is two rows of the same amount, out of one account and into another, and no row is in two. Of the rows that the search is given, it pairs only those at most five days apart whose money in is named and isn't called a refund. It leaves two such rows unpaired only if a pair that goes first, or ties, took one of them. | Finding the words, giving the search every row that could pair, undoing a transfer, and that the order of rows and exports breaks no tie. |
 
 It's also proved that the page runs **Forget mine** only after a yes, which assumes that Stet's page runtime keeps to its model. That this erases them is only tested. The build refuses any Stet code that would send a request, or load or link to an address (package.stet). That doesn't cover the style sheets or index.html.
 
 These are **checked at run time**: a total that's too large for 64 bits stops the calculation rather than wrapping around, and so does a bill or a merchant's habit with no purchase.
 
-These are **only tested**, as the table's right side is: reading pasted text, the calendar, saving, passing the right transactions and picks to the rules, and everything that's drawn. Statements drawn at random test that a bill which keeps its rhythm loses no payment to the seasons, that twice a month is told from every two weeks, and that what could be income lowers spending only as a matched refund. They also test that the chart and the calendar have each transaction once, that the rows' order changes no kind or category, that one merchant's bills are kept apart, that a pause isn't timing, that a bill is the same whatever its later payments are filed under, that just the new rhythm counts after a change, that a bill runs through its yearly break, that just the last few rows after a long silence are left out, and that transactions written out in banks' various ways are read back the same. The page tests compare the page with a small household that was worked out by hand. The searches have been tried on made-up statements only, and they can be wrong: two similar purchases that happen to be a year apart look like a yearly bill, and a few months of fairly regular visits at one price can look like a twice-monthly one, or like a change of rhythm.
+These are **only tested**, as the table's right side is: reading pasted text, keeping names and choices through an edit, the calendar, saving, passing the right transactions and picks to the rules, and everything that's drawn. Statements drawn at random test that a bill which keeps its rhythm loses no payment to the seasons, that twice a month is told from every two weeks, and that what could be income lowers spending only as a matched refund. They also test that the chart and the calendar have each transaction once, that the rows' order changes no kind or category, that one merchant's bills are kept apart, that a pause isn't timing, that a bill is the same whatever its later payments are filed under, that just the new rhythm counts after a change, that a bill runs through its yearly break, that just the last few rows after a long silence are left out, that transactions written out in banks' various ways are read back the same, that the transfers are those that a slow model finds, and that an account which ends early counts as it would alone. The page tests compare the page with a small household that was worked out by hand. The searches have been tried on made-up statements only, and they can be wrong: two similar purchases that happen to be a year apart look like a yearly bill, and a few months of fairly regular visits at one price can look like a twice-monthly one, or like a change of rhythm.
 
 ## What was decided where the brief is silent
 
@@ -80,7 +86,7 @@ These are **only tested**, as the table's right side is: reading pasted text, th
 - **Names.** Merchants are the same whatever their capitals, punctuation, reference numbers and dates, and categories whatever their capitals. A row with no category takes its merchant's earliest, or else one is guessed from the name.
 - **Money in** is an amount that's marked CR, is in a column for credits, or has a debit-or-credit column or a type beside it that says so (Credit, Deposit, Refund or Return). Of the other amounts, the commoner sign is spending, unless you choose one.
 - **Dated long after the rest** are the latest transactions, three at most, if at least ten come before them, and the silence between is over 40 days and over three times any earlier one. Rows that are left out anyway, such as pay, repeats, transfers and merchants that aren't spending, play no part in that. A statement can't tell a mistyped date from a true one, so a real payment after such a silence is left out too, even a bill's. A fourth late row is kept with the others, and a year that's mistyped backward is kept, and makes an earlier silence.
-- **Rows left out** are counted and explained before you confirm. They're those that can't be read, those dated over ten years from the middle one or long after the rest, those whose category is a transfer, a card payment or pay, and money in from someone who was never paid, unless it's called a refund. Those categories are Transfer (also Bank, Internal, In or Out), Card payment, Credit card payment, Salary and Paycheck, and for money in, Pay, Payroll and Wages. Money in whose category has the word "income" is kept only if it's matched to a purchase as its refund, whole or partial, and is otherwise listed as income. So is money in whose row has no category, unless its description or its type calls it a refund. Pay that happens to fit a recent purchase from the same shop is therefore taken for its refund. Money out with no such category and no partner counts as spending, and one export's identical rows are all kept. A statement has one currency: $, € or £.
+- **Rows left out** are counted before you confirm, and the first 50 are explained. The page lists them all. Apart from repeats, transfers and merchants that aren't spending, they're those that can't be read, those dated over ten years from the middle one or long after the rest, those whose category is a transfer, a card payment or pay, and money in from someone who was never paid, unless it's called a refund. Those categories are Transfer (also Bank, Internal, In or Out), Card payment, Credit card payment, Salary and Paycheck, and for money in, Pay, Payroll and Wages. Money in whose category has the word "income" is kept only if it's matched to a purchase as its refund, whole or partial, and is otherwise listed as income. So is money in whose row has no category, unless its description or its type calls it a refund. Pay that happens to fit a recent purchase from the same shop is therefore taken for its refund. Money out with no such category and no partner counts as spending, and one export's identical rows are all kept. A statement has one currency: $, € or £.
 
 ## Several accounts
 
@@ -88,11 +94,11 @@ Three things must always hold. Giving an account the same export twice changes n
 
 Repeats are taken out first, then transfers, and then the rows that are left are read as one statement. So bills, habits and refunds are found across all accounts.
 
-- **Exports.** Each file, and each run of rows under a header, is an export. A title above the first header goes with that export. Each file is read by itself, but exports in one box or one file have to share a separator, and rows with no header that are pasted under others become part of their export. The dates and the spending in the preview are the export's own, and its spending is what's counted from it, so the exports add up to the total.
+- **Exports.** Each file, and each run of rows under a header, is an export. A title above the first header goes with that export. Each file is read by itself, and its rows can be edited under the box. But exports in one box or one file have to share a separator, and rows with no header that are pasted under others become part of their export. The dates and the spending in the preview are the export's own, and its spending is what's counted from it, so the exports add up to the total.
 - **Accounts.** Exports with the same name, whatever its capitals, are one account. A new export starts with the name of one that has the same header, or likewise none. Of several, that's the one that it shares most rows with, or else the first. If they share a row, it starts with that one's **Spending is** too. An export keeps its name and choices while its rows are edited.
 - **Work it out.** The commoner sign is counted over the exports with the same account and header, without their repeats. An export's order of day and month goes by its own dates. If those read either way, it goes by its account's other exports, and then by the others in its box or file. Choosing **Dates** sets it for every export.
 - **Repeats.** Within an account, rows with the same date, description and amount count only as often as the one export that has most of them. Descriptions have to match exactly, so a row that the bank has since reworded or redated counts twice. Two exports can't show that a like purchase in each was really two, so it counts once. Where the copies differ, one that has a category is kept, and of two categories, the first in the alphabet.
-- **Transfers.** Money out of one account and the same amount into another, at most five days apart in either order, are a transfer, and neither is spending. The money in must have "payment", "pmt", "autopay", "transfer" or "xfer" within its description, category or type, and none of those may have "refund", "return" or "reversal". Rows that their category leaves out pair too. Where rows compete, money out that also has such a word goes first, then the closest dates, then the earliest, and then the descriptions' order in the alphabet. It has these limits:
+- **Transfers.** Money out of one account and the same amount into another, at most five days apart in either order, are a transfer, and neither is spending. The money in must have "payment", "pmt", "autopay", "transfer" or "xfer" within its description, category or type, and none of those may have "refund", "return" or "reversal". Rows that their category leaves out pair too. Where rows compete, money out that also has such a word goes first, then the closest dates, then the earliest, and then the descriptions' order. It has these limits:
   - A purchase can't be told from a payment of the same amount that came from an account that isn't here. Undo that transfer.
   - A transfer with a fee taken out, or one that's paid in two parts, isn't found.
   - The best pair is taken first, even if another choice would have made two.
@@ -105,6 +111,6 @@ Repeats are taken out first, then transfers, and then the rows that are left are
 
 ## The code
 
-In site/src, rules/ has the analysis and its claims (the longer lemmas are in rules/proofs/), reading/ reads pasted text, and sample/ makes up families. household.stet and selection.stet hold the state, and views/ draws it.
+In site/src, rules/ has the analysis and its claims (the longer lemmas are in rules/proofs/), reading/ reads exports and takes out their repeats and transfers, and sample/ makes up families. household.stet and selection.stet hold the state, and views/ draws it.
 
-It uses Stet's look, data_table, dialog, tabs, tooltips, combobox, uploads and icons. Stet has no part for charts, so those are drawn here. The receipt doesn't use tree_view, since its lists are flat and several lines can be picked at once. The choices are plain selects rather than menus, since their options need no markup, and there are no toasts or shortcuts, since every change shows in place and is one click away.
+It uses Stet's look, data_table, dialog, tabs, tooltips, combobox, uploads and icons. Stet has no part for charts, so those are drawn here. The receipt doesn't use tree_view, since its lists are flat and several lines can be picked at once. The preview's exports are small forms rather than a data_table, since each has fields to fill in and there's nothing to sort. The choices are plain selects rather than menus, since their options need no markup, and there are no toasts or shortcuts, since every change shows in place and is one click away.
