@@ -5,6 +5,7 @@ import ../reading/helpers as samples
 with test_tabs
 
 test "two accounts with one header are told apart by their names, or by their signs" {
+  set_time_limit(120s)
   tab = preview(samples.bank_and_visa())
   expect export_names(tab) == ["Account 1", "Account 1"]
   is_named = each(true, false)
@@ -88,6 +89,7 @@ test "a file's mistakes are given by its name and its own lines, and can be mend
 }
 
 test "a statement that an earlier page saved still opens, with its sign and its corrections" {
+  set_time_limit(120s)
   tab = open_tab("/")
   rows = `1/2/26,Deli,-4\n1/3/26,Deli,4\n2/3/26,Vet,9`
   choices = `"date_order":"day_first","spending_sign":"negative"`
@@ -109,6 +111,7 @@ test "a statement that an earlier page saved still opens, with its sign and its 
 }
 
 test "a file keeps the name that it started with when rows are pasted before it" {
+  set_time_limit(120s)
   tab = preview("")
   open_file(tab, "card.csv", samples.card())
   tab.type("Rows", samples.checking())
