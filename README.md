@@ -13,6 +13,7 @@ Every month feels unusual. This page finds a household's repeating bills, separa
 - Pick a rhythm, a category or a merchant to narrow the receipt, the chart, the calendar and the tables.
 - Pick a month to see how much of it was timing, prices or real extra spending.
 - With a merchant picked, the box beside the picks moves it to another category, or counts it as a habit, as one-time or as not spending.
+- In the tables of transactions, **Set to** makes one purchase one-time or a yearly bill, and leaves the rest of its merchant alone.
 - **What's left out** lists every row that isn't counted. From there you can bring a merchant back, or undo a transfer.
 
 ## Limits
@@ -108,6 +109,23 @@ Repeats are taken out first, then transfers, and then the rows that are left are
   - Transfers and income aren't transactions, so an account that has only had those lately seems to have ended, and one that has nothing else has no last day.
   - One later transaction, even a mistyped one, moves an account's last day. Months that are missing before an account's first export, or between two, aren't noticed.
   - One-time purchases are still averaged over the whole statement.
+
+## Setting one purchase
+
+Two things must always hold. With no purchase set, every figure is what the rules above give, so setting one back restores them. Setting a purchase never changes what any month cost as it was paid.
+
+A purchase that's set keeps its date, its amount and its category, and its refunds go with it. Its choice goes before its merchant's **Count it as**, unless that's "not spending". **File it under** still moves it.
+
+- **One-time.** Bills and habits are found as if it weren't there. So one that's left with too few purchases is no longer found.
+- **A yearly bill.** It's a bill of its own, with one payment, and two from one merchant are two bills. A twelfth of its price is in the ordinary month. It's explained, and stops, as any yearly bill does. One payment shows no change of rhythm, so it never stops another bill.
+- **Already in a bill.** A merchant's bills are first looked for with just its one-time choices taken out. Those that come every three, six or twelve months stand as they're found, and "a yearly bill" leaves their payments in them. If the merchant is counted as a habit or as one-time, only the payments that are set stay, and only if they still make such a bill.
+- **A renewal** joins the earlier payment only if that search finds the two in one bill. It may not if the price has moved by over a third, the date by over 16 days, or the merchant has other purchases, as a shop with a membership has. Then the renewal is like any other purchase until you set it too, and the earlier bill runs until it's over 40 days overdue. So for about 40 days both count, unless you set the earlier one back.
+- **Whose choice it is.** It belongs to a row's account, date, description and amount. Of rows that share all four, as many change as were set. It's kept with the export that the row was counted from, and passes to another of that account if that one is removed. It has these limits:
+  - It doesn't follow a row that's edited, or whose date or sign comes to be read another way.
+  - It goes with the account's last export, so add a longer export before you remove the old one.
+  - If two accounts are made one, and each had a choice for the same row, the first export's holds.
+  - A made-up family's choices go when the family does.
+- **A choice that can't be followed** is kept, and the page says why. A purchase that got all its money back is never a bill, so it counts as it would with no choice, and its row says so. **What's left out** lists the choices whose rows aren't counted or are no longer there, and lets you clear them.
 
 ## The code
 
