@@ -28,6 +28,7 @@ pub spec fn as_filed(given: Transaction, corrections: Corrections) -> Transactio
     category,
     cents: given.cents,
     account: given.account,
+    choice: given.choice,
   }
 }
 

@@ -1,7 +1,7 @@
 import random
 import time
 import ./books { Books }
-import ./transaction { Purchase, Transaction }
+import ./transaction { Choice, Purchase, Transaction }
 
 pub fn day(text: Str) -> time.Date { time.Date.parse(text) else panic("that isn't a date") }
 
@@ -69,6 +69,27 @@ pub fn small_household() -> List<Transaction> {
       paid("2026-03-10", "Outfitter", 300_00, category: "Clothes"),
       paid("2026-04-03", "Outfitter", -60_00, category: "Refunds"),
     ]
+}
+
+// The rent for all of 2026, and a last purchase that makes December whole.
+pub fn year_of_rent() -> List<Transaction> {
+  paid_monthly("2026-01-01", "Landlord", List.filled(12, 1_000_00))
+    + [paid("2026-12-30", "Deli", 5_00, category: "Food")]
+}
+
+// The rent for three months, and $750 of groceries.
+pub fn quarter_of_groceries() -> List<Transaction> {
+  visits = [
+    ("01-03", 40), ("01-14", 65), ("01-19", 95), ("02-09", 120), ("02-12", 80), ("02-21", 150),
+    ("03-06", 55), ("03-23", 35), ("03-30", 110),
+  ]
+  paid_monthly("2026-01-01", "Landlord", List.filled(3, 1_000_00))
+    + visits.map(((date, dollars)) => paid("2026-{date}", "Grocer", dollars * 100, category: "Food"))
+}
+
+// Sets the purchases that have one of these prices.
+pub fn set_to(transactions: [Transaction], choice: Choice, prices: [Int]) -> List<Transaction> {
+  transactions.map(it => if prices.has(it.cents) { Transaction { ..it, choice } } else { it })
 }
 
 // A cold climate's gas, on the 12th of each month of 2026. It comes to $1,256.

@@ -21,6 +21,7 @@ pub fn propose_patterns(
   claim result.size == transactions.size
 
   var search = Search { transactions }
+  search.pass_over_one_time()
   search.apply(corrections)
   search.find_merchants_bills(unrefunded)
   search.find_merchants_habits()
@@ -30,6 +31,12 @@ pub fn propose_patterns(
 
 // `found` has the proposals by their transactions' positions.
 type Search { transactions: [Transaction], found: Map<Int, Proposal> = Map() }
+
+fn Search.pass_over_one_time(edit self) {
+  for position, transaction in @transactions {
+    if transaction.choice == :one_time { @found[position] = Proposal { pattern: :one_time } }
+  }
+}
 
 fn Search.apply(edit self, corrections: Corrections) {
   for merchant, purchases in @rest_by(it => it.merchant) {

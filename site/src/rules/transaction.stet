@@ -1,4 +1,12 @@
+import json { Json }
 import time
+
+// What the household has set one purchase to.
+pub table Choice | label: Str {
+  one_time       | "one-time"
+}
+
+pub Choice is Json
 
 // Money that was spent is positive, and money that came back is negative. `account` is a
 // position among the statement's accounts.
@@ -8,6 +16,7 @@ pub data Transaction {
   category: Text,
   cents: Int,
   account: Int = 0,
+  choice: Choice? = none,
 }
 
 pub fn Transaction.is_purchase(self) -> Bool { @cents > 0 }
