@@ -32,7 +32,8 @@ pub fn Books.of(
 
   claim if result is some(books) { are_kept_by_source(books.streams) }
 
-  // Every bill has enough payments of its own, so two purchases never make a monthly one.
+  // Every bill has enough payments of its own, so two purchases never make a monthly one. Only a
+  // purchase that's been set to a yearly bill is one by itself.
   claim if result is some(books) {
     every stream in books.streams {
       is_established(stream.source, stream.entries)

@@ -3,7 +3,7 @@ import json { Json }
 import ./kinds { Pattern }
 import ./transaction { Transaction }
 
-// Nothing can be declared a bill by hand, since only its payments can establish one. What isn't
+// No merchant can be declared a bill by hand, since only its payments show a rhythm. What isn't
 // spending has no pattern, and never reaches the books.
 pub table Treatment | label: Str     | pattern: Pattern? {
   habit             | "a habit"      | :habit

@@ -10,8 +10,9 @@ import ./transaction { Transaction }
 
 part proofs/ledger
 
-// One bill, one habit, or the one-time purchases that a merchant has in a category.
-pub data Source { merchant: Text, category: Text, pattern: Pattern }
+// One bill, one habit, or the one-time purchases that a merchant has in a category. For a purchase
+// that's been set to be a bill of its own, `only_payment` is its position.
+pub data Source { merchant: Text, category: Text, pattern: Pattern, only_payment: Size? = none }
 
 pub fn Source.kind(self) -> Kind { @pattern.kind() }
 
@@ -67,7 +68,8 @@ pub fn classify(
 
   Refunds { matches, unrefunded } = match_refunds(transactions)
   proposals = propose_patterns(transactions, unrefunded, corrections, endings)
-  sources = established_sources(transactions, unrefunded, proposals)
+  found = established_sources(transactions, unrefunded, proposals)
+  sources = with_own_bills(found, transactions, unrefunded)
   entries = List.filled_by(transactions.size, at => {
     refund_of = matches.get(at)?.purchase
     original = refund_of else at
@@ -132,6 +134,10 @@ pub spec fn payments_to(source: Source, entries: [Entry]) -> Int {
 }
 
 pub spec fn is_established(source: Source, entries: [Entry]) -> Bool {
+  if source.only_payment is not none {
+    return source.pattern == :bill(:yearly, 0) and payments_to(source, entries) == 1
+  }
+
   :bill(cadence, _) = source.pattern else return true
   payments_to(source, entries) >= payments_to_establish(cadence)
 }
@@ -190,6 +196,20 @@ fn established_sources(
       if (payments.get(proposed[at]) else 0) < cadence.least_payments
         or not filed_there.has(proposed[at]) => own_source(transactions[at], :one_time)
     else => proposed[at]
+  })
+}
+
+// A purchase that's set to a yearly bill gets one of its own, if it isn't in any bill yet.
+fn with_own_bills(sources: [Source], transactions: [Transaction], unrefunded: [Int]) -> List<Source> {
+  List.filled_by(sources.size, at => {
+    is_its_own = transactions[at].choice == :yearly
+      and unrefunded[at] > 0
+      and sources[at].pattern is not :bill(_, _)
+    if is_its_own {
+      Source { ..own_source(transactions[at], :bill(:yearly, 0)), only_payment: at }
+    } else {
+      sources[at]
+    }
   })
 }
 

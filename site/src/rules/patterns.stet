@@ -4,14 +4,15 @@ import ./endings { Endings, period_for }
 import ./habits { habitual, habitual_across_merchants }
 import ./kinds { Pattern }
 import ./period { Period }
-import ./refiling { bills_across }
-import ./transaction { Purchase, Transaction }
+import ./refiling { FiledBill, bills_across, payments_of }
+import ./transaction { Purchase, Transaction, without }
 
 // Only a bill has a category of its own, which its later payments may not have been filed under.
 pub data Proposal { pattern: Pattern, category: Text? = none }
 
 // Returns how each transaction seems to recur. Each search gets what the ones before it have left,
-// and what's left at the end is one-time.
+// and what's left at the end is one-time. So is a purchase that's set to a yearly bill and is in no
+// bill here, since it's the ledger that gives it one of its own.
 pub fn propose_patterns(
   transactions: [Transaction],
   unrefunded: [Int],
@@ -22,8 +23,7 @@ pub fn propose_patterns(
 
   var search = Search { transactions }
   search.pass_over_one_time()
-  search.apply(corrections)
-  search.find_merchants_bills(unrefunded)
+  search.find_merchants_bills(unrefunded, corrections)
   search.find_merchants_habits()
   search.find_category_habits(endings)
   List.filled_by(transactions.size, at => search.found.get(at) else Proposal { pattern: :one_time })
@@ -38,21 +38,51 @@ fn Search.pass_over_one_time(edit self) {
   }
 }
 
-fn Search.apply(edit self, corrections: Corrections) {
+// A purchase that got all its money back is left to the later searches, even if it's been set to a
+// yearly bill.
+fn Search.find_merchants_bills(edit self, unrefunded: [Int], corrections: Corrections) {
   for merchant, purchases in @rest_by(it => it.merchant) {
-    pattern = corrections.get(merchant)?.treatment?.pattern else continue
-    @mark(purchases, pattern)
-  }
-}
-
-// A purchase that got all its money back is left to the later searches.
-fn Search.find_merchants_bills(edit self, unrefunded: [Int]) {
-  for _, purchases in @rest_by(it => it.merchant) {
     kept = purchases.filter(it => unrefunded[it.position] > 0)
-    for number, bill in bills_across(kept.group_by(it => @transactions[it.position].category)) {
+    yearly = kept.filter(it => @transactions[it.position].choice == :yearly)
+    treated_as = corrections.get(merchant)?.treatment?.pattern
+    if treated_as is some(pattern) { @mark(purchases, pattern) }
+    @mark(yearly, :one_time)
+
+    bills = if treated_as is none {
+      @bills_beside(yearly, kept)
+    } else {
+      @bills_of_just(yearly, kept)
+    }
+
+    for number, bill in bills {
       @mark(bill.payments, :bill(bill.cadence, number), category: bill.category)
     }
   }
+}
+
+// The purchases that are set to `yearly` stay in a bill that's rarer than monthly, and the other
+// bills are found without them.
+fn Search.bills_beside(self, yearly: [Purchase], purchases: [Purchase]) -> List<FiledBill> {
+  found = @bills_among(purchases)
+  if yearly.is_empty() { return found }
+  rare = rarer_than_monthly(found)
+  if without(yearly, payments_of(rare)).is_empty() { return found }
+  rare + @bills_among(without(without(purchases, yearly), payments_of(rare)))
+}
+
+// A merchant that's counted as something else keeps only what's set to `yearly` in its bills.
+fn Search.bills_of_just(self, yearly: [Purchase], purchases: [Purchase]) -> List<FiledBill> {
+  if yearly.is_empty() { return [] }
+  in_no_bill = without(yearly, payments_of(rarer_than_monthly(@bills_among(purchases))))
+  rarer_than_monthly(@bills_among(without(yearly, in_no_bill)))
+}
+
+fn Search.bills_among(self, purchases: [Purchase]) -> List<FiledBill> {
+  bills_across(purchases.group_by(it => @transactions[it.position].category))
+}
+
+fn rarer_than_monthly(bills: [FiledBill]) -> List<FiledBill> {
+  bills.filter(it => it.cadence.kind == :yearly)
 }
 
 fn Search.find_merchants_habits(edit self) {

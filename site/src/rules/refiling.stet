@@ -34,7 +34,7 @@ fn filed(category: Str, bills: [Bill]) -> List<FiledBill> {
   bills.map(bill => FiledBill { category, cadence: bill.cadence, payments: bill.payments })
 }
 
-fn payments_of(bills: [FiledBill]) -> List<Purchase> { bills.flat_map(it => it.payments) }
+pub fn payments_of(bills: [FiledBill]) -> List<Purchase> { bills.flat_map(it => it.payments) }
 
 // Returns the earliest bill that goes on under another category, with all of its payments.
 fn first_that_goes_on(

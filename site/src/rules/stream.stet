@@ -76,13 +76,14 @@ pub fn Stream.among(take self, others: [Stream]) -> Stream {
 }
 
 // Only a bill can be replaced, by one from its merchant that has another rhythm and began after its
-// last payment.
+// last payment. A purchase that's been set to a yearly bill replaces nothing.
 pub spec fn Stream.could_replace(self, earlier: Stream) -> Bool {
   (:bill(cadence, _), :bill(old_cadence, _)) =
     (@source.pattern, earlier.source.pattern) else return false
   first = @entries.first() else return false
   last = earlier.entries.last_where(it => it.transaction.cents > 0) else return false
   @source.merchant == earlier.source.merchant
+    and @source.only_payment is none
     and cadence != old_cadence
     and last.transaction.date < first.transaction.date
 }
@@ -95,6 +96,7 @@ fn Stream.replaces(self, earlier: Stream) -> Bool {
   (:bill(cadence, _), :bill(old_cadence, _)) =
     (@source.pattern, earlier.source.pattern) else return false
   if @source.merchant != earlier.source.merchant or cadence == old_cadence { return false }
+  if @source.only_payment is not none { return false }
   last = earlier.last_paid()
   gap = time.days_between(last, @entries[0].date())
   follows_on = cadence.fits(gap) and are_similar(@monthly_share, earlier.monthly_share)
