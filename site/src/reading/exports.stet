@@ -2,6 +2,7 @@
 import json { Json }
 import time
 import unicode
+import ../rules/transaction { Choice }
 import ./rows { Run }
 
 pub type Sign = positive | negative
@@ -11,13 +12,19 @@ pub Sign is Json
 pub data UndoneRow { date: time.Date, description: Text, cents: Int }
 pub UndoneRow is Json
 
+// An account's purchases that have this date, description and amount, and what each is set to.
+pub data ChosenRows { date: time.Date, description: Text, cents: Int, choices: List<Choice?> }
+pub ChosenRows is Json
+
 // `account` is a name, as it was typed. A sign that's none is worked out from the rows. What's said
 // about a whole account is kept with each of its exports, so that it outlasts a change of name.
+// What's `chosen` for a purchase is kept with just one, so that it can't spread to another account.
 pub data Choices {
   account: Text,
   spending_sign: Sign? = none,
   undone: List<UndoneRow> = [],
   has_nothing_since: Bool = false,
+  chosen: List<ChosenRows> = [],
 }
 
 pub Choices is Json
@@ -59,7 +66,20 @@ pub fn following(take exports: List<Export>, known: [Export]) -> List<Export> {
     }
   }
 
+  for removed in unclaimed { hand_down(removed, edit exports) }
+
   exports
+}
+
+// Another export of the account may have the purchases that were set in one that's been removed.
+pub fn hand_down(removed: Export, edit others: List<Export>) {
+  if removed.choices.chosen.is_empty() { return }
+  heir = List
+      .filled_by(others.size, at => at)
+      .filter(at => others[at].account_key() == removed.account_key())
+      .max_by(at => others[at].run.count_shared(removed.run))
+    else return
+  others[heir].choices.chosen.extend(removed.choices.chosen)
 }
 
 // An edit doesn't move an export between the pasted text and the files.
@@ -82,7 +102,11 @@ fn starting_choices(run: Run, known: [Export]) -> Choices? {
   alike = known.filter(it => it.run.header == run.header)
   shared = alike.map(it => run.count_shared(it.run))
   at = try shared.find(try shared.max())
-  if shared[at] > 0 { alike[at].choices } else { Choices { account: alike[at].choices.account } }
+  if shared[at] > 0 {
+    Choices { ..alike[at].choices, chosen: [] }
+  } else {
+    Choices { account: alike[at].choices.account }
+  }
 }
 
 fn unused_name(exports: [Export], known: [Export]) -> Text {

@@ -1,6 +1,7 @@
 // What the household has pasted and opened, and has said about it. This is what's saved.
 import json { Json }
 import unicode
+import ./chosen { Revision }
 import ./dates { DateOrder }
 import ./exports { Choices, Export, Sign, following }
 import ./merchants { Excluded }
@@ -60,6 +61,16 @@ pub fn Pasted.choose_for(edit self, account: Str, change: fn(edit Choices)) {
   var exports = @exports()
   for edit export in exports {
     if export.account_key() == unicode.name_key(account) { change(edit export.choices) }
+  }
+
+  @set_choices(exports)
+}
+
+pub fn Pasted.revise(edit self, revision: Revision) {
+  var exports = @exports()
+  for at, edit export in exports {
+    if export.account_key() != unicode.name_key(revision.account) { continue }
+    revision.apply(edit export.choices.chosen, is_keeper: at == revision.keeper)
   }
 
   @set_choices(exports)

@@ -6,7 +6,7 @@ import ../rules/transaction { Transaction }
 import ./amounts { currency_signs }
 import ./categories { guess_category, usual_categories }
 import ./dates { DateOrder }
-import ./exports { Export }
+import ./exports { ChosenRows, Export }
 import ./lines { Line, Movement, by_account, lines_of }
 import ./merchants { Excluded, letters_of, mentions_refund, merchant_key, merchant_name }
 import ./rows { Row }
@@ -49,7 +49,10 @@ pub fn Skipped.place(self) -> Text {
   if @file is some(name) { "{name}, line {@line}" } else { "Line {@line}" }
 }
 
-pub data Account { name: Text, has_nothing_since: Bool = false }
+pub data Account { name: Text, has_nothing_since: Bool = false, chosen: List<ChosenRows> = [] }
+
+// The row that a transaction was read from.
+pub data Origin { export: Int, description: Text }
 
 // What one export has: the first and last dates of its rows, the transactions that it adds, and
 // its repeats.
@@ -64,6 +67,7 @@ pub data Statement {
   tallies: List<Tally> = [],  // One for each export.
   accounts: List<Account> = [],
   transactions: List<Transaction> = [],
+  origins: List<Origin> = [],  // One for each transaction.
   transfers: List<Transfer> = [],
   set_aside: List<Transaction> = [],  // Those of merchants that aren't spending.
   repeats: List<Movement> = [],
@@ -78,9 +82,11 @@ pub fn Statement.left_out_count(self) -> Int {
 spec fn Statement.row_count(self) -> Int { @transactions.size + @left_out_count() }
 
 pub fn Statement.made_of(transactions: [Transaction], excluded: Excluded) -> Statement {
+  counted = transactions.filter(it => not excluded.has(it.merchant))
   Statement {
     accounts: [Account { name: "Checking" }],
-    transactions: transactions.filter(it => not excluded.has(it.merchant)),
+    transactions: counted,
+    origins: counted.map(it => Origin { export: 0, description: it.merchant }),
     set_aside: transactions.filter(it => excluded.has(it.merchant)),
   }
 }
@@ -99,6 +105,7 @@ pub fn Statement.of(exports: [Export], date_order: DateOrder?, excluded: Exclude
   statement.accounts = by_account(exports).map(own => Account {
     name: exports[own[0]].account_name(),
     has_nothing_since: own.any(at => exports[at].choices.has_nothing_since),
+    chosen: own.flat_map(at => exports[at].choices.chosen),
   })
 
   statement.currency = commonest_currency(Set.of(exports.map(it => it.run.cells)).keys())
@@ -175,6 +182,7 @@ fn sort_out(
       statement.set_aside.push(transaction)
     } else {
       statement.transactions.push(transaction)
+      statement.origins.push(Origin { export: line.export, description: line.row.description })
       statement.tallies[line.export].count += 1
       statement.tallies[line.export].cents += transaction.cents
     }

@@ -3,7 +3,7 @@ import uploads
 import widgets/dialog
 import ../household
 import ../reading/dates { DateOrder }
-import ../reading/exports { Choices, Export }
+import ../reading/exports { Choices, Export, hand_down }
 import ../reading/merchants { Excluded }
 import ../reading/pasted { OpenedFile, Pasted, UnreadableText }
 import ../reading/statement { Skipped, Statement }
@@ -70,7 +70,9 @@ pub view PasteDialog(on.close) {
 
   fn remove(at: Int) {
     var others = copy @exports
-    @draft.remove(others.remove(at))
+    removed = others.remove(at)
+    hand_down(removed, edit others)
+    @draft.remove(removed)
     @known = others
   }
 

@@ -1,0 +1,79 @@
+// Finds the purchases that the household has set, among a statement's transactions.
+import ../rules/transaction { Choice, Transaction }
+import ./exports { ChosenRows }
+import ./lines { Movement }
+import ./statement { Statement }
+
+// Returns the statement's transactions, each with what it's been set to.
+pub fn with_choices(statement: Statement) -> List<Transaction> {
+  saved = choices_by_row(statement)
+  var transactions = copy statement.transactions
+  if saved.is_empty() { return transactions }
+  for row, positions in positions_of(statement, it => saved.has(it)) {
+    for at, choice in fitted(saved[row], positions.size) {
+      transactions[positions[at]].choice = choice
+    }
+  }
+
+  transactions
+}
+
+// Two of an account's exports can have choices for one row, if they were once two accounts.
+fn choices_by_row(statement: Statement) -> Map<Movement, List<Choice?>> {
+  var saved = Map<Movement, List<Choice?>>()
+  for at, account in statement.accounts {
+    for rows in account.chosen { _ = saved.get_or_insert(movement_in(at, rows), rows.choices) }
+  }
+
+  saved
+}
+
+fn movement_in(account: Int, rows: ChosenRows) -> Movement {
+  Movement { account, date: rows.date, description: rows.description, cents: rows.cents }
+}
+
+fn movement_at(position: Int, statement: Statement) -> Movement {
+  Transaction { account, date, cents, .. } = statement.transactions[position]
+  Movement { account, date, description: statement.origins[position].description, cents }
+}
+
+// Identical rows go by category, since an added export may list them in another order.
+fn positions_of(statement: Statement, is_wanted: fn(Movement) -> Bool) -> Map<Movement, List<Int>> {
+  List
+    .filled_by(statement.transactions.size, at => at)
+    .filter(at => is_wanted(movement_at(at, statement)))
+    .sorted_by(at => statement.transactions[at].category)
+    .group_by(at => movement_at(at, statement))
+}
+
+// One choice for each of `count` identical rows. If there are fewer rows than there were, those
+// that weren't set are taken to have gone.
+fn fitted(choices: [Choice?], count: Size) -> List<Choice?> {
+  var kept = choices.list()
+  while kept.size > count { _ = kept.remove(kept.find(none) else kept.size - 1) }
+
+  kept + List<Choice?>.filled(count - kept.size, none)
+}
+
+// What some identical rows are set to from now on. `account` is a name, and `keeper` is the
+// position of the export that's to keep their choices.
+pub data Revision { account: Text, keeper: Int?, rows: ChosenRows }
+
+// Sets the transaction at this position, and leaves those that are identical to it as they are.
+pub fn setting(statement: Statement, position: Int, choice: Choice?) -> Revision {
+  row = movement_at(position, statement)
+  positions = positions_of(statement, it => it == row)[row]
+  var choices = fitted(choices_by_row(statement).get(row) else [], positions.size)
+  choices[positions.find(position) else panic("it's one of its own rows")] = choice
+  Revision {
+    account: statement.accounts[row.account].name,
+    keeper: statement.origins[position].export,
+    rows: ChosenRows { date: row.date, description: row.description, cents: row.cents, choices },
+  }
+}
+
+// `chosen` is what one of the account's exports keeps.
+pub fn Revision.apply(self, edit chosen: List<ChosenRows>, is_keeper: Bool) {
+  chosen.retain(it => movement_in(0, it) != movement_in(0, @rows))
+  if is_keeper and @rows.choices.any(it => it is not none) { chosen.push(@rows) }
+}
