@@ -47,13 +47,14 @@ test "a second file is read by itself, and a bill is found across both" {
   expect bill_rows(tab)[2] == "Netflix|Every month||Mar 9, 2026|$15.00|$15.00|$15.00"
   tab.click("All of March 2026")
   expect tab.texts(css(".transactions tbody tr:first-child td"))
-    == ["Deli", "Mar 30, 2026", "Account 2", "Other", "One-time", "$5.00"]
+    == ["Deli", "Mar 30, 2026", "Account 2", "Other", "One-time", "$5.00", "what was found"]
 
   tab.click("Edit transactions")
   tab.click("Remove card.csv")
   confirm(tab)
   expect ordinary(tab) == "$1,060.00"
-  expect tab.texts(css(".transactions th")) == ["Merchant", "Date", "Category", "Kind", "Amount"]
+  expect tab.texts(css(".transactions th"))
+    == ["Merchant", "Date", "Category", "Kind", "Amount", "Set to"]
   tab.click("Repeating bills")
   expect tab.texts(css(".bills td:first-child")) == ["Landlord", "Visa Autopay"]
 }

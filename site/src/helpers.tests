@@ -66,3 +66,9 @@ pub fn table_rows(tab: BrowserTab, class: Str) -> List<Text> {
     at => tab.texts(css(".{class} tbody tr:nth-child({at + 1}) td")).join("|"),
   )
 }
+
+// `purchase` has its merchant, its date and its amount, as the page writes them.
+pub fn set_purchase(tab: BrowserTab, purchase: Str, choice: Str) {
+  tab.click("All months")
+  tab.type("Set {purchase} to", choice)
+}

@@ -3,7 +3,8 @@ import json { Json }
 import storage
 import unicode
 import ./reading/categories { usual_categories }
-import ./reading/exports { UndoneRow }
+import ./reading/chosen { Revision, setting, with_choices }
+import ./reading/exports { ChosenRows, UndoneRow }
 import ./reading/merchants { Excluded, merchant_key }
 import ./reading/pasted { Pasted }
 import ./reading/statement { Statement }
@@ -12,12 +13,20 @@ import ./rules/books { Books }
 import ./rules/corrections { Correction, Corrections }
 import ./rules/endings { Endings, early_endings }
 import ./rules/focus { Focus }
+import ./rules/transaction { Choice }
 import ./sample/family { make_up }
 import ./selection
 
 const storage_key = "household"
 
-data Saved { pasted: Pasted? = none, family: u16 = 0, corrections: Corrections = Map() }
+// `chosen` is for the made-up family's purchases. A real one's are kept with its exports.
+data Saved {
+  pasted: Pasted? = none,
+  family: u16 = 0,
+  corrections: Corrections = Map(),
+  chosen: List<ChosenRows> = [],
+}
+
 Saved is Json
 
 live saved = storage.slot(storage_key, Saved {}, on.outside_change: selection.clear())
@@ -39,8 +48,8 @@ live own_statement: Statement? = if @pasted is some(text) {
   none
 }
 
-pub live shown: Statement =
-  @own_statement else Statement.made_of(make_up(@saved.value.family), @excluded)
+pub live shown: Statement = @own_statement
+  else Statement.made_of(make_up(@saved.value.family), @excluded, @saved.value.chosen)
 
 pub live is_made_up: Bool = @own_statement is none
 pub live has_own_saved: Bool = @pasted is not none or @saved.is_unreadable
@@ -67,7 +76,7 @@ pub live endings: Endings = early_endings(@shown.transactions)
 pub live missing: Endings =
   @endings.filter((account, _) => not @shown.accounts[account].has_nothing_since)
 
-pub live books: Books = Books.of(@shown.transactions, corrections: @corrections, endings: @missing)
+pub live books: Books = Books.of(with_choices(@shown), corrections: @corrections, endings: @missing)
   else panic("the books are shown only if there are transactions")
 
 pub fn account_name(account: Int) -> Text { @shown.accounts[account].name }
@@ -77,6 +86,7 @@ pub fn use_pasted(text: Pasted?) {
   @saved.change(it => {
     if it.pasted is none or text is none { it.corrections = Map() }
     it.pasted = copy text
+    it.chosen = []
   })
 
   if text is none { erase_leftovers() }
@@ -93,7 +103,11 @@ fn erase_leftovers() {
 }
 
 pub fn make_up_another() {
-  @saved.change(it => it.family = it.family +% 1)
+  @saved.change(it => {
+    it.family = it.family +% 1
+    it.chosen = []
+  })
+
   selection.clear()
 }
 
@@ -117,6 +131,24 @@ fn save_correction(merchant: Text, correction: Correction) {
   @saved.change(it => {
     it.corrections.retain((name, _) => merchant_key(name) != merchant_key(merchant))
     it.corrections[merchant] = copy correction
+  })
+}
+
+// `position` is the purchase's place among the transactions.
+pub fn set_purchase(position: Int, choice: Choice?) {
+  // With a rhythm picked, another month could become the most expensive, and take the table away.
+  selection.choose_month(selection.month.month)
+  revise(setting(@shown, position, choice))
+}
+
+fn revise(revision: Revision) {
+  is_family = copy @is_made_up
+  @saved.change(it => {
+    if is_family {
+      revision.apply(edit it.chosen, is_keeper: true)
+    } else if edit it.pasted is some(own) {
+      own.revise(revision)
+    }
   })
 }
 

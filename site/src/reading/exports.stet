@@ -105,7 +105,7 @@ fn starting_choices(run: Run, known: [Export]) -> Choices? {
   if shared[at] > 0 {
     Choices { ..alike[at].choices, chosen: [] }
   } else {
-    Choices { account: alike[at].choices.account }
+    Choices { account: alike[at].choices.account, chosen: [] }
   }
 }
 

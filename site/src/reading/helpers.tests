@@ -1,7 +1,7 @@
 // A checking account and a card, for the first three months of 2026.
 import random
 import time
-import ../rules/helpers { day, shifted }
+import ../rules/helpers { day, quarter_of_groceries, shifted }
 import ./exports { Choices }
 import ./pasted { Pasted }
 
@@ -29,6 +29,17 @@ pub fn card() -> Text { "{card_header}\n{card_rows()}" }
 pub fn bank_and_visa() -> Text {
   "{card_header}\n{each_month(1, "Landlord,-1500.00")}2026-01-15,Acme Payroll,3000.00\n"
     + "{card_header}\n{each_month(3, "Gym,60.00")}2026-03-30,Deli,5.00\n"
+}
+
+// The rent for all of 2026, and a last purchase that makes December whole.
+pub fn year() -> Text {
+  "{card_header}\n{each_month(1, "Landlord,1000.00", months: 12)}2026-12-30,Deli,5.00\n"
+}
+
+// The rent for three months, and $750 of groceries.
+pub fn quarter() -> Text {
+  rows = quarter_of_groceries().map(it => "{it.date},{it.merchant},{it.cents / 100}.00\n")
+  "{card_header}\n{rows.join("")}"
 }
 
 pub fn named(text: Str, names: [Str]) -> Pasted {

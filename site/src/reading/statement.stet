@@ -81,10 +81,14 @@ pub fn Statement.left_out_count(self) -> Int {
 
 spec fn Statement.row_count(self) -> Int { @transactions.size + @left_out_count() }
 
-pub fn Statement.made_of(transactions: [Transaction], excluded: Excluded) -> Statement {
+pub fn Statement.made_of(
+  transactions: [Transaction],
+  excluded: Excluded,
+  chosen: [ChosenRows],
+) -> Statement {
   counted = transactions.filter(it => not excluded.has(it.merchant))
   Statement {
-    accounts: [Account { name: "Checking" }],
+    accounts: [Account { name: "Checking", chosen }],
     transactions: counted,
     origins: counted.map(it => Origin { export: 0, description: it.merchant }),
     set_aside: transactions.filter(it => excluded.has(it.merchant)),

@@ -83,8 +83,9 @@ pub fn quarter_of_groceries() -> List<Transaction> {
     ("01-03", 40), ("01-14", 65), ("01-19", 95), ("02-09", 120), ("02-12", 80), ("02-21", 150),
     ("03-06", 55), ("03-23", 35), ("03-30", 110),
   ]
-  paid_monthly("2026-01-01", "Landlord", List.filled(3, 1_000_00))
-    + visits.map(((date, dollars)) => paid("2026-{date}", "Grocer", dollars * 100, category: "Food"))
+  paid_monthly("2026-01-01", "Landlord", List.filled(3, 1_000_00)) + visits.map(
+    ((date, dollars)) => paid("2026-{date}", "Grocer", dollars * 100, category: "Food")
+  )
 }
 
 // Sets the purchases that have one of these prices.

@@ -16,9 +16,16 @@ pub data Source { merchant: Text, category: Text, pattern: Pattern, only_payment
 
 pub fn Source.kind(self) -> Kind { @pattern.kind() }
 
-// A transaction counts toward its source's category, whichever one the bank gave it. For a matched
-// refund, `refund_of` is the position of its purchase, and `bought_on` is that purchase's date.
-pub data Entry { transaction: Transaction, source: Source, refund_of: Size?, bought_on: time.Date }
+// A transaction counts toward its source's category, whichever one the bank gave it. `position` is
+// its place among the transactions. For a matched refund, `refund_of` is the position of its
+// purchase, and `bought_on` is that purchase's date.
+pub data Entry {
+  position: Size,
+  transaction: Transaction,
+  source: Source,
+  refund_of: Size?,
+  bought_on: time.Date,
+}
 
 pub fn Entry.cents(self) -> Int { @transaction.cents }
 
@@ -34,7 +41,10 @@ pub fn classify(
   // Each transaction has exactly one entry, and so exactly one kind.
   claim result.size == transactions.size
   claim result.sum(Entry.cents) == transactions.sum(it => it.cents)
-  claim every at, entry in result { entry.transaction == transactions[at] }
+  claim every at, entry in result {
+    entry.position == at and entry.transaction == transactions[at]
+  }
+
   claim every entry in result { entry.source.merchant == entry.transaction.merchant }
 
   // A matched refund reduces the category, and the kind, of its purchase.
@@ -74,6 +84,7 @@ pub fn classify(
     refund_of = matches.get(at)?.purchase
     original = refund_of else at
     Entry {
+      position: at,
       transaction: transactions[at],
       source: sources[original],
       refund_of,
@@ -200,7 +211,11 @@ fn established_sources(
 }
 
 // A purchase that's set to a yearly bill gets one of its own, if it isn't in any bill yet.
-fn with_own_bills(sources: [Source], transactions: [Transaction], unrefunded: [Int]) -> List<Source> {
+fn with_own_bills(
+  sources: [Source],
+  transactions: [Transaction],
+  unrefunded: [Int],
+) -> List<Source> {
   List.filled_by(sources.size, at => {
     is_its_own = transactions[at].choice == :yearly
       and unrefunded[at] > 0

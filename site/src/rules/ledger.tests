@@ -108,7 +108,7 @@ test "the bills are those that there'd be without the purchases that were refund
   var kept = List<Entry>()
   for at, entry in entries {
     if entry.cents() + entries.sum(it => if it.refund_of == at { it.cents() } else { 0 }) > 0 {
-      kept.push(entry)
+      kept.push(Entry { ..entry, position: kept.size })
     } else if entry.cents() > 0 {
       expect entry.source.pattern is not :bill(_, _)
     }

@@ -4,7 +4,7 @@ import time
 // What the household has set one purchase to.
 pub table Choice | label: Str {
   one_time       | "one-time"
-  yearly | "a yearly bill"
+  yearly         | "a yearly bill"
 }
 
 pub Choice is Json

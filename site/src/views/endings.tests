@@ -62,5 +62,5 @@ test "with nothing since, they've stopped, through a reload, a new name and anot
 
   tab.click("Forget mine")
   tab.click("Forget them")
-  expect tab.stored(:local, "household") == `{"family":0,"corrections":{}}`
+  expect tab.stored(:local, "household") == `{"family":0,"corrections":{},"chosen":[]}`
 }

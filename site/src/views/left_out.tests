@@ -33,7 +33,7 @@ test "an undone transfer's rows pair with nothing else, and stay undone" {
   )
   expect counted(tab) == ["9 transactions", "= $3,492.00"]
   expect table_rows(tab, "transactions")
-    .has("Sofa Barn|Mar 10, 2026|Account 1|Other|One-time|$300.00")
+    .has("Sofa Barn|Mar 10, 2026|Account 1|Other|One-time|$300.00|what was found")
 
   tab.click("Undo Visa Payment, Mar 13, 2026")
   expect counted(tab) == ["10 transactions", "= $3,792.00"]

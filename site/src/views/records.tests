@@ -30,8 +30,8 @@ test "a matched refund is listed under its purchase's category" {
   tab.click("Clothes")
   tab.click("All months")
   expect tab.texts(css(".transactions td:not(:first-child)")) == [
-    "Apr 3, 2026", "Clothes", "One-time", "−$60.00", "Mar 10, 2026", "Clothes", "One-time",
-    "$300.00",
+    "Apr 3, 2026", "Clothes", "One-time", "−$60.00", "", "Mar 10, 2026", "Clothes", "One-time",
+    "$300.00", "what was found",
   ]
   expect tab.is_visible("Refund of a purchase on Mar 10, 2026")
 }

@@ -10,3 +10,6 @@
 dt { font-size: 0.8125rem; color: var(--muted-foreground); }
 dd { margin: 0; font: 1.25rem var(--font-heading); }
 .all dd { font-weight: 700; }
+
+select { width: 9.75rem; max-width: 100%; color: var(--muted-foreground); }
+select.is-set { border-color: var(--foreground); font-weight: 600; color: var(--foreground); }

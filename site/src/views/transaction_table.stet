@@ -6,6 +6,7 @@ import ../household
 import ../rules/kinds { Kind }
 import ../rules/ledger { Entry }
 import ../rules/split { split_by_kind }
+import ../rules/transaction { Choice }
 import ../selection
 import ./words { day_name, money }
 
@@ -17,6 +18,7 @@ data TransactionRow {
   category: Text,
   kind: Kind,
   note: Text,
+  choice: Choice?,
   cents: Int,
 }
 
@@ -30,8 +32,11 @@ pub view TransactionTable(entries: List<Entry>) {
     data_table.column("category", "Category"),
     data_table.column("kind", "Kind"),
     data_table.column("cents", "Amount", searchable: false),
+    data_table.column("choice", "Set to"),
   ])
-  live rows = List.filled_by(entries.size, at => row_of(entries[at], at))
+
+  // A row keeps its place and the focus when it's set, although its entry moves to another stream.
+  live rows = entries.map(row_of).sorted_by(it => it.position)
   live table = data_table.table(@rows, it => "{it.position}", @columns, default_sort: "-date")
 
   <Sum entries={entries}/>
@@ -52,7 +57,7 @@ pub fn fitted(columns: [data_table.Column]) -> List<data_table.Column> {
   columns.filter(it => it.field != "account" or household.has_several_accounts)
 }
 
-fn row_of(entry: Entry, position: Int) -> TransactionRow {
+fn row_of(entry: Entry) -> TransactionRow {
   note = if entry.refund_of is not none {
     "Refund of a purchase on {day_name(entry.bought_on)}"
   } else if entry.transaction.is_refund() {
@@ -63,13 +68,14 @@ fn row_of(entry: Entry, position: Int) -> TransactionRow {
 
   source = entry.source
   TransactionRow {
-    position,
+    position: entry.position,
     merchant: source.merchant,
     date: entry.date(),
     account: household.account_name(entry.transaction.account),
     category: source.category,
     kind: source.kind(),
     note,
+    choice: entry.transaction.choice,
     cents: entry.cents(),
   }
 }
@@ -88,8 +94,21 @@ view Cell(row: TransactionRow, field: Str) {
       {row.category}
     </button>
     "kind" => <span class="keyed"><i class="swatch kind-{row.kind.name}"></i>{row.kind.label}</span>
+    "choice" => if row.cents > 0 { <ChoiceField row={row}/> }
     else => "{money(row.cents)}"
   }
+}
+
+view ChoiceField(row: TransactionRow) {
+  <select
+    aria-label="Set {row.merchant}, {day_name(row.date)}, {money(row.cents)} to"
+    class.is-set={row.choice is not none}
+    value={row.choice}
+    on.change={household.set_purchase(row.position, value)}
+  >
+    <option value="">"what was found"</option>
+    for choice in Choice.all { <option value={choice.name}>{choice.label}</option> }
+  </select>
 }
 
 view Sum(entries: List<Entry>) {
