@@ -3,8 +3,9 @@ import json { Json }
 import storage
 import unicode
 import ./reading/categories { usual_categories }
-import ./reading/chosen { Revision, setting, with_choices }
+import ./reading/chosen { Revision, Unfollowed, clearing, setting, unfollowed, with_choices }
 import ./reading/exports { ChosenRows, UndoneRow }
+import ./reading/lines { Movement }
 import ./reading/merchants { Excluded, merchant_key }
 import ./reading/pasted { Pasted }
 import ./reading/statement { Statement }
@@ -58,6 +59,7 @@ pub live has_undone_transfers: Bool = @pasted?.choices.any(it => not it.undone.i
 pub live currency: Text = @shown.currency
 pub live transaction_count: Int = @shown.transactions.size
 pub live left_out_count: Int = @shown.left_out_count()
+pub live unfollowed_choices: List<Unfollowed> = unfollowed(@shown)
 
 live merchants: List<Text> =
   @shown.transactions.map(it => it.merchant) + @shown.set_aside.map(it => it.merchant)
@@ -140,6 +142,8 @@ pub fn set_purchase(position: Int, choice: Choice?) {
   selection.choose_month(selection.month.month)
   revise(setting(@shown, position, choice))
 }
+
+pub fn clear_unfollowed(row: Movement) { revise(clearing(@shown, row)) }
 
 fn revise(revision: Revision) {
   is_family = copy @is_made_up

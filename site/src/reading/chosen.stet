@@ -2,6 +2,7 @@
 import ../rules/transaction { Choice, Transaction }
 import ./exports { ChosenRows }
 import ./lines { Movement }
+import ./merchants { merchant_key, merchant_name }
 import ./statement { Statement }
 
 // Returns the statement's transactions, each with what it's been set to.
@@ -62,18 +63,73 @@ pub data Revision { account: Text, keeper: Int?, rows: ChosenRows }
 // Sets the transaction at this position, and leaves those that are identical to it as they are.
 pub fn setting(statement: Statement, position: Int, choice: Choice?) -> Revision {
   row = movement_at(position, statement)
-  positions = positions_of(statement, it => it == row)[row]
-  var choices = fitted(choices_by_row(statement).get(row) else [], positions.size)
-  choices[positions.find(position) else panic("it's one of its own rows")] = choice
+  at = positions_with(row, statement).find(position) else panic("it's one of its own rows")
+  var revision = clearing(statement, row)
+  revision.rows.choices[at] = choice
+  revision.keeper = statement.origins[position].export
+  revision
+}
+
+// Keeps just those of a row's choices that have a transaction.
+pub fn clearing(statement: Statement, row: Movement) -> Revision {
+  positions = positions_with(row, statement)
+  choices = fitted(choices_by_row(statement).get(row) else [], positions.size)
   Revision {
     account: statement.accounts[row.account].name,
-    keeper: statement.origins[position].export,
+    keeper: positions.first().map(at => statement.origins[at].export),
     rows: ChosenRows { date: row.date, description: row.description, cents: row.cents, choices },
   }
+}
+
+fn positions_with(row: Movement, statement: Statement) -> List<Int> {
+  positions_of(statement, it => it == row).get(row) else []
 }
 
 // `chosen` is what one of the account's exports keeps.
 pub fn Revision.apply(self, edit chosen: List<ChosenRows>, is_keeper: Bool) {
   chosen.retain(it => movement_in(0, it) != movement_in(0, @rows))
   if is_keeper and @rows.choices.any(it => it is not none) { chosen.push(@rows) }
+}
+
+pub table Obstacle | message: Str {
+  not_spending     | "its merchant is counted as not spending"
+  transfer         | "it's part of a transfer"
+  skipped          | "it's among the other rows that are left out"
+  repeat           | "another export has the same row, with another choice"
+  gone             | "its row is no longer here, or is read another way"
+}
+
+// The choices for some identical rows that no transaction has.
+pub data Unfollowed { row: Movement, choices: List<Choice>, obstacle: Obstacle }
+
+pub fn unfollowed(statement: Statement) -> List<Unfollowed> {
+  var found = List<Unfollowed>()
+  saved = choices_by_row(statement)
+  if saved.is_empty() { return found }
+  positions = positions_of(statement, it => saved.has(it))
+  for at, account in statement.accounts {
+    for rows in account.chosen {
+      row = movement_in(at, rows)
+      var choices = rows.choices.filter_map(it => it)
+      for followed in fitted(saved[row], positions.get(row)?.size else 0).filter_map(it => it) {
+        _ = choices.remove(choices.find(followed) else continue)
+      }
+
+      if choices.is_empty() { continue }
+      obstacle = if rows.choices == saved[row] { obstacle_for(row, statement) } else { :repeat }
+      found.push(Unfollowed { row, choices, obstacle })
+    }
+  }
+
+  found
+}
+
+fn obstacle_for(row: Movement, statement: Statement) -> Obstacle {
+  is_set_aside = statement.set_aside.any(
+    it => (it.account, it.date, it.cents) == (row.account, row.date, row.cents)
+      and merchant_key(it.merchant) == merchant_key(merchant_name(row.description))
+  )
+  if is_set_aside { return :not_spending }
+  if statement.transfers.any(it => it.from == row) { return :transfer }
+  if statement.skipped.any(it => it.movement == row) { :skipped } else { :gone }
 }

@@ -1,5 +1,6 @@
 import random
 import ./helpers { card_header, draw_rows, exported, named }
+import ./merchants { Excluded }
 import ./pasted { OpenedFile, Pasted }
 
 const swim = "2026-05-04,Swim Club,120.00\n"
@@ -96,4 +97,45 @@ test "each purchase is what it was last set to, even once its export is given tw
   }
 
   expect with_choices(edited(pasted, pasted.text, [exports[dice.below(3)]]).read()) == model
+}
+
+fn obstacles(statement: Statement) -> List<Obstacle> {
+  unfollowed(statement).map(it => it.obstacle)
+}
+
+test "a choice whose row isn't counted has a reason" {
+  var pasted = named(export_of("2026-05-04,SQ *SWIM CLUB #12,120.00\n{deli}"), ["Bank"])
+  set(edit pasted, 0, :yearly)
+  expect obstacles(pasted.read()) == []
+  expect obstacles(pasted.read(excluded: Excluded { keys: Set.of([Text("swimclub")]) }))
+    == [:not_spending]
+  expect obstacles(edited(pasted, pasted.text.replace("120", "121")).read()) == [:gone]
+
+  card = "Posted,Description,Credit,Debit\n2026-05-05,Payment,120.00,"
+  expect obstacles(edited(pasted, pasted.text, [card]).read()) == [:transfer]
+
+  refiled = pasted.text.replace("Amount", "Amount,Category").replace("120.00", "120.00,Transfer")
+  pasted.text = refiled
+  expect obstacles(pasted.read()) == [:skipped]
+}
+
+test "if two accounts are made one, the first export's choice holds, and the other is listed" {
+  var pasted = named(export_of(swim).repeat(2), ["Bank", "Visa"])
+  second = each(Choice.yearly, Choice.one_time)
+  set(edit pasted, 0, :yearly)
+  set(edit pasted, 1, second)
+  pasted.choices[1].account = "Bank"
+  expect choices(pasted) == [:yearly]
+  expect obstacles(pasted.read()) == if second == :yearly { [] } else { [Obstacle.repeat] }
+}
+
+test "clearing a choice that has no row leaves an identical row's" {
+  var pasted = named(export_of(swim.repeat(2)), ["Bank"])
+  for at in 0..2 { set(edit pasted, at, :yearly) }
+  pasted = edited(pasted, export_of(swim))
+  [lost] = unfollowed(pasted.read()) else panic("one choice has no row")
+  expect lost.choices == [:yearly]
+
+  pasted.revise(clearing(pasted.read(), lost.row))
+  expect choices(pasted) == [:yearly] and obstacles(pasted.read()) == []
 }

@@ -42,6 +42,7 @@ pub data Skipped {
   file: Text? = none,
   line: Int,
   description: Text,
+  movement: Movement? = none,
   problem: Problem,
 }
 
@@ -239,6 +240,7 @@ fn Statement.skip(edit self, line: Line, problem: Problem) {
     account: line.account,
     line: line.row.line,
     description: line.row.description,
+    movement: line.movement(),
     problem,
   })
 }

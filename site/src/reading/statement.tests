@@ -24,8 +24,15 @@ test "a bank's export becomes tidy transactions, without the paycheck" {
     paid("2026-02-05", "Deli", 1_00, category: "Other"),
     paid("2026-02-05", "Deli", 1_00, category: "Other"),
   ]
+  movement = Movement {
+    account: 0,
+    date: day("2026-01-14"),
+    description: "ACME PAYROLL",
+    cents: -2_000_00,
+  }
+
   expect statement.skipped
-    == [Skipped { line: 3, description: "ACME PAYROLL", problem: :not_spending }]
+    == [Skipped { line: 3, description: "ACME PAYROLL", movement, problem: :not_spending }]
 }
 
 test "each row that's left out has its line and its reason" {
@@ -124,7 +131,9 @@ test "money that's marked as a credit is money in, whatever its sign" {
   )
   statement = Pasted { text }.read()
   expect statement.transactions.map(it => it.cents) == [40_00, -15_00]
-  expect statement.skipped == [Skipped { line: 4, description: "Acme", problem: :not_spending }]
+  movement = Movement { account: 0, date: day("2026-01-07"), description: "Acme", cents: -900_00 }
+  expect statement.skipped
+    == [Skipped { line: 4, description: "Acme", movement, problem: :not_spending }]
 }
 
 test "a transfer, a card payment or pay is left out, whichever way the money goes" {

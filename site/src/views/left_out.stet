@@ -3,6 +3,7 @@ import fields
 import time
 import extra/data_table { Query }
 import ../household
+import ../reading/chosen { Unfollowed }
 import ../reading/lines { Movement }
 import ../reading/transfers { Transfer }
 import ../rules/transaction { Transaction }
@@ -17,10 +18,14 @@ pub view NothingToCount() {
 
 pub view LeftOut() {
   statement = household.shown
+  choices = household.unfollowed_choices
 
-  if statement.left_out_count() == 0 and not household.has_undone_transfers { return }
+  if statement.left_out_count() == 0 and not household.has_undone_transfers and choices.is_empty() {
+    return
+  }
   <section class="panel left-out" aria-labelledby="left-out-title" tabindex="-1">
     <h2 id="left-out-title">"What's left out"</h2>
+    if not choices.is_empty() { <UnfollowedChoices choices={choices}/> }
     if not statement.set_aside.is_empty() { <NotSpending transactions={statement.set_aside}/> }
     if not statement.transfers.is_empty() { <Transfers transfers={statement.transfers}/> }
     if household.has_undone_transfers {
@@ -36,6 +41,75 @@ pub view LeftOut() {
 
 view Heading(title: Str, children: view()) {
   <hgroup><h3>{title}</h3><p>children()</p></hgroup>
+}
+
+data ChoiceRow {
+  position: Int,
+  description: Text,
+  date: time.Date,
+  account: Text,
+  cents: Int,
+  choice: Text,
+  reason: Text,
+}
+
+pub ChoiceRow is fields.Fields
+
+view UnfollowedChoices(choices: List<Unfollowed>) {
+  var query = first_page
+  live columns = fitted([
+    data_table.column("description", "Purchase"),
+    data_table.column("date", "Date"),
+    data_table.column("account", "Account"),
+    data_table.column("cents", "Amount"),
+    data_table.column("choice", "Set to"),
+    data_table.column("reason", "Why"),
+    data_table.actions_column("Clear", width: 96),
+  ])
+  live rows = List.filled_by(choices.size, position => {
+    Movement { account, date, description, cents } = choices[position].row
+    ChoiceRow {
+      position,
+      description,
+      date,
+      account: household.account_name(account),
+      cents,
+      choice: choices[position].choices.map(it => it.label).join(", "),
+      reason: choices[position].obstacle.message,
+    }
+  })
+
+  live table = data_table.table(
+    @rows,
+    it => "{it.position}",
+    @columns,
+    @query,
+    default_sort: "-date",
+    on.query: @query = value,
+  )
+  live count = choices.sum(it => it.choices.size)
+
+  <Heading title="{@count.with_noun("choice", "choices")} that can't be followed">
+    "Purchases that you've set, and that aren't counted. A choice holds again if its row comes back."
+  </Heading>
+  <data_table.Table table={@table} label="Choices that can't be followed" class="unfollowed">
+    view cell(row, field) {
+      choice = choices.get(row.position) else return
+      match field {
+        "date" => "{day_name(row.date)}"
+        "cents" => "{money(row.cents)}"
+        "actions" => <button
+          class="small"
+          aria-label="Clear {row.description}, {day_name(row.date)}"
+          on.click={household.clear_unfollowed(choice.row)}
+        >
+          "Clear"
+        </button>
+        else => "{@table.cell_text(row, field)}"
+      }
+    }
+  </data_table.Table>
+  <data_table.Footer table={@table} label="Pages of choices"/>
 }
 
 data MerchantRow { merchant: Text, count: Int, cents: Int }

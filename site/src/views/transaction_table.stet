@@ -3,7 +3,7 @@ import fields
 import time
 import extra/data_table
 import ../household
-import ../rules/kinds { Kind }
+import ../rules/kinds { Kind, days_of_grace }
 import ../rules/ledger { Entry }
 import ../rules/split { split_by_kind }
 import ../rules/transaction { Choice }
@@ -62,6 +62,8 @@ fn row_of(entry: Entry) -> TransactionRow {
     "Refund of a purchase on {day_name(entry.bought_on)}"
   } else if entry.transaction.is_refund() {
     "Refund with no matching purchase"
+  } else if entry.transaction.choice == :yearly {
+    note_on_yearly(entry)
   } else {
     ""
   }
@@ -78,6 +80,21 @@ fn row_of(entry: Entry) -> TransactionRow {
     choice: entry.transaction.choice,
     cents: entry.cents(),
   }
+}
+
+// Says why a purchase that's set to a yearly bill doesn't add its twelfth, if it doesn't.
+fn note_on_yearly(entry: Entry) -> Text {
+  :bill(cadence, _) = entry.source.pattern else return "Refunded in full, so it can't be a bill"
+  if entry.source.only_payment is none {
+    return "Already in a bill that comes {cadence.label.lower_ascii()}"
+  }
+
+  bill = household.books.streams.first_where(it => it.source == entry.source) else return ""
+  if bill.was_replaced {
+    return "Stopped, since a bill with another rhythm took its place"
+  }
+
+  if bill.has_stopped { "Stopped, since it's over {days_of_grace} days overdue" } else { "" }
 }
 
 view Cell(row: TransactionRow, field: Str) {

@@ -2,6 +2,7 @@
 import test_tabs { BrowserTab, css, open_tab }
 import ../helpers {
   bill_rows, confirm, name_export, open_file, open_with_rows, ordinary, set_purchase, steps_to,
+  table_rows,
 }
 import ../reading/helpers as samples
 
@@ -86,8 +87,10 @@ test "a purchase's choice goes before its merchant's, unless that's not spending
   tab.type("Count it as", "not spending")
   expect ordinary(tab) == "$1,000.00"
   expect tab.texts(css(".not-spending td")).first_items(3) == ["Grocer", "9", "$750.00"]
+  expect table_rows(tab, "unfollowed")
+    == ["Grocer|Feb 21, 2026|$150.00|a yearly bill|its merchant is counted as not spending|Clear"]
   tab.click("Bring back Grocer")
-  expect ordinary(tab) == "$1,212.50"
+  expect ordinary(tab) == "$1,212.50" and tab.count(css(".unfollowed")) == 0
 }
 
 test "a repair that's set to one-time leaves the bill's usual price" {
@@ -220,4 +223,51 @@ test "a made-up family's purchase can be set on a phone, and goes when the famil
   expect bill_rows(tab).any(it => it.starts_with("Paper Moon Gifts|Every year|"))
   tab.click("Another family")
   expect tab.stored(:local, "household")?.contains("Paper Moon") == false
+}
+
+test "a row says why its yearly bill adds no twelfth of its own" {
+  (rows, notes, total): (Text, List<Text>, Text) = each(
+    ("", [], "$100.00"),
+    ("2026-03-20,State Farm,-1200.00", ["Refunded in full, so it can't be a bill"], "$0.00"),
+    (
+      "2026-06-10,State Farm,1200.00\n2026-09-10,State Farm,1200.00",
+      ["Already in a bill that comes every 3 months"],
+      "$400.00",
+    ),
+    ("2027-04-20,Deli,5.00", ["Stopped, since it's over 40 days overdue"], "$0.00"),
+    (
+      "2027-03-10,State Farm,99.00\n2027-04-10,State Farm,99.00\n2027-05-10,State Farm,99.00",
+      ["Stopped, since a bill with another rhythm took its place"],
+      "$99.00",
+    ),
+  )
+  tab = open_with_rows("{samples.card_header}\n{state_farm}{rows}")
+  set_purchase(tab, insurance, "a yearly bill")
+  expect tab.texts(css(".transactions tr:has(.is-set) small")) == notes and ordinary(tab) == total
+}
+
+test "a purchase that turns out to be a transfer is listed, and is set again if that's undone" {
+  set_time_limit(120s)
+  tab = open_with_rows(samples.year() + state_farm)
+  set_purchase(tab, insurance, "a yearly bill")
+  tab.click("Edit transactions")
+  open_file(tab, "card.csv", "Posted,Description,Debit,Credit\n2026-03-11,Payment,,1200.00")
+  confirm(tab)
+  expect ordinary(tab) == "$1,000.00"
+  expect table_rows(tab, "unfollowed")
+    == ["State Farm|Mar 10, 2026|Account 1|$1,200.00|a yearly bill|it's part of a transfer|Clear"]
+  tab.click("Undo State Farm, Mar 10, 2026")
+  expect ordinary(tab) == "$1,100.00" and tab.count(css(".unfollowed")) == 0
+}
+
+test "a choice whose row has gone is listed until it's cleared" {
+  tab = open_with_rows(samples.year() + state_farm)
+  set_purchase(tab, insurance, "one-time")
+  tab.click("Edit transactions")
+  tab.type("Rows", samples.year())
+  confirm(tab)
+  expect tab.texts(css(".left-out h3")) == ["1 choice that can't be followed"]
+  tab.click("Clear State Farm, Mar 10, 2026")
+  expect tab.count(css(".left-out")) == 0
+  expect tab.stored(:local, "household")?.contains("State Farm") == false
 }
