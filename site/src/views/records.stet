@@ -6,12 +6,18 @@ import ./words { month_name }
 
 type Listing = bills | month | everything
 
+var listing = Listing.bills
+
+pub fn go_to_transactions() {
+  @listing = :everything
+  Window.focus("records-title")
+}
+
 pub view Records() {
-  var listing = Listing.bills
   live month = selection.month.month
 
-  <section class="panel" aria-labelledby="records-title">
-    <h2 id="records-title">"The evidence"</h2>
+  <section class="panel" aria-labelledby="records-title" tabindex="-1">
+    <h2 id="records-title" tabindex="-1">"The evidence"</h2>
     <tabs.Tabs
       id="records"
       aria-label="Records"

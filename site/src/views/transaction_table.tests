@@ -183,6 +183,16 @@ test "two tabs each set a purchase, and both see both" {
   expect ordinary(first) == "$1,100.42" and ordinary(second) == "$1,100.42"
 }
 
+test "the notice about less than two years leads to the choices" {
+  set_time_limit(120s)
+  tab = open_with_rows(samples.year() + state_farm)
+  tab.resize(360, 740)
+  expect tab.has_text(css(".short-history"), "set that purchase to “a yearly bill”")
+  tab.click("Go to the table")
+  expect tab.is_focused(css("#records-title")) and tab.is_visible("Set {insurance} to")
+  expect 0.0 <= tab.bounding_box(css(".sum")).y < 740.0
+}
+
 test "a refund has no choice of its own" {
   tab = open_with_rows("2026-01-05,Shop,40\n2026-01-06,Shop,9\n2026-01-09,Shop,-10")
   tab.click("All months")
