@@ -98,6 +98,7 @@ view UnfollowedChoices(choices: List<Unfollowed>) {
       match field {
         "date" => "{day_name(row.date)}"
         "cents" => "{money(row.cents)}"
+        "reason" => <span class="reason">{row.reason}</span>
         "actions" => <button
           class="small"
           aria-label="Clear {row.description}, {day_name(row.date)}"

@@ -13,3 +13,7 @@ dd { margin: 0; font: 1.25rem var(--font-heading); }
 
 select { width: 9.75rem; max-width: 100%; color: var(--muted-foreground); }
 select.is-set { border-color: var(--foreground); font-weight: 600; color: var(--foreground); }
+
+/* Notes wrap, to leave the choices in view on a tablet. */
+small { white-space: normal; }
+span.keyed:has(.swatch) { flex-wrap: nowrap; }
