@@ -7,6 +7,14 @@ import ./statement { Statement }
 
 // Returns the statement's transactions, each with what it's been set to.
 pub fn with_choices(statement: Statement) -> List<Transaction> {
+  // Nothing but a choice changes, and with none made, nothing does.
+  claim result.size == statement.transactions.size
+  claim every at, transaction in result {
+    transaction == Transaction { ..statement.transactions[at], choice: transaction.choice }
+  }
+
+  claim if statement.accounts.all(it => it.chosen.is_empty()) { result == statement.transactions }
+
   saved = choices_by_row(statement)
   var transactions = copy statement.transactions
   if saved.is_empty() { return transactions }
@@ -21,8 +29,12 @@ pub fn with_choices(statement: Statement) -> List<Transaction> {
 
 // Two of an account's exports can have choices for one row, if they were once two accounts.
 fn choices_by_row(statement: Statement) -> Map<Movement, List<Choice?>> {
+  claim if statement.accounts.all(it => it.chosen.is_empty()) { result.is_empty() }
+
   var saved = Map<Movement, List<Choice?>>()
   for at, account in statement.accounts {
+    invariant saved.is_empty() or statement.accounts.any(it => not it.chosen.is_empty())
+
     for rows in account.chosen { _ = saved.get_or_insert(movement_in(at, rows), rows.choices) }
   }
 
@@ -50,6 +62,10 @@ fn positions_of(statement: Statement, is_wanted: fn(Movement) -> Bool) -> Map<Mo
 // One choice for each of `count` identical rows. If there are fewer rows than there were, those
 // that weren't set are taken to have gone.
 fn fitted(choices: [Choice?], count: Size) -> List<Choice?> {
+  // No more of the rows get a choice than were given it.
+  claim result.size == count
+  claim every choice: Choice { result.count_of(choice) <= choices.count_of(choice) }
+
   var kept = choices.list()
   while kept.size > count { _ = kept.remove(kept.find(none) else kept.size - 1) }
 

@@ -1,9 +1,11 @@
 // All that's known about a household's spending, from which each part of the page is worked out.
+import time
 import ./corrections { Corrections, as_filed, recategorized }
 import ./endings { Endings, ends_with_last_payer, period_for }
 import ./kinds { Kind }
 import ./ledger {
-  Entry, Source, classify, has_its_category, is_established, payments_to, refunded, refunds_fit,
+  Entry, Source, classify, follows_its_choice, has_its_category, is_established, payments_to,
+  refunded, refunds_fit,
 }
 import ./period { Period }
 import ./refunds { could_refund }
@@ -41,6 +43,21 @@ pub fn Books.of(
     }
   }
 
+  // A purchase is what it's been set to, and no other is a bill by itself.
+  claim if result is some(books) {
+    every entry in entries_in(books.streams) {
+      follows_its_choice(entry, entries_in(books.streams))
+    }
+  }
+
+  // Whatever has been set, a month cost just what was paid in it.
+  claim if result is some(books) {
+    every month: time.YearMonth {
+      books.streams.sum(it => paid_in(month, it.entries))
+        == transactions.sum(it => if it.date.year_month() == month { it.cents } else { 0 })
+    }
+  }
+
   // No bill rests on a purchase that was refunded in full.
   claim if result is some(books) { bills_keep_some_of_each(entries_in(books.streams), filed) }
 
@@ -50,6 +67,8 @@ pub fn Books.of(
       stream.counts_a_level_year() and stream.counts_while_it_runs(stream.period)
     }
   }
+
+  claim if result is some(books) { books.streams.all(it => it.counts_a_twelfth()) }
 
   // Each is judged up to the statement's last day, unless the account that last paid it ends early.
   claim if result is some(books) {
@@ -87,6 +106,14 @@ pub fn Books.of(
 
   proof refunds_fit_in_any_order(entries_in(streams), entries, filed)
   proof bills_keep_some_in_any_order(entries_in(streams), entries, filed)
+  prove every month: time.YearMonth {
+    streams.sum(it => paid_in(month, it.entries))
+      == transactions.sum(it => if it.date.year_month() == month { it.cents } else { 0 })
+  } by {
+    streams_add_up_in(month, streams)
+    entries_add_up_in(month, entries, transactions)
+  }
+
   Books { period, streams }
 }
 
@@ -97,6 +124,7 @@ fn streams_of(entries: [Entry], period: Period, endings: Endings) -> List<Stream
   claim every stream in result { stream.counts_while_it_runs(stream.period) }
   claim every stream in result { has_its_period(stream, period, endings) }
   claim are_rightly_replaced(result)
+  claim result.all(it => it.counts_a_twelfth())
   claim every stream in result { has_its_own(stream, entries) }
   claim every stream in result {
     stream.counts_a_level_year() and not stream.entries.is_empty()
@@ -163,6 +191,7 @@ fn judged_alone(
   claim result.entries.sum(Entry.cents) == entries.sum(Entry.cents)
   claim result.counts_a_level_year() and has_its_period(result, statement, endings)
   claim result.counts_while_it_runs(result.period) and not result.was_replaced
+  claim result.counts_a_twelfth()
 
   paid = entries.map(it => it.transaction)
   period = match source.pattern {
@@ -177,6 +206,14 @@ fn judged_alone(
 }
 
 pub spec fn entries_in(streams: [Stream]) -> [Entry] { streams.flat_map(it => it.entries) }
+
+spec fn paid_in(month: time.YearMonth, entries: [Entry]) -> Int {
+  entries.sum(it => if it.transaction.date.year_month() == month {
+    it.transaction.cents
+  } else {
+    0
+  })
+}
 
 pub spec fn are_kept_by_source(streams: [Stream]) -> Bool {
   streams.all_distinct(it => it.source) and every stream in streams {

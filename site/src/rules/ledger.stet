@@ -6,7 +6,7 @@ import ./endings { Endings }
 import ./kinds { Kind, Pattern, payments_to_establish }
 import ./patterns { Proposal, propose_patterns }
 import ./refunds { Match, Refunds, could_refund, match_refunds, paid_back }
-import ./transaction { Transaction }
+import ./transaction { Choice, Transaction }
 
 part proofs/ledger
 
@@ -71,6 +71,9 @@ pub fn classify(
   // A bill has enough payments of its own, whatever else was bought from its merchant.
   claim every entry in result { is_established(entry.source, result) }
 
+  // A purchase is what it's been set to, and no other is a bill by itself.
+  claim every entry in result { follows_its_choice(entry, result) }
+
   // Two purchases alone never establish a monthly bill.
   claim every entry in result {
     if entry.source.kind() == :monthly { payments_to(entry.source, result) >= 3 }
@@ -99,6 +102,20 @@ pub fn classify(
   }
 
   prove every source in sources {
+    if source.only_payment is not none {
+      purchases_given(source, sources, transactions) == 1
+    } else if source.pattern is :bill(_, _) {
+      found.has(source)
+        and purchases_given(source, sources, transactions)
+          == purchases_given(source, found, transactions)
+    } else {
+      true
+    }
+  } by {
+    own_bills_take_no_payments(source, sources, found, transactions)
+  }
+
+  prove every source in sources {
     payments_to(source, entries) == purchases_given(source, sources, transactions)
   } by {
     purchases_keep_their_sources(source, sources, transactions, entries)
@@ -118,6 +135,25 @@ pub spec fn has_its_category(entry: Entry, others: [Entry]) -> Bool {
           and other.transaction.cents > 0
           and other.transaction.category == entry.source.category
       })
+}
+
+// A purchase that's set to one-time is one-time. One that's set to a yearly bill is in a bill
+// that's rarer than monthly, unless it got all its money back, and only it can be a bill's only
+// payment.
+pub spec fn follows_its_choice(entry: Entry, entries: [Entry]) -> Bool {
+  (purchase, source) = (entry.transaction, entry.source)
+  if purchase.cents <= 0 { return true }
+  if source.only_payment is some(position) {
+    return position == entry.position
+      and purchase.choice == :yearly
+      and source.category == purchase.category
+  }
+
+  match purchase.choice {
+    some(:one_time) => source.pattern == :one_time
+    some(:yearly) => source.kind() == :yearly or refunded(entry.position, entries) >= purchase.cents
+    none => true
+  }
 }
 
 // No purchase gets back more than it cost, and a refund is left unmatched only if it's too large
@@ -159,7 +195,8 @@ spec fn purchases_given(source: Source, sources: [Source], transactions: [Transa
 }
 
 // A proposed bill stands only if it has as many payments as its cadence calls for, and some were
-// filed under its category. What was refunded in full isn't a payment.
+// filed under its category. What was refunded in full isn't a payment, and nor is what's been set
+// to something else.
 fn established_sources(
   transactions: [Transaction],
   unrefunded: [Int],
@@ -174,6 +211,11 @@ fn established_sources(
   }
 
   claim every at, source in result { source.pattern is not :bill(_, _) or unrefunded[at] > 0 }
+  claim every at, source in result {
+    source.only_payment is none
+      and (source.pattern == :one_time or allows(transactions[at].choice, source.pattern))
+  }
+
   claim every source in result {
     if source.pattern is :bill(cadence, _) {
       purchases_given(source, result, transactions) >= payments_to_establish(cadence)
@@ -181,6 +223,8 @@ fn established_sources(
   }
 
   proposed = List.filled_by(transactions.size, at => match proposals[at].pattern {
+    _ if not allows(transactions[at].choice, proposals[at].pattern) =>
+      own_source(transactions[at], :one_time)
     :bill(_, _) if unrefunded[at] > 0 => Source {
       ..own_source(transactions[at], proposals[at].pattern),
       category: proposals[at].category else transactions[at].category,
@@ -210,6 +254,14 @@ fn established_sources(
   })
 }
 
+fn allows(choice: Choice?, pattern: Pattern) -> Bool {
+  match choice {
+    some(:one_time) => pattern == :one_time
+    some(:yearly) => pattern.kind() is not :weekly | :monthly
+    none => true
+  }
+}
+
 // A purchase that's set to a yearly bill gets one of its own, if it isn't in any bill yet.
 fn with_own_bills(
   sources: [Source],
@@ -218,6 +270,7 @@ fn with_own_bills(
 ) -> List<Source> {
   List.filled_by(sources.size, at => {
     is_its_own = transactions[at].choice == :yearly
+      and transactions[at].is_purchase()
       and unrefunded[at] > 0
       and sources[at].pattern is not :bill(_, _)
     if is_its_own {

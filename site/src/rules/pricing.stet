@@ -16,6 +16,10 @@ pub data Pricing {
 // A metered bill's last payment says more about the season than the price, so its average stands
 // for both prices.
 pub fn Pricing.of(payments: [Entry], cadence: Cadence) -> Pricing {
+  claim if cadence == :yearly and payments.size == 1 {
+    result.usual == payments[0].transaction.cents and result.payments_a_year == 1
+  }
+
   payments_a_year = count_in_a_year(payments.map(Entry.date), cadence)
   recent = payments.last_items(max(payments_a_year, 2)).map(Entry.cents)
   varies = swings_in_a_year(payments, cadence) or (recent.size > 2 and is_metered(recent, cadence))

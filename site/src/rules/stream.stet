@@ -26,7 +26,7 @@ pub fn Stream.of(source: Source, entries: [Entry], period: Period) -> Stream {
     and result.period == period
     and is_permutation(result.entries, entries)
   claim result.entries.sum(Entry.cents) == entries.sum(Entry.cents)
-  claim result.counts_a_level_year()
+  claim result.counts_a_level_year() and result.counts_a_twelfth()
   claim result.counts_while_it_runs(period) and not result.was_replaced
 
   var stream = Stream { source, entries: entries.sorted_by(it => it.date()), period }
@@ -108,6 +108,7 @@ fn Stream.replaces(self, earlier: Stream) -> Bool {
 // before the last payment's.
 fn level_cost(payments: [Entry], back: Int = 0) -> Int? {
   claim if back == 0 and is_level(payments) { result == cost_of_month(payments, 0) }
+  claim if payments.size == 1 { result is none }
 
   last = (try payments.last()).month()
   var costs = [0; 12]
@@ -132,6 +133,13 @@ pub spec fn Stream.counts_a_level_year(self) -> Bool {
   payments = @entries.filter(it => it.transaction.cents > 0)
   if @source.pattern is not :bill(_, _) or not is_level(payments) { return true }
   @monthly_share == cost_of_month(payments, 0) and (@has_stopped or @ordinary() == @monthly_share)
+}
+
+// A yearly bill that's been paid once counts at a twelfth of that, to the nearest cent.
+pub spec fn Stream.counts_a_twelfth(self) -> Bool {
+  payments = @entries.filter(it => it.transaction.cents > 0)
+  if @source.pattern is not :bill(:yearly, _) or payments.size != 1 { return true }
+  -6 <= 12 * @monthly_share - payments[0].transaction.cents <= 6
 }
 
 // A bill is in the ordinary month until it's over 40 days overdue or has been replaced, and a

@@ -55,3 +55,25 @@ proof fn has_the_same_payers(reordered: [Entry], entries: [Entry]) {
   claim every entry in entries { reordered.map(it => it.transaction).has(entry.transaction) }
   claim every entry in reordered { entries.map(it => it.transaction).has(entry.transaction) }
 }
+
+proof fn streams_add_up_in(month: time.YearMonth, streams: [Stream]) {
+  claim streams.sum(it => paid_in(month, it.entries)) == paid_in(month, entries_in(streams))
+
+  if not streams.is_empty() { streams_add_up_in(month, streams[..streams.size - 1]) }
+}
+
+proof fn entries_add_up_in(month: time.YearMonth, entries: [Entry], transactions: [Transaction]) {
+  require entries.size == transactions.size
+  require every at, entry in entries {
+    entry.transaction.date == transactions[at].date
+      and entry.transaction.cents == transactions[at].cents
+  }
+
+  claim paid_in(month, entries)
+    == transactions.sum(it => if it.date.year_month() == month { it.cents } else { 0 })
+
+  if not entries.is_empty() {
+    last = entries.size - 1
+    entries_add_up_in(month, entries[..last], transactions[..last])
+  }
+}

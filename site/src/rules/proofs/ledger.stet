@@ -39,3 +39,32 @@ proof fn refunds_keep_their_matches(
     refunds_keep_their_matches(purchase, matches, transactions[..last], entries[..last])
   }
 }
+
+proof fn own_bills_take_no_payments(
+  source: Source,
+  after: [Source],
+  before: [Source],
+  transactions: [Transaction],
+) {
+  require after.size == before.size <= transactions.size
+  require every at, earlier in before {
+    earlier.only_payment is none
+      and (after[at] == earlier
+        or (after[at].only_payment == at
+          and transactions[at].cents > 0
+          and earlier.pattern is not :bill(_, _)))
+  }
+
+  claim if source.only_payment is some(at) {
+    purchases_given(source, after, transactions) == Int(at < after.size and after[at] == source)
+  }
+
+  claim if source.only_payment is none and source.pattern is :bill(_, _) {
+    purchases_given(source, after, transactions) == purchases_given(source, before, transactions)
+  }
+
+  if not after.is_empty() {
+    last = after.size - 1
+    own_bills_take_no_payments(source, after[..last], before[..last], transactions)
+  }
+}
