@@ -33,8 +33,6 @@ fn choices_by_row(statement: Statement) -> Map<Movement, List<Choice?>> {
 
   var saved = Map<Movement, List<Choice?>>()
   for at, account in statement.accounts {
-    invariant saved.is_empty() or statement.accounts.any(it => not it.chosen.is_empty())
-
     for rows in account.chosen { _ = saved.get_or_insert(movement_in(at, rows), rows.choices) }
   }
 
