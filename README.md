@@ -33,11 +33,12 @@ These are **proved**, for every call that returns. These proofs begin with the t
 | What's proved | Where that stops, and tests take over |
 |-|-|
 | Each transaction is in the books exactly once, with one kind. The kinds' totals add up to the transactions' total, to the cent, and each has only its own transactions. | Which kind it gets. |
-| Every bill has enough payments of its own, whatever else its merchant sold: three for a monthly one, six for twice a month, and the others' as below. None of its payments was refunded in full. The searches only propose bills. This is checked on every call, and one that falls short becomes one-time. | That a bill is found, and that its payments keep its rhythm. |
+| Every bill has enough payments of its own, whatever else its merchant sold: three for a monthly one, six for twice a month, and the others' as below. Only a purchase that you've set to a yearly bill is one by itself. None of its payments was refunded in full. The searches only propose bills. This is checked on every call, and one that falls short becomes one-time. | That a bill is found, and that its payments keep its rhythm. |
 | A bill that the search finds with under five payments has a set price, or each price within a third of the next. | That the books give the bill just the payments that were found. |
 | A transaction other than a matched refund counts toward its own category, unless it's a bill's payment. That counts toward the bill's, which one of its payments was filed under. | Following a bill into another category. |
 | A matched refund counts toward the category and the kind of its purchase, which is from the same merchant, on the same day or up to 120 days before. No purchase gets back more than it cost. A refund is left unmatched only if no such purchase has enough left. It goes to a purchase that was filed under another category only if it's that one's whole price, or none under its own has enough left. | Which purchase it gets otherwise, and which refund goes first. |
 | Moving a merchant changes the category of just its transactions. No correction changes a date, a merchant or an amount. | Counting a merchant as a habit, or as one-time. |
+| A purchase that's set to one-time is one-time, in its own category. One that's set to a yearly bill is in a bill that comes every three, six or twelve months, unless it was refunded in full. The searches' proposals are checked for that on every call. A bill of its own has just that payment, keeps its category, replaces no other bill, and counts at a twelfth while it runs. Whatever is set, each month's entries add up to that month's transactions. | Whether it stays in a bill that was found or gets its own, that it's explained as timing, and that the other purchases are found as they would be without it. |
 | A bill is in the ordinary month until it's over 40 days overdue or has been replaced, and a merchant's habit until over 90 days away. One-time purchases never are. Those days are counted to the statement's last day, or to the end of the account that last paid it, if that's been found to end early. No transaction comes after its account's end. A bill on its yearly break is due a year after one of its payments. A bill is replaced only by one from the same merchant, with another rhythm, that began after its last payment. A running bill that has cost the same in each of the twelve months up to its last payment adds just that amount. | Finding the accounts that end early, and which one a category's habit goes by. That a bill is on its break, and which payment it came back with. Finding a change of rhythm, and whether such a later bill replaces it. What any other bill or habit adds, and the three figures beside the headline. |
 | Picks leave just the transactions that fit them all. Each line of the receipt has the ordinary month that picking it gives. Its rhythms, its categories and its merchants each add up to its total. A list keeps its other lines when one is picked, and then adds up to the total without that pick. | The lines' order, and their one-time averages. Those aren't in the total, and each is rounded by itself. |
 | In a month as it was paid, each kind has just its own transactions of that month. Spreading the bills out changes its total by just the timing. Every transaction is between the first and last days shown. | That each month between those days has a bar, and each kind's part once bills are spread out. |
@@ -50,12 +51,13 @@ These are **proved** about reading, again for every call that returns.
 | The transactions and the lists of what's left out add up to the number of rows in the exports, headers aside. No transaction that's counted is from a merchant that isn't spending, and that list has only such merchants'. | Splitting text into exports and rows, which list any other row goes in, and telling a merchant by its name. |
 | Of rows that are taken to be the same, as many count as the one export with most of them has. | That it's the account, the date, the description and the amount that are compared, and which copy is kept. So it's only tested that the same export twice changes no figure. |
 | A transfer is two rows of the same amount, out of one account and into another, and no row is in two. Of the rows that the search is given, it pairs only those at most five days apart whose money in is named and isn't called a refund. It leaves two such rows unpaired only if a pair that goes first, or ties, took one of them. | Finding the words, giving the search every row that could pair, undoing a transfer, and that the order of rows and exports breaks no tie. |
+| Giving the transactions their choices changes nothing else about them, and with none saved, changes nothing. | That a choice reaches the right row of the right account, and no more rows than were set. That setting one back leaves none saved, and the reasons that are given. |
 
 It's also proved that the page runs **Forget mine** only after a yes, which assumes that Stet's page runtime keeps to its model. That this erases them is only tested. The build refuses any Stet code that would send a request, or load or link to an address (package.stet). That doesn't cover the style sheets or index.html.
 
 These are **checked at run time**: a total that's too large for 64 bits stops the calculation rather than wrapping around, and so does a bill or a merchant's habit with no purchase.
 
-These are **only tested**, as the table's right side is: reading pasted text, keeping names and choices through an edit, the calendar, saving, passing the right transactions and picks to the rules, and everything that's drawn. Statements drawn at random test that a bill which keeps its rhythm loses no payment to the seasons, that twice a month is told from every two weeks, and that what could be income lowers spending only as a matched refund. They also test that the chart and the calendar have each transaction once, that the rows' order changes no kind or category, that one merchant's bills are kept apart, that a pause isn't timing, that a bill is the same whatever its later payments are filed under, that just the new rhythm counts after a change, that a bill runs through its yearly break, that just the last few rows after a long silence are left out, that transactions written out in banks' various ways are read back the same, that the transfers are those that a slow model finds, and that an account which ends early counts as it would alone. The page tests compare the page with a small household that was worked out by hand. The searches have been tried on made-up statements only, and they can be wrong: two similar purchases that happen to be a year apart look like a yearly bill, and a few months of fairly regular visits at one price can look like a twice-monthly one, or like a change of rhythm.
+These are **only tested**, as the table's right side is: reading pasted text, keeping names and choices through an edit, the calendar, saving, passing the right transactions and picks to the rules, and everything that's drawn. Statements drawn at random test that a bill which keeps its rhythm loses no payment to the seasons, that twice a month is told from every two weeks, and that what could be income lowers spending only as a matched refund. They also test that the chart and the calendar have each transaction once, that the rows' order changes no kind or category, that one merchant's bills are kept apart, that a pause isn't timing, that a bill is the same whatever its later payments are filed under, that just the new rhythm counts after a change, that a bill runs through its yearly break, that just the last few rows after a long silence are left out, that transactions written out in banks' various ways are read back the same, that the transfers are those that a slow model finds, that an account which ends early counts as it would alone, that each purchase is what it was last set to, and that setting the payments of a rarer bill to yearly changes nothing. The page tests compare the page with a small household that was worked out by hand. The searches have been tried on made-up statements only, and they can be wrong: two similar purchases that happen to be a year apart look like a yearly bill, and a few months of fairly regular visits at one price can look like a twice-monthly one, or like a change of rhythm.
 
 ## What was decided where the brief is silent
 
@@ -117,18 +119,18 @@ Two things must always hold. With no purchase set, every figure is what the rule
 A purchase that's set keeps its date, its amount and its category, and its refunds go with it. Its choice goes before its merchant's **Count it as**, unless that's "not spending". **File it under** still moves it.
 
 - **One-time.** Bills and habits are found as if it weren't there. So one that's left with too few purchases is no longer found.
-- **A yearly bill.** It's a bill of its own, with one payment, and two from one merchant are two bills. A twelfth of its price is in the ordinary month. It's explained, and stops, as any yearly bill does. One payment shows no change of rhythm, so it never stops another bill.
+- **A yearly bill.** It's a bill of its own, with one payment, and two from one merchant are two bills. A twelfth of its price is in the ordinary month. It's explained, and stops, as any yearly bill does. So it's timing, unless it has stopped, or a month came before it in a statement that had run for over a year without it. One payment shows no change of rhythm, so it never stops another bill.
 - **Already in a bill.** A merchant's bills are first looked for with just its one-time choices taken out. Those that come every three, six or twelve months stand as they're found, and "a yearly bill" leaves their payments in them. If the merchant is counted as a habit or as one-time, only the payments that are set stay, and only if they still make such a bill.
 - **A renewal** joins the earlier payment only if that search finds the two in one bill. It may not if the price has moved by over a third, the date by over 16 days, or the merchant has other purchases, as a shop with a membership has. Then the renewal is like any other purchase until you set it too, and the earlier bill runs until it's over 40 days overdue. So for about 40 days both count, unless you set the earlier one back.
-- **Whose choice it is.** It belongs to a row's account, date, description and amount. Of rows that share all four, as many change as were set. It's kept with the export that the row was counted from, and passes to another of that account if that one is removed. It has these limits:
+- **Whose choice it is.** It belongs to a row's account, date, description and amount. Of rows that share all four, as many change as were set, and if one of them goes, it's taken to be one that wasn't. It's kept with the export that the row was counted from, and passes to another of that account if that one is removed. It has these limits:
   - It doesn't follow a row that's edited, or whose date or sign comes to be read another way.
   - It goes with the account's last export, so add a longer export before you remove the old one.
   - If two accounts are made one, and each had a choice for the same row, the first export's holds.
   - A made-up family's choices go when the family does.
-- **A choice that can't be followed** is kept, and the page says why. A purchase that got all its money back is never a bill, so it counts as it would with no choice, and its row says so. **What's left out** lists the choices whose rows aren't counted or are no longer there, and lets you clear them.
+- **A choice that can't be followed** is kept, and the page says why. A purchase that got all its money back is never a bill, so it counts as it would with no choice, and its row says so. A row also says if its yearly bill has stopped, or if it was left in a bill. **What's left out** lists the choices whose rows aren't counted or are no longer there, until you clear them or set an identical row.
 
 ## The code
 
-In site/src, rules/ has the analysis and its claims (the longer lemmas are in rules/proofs/), reading/ reads exports and takes out their repeats and transfers, and sample/ makes up families. household.stet and selection.stet hold the state, and views/ draws it.
+In site/src, rules/ has the analysis and its claims (the longer lemmas are in rules/proofs/), reading/ reads exports, takes out their repeats and transfers and finds the purchases that were set, and sample/ makes up families. household.stet and selection.stet hold the state, and views/ draws it.
 
 It uses Stet's look, data_table, dialog, tabs, tooltips, combobox, uploads and icons. Stet has no part for charts, so those are drawn here. The receipt doesn't use tree_view, since its lists are flat and several lines can be picked at once. The preview's exports are small forms rather than a data_table, since each has fields to fill in and there's nothing to sort. The choices are plain selects rather than menus, since their options need no markup, and there are no toasts or shortcuts, since every change shows in place and is one click away.
