@@ -28,30 +28,33 @@ Each of these can give a wrong figure with no warning, and every proof below per
 
 ## The rules, and how they're checked
 
-These are **proved**, for every call that returns. These proofs begin with the transactions that were read, and end with the figures that the views are given.
+These are **proved** about the figures, unless a calculation stops with an error. The proofs take the transactions as they were read, so a row that's misread gives wrong figures that still add up. REVIEWS.md has such cases.
 
 | What's proved | Where that stops, and tests take over |
 |-|-|
 | Each transaction is in the books exactly once, with one kind. The kinds' totals add up to the transactions' total, to the cent, and each has only its own transactions. | Which kind it gets. |
-| Every bill has enough payments of its own, whatever else its merchant sold: three for a monthly one, six for twice a month, and the others' as below. Only a purchase that you've set to a yearly bill is one by itself. None of its payments was refunded in full. The searches only propose bills. This is checked on every call, and one that falls short becomes one-time. | That a bill is found, and that its payments keep its rhythm. |
+| Every bill has enough payments of its own: three for a monthly one, six for twice a month, and the others' as below. Only a purchase that you've set to a yearly bill is a bill by itself. No bill has a payment that was refunded in full. This is checked on every call, and a bill that falls short becomes one-time. | That a bill is found, and that its payments keep its rhythm. |
 | A bill that the search finds with under five payments has a set price, or each price within a third of the next. | That the books give the bill just the payments that were found. |
 | A transaction other than a matched refund counts toward its own category, unless it's a bill's payment. That counts toward the bill's, which one of its payments was filed under. | Following a bill into another category. |
 | A matched refund counts toward the category and the kind of its purchase, which is from the same merchant, on the same day or up to 120 days before. No purchase gets back more than it cost. A refund is left unmatched only if no such purchase has enough left. It goes to a purchase that was filed under another category only if it's that one's whole price, or none under its own has enough left. | Which purchase it gets otherwise, and which refund goes first. |
 | Moving a merchant changes the category of just its transactions. No correction changes a date, a merchant or an amount. | Counting a merchant as a habit, or as one-time. |
-| A purchase that's set to one-time is one-time, in its own category. One that's set to a yearly bill is in a bill that comes every three, six or twelve months, unless it was refunded in full. The searches' proposals are checked for that on every call. A bill of its own has just that payment, keeps its category, replaces no other bill, and counts at a twelfth while it runs. Whatever is set, each month's entries add up to that month's transactions. | Whether it stays in a bill that was found or gets its own, that it's explained as timing, and that the other purchases are found as they would be without it. |
-| A bill is in the ordinary month until it's over 40 days overdue or has been replaced, and a merchant's habit until over 90 days away. One-time purchases never are. Those days are counted to the statement's last day, or to the end of the account that last paid it, if that's been found to end early. No transaction comes after its account's end. A bill on its yearly break is due a year after one of its payments. A bill is replaced only by one from the same merchant, with another rhythm, that began after its last payment. A running bill that has cost the same in each of the twelve months up to its last payment adds just that amount. | Finding the accounts that end early, and which one a category's habit goes by. That a bill is on its break, and which payment it came back with. Finding a change of rhythm, and whether such a later bill replaces it. What any other bill or habit adds, and the three figures beside the headline. |
+| A purchase that's set to one-time is one-time, in its own category. One that's set to a yearly bill is in a bill that comes every three, six or twelve months, unless it was refunded in full. Both are checked on every call. | That your choice reaches the right row of the right account, and no other. Whether the purchase stays in a bill that was found or gets its own, and that the other purchases are found as they would be without it. |
+| A purchase that's a bill by itself keeps its category, stops no other bill, and counts at a twelfth while it runs. Whatever you set, each month costs just what was paid in it. | That it's explained as timing. |
+| A bill is in the ordinary month until it's over 40 days overdue or has been replaced, and a merchant's habit until over 90 days away. One-time purchases never are. Those days are counted to the statement's last day, or to the end of the account that last paid it, if that's been found to end early. | Finding those last days. It's proved that no transaction comes after them, but not that they aren't too late, which would stop bills that still run. Which accounts end early, and which one a category's habit goes by. |
+| A bill on its yearly break is due a year after one of its payments. A bill is replaced only by one from the same merchant, with another rhythm, that began after its last payment. | That a bill is on its break, and which payment it came back with. Finding a change of rhythm, and whether the later bill replaces the earlier. |
+| A running bill that has cost the same in each of the twelve months up to its last payment adds just that amount to the ordinary month. | What the other bills that were found add, what habits add, and the three figures beside the headline. |
 | Picks leave just the transactions that fit them all. Each line of the receipt has the ordinary month that picking it gives. Its rhythms, its categories and its merchants each add up to its total. A list keeps its other lines when one is picked, and then adds up to the total without that pick. | The lines' order, and their one-time averages. Those aren't in the total, and each is rounded by itself. |
 | In a month as it was paid, each kind has just its own transactions of that month. Spreading the bills out changes its total by just the timing. Every transaction is between the first and last days shown. | That each month between those days has a bar, and each kind's part once bills are spread out. |
 | An ordinary month, timing, prices and extra spending add up to what a month cost, and the lines under each of the three add up to it. Only a bill is ever put down to prices. | How the difference is otherwise divided among the three. No proof limits how much of it is timing. |
 
-These are **proved** about reading, again for every call that returns.
+These are **proved** about reading. It's only tested that the rows which are left out are the very ones that were found to be repeats or transfers.
 
 | What's proved | Where that stops, and tests take over |
 |-|-|
 | The transactions and the lists of what's left out add up to the number of rows in the exports, headers aside. No transaction that's counted is from a merchant that isn't spending, and that list has only such merchants'. | Splitting text into exports and rows, which list any other row goes in, and telling a merchant by its name. |
-| Of rows that are taken to be the same, as many count as the one export with most of them has. | That it's the account, the date, the description and the amount that are compared, and which copy is kept. So it's only tested that the same export twice changes no figure. |
-| A transfer is two rows of the same amount, out of one account and into another, and no row is in two. Of the rows that the search is given, it pairs only those at most five days apart whose money in is named and isn't called a refund. It leaves two such rows unpaired only if a pair that goes first, or ties, took one of them. | Finding the words, giving the search every row that could pair, undoing a transfer, and that the order of rows and exports breaks no tie. |
-| Giving the transactions their choices changes nothing else about them, and with none saved, changes nothing. | That a choice reaches the right row of the right account, and no more rows than were set. That setting one back leaves none saved, and the reasons that are given. |
+| Of rows that are taken to be the same, the search for repeats keeps as many as the one export with most of them has. | That two copies of a row are read alike, that it's the account, the date, the description and the amount that are compared, and which copy is kept. So it isn't proved that the same export twice changes no figure, and REVIEWS.md has a case where it does. |
+| A transfer is two rows of the same amount, out of one account and into another, and no row is in two. The search pairs only rows at most five days apart, whose money in has a word such as "payment" and isn't called a refund. It leaves two such rows unpaired only if a match that's at least as good took one of them. | Finding the words, giving the search every row that could pair, undoing a transfer, and that the order of rows and exports breaks no tie. |
+| Your choices change nothing else about the transactions that were read. With none saved, those stay just as they were read. | That setting a purchase back erases its choice, and the reason that's given when a choice can't be followed. |
 
 It's also proved that the page runs **Forget mine** only after a yes, which assumes that Stet's page runtime keeps to its model. That this erases them is only tested. The build refuses any Stet code that would send a request, or load or link to an address (package.stet). That doesn't cover the style sheets or index.html.
 
