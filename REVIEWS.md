@@ -71,3 +71,80 @@ README.md's rules allow each of these, but I saw each one, and it could hurt. *Y
 9. **A tax refund with no category comes off spending.** Year with `IRS Tax Refund,-2400` has a one-time average of −$199.58.
 10. **A bill that was mostly refunded counts in full.** Case 1's bill still adds $100.00 a month after $1,100 of it has come back.
 11. **Smaller ones.** "Rent Jan", "Rent Feb" and "Rent Mar" make no bill. €100 and $100 add up to $200.00. A row that the bank has reworded counts twice.
+
+## 2027-01-08, a second look, at caddc23
+
+The review above looked mostly at setting purchases and at several accounts. I looked at finding bills and habits, and at headers, descriptions and files, all in Chromium on the built page. The code hasn't changed, so the bugs above are still open.
+
+- I drew 3,199 merchants whose bills I knew, of every rhythm, with shifting dates and price rises, over two to five years. All 724 plain ones were found at the right rhythm, and at a price from their last year or so. So were those with a missed or late payment or a refunded double charge, and the monthly and more frequent ones with a fee or shopping beside them. What failed had a bill that comes every three, six or twelve months, beside other charges from its merchant.
+- In 3,190 random clicks and choices, nothing panicked. The headline, the receipt's total, the explanation, the calendar and the kinds always agreed, and a reload kept the figures.
+- 2,500 purchases from one merchant, or 1,000 categories, took under a second at each step. I also tried files with a byte-order mark, other encodings and line endings, unreadable storage, and an undone transfer whose exports were then replaced.
+
+Below, *Two years* has the header `Date,Description,Amount`. It pays Landlord $1,000.00 on the 1st of every month of 2025 and 2026, and Deli $5.00 on December 30, 2026.
+
+### Bugs, worst first
+
+**1. Two running policies from one insurer become one bill, which has "stopped".** Add these to Two years:
+
+    2025-02-10,State Farm,600.00
+    2025-05-20,State Farm,1200.00
+    2025-08-10,State Farm,600.00
+    2026-02-10,State Farm,600.00
+    2026-05-20,State Farm,1200.00
+    2026-08-10,State Farm,600.00
+
+- Right: an ordinary month of $1,200.00, with $200.00 set aside. Each policy alone is found, and adds $100.00, and neither is overdue. README.md says that one merchant's bills are told apart by prices that repeat, as both of these do.
+- Seen: **$1,000.00**, with nothing set aside, and the one-time average doesn't have them either. There's one bill, "Every 3 months", at $750.00 and "Stopped". May's renewal is "real extra spending". Setting both $1,200.00 rows to a yearly bill changes no figure.
+
+**2. A header that says "Vendor" is passed over, and check numbers are counted as money.** Paste this:
+
+    Date,Vendor,Check No,Amount
+    2026-01-01,Landlord,101,1000.00
+    2026-02-01,Landlord,102,1000.00
+    2026-03-01,Landlord,103,1000.00
+
+- Right: $1,000.00, as it is with "Merchant" for "Vendor", or else a warning that the columns were guessed. One column is headed Amount, and neither README.md nor the page says which headings are needed.
+- Seen: **$102.00**. The only warning is "Line 1 (Vendor): its date can't be read", which sounds harmless for a header.
+- Under `Date,Vendor,Amount,Notes`, with the notes January, February and March, each note becomes a category. The rent is then no bill, and the ordinary month is **$0.00**. "Counter Party" is passed over too. Under `Date,Type,Description,Value,Balance`, the types become the merchants, and the descriptions the categories.
+
+**3. When one of two equal bills ends, it goes on counting.** Two years also pays Daycare $1,000.00 on the 1st of all 24 months, and another $1,000.00 on the 3rd, for a second child, from January 2025 to June 2026.
+
+- Right: $2,000.00, which is what July to November each cost. README.md says that three payments at a new rhythm are a bill of their own, and that the old one stops. The page does give $2,000.00 if the second child's day is the 15th, or if both are paid on the 1st and one costs $900.00.
+- Seen: **$2,500.00**, with Daycare still "Twice a month". November is "$500.00 less than an ordinary month. The main reason is timing", though that money will never be paid. It's the same with both on the 1st.
+
+**4. A date in the description hides a bill, if its month is in letters.** Under `Date,Description,Amount`, paste:
+
+    2026-01-05,NETFLIX ON 05 JAN 2026,15.00
+    2026-02-05,NETFLIX ON 05 FEB 2026,15.00
+    2026-03-05,NETFLIX ON 05 MAR 2026,15.00
+
+- Right: one monthly bill of $15.00, as it is with `05/01/2026`. README.md says that merchants are the same whatever their dates. It excepts "Rent Jan", but this is a whole date.
+- Seen: **$0.00**, and no bill. A year of them makes twelve merchants, such as "Netflix On Jan".
+
+**5. An amount with a comma is read as $1.00.** Under `Date,Description,Amount,Notes`, paste `2026-01-01,Landlord,1,200.00`, and the same for February and March.
+
+- Right: $1,200.00, or the warning that the amount needs quotes, which such a row gets when the header has no Notes.
+- Seen: a monthly bill of **$1.00**, with no warning.
+
+**6. One description changes the whole page's currency.** Under `Date,Description,Amount`, paste three months of `Landlord,1000.00`, and `2026-03-10,Hotel Paris €120.00,132.00`.
+
+- Right: $1,000.00, as without the hotel, since no amount has a currency sign.
+- Seen: **€1,000.00**, and every other figure is in euros too. The page has no way to choose the currency.
+
+**7. Removing an export can panic.** This one is rare. Open a file whose lines end in a carriage return, and that has a line feed in a quoted cell: `Date,Description,Amount\r2026-01-01,"Rent\nflat 2",1000.00\rPosted,Payee,Amount\r2026-01-03,Gym,60.00\r`. It's rightly read as two exports. Remove the second.
+
+- Right: the gym's export goes.
+- Seen: "Something went wrong", with "range out of bounds" in the console. The export stays, and nothing is lost.
+
+### For the owner to decide
+
+README.md's rules allow each of these, but I saw each one, and it could hurt. Each adds to Two years, unless it says otherwise.
+
+1. **One payment brings a long-stopped bill back in full.** Daycare at $300 a week from January 6 to August 25, 2025 has stopped. One more $300 on December 21, 2026 takes the ordinary month from $1,000.00 to $2,300.00.
+2. **A bill that's back from one long pause counts at a fraction.** Daycare at $1,000 a month through 2025, and again from September 2026, adds $333.33. The pause is taken for a yearly break, so November's payment "covers other months too".
+3. **One old purchase erases a habit.** Costco every week from July 4, 2026, at $100, $120 and $140 in turn, adds $516.67. With one $80 visit on March 1, 2025, it adds nothing. One year that's mistyped backward does the same. In a statement of 2026, one $5 row from June 2024 also erased a habit of weekly meals at various restaurants.
+4. **A small fee hides a yearly bill whose price rose.** State Farm at $1,200 and then $1,260 adds $100.00 a month, but nothing if it also charged $25 once.
+5. **Other large, regular payments are all one-time.** I saw this with two cars at $600 each on the same day every six months, two six-monthly policies with rising prices, two children at $900 each a quarter, and $1,500 of tax each January, April, June and September. With two years of rows, no notice points to **Set to**.
+6. **A late payment is called a price rise.** Power at $100 a month misses September 2026, and is $200 in October. October's extra $100.00 is "higher prices", and none of it is timing.
+7. **One small purchase halves the habit of an account that ends early.** In a statement of 2026, a card that ends in June has $537.50 a month of groceries. One $5 visit from checking in December makes that $269.17, while the page still says that the card's habits "count as they stood then".
+8. **A spreadsheet's own marks are ignored.** With a Type column of Expense or Income, and every amount positive, $3,000 of pay is a monthly bill. A row whose Status is Declined counts as spending.
