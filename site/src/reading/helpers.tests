@@ -1,6 +1,8 @@
 // A checking account and a card, for the first three months of 2026.
 import random
 import time
+import ../rules/books { Books }
+import ../rules/endings { early_endings }
 import ../rules/helpers { day, quarter_of_groceries, shifted }
 import ./exports { Choices }
 import ./pasted { Pasted }
@@ -34,6 +36,22 @@ pub fn bank_and_visa() -> Text {
 // The rent for all of 2026, and a last purchase that makes December whole.
 pub fn year() -> Text {
   "{card_header}\n{each_month(1, "Landlord,1000.00", months: 12)}2026-12-30,Deli,5.00\n"
+}
+
+// The year's rent, and $75 to a card each month.
+pub fn year_of_autopay() -> Text { year() + each_month(25, "Visa Autopay,75.00", months: 12) }
+
+// That card's export, from one day of 2026 to another.
+pub fn visa(from: Str, to: Str) -> Text {
+  rows = [(24, "Payment,-75.00"), (26, "Gym,60.00"), (27, "Netflix,15.00")]
+    .flat_map(((on, rest)) => each_month(on, rest, months: 12).lines().map(it => "{it}\n"))
+    .filter(it => from <= it[5..10] <= to)
+  "{checking_header}\n{rows.join("")}"
+}
+
+pub fn books_in(pasted: Pasted) -> Books {
+  transactions = pasted.read().transactions
+  Books.of(transactions, endings: early_endings(transactions)) else panic("it has transactions")
 }
 
 // The rent for three months, and $750 of groceries.
