@@ -109,10 +109,14 @@ Repeats are taken out first, then transfers, and then the rows that are left are
   - A transfer with a fee taken out, or one that's paid in two parts, isn't found.
   - The best pair is taken first, even if another choice would have made two.
 - **An undone transfer's** two rows are treated as any others, and don't pair with anything else, even in an export that's added later. **Pair them again** takes back every undo.
+- **A card whose export is short.** A merchant *pays a card* if a payment to it was a transfer, and so were three in four of its payments from that account on the days that the card's rows cover. They cover a day if there's one from 5 to 40 days before it, and another as far after. That merchant's payments from other days count in the months that they were paid in, as one-time. They add nothing to the ordinary month, or to the one-time average on top of it, and the page says so. They're explained as the card's missing bills are: as timing after its export, and otherwise as extra spending. Any account that a transfer went into is a card here. It has these limits:
+  - If no transfer to the card is found, its payments count as any others do. So does one that the card's rows cover, one whose description differs, one whose transfer you undid, and those after an account that has had **Nothing since**. What you set for a payment or its merchant goes first.
+  - The card is in the ordinary month just as its own rows show it. So an export that's too short to show its bills, or its habits, leaves the ordinary month too low.
+  - Where a card that isn't here is paid under the same description, the rule is usually off, and the short one counts twice. With an export of a month or two, both cards' payments can be taken for its own. So can the rent, if it paired by chance. Undo that transfer.
 - **Not spending.** Such a merchant's transactions, refunds included, leave every figure, and the months shown too. Its rows still pair as transfers, and money in that was left out as income is still listed as that.
 - **An account that ends early.** An account's last day is that of its last transaction, or the month's end if that's within four days. If it's over 40 days before the statement's, the bills and habits last paid from it are judged and averaged as if the statement ended then. What they'd have cost since is put down to timing, as the missing part of a month is. A category's habit is one habit, and goes by its latest purchase. What was last paid from two accounts on one day goes by the one that ends later. **Nothing since** turns all this off for that account, until it's unticked. It has these limits:
   - Transfers and income aren't transactions, so an account that has only had those lately seems to have ended, and one that has nothing else has no last day.
-  - One later transaction, even a mistyped one, moves an account's last day. Months that are missing before an account's first export, or between two, aren't noticed.
+  - One later transaction, even a mistyped one, moves an account's last day. Months that are missing before an account's first export, or between two, aren't noticed, except in the payments to it.
   - One-time purchases are still averaged over the whole statement.
 
 ## Setting one purchase

@@ -3,7 +3,7 @@ import widgets/tooltips
 import ./household
 import ./views/calendar { Calendar }
 import ./views/chart { MonthlyChart }
-import ./views/endings { EarlyEndings }
+import ./views/endings { CardPayments, EarlyEndings }
 import ./views/explanation { Explanation }
 import ./views/headline { Headline }
 import ./views/left_out { LeftOut, NothingToCount }
@@ -32,6 +32,7 @@ view Page() {
 view Dashboard() {
   <Headline/>
   <EarlyEndings/>
+  <CardPayments/>
   <ShortHistory/>
   <PickBar/>
   <div class="dashboard">

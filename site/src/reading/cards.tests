@@ -2,8 +2,10 @@
 import random
 import time
 import ../rules/books { Books }
+import ../rules/corrections { Correction }
 import ../rules/helpers as fixtures { day, due_date, shifted }
 import ../rules/months { Month }
+import ./exports { UndoneRow }
 import ./helpers { books_in, card_header, checking_header, each_month, visa, year, year_of_autopay }
 import ./pasted { Pasted }
 
@@ -96,4 +98,47 @@ test "payments to a card that isn't here count, though they're described as anot
   other = each_month(10, "Visa Autopay,200.00", months: 12)
   books = books_in(Pasted { text: year_of_autopay() + other + visa("01-01", "12-31") })
   expect books.ordinary().total() == 1_275_00
+}
+
+fn marked_months(pasted: Pasted) -> List<Int> {
+  pasted.read().transactions.filter(it => it.card_payment is not none).map(it => Int(it.date.month))
+}
+
+test "a merchant pays a card if three in four of the payments that could pair do" {
+  (strays, months): (Int, List<Int>) = each((3, [10, 11, 12]), (4, []))
+  others = "2026-05-10,Visa Autopay,9.00\n".repeat(strays)
+  expect marked_months(Pasted { text: year_of_autopay() + others + visa("01-01", "09-30") })
+    == months
+}
+
+test "two cards that share a description each count once" {
+  other = each_month(10, "Visa Autopay,200.00", months: 12)
+  amex = "Date,Payee,Amount\n{each_month(9, "Payment,-200.00", months: 5)}"
+    + each_month(2, "Daycare,150.00", months: 5)
+    + each_month(3, "Pool,50.00", months: 5)
+  books = books_in(Pasted { text: year_of_autopay() + other + visa("07-01", "12-31") + amex })
+  expect books.ordinary().total() == 1_275_00
+}
+
+test "a card that has had nothing since isn't what the later payments were for" {
+  var pasted = Pasted { text: year_of_autopay() + visa("01-01", "09-30") }
+  pasted.choose_for("Account 2", it => it.has_nothing_since = true)
+  expect marked_months(pasted).is_empty()
+}
+
+test "a transfer that was undone is a purchase, even at the end of the card's export" {
+  var pasted = Pasted { text: year_of_autopay() + visa("01-01", "09-30") }
+  row = UndoneRow { date: day("2026-09-25"), description: "Visa Autopay", cents: 75_00 }
+  pasted.choose_for("Account 1", it => it.undone.push(row))
+  expect pasted.read().transfers.size == 8 and marked_months(pasted) == [10, 11, 12]
+}
+
+test "what the household says about a card's payment, or its merchant, goes first" {
+  var transactions = Pasted { text: year_of_autopay() + visa("10-26", "12-31") }.read().transactions
+  corrections = Map.of([Text("Visa Autopay")], it => (it, Correction { treatment: :habit }))
+  expect Books.of(transactions, corrections: corrections)?.ordinary().habit == 62_50
+
+  at = transactions.find_where(it => it.card_payment is not none) else panic("there are ten")
+  transactions[at].choice = :yearly
+  expect Books.of(transactions)?.ordinary().total() == 1_081_25
 }

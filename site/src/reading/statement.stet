@@ -4,6 +4,7 @@ import unicode
 import ../rules/refunds { match_refunds }
 import ../rules/transaction { Transaction }
 import ./amounts { currency_signs }
+import ./cards { card_payments }
 import ./categories { guess_category, usual_categories }
 import ./dates { DateOrder }
 import ./exports { ChosenRows, Export }
@@ -115,6 +116,10 @@ pub fn Statement.of(exports: [Export], date_order: DateOrder?, excluded: Exclude
 
   statement.currency = commonest_currency(Set.of(exports.map(it => it.run.cells)).keys())
   statement.note_dates(lines)
+  for at, payment in card_payments(statement, lines, exports) {
+    statement.transactions[at].card_payment = payment
+  }
+
   statement
 }
 

@@ -298,10 +298,11 @@ pub fn Books.ordinary(self) -> Split { ordinary_month(@streams) }
 
 pub fn Books.at_latest_prices(self) -> Int { @streams.sum(it => it.at_latest_price()) }
 
-// What one-time purchases have added to each month of the last year, on average.
+// What one-time purchases have added to each month of the last year, on average. A card's payments
+// aren't on top of the ordinary month, which has what they pay for.
 pub fn Books.one_time_average(self) -> Int {
   monthly_average(
-    @entries().filter(it => it.source.kind() == :one_time),
+    @entries().filter(it => it.source.pattern == :one_time),
     @period.first.year_month(),
     @period,
   )

@@ -29,6 +29,7 @@ pub spec fn as_filed(given: Transaction, corrections: Corrections) -> Transactio
     cents: given.cents,
     account: given.account,
     choice: given.choice,
+    card_payment: given.card_payment,
   }
 }
 

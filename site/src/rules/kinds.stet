@@ -1,3 +1,5 @@
+import ./transaction { CardPayment }
+
 pub table Kind | label: Str {
   weekly       | "Weekly bills"
   monthly      | "Monthly bills"
@@ -42,13 +44,19 @@ pub fn Cadence.fits(self, gap_days: Int) -> Bool {
 }
 
 // How a purchase recurs. A merchant may send several bills, which `number` tells apart. A
-// `category_habit` goes from one merchant to another, as eating out does.
-pub type Pattern = bill(cadence: Cadence, number: Int) | habit | category_habit | one_time
+// `category_habit` goes from one merchant to another, as eating out does. A `card_payment` pays for
+// bills and habits that are counted from the card's own rows.
+pub type Pattern =
+  | bill(cadence: Cadence, number: Int)
+  | habit
+  | category_habit
+  | one_time
+  | card_payment(CardPayment)
 
 pub fn Pattern.kind(self) -> Kind {
   match self {
     :bill(cadence, _) => cadence.kind
     :habit | :category_habit => :habit
-    :one_time => :one_time
+    :one_time | :card_payment(_) => :one_time
   }
 }

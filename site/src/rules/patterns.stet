@@ -23,6 +23,7 @@ pub fn propose_patterns(
 
   var search = Search { transactions }
   search.pass_over_one_time()
+  search.pass_over_card_payments(corrections)
   search.find_merchants_bills(unrefunded, corrections)
   search.find_merchants_habits()
   search.find_category_habits(endings)
@@ -35,6 +36,16 @@ type Search { transactions: [Transaction], found: Map<Int, Proposal> = Map() }
 fn Search.pass_over_one_time(edit self) {
   for position, transaction in @transactions {
     if transaction.choice == :one_time { @found[position] = Proposal { pattern: :one_time } }
+  }
+}
+
+// What the household has said about a payment, or about its merchant, goes first.
+fn Search.pass_over_card_payments(edit self, corrections: Corrections) {
+  for position, transaction in @transactions {
+    payment = transaction.card_payment else continue
+    if transaction.choice is none and corrections.get(transaction.merchant)?.treatment is none {
+      @found[position] = Proposal { pattern: :card_payment(payment) }
+    }
   }
 }
 

@@ -12,6 +12,7 @@ pub table Why                          | cause: Cause {
   refund_in_other_month                | :timing
   part_of_month                        | :timing
   account_missing                      | :timing
+  card_paid_after_export               | :timing
   price_differs(paid: Int, usual: Int) | :prices
   habit_differs(paid: Int, usual: Int) | :extra
   one_time                             | :extra
@@ -20,6 +21,7 @@ pub table Why                          | cause: Cause {
   not_started                          | :extra
   paused                               | :extra
   since_stopped                        | :extra
+  card_paid_before_export              | :extra
 }
 
 pub data Reason { source: Source, why: Why, cents: Int }
@@ -56,6 +58,12 @@ fn reasons_for_kept(stream: Stream, kept: Int, month: time.YearMonth) -> List<Re
   excess = kept - stream.ordinary()
   match stream.source.pattern {
     :one_time => [because(stream, :one_time, excess)]
+
+    // This goes under the same cause as the card's own bills and habits, which that month lacks.
+    :card_payment(paid) if paid.is_after_export => [
+      because(stream, :card_paid_after_export, excess),
+    ]
+    :card_payment(_) => [because(stream, :card_paid_before_export, excess)]
     _ if month > stream.period.last.year_month() => [because(stream, :account_missing, excess)]
     :category_habit => habit_reasons(stream, kept, stream.period.coverage(month))
     _ if stream.has_stopped => [because(stream, :since_stopped, excess)]

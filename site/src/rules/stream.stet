@@ -50,7 +50,7 @@ pub fn Stream.of(source: Source, entries: [Entry], period: Period) -> Stream {
     }
     :category_habit =>
       stream.monthly_share = monthly_average(entries, period.first.year_month(), period)
-    :one_time => {}
+    :one_time | :card_payment(_) => {}
   }
 
   stream
@@ -143,8 +143,8 @@ pub spec fn Stream.counts_a_twelfth(self) -> Bool {
 }
 
 // A bill is in the ordinary month until it's over 40 days overdue or has been replaced, and a
-// merchant's habit until over 90 days away. One-time purchases never are. After a yearly break, a
-// bill is due a year after one of its payments.
+// merchant's habit until over 90 days away. One-time purchases and card payments never are. After a
+// yearly break, a bill is due a year after one of its payments.
 pub spec fn Stream.counts_while_it_runs(self, period: Period) -> Bool {
   is_running = match @source.pattern {
     :bill(_, _) if @was_replaced => false
@@ -152,7 +152,7 @@ pub spec fn Stream.counts_while_it_runs(self, period: Period) -> Bool {
       or (@due_back is some(due) and time.days_between(due, period.last) <= 40)
     :habit => was_paid_within(90, @entries, period)
     :category_habit => true
-    :one_time => false
+    :one_time | :card_payment(_) => false
   }
 
   @ordinary() == (if is_running { @monthly_share } else { 0 })

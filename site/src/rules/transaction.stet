@@ -9,6 +9,9 @@ pub table Choice | label: Str {
 
 pub Choice is Json
 
+// A payment to a card that's here, from a day that the card's exports lack. `card` is that account.
+pub data CardPayment { card: Int, is_after_export: Bool }
+
 // Money that was spent is positive, and money that came back is negative. `account` is a
 // position among the statement's accounts.
 pub data Transaction {
@@ -18,6 +21,7 @@ pub data Transaction {
   cents: Int,
   account: Int = 0,
   choice: Choice? = none,
+  card_payment: CardPayment? = none,
 }
 
 pub fn Transaction.is_purchase(self) -> Bool { @cents > 0 }

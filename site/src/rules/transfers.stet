@@ -1,7 +1,7 @@
 // Pairs money that left one of the household's accounts with the money that came into another.
 import time
 
-const most_days_apart = 5
+pub const most_days_apart = 5
 
 // What the search needs to know of a row. Money out is positive. `is_named` says that the row has a
 // word such as "payment" or "transfer".

@@ -64,3 +64,20 @@ test "with nothing since, they've stopped, through a reload, a new name and anot
   tab.click("Forget them")
   expect tab.stored(:local, "household") == `{"family":0,"corrections":{},"chosen":[]}`
 }
+
+test "payments that a card's export lacks count only in their months, and the page says why" {
+  set_time_limit(120s)
+  (from, to, month, payments, cause) = each(
+    ("01-01", "09-30", "November 2026", "3 payments to it, for $225.00", "timing"),
+    ("10-26", "12-31", "April 2026", "10 payments to it, for $750.00", "extra"),
+  )
+  tab = open_with_rows(samples.year_of_autopay() + samples.visa(from, to))
+  expect tab.texts(css(".answer strong, .figure")) == ["$1,075.00", "$1,075.00", "$0.00", "+$0.42"]
+  expect tab.texts(css(".card-payments b")) == ["Account 2's rows don't cover {payments}."]
+  expect tab.has_text(css(".card-payments"), "It adds nothing to the ordinary month")
+  expect steps_to(tab, month) == ["$1,075.00", "$0.00", "$0.00", "$0.00", "$1,075.00"]
+  expect tab.texts(css(".cause-{cause} small"))[0] == "stands in for its card's missing rows"
+  tab.click("All of {month}")
+  expect tab.texts(css(".transactions small"))
+    == ["Pays Account 2, whose own bills and habits are counted"]
+}

@@ -64,6 +64,8 @@ fn row_of(entry: Entry) -> TransactionRow {
     "Refund with no matching purchase"
   } else if entry.transaction.choice == :yearly {
     note_on_yearly(entry)
+  } else if entry.source.pattern is :card_payment(paid) {
+    "Pays {household.account_name(paid.card)}, whose own bills and habits are counted"
   } else {
     ""
   }

@@ -35,6 +35,7 @@ pub fn note_on(reason: Reason) -> Text {
     }
     :part_of_month => "only part of the month is here"
     :account_missing => "its account is missing"
+    :card_paid_after_export | :card_paid_before_export => "stands in for its card's missing rows"
     :price_differs(paid, usual) | :habit_differs(paid, usual) =>
       "{money(paid)}, usually {money(usual)}"
     :one_time => if reason.cents > 0 { "one-time" } else { "refund with no matching purchase" }
