@@ -59,6 +59,25 @@ test "a second file is read by itself, and a bill is found across both" {
   expect tab.texts(css(".bills td:first-child")) == ["Landlord", "Visa Autopay"]
 }
 
+test "a file of rows that were already pasted changes nothing, though its dates read either way" {
+  set_time_limit(120s)
+  [grocer, rent] = [(15, "Grocer,40.00"), (1, "Landlord,1000.00")].map(
+    ((on, rest)) => [1, 2, 3].map(it => "{on.zero_pad(2)}/0{it}/2026,{rest}\n").join("")
+  ) else panic("there are two")
+  tab = open_with_rows("{samples.card_header}\n{grocer}{samples.checking_header}\n{rent}")
+  expect ordinary(tab) == "$1,040.00"
+  tab.click("Edit transactions")
+  open_file(tab, "rent.csv", "{samples.checking_header}\n{rent}")
+  confirm(tab)
+  for _ in 0..2 {
+    expect ordinary(tab) == "$1,040.00"
+    expect tab.texts(css(".left-out h3")) == ["3 repeats, for $3,000.00"]
+    tab.click("All months")
+    expect tab.texts(css(".sum .all dd")) == ["= $3,120.00"]
+    tab.reload()
+  }
+}
+
 // It has transfers, repeats, income and a card that ends early.
 fn bit_of_everything() -> Text {
   "{samples.checking()}2026-06-01,Landlord,-1000.00\n2026-06-02,Acme,900.00\n{samples.card().repeat(2)}"
