@@ -70,6 +70,48 @@ test "giving an account the same export twice changes no figure" (seed: u32) {
   expect twice.left_out_count() == once.left_out_count() + texts[at].lines().size - 1
 }
 
+// An export whose dates are day first or month first, and may or may not show which.
+fn draw_with_slashes(edit dice: random.Rng, bank: Int) -> Text {
+  (last_day, is_day_first) = ([12, 12, 28][dice.below(3)], dice.chance(0.6))
+  rows = List.filled_by(dice.between(1, 4), _ => {
+    (on, month) = (dice.between(1, last_day), dice.between(1, 12))
+    date = if is_day_first { "{on}/{month}/2026" } else { "{month}/{on}/2026" }
+    "{date},Shop,{dice.between(1, 99_999)}\n"
+  })
+
+  "Date,Description,Amount,Note {bank}\n{rows.join("")}"
+}
+
+// Adds an export under the pasted text, under a file's rows or as a new file, as the dialog does.
+fn add_anywhere(edit pasted: Pasted, text: Str, edit dice: random.Rng) {
+  known = if pasted == Pasted {} { List<Export>() } else { pasted.exports() }
+  at = dice.between(-1, pasted.files.size)
+  if at < 0 {
+    pasted.text += text
+  } else if at < pasted.files.size {
+    pasted.files[at].text += text
+  } else {
+    pasted.files.push(OpenedFile { name: "bank.csv", text })
+  }
+
+  pasted.set_choices(pasted.exports_after(known))
+}
+
+test "an export changes no figure the second time, wherever it's put and however it's dated" (
+  seed: u32,
+) {
+  var dice = random.new(seed)
+  texts = List.filled_by(dice.between(1, 4), _ => draw_with_slashes(edit dice, dice.below(3)))
+  var pasted = Pasted {}
+  for text in texts { add_anywhere(edit pasted, text, edit dice) }
+
+  once = figures(pasted.read())
+  for _ in 0..3 {
+    add_anywhere(edit pasted, texts[dice.below(texts.size)], edit dice)
+    expect figures(pasted.read()) == once
+  }
+}
+
 test "a repeat has no say in the sign, the middle date or the currency" {
   (kept, repeated) = each(
     (
