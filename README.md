@@ -102,7 +102,7 @@ Repeats are taken out first, then transfers, and then the rows that are left are
 
 - **Exports.** Each file, and each run of rows under a header, is an export. A title above the first header goes with that export. Each file is read by itself, and its rows can be edited under the box. But exports in one box or one file have to share a separator, and rows with no header that are pasted under others become part of their export. The dates and the spending in the preview are the export's own, and its spending is what's counted from it, so the exports add up to the total.
 - **Accounts.** Exports with the same name, whatever its capitals, are one account. A new export starts with the name of one that has the same header, or likewise none. Of several, that's the one that it shares most rows with, or else the first. If they share a row, it starts with that one's **Spending is** too. An export keeps its name and choices while its rows are edited.
-- **Work it out.** The commoner sign is counted over the exports with the same account and header, without their repeats. An export's order of day and month goes by its own dates. If those read either way, it goes by its account's other exports, and then by the others in its box or file. Choosing **Dates** sets it for every export.
+- **Work it out.** The commoner sign is counted over the exports with the same account and header, without their repeats. An export's order of day and month goes by its own dates. If those read either way, it goes by its account's other exports, and then by those that share a box or a file with any of them. A copy, whose rows its account already had in one export, has no say in that, wherever it's put. So a copy can't mend dates that were misread, and removing the original can change them. Choosing **Dates** sets it for every export.
 - **Repeats.** Within an account, rows with the same date, description and amount count only as often as the one export that has most of them. Descriptions have to match exactly, so a row that the bank has since reworded or redated counts twice. Two exports can't show that a like purchase in each was really two, so it counts once. Where the copies differ, one that has a category is kept, and of two categories, the first in the alphabet.
 - **Transfers.** Money out of one account and the same amount into another, at most five days apart in either order, are a transfer, and neither is spending. The money in must have "payment", "pmt", "autopay", "transfer" or "xfer" within its description, category or type, and none of those may have "refund", "return" or "reversal". Rows that their category leaves out pair too. Where rows compete, money out that also has such a word goes first, then the closest dates, then the earliest, and then the descriptions' order. It has these limits:
   - A purchase can't be told from a payment of the same amount that came from an account that isn't here. Undo that transfer.

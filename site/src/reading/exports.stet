@@ -19,12 +19,14 @@ pub ChosenRows is Json
 // `account` is a name, as it was typed. A sign that's none is worked out from the rows. What's said
 // about a whole account is kept with each of its exports, so that it outlasts a change of name.
 // What's `chosen` for a purchase is kept with just one, so that it can't spread to another account.
+// An export `is_copy` if its account had all of its rows in another before it came.
 pub data Choices {
   account: Text,
   spending_sign: Sign? = none,
   undone: List<UndoneRow> = [],
   has_nothing_since: Bool = false,
   chosen: List<ChosenRows> = [],
+  is_copy: Bool = false,
 }
 
 pub Choices is Json
@@ -41,7 +43,7 @@ pub fn Export.account_name(self) -> Text {
 }
 
 // The ways in which an export can be one from before an edit, with the surest first.
-type Likeness = same_rows | some_rows | same_header
+type Likeness = same_place | same_rows | some_rows | same_header
 
 // Gives each export the name and the choices that it had before an edit, or those that a new one
 // starts with.
@@ -68,7 +70,24 @@ pub fn following(take exports: List<Export>, known: [Export]) -> List<Export> {
 
   for removed in unclaimed { hand_down(removed, edit exports) }
 
+  mark_copies(edit exports, new)
   exports
+}
+
+// A new export may be a copy. An earlier copy stays one only while its original is there.
+fn mark_copies(edit exports: List<Export>, new: [Int]) {
+  for at in new { exports[at].choices.is_copy = true }
+  for at in 0..exports.size {
+    if exports[at].choices.is_copy and not exports.any(it => it.is_original_of(exports[at])) {
+      exports[at].choices.is_copy = false
+    }
+  }
+}
+
+fn Export.is_original_of(self, other: Export) -> Bool {
+  not @choices.is_copy
+    and @account_key() == other.account_key()
+    and other.run.count_shared(@run) == other.run.rows.size
 }
 
 // Another export of the account may have the purchases that were set in one that's been removed.
@@ -88,6 +107,9 @@ fn Likeness.find(self, export: Export, known: [Export]) -> Int? {
     .filled_by(known.size, at => at)
     .filter(at => (known[at].file is none) == (export.file is none))
   match self {
+    :same_place => candidates.first_where(
+      at => known[at].file == export.file and known[at].run.cells == export.run.cells
+    )
     :same_rows => candidates.first_where(at => known[at].run.cells == export.run.cells)
     :some_rows => {
       shared = candidates.map(at => (at, export.run.count_shared(known[at].run)))
@@ -105,7 +127,7 @@ fn starting_choices(run: Run, known: [Export]) -> Choices? {
   if shared[at] > 0 {
     Choices { ..alike[at].choices, chosen: [] }
   } else {
-    Choices { account: alike[at].choices.account, chosen: [] }
+    Choices { account: alike[at].choices.account, chosen: [], is_copy: false }
   }
 }
 

@@ -41,11 +41,10 @@ pub fn lines_of(exports: [Export], date_order: DateOrder?) -> List<Line> {
   var lines = List<Line>()
   for at, export in exports {
     account = accounts.find_where(it => it.has(at)) else panic("each export has an account")
-    beside = List.filled_by(exports.size, it => it).filter(it => exports[it].file == export.file)
     order = date_order
       else shown[at]
       else agreed(accounts[account].map(it => shown[it]))
-      else agreed(beside.map(it => shown[it]))
+      else agreed(beside(accounts[account], exports).map(it => shown[it]))
       else :month_first
     lines.append(export.run.rows.map(row => Line {
       row,
@@ -81,6 +80,14 @@ fn mark_repeats(edit lines: List<Line>) {
   })
 
   for turn, is_repeat in repeats_among(sightings) { lines[order[turn]].is_repeat = is_repeat }
+}
+
+// The exports that share a box or a file with any of an account's `own`. Where a copy was put says
+// nothing, or giving an export twice could change how it, or its neighbor, is read.
+fn beside(own: [Int], exports: [Export]) -> List<Int> {
+  originals = List.filled_by(exports.size, at => at).filter(at => not exports[at].choices.is_copy)
+  places = originals.filter(at => own.has(at)).map(at => exports[at].file)
+  originals.filter(at => places.has(exports[at].file))
 }
 
 fn agreed(orders: [DateOrder?]) -> DateOrder? {

@@ -50,6 +50,28 @@ test "dates that read either way go by their account's, or by those in the same 
   expect dates(Pasted { text: unsure }) == ["2026-01-02"]
 }
 
+test "an account's dates are read one way, in exports that overlap or that an earlier page saved" {
+  (sure, unsure) = ("13/01/2026,Deli,4\n", "{card_header}\n01/02/2026,Gym,4\n")
+  var pasted = named(sure + unsure, ["Bank", "Visa", "Visa"])
+  pasted.files = [file(unsure + each("", "01/03/2026,Gym,4"))]
+  expect dates(pasted).first_items(2) == ["2026-01-13", "2026-02-01"]
+  expect pasted.read().repeats.size == 1 and not dates(pasted).has("2026-01-03")
+}
+
+test "a copy has a say in the order of dates once its original has gone" {
+  (sure, unsure) = ("13/01/2026,Deli,4\n", "{card_header}\n01/02/2026,Gym,4\n")
+  var pasted = Pasted { files: [file(unsure)] }
+  for (next, read) in [
+    (Pasted { ..pasted, text: sure + unsure }, "2026-01-02"),
+    (Pasted { text: sure + unsure }, "2026-02-01"),
+  ] {
+    exports = next.exports_after(pasted.exports())
+    pasted = copy next
+    pasted.set_choices(exports)
+    expect dates(pasted).filter(it => it != "2026-01-13") == [read]
+  }
+}
+
 test "names follow their exports when one is added, moved or edited" {
   known = named(bank_and_visa(), ["Bank", "Visa"]).exports()
   (bank, visa) = (known[1].run.cut_from(bank_and_visa()), known[0].run.cut_from(bank_and_visa()))
