@@ -97,6 +97,32 @@ test "an export's other columns change nothing, wherever they are" (seed: u32) {
   expect Pasted { text: exported(columns) }.read().transactions == without_late_rows(rows)
 }
 
+test "a header is followed whatever it calls the merchant, and whatever columns are beside it" (
+  seed: u32,
+) {
+  var dice = random.new(seed)
+  rows = draw_transactions(edit dice)
+  var columns = draw_columns(edit dice, rows)
+  unlike_any = "Z{dice.below(1000)}"
+  heading = ["Vendor", "Counter Party", "Who", "Shop", "Händler", unlike_any][dice.below(6)]
+  for edit column in columns {
+    if column.heading == "Description" { column.heading = heading }
+  }
+
+  // A memo is the merchant in some banks' exports, so only a known name outranks it.
+  others = other_columns.filter(it => it.0 != "Memo" or heading is "Vendor" | "Counter Party")
+  for (title, cell) in others + [("Check No", "101"), ("Notes", "January"), ("Status", "Cleared")] {
+    if dice.chance(0.3) {
+      columns.push(Column { heading: title, cells: List.filled(rows.size, cell) })
+    }
+  }
+
+  dice.shuffle(edit columns)
+  statement = Pasted { text: exported(columns) }.read()
+  expect statement.transactions == without_late_rows(rows)
+  expect statement.skipped.all(it => it.problem == :late_date)
+}
+
 test "several exports, one under another, give all that each gives alone" (seed: u32) {
   var dice = random.new(seed)
   var rows = List<Transaction>(), exports = List<Text>()
