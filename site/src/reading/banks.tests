@@ -111,7 +111,8 @@ test "a header is followed whatever it calls the merchant, and whatever columns 
 
   // A memo is the merchant in some banks' exports, so only a known name outranks it.
   others = other_columns.filter(it => it.0 != "Memo" or heading is "Vendor" | "Counter Party")
-  for (title, cell) in others + [("Check No", "101"), ("Notes", "January"), ("Status", "Cleared")] {
+  for (title, cell) in others
+      + [("Check No", "101"), ("Notes", "January"), ("Status", "Cleared"), ("Time", "10:30")] {
     if dice.chance(0.3) {
       columns.push(Column { heading: title, cells: List.filled(rows.size, cell) })
     }

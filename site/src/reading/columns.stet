@@ -13,44 +13,79 @@ pub data Columns {
   credit: Int? = none,
   direction: Int? = none,
   activity: Int? = none,
+  notes: Int? = none,
   header_size: Int = 0,
 } where date != merchant and date != amount and merchant != amount
 
-// A column's heading has one of its role's names in it. The earlier that name, the better.
+// A column's heading has one of its role's names in it. The earlier that name, the better. A `memo`
+// stands in for the merchant, and a `value` for the amount.
 table Role  | names: Str {
   date      | "date,posted"
-  merchant  | "merchant,payee,description,name,details,narrative,memo"
+  merchant  | "merchant,payee,description,name,details,narrative,vendor,counterparty,counter party"
+  memo      | "memo"
   amount    | "amount,cost,price"
+  value     | "value,total"
   category  | "category"
   debit     | "debit,withdrawal,paid out,money out,outflow"
   credit    | "credit,deposit,paid in,money in,inflow"
   direction | "debit,dr/cr,cr/dr,d/c,c/d"
   activity  | "type"
+  notes     | "note,comment,remark,memo"
 }
 
 // A heading that also has one of these words is about something else, as Merchant City is.
 table other_subjects(role: Role) -> Str {
   :date                           => "updated"
-  :merchant                       => "account card cardholder category city state country address code id"
+  :merchant or :memo              => "account card cardholder category city state country address code id"
   :amount                         => "foreign local original balance"
-  :category                       => "code"
+  :value                          => "foreign local original balance running date"
+  :category or :notes             => "code"
   :debit or :credit or :direction => "card"
   :activity                       => "account card"
 }
 
-pub fn Columns.from_header(cells: [Text]) -> Columns? {
+// Columns that are guessed for a role only if no other will do, by a word of their headings.
+const side_subjects: List<Text> = [
+  "note", "notes", "comment", "comments", "remark", "remarks", "tag", "tags", "category",
+  "subcategory", "type", "status", "method", "currency", "debit", "credit", "dr", "cr", "balance",
+  "check", "cheque", "no", "number", "ref", "reference", "id", "time", "timezone",
+]
+
+// A header names the date, the merchant and the amount, or just two of them if the `rows` under it
+// show the third.
+pub fn Columns.from_header(cells: [Text], rows: [List<Text>]) -> Columns? {
   if cells.any(is_date) { return none }
   headings = cells.map(it => it.lower_ascii())
   (debit, credit) = (Role.debit.find(headings), Role.credit.find(headings))
   has_two_amounts = debit is not none and credit is not none and debit != credit
-  date = try (Role.date.find(headings) else Role.date.closest(headings))
-  merchant = try (Role.merchant.find(headings) else Role.merchant.closest(headings))
-  amount = try (if has_two_amounts {
+  (sure_date, sure_merchant) = (Role.date.find(headings), Role.merchant.find(headings))
+  sure_amount = if has_two_amounts {
     debit
   } else {
-    Role.amount.find(headings) else debit else Role.amount.closest(headings)
-  })
+    Role.amount.find(headings) else debit else Role.value.find(headings)
+  }
 
+  named_date = sure_date else Role.date.closest(headings)
+  named_amount = sure_amount else Role.amount.closest(headings)
+  named_merchant = sure_merchant else Role.memo.find(headings) else Role.merchant.closest(headings)
+  named = [named_date, named_merchant, named_amount].filter_map(it => it)
+  if named.size < 2 or Set.of(named).size < named.size { return none }
+  if named.size < 3 and cells.any(is_amount) { return none }
+
+  is_sure = [sure_date, sure_merchant, sure_amount].all(it => it is not none)
+  evidence = if is_sure {
+    []
+  } else {
+    rows.filter(
+      it => Role.date.could_be_in(it, named_date) and Role.amount.could_be_in(it, named_amount)
+    )
+  }
+
+  date = try (named_date else Role.date.guess(headings, evidence))
+  amount = try (named_amount else Role.amount.guess(headings, evidence))
+  merchant = try (sure_merchant
+    else Role.merchant.guess(headings, evidence, favorite: named_merchant)
+    else named_merchant)
   if date == merchant or date == amount or merchant == amount { return none }
   Columns {
     date,
@@ -60,7 +95,36 @@ pub fn Columns.from_header(cells: [Text]) -> Columns? {
     credit: if has_two_amounts { credit } else { none },
     direction: if has_two_amounts { none } else { Role.direction.find(headings) },
     activity: Role.activity.find(headings),
+    notes: Role.notes.find(headings),
     header_size: cells.size,
+  }
+}
+
+// Of the columns whose cells often suit the role, takes the first that isn't about something else.
+// Plain whole numbers may be references, so they come after amounts with a sign or cents.
+fn Role.guess(self, headings: [Text], rows: [List<Text>], favorite: Int? = none) -> Int? {
+  ranks = List.filled_by(headings.size, at => at).filter_map(at => {
+    suited = rows.filter_map(it => it.get(at)).filter(it => @suits(it))
+    if headings[at].is_empty() or suited.is_empty() or suited.size * 4 < rows.size { return none }
+    is_aside =
+      @is_misled_by(headings[at]) or words_of(headings[at]).any(it => side_subjects.has(it))
+    (is_aside, favorite != at, suited.all(is_plain_number), suited.size * 2 <= rows.size, at)
+  })
+
+  ranks.min()?.4
+}
+
+// Any row will do if the column isn't known.
+fn Role.could_be_in(self, row: [Text], column: Int?) -> Bool {
+  at = column else return true
+  @suits(row.get(at) else "")
+}
+
+fn Role.suits(self, cell: Text) -> Bool {
+  match self {
+    :date => is_date(cell)
+    :amount => is_amount(cell)
+    else => is_words(cell)
   }
 }
 
@@ -90,8 +154,7 @@ fn Columns.from_row(cells: [Text], start: Size) -> Columns? {
 // References come before the merchant, and none of them has a sign or cents.
 fn Columns.takes_references_for_amounts(self, rows: [List<Text>]) -> Bool {
   dated = rows.filter(it => is_date(it.get(@date) else ""))
-  @amount < @merchant
-    and dated.filter_map(it => it.get(@amount)).all(cell => cell.bytes.all(it => it.is_digit()))
+  @amount < @merchant and dated.filter_map(it => it.get(@amount)).all(is_plain_number)
 }
 
 fn Role.find(self, headings: [Text]) -> Int? {
@@ -99,8 +162,12 @@ fn Role.find(self, headings: [Text]) -> Int? {
 }
 
 fn Role.is_misled_by(self, heading: Str) -> Bool {
-  words = unicode.split_where(heading, char => not unicode.is_letter(char))
+  words = words_of(heading)
   other_subjects(self).words().list().any(it => words.has(it))
+}
+
+fn words_of(heading: Str) -> List<Str> {
+  unicode.split_where(heading, char => not unicode.is_letter(char))
 }
 
 // This doesn't mind what else a heading is about, so it's a last resort.
@@ -118,5 +185,7 @@ pub fn is_date(cell: Text) -> Bool {
 }
 
 fn is_amount(cell: Text) -> Bool { not is_date(cell) and read_cents(cell) is not none }
+
+fn is_plain_number(cell: Text) -> Bool { cell.bytes.all(it => it.is_digit()) }
 
 fn is_words(cell: Text) -> Bool { cell.size > 1 and not is_date(cell) and not is_amount(cell) }

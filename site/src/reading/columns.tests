@@ -26,3 +26,33 @@ test "a type isn't the merchant when the amount is called a value" {
     + each_month(3, "D/D,Gym,-60.00,4940.00")
   expect streams_in(text) == ["Landlord, Housing, monthly: 100000", "Gym, Health, monthly: 6000"]
 }
+
+test "a header that names two of the three is followed, and its rows show the other" {
+  text = each(
+    "Day,Payee,Check No,Amount\n2026-01-05,Deli,101,40",
+    "Date,Type,Payee,Chq,Balance,Sum\n2026-01-05,Card,Deli,101,900.00,40.00",
+    "Date,Status,Account Name,Who,Total\n2026-01-05,Cleared,Checking,Deli,40",
+    "Date,Memo,Who,Amount\n2026-01-05,,Deli,40",
+    "Date,Branch,Memo,Amount\n2026-01-05,Leeds,Deli,40",
+    "Date,Amount,Notes\n2026-01-05,40,Deli",
+  )
+  statement = Pasted { text }.read()
+  expect statement.transactions.map(it => (it.merchant, it.category, it.cents))
+    == [("Deli", "Other", 40_00)]
+  expect statement.left_out_count() == 0
+}
+
+test "a title or a note that names two columns isn't a header" {
+  line = each("Posted transactions,,Total amount", "Account name,Checking,Statement date")
+  rows = "2026-01-05,Deli,4\n"
+  expect Pasted { text: "{line}\nDate,Who,Amount\n{rows}{line}\n{rows}" }.exports()
+      .map(it => (it.run.header, it.run.rows.size))
+    == [("Date,Who,Amount", 4)]
+}
+
+test "an amount that a comma has cut in two isn't read as an amount and a note" {
+  text = "Date,Vendor,Amount,Notes\n2026-01-01,Landlord,1,200.00\n2026-01-02,Deli,4,101"
+  statement = Pasted { text }.read()
+  expect statement.skipped.map(it => it.problem) == [:split_amount]
+  expect statement.transactions.map(it => it.cents) == [4_00]
+}

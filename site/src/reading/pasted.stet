@@ -40,10 +40,37 @@ pub fn Pasted.read_as(self, exports: [Export], excluded: Excluded) -> Statement 
 
 pub fn Pasted.exports(self) -> List<Export> {
   var exports = @unnamed_exports(@spending_sign)
-  if exports.size != @choices.size { return following(exports, []) }
-  for at, edit export in exports { export.choices = @choices[at] }
+  choices = if exports.size == @choices.size { @choices } else { @choices_from_before(exports) }
+  if exports.size != choices.size { return following(exports, []) }
+  for at, edit export in exports { export.choices = choices[at] }
 
   exports
+}
+
+// An earlier page knew a header only if it had a word from each of these. It took any other for one
+// more row of the export above, and so saved fewer choices.
+const earlier_headings: List<Text> = [
+  "date,posted",
+  "merchant,payee,description,name,details,narrative,memo",
+  "amount,cost,price,debit,withdrawal,paid out,money out,outflow",
+]
+
+// Returns nothing if the choices weren't saved in that way.
+fn Pasted.choices_from_before(self, exports: [Export]) -> List<Choices> {
+  var found = List<Choices>(), used = 0
+  for at, export in exports {
+    header = export.run.header.lower_ascii()
+    was_known =
+      earlier_headings.all(names => names.split(',').list().any(it => header.contains(it)))
+    if at > 0 and exports[at - 1].file == export.file and not was_known {
+      found.push(Choices { ..found[at - 1], chosen: [] })
+    } else {
+      found.push(@choices.get(used) else return [])
+      used += 1
+    }
+  }
+
+  if used == @choices.size { found } else { [] }
 }
 
 // `known` are the exports from before an edit.

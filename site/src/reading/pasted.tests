@@ -86,6 +86,13 @@ test "names follow their exports when one is added, moved or edited" {
   expect names(Pasted { text }.exports_after(known)) == expected
 }
 
+test "choices that an earlier page saved stay with their rows, though it missed a header" {
+  var pasted = named("{card()}Date,Vendor,Amount\n2026-04-01,Vet,9\n{checking()}", ["Visa", "Bank"])
+  pasted.choices[0].spending_sign = :positive
+  expect pasted.exports().map(it => (it.choices.account, it.choices.spending_sign))
+    == [("Visa", some(Sign.positive)), ("Visa", some(Sign.positive)), ("Bank", none)]
+}
+
 test "a new export takes another's sign only if they share a row" {
   known = Pasted { text: card(), spending_sign: :negative }.exports()
   files = [file(card()), file("{card_header}\n2026-04-01,Vet,9")]

@@ -35,13 +35,15 @@ data Cells { line: Size, cells: List<Text>, is_split_at_commas: Bool }
 
 pub fn read_runs(text: Str) -> List<Run> {
   lines = split_into_cells(text)
-  var columns = lines.filter_map(it => Columns.from_header(it.cells)).first()
-    else Columns.from_rows(lines.map(it => it.cells))
+  cells = lines.map(it => it.cells)
+  headers = headers_among(cells)
+  var columns = headers.filter_map(it => it).first()
+    else Columns.from_rows(cells)
     else fail Unreadable.no_columns
 
   var runs = List<Run>(), run = Run {}
-  for line in lines {
-    if Columns.from_header(line.cells) is some(next) {
+  for at, line in lines {
+    if headers[at] is some(next) {
       // A title above the first header isn't an export of its own.
       if not run.header.is_empty()
           or run.rows.any(it => is_date(it.date) and it.cents is not none) {
@@ -59,6 +61,18 @@ pub fn read_runs(text: Str) -> List<Run> {
 
   runs.push(run)
   runs
+}
+
+// Says of each line which columns it heads, if any. That can depend on its rows, so this goes
+// upward.
+fn headers_among(lines: [List<Text>]) -> List<Columns?> {
+  var headers = List<Columns?>.filled(lines.size, none), end = lines.size
+  for at in reverse 0..lines.size {
+    headers[at] = Columns.from_header(lines[at], lines[at + 1..end]) else continue
+    end = at
+  }
+
+  headers
 }
 
 // Returns the rest of the text that this run was read from.
@@ -144,6 +158,7 @@ fn Cells.is_split(self, column: Int, columns: Columns) -> Bool {
   cents = read_cents(start) else return false
   is_out_of_place = @cells.size > columns.header_size
     or columns.category == column + 1
+    or (columns.notes == column + 1 and rest.has('.'))
     or (cents != 0 and (columns.credit == column + 1 or columns.amount == column + 1))
   digits = rest.bytes.find_where(it => not it.is_digit()) else rest.size
   @is_split_at_commas
