@@ -88,10 +88,10 @@ These are **only tested**, as the table's right side is: reading pasted text, ke
 - **Prices** take in a metered bill's seasons, and a habit that costs more is extra spending, since a statement doesn't show quantities.
 - **Refunds** count in the month that they arrive, and between months they're timing. One with no matching purchase is one-time, in its own category. Those of a whole price are matched first, and then the rest, each in order of date and then the largest first. Of the purchases that have room for it, each prefers those in its own category, then the latest, and of one day's, the largest. So the order of the rows doesn't decide what's matched. The categories are those of the rows, once blanks are filled in, so **File it under** can change a match, and even leave one unmatched.
 - **A purchase that gets all its money back,** in one refund or several, is never a bill's payment. It's a habit's or one-time as any other purchase is, along with its refunds, and to the bill it's a missed payment.
-- **Headers.** A header is followed if it names two of the date, the merchant and the amount, which may be called a value or a total. The third is guessed from its rows. That's the first column that often suits, passing over those whose headings say that they're something else, such as notes, a type, a balance or a check number. Only a column that's headed as a category is one. It has these limits:
+- **Headers.** A header is followed if it names two of the date, the merchant and the amount, which may be called a value or a total. The third is guessed from its rows, and the preview says which it took. That's the first column that often suits, passing over those whose headings say that they're something else, such as notes, a type, a balance or a check number. Only a column that's headed as a category is one. It has these limits:
   - The guess can be wrong. To overrule it, change a heading to Date, Merchant or Amount. A column with no heading is never guessed.
   - Description or Name goes before Vendor, and a Memo that's filled in goes before a heading that the page doesn't know.
-  - A line that names only one of the three, or none, is left out as a row, and the rest are read as if they had no header.
+  - A line that names only one of the three, or none, is left out as a row, and the rest are read as if they had no header. The preview still says which columns it took, and notes still aren't a category.
 - **With no header,** the merchant is the first column of words, and the amount is the first column of numbers, going by most of the rows. Plain whole numbers before the merchant are passed over as references, if another number follows.
 - **Names.** Merchants are the same whatever their capitals, punctuation, reference numbers and dates, and categories whatever their capitals. A row with no category takes its merchant's earliest, or else one is guessed from the name.
 - **Money in** is an amount that's marked CR, is in a column for credits, or has a debit-or-credit column or a type beside it that says so (Credit, Deposit, Refund or Return). Of the other amounts, the commoner sign is spending, unless you choose one.

@@ -3,6 +3,9 @@ import unicode
 import ./amounts { read_cents }
 import ./dates { read_date }
 
+// A column that was taken for something that its heading doesn't plainly say.
+pub data Guess { role: Text, heading: Text }
+
 // `credit` is a separate column for money in. `direction` is one that says only debit or credit,
 // however briefly, and `activity` is one that says what happened, such as a sale or a deposit.
 pub data Columns {
@@ -15,6 +18,7 @@ pub data Columns {
   activity: Int? = none,
   notes: Int? = none,
   header_size: Int = 0,
+  guesses: List<Guess> = [],
 } where date != merchant and date != amount and merchant != amount
 
 // A column's heading has one of its role's names in it. The earlier that name, the better. A `memo`
@@ -97,7 +101,16 @@ pub fn Columns.from_header(cells: [Text], rows: [List<Text>]) -> Columns? {
     activity: Role.activity.find(headings),
     notes: Role.notes.find(headings),
     header_size: cells.size,
+    guesses: guesses_under(cells, [
+      (:date, if sure_date is none { date } else { none }),
+      (:merchant, if sure_merchant is none { merchant } else { none }),
+      (:amount, if sure_amount is none { amount } else { none }),
+    ]),
   }
+}
+
+fn guesses_under(headings: [Text], columns: [(Role, Int?)]) -> List<Guess> {
+  columns.filter_map(((role, at)) => Guess { role: role.name, heading: try headings.get(try at) })
 }
 
 // Of the columns whose cells often suit the role, takes the first that isn't about something else.
@@ -139,6 +152,24 @@ pub fn Columns.from_rows(rows: [List<Text>], start: Size = 0) -> Columns? {
   columns = agreeing.first_where(it => it.category is not none) else agreeing[0]
   if not columns.takes_references_for_amounts(rows) { return columns }
   Columns.from_rows(rows, start: columns.amount + 1) else columns
+}
+
+// Columns that were worked out from the rows may have headings above them all the same.
+pub fn Columns.under_any_headings(take self, rows: [List<Text>]) -> Columns {
+  first = rows.find_where(it => is_date(it.get(@date) else "")) else return self
+  headings = rows[..first].last() else return self
+  if not [@date, @merchant, @amount].all(at => is_words(headings.get(at) else "")) { return self }
+  if @category is some(at) and Role.notes.find([(headings.get(at) else "").lower_ascii()]) == 0 {
+    @category = none
+  }
+
+  @guesses = guesses_under(headings, [
+    (:date, @date),
+    (:merchant, @merchant),
+    (:amount, @amount),
+    (:category, @category),
+  ])
+  self
 }
 
 fn Columns.from_row(cells: [Text], start: Size) -> Columns? {

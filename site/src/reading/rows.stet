@@ -2,7 +2,7 @@
 import csv
 import unicode
 import ./amounts { read_cents }
-import ./columns { Columns, is_date }
+import ./columns { Columns, Guess, is_date }
 
 pub type Unreadable = no_columns | broken_quote(line: Int)
 
@@ -29,6 +29,7 @@ pub data Run {
   start: Size = 1,
   end: Size? = none,
   rows: List<Row> = [],
+  guesses: List<Guess> = [],
 }
 
 data Cells { line: Size, cells: List<Text>, is_split_at_commas: Bool }
@@ -38,10 +39,10 @@ pub fn read_runs(text: Str) -> List<Run> {
   cells = lines.map(it => it.cells)
   headers = headers_among(cells)
   var columns = headers.filter_map(it => it).first()
-    else Columns.from_rows(cells)
+    else Columns.from_rows(cells)?.under_any_headings(cells)
     else fail Unreadable.no_columns
 
-  var runs = List<Run>(), run = Run {}
+  var runs = List<Run>(), run = Run { guesses: columns.guesses }
   for at, line in lines {
     if headers[at] is some(next) {
       // A title above the first header isn't an export of its own.
@@ -51,7 +52,7 @@ pub fn read_runs(text: Str) -> List<Run> {
         runs.push(replace(edit run, Run { start: line.line }))
       }
 
-      (columns, run.header) = (next, line.cells.join(","))
+      (columns, run.header, run.guesses) = (next, line.cells.join(","), next.guesses)
     } else {
       run.rows.push(line.row(columns, run.header))
     }

@@ -11,6 +11,7 @@
 
 .about { display: grid; overflow-wrap: anywhere; }
 .about small { color: var(--muted-foreground); }
+.guess { font-size: 0.875rem; }
 
 .fields {
   grid-column: 1 / -1;

@@ -19,6 +19,10 @@ pub view ExportList(
         <div class="about">
           <b>{title}</b>
           <small>{summary(found.tallies[at], found.currency)}</small>
+          if not export.run.guesses.is_empty() {
+            taken = export.run.guesses.map(it => "“{it.heading}” for the {it.role}").join(", ")
+            <span class="warning guess">"The page had to guess, and took {taken}."</span>
+          }
         </div>
         <button
           type="button"

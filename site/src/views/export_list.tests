@@ -117,3 +117,20 @@ test "a file keeps the name that it started with when rows are pasted before it"
   tab.type("Rows", samples.checking())
   expect export_names(tab) == ["Account 2", "Account 1"]
 }
+
+test "the preview says which columns it had to guess under a header" {
+  (header, taken): (Text, List<Text>) = each(
+    ("Date,Vendor,Amount,Notes", []),
+    ("Date,Who,Amount,Notes", ["“Who” for the merchant"]),
+    ("Day,Payee,Local amount,Notes", ["“Day” for the date, “Local amount” for the amount"]),
+    ("When,Who,Sum,Notes", ["“When” for the date, “Who” for the merchant, “Sum” for the amount"]),
+  )
+  rows = [
+    "01-01,Landlord,1000.00,January", "02-01,Landlord,1000.00,February",
+    "03-01,Landlord,1000.00,March",
+  ]
+  tab = preview("{header}\n2026-{rows.join("\n2026-")}")
+  expect tab.texts(css(".guess")) == taken.map(it => "The page had to guess, and took {it}.")
+  confirm(tab)
+  expect ordinary(tab) == "$1,000.00"
+}
