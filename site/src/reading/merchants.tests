@@ -1,4 +1,6 @@
-import ../rules/helpers { day }
+import ../rules/helpers as fixtures { day }
+import ./helpers { books_in, card_header }
+import ./pasted { Pasted }
 
 test "a bank's prefixes and reference numbers are dropped" {
   description = each(
@@ -35,4 +37,17 @@ test "no day of the year changes a name, wherever it stands" {
       expect merchant_name(description) == name
     }
   }
+}
+
+// Each stream's kind and its part of an ordinary month, if these are paid in January to March.
+fn streams_of(descriptions: [Text]) -> List<Text> {
+  rows = List.filled_by(3, at => "2026-0{at + 1}-05,{descriptions[at]},15.00")
+  books_in(Pasted { text: "{card_header}\n{rows.join("\n")}" }).streams
+    .map(it => "{it.source.kind().name} {it.ordinary()}")
+}
+
+test "a date in words doesn't hide a bill, but a month with no day is part of a name" {
+  year = each(" 2026", "")
+  expect streams_of(["JAN", "FEB", "MAR"].map(it => "NETFLIX ON 05 {it}{year}")) == ["monthly 1500"]
+  expect streams_of(["April Cafe", "May Cafe", "June Cafe"]) == List.filled(3, Text("one_time 0"))
 }
