@@ -51,3 +51,40 @@ test "a date in words doesn't hide a bill, but a month with no day is part of a 
   expect streams_of(["JAN", "FEB", "MAR"].map(it => "NETFLIX ON 05 {it}{year}")) == ["monthly 1500"]
   expect streams_of(["April Cafe", "May Cafe", "June Cafe"]) == List.filled(3, Text("one_time 0"))
 }
+
+// D is the day, M the month and Y the year.
+const date_shapes: List<Text> = [
+  "D M", "M D", "D M 20Y", "D M Y", "M D Y", "M D, 20Y", "M. D,20Y", "Dth M", "Dth of M 20Y",
+  "M Dth", "DM", "DMY", "MD", "D-M", "D-M-20Y", "(D M)", "20Y M D", "D M - D M",
+]
+
+test "no date in words changes a name, however it's written and wherever it stands" {
+  (name, shape) = (each("Netflix", "7-Eleven", "PayPal", "Pier 39 Parking"), each(date_shapes))
+  for month in month_names {
+    for word in [month, month.first_bytes(3).upper_ascii(), month.first_bytes(3), "Sept"] {
+      for on in ["5", "05", "31"] {
+        stamp = shape.replace("Y", "26").replace("D", on).replace("M", word)
+        for place in ["# {name}", "Debit # {name}", "{name} #", "{name} on # London"] {
+          expect merchant_name(place.replace("#", stamp))
+            == merchant_name(unicode.trim(place.replace("#", "")))
+        }
+      }
+    }
+  }
+}
+
+test "a month's name with no day beside it stays" {
+  (description, name) = each(
+    ("Rent Jan", "Rent Jan"),
+    ("Rent Jan 2026", "Rent Jan"),
+    ("Casa del Mar #12", "Casa del Mar"),
+    ("Casa del Mar 45", "Casa del Mar"),
+    ("Casa del Mar 01/05", "Casa del Mar"),
+    ("01/05 April Cafe", "April Cafe"),
+    ("05 Jan April Cafe", "April Cafe"),
+    ("Marc 12", "Marc"),
+    ("76 Jan 5", "76"),
+    ("5 Jan", "5 Jan"),
+  )
+  expect merchant_name(description) == name
+}
