@@ -93,7 +93,10 @@ These are **only tested**, as the table's right side is: reading pasted text, ke
   - Description or Name goes before Vendor, and a Memo that's filled in goes before a heading that the page doesn't know.
   - A line that names only one of the three, or none, is left out as a row, and the rest are read as if they had no header. The preview still says which columns it took, and notes still aren't a category.
 - **With no header,** the merchant is the first column of words, and the amount is the first column of numbers, going by most of the rows. Plain whole numbers before the merchant are passed over as references, if another number follows.
-- **Names.** Merchants are the same whatever their capitals, punctuation, reference numbers and dates, and categories whatever their capitals. A row with no category takes its merchant's earliest, or else one is guessed from the name.
+- **Names.** Merchants are the same whatever their capitals, punctuation, reference numbers and dates, and categories whatever their capitals. A row with no category takes its merchant's earliest, or else one is guessed from the name. A day beside a month's name is a date, with a year or without. A month with no day tells merchants apart, as in "April Cafe" and "Rent Jan", unless it's written in full after the first word, as in "Rent March". It has these limits:
+  - Months are in English, in full or in three letters, or Sept. A date that runs into another word, as in "NETFLIX-05 JAN", isn't seen.
+  - A number from 1 to 31 beside such a word is taken for a day, so "Casa del Mar 12" is "Casa del". A name loses a number or a month that comes straight after a date, as "05 JAN 24 Hour Fitness" does.
+  - What you chose for a merchant while its name still had a month in it, as "Netflix On Jan" did, has to be chosen again.
 - **Money in** is an amount that's marked CR, is in a column for credits, or has a debit-or-credit column or a type beside it that says so (Credit, Deposit, Refund or Return). Of the other amounts, the commoner sign is spending, unless you choose one.
 - **Dated long after the rest** are the latest transactions, three at most, if at least ten come before them, and the silence between is over 40 days and over three times any earlier one. Rows that are left out anyway, such as pay, repeats, transfers and merchants that aren't spending, play no part in that. A statement can't tell a mistyped date from a true one, so a real payment after such a silence is left out too, even a bill's. A fourth late row is kept with the others, and a year that's mistyped backward is kept, and makes an earlier silence.
 - **Rows left out** are counted before you confirm, and the first 50 are explained. The page lists them all. Apart from repeats, transfers and merchants that aren't spending, they're those that can't be read, those dated over ten years from the middle one or long after the rest, those whose category is a transfer, a card payment or pay, and money in from someone who was never paid, unless it's called a refund. Those categories are Transfer (also Bank, Internal, In or Out), Card payment, Credit card payment, Salary and Paycheck, and for money in, Pay, Payroll and Wages. Money in whose category has the word "income" is kept only if it's matched to a purchase as its refund, whole or partial, and is otherwise listed as income. So is money in whose row has no category, unless its description or its type calls it a refund. Pay that happens to fit a recent purchase from the same shop is therefore taken for its refund. Money out with no such category and no partner counts as spending, and one export's identical rows are all kept. A statement has one currency: $, € or £.

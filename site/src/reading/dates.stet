@@ -1,6 +1,7 @@
 // Reads dates as banks write them, such as 2026-03-05, 3/5/26, 5 Mar 2026 and March 5, 2026.
 import json { Json }
 import time
+import unicode
 
 pub type DateOrder = month_first | day_first
 pub DateOrder is Json
@@ -45,4 +46,56 @@ fn year_number(text: Str) -> Int? {
 fn month_number(text: Str) -> Int? {
   if text.size < 3 { return text.parse_digits(10) }
   month_names.find_where(it => it.lower_ascii().starts_with(text)).map(at => at + 1)
+}
+
+// What a word of a description could be in a date. 05JAN26 is a `whole` date by itself.
+type Part = day | month | year | of | whole | other
+
+// Takes out each month that has a day beside it, with that day and any year.
+pub fn without_dates(words: [Str]) -> List<Str> {
+  parts = words.map(part_of)
+  var is_date = parts.map(it => it == :whole)
+  for at, part in parts {
+    if part != :month { continue }
+    before = match parts[..at] {
+      [.., :day, :of] => 2
+      [.., :day] => 1
+      [.., :year] if words[at - 1].size == 4 and parts.get(at + 1) == :day => 1
+      else => 0
+    }
+
+    after = match parts[at + 1..] {
+      [:day, :day | :year, ..] if before == 0 => 2
+      [:day, ..] => 1
+      [:year, ..] if before > 0 => 1
+      else => 0
+    }
+
+    if before + after > 0 { is_date[at - before..at + after + 1].fill(true) }
+  }
+
+  List.filled_by(words.size, at => at).filter(at => not is_date[at]).map(at => words[at])
+}
+
+fn part_of(word: Str) -> Part {
+  lower = word.lower_ascii()
+  numbers = unicode.split_where(lower, it => not it.is_digit()).filter(it => not it.is_empty())
+  names = unicode
+    .split_where(lower, it => not unicode.is_letter(it))
+    .filter(it => not it.is_empty() and (numbers.is_empty() or it is not "st" | "nd" | "rd" | "th"))
+  has_day = numbers.any(it => it.size <= 2 and 1 <= (it.parse_digits(10) else 0) <= 31)
+  match names {
+    [name] if is_month(name) and has_day => :whole
+    [name] if is_month(name) and numbers.is_empty() => :month
+    ["of"] if numbers.is_empty() => :of
+    [] if word.has('#') => :other
+    [] if has_day and (numbers.size == 1 or word.has(',')) => :day
+    [] if numbers is [number] and year_number(number) is not none => :year
+    else => :other
+  }
+}
+
+fn is_month(name: Str) -> Bool {
+  name == "sept"
+    or month_names.any(it => [it[..], it[..3]].any(form => form.equals_no_case_ascii(name)))
 }

@@ -1,7 +1,7 @@
 // Turns a bank's description, such as "SQ *BLUE DOOR COFFEE #0412", into a name that's the same
 // every time. Otherwise each payment of a bill would seem to go to a new merchant.
 import unicode
-import ./dates { month_names }
+import ./dates { month_names, without_dates }
 
 const bank_words: List<Text> = [
   "sq", "tst", "pp", "paypal", "pos", "ach", "debit", "checkcard", "card", "purchase", "recurring",
@@ -12,8 +12,18 @@ const refund_words: List<Text> = ["refund", "return", "reversal"]
 
 pub fn merchant_name(description: Str) -> Text {
   spaced = description.replace("*", " ")
-  words = unicode.words(spaced).filter(word => not refund_words.has(letters_of(word)))
-  start = words.find_where(starts_a_name) else return unicode.trim(description)
+  dated = unicode.words(spaced)
+  undated = without_dates(dated)
+  words = undated.filter(word => not refund_words.has(letters_of(word)))
+  start = words.find_where(starts_a_name) else {
+    rest = undated.filter(it => not letters_of(it).is_empty())
+    return if undated.size == dated.size or rest.is_empty() {
+      unicode.trim(description)
+    } else {
+      rest.join(" ")
+    }
+  }
+
   var name: Text = words[start]
   for word in words[start + 1..] {
     if not changes_each_time(word) { name.add(" {word}") }

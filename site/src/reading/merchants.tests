@@ -66,7 +66,7 @@ test "no date in words changes a name, however it's written and wherever it stan
         stamp = shape.replace("Y", "26").replace("D", on).replace("M", word)
         for place in ["# {name}", "Debit # {name}", "{name} #", "{name} on # London"] {
           expect merchant_name(place.replace("#", stamp))
-            == merchant_name(unicode.trim(place.replace("#", "")))
+            == merchant_name(place.replace("# ", "").replace(" #", ""))
         }
       }
     }
