@@ -1,4 +1,4 @@
-import ./helpers { purchases_every }
+import ./helpers { books_of, paid, paid_every, purchases_every, two_years_of_rent }
 
 test "visits in four different weeks are a habit" {
   expect habitual(purchases_every(9, [20_00, 35_00, 12_00, 28_00])).size == 4
@@ -32,4 +32,21 @@ test "a purchase is unusually large if it's over three times the usual, and over
   (usual, limit) = each((40_00, 120_00), (5_00, 55_00))
   expect habitual(purchases_every(9, [usual, usual, limit, usual, usual])).size == 5
   expect habitual(purchases_every(9, [usual, usual, limit + 1, usual, usual])).size == 4
+}
+
+test "up to three visits that are over 90 days before a habit are one-time" {
+  (dates, one_time, ordinary): (List<Text>, Int, Int) = each(
+    ([], 0, 1_516_67),
+    (["2025-03-01"], 1, 1_516_67),
+    (["2025-03-01", "2025-07-01", "2025-11-01"], 3, 1_516_67),
+    (["2026-04-04"], 1, 1_516_67),
+    (["2026-04-05"], 0, 1_353_33),
+    (["2025-01-20", "2025-03-01", "2025-05-12", "2025-06-01"], 30, 1_000_00),
+  )
+  weekly = paid_every(7, "2026-07-04", "Costco", List.filled_by(26, at => 100_00 + at % 3 * 20_00))
+  books = books_of(two_years_of_rent() + weekly + dates.map(it => paid(it, "Costco", 80_00)))
+  expect books.ordinary().total() == ordinary
+  expect books.entries()
+      .count(it => it.source.merchant == "Costco" and it.source.kind() == :one_time)
+    == one_time
 }

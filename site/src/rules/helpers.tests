@@ -77,6 +77,10 @@ pub fn year_of_rent() -> List<Transaction> {
     + [paid("2026-12-30", "Deli", 5_00, category: "Food")]
 }
 
+pub fn two_years_of_rent() -> List<Transaction> {
+  paid_monthly("2025-01-01", "Landlord", List.filled(12, 1_000_00)) + year_of_rent()
+}
+
 // The rent for three months, and $750 of groceries.
 pub fn quarter_of_groceries() -> List<Transaction> {
   visits = [
