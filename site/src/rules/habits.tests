@@ -1,4 +1,5 @@
-import ./helpers { books_of, paid, paid_every, purchases_every, two_years_of_rent }
+import random
+import ./helpers { books_of, day, paid, paid_every, purchases_every, shifted, two_years_of_rent }
 
 test "visits in four different weeks are a habit" {
   expect habitual(purchases_every(9, [20_00, 35_00, 12_00, 28_00])).size == 4
@@ -49,4 +50,37 @@ test "up to three visits that are over 90 days before a habit are one-time" {
   expect books.entries()
       .count(it => it.source.merchant == "Costco" and it.source.kind() == :one_time)
     == one_time
+}
+
+test "a few purchases long before a habit change nothing about the ordinary month" (seed: u32) {
+  var dice = random.new(seed)
+  start = shifted(day("2026-01-01"), dice.below(240))
+  var habit = paid_every(
+    dice.between(3, 12),
+    "{start}",
+    "Shop",
+    List.filled_by(dice.between(10, 30), at => dice.between(20, 200) * 100 + at),
+  )
+  for edit visit in habit[1..] { visit.date = shifted(visit.date, dice.below(3)) }
+
+  // A category's habit would take in any of them that were left over.
+  diners = List.filled_by(
+    [0, 200][dice.below(2)],
+    week => paid("{shifted(day("2023-03-01"), 7 * week)}", "Diner {week}", 30_00),
+  )
+  others =
+    two_years_of_rent() + [paid("2023-03-01", "Vet", 9_00, category: "Pets")] + diners + habit
+  early = List.filled_by(dice.between(1, 3), _ => {
+    days = [91, dice.between(91, 200), dice.between(91, 1000)][dice.below(3)]
+    paid("{shifted(start, -days)}", "Shop", dice.between(1, 900) * 100 + 50)
+  })
+
+  // Bills are found first, and three purchases can be one.
+  books = books_of(others + early)
+  if books.streams.any(it => it.source.merchant == "Shop" and it.source.pattern is :bill(_, _)) {
+    return
+  }
+
+  expect books.ordinary() == books_of(others).ordinary()
+  expect books.entries().all(it => it.position < others.size or it.source.kind() == :one_time)
 }
