@@ -81,6 +81,10 @@ These are **only tested**, as the table's right side is: reading pasted text, ke
   - Of two purchases on one beat, the bill takes one that repeats the payment before, or else the one nearer its day. It passes over a far one that's over three times that payment, or under a third.
   - A bill at a set price takes no far purchase, unless it has seasons. That's when its price goes both up and down and is away for three months, or when it has three different prices well above the usual one, as gas does that rests at a flat charge all summer.
 - **Habits.** A habit is a merchant that's visited in at least four weeks, and in half of the months from its first visit to its last. It has stopped after more than 90 days away. A category's leftover purchases are a habit too if there are at least twelve, and they turn up in half of all weeks. An unusually large purchase stays one-time: it's over three times the upper quartile of the purchases, and over $50 above it.
+- **Early visits.** If a merchant's first purchases, three at most, come over 90 days before the rest, and the rest are a habit by themselves, those first ones are one-time. They change neither the habit nor its average. It has these limits:
+  - With a fourth early visit, or a gap of 90 days or less, the habit can still be erased, or averaged over months that didn't have it. Set those visits to one-time.
+  - It goes by the merchant's purchases in one category, once its bills have been found. So an early visit can still be a bill's payment.
+  - It doesn't apply to a category's habit, which one old row can erase, or to a merchant that you count as a habit.
 - **The ordinary month** has each running bill at its usual price, spread over the year, and each habit's average for the last twelve months. The usual price is the median of the bill's last year, or the mean if it varies, even if only in winter. One that comes every three or six months varies if its price has gone both up and down within a year, and a yearly one counts at the lower of its last two prices. A bill that has cost the same in each of its last twelve months, or in the twelve before its latest, counts at that amount. A bill that breaks for part of each year counts only the payments that it really has. A break of just one payment has to be seen in two years running. Using the usual price is what lets a rise show as "higher prices", so the cost at the latest prices is shown beside it. One-time purchases are left out, and their average is shown too.
 - **The months shown** run from the first transaction to the last. A month at either end counts as whole if no more than four of its days are missing there.
 - **A yearly break.** A bill that took its yearly break at this time last year is next due a year after the day that it came back, and stops once it's over 40 days overdue from then. "At this time" means that its last payment is no more than 16 days short of a year after the last one before that break, and the break has to be one that the ordinary month counts. A statement can't tell a break from an end, so a child's last term of preschool counts until the autumn, and a first break, or one that starts a month early, counts as a stop.

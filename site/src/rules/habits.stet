@@ -5,6 +5,8 @@ const least_weeks = 4
 const least_scattered_purchases = 12
 const splurge_factor = 3
 const least_splurge_excess = 50_00
+const most_early_visits = 3
+const longest_absence = 90
 
 // Returns those of one merchant's purchases that are part of a habit. They're in order of date.
 pub fn habitual(purchases: [Purchase]) -> List<Purchase> {
@@ -13,6 +15,22 @@ pub fn habitual(purchases: [Purchase]) -> List<Purchase> {
   limit = max(upper_quartile * splurge_factor, upper_quartile + least_splurge_excess)
   visits = purchases.filter(it => it.cents <= limit)
   if keeps_coming_back(visits) { visits } else { [] }
+}
+
+// How many of a merchant's first purchases came long before the rest became a habit.
+pub fn count_early_visits(purchases: [Purchase]) -> Size {
+  claim result <= 3
+  claim result == 0
+    or (result < purchases.size and purchases[result - 1].days_until(purchases[result]) > 90)
+
+  for count in reverse 1..min(most_early_visits + 1, purchases.size) {
+    if purchases[count - 1].days_until(purchases[count]) > longest_absence
+        and not habitual(purchases[count..]).is_empty() {
+      return count
+    }
+  }
+
+  0
 }
 
 // A different restaurant each week is a habit too. `purchases` are what's left of one category, and

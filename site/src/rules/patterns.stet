@@ -1,7 +1,7 @@
 import time
 import ./corrections { Corrections }
 import ./endings { Endings, period_for }
-import ./habits { habitual, habitual_across_merchants }
+import ./habits { count_early_visits, habitual, habitual_across_merchants }
 import ./kinds { Pattern }
 import ./period { Period }
 import ./refiling { FiledBill, bills_across, payments_of }
@@ -98,7 +98,9 @@ fn rarer_than_monthly(bills: [FiledBill]) -> List<FiledBill> {
 
 fn Search.find_merchants_habits(edit self) {
   for _, purchases in @rest_by(it => (it.merchant, it.category)) {
-    @mark(habitual(purchases), :habit)
+    early = count_early_visits(purchases)
+    @mark(purchases[..early], :one_time)
+    @mark(habitual(purchases[early..]), :habit)
   }
 }
 
