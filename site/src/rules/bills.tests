@@ -1,8 +1,11 @@
 import random
+import ./books { Books }
 import ./helpers {
-  books_of, day, paid, paid_every, paid_monthly, purchases_every, purchases_on, shifted,
+  books_of, day, due_date, paid, paid_every, paid_monthly, purchases_every, purchases_on, shifted,
+  two_years_of_rent,
 }
 import ./kinds { Cadence }
+import ./transaction { Transaction }
 
 fn bills_on(rows: [(Str, Int)]) -> List<(Cadence, List<Int>)> {
   find_bills(purchases_on(rows)).map(bill => (bill.cadence, bill.payments.map(it => it.cents)))
@@ -142,4 +145,40 @@ test "two of a few trips to a shop aren't a yearly bill for being a year apart" 
   expect bills_on([
     ("2025-03-10", 50_00), ("2026-03-12", 54_00), ("2025-07-01", 31_00), ("2026-10-20", 80_00),
   ]).is_empty()
+}
+
+fn in_both_years(merchant: Str, rows: [(Str, Int)]) -> List<Transaction> {
+  [2025, 2026].flat_map(year => rows.map(((on, cents)) => paid("{year}-{on}", merchant, cents)))
+}
+
+// Each stream's rhythm or kind, its number of transactions, and what it adds to an ordinary month.
+fn streams_in(books: Books) -> List<Text> {
+  books.streams
+    .filter(it => it.source.merchant is not "Landlord" | "Deli")
+    .map(it => {
+      name = if it.source.pattern is :bill(cadence, _) {
+        cadence.name
+      } else {
+        it.source.kind().name
+      }
+
+      "{name} {it.entries.size}: {it.ordinary()}"
+    })
+    .sorted()
+}
+
+test "a car policy and a home policy are two bills, though they fall three months apart" {
+  policies =
+    in_both_years("State Farm", [("02-10", 600_00), ("05-20", 1_200_00), ("08-10", 600_00)])
+  books = books_of(two_years_of_rent() + policies)
+  expect streams_in(books) == ["half_yearly 4: 10000", "yearly 2: 10000"]
+  expect books.ordinary().total() == 1_200_00 and books.to_set_aside() == 200_00
+}
+
+test "a quarterly bill that's dearer each summer is one bill" {
+  water = in_both_years("City Water", [
+    ("02-10", 90_00), ("05-10", 90_00), ("08-10", 150_00), ("11-10", 90_00),
+  ])
+  books = books_of(two_years_of_rent() + water)
+  expect streams_in(books) == ["quarterly 8: 3500"] and books.ordinary().total() == 1_035_00
 }
