@@ -182,3 +182,43 @@ test "a quarterly bill that's dearer each summer is one bill" {
   books = books_of(two_years_of_rent() + water)
   expect streams_in(books) == ["quarterly 8: 3500"] and books.ordinary().total() == 1_035_00
 }
+
+test "rarer bills that repeat their own prices are found as each would be alone" (seed: u32) {
+  var dice = random.new(seed)
+  rhythms: List<Int> = each([2, 1], [2, 2], [1, 1], [1, 1, 1], [4, 1], [4, 2], [4, 4], [4, 4, 4])
+  (start, years) = (shifted(day("2020-01-01"), dice.below(365)), dice.between(2, 4))
+  var prices: List<Int> = [600_00, 650_00, 1_200_00, 300_00, 90_00]
+  var months: List<Int> = [0, 3, 6, 9]
+  if dice.chance(0.5) { months = List.filled_by(12, it => it) }
+  dice.shuffle(edit prices)
+  dice.shuffle(edit months)
+
+  var policies = List<Transaction>(), renamed = List<Transaction>()
+  for number, times_a_year in rhythms {
+    first = shifted(due_date(start, 12, months[number] % (12 / times_a_year)), dice.below(12))
+    for at in 0..years * times_a_year {
+      date = "{shifted(due_date(first, times_a_year, at), dice.below(4))}"
+      policies.push(paid(date, "Insurer", prices[number]))
+      renamed.push(paid(date, "Insurer {number}", prices[number]))
+    }
+  }
+
+  expect streams_in(books_of(policies)) == streams_in(books_of(renamed))
+}
+
+test "a quarterly bill stays one bill, unless its price just alternates" (seed: u32) {
+  var dice = random.new(seed)
+  (start, count) = (shifted(day("2020-01-01"), dice.below(365)), dice.between(5, 13))
+
+  // Its prices come back with the seasons, or by chance.
+  drawn = List.filled_by(
+    [4, count][dice.below(2)],
+    _ => [90_00, 90_00, 150_00, 110_00, 210_00][dice.below(5)],
+  )
+  prices = List.filled_by(count, at => drawn[at % drawn.size])
+  steps = List.filled_by(count - 2, at => (prices[at], prices[at + 2]))
+  if steps.all(((a, b)) => are_similar(a, b)) { return }
+
+  water = List.filled_by(count, at => paid("{due_date(start, 4, at)}", "Water", prices[at]))
+  expect books_of(water).streams.map(it => it.source.pattern) == [:bill(:quarterly, 0)]
+}
