@@ -1,7 +1,7 @@
 // Finds all of one merchant's bills, which may be mixed with each other and with its shopping.
 import ./changes { spells_among }
 import ./kinds { Cadence }
-import ./rhythm { Bill, are_similar, bill_among, is_on_beat, prices_agree_if_few }
+import ./rhythm { Bill, are_similar, bill_among, is_on_beat, neighbors, prices_agree_if_few }
 import ./transaction { Purchase, without }
 
 const least_repeats_in_a_crowd = 3
@@ -27,10 +27,19 @@ fn next_bills(purchases: [Purchase]) -> List<Bill> {
   whole = spells_among(purchases)
   threads = price_threads(purchases)
   payments = whole.flat_map(it => it.payments)
-  if not whole.is_empty() and not threads.any(it => take_part_of(payments, it)) { return whole }
+  if not whole.is_empty() {
+    apart = rare_bills_by_price(threads, purchases)
+    if pass_for(apart, whole) { return apart }
+    if not threads.any(it => take_part_of(payments, it)) { return whole }
+  }
 
+  // Each half of a six-monthly bill looks like a renewal.
   renewals = yearly_renewals(purchases)
-  if not renewals.is_empty() { return renewals }
+  if not renewals.is_empty() {
+    apart = rare_bills_by_price(threads, purchases)
+    return if account_for(apart, renewals) { apart } else { renewals }
+  }
+
   for thread in threads {
     if could_be_chance(thread, purchases.size, threads.size - 1) { continue }
     var spells = spells_among(thread)
@@ -38,6 +47,42 @@ fn next_bills(purchases: [Purchase]) -> List<Bill> {
   }
 
   whole
+}
+
+// The bills that are rarer than monthly, repeat their own prices and are never paid early.
+fn rare_bills_by_price(threads: [List<Purchase>], purchases: [Purchase]) -> List<Bill> {
+  claim every bill in result { prices_agree_if_few(bill.payments) }
+
+  var bills = List<Bill>()
+  for thread in threads {
+    bill = bill_among(thread) else continue
+    least_gap = bill.cadence.period_days() - bill.cadence.slack_days
+    if bill.cadence.kind != :yearly
+        or neighbors(thread).any(((a, b)) => a.days_until(b) < least_gap) {
+      continue
+    }
+
+    bills.push(with_loose_ends(bill, without(purchases, bills.flat_map(it => it.payments))))
+  }
+
+  bills
+}
+
+// Whether these bills, between them, only seem to be the one that has the `spells`.
+fn pass_for(bills: [Bill], spells: [Bill]) -> Bool {
+  beats = spells.map(it => it.cadence.times_a_year).max() else return false
+
+  // A bill whose prices come back with the seasons would fall into a yearly one for each.
+  fills_every_beat = bills.size > 2
+    and neighbors(spells.flat_map(it => it.payments))
+      .all(((a, b)) => a.days_until(b) * 2 < 365 / beats * 3)
+  bills.count(it => it.cadence == :yearly) <= (if fills_every_beat { 0 } else { most_renewals })
+    and bills.all(it => it.cadence.times_a_year < beats)
+    and account_for(bills, spells)
+}
+
+fn account_for(bills: [Bill], others: [Bill]) -> Bool {
+  without(others.flat_map(it => it.payments), bills.flat_map(it => it.payments)).is_empty()
 }
 
 // A yearly bill may never repeat its price, so it's followed by its date. Any two purchases can be

@@ -222,3 +222,42 @@ test "a quarterly bill stays one bill, unless its price just alternates" (seed: 
   water = List.filled_by(count, at => paid("{due_date(start, 4, at)}", "Water", prices[at]))
   expect books_of(water).streams.map(it => it.source.pattern) == [:bill(:quarterly, 0)]
 }
+
+test "two policies stay apart through a rise, beside a fee, or beside a monthly bill" {
+  var policies =
+    in_both_years("Insurer", [("02-10", 600_00), ("05-20", 1_200_00), ("08-10", 600_00)])
+  if each(true, false) { policies[5].cents = 630_00 }
+  (others, found): (List<Transaction>, List<Text>) = each(
+    ([], []),
+
+    // On the empty beat, it can't be told from a quarterly bill's cheap season until it's set.
+    (
+      [Transaction { ..paid("2025-11-15", "Insurer", 25_00), choice: :one_time }],
+      ["one_time 1: 0"],
+    ),
+    ([paid("2025-10-01", "Insurer", 25_00)], ["one_time 1: 0"]),
+    ([paid("2026-03-01", "Insurer", 200_00)], ["one_time 1: 0"]),
+    (paid_monthly("2025-01-05", "Insurer", List.filled(24, 20_00)), ["monthly 24: 2000"]),
+  )
+  expect streams_in(books_of(two_years_of_rent() + policies + others))
+    == (found + ["half_yearly 4: 10000", "yearly 2: 10000"]).sorted()
+}
+
+test "a monthly bill whose prices come back each year is one bill, even with a break" {
+  months = each(5, 8, 12)
+  prices = List.filled_by(months, at => 100_00 + at * 9_00)
+  gas = ["2025-01-12", "2026-01-12"].flat_map(it => paid_monthly(it, "Gas", prices))
+  expect books_of(gas).streams.map(it => it.source.pattern) == [:bill(:monthly, 0)]
+}
+
+test "three policies that fill every quarter are one bill, until one of them ends" {
+  policies = [("02-10", 2, 600_00), ("05-12", 1, 1_200_00), ("11-12", 1, 300_00)].flat_map(
+    ((on, times, cents)) => List.filled_by(
+      3 * times,
+      at => paid("{due_date(day("2024-{on}"), times, at)}", "Insurer", cents),
+    )
+  )
+  expect streams_in(books_of(policies)) == ["quarterly 12: 22500"]
+  ended = policies.filter(it => it.date != day("2026-05-12"))
+  expect streams_in(books_of(ended)) == ["half_yearly 6: 10000", "yearly 2: 0", "yearly 3: 2500"]
+}

@@ -174,7 +174,14 @@ test "a rarer bill that has the same seasons each year counts at a twelfth of it
 
   amounts = List.filled_by(dice.between(5, 12), at => year[at % times])
   books = books_of(paid_every(365 / times, "2021-01-10", "Oil", amounts))
-  expect (books.ordinary().total() * 12 - year.sum()).abs() <= 8
+
+  // Two prices that alternate are two yearly bills, and each is rounded by itself.
+  if times == 2 {
+    expect books.ordinary().total() == year.sum(it => (it + 6) / 12)
+  } else {
+    expect (books.ordinary().total() * 12 - year.sum()).abs() <= 8
+  }
+
   expect books.at_latest_prices() == books.ordinary().total()
 }
 
