@@ -159,6 +159,13 @@ test "one payment doesn't replace its merchant's other bill" {
     == ["weekly x10: 13000", "yearly x1: 2000"]
 }
 
+test "a new monthly policy doesn't stop a purchase that's set to a yearly bill" {
+  rows = insured_year() + paid_monthly("2026-04-10", "State Farm", List.filled(9, 90_00))
+  books = books_of(set_to(rows, :yearly, [1_200_00]))
+  expect bills_of(books, "State Farm") == ["monthly x9: 9000", "yearly x1: 10000"]
+  expect books.ordinary().total() == 1_190_00
+}
+
 test "a refund goes with its yearly bill, but one of the whole price leaves no bill" {
   (refund, kind) = each((200_00, Kind.yearly), (1_200_00, Kind.one_time))
   rows = set_to(insured_year(), :yearly, [1_200_00]) + [paid("2026-04-02", "State Farm", -refund)]
