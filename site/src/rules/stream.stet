@@ -76,7 +76,7 @@ pub fn Stream.among(take self, others: [Stream]) -> Stream {
 }
 
 // Only a bill can be replaced, by one from its merchant that has another rhythm and began after its
-// last payment. A purchase that's been set to a yearly bill replaces nothing.
+// last payment. A purchase that's a yearly bill by itself replaces nothing, and is never replaced.
 pub spec fn Stream.could_replace(self, earlier: Stream) -> Bool {
   (:bill(cadence, _), :bill(old_cadence, _)) =
     (@source.pattern, earlier.source.pattern) else return false
@@ -84,6 +84,7 @@ pub spec fn Stream.could_replace(self, earlier: Stream) -> Bool {
   last = earlier.entries.last_where(it => it.transaction.cents > 0) else return false
   @source.merchant == earlier.source.merchant
     and @source.only_payment is none
+    and earlier.source.only_payment is none
     and cadence != old_cadence
     and last.transaction.date < first.transaction.date
 }
