@@ -39,7 +39,7 @@ These are **proved** about the figures, unless a calculation stops with an error
 | A matched refund counts toward the category and the kind of its purchase, which is from the same merchant, on the same day or up to 120 days before. No purchase gets back more than it cost. A refund is left unmatched only if no such purchase has enough left. It goes to a purchase that was filed under another category only if it's that one's whole price, or none under its own has enough left. | Which purchase it gets otherwise, and which refund goes first. |
 | Moving a merchant changes the category of just its transactions. No correction changes a date, a merchant or an amount. | Counting a merchant as a habit, or as one-time. |
 | A purchase that's set to one-time is one-time, in its own category. One that's set to a yearly bill is in a bill that comes every three, six or twelve months, unless it was refunded in full. Both are checked on every call. | That your choice reaches the right row of the right account, and no other. Whether the purchase stays in a bill that was found or gets its own, and that the other purchases are found as they would be without it. |
-| A purchase that's a bill by itself keeps its category, stops no other bill, and counts at a twelfth while it runs. Whatever you set, each month costs just what was paid in it. | That it's explained as timing. |
+| A purchase that's a bill by itself keeps its category, stops no other bill, and counts at a twelfth until it's over 40 days overdue, whatever other bills there are. Whatever you set, each month costs just what was paid in it. | That it's explained as timing. |
 | A bill is in the ordinary month until it's over 40 days overdue or has been replaced, and a merchant's habit until over 90 days away. One-time purchases never are. Those days are counted to the statement's last day, or to the end of the account that last paid it, if that's been found to end early. | Finding those last days. It's proved that no transaction comes after them, but not that they aren't too late, which would stop bills that still run. Which accounts end early, and which one a category's habit goes by. |
 | A bill on its yearly break is due a year after one of its payments. A bill is replaced only by one from the same merchant, with another rhythm, that began after its last payment. | That a bill is on its break, and which payment it came back with. Finding a change of rhythm, and whether the later bill replaces the earlier. |
 | A running bill that has cost the same in each of the twelve months up to its last payment adds just that amount to the ordinary month. | What the other bills that were found add, what habits add, and the three figures beside the headline. |
@@ -141,7 +141,7 @@ Two things must always hold. With no purchase set, every figure is what the rule
 A purchase that's set keeps its date, its amount and its category, and its refunds go with it. Its choice goes before its merchant's **Count it as**, unless that's "not spending". **File it under** still moves it.
 
 - **One-time.** Bills and habits are found as if it weren't there. So one that's left with too few purchases is no longer found.
-- **A yearly bill.** It's a bill of its own, with one payment, and two from one merchant are two bills. A twelfth of its price is in the ordinary month. It's explained, and stops, as any yearly bill does. So it's timing, unless it has stopped, or a month came before it in a statement that had run for over a year without it. One payment shows no change of rhythm, so it never stops another bill.
+- **A yearly bill.** It's a bill of its own, with one payment, and two from one merchant are two bills. A twelfth of its price is in the ordinary month. It's explained, and stops, as any yearly bill does. So it's timing, unless it has stopped, or a month came before it in a statement that had run for over a year without it. One payment shows no change of rhythm, so it never stops another bill. Nor does another stop it: it runs until it's over 40 days overdue, whatever else its merchant starts. That can't be told from a real switch to monthly payments, where both count until then, unless you set the purchase back.
 - **Already in a bill.** A merchant's bills are first looked for with just its one-time choices taken out. Those that come every three, six or twelve months stand as they're found, and "a yearly bill" leaves their payments in them. If the merchant is counted as a habit or as one-time, only the payments that are set stay, and only if they still make such a bill.
 - **A renewal** joins the earlier payment only if that search finds the two in one bill. It may not if the price has moved by over a third, the date by over 16 days, or the merchant has other purchases, as a shop with a membership has. Then the renewal is like any other purchase until you set it too, and the earlier bill runs until it's over 40 days overdue. So for about 40 days both count, unless you set the earlier one back.
 - **Whose choice it is.** It belongs to a row's account, date, description and amount. Of rows that share all four, as many change as were set, and if one of them goes, it's taken to be one that wasn't. It's kept with the export that the row was counted from, and passes to another of that account if that one is removed. It has these limits:

@@ -97,7 +97,7 @@ fn Stream.replaces(self, earlier: Stream) -> Bool {
   (:bill(cadence, _), :bill(old_cadence, _)) =
     (@source.pattern, earlier.source.pattern) else return false
   if @source.merchant != earlier.source.merchant or cadence == old_cadence { return false }
-  if @source.only_payment is not none { return false }
+  if @source.only_payment is not none or earlier.source.only_payment is not none { return false }
   last = earlier.last_paid()
   gap = time.days_between(last, @entries[0].date())
   follows_on = cadence.fits(gap) and are_similar(@monthly_share, earlier.monthly_share)

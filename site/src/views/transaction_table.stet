@@ -92,10 +92,6 @@ fn note_on_yearly(entry: Entry) -> Text {
   }
 
   bill = household.books.streams.first_where(it => it.source == entry.source) else return ""
-  if bill.was_replaced {
-    return "Stopped, since a bill with another rhythm took its place"
-  }
-
   if bill.has_stopped { "Stopped, since it's over {days_of_grace} days overdue" } else { "" }
 }
 

@@ -247,9 +247,10 @@ test "a row says why its yearly bill adds no twelfth of its own" {
     ("2027-04-20,Deli,5.00", ["Stopped, since it's over 40 days overdue"], "$0.00"),
     (
       "2027-03-10,State Farm,99.00\n2027-04-10,State Farm,99.00\n2027-05-10,State Farm,99.00",
-      ["Stopped, since a bill with another rhythm took its place"],
+      ["Stopped, since it's over 40 days overdue"],
       "$99.00",
     ),
+    (samples.each_month(10, "State Farm,90.00", months: 12).lines()[3..].join("\n"), [], "$190.00"),
   )
   tab = open_with_rows("{samples.card_header}\n{state_farm}{rows}")
   set_purchase(tab, insurance, "a yearly bill")
