@@ -1,6 +1,8 @@
 import random
-import ../rules/helpers { day, draw_statement, paid, shifted, without_late_rows }
+import ../rules/helpers as fixtures { day, draw_statement, paid, shifted, without_late_rows }
 import ../rules/ledger { classify }
+import ../rules/months { Month }
+import ./helpers { books_in, year }
 import ./pasted { Pasted }
 
 test "a bank's export becomes tidy transactions, without the paycheck" {
@@ -77,6 +79,18 @@ test "no text makes the reader panic" (date: Text, merchant: Text, amount: Text)
 test "a shop's refund is kept even if the bank calls it income, but a tax refund isn't" {
   text = "2026-01-05,Shop,40,Toys\n2026-01-06,Shop,9,Toys\n2026-01-09,Shop,-40,Income\n2026-01-10,Tax refund,-900,Income"
   expect Pasted { text }.read().transactions.map(it => it.cents) == [40_00, 9_00, -40_00]
+}
+
+test "a tax refund is income, but a shop's refund still comes off its month" {
+  (row, skipped, april, one_time): (Text, List<Problem>, Int, Int) = each(
+    ("IRS Tax Refund,-2400.00", [:not_spending], 1_000_00, 42),
+    ("Target Refund,-40.00", [], 960_00, -2_92),
+  )
+  pasted = Pasted { text: "{year()}2026-04-10,{row}" }
+  books = books_in(pasted)
+  expect pasted.read().skipped.map(it => it.problem) == skipped
+  expect Month.of(books, day("2026-04-01").year_month()).paid.total() == april
+  expect books.one_time_average() == one_time
 }
 
 test "money that's filed as income is kept just when it's the matched refund of a purchase" (
