@@ -93,6 +93,51 @@ test "a tax refund is income, but a shop's refund still comes off its month" {
   expect books.one_time_average() == one_time
 }
 
+test "what's called a tax refund is kept just when it's matched, whatever its category" (
+  seed: u32,
+) {
+  var dice = random.new(seed)
+
+  // Each has a description and a type. Those before the last three call it a tax refund.
+  ways = [
+    ("County Tax Refund", ""),
+    ("COUNTY TAX-REFUND 2025", "Credit"),
+    ("County Tax Return", "Refund"),
+    ("County Tax", "Tax refund"),
+    ("IRS TREAS 310 TAX REF", "Refund"),
+    ("State taxrefund", ""),
+    ("Refund of taxes", ""),
+    ("Taxi Refund", ""),
+    ("Syntax Refund", ""),
+    ("Tax Shop Refund", ""),
+  ]
+  drawn = List.filled_by(dice.between(1, 8), _ => {
+    (way, category) = (dice.below(ways.size), ["", "Taxes", "Refunds", "Tax Refund"][dice.below(4)])
+    (date, dollars) = (shifted(day("2026-01-01"), dice.below(300)), [30, 80, 2_400][dice.below(3)])
+    is_tax_refund = way < ways.size - 3 or category == "Tax Refund"
+    ("{date},{ways[way].0},-{dollars},{ways[way].1},{category}\n", is_tax_refund)
+  })
+
+  header = "Date,Name,Amount,Type,Category\n2026-03-01,County Tax,80,,Taxes\n"
+  statement =
+    Pasted { text: header + drawn.map(it => it.0).join(""), spending_sign: :positive }.read()
+  kept = List
+    .filled_by(drawn.size, at => at)
+    .filter(at => not statement.skipped.any(it => it.line == at + 3))
+  entries = classify(statement.transactions)
+  for turn, at in kept { expect not drawn[at].1 or entries[turn + 1].refund_of == 0 }
+
+  // One that's left out is listed as income, and the purchase had no room for it.
+  room = entries.sum(it => if it.position == 0 or it.refund_of == 0 { it.cents() } else { 0 })
+  for row in statement.skipped {
+    Movement { date, description, cents, .. } = row.movement else panic("it can be read")
+    expect drawn[row.line - 3].1 and row.problem == :not_spending
+    expect merchant_name(description) != "County Tax"
+      or -cents > room
+      or not (day("2026-03-01") <= date <= day("2026-06-29"))
+  }
+}
+
 test "money that's filed as income is kept just when it's the matched refund of a purchase" (
   seed: u32,
 ) {
