@@ -95,6 +95,7 @@ These are **only tested**, as the table's right side is: reading pasted text, ke
 - **A pause** is when a bill goes over 40 days overdue and is then paid again. Its empty months are less spending and not timing, unless the ordinary month counts them as its yearly break.
 - **Prices** take in a metered bill's seasons, and a habit that costs more is extra spending, since a statement doesn't show quantities.
 - **Refunds** count in the month that they arrive, and between months they're timing. One with no matching purchase is one-time, in its own category. Those of a whole price are matched first, and then the rest, each in order of date and then the largest first. Of the purchases that have room for it, each prefers those in its own category, then the latest, and of one day's, the largest. So the order of the rows doesn't decide what's matched. The categories are those of the rows, once blanks are filled in, so **File it under** can change a match, and even leave one unmatched.
+- **A tax refund** is income, whatever its category, unless it's matched to a purchase as its refund. It's money in whose description, category or type has "tax refund", "tax ref", "tax return" or "refund of tax", in whole words. So "IRS Refund" is still taken for an ordinary refund, and one from a tax preparer can be taken for income. One that fits a payment to the same merchant in the 120 days before comes off that payment.
 - **A purchase that gets all its money back,** in one refund or several, is never a bill's payment. It's a habit's or one-time as any other purchase is, along with its refunds, and to the bill it's a missed payment.
 - **Headers.** A header is followed if it names two of the date, the merchant and the amount, which may be called a value or a total. The third is guessed from its rows, and the preview says which it took. That's the first column that often suits, passing over those whose headings say that they're something else, such as notes, a type, a balance or a check number. Only a column that's headed as a category is one. It has these limits:
   - The guess can be wrong. To overrule it, change a heading to Date, Merchant or Amount. A column with no heading is never guessed.

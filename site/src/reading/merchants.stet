@@ -58,6 +58,19 @@ pub fn mentions_refund(text: Str) -> Bool {
   refund_words.any(it => text.lower_ascii().contains(it))
 }
 
+const tax_refunds: List<Text> = [
+  "tax refund", "tax refunds", "taxrefund", "tax ref", "tax return", "refund of tax",
+  "refund of taxes",
+]
+
+// These have to be whole words, since a taxi's refund isn't one.
+pub fn mentions_tax_refund(text: Str) -> Bool {
+  lower = text.lower_ascii()
+  words =
+    unicode.split_where(lower, it => not unicode.is_letter(it)).filter(it => not it.is_empty())
+  tax_refunds.any(it => " {words.join(" ")} ".contains(" {it} "))
+}
+
 // A name may begin with a digit or two, as 7-Eleven's does, but not with a date such as 1/5.
 fn starts_a_name(word: Str) -> Bool {
   if word.size == 3 and word[0].is_digit() and word[1] is '/' | '-' | '.' and word[2].is_digit() {

@@ -9,7 +9,9 @@ import ./categories { guess_category, usual_categories }
 import ./dates { DateOrder }
 import ./exports { ChosenRows, Export }
 import ./lines { Line, Movement, by_account, lines_of }
-import ./merchants { Excluded, letters_of, mentions_refund, merchant_key, merchant_name }
+import ./merchants {
+  Excluded, letters_of, mentions_refund, mentions_tax_refund, merchant_key, merchant_name,
+}
 import ./rows { Row }
 import ./silences { first_late_date }
 import ./transfers { Transfer, take_transfers }
@@ -258,9 +260,12 @@ fn is_pay_or_transfer(category: Str, cents: Int) -> Bool {
 
 // It's the row that has to have no category, since the transaction's has been filled in.
 fn could_be_income(row: Row, transaction: Transaction) -> Bool {
+  if transaction.cents >= 0 { return false }
   is_unexplained =
     row.category.is_empty() and not row.is_marked_as_refund and not mentions_refund(row.description)
-  transaction.cents < 0 and (is_unexplained or letters_of(transaction.category).contains("income"))
+  is_unexplained
+    or letters_of(transaction.category).contains("income")
+    or [row.description, row.category, row.activity].any(it => mentions_tax_refund(it))
 }
 
 data Merchant { name: Text, category: Text }
