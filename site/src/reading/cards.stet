@@ -66,10 +66,14 @@ data Card { account: Int, days: List<time.Date>, has_nothing_since: Bool }
 fn Card.unseen_payment(self, date: time.Date) -> CardPayment? {
   since_last = time.days_between(@days[@days.size - 1], date)
   if @has_nothing_since and since_last > most_days_apart { return none }
-  offsets = @days.map(it => time.days_between(date, it))
-  if [1, -1].all(side => offsets.any(it => most_days_apart <= side * it <= longest_silence)) {
-    return none
-  }
-
+  is_covered = @has_row(date, -longest_silence, -most_days_apart)
+    and @has_row(date, most_days_apart, longest_silence)
+  if is_covered { return none }
   CardPayment { card: @account, is_after_export: since_last > -most_days_apart }
+}
+
+// Whether a row is from `least` to `most` days after this date.
+fn Card.has_row(self, date: time.Date, least: Int, most: Int) -> Bool {
+  first = @days.get(@days.partition_point(it => time.days_between(date, it) < least))
+  first is some(day) and time.days_between(date, day) <= most
 }

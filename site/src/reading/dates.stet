@@ -48,6 +48,9 @@ fn month_number(text: Str) -> Int? {
   month_names.find_where(it => it.lower_ascii().starts_with(text)).map(at => at + 1)
 }
 
+const month_words: List<Text> =
+  month_names.map(it => it.lower_ascii()).flat_map(it => [Text(it), Text(it[..3])]) + [Text("sept")]
+
 // What a word of a description could be in a date. 05JAN26 is a `whole` date by itself.
 type Part = day | month | year | of | whole | other
 
@@ -78,24 +81,24 @@ pub fn without_dates(words: [Str]) -> List<Str> {
 }
 
 fn part_of(word: Str) -> Part {
+  if word.has('#') { return :other }
   lower = word.lower_ascii()
+
+  // Most words are only letters, and every row's are looked at.
+  if lower.bytes.all(it => it is 'a'..='z') {
+    return if month_words.has(lower) { :month } else if lower == "of" { :of } else { :other }
+  }
+
   numbers = unicode.split_where(lower, it => not it.is_digit()).filter(it => not it.is_empty())
   names = unicode
     .split_where(lower, it => not unicode.is_letter(it))
     .filter(it => not it.is_empty() and (numbers.is_empty() or it is not "st" | "nd" | "rd" | "th"))
   has_day = numbers.any(it => it.size <= 2 and 1 <= (it.parse_digits(10) else 0) <= 31)
   match names {
-    [name] if is_month(name) and has_day => :whole
-    [name] if is_month(name) and numbers.is_empty() => :month
-    ["of"] if numbers.is_empty() => :of
-    [] if word.has('#') => :other
+    [name] if month_words.has(name) and has_day => :whole
+    [name] if month_words.has(name) and numbers.is_empty() => :month
     [] if has_day and (numbers.size == 1 or word.has(',')) => :day
     [] if numbers is [number] and year_number(number) is not none => :year
     else => :other
   }
-}
-
-fn is_month(name: Str) -> Bool {
-  name == "sept"
-    or month_names.any(it => [it[..], it[..3]].any(form => form.equals_no_case_ascii(name)))
 }
