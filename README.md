@@ -18,13 +18,32 @@ Every month feels unusual. This page finds a household's repeating bills, separa
 
 ## Limits
 
-Each of these can give a wrong figure with no warning, and every proof below permits it. The limits of single rules are given with them, further down.
+Each of these can give a wrong figure with no warning, and every proof below permits it. The limits of single rules are given with them, further down, and REVIEWS.md has the rows for many of these.
+
+Reading and saving:
 
 - Two accounts whose exports have the same header, or none, are one account until you rename one. Until then, no transfer between them is found, and their like rows are taken for repeats.
 - A savings account's commoner sign is often its deposits', so it may need its **Spending is** chosen.
-- Mixed currencies are added together, as if they were one.
-- Payments every four weeks or two months end up a habit.
+- Mixed currencies are added together, as if they were one. A currency sign in a description can set the whole page's.
 - "Rent Jan" and "Rent Feb" are two merchants, and all numbered checks are one.
+- Rows with no header that are above an export with one are read by its columns, so a balance can be taken for the amount. That's so even if the export under them is a copy, and a copy of the misread rows isn't seen as one. Open them as a file of their own.
+- A file whose dates read either way is taken month first, whatever another account's file shows. Choose **Dates**.
+- A type of Credit is money in, even where it means a credit card. A type of Expense or Income is ignored, and so is a status of Declined.
+- An unquoted 1,200.00 is read as 1.00 if its row is then no longer than the header, unless the next column is a category, notes or the other amount.
+- A dialog that was open in another tab saves what it had, and so erases what's been added or chosen since. It can bring back forgotten rows too.
+- An added export can move a choice to a like row that's in another category.
+- An export can't be removed from a file that ends its lines with carriage returns and has a line feed in a cell. The page says that something went wrong, and nothing is lost.
+
+Bills and habits:
+
+- Payments every four weeks or two months end up a habit.
+- Other large, regular payments can all be one-time: two equal ones on one day every three or six months, two six-monthly policies whose prices rise, or tax that's due at uneven intervals. One small fee can hide a yearly bill whose price rose. Use **Set to**.
+- Two equal monthly bills from one merchant, a few days apart, are one that's twice a month, and it counts in full after one of them ends.
+- One payment brings a long-stopped bill back in full.
+- A bill that's back from one long pause counts at a fraction, as if that were its yearly break. So does one whose months are missing between two exports.
+- A bill that was mostly refunded counts in full.
+- A missed payment that's made up in the next one is called a price rise.
+- One purchase from another account makes a habit go by that account, so the habit of a card that ends early is averaged over months that it lacks.
 
 ## The rules, and how they're checked
 
@@ -40,8 +59,9 @@ These are **proved** about the figures, unless a calculation stops with an error
 | Moving a merchant changes the category of just its transactions. No correction changes a date, a merchant or an amount. | Counting a merchant as a habit, or as one-time. |
 | A purchase that's set to one-time is one-time, in its own category. One that's set to a yearly bill is in a bill that comes every three, six or twelve months, unless it was refunded in full. Both are checked on every call. | That your choice reaches the right row of the right account, and no other. Whether the purchase stays in a bill that was found or gets its own, and that the other purchases are found as they would be without it. |
 | A purchase that's a bill by itself keeps its category, stops no other bill, and counts at a twelfth until it's over 40 days overdue, whatever other bills there are. Whatever you set, each month costs just what was paid in it. | That it's explained as timing. |
-| A bill is in the ordinary month until it's over 40 days overdue or has been replaced, and a merchant's habit until over 90 days away. One-time purchases never are. Those days are counted to the statement's last day, or to the end of the account that last paid it, if that's been found to end early. | Finding those last days. It's proved that no transaction comes after them, but not that they aren't too late, which would stop bills that still run. Which accounts end early, and which one a category's habit goes by. |
+| A bill is in the ordinary month until it's over 40 days overdue or has been replaced, and a merchant's habit until over 90 days away. One-time purchases never are, and nor is what the books hold as a payment to a card whose export is short. Those days are counted to the statement's last day, or to the end of the account that last paid it, if that's been found to end early. | Finding those last days. It's proved that no transaction comes after them, but not that they aren't too late, which would stop bills that still run. Which accounts end early, and which one a category's habit goes by. Finding those payments, and that the books hold them as that. |
 | A bill on its yearly break is due a year after one of its payments. A bill is replaced only by one from the same merchant, with another rhythm, that began after its last payment. | That a bill is on its break, and which payment it came back with. Finding a change of rhythm, and whether the later bill replaces the earlier. |
+| The search for a merchant's early visits takes at most three, and the next purchase is over 90 days later. | That it finds them, that the rest are a habit, and that the early ones end up one-time. |
 | A running bill that has cost the same in each of the twelve months up to its last payment adds just that amount to the ordinary month. | What the other bills that were found add, what habits add, and the three figures beside the headline. |
 | Picks leave just the transactions that fit them all. Each line of the receipt has the ordinary month that picking it gives. Its rhythms, its categories and its merchants each add up to its total. A list keeps its other lines when one is picked, and then adds up to the total without that pick. | The lines' order, and their one-time averages. Those aren't in the total, and each is rounded by itself. |
 | In a month as it was paid, each kind has just its own transactions of that month. Spreading the bills out changes its total by just the timing. Every transaction is between the first and last days shown. | That each month between those days has a bar, and each kind's part once bills are spread out. |
@@ -52,7 +72,7 @@ These are **proved** about reading. It's only tested that the rows which are lef
 | What's proved | Where that stops, and tests take over |
 |-|-|
 | The transactions and the lists of what's left out add up to the number of rows in the exports, headers aside. No transaction that's counted is from a merchant that isn't spending, and that list has only such merchants'. | Splitting text into exports and rows, which list any other row goes in, and telling a merchant by its name. |
-| Of rows that are taken to be the same, the search for repeats keeps as many as the one export with most of them has. | That two copies of a row are read alike, that it's the account, the date, the description and the amount that are compared, and which copy is kept. So it isn't proved that the same export twice changes no figure, and REVIEWS.md has a case where it does. |
+| Of rows that are taken to be the same, the search for repeats keeps as many as the one export with most of them has. | That two copies of a row are read alike, that it's the account, the date, the description and the amount that are compared, and which copy is kept. So it's only tested that the same export twice changes no figure, and Limits has a case where it does, with rows that have no header. |
 | A transfer is two rows of the same amount, out of one account and into another, and no row is in two. The search pairs only rows at most five days apart, whose money in has a word such as "payment" and isn't called a refund. It leaves two such rows unpaired only if a match that's at least as good took one of them. | Finding the words, giving the search every row that could pair, undoing a transfer, and that the order of rows and exports breaks no tie. |
 | Your choices change nothing else about the transactions that were read. With none saved, those stay just as they were read. | That setting a purchase back erases its choice, and the reason that's given when a choice can't be followed. |
 
@@ -60,7 +80,7 @@ It's also proved that the page runs **Forget mine** only after a yes, which assu
 
 These are **checked at run time**: a total that's too large for 64 bits stops the calculation rather than wrapping around, and so does a bill or a merchant's habit with no purchase.
 
-These are **only tested**, as the table's right side is: reading pasted text, keeping names and choices through an edit, the calendar, saving, passing the right transactions and picks to the rules, and everything that's drawn. Statements drawn at random test that a bill which keeps its rhythm loses no payment to the seasons, that twice a month is told from every two weeks, and that what could be income lowers spending only as a matched refund. They also test that the chart and the calendar have each transaction once, that the rows' order changes no kind or category, that one merchant's bills are kept apart, that a pause isn't timing, that a bill is the same whatever its later payments are filed under, that just the new rhythm counts after a change, that a bill runs through its yearly break, that just the last few rows after a long silence are left out, that transactions written out in banks' various ways are read back the same, that the transfers are those that a slow model finds, that an account which ends early counts as it would alone, that each purchase is what it was last set to, and that setting the payments of a rarer bill to yearly changes nothing. The page tests compare the page with a small household that was worked out by hand. The searches have been tried on made-up statements only, and they can be wrong: two similar purchases that happen to be a year apart look like a yearly bill, and a few months of fairly regular visits at one price can look like a twice-monthly one, or like a change of rhythm.
+These are **only tested**, as the table's right side is: reading pasted text, keeping names and choices through an edit, the calendar, saving, passing the right transactions and picks to the rules, and everything that's drawn. Statements drawn at random test that a bill which keeps its rhythm loses no payment to the seasons, that twice a month is told from every two weeks, and that what could be income lowers spending only as a matched refund. They also test that the chart and the calendar have each transaction once, that the rows' order changes no kind or category, that one merchant's bills are kept apart, that a pause isn't timing, that a bill is the same whatever its later payments are filed under, that just the new rhythm counts after a change, that a bill runs through its yearly break, that just the last few rows after a long silence are left out, that transactions written out in banks' various ways are read back the same, that the transfers are those that a slow model finds, that an account which ends early counts as it would alone, that paying a card adds only to the month it's paid in, that a copy changes no figure wherever it's put, that a header is followed whatever it calls the merchant, that early visits change no habit, that bills which pass for one are found as each would be alone, that a tax refund is kept only if it's matched, that each purchase is what it was last set to, and that setting the payments of a rarer bill to yearly changes nothing. The page tests compare the page with a small household that was worked out by hand. The searches have been tried on made-up statements only, and they can be wrong: two similar purchases that happen to be a year apart look like a yearly bill, and a few months of fairly regular visits at one price can look like a twice-monthly one, or like a change of rhythm.
 
 ## What was decided where the brief is silent
 
@@ -89,7 +109,7 @@ These are **only tested**, as the table's right side is: reading pasted text, ke
   - With a fourth early visit, or a gap of 90 days or less, the habit can still be erased, or averaged over months that didn't have it. Set those visits to one-time.
   - It goes by the merchant's purchases in one category, once its bills have been found. So an early visit can still be a bill's payment.
   - It doesn't apply to a category's habit, which one old row can erase, or to a merchant that you count as a habit.
-- **The ordinary month** has each running bill at its usual price, spread over the year, and each habit's average for the last twelve months. The usual price is the median of the bill's last year, or the mean if it varies, even if only in winter. One that comes every three or six months varies if its price has gone both up and down within a year, and a yearly one counts at the lower of its last two prices. A bill that has cost the same in each of its last twelve months, or in the twelve before its latest, counts at that amount. A bill that breaks for part of each year counts only the payments that it really has. A break of just one payment has to be seen in two years running. Using the usual price is what lets a rise show as "higher prices", so the cost at the latest prices is shown beside it. One-time purchases are left out, and their average is shown too.
+- **The ordinary month** has each running bill at its usual price, spread over the year, and each habit's average for the last twelve months. The usual price is the median of the bill's last year, or the mean if it varies, even if only in winter. One that comes every three or six months varies if its price has gone both up and down within a year, and a yearly one counts at the lower of its last two prices. A bill that has cost the same in each of its last twelve months, or in the twelve before its latest, counts at that amount. A bill that breaks for part of each year counts only the payments that it really has. A break of just one payment has to be seen in two years running. Using the usual price is what lets a rise show as "higher prices", so the cost at the latest prices is shown beside it. One-time purchases are left out, and their average is shown too, without the payments to a card whose export is short.
 - **The months shown** run from the first transaction to the last. A month at either end counts as whole if no more than four of its days are missing there.
 - **A yearly break.** A bill that took its yearly break at this time last year is next due a year after the day that it came back, and stops once it's over 40 days overdue from then. "At this time" means that its last payment is no more than 16 days short of a year after the last one before that break, and the break has to be one that the ordinary month counts. A statement can't tell a break from an end, so a child's last term of preschool counts until the autumn, and a first break, or one that starts a month early, counts as a stop.
 - **A pause** is when a bill goes over 40 days overdue and is then paid again. Its empty months are less spending and not timing, unless the ordinary month counts them as its yearly break.
@@ -142,9 +162,9 @@ Two things must always hold. With no purchase set, every figure is what the rule
 A purchase that's set keeps its date, its amount and its category, and its refunds go with it. Its choice goes before its merchant's **Count it as**, unless that's "not spending". **File it under** still moves it.
 
 - **One-time.** Bills and habits are found as if it weren't there. So one that's left with too few purchases is no longer found.
-- **A yearly bill.** It's a bill of its own, with one payment, and two from one merchant are two bills. A twelfth of its price is in the ordinary month. It's explained, and stops, as any yearly bill does. So it's timing, unless it has stopped, or a month came before it in a statement that had run for over a year without it. One payment shows no change of rhythm, so it never stops another bill. Nor does another stop it: it runs until it's over 40 days overdue, whatever else its merchant starts. That can't be told from a real switch to monthly payments, where both count until then, unless you set the purchase back.
+- **A yearly bill.** It's a bill of its own, with one payment, and two from one merchant are two bills. A twelfth of its price is in the ordinary month. It's explained, and stops, as any yearly bill does. So it's timing, unless it has stopped, or a month came before it in a statement that had run for over a year without it. One payment shows no change of rhythm, so it never stops another bill, and a monthly one that it took over from counts until it's over 40 days overdue. Nor does another stop it: it runs until it's over 40 days overdue, whatever else its merchant starts. That can't be told from a real switch to monthly payments, where both count until then, unless you set the purchase back.
 - **Already in a bill.** A merchant's bills are first looked for with just its one-time choices taken out. Those that come every three, six or twelve months stand as they're found, and "a yearly bill" leaves their payments in them. If the merchant is counted as a habit or as one-time, only the payments that are set stay, and only if they still make such a bill.
-- **A renewal** joins the earlier payment only if that search finds the two in one bill. It may not if the price has moved by over a third, the date by over 16 days, or the merchant has other purchases, as a shop with a membership has. Then the renewal is like any other purchase until you set it too, and the earlier bill runs until it's over 40 days overdue. So for about 40 days both count, unless you set the earlier one back.
+- **A renewal** joins the earlier payment only if that search finds the two in one bill. It may not if the price has moved by over a third, the date by over 16 days, or the merchant has other purchases, as a shop with a membership or an insurer with a second policy has. Then the renewal is like any other purchase until you set it too, and the earlier bill runs until it's over 40 days overdue. So for about 40 days both count, unless you set the earlier one back.
 - **Whose choice it is.** It belongs to a row's account, date, description and amount. Of rows that share all four, as many change as were set, and if one of them goes, it's taken to be one that wasn't. It's kept with the export that the row was counted from, and passes to another of that account if that one is removed. It has these limits:
   - It doesn't follow a row that's edited, or whose date or sign comes to be read another way.
   - It goes with the account's last export, so add a longer export before you remove the old one.
@@ -154,6 +174,6 @@ A purchase that's set keeps its date, its amount and its category, and its refun
 
 ## The code
 
-In site/src, rules/ has the analysis and its claims (the longer lemmas are in rules/proofs/), reading/ reads exports, takes out their repeats and transfers and finds the purchases that were set, and sample/ makes up families. household.stet and selection.stet hold the state, and views/ draws it.
+In site/src, rules/ has the analysis and its claims (the longer lemmas are in rules/proofs/), reading/ reads exports, takes out their repeats and transfers and finds a card's payments and the purchases that were set, and sample/ makes up families. household.stet and selection.stet hold the state, and views/ draws it.
 
 It uses Stet's look, data_table, dialog, tabs, tooltips, combobox, uploads and icons. Stet has no part for charts, so those are drawn here. The receipt doesn't use tree_view, since its lists are flat and several lines can be picked at once. The preview's exports are small forms rather than a data_table, since each has fields to fill in and there's nothing to sort. The choices are plain selects rather than menus, since their options need no markup, and there are no toasts or shortcuts, since every change shows in place and is one click away.

@@ -1,5 +1,7 @@
 # Reviews
 
+These say what was seen at the time. Some have been fixed since, and README.md gives the rest as limits.
+
 ## 2027-01-08, at e997a10
 
 I read the rules, the reader and the views, and drove the built page in Chromium: setting purchases by pointer and keyboard, at 1280 and 360 pixels, in two tabs, with full storage, with odd text, and while adding and removing exports. In 138 drawn statements with two accounts, I made 552 choices. Each reached its row, no month's cost changed, the kinds, the receipt and the explanation added up, and setting them back restored the figures. Nothing panicked. 15,000 rows took about 5 seconds to preview and load, and under 3 to set a purchase.
