@@ -89,7 +89,7 @@ These are **only tested**, as the table's right side is: reading pasted text, ke
 - **Bills that pass for one.** Bills that come every three, six or twelve months, repeat their own prices and are never paid early are found as each would be alone, even if together they keep a faster rhythm. They have to account for every payment on that rhythm, so a quarterly bill whose price varies stays one bill. It has these limits:
   - Two policies at one price, or one whose price never repeats, can still be taken for a quarterly bill that has stopped. So can two with a fee on their empty beat, until you set it to one-time.
   - A bill that just alternates between two prices is taken for two bills, which add up to the same.
-  - Three or more that fill every beat stay one bill if any is yearly, as do four yearly ones, since a bill's seasons look just like that.
+  - Three or more that fill every beat stay one bill unless they're all quarterly, and so do four yearly ones, since a bill's seasons look just like that.
 - **A refiled bill.** An established bill goes on when its merchant's next payments keep its rhythm under another category. They join it, and count under its category. One of them has to fall on a beat before the bill has stopped, or when it's due back from a break. A bill that has run for over six months may be back from its first break a year after it began. For a set price, that payment also has to be within a third of the last, or be repeated a beat later. The rest are then judged as if they had the bill's category. Bills that run side by side stay apart, and a payment that either could take goes to the one whose price it repeats, or else whose day it's nearer. It has these limits:
   - A statement can't tell a refiled payment from an unrelated purchase, or a new bill, that begins on the empty beat at a likely price. Those join the bill.
   - Only a set price is picked out from shopping. That's a category that had three other purchases while the bill ran, or where over a third aren't on the beat.

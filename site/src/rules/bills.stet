@@ -72,11 +72,12 @@ fn rare_bills_by_price(threads: [List<Purchase>], purchases: [Purchase]) -> List
 fn pass_for(bills: [Bill], spells: [Bill]) -> Bool {
   beats = spells.map(it => it.cadence.times_a_year).max() else return false
 
-  // A bill whose prices come back with the seasons would fall into a yearly one for each.
+  // A bill whose prices come back with the seasons would fall into one for each season.
   fills_every_beat = bills.size > 2
     and neighbors(spells.flat_map(it => it.payments))
       .all(((a, b)) => a.days_until(b) * 2 < 365 / beats * 3)
-  bills.count(it => it.cadence == :yearly) <= (if fills_every_beat { 0 } else { most_renewals })
+  if fills_every_beat and bills.any(it => it.cadence != :quarterly) { return false }
+  bills.count(it => it.cadence == :yearly) <= most_renewals
     and bills.all(it => it.cadence.times_a_year < beats)
     and account_for(bills, spells)
 }

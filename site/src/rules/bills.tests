@@ -261,3 +261,11 @@ test "three policies that fill every quarter are one bill, until one of them end
   ended = policies.filter(it => it.date != day("2026-05-12"))
   expect streams_in(books_of(ended)) == ["half_yearly 6: 10000", "yearly 2: 0", "yearly 3: 2500"]
 }
+
+test "a quarterly bill isn't three bills because one of its seasons became much dearer" {
+  prices =
+    List.filled_by(12, at => if at % 2 == 0 { 150_00 } else if at < 6 { 90_00 } else { 210_00 })
+  water =
+    List.filled_by(12, at => paid("{due_date(day("2024-02-10"), 4, at)}", "Water", prices[at]))
+  expect books_of(water).streams.map(it => it.source.pattern) == [:bill(:quarterly, 0)]
+}
