@@ -167,3 +167,18 @@ test "water and trash from one city are two bills" {
     expect bill_rows(tab) == ["City|Every month||Dec {day}, 2026|$60.00|$60.00|$60.00"]
   }
 }
+
+test "water that just alternates between two prices is two bills, which add up to the same" {
+  water = [("02", 90_00), ("05", 150_00), ("08", 90_00), ("11", 150_00)].flat_map(
+    ((month, cents)) => [2025, 2026].map(
+      it => fixtures.paid("{it}-{month}-10", "City Water", cents)
+    )
+  )
+  tab = open_with(fixtures.two_years_of_rent() + water)
+  expect bill_rows(tab)[1..] == [
+    "City Water|Every 6 months||Nov 10, 2026|$150.00|$150.00|$25.00",
+    "City Water|Every 6 months||Aug 10, 2026|$90.00|$90.00|$15.00",
+  ]
+  expect tab.texts(css(".answer strong, .figure")).first_items(3)
+    == ["$1,040.00", "$1,040.00", "$40.00"]
+}

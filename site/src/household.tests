@@ -1,5 +1,5 @@
 import test_tabs { css, open_tab }
-import ./helpers { as_rows, open_small_household, open_with_rows }
+import ./helpers { as_rows, open_small_household, open_with_rows, ordinary }
 import ./rules/helpers as fixtures
 
 with test_tabs
@@ -244,4 +244,31 @@ test "a row that's mistyped into next year is left out and listed, and the rent 
   expect tab.texts(css(".answer strong")) == ["$1,000.00"]
   expect tab.attribute(css(".bar:last-child"), "aria-label")
     == if is_kept { "January 2027" } else { "December 2026" }
+}
+
+// As the page wrote it in January 2027.
+const saved_with_everything = `{"pasted":{"text":"Date,Name,Amount\n2026-01-05,Sofa Barn,300\n`
+  + `2026-01-10,State Farm,1200\nDate,Payee,Amount\n2026-01-06,Payment,-300\n2026-03-30,Deli,5",`
+  + `"files":[],"choices":[{"account":"Bank","undone":[{"date":"2026-01-05",`
+  + `"description":"Sofa Barn","cents":30000}],"has_nothing_since":true,"chosen":[{`
+  + `"date":"2026-01-10","description":"State Farm","cents":120000,"choices":["yearly"]}],`
+  + `"is_copy":false},{"account":"Visa","undone":[{"date":"2026-01-06","description":"Payment",`
+  + `"cents":-30000}],"has_nothing_since":false,"chosen":[],"is_copy":false}]},"family":0,`
+  + `"corrections":{},"chosen":[]}`
+
+test "a save opens with its names, undone transfers and choices, and is written back the same" {
+  tab = open_tab("/")
+  tab.store(:local, "household", saved_with_everything)
+  tab.reload()
+  expect tab.has_text(css(".provenance"), "Your 3 transactions") and ordinary(tab) == "$100.00"
+  expect tab.count(css(".transfers")) == 0 and tab.is_visible("Bank is closed or idle.")
+
+  tab.click("Nothing since")
+  expect tab.stored(:local, "household") != saved_with_everything
+  tab.click("Nothing since")
+  expect tab.stored(:local, "household") == saved_with_everything
+
+  tab.click("Pair them again")
+  expect tab.has_text(css(".provenance"), "Your 2 transactions") and ordinary(tab) == "$100.00"
+  expect tab.is_visible("1 transfer, for $300.00")
 }

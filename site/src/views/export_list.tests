@@ -134,3 +134,37 @@ test "the preview says which columns it had to guess under a header" {
   confirm(tab)
   expect ordinary(tab) == "$1,000.00"
 }
+
+test "a late row isn't among its export's dates, and is listed before any amount of pay" {
+  pay = List.filled_by(5, at => samples.each_month(at + 1, "Acme,-100.00", months: 12)).join("")
+  tab = preview("{samples.year()}{pay}2027-11-20,Deli,8.00")
+  tab.type("Spending is", "Positive")
+  expect tab.texts(of_export(1, "small"))
+    == ["Jan 1, 2026 to Dec 30, 2026 · 13 transactions, for $12,005.00"]
+  expect tab.is_visible("61 rows will be left out:")
+  listed = tab.texts(css(".preview li"))
+  expect listed.first() == "Line 75 (Deli): it's dated long after the rest."
+  expect listed.last() == "…and 11 more."
+}
+
+test "a description goes before a vendor, and that's no guess" {
+  tab = preview("Date,Vendor,Description,Amount\n{samples.each_month(1, "Landlord,Rent,1000.00")}")
+  expect tab.count(css(".guess")) == 0
+  confirm(tab)
+  expect tab.texts(css(".bills td:first-child")) == ["Rent"]
+}
+
+test "the first column of words is the merchant only if most of its rows are filled in" {
+  (february, taken, count, left_out): (Text, Text, Text, List<Text>) = each(
+    ("", "Where", "3 transactions", []),
+    ("Sam", "Who", "2 transactions", ["Line 4: it has no merchant."]),
+  )
+  tab = preview("""
+    Date,Who,Where,Amount
+    2026-01-01,Sam,Landlord,1000.00
+    2026-02-01,{february},Landlord,1000.00
+    2026-03-01,,Landlord,1000.00
+    """)
+  expect tab.texts(css(".guess")) == ["The page had to guess, and took “{taken}” for the merchant."]
+  expect tab.texts(css(".preview b")) == [count] and tab.texts(css(".preview li")) == left_out
+}

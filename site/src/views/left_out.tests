@@ -132,3 +132,20 @@ test "a saved statement that turns out to be all transfers still opens" {
   tab.click("Pair them again")
   expect tab.is_visible("1 transfer, for $60.00")
 }
+
+test "a type of Return makes a refund only of money in from a merchant that was paid" {
+  tab = open_with_rows("""
+    Date,Description,Amount,Type
+    2026-01-05,Target,80.00,Sale
+    2026-01-06,Deli,500.00,Sale
+    2026-01-10,Target,200.00,Return
+    2026-01-11,Hatter,30.00,Return
+    2026-01-12,Cobbler Refund,9.00,Return
+    """)
+  expect counted(tab) == ["4 transactions", "= $371.00"]
+  expect table_rows(tab, "transactions").first_items(2) == [
+    "Cobbler Refund with no matching purchase|Jan 12, 2026|Other|One-time|−$9.00|",
+    "Target Refund with no matching purchase|Jan 10, 2026|Shopping|One-time|−$200.00|",
+  ]
+  expect table_rows(tab, "other-rows") == ["Hatter|Line 5|it looks like income or a transfer"]
+}
