@@ -1,5 +1,6 @@
 // Guesses a category from a merchant's name, for a statement that gives none.
 import unicode
+import ./letters { words_of }
 
 // The first row that has a word of the name wins.
 table Guess | category: Str   | words: Str {
@@ -20,7 +21,7 @@ pub fn usual_categories() -> List<Text> { Guess.all.map(it => Text(it.category))
 
 pub fn guess_category(merchant: Str) -> Text {
   name = unicode.lower(merchant)
-  words = unicode.split_where(name, char => not unicode.is_letter(char))
+  words = words_of(name)
   Guess.all.first_where(guess => guess.words.words().list().any(it => words.has(it)))?.category
     else "Other"
 }

@@ -1,7 +1,7 @@
 // Works out which column is which, from a header or else from what's in a row.
-import unicode
 import ./amounts { read_cents }
 import ./dates { read_date }
+import ./letters { words_of }
 
 // A column that was taken for something that its heading doesn't plainly say.
 pub data Guess { role: Text, heading: Text }
@@ -195,10 +195,6 @@ fn Role.find(self, headings: [Text]) -> Int? {
 fn Role.is_misled_by(self, heading: Str) -> Bool {
   words = words_of(heading)
   other_subjects(self).words().list().any(it => words.has(it))
-}
-
-fn words_of(heading: Str) -> List<Str> {
-  unicode.split_where(heading, char => not unicode.is_letter(char))
 }
 
 // This doesn't mind what else a heading is about, so it's a last resort.

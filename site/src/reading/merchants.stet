@@ -2,13 +2,13 @@
 // every time. Otherwise each payment of a bill would seem to go to a new merchant.
 import unicode
 import ./dates { month_names, without_dates }
+import ./income { refund_words }
+import ./letters { letters_of }
 
 const bank_words: List<Text> = [
   "sq", "tst", "pp", "paypal", "pos", "ach", "debit", "checkcard", "card", "purchase", "recurring",
   "payment", "to", "from",
 ]
-
-const refund_words: List<Text> = ["refund", "return", "reversal"]
 
 pub fn merchant_name(description: Str) -> Text {
   spaced = description.replace("*", " ")
@@ -43,32 +43,6 @@ pub data Excluded { keys: Set<Text> = Set() }
 
 pub fn Excluded.has(self, merchant: Str) -> Bool {
   not @keys.is_empty() and @keys.has(merchant_key(merchant))
-}
-
-pub fn letters_of(name: Str) -> Text {
-  var key = ""
-  for char in unicode.name_key(name).chars {
-    if unicode.is_word_char(char) { key.push_char(char) }
-  }
-
-  key
-}
-
-pub fn mentions_refund(text: Str) -> Bool {
-  refund_words.any(it => text.lower_ascii().contains(it))
-}
-
-const tax_refunds: List<Text> = [
-  "tax refund", "tax refunds", "taxrefund", "tax ref", "tax return", "refund of tax",
-  "refund of taxes",
-]
-
-// These have to be whole words, since a taxi's refund isn't one.
-pub fn mentions_tax_refund(text: Str) -> Bool {
-  lower = text.lower_ascii()
-  words =
-    unicode.split_where(lower, it => not unicode.is_letter(it)).filter(it => not it.is_empty())
-  tax_refunds.any(it => " {words.join(" ")} ".contains(" {it} "))
 }
 
 // A name may begin with a digit or two, as 7-Eleven's does, but not with a date such as 1/5.

@@ -1,32 +1,21 @@
 // Reads exports as transactions. A row that isn't one is listed, with the reason.
 import time
 import unicode
-import ../rules/refunds { match_refunds }
 import ../rules/transaction { Transaction }
 import ./amounts { currency_signs }
 import ./cards { card_payments }
 import ./categories { guess_category, usual_categories }
 import ./dates { DateOrder }
 import ./exports { ChosenRows, Export }
+import ./income { ReadRow, income_among, is_pay_or_transfer, nature_of }
 import ./lines { Line, Movement, by_account, lines_of }
-import ./merchants {
-  Excluded, letters_of, mentions_refund, mentions_tax_refund, merchant_key, merchant_name,
-}
+import ./merchants { Excluded, merchant_key, merchant_name }
 import ./rows { Row }
 import ./silences { first_late_date }
 import ./transfers { Transfer, take_transfers }
 
 // A mistyped year would stretch the chart over decades, and make every bill look long stopped.
 const most_years_from_middle = 10
-
-// "Income" isn't here, since some banks file refunds under it. `sort_out` keeps just those.
-const not_spending: List<Text> = [
-  "salary", "paycheck", "transfer", "banktransfer", "internaltransfer", "transferin", "transferout",
-  "cardpayment", "creditcardpayment",
-]
-
-// These are pay only when they come in, since a nanny's wages are spending.
-const pay: List<Text> = ["pay", "payroll", "wage"]
 
 pub table Problem | message: Str {
   date            | "its date can't be read"
@@ -155,7 +144,7 @@ fn sort_out(
   claim every transaction in result.set_aside { excluded.has(transaction.merchant) }
 
   var statement = Statement { tallies: List.filled(export_count, Tally {}) }
-  var readable = List<(Line, Transaction)>()
+  var readable = List<ReadRow>()
   for at, line in lines {
     invariant statement.row_count() + readable.size == at
 
@@ -165,27 +154,27 @@ fn sort_out(
       continue
     }
 
-    transaction = conventions.transaction(line) catch problem {
+    row = conventions.read_row(line) catch problem {
       statement.skip(line, problem)
       continue
     }
 
-    readable.push((line, transaction))
+    readable.push(row)
   }
 
   // What's left out anyway, as income is, doesn't end a silence.
   var is_income = income_among(readable)
   spent = List
     .filled_by(readable.size, at => at)
-    .filter(at => not is_income[at] and not excluded.has(readable[at].1.merchant))
-  if first_late_date(spent.map(at => readable[at].1.date)) is some(late) {
+    .filter(at => not is_income[at] and not excluded.has(readable[at].transaction.merchant))
+  if first_late_date(spent.map(at => readable[at].transaction.date)) is some(late) {
     readable = statement.skip_from(late, readable, is_income, excluded)
 
     // A late refund may have taken a purchase that's now free for another.
     is_income = income_among(readable)
   }
 
-  for at, (line, transaction) in readable {
+  for at, ReadRow { line, transaction, .. } in readable {
     invariant statement.row_count() + readable.size - at == lines.size
 
     if is_income[at] {
@@ -204,35 +193,20 @@ fn sort_out(
   statement
 }
 
-// What isn't matched takes nothing from a purchase, so the ledger finds the same matches without
-// it.
-fn income_among(readable: [(Line, Transaction)]) -> List<Bool> {
-  var is_income = readable.map(((line, transaction)) => could_be_income(line.row, transaction))
-
-  // Of two that are otherwise alike, what's surely a refund goes first, however the rows are
-  // ordered.
-  order = List.filled_by(readable.size, at => at).sorted_by(at => is_income[at])
-  for matched, _ in match_refunds(order.map(at => readable[at].1)).matches {
-    is_income[order[matched]] = false
-  }
-
-  is_income
-}
-
 // Lists the rows from this date on, and returns the others.
 fn Statement.skip_from(
   edit self,
   late: time.Date,
-  readable: [(Line, Transaction)],
+  readable: [ReadRow],
   is_income: [Bool],
   excluded: Excluded,
-) -> List<(Line, Transaction)> {
-  var earlier = List<(Line, Transaction)>()
-  for at, (line, transaction) in readable {
+) -> List<ReadRow> {
+  var earlier = List<ReadRow>()
+  for at, ReadRow { line, transaction, .. } in readable {
     invariant @skipped.size + earlier.size == old @skipped.size + at
 
     if transaction.date < late or excluded.has(transaction.merchant) {
-      earlier.push((line, transaction))
+      earlier.push(readable[at])
     } else {
       @skip(line, if is_income[at] { :not_spending } else { :late_date })
     }
@@ -250,22 +224,6 @@ fn Statement.skip(edit self, line: Line, problem: Problem) {
     movement: line.movement(),
     problem,
   })
-}
-
-fn is_pay_or_transfer(category: Str, cents: Int) -> Bool {
-  letters = letters_of(category)
-  singular = letters.strip_suffix("s") else letters
-  not_spending.has(singular) or (cents < 0 and pay.has(singular))
-}
-
-// It's the row that has to have no category, since the transaction's has been filled in.
-fn could_be_income(row: Row, transaction: Transaction) -> Bool {
-  if transaction.cents >= 0 { return false }
-  is_unexplained =
-    row.category.is_empty() and not row.is_marked_as_refund and not mentions_refund(row.description)
-  is_unexplained
-    or letters_of(transaction.category).contains("income")
-    or [row.description, row.category, row.activity].any(it => mentions_tax_refund(it))
 }
 
 data Merchant { name: Text, category: Text }
@@ -304,7 +262,7 @@ fn Conventions.note_merchant(edit self, row: Row) {
   if merchant.category.is_empty() { merchant.category = row.category }
 }
 
-fn Conventions.transaction(self, line: Line) -> Transaction {
+fn Conventions.read_row(self, line: Line) -> ReadRow {
   row = line.row
   date = line.date else fail Problem.date
   if @middle_date is some(middle) and (date.year - middle.year).abs() > most_years_from_middle {
@@ -317,13 +275,12 @@ fn Conventions.transaction(self, line: Line) -> Transaction {
 
   name = merchant_name(row.description)
   known = @merchants.get(merchant_key(name))
-  is_income =
-    cents < 0 and known is none and not mentions_refund("{row.description} {row.category}")
-  if is_income or is_pay_or_transfer(row.category, cents) { fail Problem.not_spending }
-
   given = if row.category.is_empty() { known?.category else "" } else { row.category }
+  nature = nature_of(row, cents, given, was_paid: known is not none)
+  if nature == :income_or_transfer { fail Problem.not_spending }
+
   merchant = known?.name else name
-  Transaction {
+  transaction = Transaction {
     date,
     merchant,
     category: if given.is_empty() {
@@ -334,4 +291,6 @@ fn Conventions.transaction(self, line: Line) -> Transaction {
     cents,
     account: line.account,
   }
+
+  ReadRow { line, transaction, nature }
 }

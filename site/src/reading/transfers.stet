@@ -2,8 +2,8 @@
 import ../rules/overlaps { Sighting, repeats_among }
 import ../rules/transfers { Leg, pair_up }
 import ./exports { Export, UndoneRow }
+import ./income { mentions_refund }
 import ./lines { Line, Movement, by_account }
-import ./merchants { mentions_refund }
 
 const transfer_words: List<Text> = ["payment", "pmt", "autopay", "transfer", "xfer"]
 
