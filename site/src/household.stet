@@ -6,9 +6,9 @@ import ./reading/categories { usual_categories }
 import ./reading/chosen { Revision, Unfollowed, clearing, setting, unfollowed, with_choices }
 import ./reading/exports { ChosenRows, UndoneRow }
 import ./reading/lines { Movement }
-import ./reading/merchants { Excluded, merchant_key }
+import ./reading/merchants { merchant_key }
 import ./reading/pasted { Pasted }
-import ./reading/statement { Statement }
+import ./reading/statement { NotSpending, Statement }
 import ./reading/transfers { Transfer }
 import ./rules/books { Books }
 import ./rules/corrections { Correction, Corrections }
@@ -34,7 +34,7 @@ live saved = storage.slot(storage_key, Saved {}, on.outside_change: selection.cl
 
 pub live pasted: Pasted? = @saved.value.pasted
 
-pub live excluded = Excluded {
+pub live not_spending = NotSpending {
   keys: Set.of(
     @saved.value.corrections
       .filter((_, it) => it.treatment == :not_spending)
@@ -44,13 +44,13 @@ pub live excluded = Excluded {
 }
 
 live own_statement: Statement? = if @pasted is some(text) {
-  readable(text, @excluded)
+  readable(text, @not_spending)
 } else {
   none
 }
 
 pub live shown: Statement = @own_statement
-  else Statement.made_of(make_up(@saved.value.family), @excluded, @saved.value.chosen)
+  else Statement.made_of(make_up(@saved.value.family), @not_spending, @saved.value.chosen)
 
 pub live is_made_up: Bool = @own_statement is none
 pub live has_own_saved: Bool = @pasted is not none or @saved.is_unreadable
@@ -62,7 +62,7 @@ pub live left_out_count: Int = @shown.left_out_count()
 pub live unfollowed_choices: List<Unfollowed> = unfollowed(@shown)
 
 live merchants: List<Text> =
-  @shown.transactions.map(it => it.merchant) + @shown.set_aside.map(it => it.merchant)
+  @shown.transactions.map(it => it.merchant) + @shown.not_spending.map(it => it.merchant)
 
 live own_categories: List<Text> = @shown.transactions.map(it => it.category) + usual_categories()
 
@@ -183,8 +183,8 @@ pub fn redo_transfers() {
   })
 }
 
-fn readable(text: Pasted, not_spending: Excluded) -> Statement? {
-  found = text.read(excluded: not_spending) catch _ { return none }
+fn readable(text: Pasted, not_spending: NotSpending) -> Statement? {
+  found = text.read(not_spending: not_spending) catch _ { return none }
   if found.transactions.is_empty() and found.left_out_count() == 0 { none } else { found }
 }
 

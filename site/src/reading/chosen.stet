@@ -139,11 +139,11 @@ pub fn unfollowed(statement: Statement) -> List<Unfollowed> {
 }
 
 fn obstacle_for(row: Movement, statement: Statement) -> Obstacle {
-  is_set_aside = statement.set_aside.any(
+  is_not_spending = statement.not_spending.any(
     it => (it.account, it.date, it.cents) == (row.account, row.date, row.cents)
       and merchant_key(it.merchant) == merchant_key(merchant_name(row.description))
   )
-  if is_set_aside { return :not_spending }
+  if is_not_spending { return :not_spending }
   if statement.transfers.any(it => it.from == row) { return :transfer }
   if statement.skipped.any(it => it.movement == row) { :skipped } else { :gone }
 }

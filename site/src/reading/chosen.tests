@@ -1,7 +1,7 @@
 import random
 import ./helpers { card_header, draw_rows, exported, named }
-import ./merchants { Excluded }
 import ./pasted { OpenedFile, Pasted }
+import ./statement { NotSpending }
 
 const swim = "2026-05-04,Swim Club,120.00\n"
 const deli = "2026-05-09,Deli,5.00\n"
@@ -107,7 +107,7 @@ test "a choice whose row isn't counted has a reason" {
   var pasted = named(export_of("2026-05-04,SQ *SWIM CLUB #12,120.00\n{deli}"), ["Bank"])
   set(edit pasted, 0, :yearly)
   expect obstacles(pasted.read()) == []
-  expect obstacles(pasted.read(excluded: Excluded { keys: Set.of([Text("swimclub")]) }))
+  expect obstacles(pasted.read(not_spending: NotSpending { keys: Set.of([Text("swimclub")]) }))
     == [:not_spending]
   expect obstacles(edited(pasted, pasted.text.replace("120", "121")).read()) == [:gone]
 

@@ -38,13 +38,6 @@ pub fn merchant_key(name: Str) -> Text {
   if letters.is_empty() { name } else { letters }
 }
 
-// The merchants that the household has said aren't spending, by their keys.
-pub data Excluded { keys: Set<Text> = Set() }
-
-pub fn Excluded.has(self, merchant: Str) -> Bool {
-  not @keys.is_empty() and @keys.has(merchant_key(merchant))
-}
-
 // A name may begin with a digit or two, as 7-Eleven's does, but not with a date such as 1/5.
 fn starts_a_name(word: Str) -> Bool {
   if word.size == 3 and word[0].is_digit() and word[1] is '/' | '-' | '.' and word[2].is_digit() {

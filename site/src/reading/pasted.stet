@@ -4,9 +4,8 @@ import unicode
 import ./chosen { Revision }
 import ./dates { DateOrder }
 import ./exports { Choices, Export, Sign, following }
-import ./merchants { Excluded }
 import ./rows { Unreadable, read_runs }
-import ./statement { Statement }
+import ./statement { NotSpending, Statement }
 
 pub data OpenedFile { name: Text, text: Text }
 pub OpenedFile is Json
@@ -25,12 +24,12 @@ pub Pasted is Json
 
 pub data UnreadableText { file: Int?, problem: Unreadable }
 
-pub fn Pasted.read(self, excluded: Excluded = Excluded {}) -> Statement {
-  @read_as(@exports(), excluded)
+pub fn Pasted.read(self, not_spending: NotSpending = NotSpending {}) -> Statement {
+  @read_as(@exports(), not_spending)
 }
 
-pub fn Pasted.read_as(self, exports: [Export], excluded: Excluded) -> Statement {
-  var statement = Statement.of(exports, @date_order, excluded)
+pub fn Pasted.read_as(self, exports: [Export], not_spending: NotSpending) -> Statement {
+  var statement = Statement.of(exports, @date_order, not_spending)
   for edit row in statement.skipped {
     row.file = exports[row.export].file.map(at => @files[at].name)
   }

@@ -9,7 +9,7 @@ import ./dates { DateOrder }
 import ./exports { ChosenRows, Export }
 import ./income { ReadRow, income_among, is_pay_or_transfer, nature_of }
 import ./lines { Line, Movement, by_account, lines_of }
-import ./merchants { Excluded, merchant_key, merchant_name }
+import ./merchants { merchant_key, merchant_name }
 import ./rows { Row }
 import ./silences { first_late_date }
 import ./transfers { Transfer, take_transfers }
@@ -17,14 +17,14 @@ import ./transfers { Transfer, take_transfers }
 // A mistyped year would stretch the chart over decades, and make every bill look long stopped.
 const most_years_from_middle = 10
 
-pub table Problem | message: Str {
-  date            | "its date can't be read"
-  far_date        | "its date is more than ten years from most of the others"
-  late_date       | "it's dated long after the rest"
-  amount          | "its amount can't be read"
-  split_amount    | "its amount has a comma, so it needs quotes around it"
-  merchant        | "it has no merchant"
-  not_spending    | "it looks like income or a transfer"
+pub table Problem    | message: Str {
+  date               | "its date can't be read"
+  far_date           | "its date is more than ten years from most of the others"
+  late_date          | "it's dated long after the rest"
+  amount             | "its amount can't be read"
+  split_amount       | "its amount has a comma, so it needs quotes around it"
+  merchant           | "it has no merchant"
+  income_or_transfer | "it looks like income or a transfer"
 }
 
 // `file` is the name of the file that the row is in, unless it was pasted.
@@ -40,6 +40,13 @@ pub data Skipped {
 
 pub fn Skipped.place(self) -> Text {
   if @file is some(name) { "{name}, line {@line}" } else { "Line {@line}" }
+}
+
+// The merchants that the household counts as not spending, by their keys.
+pub data NotSpending { keys: Set<Text> = Set() }
+
+pub fn NotSpending.has(self, merchant: Str) -> Bool {
+  not @keys.is_empty() and @keys.has(merchant_key(merchant))
 }
 
 pub data Account { name: Text, has_nothing_since: Bool = false, chosen: List<ChosenRows> = [] }
@@ -62,42 +69,46 @@ pub data Statement {
   transactions: List<Transaction> = [],
   origins: List<Origin> = [],  // One for each transaction.
   transfers: List<Transfer> = [],
-  set_aside: List<Transaction> = [],  // Those of merchants that aren't spending.
+  not_spending: List<Transaction> = [],  // Those of the merchants that are `NotSpending`.
   repeats: List<Movement> = [],
   skipped: List<Skipped> = [],
   currency: Text = "$",
 }
 
 pub fn Statement.left_out_count(self) -> Int {
-  2 * @transfers.size + @set_aside.size + @repeats.size + @skipped.size
+  2 * @transfers.size + @not_spending.size + @repeats.size + @skipped.size
 }
 
 spec fn Statement.row_count(self) -> Int { @transactions.size + @left_out_count() }
 
 pub fn Statement.made_of(
   transactions: [Transaction],
-  excluded: Excluded,
+  not_spending: NotSpending,
   chosen: [ChosenRows],
 ) -> Statement {
-  counted = transactions.filter(it => not excluded.has(it.merchant))
+  counted = transactions.filter(it => not not_spending.has(it.merchant))
   Statement {
     accounts: [Account { name: "Checking", chosen }],
     transactions: counted,
     origins: counted.map(it => Origin { export: 0, description: it.merchant }),
-    set_aside: transactions.filter(it => excluded.has(it.merchant)),
+    not_spending: transactions.filter(it => not_spending.has(it.merchant)),
   }
 }
 
-pub fn Statement.of(exports: [Export], date_order: DateOrder?, excluded: Excluded) -> Statement {
+pub fn Statement.of(
+  exports: [Export],
+  date_order: DateOrder?,
+  not_spending: NotSpending,
+) -> Statement {
   // Every row of every export is counted, or is in one of the lists of what's left out.
   claim result.row_count() == exports.sum(it => it.run.rows.size)
   claim every transfer in result.transfers { transfer.is_sound() }
-  claim every transaction in result.transactions { not excluded.has(transaction.merchant) }
-  claim every transaction in result.set_aside { excluded.has(transaction.merchant) }
+  claim every transaction in result.transactions { not not_spending.has(transaction.merchant) }
+  claim every transaction in result.not_spending { not_spending.has(transaction.merchant) }
 
   lines = lines_of(exports, date_order)
   (transfers, others) = take_transfers(lines, exports)
-  var statement = sort_out(others, Conventions.of(others), excluded, exports.size)
+  var statement = sort_out(others, Conventions.of(others), not_spending, exports.size)
   statement.transfers = transfers
   statement.accounts = by_account(exports).map(own => Account {
     name: exports[own[0]].account_name(),
@@ -135,13 +146,13 @@ fn Statement.note_dates(edit self, lines: [Line]) {
 fn sort_out(
   lines: [Line],
   conventions: Conventions,
-  excluded: Excluded,
+  not_spending: NotSpending,
   export_count: Size,
 ) -> Statement {
   // No row is dropped without a word.
   claim result.row_count() == lines.size and result.transfers.is_empty()
-  claim every transaction in result.transactions { not excluded.has(transaction.merchant) }
-  claim every transaction in result.set_aside { excluded.has(transaction.merchant) }
+  claim every transaction in result.transactions { not not_spending.has(transaction.merchant) }
+  claim every transaction in result.not_spending { not_spending.has(transaction.merchant) }
 
   var statement = Statement { tallies: List.filled(export_count, Tally {}) }
   var readable = List<ReadRow>()
@@ -166,9 +177,9 @@ fn sort_out(
   var is_income = income_among(readable)
   spent = List
     .filled_by(readable.size, at => at)
-    .filter(at => not is_income[at] and not excluded.has(readable[at].transaction.merchant))
+    .filter(at => not is_income[at] and not not_spending.has(readable[at].transaction.merchant))
   if first_late_date(spent.map(at => readable[at].transaction.date)) is some(late) {
-    readable = statement.skip_from(late, readable, is_income, excluded)
+    readable = statement.skip_from(late, readable, is_income, not_spending)
 
     // A late refund may have taken a purchase that's now free for another.
     is_income = income_among(readable)
@@ -178,9 +189,9 @@ fn sort_out(
     invariant statement.row_count() + readable.size - at == lines.size
 
     if is_income[at] {
-      statement.skip(line, :not_spending)
-    } else if excluded.has(transaction.merchant) {
-      statement.set_aside.push(transaction)
+      statement.skip(line, :income_or_transfer)
+    } else if not_spending.has(transaction.merchant) {
+      statement.not_spending.push(transaction)
     } else {
       statement.transactions.push(transaction)
       statement.origins.push(Origin { export: line.export, description: line.row.description })
@@ -199,16 +210,16 @@ fn Statement.skip_from(
   late: time.Date,
   readable: [ReadRow],
   is_income: [Bool],
-  excluded: Excluded,
+  not_spending: NotSpending,
 ) -> List<ReadRow> {
   var earlier = List<ReadRow>()
   for at, ReadRow { line, transaction, .. } in readable {
     invariant @skipped.size + earlier.size == old @skipped.size + at
 
-    if transaction.date < late or excluded.has(transaction.merchant) {
+    if transaction.date < late or not_spending.has(transaction.merchant) {
       earlier.push(readable[at])
     } else {
-      @skip(line, if is_income[at] { :not_spending } else { :late_date })
+      @skip(line, if is_income[at] { :income_or_transfer } else { :late_date })
     }
   }
 
@@ -277,7 +288,7 @@ fn Conventions.read_row(self, line: Line) -> ReadRow {
   known = @merchants.get(merchant_key(name))
   given = if row.category.is_empty() { known?.category else "" } else { row.category }
   nature = nature_of(row, cents, given, was_paid: known is not none)
-  if nature == :income_or_transfer { fail Problem.not_spending }
+  if nature == :income_or_transfer { fail Problem.income_or_transfer }
 
   merchant = known?.name else name
   transaction = Transaction {

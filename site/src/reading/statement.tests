@@ -34,7 +34,7 @@ test "a bank's export becomes tidy transactions, without the paycheck" {
   }
 
   expect statement.skipped
-    == [Skipped { line: 3, description: "ACME PAYROLL", movement, problem: :not_spending }]
+    == [Skipped { line: 3, description: "ACME PAYROLL", movement, problem: :income_or_transfer }]
 }
 
 test "each row that's left out has its line and its reason" {
@@ -49,7 +49,7 @@ test "each row that's left out has its line and its reason" {
     """
   expect Pasted { text }.read().skipped.map(it => (it.line, it.problem)) == [
     (2, :date), (3, :far_date), (4, :amount), (5, :split_amount), (6, :merchant),
-    (7, :not_spending),
+    (7, :income_or_transfer),
   ]
 }
 
@@ -83,7 +83,7 @@ test "a shop's refund is kept even if the bank calls it income, but a tax refund
 
 test "a tax refund is income, but a shop's refund still comes off its month" {
   (row, skipped, april, one_time): (Text, List<Problem>, Int, Int) = each(
-    ("IRS Tax Refund,-2400.00", [:not_spending], 1_000_00, 42),
+    ("IRS Tax Refund,-2400.00", [:income_or_transfer], 1_000_00, 42),
     ("Target Refund,-40.00", [], 960_00, -2_92),
   )
   pasted = Pasted { text: "{year()}2026-04-10,{row}" }
@@ -131,7 +131,7 @@ test "what's called a tax refund is kept just when it's matched, whatever its ca
   room = entries.sum(it => if it.position == 0 or it.refund_of == 0 { it.cents() } else { 0 })
   for row in statement.skipped {
     Movement { date, description, cents, .. } = row.movement else panic("it can be read")
-    expect drawn[row.line - 3].1 and row.problem == :not_spending
+    expect drawn[row.line - 3].1 and row.problem == :income_or_transfer
     expect merchant_name(description) != "County Tax"
       or -cents > room
       or not (day("2026-03-01") <= date <= day("2026-06-29"))
@@ -171,7 +171,7 @@ test "money that's filed as income is kept just when it's the matched refund of 
 
   for at, entry in classify(respelled) {
     if entry.cents() < 0 and categories[2..].has(rows[at].category) and entry.refund_of is none {
-      listed.push((at + 1, :not_spending))
+      listed.push((at + 1, :income_or_transfer))
     } else {
       kept.push(entry.transaction)
     }
@@ -192,13 +192,14 @@ test "money that's marked as a credit is money in, whatever its sign" {
   expect statement.transactions.map(it => it.cents) == [40_00, -15_00]
   movement = Movement { account: 0, date: day("2026-01-07"), description: "Acme", cents: -900_00 }
   expect statement.skipped
-    == [Skipped { line: 4, description: "Acme", movement, problem: :not_spending }]
+    == [Skipped { line: 4, description: "Acme", movement, problem: :income_or_transfer }]
 }
 
 test "a transfer, a card payment or pay is left out, whichever way the money goes" {
   category = each("Transfer", "TRANSFERS", "Credit Card Payment", "Salary", "Paycheck")
   text = "2026-01-05,Bank,4,Fees\n2026-01-06,Bank,{each(3, -3)},{category}"
-  expect Pasted { text }.read().skipped.map(it => (it.line, it.problem)) == [(2, :not_spending)]
+  expect Pasted { text }.read().skipped.map(it => (it.line, it.problem))
+    == [(2, :income_or_transfer)]
 }
 
 test "a date ten years from the others is kept, and one eleven years off isn't" {
@@ -342,7 +343,7 @@ test "money in with no category lowers spending only if it's matched, or called 
     expect statement.transactions
       == entries.filter(it => it.cents() > 0 or it.refund_of is not none).map(it => it.transaction)
     expect statement.skipped.map(it => it.problem)
-      == List.filled(all.size - statement.transactions.size, Problem.not_spending)
+      == List.filled(all.size - statement.transactions.size, Problem.income_or_transfer)
     expect classify(statement.transactions).all(it => it.cents() > 0 or it.refund_of is not none)
   }
 }
@@ -372,7 +373,7 @@ test "just the last few transactions after a long silence are left out, and each
     if rows.get(skipped.line - 1) is some(row) {
       expect not kept.has(row) and skipped.problem.message == "it's dated long after the rest"
     } else {
-      expect skipped.problem == :not_spending
+      expect skipped.problem == :income_or_transfer
     }
   }
 }
@@ -404,12 +405,12 @@ test "a merchant that isn't spending is left out as a transfer is, and its incom
   // Like any row that's left out, its rows still help to tell which years the statement is from.
   others = lines.map(it => if it.contains("Shop") { "{it.cut_last(',').0},Transfer" } else { it })
   whole = Pasted { text: lines.join("\n"), spending_sign: :positive }
-  statement = whole.read(excluded: Excluded { keys: Set.of([merchant_key("SHOP")]) })
+  statement = whole.read(not_spending: NotSpending { keys: Set.of([merchant_key("SHOP")]) })
   expect statement.transactions == Pasted { ..whole, text: others.join("\n") }.read().transactions
   expect statement.transactions.size + statement.left_out_count() == rows.size
 
   // A row that's long after the rest is the merchant's too.
   plain = whole.read()
   if plain.skipped.any(it => it.problem == :late_date) { return }
-  expect statement.set_aside == plain.transactions.filter(it => it.merchant == "Shop")
+  expect statement.not_spending == plain.transactions.filter(it => it.merchant == "Shop")
 }

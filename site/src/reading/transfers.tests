@@ -29,7 +29,7 @@ test "money in that's too far off, a cent off, unnamed or called a refund doesn'
   text = "{checking()}2026-03-10,Visa Online,-300.00\n{card()}2026-03-"
   statement = Pasted { text: text + received }.read()
   expect summary(statement) == (3, 9, 3_492_00)
-  expect statement.skipped.map(it => (it.line, it.problem)) == [(18, :not_spending)]
+  expect statement.skipped.map(it => (it.line, it.problem)) == [(18, :income_or_transfer)]
   expect summary(Pasted { text: "{text}10,Returned payment,-300.00" }.read()) == (3, 10, 3_192_00)
 }
 

@@ -26,7 +26,9 @@ pub view LeftOut() {
   <section class="panel left-out" aria-labelledby="left-out-title" tabindex="-1">
     <h2 id="left-out-title">"What's left out"</h2>
     if not choices.is_empty() { <UnfollowedChoices choices={choices}/> }
-    if not statement.set_aside.is_empty() { <NotSpending transactions={statement.set_aside}/> }
+    if not statement.not_spending.is_empty() {
+      <NotSpendingMerchants transactions={statement.not_spending}/>
+    }
     if not statement.transfers.is_empty() { <Transfers transfers={statement.transfers}/> }
     if household.has_undone_transfers {
       <p class="muted">
@@ -116,7 +118,7 @@ view UnfollowedChoices(choices: List<Unfollowed>) {
 data MerchantRow { merchant: Text, count: Int, cents: Int }
 pub MerchantRow is fields.Fields
 
-view NotSpending(transactions: List<Transaction>) {
+view NotSpendingMerchants(transactions: List<Transaction>) {
   var query = first_page
   live columns = [
     data_table.column("merchant", "Merchant"),

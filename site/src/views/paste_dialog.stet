@@ -4,9 +4,8 @@ import widgets/dialog
 import ../household
 import ../reading/dates { DateOrder }
 import ../reading/exports { Choices, Export, hand_down }
-import ../reading/merchants { Excluded }
 import ../reading/pasted { OpenedFile, Pasted, UnreadableText }
-import ../reading/statement { Skipped, Statement }
+import ../reading/statement { NotSpending, Skipped, Statement }
 import ./export_list { ExportList }
 import ./words { day_name, money_in }
 
@@ -20,10 +19,10 @@ const example = """
 
 type Reading = blank | unreadable(UnreadableText) | found(List<Export>, Statement)
 
-fn reading_of(pasted: Pasted, known: [Export], excluded: Excluded) -> Reading {
+fn reading_of(pasted: Pasted, known: [Export], not_spending: NotSpending) -> Reading {
   exports = pasted.exports_after(known) catch problem { return :unreadable(problem) }
   if exports.is_empty() { return :blank }
-  found = pasted.read_as(exports, excluded)
+  found = pasted.read_as(exports, not_spending)
   :found(exports, found)
 }
 
@@ -40,11 +39,11 @@ pub view PasteDialog(on.close) {
   var known = saved_exports()
 
   // The made-up family's corrections don't carry over.
-  live excluded = if household.pasted is none { Excluded {} } else { household.excluded }
-  live reading = reading_of(@draft, @known, @excluded)
+  live not_spending = if household.pasted is none { NotSpending {} } else { household.not_spending }
+  live reading = reading_of(@draft, @known, @not_spending)
   live exports: List<Export> = if @reading is :found(all, _) { all } else { [] }
   live is_ready = @reading is :found(_, found)
-    and not (found.transactions.is_empty() and found.set_aside.is_empty())
+    and not (found.transactions.is_empty() and found.not_spending.is_empty())
 
   action open_files(files: List<File>) {
     queue if running
@@ -197,8 +196,8 @@ view Preview(reading: Reading, files: List<OpenedFile>, on.remove: Int) {
       if not found.repeats.is_empty() {
         <p>"{found.repeats.size.with_noun("repeat", "repeats")} will be left out."</p>
       }
-      if not found.set_aside.is_empty() {
-        rows = found.set_aside.size.with_noun("row", "rows")
+      if not found.not_spending.is_empty() {
+        rows = found.not_spending.size.with_noun("row", "rows")
         <p>"{rows} that you count as not spending will be left out."</p>
       }
       <SkippedRows skipped={found.skipped}/>
@@ -225,7 +224,9 @@ view SkippedRows(skipped: List<Skipped>) {
   <p class="warning">"{skipped.size.with_noun("row", "rows")} will be left out:"</p>
   <ul tabindex="0" aria-label="Rows left out">
     // Mistakes come first, since two years of paychecks would bury them.
-    for row in skipped.sorted_by(it => it.problem == :not_spending).first_items(most_skipped_shown)
+    for row in skipped
+          .sorted_by(it => it.problem == :income_or_transfer)
+          .first_items(most_skipped_shown)
         key (row.export, row.line) {
       name = if row.description.is_empty() { "" } else { " ({row.description})" }
       <li>"{row.place()}{name}: {row.problem.message}."</li>
