@@ -4,7 +4,7 @@ import ../rules/helpers { day, draw_statement, shifted, without_late_rows }
 import ../rules/transaction { Transaction }
 import ./pasted { Pasted }
 import ./rows { read_runs }
-import ./statement { Problem }
+import ./skipped { Problem }
 
 data Column { heading: Text, cells: List<Text> }
 

@@ -22,11 +22,11 @@ const tax_refund_phrases: List<Text> = [
   "refund of taxes",
 ]
 
-// What a row is, as far as the row itself shows. `income_among` settles the last kind.
+// What a row is, as far as the row itself shows. `mark_income` settles the last kind.
 pub type Nature = spending_or_refund | income_or_transfer | income_unless_matched
 
 // A line that could be read, with the transaction that it is if it's counted.
-pub data ReadRow { line: Line, transaction: Transaction, nature: Nature }
+pub data ReadRow { line: Line, transaction: Transaction, nature: Nature, is_income: Bool = false }
 
 // `category` is the row's own, or else its merchant's. `was_paid` says that the statement has a
 // purchase from that merchant.
@@ -44,19 +44,19 @@ pub fn nature_of(row: Row, cents: Int, category: Str, was_paid: Bool) -> Nature 
   if looks_like_income { :income_unless_matched } else { :spending_or_refund }
 }
 
-// Says of each row whether it's income. What isn't matched takes nothing from a purchase, so the
-// ledger finds the same matches without it.
-pub fn income_among(rows: [ReadRow]) -> List<Bool> {
-  var is_income = rows.map(it => it.nature == :income_unless_matched)
+// What isn't matched takes nothing from a purchase, so the ledger finds the same matches without
+// it.
+pub fn mark_income(edit rows: List<ReadRow>) {
+  claim rows.size == old rows.size
+
+  for edit row in rows { row.is_income = row.nature == :income_unless_matched }
 
   // Of two that are otherwise alike, what's surely a refund goes first, however the rows are
   // ordered.
-  order = List.filled_by(rows.size, at => at).sorted_by(at => is_income[at])
+  order = List.filled_by(rows.size, at => at).sorted_by(at => rows[at].is_income)
   for matched, _ in match_refunds(order.map(at => rows[at].transaction)).matches {
-    is_income[order[matched]] = false
+    rows[order[matched]].is_income = false
   }
-
-  is_income
 }
 
 pub fn is_pay_or_transfer(category: Str, cents: Int) -> Bool {

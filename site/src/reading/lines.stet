@@ -23,6 +23,11 @@ pub fn Line.movement(self) -> Movement? {
   Movement { account: @account, date: try @date, description: @row.description, cents: try @cents }
 }
 
+// A repeat that can't be read is listed for its problem instead, as its first copy is.
+pub fn Line.as_repeat(self) -> Movement? {
+  if @is_repeat { @movement() } else { none }
+}
+
 // The exports' positions, for each account. The accounts go by name, so that an export's place
 // can't break a tie between two of them.
 pub fn by_account(exports: [Export]) -> List<List<Int>> {

@@ -3,7 +3,9 @@ import ../rules/helpers as fixtures { day, draw_statement, paid, shifted, withou
 import ../rules/ledger { classify }
 import ../rules/months { Month }
 import ./helpers { books_in, year }
+import ./merchants { merchant_name }
 import ./pasted { Pasted }
+import ./skipped { Problem }
 
 test "a bank's export becomes tidy transactions, without the paycheck" {
   text = """

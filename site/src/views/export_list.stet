@@ -2,7 +2,8 @@
 import icons { Icon }
 import ../reading/exports { Choices, Export }
 import ../reading/pasted { OpenedFile }
-import ../reading/statement { Statement, Tally }
+import ../reading/statement { Statement }
+import ../reading/tallies { Tally }
 import ./words { day_name, money_in }
 
 pub view ExportList(

@@ -5,7 +5,8 @@ import ../household
 import ../reading/dates { DateOrder }
 import ../reading/exports { Choices, Export, hand_down }
 import ../reading/pasted { OpenedFile, Pasted, UnreadableText }
-import ../reading/statement { NotSpending, Skipped, Statement }
+import ../reading/skipped { Skipped }
+import ../reading/statement { NotSpending, Statement }
 import ./export_list { ExportList }
 import ./words { day_name, money_in }
 
