@@ -4,9 +4,9 @@ import storage
 import unicode
 import ./reading/categories { usual_categories }
 import ./reading/chosen { Revision, Unfollowed, clearing, setting, unfollowed, with_choices }
-import ./reading/exports { ChosenRows, UndoneRow }
-import ./reading/lines { Movement }
+import ./reading/exports { ChosenRows }
 import ./reading/merchants { merchant_key }
+import ./reading/movements { Movement }
 import ./reading/pasted { Pasted }
 import ./reading/statement { NotSpending, Statement }
 import ./reading/transfers { Transfer }
@@ -57,14 +57,15 @@ pub live has_own_saved: Bool = @pasted is not none or @saved.is_unreadable
 pub live has_several_accounts: Bool = @shown.accounts.size > 1
 pub live has_undone_transfers: Bool = @pasted?.choices.any(it => not it.undone.is_empty()) == true
 pub live currency: Text = @shown.currency
-pub live transaction_count: Int = @shown.transactions.size
+pub live transaction_count: Int = @shown.counted.size
 pub live left_out_count: Int = @shown.left_out_count()
 pub live unfollowed_choices: List<Unfollowed> = unfollowed(@shown)
 
 live merchants: List<Text> =
-  @shown.transactions.map(it => it.merchant) + @shown.not_spending.map(it => it.merchant)
+  @shown.counted.map(it => it.transaction.merchant) + @shown.not_spending.map(it => it.merchant)
 
-live own_categories: List<Text> = @shown.transactions.map(it => it.category) + usual_categories()
+live own_categories: List<Text> =
+  @shown.counted.map(it => it.transaction.category) + usual_categories()
 
 pub live corrections: Corrections = respelled(@saved.value.corrections, @merchants, @own_categories)
 
@@ -72,7 +73,7 @@ pub live corrections: Corrections = respelled(@saved.value.corrections, @merchan
 pub live categories: List<Text> =
   Set.of(@own_categories + @corrections.values().filter_map(it => it.category)).keys().sorted()
 
-pub live endings: Endings = early_endings(@shown.transactions)
+pub live endings: Endings = early_endings(@shown.transactions())
 
 // The accounts that end early, but for those that have had nothing since.
 pub live missing: Endings =
@@ -165,14 +166,10 @@ pub fn set_nothing_since(account: Int, is_ticked: Bool) {
 }
 
 pub fn undo(transfer: Transfer) {
-  rows = [transfer.from, transfer.to].map(it => {
-    row = UndoneRow { date: it.date, description: it.description, cents: it.cents }
-    (account_name(it.account), row)
-  })
-
+  rows = [transfer.from, transfer.to].map(it => (account_name(it.account), it.key))
   @saved.change(it => {
     edit own = it.pasted else return
-    for (account, row) in rows { own.choose_for(account, choices => choices.undone.push(row)) }
+    for (account, key) in rows { own.choose_for(account, choices => choices.undone.push(key)) }
   })
 }
 
@@ -185,7 +182,7 @@ pub fn redo_transfers() {
 
 fn readable(text: Pasted, not_spending: NotSpending) -> Statement? {
   found = text.read(not_spending: not_spending) catch _ { return none }
-  if found.transactions.is_empty() and found.left_out_count() == 0 { none } else { found }
+  if found.counted.is_empty() and found.left_out_count() == 0 { none } else { found }
 }
 
 // An edit may have changed how the statement spells a merchant or a category.

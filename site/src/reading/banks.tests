@@ -69,7 +69,7 @@ fn exported(columns: [Column]) -> Text {
 test "however a bank tells money out from money in, each is read as what it is" (seed: u32) {
   var dice = random.new(seed)
   rows = draw_transactions(edit dice)
-  expect Pasted { text: exported(draw_columns(edit dice, rows)) }.read().transactions
+  expect Pasted { text: exported(draw_columns(edit dice, rows)) }.read().transactions()
     == without_late_rows(rows)
 }
 
@@ -94,7 +94,7 @@ test "an export's other columns change nothing, wherever they are" (seed: u32) {
   }
 
   dice.shuffle(edit columns)
-  expect Pasted { text: exported(columns) }.read().transactions == without_late_rows(rows)
+  expect Pasted { text: exported(columns) }.read().transactions() == without_late_rows(rows)
 }
 
 test "a header is followed whatever it calls the merchant, and whatever columns are beside it" (
@@ -120,7 +120,7 @@ test "a header is followed whatever it calls the merchant, and whatever columns 
 
   dice.shuffle(edit columns)
   statement = Pasted { text: exported(columns) }.read()
-  expect statement.transactions == without_late_rows(rows)
+  expect statement.transactions() == without_late_rows(rows)
   expect statement.skipped.all(it => it.problem == :late_date)
 }
 
@@ -138,7 +138,7 @@ test "several exports, one under another, give all that each gives alone" (seed:
 
   statement = Pasted { text: exports.join("\n") }.read()
   kept = without_late_rows(rows)
-  expect statement.transactions == kept and statement.currency == "$"
+  expect statement.transactions() == kept and statement.currency == "$"
   expect statement.skipped.map(it => it.problem)
     == List.filled(rows.size - kept.size, Problem.late_date)
 }
@@ -159,7 +159,7 @@ test "rows with no header are read in any order of columns, and beside an odd ro
   )
   var lines = List.filled_by(rows.size, at => order.map(it => it[at]).join(","))
   lines.insert(dice.below(lines.size + 1), each("", "900.00,Brought forward,,,,2026-01-01"))
-  expect Pasted { text: lines.join("\n") }.read().transactions == without_late_rows(rows)
+  expect Pasted { text: lines.join("\n") }.read().transactions() == without_late_rows(rows)
 }
 
 test "an amount with commas and no quotes is read exactly, unless they separate the cells" (
@@ -182,9 +182,9 @@ test "an amount with commas and no quotes is read exactly, unless they separate 
   separator = each(",", ";", "\t")
   statement = Pasted { text: layout.replace("|", separator).replace("#", amount) }.read()
   if separator == "," and amount.has(',') {
-    expect statement.transactions.is_empty() and statement.skipped.size == 1
+    expect statement.transactions().is_empty() and statement.skipped.size == 1
   } else {
-    expect statement.transactions.map(it => it.cents) == [sign * cents]
+    expect statement.transactions().map(it => it.cents) == [sign * cents]
   }
 }
 
@@ -196,7 +196,7 @@ fn gist(rows: [Transaction]) -> (List<Text>, Int) {
     Column { heading: "Category", cells: rows.map(it => it.category) },
     by_direction(rows, "Amount", "#", "-#"),
   ])
-  found = Pasted { text }.read().transactions
+  found = Pasted { text }.read().transactions()
   (
     found.map(it => "{it.date} {it.merchant} {it.category} {it.cents}".lower_ascii()).sorted(),
     Set.of(found.map(it => it.category)).size,

@@ -3,26 +3,26 @@
 import time
 import ../rules/transaction { CardPayment, Transaction }
 import ../rules/transfers { most_days_apart }
-import ./exports { Export, UndoneRow }
+import ./exports { Export }
 import ./lines { Line }
 import ./merchants { merchant_key, merchant_name }
-import ./statement { Statement }
+import ./statement { Counted, Statement }
 
 // A card that's in use has a row at least this often.
 const longest_silence = 40
 
 // Returns one for each of the statement's transactions.
 pub fn card_payments(statement: Statement, lines: [Line], exports: [Export]) -> List<CardPayment?> {
-  var found = List<CardPayment?>.filled(statement.transactions.size, none)
+  var found = List<CardPayment?>.filled(statement.counted.size, none)
   payees = statement.transfers.group_by(
-    it => (it.from.account, merchant_key(merchant_name(it.from.description)))
+    it => (it.from.account, merchant_key(merchant_name(it.from.key.description)))
   )
   if payees.is_empty() { return found }
 
   purchases = List
     .filled_by(found.size, at => at)
-    .filter(at => statement.transactions[at].is_purchase())
-    .group_by(at => payee_of(statement.transactions[at]))
+    .filter(at => statement.counted[at].transaction.is_purchase())
+    .group_by(at => payee_of(statement.counted[at].transaction))
   cards = List.filled_by(statement.accounts.size, account => Card {
     account,
     days: lines.filter(it => it.account == account).filter_map(it => it.date).sorted(),
@@ -33,8 +33,8 @@ pub fn card_payments(statement: Statement, lines: [Line], exports: [Export]) -> 
     paid = Set.of(transfers.map(it => it.to.account)).keys().sorted()
     unpaired = purchases.get(payee) else continue
     unseen = unpaired.filter_map(at => {
-      if was_undone(statement, at, exports) { return none }
-      date = statement.transactions[at].date
+      if was_undone(statement.counted[at], exports) { return none }
+      date = statement.counted[at].transaction.date
       (at, try paid.filter_map(it => cards[it].unseen_payment(date)).first())
     })
 
@@ -50,11 +50,10 @@ fn payee_of(purchase: Transaction) -> (Int, Text) {
   (purchase.account, merchant_key(purchase.merchant))
 }
 
-fn was_undone(statement: Statement, position: Int, exports: [Export]) -> Bool {
-  (purchase, origin) = (statement.transactions[position], statement.origins[position])
-  row = UndoneRow { date: purchase.date, description: origin.description, cents: purchase.cents }
+fn was_undone(purchase: Counted, exports: [Export]) -> Bool {
+  key = purchase.movement().key
   exports.any(
-    it => it.choices.undone.has(row) and it.account_key() == exports[origin.export].account_key()
+    it => it.choices.undone.has(key) and it.account_key() == exports[purchase.export].account_key()
   )
 }
 

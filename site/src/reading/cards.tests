@@ -5,8 +5,8 @@ import ../rules/books { Books }
 import ../rules/corrections { Correction }
 import ../rules/helpers as fixtures { day, due_date, shifted }
 import ../rules/months { Month }
-import ./exports { UndoneRow }
 import ./helpers { books_in, card_header, checking_header, each_month, visa, year, year_of_autopay }
+import ./movements { RowKey }
 import ./pasted { Pasted }
 
 fn month_of(books: Books, date: Str) -> Month { Month.of(books, day(date).year_month()) }
@@ -101,7 +101,10 @@ test "payments to a card that isn't here count, though they're described as anot
 }
 
 fn marked_months(pasted: Pasted) -> List<Int> {
-  pasted.read().transactions.filter(it => it.card_payment is not none).map(it => Int(it.date.month))
+  pasted.read()
+    .transactions()
+    .filter(it => it.card_payment is not none)
+    .map(it => Int(it.date.month))
 }
 
 test "a merchant pays a card if three in four of the payments that could pair do" {
@@ -128,13 +131,14 @@ test "a card that has had nothing since isn't what the later payments were for" 
 
 test "a transfer that was undone is a purchase, even at the end of the card's export" {
   var pasted = Pasted { text: year_of_autopay() + visa("01-01", "09-30") }
-  row = UndoneRow { date: day("2026-09-25"), description: "Visa Autopay", cents: 75_00 }
+  row = RowKey { date: day("2026-09-25"), description: "Visa Autopay", cents: 75_00 }
   pasted.choose_for("Account 1", it => it.undone.push(row))
   expect pasted.read().transfers.size == 8 and marked_months(pasted) == [10, 11, 12]
 }
 
 test "what the household says about a card's payment, or its merchant, goes first" {
-  var transactions = Pasted { text: year_of_autopay() + visa("10-26", "12-31") }.read().transactions
+  var transactions =
+    Pasted { text: year_of_autopay() + visa("10-26", "12-31") }.read().transactions()
   corrections = Map.of([Text("Visa Autopay")], it => (it, Correction { treatment: :habit }))
   expect Books.of(transactions, corrections: corrections)?.ordinary().habit == 62_50
 

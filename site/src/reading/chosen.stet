@@ -1,22 +1,23 @@
 // Finds the purchases that the household has set, among a statement's transactions.
+import format
 import ../rules/transaction { Choice, Transaction }
 import ./exports { ChosenRows }
-import ./lines { Movement }
 import ./merchants { merchant_key, merchant_name }
+import ./movements { Movement }
 import ./statement { Statement }
 
 // Returns the statement's transactions, each with what it's been set to.
 pub fn with_choices(statement: Statement) -> List<Transaction> {
   // Nothing but a choice changes, and with none made, nothing does.
-  claim result.size == statement.transactions.size
+  claim result.size == statement.transactions().size
   claim every at, transaction in result {
-    transaction == Transaction { ..statement.transactions[at], choice: transaction.choice }
+    transaction == Transaction { ..statement.transactions()[at], choice: transaction.choice }
   }
 
-  claim if statement.accounts.all(it => it.chosen.is_empty()) { result == statement.transactions }
+  claim if statement.accounts.all(it => it.chosen.is_empty()) { result == statement.transactions() }
 
   saved = choices_by_row(statement)
-  var transactions = copy statement.transactions
+  var transactions = statement.transactions()
   if saved.is_empty() { return transactions }
   for row, positions in positions_of(statement, it => saved.has(it)) {
     for at, choice in fitted(saved[row], positions.size) {
@@ -33,28 +34,21 @@ fn choices_by_row(statement: Statement) -> Map<Movement, List<Choice?>> {
 
   var saved = Map<Movement, List<Choice?>>()
   for at, account in statement.accounts {
-    for rows in account.chosen { _ = saved.get_or_insert(movement_in(at, rows), rows.choices) }
+    for rows in account.chosen {
+      _ = saved.get_or_insert(Movement { account: at, key: rows.key.value }, rows.choices)
+    }
   }
 
   saved
 }
 
-fn movement_in(account: Int, rows: ChosenRows) -> Movement {
-  Movement { account, date: rows.date, description: rows.description, cents: rows.cents }
-}
-
-fn movement_at(position: Int, statement: Statement) -> Movement {
-  Transaction { account, date, cents, .. } = statement.transactions[position]
-  Movement { account, date, description: statement.origins[position].description, cents }
-}
-
 // Identical rows go by category, since an added export may list them in another order.
 fn positions_of(statement: Statement, is_wanted: fn(Movement) -> Bool) -> Map<Movement, List<Int>> {
   List
-    .filled_by(statement.transactions.size, at => at)
-    .filter(at => is_wanted(movement_at(at, statement)))
-    .sorted_by(at => statement.transactions[at].category)
-    .group_by(at => movement_at(at, statement))
+    .filled_by(statement.counted.size, at => at)
+    .filter(at => is_wanted(statement.counted[at].movement()))
+    .sorted_by(at => statement.counted[at].transaction.category)
+    .group_by(at => statement.counted[at].movement())
 }
 
 // One choice for each of `count` identical rows. If there are fewer rows than there were, those
@@ -76,11 +70,11 @@ pub data Revision { account: Text, keeper: Int?, rows: ChosenRows }
 
 // Sets the transaction at this position, and leaves those that are identical to it as they are.
 pub fn setting(statement: Statement, position: Int, choice: Choice?) -> Revision {
-  row = movement_at(position, statement)
+  row = statement.counted[position].movement()
   at = positions_with(row, statement).find(position) else panic("it's one of its own rows")
   var revision = clearing(statement, row)
   revision.rows.choices[at] = choice
-  revision.keeper = statement.origins[position].export
+  revision.keeper = statement.counted[position].export
   revision
 }
 
@@ -90,8 +84,8 @@ pub fn clearing(statement: Statement, row: Movement) -> Revision {
   choices = fitted(choices_by_row(statement).get(row) else [], positions.size)
   Revision {
     account: statement.accounts[row.account].name,
-    keeper: positions.first().map(at => statement.origins[at].export),
-    rows: ChosenRows { date: row.date, description: row.description, cents: row.cents, choices },
+    keeper: positions.first().map(at => statement.counted[at].export),
+    rows: ChosenRows { key: format.Flat(row.key), choices },
   }
 }
 
@@ -101,7 +95,7 @@ fn positions_with(row: Movement, statement: Statement) -> List<Int> {
 
 // `chosen` is what one of the account's exports keeps.
 pub fn Revision.apply(self, edit chosen: List<ChosenRows>, is_keeper: Bool) {
-  chosen.retain(it => movement_in(0, it) != movement_in(0, @rows))
+  chosen.retain(it => it.key != @rows.key)
   if is_keeper and @rows.choices.any(it => it is not none) { chosen.push(@rows) }
 }
 
@@ -123,7 +117,7 @@ pub fn unfollowed(statement: Statement) -> List<Unfollowed> {
   positions = positions_of(statement, it => saved.has(it))
   for at, account in statement.accounts {
     for rows in account.chosen {
-      row = movement_in(at, rows)
+      row = Movement { account: at, key: rows.key.value }
       var choices = rows.choices.filter_map(it => it)
       for followed in fitted(saved[row], positions.get(row)?.size else 0).filter_map(it => it) {
         _ = choices.remove(choices.find(followed) else continue)
@@ -140,8 +134,8 @@ pub fn unfollowed(statement: Statement) -> List<Unfollowed> {
 
 fn obstacle_for(row: Movement, statement: Statement) -> Obstacle {
   is_not_spending = statement.not_spending.any(
-    it => (it.account, it.date, it.cents) == (row.account, row.date, row.cents)
-      and merchant_key(it.merchant) == merchant_key(merchant_name(row.description))
+    it => (it.account, it.date, it.cents) == (row.account, row.key.date, row.key.cents)
+      and merchant_key(it.merchant) == merchant_key(merchant_name(row.key.description))
   )
   if is_not_spending { return :not_spending }
   if statement.transfers.any(it => it.from == row) { return :transfer }

@@ -87,7 +87,7 @@ test "each purchase is what it was last set to, even once its export is given tw
   var dice = random.new(seed)
   exports = List.filled_by(3, _ => exported(draw_rows(edit dice, days: 2), dice.below(2)))
   var pasted = edited(Pasted {}, exports.join(""))
-  var model = pasted.read().transactions
+  var model = pasted.read().transactions()
   for _ in 0..model.size {
     (at, choice) = (dice.below(model.size), Choice.all.get(dice.below(3)))
     if not model[at].is_purchase() { continue }

@@ -37,7 +37,7 @@ test "a header that names two of the three is followed, and its rows show the ot
     "Date,Amount,Notes\n2026-01-05,40,Deli",
   )
   statement = Pasted { text }.read()
-  expect statement.transactions.map(it => (it.merchant, it.category, it.cents))
+  expect statement.transactions().map(it => (it.merchant, it.category, it.cents))
     == [("Deli", "Other", 40_00)]
   expect statement.left_out_count() == 0
 }
@@ -54,5 +54,5 @@ test "an amount that a comma has cut in two isn't read as an amount and a note" 
   text = "Date,Vendor,Amount,Notes\n2026-01-01,Landlord,1,200.00\n2026-01-02,Deli,4,101"
   statement = Pasted { text }.read()
   expect statement.skipped.map(it => it.problem) == [:split_amount]
-  expect statement.transactions.map(it => it.cents) == [4_00]
+  expect statement.transactions().map(it => it.cents) == [4_00]
 }

@@ -1,19 +1,17 @@
 // An export is a file, or a run of rows under a header, with what the household has said about it.
+import format
 import json { Json }
-import time
 import unicode
 import ../rules/transaction { Choice }
+import ./movements { RowKey }
 import ./rows { Run }
 
 pub type Sign = positive | negative
 pub Sign is Json
 
-// A row of a transfer that was undone.
-pub data UndoneRow { date: time.Date, description: Text, cents: Int }
-pub UndoneRow is Json
-
-// An account's purchases that have this date, description and amount, and what each is set to.
-pub data ChosenRows { date: time.Date, description: Text, cents: Int, choices: List<Choice?> }
+// An account's purchases that have this key, and what each is set to. The key's fields are saved
+// beside the choices, as they always have been.
+pub data ChosenRows { key: format.Flat<RowKey>, choices: List<Choice?> }
 pub ChosenRows is Json
 
 // `account` is a name, as it was typed. A sign that's none is worked out from the rows. What's said
@@ -23,7 +21,7 @@ pub ChosenRows is Json
 pub data Choices {
   account: Text,
   spending_sign: Sign? = none,
-  undone: List<UndoneRow> = [],
+  undone: List<RowKey> = [],
   has_nothing_since: Bool = false,
   chosen: List<ChosenRows> = [],
   is_copy: Bool = false,

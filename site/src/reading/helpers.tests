@@ -50,7 +50,7 @@ pub fn visa(from: Str, to: Str) -> Text {
 }
 
 pub fn books_in(pasted: Pasted) -> Books {
-  transactions = pasted.read().transactions
+  transactions = pasted.read().transactions()
   Books.of(transactions, endings: early_endings(transactions)) else panic("it has transactions")
 }
 

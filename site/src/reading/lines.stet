@@ -3,6 +3,7 @@ import time
 import ../rules/overlaps { Sighting, repeats_among }
 import ./dates { DateOrder, order_shown_by, read_date }
 import ./exports { Export, Sign }
+import ./movements { Movement, RowKey }
 import ./rows { Row }
 
 // A row, with the positions of its export and its account. Money that was spent is positive.
@@ -15,12 +16,10 @@ pub data Line {
   is_repeat: Bool = false,
 }
 
-// Money that went out of an account or came into it, as its export describes it.
-pub data Movement { account: Int, date: time.Date, description: Text, cents: Int }
-
 pub fn Line.movement(self) -> Movement? {
   if @row.has_split_amount { return none }
-  Movement { account: @account, date: try @date, description: @row.description, cents: try @cents }
+  key = RowKey { date: try @date, description: @row.description, cents: try @cents }
+  Movement { account: @account, key }
 }
 
 // A repeat that can't be read is listed for its problem instead, as its first copy is.

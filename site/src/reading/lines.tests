@@ -38,8 +38,8 @@ test "within an account, a row counts as often as the export that has most of it
 
 // Each transaction as the books have it, with its account's name and its part of an ordinary month.
 fn figures(statement: Statement) -> List<Text> {
-  books =
-    Books.of(statement.transactions, endings: early_endings(statement.transactions)) else return []
+  books = Books.of(statement.transactions(), endings: early_endings(statement.transactions()))
+    else return []
   lines = books.streams.flat_map(stream => stream.entries.map(entry => {
     (source, account) = (entry.source, statement.accounts[entry.transaction.account].name)
     "{entry.date()} {entry.cents()} {account} {source.merchant} {source.category} "
@@ -131,14 +131,14 @@ test "a repeat has no say in the sign, the middle date or the currency" {
   once = Pasted { text }.read()
   twice =
     Pasted { text, files: [OpenedFile { name: "a", text: "{card_header}\n{repeated}" }] }.read()
-  expect twice.transactions == once.transactions and twice.currency == once.currency
+  expect twice.transactions() == once.transactions() and twice.currency == once.currency
 }
 
 test "of a row's two copies, the one with a category is kept, whichever comes first" {
   (bare, filed) =
     ("{card_header}\n2026-01-05,Shop,4\n", "{card_header},Category\n2026-01-05,Shop,4,Toys\n")
   statement = named(each(bare + filed, filed + bare), ["Visa", "Visa"]).read()
-  expect statement.transactions.map(it => it.category) == ["Toys"] and statement.repeats.size == 1
+  expect statement.transactions().map(it => it.category) == ["Toys"] and statement.repeats.size == 1
 }
 
 test "a row that can't be read is listed as that, in each export that has it" {

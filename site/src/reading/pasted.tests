@@ -4,7 +4,7 @@ fn names(exports: [Export]) -> List<Text> { exports.map(it => it.choices.account
 
 fn file(text: Str) -> OpenedFile { OpenedFile { name: "bank.csv", text } }
 
-fn dates(pasted: Pasted) -> List<Text> { pasted.read().transactions.map(it => "{it.date}") }
+fn dates(pasted: Pasted) -> List<Text> { pasted.read().transactions().map(it => "{it.date}") }
 
 test "exports with the same header, or none, start with the same name" {
   pasted = Pasted {
@@ -33,7 +33,7 @@ test "the sign is worked out by account and header, unless it's chosen for the e
     pasted.choices[0].spending_sign = :negative
   }
 
-  expect pasted.read().transactions.sum(it => it.cents) == 4_685_00
+  expect pasted.read().transactions().sum(it => it.cents) == 4_685_00
   expect pasted.read().skipped.map(it => it.description) == ["Acme Payroll"]
 }
 

@@ -1,6 +1,7 @@
 // A row that's left out for a reason of its own, and not as a repeat, as half of a transfer or for
 // its merchant.
-import ./lines { Line, Movement }
+import ./lines { Line }
+import ./movements { Movement }
 
 pub table Problem    | message: Str {
   date               | "its date can't be read"

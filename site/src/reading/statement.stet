@@ -7,8 +7,9 @@ import ./conventions { Conventions }
 import ./dates { DateOrder }
 import ./exports { ChosenRows, Export }
 import ./income { ReadRow, mark_income }
-import ./lines { Line, Movement, by_account, lines_of }
+import ./lines { Line, by_account, lines_of }
 import ./merchants { merchant_key }
+import ./movements { Movement, RowKey }
 import ./silences { first_late_date }
 import ./skipped { Skipped }
 import ./tallies { Tally, tallies_of }
@@ -23,14 +24,18 @@ pub fn NotSpending.has(self, merchant: Str) -> Bool {
 
 pub data Account { name: Text, has_nothing_since: Bool = false, chosen: List<ChosenRows> = [] }
 
-// The row that a transaction was read from.
-pub data Origin { export: Int, description: Text }
+// A transaction, with the export that it was read from and what its row there calls it.
+pub data Counted { transaction: Transaction, export: Int, description: Text }
+
+pub fn Counted.movement(self) -> Movement {
+  Transaction { account, date, cents, .. } = @transaction
+  Movement { account, key: RowKey { date, description: @description, cents } }
+}
 
 pub data Statement {
   tallies: List<Tally> = [],  // One for each export.
   accounts: List<Account> = [],
-  transactions: List<Transaction> = [],
-  origins: List<Origin> = [],  // One for each transaction.
+  counted: List<Counted> = [],
   transfers: List<Transfer> = [],
   not_spending: List<Transaction> = [],  // Those of the merchants that are `NotSpending`.
   repeats: List<Movement> = [],
@@ -38,22 +43,27 @@ pub data Statement {
   currency: Text = "$",
 }
 
+pub fn Statement.transactions(self) -> List<Transaction> { @counted.map(it => it.transaction) }
+
 pub fn Statement.left_out_count(self) -> Int {
   2 * @transfers.size + @not_spending.size + @repeats.size + @skipped.size
 }
 
-spec fn Statement.row_count(self) -> Int { @transactions.size + @left_out_count() }
+spec fn Statement.row_count(self) -> Int { @counted.size + @left_out_count() }
 
 pub fn Statement.made_of(
   transactions: [Transaction],
   not_spending: NotSpending,
   chosen: [ChosenRows],
 ) -> Statement {
-  counted = transactions.filter(it => not not_spending.has(it.merchant))
+  spending = transactions.filter(it => not not_spending.has(it.merchant))
   Statement {
     accounts: [Account { name: "Checking", chosen }],
-    transactions: counted,
-    origins: counted.map(it => Origin { export: 0, description: it.merchant }),
+    counted: spending.map(transaction => Counted {
+      transaction,
+      export: 0,
+      description: transaction.merchant,
+    }),
     not_spending: transactions.filter(it => not_spending.has(it.merchant)),
   }
 }
@@ -66,7 +76,7 @@ pub fn Statement.of(
   // Every row of every export is counted, or is in one of the lists of what's left out.
   claim result.row_count() == exports.sum(it => it.run.rows.size)
   claim every transfer in result.transfers { transfer.is_sound() }
-  claim every transaction in result.transactions { not not_spending.has(transaction.merchant) }
+  claim every transaction in result.transactions() { not not_spending.has(transaction.merchant) }
   claim every transaction in result.not_spending { not_spending.has(transaction.merchant) }
 
   lines = lines_of(exports, date_order)
@@ -82,7 +92,7 @@ pub fn Statement.of(
   statement.currency = commonest_currency(Set.of(exports.map(it => it.run.cells)).keys())
   statement.tallies = tallies_of(statement, lines, exports.size)
   for at, payment in card_payments(statement, lines, exports) {
-    statement.transactions[at].card_payment = payment
+    statement.counted[at].transaction.card_payment = payment
   }
 
   statement
@@ -96,7 +106,7 @@ fn commonest_currency(texts: [Text]) -> Text {
 fn sort_out(lines: [Line], not_spending: NotSpending) -> Statement {
   // No row is dropped without a word.
   claim result.row_count() == lines.size and result.transfers.is_empty()
-  claim every transaction in result.transactions { not not_spending.has(transaction.merchant) }
+  claim every transaction in result.transactions() { not not_spending.has(transaction.merchant) }
   claim every transaction in result.not_spending { not_spending.has(transaction.merchant) }
 
   var statement = Statement {}
@@ -177,8 +187,7 @@ fn Statement.count_or_list(edit self, rows: [ReadRow], not_spending: NotSpending
     } else if not_spending.has(transaction.merchant) {
       @not_spending.push(transaction)
     } else {
-      @transactions.push(transaction)
-      @origins.push(Origin { export: line.export, description: line.row.description })
+      @counted.push(Counted { transaction, export: line.export, description: line.row.description })
     }
   }
 }

@@ -20,7 +20,7 @@ test "a bank's export becomes tidy transactions, without the paycheck" {
     """
   statement = Pasted { text }.read()
   expect statement.currency == "£"
-  expect statement.transactions == [
+  expect statement.transactions() == [
     paid("2026-01-13", "Netflix.com", 15_49, category: "Subscriptions"),
     paid("2026-02-02", "Netflix.com", 15_49, category: "Subscriptions"),
     paid("2026-02-03", "Netflix.com", -5_00, category: "Subscriptions"),
@@ -28,13 +28,8 @@ test "a bank's export becomes tidy transactions, without the paycheck" {
     paid("2026-02-05", "Deli", 1_00, category: "Other"),
     paid("2026-02-05", "Deli", 1_00, category: "Other"),
   ]
-  movement = Movement {
-    account: 0,
-    date: day("2026-01-14"),
-    description: "ACME PAYROLL",
-    cents: -2_000_00,
-  }
-
+  key = RowKey { date: day("2026-01-14"), description: "ACME PAYROLL", cents: -2_000_00 }
+  movement = Movement { account: 0, key }
   expect statement.skipped
     == [Skipped { line: 3, description: "ACME PAYROLL", movement, problem: :income_or_transfer }]
 }
@@ -57,7 +52,7 @@ test "each row that's left out has its line and its reason" {
 
 test "a row with no category takes its merchant's" {
   statement = Pasted { text: "2026-01-05\tGym\t40\t\n2026-02-05\tGym\t40\tFun" }.read()
-  expect statement.transactions.map(it => it.category) == ["Fun", "Fun"]
+  expect statement.transactions().map(it => it.category) == ["Fun", "Fun"]
   expect statement.currency == "$"
 }
 
@@ -68,7 +63,7 @@ test "the guesses about dates and signs can be overruled" {
     spending_sign: :negative,
   }
 
-  expect pasted.read().transactions.map(it => "{it.date} {it.cents}")
+  expect pasted.read().transactions().map(it => "{it.date} {it.cents}")
     == ["2026-02-01 400", "2026-03-01 -400"]
 }
 
@@ -80,7 +75,7 @@ test "no text makes the reader panic" (date: Text, merchant: Text, amount: Text)
 
 test "a shop's refund is kept even if the bank calls it income, but a tax refund isn't" {
   text = "2026-01-05,Shop,40,Toys\n2026-01-06,Shop,9,Toys\n2026-01-09,Shop,-40,Income\n2026-01-10,Tax refund,-900,Income"
-  expect Pasted { text }.read().transactions.map(it => it.cents) == [40_00, 9_00, -40_00]
+  expect Pasted { text }.read().transactions().map(it => it.cents) == [40_00, 9_00, -40_00]
 }
 
 test "a tax refund is income, but a shop's refund still comes off its month" {
@@ -126,13 +121,13 @@ test "what's called a tax refund is kept just when it's matched, whatever its ca
   kept = List
     .filled_by(drawn.size, at => at)
     .filter(at => not statement.skipped.any(it => it.line == at + 3))
-  entries = classify(statement.transactions)
+  entries = classify(statement.transactions())
   for turn, at in kept { expect not drawn[at].1 or entries[turn + 1].refund_of == 0 }
 
   // One that's left out is listed as income, and the purchase had no room for it.
   room = entries.sum(it => if it.position == 0 or it.refund_of == 0 { it.cents() } else { 0 })
   for row in statement.skipped {
-    Movement { date, description, cents, .. } = row.movement else panic("it can be read")
+    RowKey { date, description, cents } = row.movement?.key else panic("it can be read")
     expect drawn[row.line - 3].1 and row.problem == :income_or_transfer
     expect merchant_name(description) != "County Tax"
       or -cents > room
@@ -158,7 +153,7 @@ test "money that's filed as income is kept just when it's the matched refund of 
   statement = Pasted { text, spending_sign: :positive }.read()
 
   // No income lowers spending in the books, except as a matched refund.
-  for entry in classify(statement.transactions) {
+  for entry in classify(statement.transactions()) {
     if entry.cents() < 0 and categories[2..].has(entry.transaction.category) {
       expect entry.refund_of is not none
     }
@@ -179,7 +174,7 @@ test "money that's filed as income is kept just when it's the matched refund of 
     }
   }
 
-  expect statement.transactions == kept
+  expect statement.transactions() == kept
   expect statement.skipped.map(it => (it.line, it.problem)) == listed
 }
 
@@ -191,8 +186,9 @@ test "money that's marked as a credit is money in, whatever its sign" {
     "Date,Name,Amount,Type\n2026-01-05,Shop,40,Debit\n2026-01-06,Shop,15,Credit\n2026-01-07,Acme,900,CR",
   )
   statement = Pasted { text }.read()
-  expect statement.transactions.map(it => it.cents) == [40_00, -15_00]
-  movement = Movement { account: 0, date: day("2026-01-07"), description: "Acme", cents: -900_00 }
+  expect statement.transactions().map(it => it.cents) == [40_00, -15_00]
+  key = RowKey { date: day("2026-01-07"), description: "Acme", cents: -900_00 }
+  movement = Movement { account: 0, key }
   expect statement.skipped
     == [Skipped { line: 4, description: "Acme", movement, problem: :income_or_transfer }]
 }
@@ -212,7 +208,7 @@ test "a date ten years from the others is kept, and one eleven years off isn't" 
 
 test "a row for nothing is kept, but doesn't make its merchant one that was paid" {
   text = "2026-01-05,Acme,0,Income\n2026-01-06,Acme,-900,Work\n2026-01-07,Deli,4,Food"
-  expect Pasted { text }.read().transactions.map(it => it.cents) == [0, 4_00]
+  expect Pasted { text }.read().transactions().map(it => it.cents) == [0, 4_00]
 }
 
 test "pay and refunds that the bank marks as money in aren't spending" {
@@ -221,13 +217,13 @@ test "pay and refunds that the bank marks as money in aren't spending" {
     "Date,Name,Amount,Type\n2026-01-05,Shop,40,Sale\n2026-01-06,Shop,15,Refund\n2026-01-07,Acme,900,Deposit",
     "Date,Name,Amount\n2026-01-05,Shop,40 DR\n2026-01-06,Shop,15 CR\n2026-01-07,Acme,900 CR",
   )
-  expect Pasted { text }.read().transactions.map(it => it.cents) == [40_00, -15_00]
+  expect Pasted { text }.read().transactions().map(it => it.cents) == [40_00, -15_00]
 }
 
 test "a row whose date can't be read is listed, even if its words could be a header's" {
   header = each("", "Date,Description,Amount\n")
   statement = Pasted { text: "{header}2026-01-05,Deli,4\nPending,Costco name update,40" }.read()
-  expect statement.transactions.map(it => it.cents) == [4_00]
+  expect statement.transactions().map(it => it.cents) == [4_00]
   expect statement.skipped.map(it => (it.description, it.problem))
     == [("Costco name update", :date)]
 }
@@ -238,14 +234,14 @@ test "a second account's export is read by its own header, and its own sign" {
     "Date,Description,Balance,Amount\n2026-01-07,Gym,900.00,40",
     "Posted,Payee,Amount\n2026-01-07,Gym,-40",
   )
-  expect Pasted { text: card + checking }.read().transactions.map(it => it.cents)
+  expect Pasted { text: card + checking }.read().transactions().map(it => it.cents)
     == [4_00, 5_00, 40_00]
 }
 
 test "a month that has only a refund keeps the sign of the others under its header" {
   months = ["2026-01-05,Shop,40\n2026-01-06,Shop,9", "2026-02-05,Shop,-40"]
   text = months.map(it => "Date,Description,Amount\n{it}").join("\n")
-  expect Pasted { text }.read().transactions.map(it => it.cents) == [40_00, 9_00, -40_00]
+  expect Pasted { text }.read().transactions().map(it => it.cents) == [40_00, 9_00, -40_00]
 }
 
 test "with no header, a reference number isn't the amount, and one odd row moves no column" {
@@ -253,7 +249,7 @@ test "with no header, a reference number isn't the amount, and one odd row moves
     "2026-01-05,1001,Deli,4.50\n2026-01-06,1002,Gym,40",
     "2026-01-05,Deli,4.50\n2026-01-06,Gym,40\n2026-01-07,-9.00,Interest",
   )
-  expect Pasted { text }.read().transactions.map(it => it.cents) == [4_50, 40_00]
+  expect Pasted { text }.read().transactions().map(it => it.cents) == [4_50, 40_00]
 }
 
 test "an amount that a comma has cut in two is never read as part of itself" {
@@ -263,22 +259,22 @@ test "an amount that a comma has cut in two is never read as part of itself" {
     "Date,Name,Debit,Credit\n2026-01-05,Refund from Deli,1,200.00",
   )
   statement = Pasted { text }.read()
-  expect statement.transactions.is_empty() and statement.skipped.size == 1
+  expect statement.transactions().is_empty() and statement.skipped.size == 1
 }
 
 test "between tabs, no comma has cut an amount" {
-  expect Pasted { text: "2026-01-05\tRent\t900\t123.45" }.read().transactions.map(it => it.cents)
+  expect Pasted { text: "2026-01-05\tRent\t900\t123.45" }.read().transactions().map(it => it.cents)
     == [900_00]
 }
 
 test "wages from a shop that the family also uses aren't a refund" {
   text = "2026-01-05,Target,40,Home\n2026-01-06,Deli,4,Food\n2026-01-09,Target,-2000,Payroll"
-  expect Pasted { text }.read().transactions.map(it => it.cents) == [40_00, 4_00]
+  expect Pasted { text }.read().transactions().map(it => it.cents) == [40_00, 4_00]
 }
 
 test "a transfer to savings doesn't make what comes back from them a refund" {
   text = "2026-01-05,Savings,100,Transfer\n2026-01-09,Savings,-5000,\n2026-01-10,Deli,4,Food"
-  expect Pasted { text }.read().transactions.map(it => it.cents) == [4_00]
+  expect Pasted { text }.read().transactions().map(it => it.cents) == [4_00]
 }
 
 test "pay, transfers and card payments change nothing about a statement's other rows" (seed: u32) {
@@ -305,19 +301,19 @@ test "pay, transfers and card payments change nothing about a statement's other 
     lines.insert(dice.below(lines.size + 1), "2026-01-05,{names[dice.below(3)]},{row}")
   }
 
-  expect Pasted { text: lines.join("\n"), spending_sign: :positive }.read().transactions
-    == Pasted { text: others.join("\n"), spending_sign: :positive }.read().transactions
+  expect Pasted { text: lines.join("\n"), spending_sign: :positive }.read().transactions()
+    == Pasted { text: others.join("\n"), spending_sign: :positive }.read().transactions()
 }
 
 test "wages that the household pays are spending, and so is an airport transfer" {
   text = "2026-01-05,Nanny,400,Wages\n2026-01-06,Cabs,60,Airport transfer"
-  expect Pasted { text }.read().transactions.map(it => it.cents) == [400_00, 60_00]
+  expect Pasted { text }.read().transactions().map(it => it.cents) == [400_00, 60_00]
 }
 
 test "a bill stays whole though its category is typed in another case, or left blank" {
   latest = each("2026-03-01,Alder,900,home", "2026-03-20,Alder,9,Fees\n2026-03-01,Alder,900,")
   text = "{latest}\n2026-02-01,Alder,900,Home\n2026-01-01,Alder,900,Home"
-  entries = classify(Pasted { text }.read().transactions)
+  entries = classify(Pasted { text }.read().transactions())
   expect entries.count(it => it.source.kind() == :monthly) == 3
 }
 
@@ -337,16 +333,16 @@ test "money in with no category lowers spending only if it's matched, or called 
   })
 
   // The last two ways call it a refund.
-  all = statements[2].transactions
-  expect all.size == 2 + rows.size and statements[3].transactions == all
+  all = statements[2].transactions()
+  expect all.size == 2 + rows.size and statements[3].transactions() == all
 
   entries = classify(all)
   for statement in statements[..2] {
-    expect statement.transactions
+    expect statement.transactions()
       == entries.filter(it => it.cents() > 0 or it.refund_of is not none).map(it => it.transaction)
     expect statement.skipped.map(it => it.problem)
-      == List.filled(all.size - statement.transactions.size, Problem.income_or_transfer)
-    expect classify(statement.transactions).all(it => it.cents() > 0 or it.refund_of is not none)
+      == List.filled(all.size - statement.transactions().size, Problem.income_or_transfer)
+    expect classify(statement.transactions()).all(it => it.cents() > 0 or it.refund_of is not none)
   }
 }
 
@@ -369,7 +365,7 @@ test "just the last few transactions after a long silence are left out, and each
   statement = Pasted { text: lines.join("\n") }.read()
 
   kept = without_late_rows(rows)
-  expect statement.transactions == kept
+  expect statement.transactions() == kept
   expect statement.skipped.size == lines.size - kept.size
   for skipped in statement.skipped {
     if rows.get(skipped.line - 1) is some(row) {
@@ -385,14 +381,14 @@ test "a late refund that's left out doesn't keep a purchase from an earlier one"
     + "2026-01-05,Deli,4,Food\n".repeat(9)
     + "2026-01-06,Shop,-15,\n2026-04-01,Shop,-40,Toys"
   statement = Pasted { text }.read()
-  expect statement.transactions.last()?.cents == -15_00
+  expect statement.transactions().last()?.cents == -15_00
   expect statement.skipped.map(it => (it.line, it.problem)) == [(12, :late_date)]
 }
 
 test "of two like rows that one purchase has room for, the one that's a refund gets it" {
   (blank, filed) = ("2026-01-09,Shop,-40,", "2026-01-09,Shop,-40,Toys")
   text = "2026-01-05,Shop,40,Toys\n{each("{blank}\n{filed}", "{filed}\n{blank}")}"
-  expect Pasted { text, spending_sign: :positive }.read().transactions.map(it => it.cents)
+  expect Pasted { text, spending_sign: :positive }.read().transactions().map(it => it.cents)
     == [40_00, -40_00]
 }
 
@@ -408,11 +404,12 @@ test "a merchant that isn't spending is left out as a transfer is, and its incom
   others = lines.map(it => if it.contains("Shop") { "{it.cut_last(',').0},Transfer" } else { it })
   whole = Pasted { text: lines.join("\n"), spending_sign: :positive }
   statement = whole.read(not_spending: NotSpending { keys: Set.of([merchant_key("SHOP")]) })
-  expect statement.transactions == Pasted { ..whole, text: others.join("\n") }.read().transactions
-  expect statement.transactions.size + statement.left_out_count() == rows.size
+  expect statement.transactions()
+    == Pasted { ..whole, text: others.join("\n") }.read().transactions()
+  expect statement.transactions().size + statement.left_out_count() == rows.size
 
   // A row that's long after the rest is the merchant's too.
   plain = whole.read()
   if plain.skipped.any(it => it.problem == :late_date) { return }
-  expect statement.not_spending == plain.transactions.filter(it => it.merchant == "Shop")
+  expect statement.not_spending == plain.transactions().filter(it => it.merchant == "Shop")
 }

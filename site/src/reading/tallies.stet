@@ -15,9 +15,9 @@ pub data Tally {
 // `statement` is what was read from the `lines`.
 pub fn tallies_of(statement: Statement, lines: [Line], export_count: Size) -> List<Tally> {
   var tallies = List.filled(export_count, Tally {})
-  for at, origin in statement.origins {
-    tallies[origin.export].count += 1
-    tallies[origin.export].cents += statement.transactions[at].cents
+  for counted in statement.counted {
+    tallies[counted.export].count += 1
+    tallies[counted.export].cents += counted.transaction.cents
   }
 
   // A date that's taken for a mistake isn't one of its export's.

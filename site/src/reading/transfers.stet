@@ -1,9 +1,10 @@
 // Takes the transfers between the household's accounts out of its rows.
 import ../rules/overlaps { Sighting, repeats_among }
 import ../rules/transfers { Leg, pair_up }
-import ./exports { Export, UndoneRow }
+import ./exports { Export }
 import ./income { mentions_refund }
-import ./lines { Line, Movement, by_account }
+import ./lines { Line, by_account }
+import ./movements { Movement }
 
 const transfer_words: List<Text> = ["payment", "pmt", "autopay", "transfer", "xfer"]
 
@@ -11,7 +12,7 @@ pub data Transfer { from: Movement, to: Movement }
 
 // A transfer neither makes money nor loses any.
 pub spec fn Transfer.is_sound(self) -> Bool {
-  @from.cents > 0 and @from.cents + @to.cents == 0 and @from.account != @to.account
+  @from.key.cents > 0 and @from.key.cents + @to.key.cents == 0 and @from.account != @to.account
 }
 
 // Returns the transfers, and the other lines.
@@ -48,7 +49,7 @@ pub fn take_transfers(take lines: List<Line>, exports: [Export]) -> (List<Transf
 }
 
 data Candidate { position: Size, movement: Movement, leg: Leg }
-  where leg.account == movement.account and leg.cents == movement.cents
+  where leg.account == movement.account and leg.cents == movement.key.cents
 
 // The rows that could be in a transfer, in an order that depends only on what's in them. A name
 // comes last in that, since those that exports start with are numbered by their places.
@@ -84,8 +85,8 @@ fn without_undone(take candidates: List<Candidate>, exports: [Export]) -> List<C
   var undone = List<Sighting<Movement>>()
   for account, own in by_account(exports) {
     for export in own {
-      for UndoneRow { date, description, cents } in exports[export].choices.undone {
-        undone.push(Sighting { export, identity: Movement { account, date, description, cents } })
+      for key in exports[export].choices.undone {
+        undone.push(Sighting { export, identity: Movement { account, key } })
       }
     }
   }
@@ -104,8 +105,8 @@ fn leg_of(line: Line, movement: Movement) -> Leg {
   words = wording(line).lower_ascii()
   Leg {
     account: movement.account,
-    date: movement.date,
-    cents: movement.cents,
+    date: movement.key.date,
+    cents: movement.key.cents,
     is_named: transfer_words.any(it => words.contains(it)),
     is_called_refund: mentions_refund(words),
   }

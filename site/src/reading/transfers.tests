@@ -7,8 +7,8 @@ import ./statement { Statement }
 fn summary(statement: Statement) -> (Int, Int, Int) {
   (
     statement.transfers.size,
-    statement.transactions.size,
-    statement.transactions.sum(it => it.cents),
+    statement.transactions().size,
+    statement.transactions().sum(it => it.cents),
   )
 }
 
@@ -92,10 +92,12 @@ test "transfers are those that a slow model finds, and every row is counted or l
   accounts = List.filled_by(dice.between(1, 4), _ => draw_rows(edit dice) + draw_rows(edit dice))
   statement = read_accounts(accounts)
   found = statement.transfers.map(
-    pair => [pair.from, pair.to].map(it => "{it.account} {it.date} {it.description}").join(" > ")
+    pair => [pair.from, pair.to]
+      .map(it => "{it.account} {it.key.date} {it.key.description}")
+      .join(" > ")
   )
   expect found.sorted() == modeled(accounts)
-  expect statement.transactions.size + statement.left_out_count() == accounts.sum(it => it.size)
+  expect statement.transactions().size + statement.left_out_count() == accounts.sum(it => it.size)
 }
 
 test "the order of rows and exports decides no transfer" (seed: u32) {
@@ -111,10 +113,10 @@ test "the order of rows and exports decides no transfer" (seed: u32) {
     statement = Pasted { text, spending_sign: :positive }.read()
     transfers = statement.transfers.map(
       pair => [pair.from, pair.to]
-        .map(it => "{accounts[it.account].0} {it.date} {it.description} {it.cents}")
+        .map(it => "{accounts[it.account].0} {it.key.date} {it.key.description} {it.key.cents}")
         .join(" > ")
     )
-    spent = statement.transactions.filter(it => it.cents > 0)
+    spent = statement.transactions().filter(it => it.cents > 0)
     _ = outcomes.add((transfers + spent.map(it => "{it.date} {it.merchant} {it.cents}")).sorted())
   }
 

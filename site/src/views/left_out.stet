@@ -4,7 +4,7 @@ import time
 import extra/data_table { Query }
 import ../household
 import ../reading/chosen { Unfollowed }
-import ../reading/lines { Movement }
+import ../reading/movements { Movement, RowKey }
 import ../reading/transfers { Transfer }
 import ../rules/transaction { Transaction }
 import ./transaction_table { fitted }
@@ -69,7 +69,7 @@ view UnfollowedChoices(choices: List<Unfollowed>) {
     data_table.actions_column("Clear", width: 96),
   ])
   live rows = List.filled_by(choices.size, position => {
-    Movement { account, date, description, cents } = choices[position].row
+    Movement { account, key: RowKey { date, description, cents } } = choices[position].row
     ChoiceRow {
       position,
       description,
@@ -176,7 +176,7 @@ view Transfers(transfers: List<Transfer>) {
   ]
   live rows = List.filled_by(transfers.size, position => {
     Transfer { from, to } = transfers[position]
-    TransferRow { position, from: from.date, to: to.date, cents: from.cents }
+    TransferRow { position, from: from.key.date, to: to.key.date, cents: from.key.cents }
   })
 
   live table = data_table.table(
@@ -200,7 +200,7 @@ view Transfers(transfers: List<Transfer>) {
         "cents" => "{money(row.cents)}"
         else => <button
           class="small"
-          aria-label="Undo {transfer.from.description}, {day_name(row.from)}"
+          aria-label="Undo {transfer.from.key.description}, {day_name(row.from)}"
           on.click={household.undo(transfer)}
         >
           "Undo"
@@ -213,9 +213,9 @@ view Transfers(transfers: List<Transfer>) {
 
 view Side(movement: Movement) {
   <span class="side">
-    "{movement.description} "
+    "{movement.key.description} "
     <small class="muted">
-      "{household.account_name(movement.account)} · {day_name(movement.date)}"
+      "{household.account_name(movement.account)} · {day_name(movement.key.date)}"
     </small>
   </span>
 }
@@ -232,7 +232,7 @@ view Repeats(repeats: List<Movement>) {
     data_table.column("cents", "Amount"),
   ])
   live rows = List.filled_by(repeats.size, position => {
-    Movement { account, date, description, cents } = repeats[position]
+    Movement { account, key: RowKey { date, description, cents } } = repeats[position]
     RepeatRow { position, description, date, account: household.account_name(account), cents }
   })
 
@@ -244,8 +244,8 @@ view Repeats(repeats: List<Movement>) {
     default_sort: "-date",
     on.query: @query = value,
   )
-  live total = repeats.sum(it => it.cents)
-  live money_in = repeats.sum(it => max(-it.cents, 0))
+  live total = repeats.sum(it => it.key.cents)
+  live money_in = repeats.sum(it => max(-it.key.cents, 0))
 
   <Heading title="{repeats.size.with_noun("repeat", "repeats")}, for {money(@total)}">
     "Rows that another export of the same account has too."

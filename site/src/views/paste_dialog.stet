@@ -44,7 +44,7 @@ pub view PasteDialog(on.close) {
   live reading = reading_of(@draft, @known, @not_spending)
   live exports: List<Export> = if @reading is :found(all, _) { all } else { [] }
   live is_ready = @reading is :found(_, found)
-    and not (found.transactions.is_empty() and found.not_spending.is_empty())
+    and not (found.counted.is_empty() and found.not_spending.is_empty())
 
   action open_files(files: List<File>) {
     queue if running
@@ -189,7 +189,7 @@ view Preview(reading: Reading, files: List<OpenedFile>, on.remove: Int) {
     :found(_, found) => {
       <Summary found={found}/>
       if not found.transfers.is_empty() {
-        total = money_in(found.currency, found.transfers.sum(it => it.from.cents))
+        total = money_in(found.currency, found.transfers.sum(it => it.from.key.cents))
         <p>
           "{found.transfers.size.with_noun("transfer", "transfers")}, for {total}, will be left out."
         </p>
@@ -207,8 +207,8 @@ view Preview(reading: Reading, files: List<OpenedFile>, on.remove: Int) {
 }
 
 view Summary(found: Statement) {
-  dates = found.transactions.map(it => it.date)
-  total = money_in(found.currency, found.transactions.sum(it => it.cents))
+  dates = found.counted.map(it => it.transaction.date)
+  total = money_in(found.currency, found.counted.sum(it => it.transaction.cents))
 
   if dates.min() is some(first) and dates.max() is some(last) {
     <p>
