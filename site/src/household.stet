@@ -55,7 +55,7 @@ pub live shown: Statement = @own_statement
 pub live is_made_up: Bool = @own_statement is none
 pub live has_own_saved: Bool = @pasted is not none or @saved.is_unreadable
 pub live has_several_accounts: Bool = @shown.accounts.size > 1
-pub live has_undone_transfers: Bool = @pasted?.choices.any(it => not it.undone.is_empty()) == true
+pub live has_undone_transfers: Bool = @pasted?.settings.any(it => not it.undone.is_empty()) == true
 pub live currency: Text = @shown.currency
 pub live transaction_count: Int = @shown.counted.size
 pub live left_out_count: Int = @shown.left_out_count()
@@ -161,7 +161,7 @@ pub fn set_nothing_since(account: Int, is_ticked: Bool) {
   name = account_name(account)
   @saved.change(it => {
     edit own = it.pasted else return
-    own.choose_for(name, choices => choices.has_nothing_since = is_ticked)
+    own.change_settings(name, settings => settings.has_nothing_since = is_ticked)
   })
 }
 
@@ -169,14 +169,16 @@ pub fn undo(transfer: Transfer) {
   rows = [transfer.from, transfer.to].map(it => (account_name(it.account), it.key))
   @saved.change(it => {
     edit own = it.pasted else return
-    for (account, key) in rows { own.choose_for(account, choices => choices.undone.push(key)) }
+    for (account, key) in rows {
+      own.change_settings(account, settings => settings.undone.push(key))
+    }
   })
 }
 
 pub fn redo_transfers() {
   @saved.change(it => {
     edit own = it.pasted else return
-    for edit choices in own.choices { choices.undone = [] }
+    for edit settings in own.settings { settings.undone = [] }
   })
 }
 

@@ -53,7 +53,7 @@ fn payee_of(purchase: Transaction) -> (Int, Text) {
 fn was_undone(purchase: Counted, exports: [Export]) -> Bool {
   key = purchase.movement().key
   exports.any(
-    it => it.choices.undone.has(key) and it.account_key() == exports[purchase.export].account_key()
+    it => it.settings.undone.has(key) and it.account_key() == exports[purchase.export].account_key()
   )
 }
 

@@ -125,14 +125,14 @@ test "two cards that share a description each count once" {
 
 test "a card that has had nothing since isn't what the later payments were for" {
   var pasted = Pasted { text: year_of_autopay() + visa("01-01", "09-30") }
-  pasted.choose_for("Account 2", it => it.has_nothing_since = true)
+  pasted.change_settings("Account 2", it => it.has_nothing_since = true)
   expect marked_months(pasted).is_empty()
 }
 
 test "a transfer that was undone is a purchase, even at the end of the card's export" {
   var pasted = Pasted { text: year_of_autopay() + visa("01-01", "09-30") }
   row = RowKey { date: day("2026-09-25"), description: "Visa Autopay", cents: 75_00 }
-  pasted.choose_for("Account 1", it => it.undone.push(row))
+  pasted.change_settings("Account 1", it => it.undone.push(row))
   expect pasted.read().transfers.size == 8 and marked_months(pasted) == [10, 11, 12]
 }
 

@@ -17,7 +17,7 @@ fn choices(pasted: Pasted) -> List<Choice?> { with_choices(pasted.read()).map(it
 // Edits the text and the files as the dialog does.
 fn edited(pasted: Pasted, text: Str, files: [Text] = []) -> Pasted {
   var next = Pasted { text, files: files.map(it => OpenedFile { name: "bank.csv", text: it }) }
-  next.set_choices(next.exports_after(pasted.exports()))
+  next.keep_settings(next.exports_after(pasted.exports()))
   next
 }
 
@@ -40,7 +40,7 @@ test "a row of another account, or with another description, isn't set" {
   expect choices(pasted) == [none, none, :yearly, none]
 
   // The accounts go by name, so they change places.
-  pasted.choices[1].account = "Amex"
+  pasted.settings[1].account = "Amex"
   expect choices(pasted) == [:yearly, none, none, none]
 }
 
@@ -48,7 +48,7 @@ test "a choice holds when another export's copy of its row is the one that count
   var pasted = named(export_of(swim), ["Bank"])
   set(edit pasted, 0, :yearly)
   pasted = edited(pasted, pasted.text, ["{card_header},Category\n2026-05-04,Swim Club,120.00,Kids"])
-  pasted.choices[1].account = "Bank"
+  pasted.settings[1].account = "Bank"
   expect with_choices(pasted.read()).map(it => (it.category, it.choice)) == [("Kids", :yearly)]
   set(edit pasted, 0, none)
   expect choices(pasted) == [none]
@@ -59,7 +59,7 @@ test "an added export that turns out to be another account's takes no choice wit
   set(edit pasted, 0, :yearly)
   pasted = edited(pasted, pasted.text, [export_of(swim + deli)])
   expect choices(pasted) == [:yearly, none]
-  pasted.choices[1].account = "Visa"
+  pasted.settings[1].account = "Visa"
   expect choices(pasted) == [:yearly, none, none]
 }
 
@@ -124,7 +124,7 @@ test "if two accounts are made one, the first export's choice holds, and the oth
   second = each(Choice.yearly, Choice.one_time)
   set(edit pasted, 0, :yearly)
   set(edit pasted, 1, second)
-  pasted.choices[1].account = "Bank"
+  pasted.settings[1].account = "Bank"
   expect choices(pasted) == [:yearly]
   expect obstacles(pasted.read()) == if second == :yearly { [] } else { [Obstacle.repeat] }
 }

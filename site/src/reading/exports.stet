@@ -14,43 +14,52 @@ pub Sign is Json
 pub data ChosenRows { key: format.Flat<RowKey>, choices: List<Choice?> }
 pub ChosenRows is Json
 
-// `account` is a name, as it was typed. A sign that's none is worked out from the rows. What's said
-// about a whole account is kept with each of its exports, so that it outlasts a change of name.
-// What's `chosen` for a purchase is kept with just one, so that it can't spread to another account.
-// An export `is_copy` if its account had all of its rows in another before it came.
-pub data Choices {
-  account: Text,
-  spending_sign: Sign? = none,
-  undone: List<RowKey> = [],
+// What's said about a whole account is kept with each of its exports, so that it outlasts a change
+// of name.
+pub data ExportSettings {
+  account: Text,                // Its name, as it was typed.
+  spending_sign: Sign? = none,  // With none, it's worked out from the rows.
+  undone: List<RowKey> = [],    // The account's rows in transfers that were undone.
   has_nothing_since: Bool = false,
+
+  // The purchases that were set. Each is kept with just one export, so that it can't spread to
+  // another account.
   chosen: List<ChosenRows> = [],
+
+  // Its account had all of its rows in another export before this one came.
   is_copy: Bool = false,
 }
 
-pub Choices is Json
+pub ExportSettings is Json
 
 // `file` is a position among the files, or none for the pasted text.
-pub data Export { file: Int?, run: Run, choices: Choices }
+pub data Export { file: Int?, run: Run, settings: ExportSettings }
 
 // Exports with the same key are one account.
 pub fn Export.account_key(self) -> Text { unicode.name_key(@account_name()) }
 
 pub fn Export.account_name(self) -> Text {
-  name = unicode.trim(@choices.account)
+  name = unicode.trim(@settings.account)
   if name.is_empty() { "Unnamed account" } else { name }
+}
+
+// `settings` has one for each export.
+pub fn with_settings(take exports: List<Export>, settings: [ExportSettings]) -> List<Export> {
+  for at, edit export in exports { export.settings = settings[at] }
+
+  exports
 }
 
 // The ways in which an export can be one from before an edit, with the surest first.
 type Likeness = same_place | same_rows | some_rows | same_header
 
-// Gives each export the name and the choices that it had before an edit, or those that a new one
-// starts with.
+// Gives each export the settings that it had before an edit, or those that a new one starts with.
 pub fn following(take exports: List<Export>, known: [Export]) -> List<Export> {
   var new = List.filled_by(exports.size, at => at), unclaimed = known.list()
   for likeness in Likeness.all {
     for at in copy new {
       earlier = likeness.find(exports[at], unclaimed) else continue
-      exports[at].choices = unclaimed.remove(earlier).choices
+      exports[at].settings = unclaimed.remove(earlier).settings
       new.retain(it => it != at)
     }
   }
@@ -58,11 +67,11 @@ pub fn following(take exports: List<Export>, known: [Export]) -> List<Export> {
   var names_by_header = Map<Text, Text>()
   for at in new {
     header = copy exports[at].run.header
-    if starting_choices(exports[at].run, known) is some(choices) {
-      exports[at].choices = choices
+    if starting_settings(exports[at].run, known) is some(settings) {
+      exports[at].settings = settings
     } else {
       if not names_by_header.has(header) { names_by_header[header] = unused_name(exports, known) }
-      exports[at].choices.account = names_by_header[header]
+      exports[at].settings.account = names_by_header[header]
     }
   }
 
@@ -74,29 +83,29 @@ pub fn following(take exports: List<Export>, known: [Export]) -> List<Export> {
 
 // A new export may be a copy. An earlier copy stays one only while its original is there.
 fn mark_copies(edit exports: List<Export>, new: [Int]) {
-  for at in new { exports[at].choices.is_copy = true }
+  for at in new { exports[at].settings.is_copy = true }
   for at in 0..exports.size {
-    if exports[at].choices.is_copy and not exports.any(it => it.is_original_of(exports[at])) {
-      exports[at].choices.is_copy = false
+    if exports[at].settings.is_copy and not exports.any(it => it.is_original_of(exports[at])) {
+      exports[at].settings.is_copy = false
     }
   }
 }
 
 fn Export.is_original_of(self, other: Export) -> Bool {
-  not @choices.is_copy
+  not @settings.is_copy
     and @account_key() == other.account_key()
     and other.run.count_shared(@run) == other.run.rows.size
 }
 
 // Another export of the account may have the purchases that were set in one that's been removed.
 pub fn hand_down(removed: Export, edit others: List<Export>) {
-  if removed.choices.chosen.is_empty() { return }
+  if removed.settings.chosen.is_empty() { return }
   heir = List
       .filled_by(others.size, at => at)
       .filter(at => others[at].account_key() == removed.account_key())
       .max_by(at => others[at].run.count_shared(removed.run))
     else return
-  others[heir].choices.chosen.extend(removed.choices.chosen)
+  others[heir].settings.chosen.extend(removed.settings.chosen)
 }
 
 // An edit doesn't move an export between the pasted text and the files.
@@ -118,14 +127,14 @@ fn Likeness.find(self, export: Export, known: [Export]) -> Int? {
 }
 
 // Rows that two exports share have to be read alike, or they wouldn't be seen as repeats.
-fn starting_choices(run: Run, known: [Export]) -> Choices? {
+fn starting_settings(run: Run, known: [Export]) -> ExportSettings? {
   alike = known.filter(it => it.run.header == run.header)
   shared = alike.map(it => run.count_shared(it.run))
   at = try shared.find(try shared.max())
   if shared[at] > 0 {
-    Choices { ..alike[at].choices, chosen: [] }
+    ExportSettings { ..alike[at].settings, chosen: [] }
   } else {
-    Choices { account: alike[at].choices.account, chosen: [], is_copy: false }
+    ExportSettings { account: alike[at].settings.account, chosen: [], is_copy: false }
   }
 }
 

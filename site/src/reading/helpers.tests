@@ -4,7 +4,7 @@ import time
 import ../rules/books { Books }
 import ../rules/endings { early_endings }
 import ../rules/helpers { day, quarter_of_groceries, shifted }
-import ./exports { Choices }
+import ./exports { ExportSettings }
 import ./pasted { Pasted }
 
 pub const checking_header = "Posted,Description,Amount"
@@ -61,7 +61,7 @@ pub fn quarter() -> Text {
 }
 
 pub fn named(text: Str, names: [Str]) -> Pasted {
-  Pasted { text, choices: names.map(account => Choices { account }) }
+  Pasted { text, settings: names.map(account => ExportSettings { account }) }
 }
 
 // A row of a drawn export. Money that was spent is positive.

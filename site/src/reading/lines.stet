@@ -61,7 +61,7 @@ pub fn lines_of(exports: [Export], date_order: DateOrder?) -> List<Line> {
   lines.sort_by(it => it.account)
   signs = commoner_signs(lines)
   for edit line in lines {
-    sign = exports[line.export].choices.spending_sign else signs[(line.account, line.row.header)]
+    sign = exports[line.export].settings.spending_sign else signs[(line.account, line.row.header)]
     line.cents = spent(line.row, sign)
   }
 
@@ -89,7 +89,7 @@ fn mark_repeats(edit lines: List<Line>) {
 // The exports that share a box or a file with any of an account's `own`. Where a copy was put says
 // nothing, or giving an export twice could change how it, or its neighbor, is read.
 fn beside(own: [Int], exports: [Export]) -> List<Int> {
-  originals = List.filled_by(exports.size, at => at).filter(at => not exports[at].choices.is_copy)
+  originals = List.filled_by(exports.size, at => at).filter(at => not exports[at].settings.is_copy)
   places = originals.filter(at => own.has(at)).map(at => exports[at].file)
   originals.filter(at => places.has(exports[at].file))
 }

@@ -1,7 +1,7 @@
 import random
 import ../rules/books { Books }
 import ../rules/endings { early_endings }
-import ./exports { Choices }
+import ./exports { ExportSettings }
 import ./helpers { card, card_header, draw_rows, exported, named }
 import ./pasted { OpenedFile, Pasted }
 import ./statement { Statement }
@@ -15,7 +15,7 @@ test "within an account, a row counts as often as the export that has most of it
   for (account, rows) in drawn {
     (sign, spending_sign) = [(1, Sign.positive), (-1, Sign.negative)][dice.below(2)]
     pasted.text += exported(rows, dice.below(2), sign: sign)
-    pasted.choices.push(Choices { account: "Card {account}", spending_sign })
+    pasted.settings.push(ExportSettings { account: "Card {account}", spending_sign })
   }
 
   lines = lines_of(pasted.exports(), none)
@@ -52,20 +52,20 @@ fn figures(statement: Statement) -> List<Text> {
 test "giving an account the same export twice changes no figure" (seed: u32) {
   var dice = random.new(seed)
   days = [3, 14, 200][dice.below(3)]
-  var texts = List<Text>(), choices = List<Choices>()
+  var texts = List<Text>(), settings = List<ExportSettings>()
   for _ in 0..dice.between(1, 4) {
     texts.push(
       exported(draw_rows(edit dice, days: days), dice.below(2), sign: [1, -1][dice.below(2)])
     )
     spending_sign: Sign? = [none, none, some(Sign.positive), some(Sign.negative)][dice.below(4)]
-    choices.push(Choices { account: "Card {dice.below(3)}", spending_sign })
+    settings.push(ExportSettings { account: "Card {dice.below(3)}", spending_sign })
   }
 
-  once = Pasted { text: texts.join(""), choices }.read()
+  once = Pasted { text: texts.join(""), settings }.read()
   (again, at) = (dice.below(texts.size), dice.below(texts.size + 1))
   texts.insert(at, copy texts[again])
-  choices.insert(at, copy choices[again])
-  twice = Pasted { text: texts.join(""), choices }.read()
+  settings.insert(at, copy settings[again])
+  twice = Pasted { text: texts.join(""), settings }.read()
   expect figures(twice) == figures(once)
   expect twice.left_out_count() == once.left_out_count() + texts[at].lines().size - 1
 }
@@ -94,7 +94,7 @@ fn add_anywhere(edit pasted: Pasted, text: Str, edit dice: random.Rng) {
     pasted.files.push(OpenedFile { name: "bank.csv", text })
   }
 
-  pasted.set_choices(pasted.exports_after(known))
+  pasted.keep_settings(pasted.exports_after(known))
 }
 
 test "an export changes no figure the second time, wherever it's put and however it's dated" (

@@ -1,6 +1,6 @@
 import ./helpers { bank_and_visa, card, card_header, card_rows, checking, named }
 
-fn names(exports: [Export]) -> List<Text> { exports.map(it => it.choices.account) }
+fn names(exports: [Export]) -> List<Text> { exports.map(it => it.settings.account) }
 
 fn file(text: Str) -> OpenedFile { OpenedFile { name: "bank.csv", text } }
 
@@ -28,9 +28,9 @@ test "names that differ only in their capitals are one account" {
 
 test "the sign is worked out by account and header, unless it's chosen for the export" {
   var pasted = named(bank_and_visa(), each(["Bank", "Visa"], ["Bank", "Bank"]))
-  if pasted.choices[1].account == "Bank" {
+  if pasted.settings[1].account == "Bank" {
     expect pasted.read().skipped.map(it => it.description) == List.filled(3, Text("Landlord"))
-    pasted.choices[0].spending_sign = :negative
+    pasted.settings[0].spending_sign = :negative
   }
 
   expect pasted.read().transactions().sum(it => it.cents) == 4_685_00
@@ -67,7 +67,7 @@ test "a copy has a say in the order of dates once its original has gone" {
   ] {
     exports = next.exports_after(pasted.exports())
     pasted = copy next
-    pasted.set_choices(exports)
+    pasted.keep_settings(exports)
     expect dates(pasted).filter(it => it != "2026-01-13") == [read]
   }
 }
@@ -86,17 +86,10 @@ test "names follow their exports when one is added, moved or edited" {
   expect names(Pasted { text }.exports_after(known)) == expected
 }
 
-test "choices that an earlier page saved stay with their rows, though it missed a header" {
-  var pasted = named("{card()}Date,Vendor,Amount\n2026-04-01,Vet,9\n{checking()}", ["Visa", "Bank"])
-  pasted.choices[0].spending_sign = :positive
-  expect pasted.exports().map(it => (it.choices.account, it.choices.spending_sign))
-    == [("Visa", some(Sign.positive)), ("Visa", some(Sign.positive)), ("Bank", none)]
-}
-
 test "a new export takes another's sign only if they share a row" {
   known = Pasted { text: card(), spending_sign: :negative }.exports()
   files = [file(card()), file("{card_header}\n2026-04-01,Vet,9")]
-  expect Pasted { text: card(), files }.exports_after(known).map(it => it.choices.spending_sign)
+  expect Pasted { text: card(), files }.exports_after(known).map(it => it.settings.spending_sign)
     == [some(Sign.negative), some(Sign.negative), none]
 }
 

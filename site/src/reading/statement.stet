@@ -85,8 +85,8 @@ pub fn Statement.of(
   statement.transfers = transfers
   statement.accounts = by_account(exports).map(own => Account {
     name: exports[own[0]].account_name(),
-    has_nothing_since: own.any(at => exports[at].choices.has_nothing_since),
-    chosen: own.flat_map(at => exports[at].choices.chosen),
+    has_nothing_since: own.any(at => exports[at].settings.has_nothing_since),
+    chosen: own.flat_map(at => exports[at].settings.chosen),
   })
 
   statement.currency = commonest_currency(Set.of(exports.map(it => it.run.cells)).keys())

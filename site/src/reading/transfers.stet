@@ -85,7 +85,7 @@ fn without_undone(take candidates: List<Candidate>, exports: [Export]) -> List<C
   var undone = List<Sighting<Movement>>()
   for account, own in by_account(exports) {
     for export in own {
-      for key in exports[export].choices.undone {
+      for key in exports[export].settings.undone {
         undone.push(Sighting { export, identity: Movement { account, key } })
       }
     }

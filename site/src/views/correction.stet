@@ -14,7 +14,9 @@ pub view MerchantCorrection(merchant: Text) {
         on.change={household.correct(merchant, Correction { ..@correction, treatment: value })}
       >
         <option value="">"what was found"</option>
-        for choice in Treatment.all { <option value={choice.name}>{choice.label}</option> }
+        for treatment in Treatment.all {
+          <option value={treatment.name}>{treatment.label}</option>
+        }
       </select>
     </label>
     <label>

@@ -1,6 +1,6 @@
 // The exports that the dialog has found, each with its account's name and its sign.
 import icons { Icon }
-import ../reading/exports { Choices, Export }
+import ../reading/exports { Export, ExportSettings }
 import ../reading/pasted { OpenedFile }
 import ../reading/statement { Statement }
 import ../reading/tallies { Tally }
@@ -10,7 +10,7 @@ pub view ExportList(
   exports: List<Export>,
   files: List<OpenedFile>,
   found: Statement,
-  on.choose: (Int, Choices),
+  on.adjust: (Int, ExportSettings),
   on.remove: Int,
 ) {
   <div class="exports" role="group" aria-label="Exports" tabindex="-1">
@@ -33,7 +33,7 @@ pub view ExportList(
         >
           <Icon name={icons.trash}/>
         </button>
-        <Fields choices={export.choices} on.choose={on.choose((at, value))}/>
+        <Fields settings={export.settings} on.adjust={on.adjust((at, value))}/>
       </div>
     }
     if exports.size > 1 {
@@ -44,17 +44,20 @@ pub view ExportList(
   </div>
 }
 
-view Fields(choices: Choices, on.choose: Choices) {
+view Fields(settings: ExportSettings, on.adjust: ExportSettings) {
   <div class="fields">
     <label>
       "Account"
-      <input value={choices.account} on.input={on.choose(Choices { ..choices, account: value })}/>
+      <input
+        value={settings.account}
+        on.input={on.adjust(ExportSettings { ..settings, account: value })}
+      />
     </label>
     <label>
       "Spending is"
       <select
-        value={choices.spending_sign}
-        on.change={on.choose(Choices { ..choices, spending_sign: value })}
+        value={settings.spending_sign}
+        on.change={on.adjust(ExportSettings { ..settings, spending_sign: value })}
       >
         <option value="">"Work it out"</option>
         <option value="positive">"Positive"</option>

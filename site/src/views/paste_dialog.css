@@ -12,8 +12,8 @@ textarea {
 
 summary { overflow-wrap: anywhere; }
 form :global(.drop-zone) { padding: 0; border: 0; }
-.choices { display: flex; flex-wrap: wrap; align-items: end; gap: 0.75rem; }
-.choices label { flex: 1 1 8rem; }
+.controls { display: flex; flex-wrap: wrap; align-items: end; gap: 0.75rem; }
+.controls label { flex: 1 1 8rem; }
 .preview { display: grid; align-content: start; gap: 0.35rem; min-height: 2.5rem; }
 
 ul {

@@ -3,7 +3,7 @@ import uploads
 import widgets/dialog
 import ../household
 import ../reading/dates { DateOrder }
-import ../reading/exports { Choices, Export, hand_down }
+import ../reading/exports { Export, ExportSettings, hand_down }
 import ../reading/pasted { OpenedFile, Pasted, UnreadableText }
 import ../reading/skipped { Skipped }
 import ../reading/statement { NotSpending, Statement }
@@ -35,7 +35,7 @@ pub view PasteDialog(on.close) {
   var draft = household.pasted else Pasted {}
   var is_file_unreadable = false
 
-  // The exports as they were when something was last chosen or opened, so that a name outlasts an
+  // The exports as they were when one was last changed or opened, so that a name outlasts an
   // edit that leaves the rows unreadable for a moment.
   var known = saved_exports()
 
@@ -61,11 +61,11 @@ pub view PasteDialog(on.close) {
     if @reading is :found(_, _) { @known = copy @exports }
   }
 
-  fn choose(at: Int, choices: Choices) {
-    var chosen = copy @exports
-    chosen[at].choices = choices
-    @draft.set_choices(chosen)
-    @known = chosen
+  fn change_export(at: Int, settings: ExportSettings) {
+    var changed = copy @exports
+    changed[at].settings = settings
+    @draft.keep_settings(changed)
+    @known = changed
   }
 
   fn remove(at: Int) {
@@ -78,7 +78,7 @@ pub view PasteDialog(on.close) {
 
   fn submit() {
     if not @is_ready { return }
-    @draft.set_choices(copy @exports)
+    @draft.keep_settings(copy @exports)
     household.use_pasted(@draft)
     on.close()
   }
@@ -127,7 +127,7 @@ pub view PasteDialog(on.close) {
           ></textarea>
         </details>
       }
-      <div class="choices">
+      <div class="controls">
         <Dates date_order={edit @draft.date_order}/>
         <uploads.FileButton accept=".csv,.tsv,.txt" on.files={open_files(value)}>
           "Open a file"
@@ -141,7 +141,7 @@ pub view PasteDialog(on.close) {
           exports={all}
           files={@draft.files}
           found={found}
-          on.choose={choose(value.0, value.1)}
+          on.adjust={change_export(value.0, value.1)}
           on.remove={remove(value)}
         />
       }

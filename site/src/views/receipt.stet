@@ -63,7 +63,7 @@ view Items() {
     selected={@itemizing}
     on.select={@itemizing = value}
   >
-    view label(choice) { {choice.label} }
+    view label(item) { {item.label} }
   </tabs.Tabs>
   <tabs.Panel id="items" class="items">
     for at, share in @shares key share.pick.label() {

@@ -25,8 +25,8 @@ pub view Records() {
       selected={@listing}
       on.select={@listing = value}
     >
-      view label(choice) {
-        match choice {
+      view label(item) {
+        match item {
           :bills => "Repeating bills"
           :month => "All of {month_name(@month)}"
           :everything => "All months"
