@@ -8,6 +8,9 @@ const least_repeats_in_a_crowd = 3
 const convincing_repeats = 8
 const most_renewals = 3
 
+// Four yearly bills on one rhythm look just like the four seasons of a single bill.
+const most_yearly_behind_one_bill = 3
+
 // `purchases` are in order of date.
 pub fn find_bills(purchases: [Purchase]) -> List<Bill> {
   claim every bill in result { prices_agree_if_few(bill.payments) }
@@ -16,28 +19,60 @@ pub fn find_bills(purchases: [Purchase]) -> List<Bill> {
   loop {
     found = next_bills(rest)
     if found.is_empty() { return bills }
-    rest = without(rest, found.flat_map(it => it.payments))
+    rest = without(rest, payments_in(found))
     bills.append(found)
   }
 }
 
+// Each search has less to go on than the one before, and so gets only what that one can't explain.
 fn next_bills(purchases: [Purchase]) -> List<Bill> {
   claim every bill in result { prices_agree_if_few(bill.payments) }
 
-  whole = spells_among(purchases)
+  // One rhythm through most of the purchases is the best evidence, and the only kind that a metered
+  // bill has. It's in doubt if it takes just a part of a bill that repeats its own price.
+  spells = spells_among(purchases)
   threads = price_threads(purchases)
-  payments = whole.flat_map(it => it.payments)
-  if not whole.is_empty() {
-    apart = rare_bills_by_price(threads, purchases)
-    if pass_for(apart, whole) { return apart }
-    if not threads.any(it => take_part_of(payments, it)) { return whole }
+  payments = payments_in(spells)
+  is_one_bill = not spells.is_empty() and not threads.any(it => take_part_of(payments, it))
+
+  // Yearly bills come before prices, since a renewal may never repeat its price.
+  renewals = if is_one_bill { List<Bill>() } else { yearly_renewals(purchases) }
+
+  // Both of those go by dates, which rarer bills can mimic.
+  if rare_bills_behind(spells, renewals, threads, purchases) is some(bills) { return bills }
+  if is_one_bill { return spells }
+  if not renewals.is_empty() { return renewals }
+
+  // A price that recurs picks a bill out of a crowd. If none does, a doubtful rhythm will do.
+  bill_at_one_price(threads, purchases) else spells
+}
+
+fn payments_in(bills: [Bill]) -> List<Purchase> { bills.flat_map(it => it.payments) }
+
+// Two policies three months apart look like one quarterly bill, and each half of a six-monthly bill
+// looks like a renewal. Returns the real bills, if that's all that the `spells` or the `renewals`
+// are.
+fn rare_bills_behind(
+  spells: [Bill],
+  renewals: [Bill],
+  threads: [List<Purchase>],
+  purchases: [Purchase],
+) -> List<Bill>? {
+  claim if result is some(bills) {
+    every bill in bills { prices_agree_if_few(bill.payments) }
   }
 
-  // Each half of a six-monthly bill looks like a renewal.
-  renewals = yearly_renewals(purchases)
-  if not renewals.is_empty() {
-    apart = rare_bills_by_price(threads, purchases)
-    return if account_for(apart, renewals) { apart } else { renewals }
+  if spells.is_empty() and renewals.is_empty() { return none }
+  rare = rare_bills_by_price(threads, purchases)
+  are_real = mimic_one_bill(rare, spells)
+    or (not renewals.is_empty() and have_every_payment_of(rare, renewals))
+  if are_real { rare } else { none }
+}
+
+// Returns the spells of the first thread that's a bill.
+fn bill_at_one_price(threads: [List<Purchase>], purchases: [Purchase]) -> List<Bill>? {
+  claim if result is some(bills) {
+    every bill in bills { prices_agree_if_few(bill.payments) }
   }
 
   for thread in threads {
@@ -46,7 +81,7 @@ fn next_bills(purchases: [Purchase]) -> List<Bill> {
     if spells.pop() is some(latest) { return spells + [with_loose_ends(latest, purchases)] }
   }
 
-  whole
+  none
 }
 
 // The bills that are rarer than monthly, repeat their own prices and are never paid early.
@@ -62,28 +97,32 @@ fn rare_bills_by_price(threads: [List<Purchase>], purchases: [Purchase]) -> List
       continue
     }
 
-    bills.push(with_loose_ends(bill, without(purchases, bills.flat_map(it => it.payments))))
+    bills.push(with_loose_ends(bill, without(purchases, payments_in(bills))))
   }
 
   bills
 }
 
 // Whether these bills, between them, only seem to be the one that has the `spells`.
-fn pass_for(bills: [Bill], spells: [Bill]) -> Bool {
-  beats = spells.map(it => it.cadence.times_a_year).max() else return false
+fn mimic_one_bill(bills: [Bill], spells: [Bill]) -> Bool {
+  fastest = spells.map(it => it.cadence).max_by(it => it.times_a_year) else return false
 
   // A bill whose prices come back with the seasons would fall into one for each season.
-  fills_every_beat = bills.size > 2
-    and neighbors(spells.flat_map(it => it.payments))
-      .all(((a, b)) => a.days_until(b) * 2 < 365 / beats * 3)
-  if fills_every_beat and bills.any(it => it.cadence != :quarterly) { return false }
-  bills.count(it => it.cadence == :yearly) <= most_renewals
-    and bills.all(it => it.cadence.times_a_year < beats)
-    and account_for(bills, spells)
+  could_be_seasons = bills.size > 2 and fills_every_beat(payments_in(spells), fastest)
+  if could_be_seasons and bills.any(it => it.cadence != :quarterly) { return false }
+  bills.count(it => it.cadence == :yearly) <= most_yearly_behind_one_bill
+    and bills.all(it => it.cadence.times_a_year < fastest.times_a_year)
+    and have_every_payment_of(bills, spells)
 }
 
-fn account_for(bills: [Bill], others: [Bill]) -> Bool {
-  without(others.flat_map(it => it.payments), bills.flat_map(it => it.payments)).is_empty()
+// An empty beat leaves a gap of two periods, so a gap has none if it's nearer to one period, which
+// is under one and a half.
+fn fills_every_beat(payments: [Purchase], cadence: Cadence) -> Bool {
+  neighbors(payments).all(((a, b)) => a.days_until(b) * 2 < cadence.period_days() * 3)
+}
+
+fn have_every_payment_of(bills: [Bill], others: [Bill]) -> Bool {
+  without(payments_in(others), payments_in(bills)).is_empty()
 }
 
 // A yearly bill may never repeat its price, so it's followed by its date. Any two purchases can be

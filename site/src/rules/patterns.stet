@@ -60,9 +60,9 @@ fn Search.find_merchants_bills(edit self, unrefunded: [Int], corrections: Correc
     @mark(yearly, :one_time)
 
     bills = if treated_as is none {
-      @bills_beside(yearly, kept)
+      @bills_of_every_rhythm(yearly, kept)
     } else {
-      @bills_of_just(yearly, kept)
+      @rare_bills_set_to_yearly(yearly, kept)
     }
 
     for number, bill in bills {
@@ -71,9 +71,13 @@ fn Search.find_merchants_bills(edit self, unrefunded: [Int], corrections: Correc
   }
 }
 
-// The purchases that are set to `yearly` stay in a bill that's rarer than monthly, and the other
-// bills are found without them.
-fn Search.bills_beside(self, yearly: [Purchase], purchases: [Purchase]) -> List<FiledBill> {
+// Finds all of a merchant's bills. The purchases that are set to `yearly` stay in one that's rarer
+// than monthly, and the other bills are found without them.
+fn Search.bills_of_every_rhythm(
+  self,
+  yearly: [Purchase],
+  purchases: [Purchase],
+) -> List<FiledBill> {
   found = @bills_among(purchases)
   if yearly.is_empty() { return found }
   rare = rarer_than_monthly(found)
@@ -81,8 +85,13 @@ fn Search.bills_beside(self, yearly: [Purchase], purchases: [Purchase]) -> List<
   rare + @bills_among(without(without(purchases, yearly), payments_of(rare)))
 }
 
-// A merchant that's counted as something else keeps only what's set to `yearly` in its bills.
-fn Search.bills_of_just(self, yearly: [Purchase], purchases: [Purchase]) -> List<FiledBill> {
+// Finds the only bills that a merchant keeps if it's counted as something else. They're rarer than
+// monthly, and have just the purchases that are set to `yearly`.
+fn Search.rare_bills_set_to_yearly(
+  self,
+  yearly: [Purchase],
+  purchases: [Purchase],
+) -> List<FiledBill> {
   if yearly.is_empty() { return [] }
   in_no_bill = without(yearly, payments_of(rarer_than_monthly(@bills_among(purchases))))
   rarer_than_monthly(@bills_among(without(yearly, in_no_bill)))
