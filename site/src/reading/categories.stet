@@ -3,7 +3,7 @@ import unicode
 import ./letters { words_of }
 
 // The first row that has a word of the name wins.
-table Guess | category: Str   | words: Str {
+table Hints | category: Str   | words: Str {
   insurance | "Insurance"     | "insurance assurance geico allstate progressive aviva"
   housing   | "Housing"       | "rent rentals mortgage landlord apartments property hoa plumbing"
   eating    | "Eating out"    | "coffee cafe café pizza restaurant grill sushi starbucks doordash eats"
@@ -17,12 +17,12 @@ table Guess | category: Str   | words: Str {
   shopping  | "Shopping"      | "amazon amzn target walmart costco ikea ebay store shop mart"
 }
 
-pub fn usual_categories() -> List<Text> { Guess.all.map(it => Text(it.category)) }
+pub fn usual_categories() -> List<Text> { Hints.all.map(it => Text(it.category)) }
 
 pub fn guess_category(merchant: Str) -> Text {
   name = unicode.lower(merchant)
   words = words_of(name)
-  Guess.all.first_where(guess => guess.words.words().list().any(it => words.has(it)))?.category
+  Hints.all.first_where(row => row.words.words().list().any(it => words.has(it)))?.category
     else "Other"
 }
 

@@ -55,57 +55,103 @@ const side_subjects: List<Text> = [
   "check", "cheque", "no", "number", "ref", "reference", "id", "time", "timezone",
 ]
 
+// What the headings alone say of the date, the merchant or the amount. A heading `is_sure` if it
+// has one of the role's own names and is about nothing else.
+data Clue { role: Role, column: Int?, is_sure: Bool }
+
+data Clues { date: Clue, merchant: Clue, amount: Clue }
+
 // A header names the date, the merchant and the amount, or just two of them if the `rows` under it
 // show the third.
 pub fn Columns.from_header(cells: [Text], rows: [List<Text>]) -> Columns? {
   if cells.any(is_date) { return none }
   headings = cells.map(it => it.lower_ascii())
-  (debit, credit) = (Role.debit.find(headings), Role.credit.find(headings))
-  has_two_amounts = debit is not none and credit is not none and debit != credit
-  (sure_date, sure_merchant) = (Role.date.find(headings), Role.merchant.find(headings))
-  sure_amount = if has_two_amounts {
-    debit
-  } else {
-    Role.amount.find(headings) else debit else Role.value.find(headings)
+  credit = credit_beside_debit(headings)
+  clues = Clues {
+    date: date_clue(headings),
+    merchant: merchant_clue(headings),
+    amount: amount_clue(headings, has_two_amounts: credit is not none),
   }
 
-  named_date = sure_date else Role.date.closest(headings)
-  named_amount = sure_amount else Role.amount.closest(headings)
-  named_merchant = sure_merchant else Role.memo.find(headings) else Role.merchant.closest(headings)
-  named = [named_date, named_merchant, named_amount].filter_map(it => it)
-  if named.size < 2 or Set.of(named).size < named.size { return none }
-  if named.size < 3 and cells.any(is_amount) { return none }
-
-  is_sure = [sure_date, sure_merchant, sure_amount].all(it => it is not none)
-  evidence = if is_sure {
-    []
-  } else {
-    rows.filter(
-      it => Role.date.could_be_in(it, named_date) and Role.amount.could_be_in(it, named_amount)
-    )
-  }
-
-  date = try (named_date else Role.date.guess(headings, evidence))
-  amount = try (named_amount else Role.amount.guess(headings, evidence))
-  merchant = try (sure_merchant
-    else Role.merchant.guess(headings, evidence, favorite: named_merchant)
-    else named_merchant)
+  if not clues.make_a_header(cells) { return none }
+  evidence = clues.evidence_among(rows)
+  date = try clues.date.settle(headings, evidence)
+  amount = try clues.amount.settle(headings, evidence)
+  merchant = try clues.merchant.settle(headings, evidence)
   if date == merchant or date == amount or merchant == amount { return none }
+
+  settled = [(clues.date, date), (clues.merchant, merchant), (clues.amount, amount)]
   Columns {
     date,
     merchant,
     amount,
     category: Role.category.find(headings),
-    credit: if has_two_amounts { credit } else { none },
-    direction: if has_two_amounts { none } else { Role.direction.find(headings) },
+    credit,
+    direction: if credit is none { Role.direction.find(headings) } else { none },
     activity: Role.activity.find(headings),
     notes: Role.notes.find(headings),
     header_size: cells.size,
-    guesses: guesses_under(cells, [
-      (:date, if sure_date is none { date } else { none }),
-      (:merchant, if sure_merchant is none { merchant } else { none }),
-      (:amount, if sure_amount is none { amount } else { none }),
-    ]),
+    guesses: guesses_under(
+      cells,
+      settled.filter(it => not it.0.is_sure).map(((clue, at)) => (clue.role, some(at))),
+    ),
+  }
+}
+
+// The column for money in, if there's another for money out.
+fn credit_beside_debit(headings: [Text]) -> Int? {
+  debit = try Role.debit.find(headings)
+  credit = try Role.credit.find(headings)
+  if credit == debit { none } else { credit }
+}
+
+fn date_clue(headings: [Text]) -> Clue {
+  sure = Role.date.find(headings)
+  Clue { role: :date, column: sure else Role.date.closest(headings), is_sure: sure is not none }
+}
+
+fn merchant_clue(headings: [Text]) -> Clue {
+  sure = Role.merchant.find(headings)
+  column = sure else Role.memo.find(headings) else Role.merchant.closest(headings)
+  Clue { role: :merchant, column, is_sure: sure is not none }
+}
+
+fn amount_clue(headings: [Text], has_two_amounts: Bool) -> Clue {
+  sure = if has_two_amounts {
+    Role.debit.find(headings)
+  } else {
+    Role.amount.find(headings) else Role.debit.find(headings) else Role.value.find(headings)
+  }
+
+  Clue { role: :amount, column: sure else Role.amount.closest(headings), is_sure: sure is not none }
+}
+
+// With just two of the three named, a line that has an amount in it is more likely a row.
+fn Clues.make_a_header(self, cells: [Text]) -> Bool {
+  named = [@date.column, @merchant.column, @amount.column].filter_map(it => it)
+  if named.size < 2 or Set.of(named).size < named.size { return false }
+  named.size == 3 or not cells.any(is_amount)
+}
+
+// The rows to guess from, which are those that fit the headings. There's no need of any if they're
+// all sure.
+fn Clues.evidence_among(self, rows: [List<Text>]) -> List<List<Text>> {
+  if @date.is_sure and @merchant.is_sure and @amount.is_sure { return [] }
+  rows.filter(it => @date.fits(it) and @amount.fits(it))
+}
+
+// Any row will do if the column isn't known.
+fn Clue.fits(self, row: [Text]) -> Bool {
+  at = @column else return true
+  @role.suits(row.get(at) else "")
+}
+
+// The rows can overrule only a merchant that isn't sure, since a Memo is often left blank.
+fn Clue.settle(self, headings: [Text], rows: [List<Text>]) -> Int? {
+  if @role == :merchant and not @is_sure {
+    @role.guess(headings, rows, favorite: @column) else @column
+  } else {
+    @column else @role.guess(headings, rows)
   }
 }
 
@@ -113,24 +159,36 @@ fn guesses_under(headings: [Text], columns: [(Role, Int?)]) -> List<Guess> {
   columns.filter_map(((role, at)) => Guess { role: role.name, heading: try headings.get(try at) })
 }
 
-// Of the columns whose cells often suit the role, takes the first that isn't about something else.
-// Plain whole numbers may be references, so they come after amounts with a sign or cents.
-fn Role.guess(self, headings: [Text], rows: [List<Text>], favorite: Int? = none) -> Int? {
-  ranks = List.filled_by(headings.size, at => at).filter_map(at => {
-    suited = rows.filter_map(it => it.get(at)).filter(it => @suits(it))
-    if headings[at].is_empty() or suited.is_empty() or suited.size * 4 < rows.size { return none }
-    is_aside =
-      @is_misled_by(headings[at]) or words_of(headings[at]).any(it => side_subjects.has(it))
-    (is_aside, favorite != at, suited.all(is_plain_number), suited.size * 2 <= rows.size, at)
-  })
-
-  ranks.min()?.4
+// What counts against a column that could be guessed for a role, with the weightiest first. Plain
+// whole numbers may be references, so they come after amounts with a sign or cents.
+data Drawbacks {
+  is_about_something_else: Bool,
+  is_not_the_favorite: Bool,
+  has_only_plain_numbers: Bool,
+  suits_at_most_half: Bool,
+  column: Int,
 }
 
-// Any row will do if the column isn't known.
-fn Role.could_be_in(self, row: [Text], column: Int?) -> Bool {
-  at = column else return true
-  @suits(row.get(at) else "")
+Drawbacks is Ordered
+
+// Of the columns that suit the role in a quarter of the rows, takes the first with the least
+// against it.
+fn Role.guess(self, headings: [Text], rows: [List<Text>], favorite: Int? = none) -> Int? {
+  candidates = List.filled_by(headings.size, at => at).filter_map(column => {
+    heading = headings[column]
+    suited = rows.filter_map(it => it.get(column)).filter(it => @suits(it))
+    if heading.is_empty() or suited.is_empty() or suited.size * 4 < rows.size { return none }
+    Drawbacks {
+      is_about_something_else: @is_misled_by(heading)
+        or words_of(heading).any(it => side_subjects.has(it)),
+      is_not_the_favorite: favorite != column,
+      has_only_plain_numbers: suited.all(is_plain_number),
+      suits_at_most_half: suited.size * 2 <= rows.size,
+      column,
+    }
+  })
+
+  candidates.min()?.column
 }
 
 fn Role.suits(self, cell: Text) -> Bool {
