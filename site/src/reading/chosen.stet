@@ -20,7 +20,7 @@ pub fn with_choices(statement: Statement) -> List<Transaction> {
   var transactions = statement.transactions()
   if saved.is_empty() { return transactions }
   for row, positions in positions_of(statement, it => saved.has(it)) {
-    for at, choice in fitted(saved[row], positions.size) {
+    for at, choice in choice_for_each_row(saved[row], positions.size) {
       transactions[positions[at]].choice = choice
     }
   }
@@ -53,7 +53,7 @@ fn positions_of(statement: Statement, is_wanted: fn(Movement) -> Bool) -> Map<Mo
 
 // One choice for each of `count` identical rows. If there are fewer rows than there were, those
 // that weren't set are taken to have gone.
-fn fitted(choices: [Choice?], count: Size) -> List<Choice?> {
+fn choice_for_each_row(choices: [Choice?], count: Size) -> List<Choice?> {
   // No more of the rows get a choice than were given it.
   claim result.size == count
   claim every choice: Choice { result.count_of(choice) <= choices.count_of(choice) }
@@ -81,7 +81,7 @@ pub fn setting(statement: Statement, position: Int, choice: Choice?) -> Revision
 // Keeps just those of a row's choices that have a transaction.
 pub fn clearing(statement: Statement, row: Movement) -> Revision {
   positions = positions_with(row, statement)
-  choices = fitted(choices_by_row(statement).get(row) else [], positions.size)
+  choices = choice_for_each_row(choices_by_row(statement).get(row) else [], positions.size)
   Revision {
     account: statement.accounts[row.account].name,
     keeper: positions.first().map(at => statement.counted[at].export),
@@ -119,7 +119,8 @@ pub fn unfollowed(statement: Statement) -> List<Unfollowed> {
     for rows in account.chosen {
       row = Movement { account: at, key: rows.key.value }
       var choices = rows.choices.filter_map(it => it)
-      for followed in fitted(saved[row], positions.get(row)?.size else 0).filter_map(it => it) {
+      for followed in choice_for_each_row(saved[row], positions.get(row)?.size else 0)
+          .filter_map(it => it) {
         _ = choices.remove(choices.find(followed) else continue)
       }
 

@@ -7,10 +7,8 @@ import ../reading/chosen { Unfollowed }
 import ../reading/movements { Movement, RowKey }
 import ../reading/transfers { Transfer }
 import ../rules/transaction { Transaction }
-import ./transaction_table { fitted }
+import ./account_column { without_sole_account }
 import ./words { day_name, money }
-
-const first_page = Query { page_size: 10 }
 
 pub view NothingToCount() {
   <p class="alert" role="status">"Nothing is left to count. Every row is listed below."</p>
@@ -45,6 +43,35 @@ view Heading(title: Str, children: view()) {
   <hgroup><h3>{title}</h3><p>children()</p></hgroup>
 }
 
+// One of the lists, ten rows at a time. `noun` is what the buttons for its pages call them. `cell`
+// is given a row, one of its fields, and that field as plain text.
+view Listing<T: fields.Fields + Owned + Copy>(
+  rows: List<T>,
+  id_of: fn(T) -> Text,
+  columns: List<data_table.Column>,
+  label: Str,
+  noun: Str,
+  sort: Str = "",
+  cell: view(T, Text, Text) = view(_, _, text) { "{text}" },
+  ...div,
+) {
+  var query = Query { page_size: 10 }
+  live shown_columns = without_sole_account(columns)
+  live table = data_table.table(
+    rows,
+    id_of,
+    @shown_columns,
+    @query,
+    default_sort: sort,
+    on.query: @query = value,
+  )
+
+  <data_table.Table table={@table} label={label} ...>
+    view cell(row, field) { cell(row, field, @table.cell_text(row, field)) }
+  </data_table.Table>
+  <data_table.Footer table={@table} label="Pages of {noun}"/>
+}
+
 data ChoiceRow {
   position: Int,
   description: Text,
@@ -58,8 +85,7 @@ data ChoiceRow {
 pub ChoiceRow is fields.Fields
 
 view UnfollowedChoices(choices: List<Unfollowed>) {
-  var query = first_page
-  live columns = fitted([
+  live columns = [
     data_table.column("description", "Purchase"),
     data_table.column("date", "Date"),
     data_table.column("account", "Account"),
@@ -67,7 +93,7 @@ view UnfollowedChoices(choices: List<Unfollowed>) {
     data_table.column("choice", "Set to"),
     data_table.column("reason", "Why"),
     data_table.actions_column("Clear", width: 96),
-  ])
+  ]
   live rows = List.filled_by(choices.size, position => {
     Movement { account, key: RowKey { date, description, cents } } = choices[position].row
     ChoiceRow {
@@ -81,21 +107,21 @@ view UnfollowedChoices(choices: List<Unfollowed>) {
     }
   })
 
-  live table = data_table.table(
-    @rows,
-    it => "{it.position}",
-    @columns,
-    @query,
-    default_sort: "-date",
-    on.query: @query = value,
-  )
   live count = choices.sum(it => it.choices.size)
 
   <Heading title="{@count.with_noun("choice", "choices")} that can't be followed">
     "Purchases that you've set, and that aren't counted. A choice holds again if its row comes back."
   </Heading>
-  <data_table.Table table={@table} label="Choices that can't be followed" class="unfollowed">
-    view cell(row, field) {
+  <Listing
+    rows={@rows}
+    id_of={it => "{it.position}"}
+    columns={@columns}
+    label="Choices that can't be followed"
+    noun="choices"
+    sort="-date"
+    class="unfollowed"
+  >
+    view cell(row, field, text) {
       choice = choices.get(row.position) else return
       match field {
         "date" => "{day_name(row.date)}"
@@ -108,18 +134,16 @@ view UnfollowedChoices(choices: List<Unfollowed>) {
         >
           "Clear"
         </button>
-        else => "{@table.cell_text(row, field)}"
+        else => "{text}"
       }
     }
-  </data_table.Table>
-  <data_table.Footer table={@table} label="Pages of choices"/>
+  </Listing>
 }
 
 data MerchantRow { merchant: Text, count: Int, cents: Int }
 pub MerchantRow is fields.Fields
 
 view NotSpendingMerchants(transactions: List<Transaction>) {
-  var query = first_page
   live columns = [
     data_table.column("merchant", "Merchant"),
     data_table.column("count", "Transactions"),
@@ -132,21 +156,21 @@ view NotSpendingMerchants(transactions: List<Transaction>) {
     cents: own.sum(it => it.cents),
   })
 
-  live table = data_table.table(
-    @rows,
-    it => it.merchant,
-    @columns,
-    @query,
-    default_sort: "-cents",
-    on.query: @query = value,
-  )
   live merchants = @rows.size.with_noun("merchant that isn't", "merchants that aren't")
 
   <Heading title="{@merchants} spending, for {money(@rows.sum(it => it.cents))}">
     "What you paid them, less their refunds."
   </Heading>
-  <data_table.Table table={@table} label="Not spending" class="not-spending">
-    view cell(row, field) {
+  <Listing
+    rows={@rows}
+    id_of={it => it.merchant}
+    columns={@columns}
+    label="Not spending"
+    noun="merchants"
+    sort="-cents"
+    class="not-spending"
+  >
+    view cell(row, field, text) {
       match field {
         "cents" => "{money(row.cents)}"
         "actions" => <button
@@ -156,18 +180,16 @@ view NotSpendingMerchants(transactions: List<Transaction>) {
         >
           "Bring back"
         </button>
-        else => "{@table.cell_text(row, field)}"
+        else => "{text}"
       }
     }
-  </data_table.Table>
-  <data_table.Footer table={@table} label="Pages of merchants"/>
+  </Listing>
 }
 
 data TransferRow { position: Int, from: time.Date, to: time.Date, cents: Int }
 pub TransferRow is fields.Fields
 
 view Transfers(transfers: List<Transfer>) {
-  var query = first_page
   live columns = [
     data_table.column("from", "Out of"),
     data_table.column("to", "Into"),
@@ -179,20 +201,19 @@ view Transfers(transfers: List<Transfer>) {
     TransferRow { position, from: from.key.date, to: to.key.date, cents: from.key.cents }
   })
 
-  live table = data_table.table(
-    @rows,
-    it => "{it.position}",
-    @columns,
-    @query,
-    default_sort: "-from",
-    on.query: @query = value,
-  )
-
   <Heading title="{transfers.size.with_noun("transfer", "transfers")}, for {money(@rows.sum(it => it.cents))}">
     "Money that only moved between your accounts. Undo one if it was really a purchase."
   </Heading>
-  <data_table.Table table={@table} label="Transfers" class="transfers">
-    view cell(row, field) {
+  <Listing
+    rows={@rows}
+    id_of={it => "{it.position}"}
+    columns={@columns}
+    label="Transfers"
+    noun="transfers"
+    sort="-from"
+    class="transfers"
+  >
+    view cell(row, field, _) {
       transfer = transfers.get(row.position) else return
       match field {
         "from" => <Side movement={transfer.from}/>
@@ -207,8 +228,7 @@ view Transfers(transfers: List<Transfer>) {
         </button>
       }
     }
-  </data_table.Table>
-  <data_table.Footer table={@table} label="Pages of transfers"/>
+  </Listing>
 }
 
 view Side(movement: Movement) {
@@ -224,26 +244,17 @@ data RepeatRow { position: Int, description: Text, date: time.Date, account: Tex
 pub RepeatRow is fields.Fields
 
 view Repeats(repeats: List<Movement>) {
-  var query = first_page
-  live columns = fitted([
+  live columns = [
     data_table.column("description", "Description"),
     data_table.column("date", "Date"),
     data_table.column("account", "Account"),
     data_table.column("cents", "Amount"),
-  ])
+  ]
   live rows = List.filled_by(repeats.size, position => {
     Movement { account, key: RowKey { date, description, cents } } = repeats[position]
     RepeatRow { position, description, date, account: household.account_name(account), cents }
   })
 
-  live table = data_table.table(
-    @rows,
-    it => "{it.position}",
-    @columns,
-    @query,
-    default_sort: "-date",
-    on.query: @query = value,
-  )
   live total = repeats.sum(it => it.key.cents)
   live money_in = repeats.sum(it => max(-it.key.cents, 0))
 
@@ -253,29 +264,35 @@ view Repeats(repeats: List<Movement>) {
       " That's {money(@total + @money_in)} out, less {money(@money_in)} in."
     }
   </Heading>
-  <data_table.Table table={@table} label="Repeats" class="repeats">
-    view cell(row, field) {
+  <Listing
+    rows={@rows}
+    id_of={it => "{it.position}"}
+    columns={@columns}
+    label="Repeats"
+    noun="repeats"
+    sort="-date"
+    class="repeats"
+  >
+    view cell(row, field, text) {
       match field {
         "date" => "{day_name(row.date)}"
         "cents" => "{money(row.cents)}"
-        else => "{@table.cell_text(row, field)}"
+        else => "{text}"
       }
     }
-  </data_table.Table>
-  <data_table.Footer table={@table} label="Pages of repeats"/>
+  </Listing>
 }
 
 data OtherRow { position: Int, description: Text, place: Text, account: Text, reason: Text }
 pub OtherRow is fields.Fields
 
 view OtherRows() {
-  var query = first_page
-  live columns = fitted([
+  live columns = [
     data_table.column("description", "Description"),
     data_table.column("place", "Where", sortable: false),
     data_table.column("account", "Account"),
     data_table.column("reason", "Why"),
-  ])
+  ]
   live rows = List.filled_by(household.shown.skipped.size, position => {
     row = household.shown.skipped[position]
     OtherRow {
@@ -287,12 +304,15 @@ view OtherRows() {
     }
   })
 
-  live table =
-    data_table.table(@rows, it => "{it.position}", @columns, @query, on.query: @query = value)
-
   <Heading title={@rows.size.with_noun("other row", "other rows")}>
     "Income, transfers with no partner here, and rows that can't be used."
   </Heading>
-  <data_table.Table table={@table} label="Other rows left out" class="other-rows"/>
-  <data_table.Footer table={@table} label="Pages of other rows"/>
+  <Listing
+    rows={@rows}
+    id_of={it => "{it.position}"}
+    columns={@columns}
+    label="Other rows left out"
+    noun="other rows"
+    class="other-rows"
+  />
 }

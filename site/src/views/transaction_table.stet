@@ -8,6 +8,7 @@ import ../rules/ledger { Entry }
 import ../rules/split { split_by_kind }
 import ../rules/transaction { Choice }
 import ../selection
+import ./account_column { without_sole_account }
 import ./words { day_name, money }
 
 data TransactionRow {
@@ -25,7 +26,7 @@ data TransactionRow {
 pub TransactionRow is fields.Fields
 
 pub view TransactionTable(entries: List<Entry>) {
-  live columns = fitted([
+  live columns = without_sole_account([
     data_table.column("merchant", "Merchant", also_shows: ["note"]),
     data_table.column("date", "Date"),
     data_table.column("account", "Account"),
@@ -50,11 +51,6 @@ pub view TransactionTable(entries: List<Entry>) {
     view cell(row, field) { <Cell row={row} field={field}/> }
   </data_table.Table>
   <data_table.Footer table={@table}/>
-}
-
-// The account is shown only if there are several.
-pub fn fitted(columns: [data_table.Column]) -> List<data_table.Column> {
-  columns.filter(it => it.field != "account" or household.has_several_accounts)
 }
 
 fn row_of(entry: Entry) -> TransactionRow {
