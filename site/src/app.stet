@@ -2,16 +2,18 @@ import widgets/dialog
 import widgets/tooltips
 import ./household
 import ./views/calendar { Calendar }
+import ./views/card_payments { CardPayments }
 import ./views/chart { MonthlyChart }
-import ./views/endings { CardPayments, EarlyEndings }
+import ./views/endings { EarlyEndings }
 import ./views/explanation { Explanation }
 import ./views/headline { Headline }
 import ./views/left_out { LeftOut, NothingToCount }
 import ./views/masthead { Masthead }
-import ./views/method { Method, ShortHistory }
+import ./views/method { Method }
 import ./views/pick_bar { PickBar }
 import ./views/receipt { Receipt }
 import ./views/records { Records }
+import ./views/short_history { ShortHistory }
 
 // A household's own transactions are forgotten only once it has said yes.
 claim before household.use_pasted(text) { text is not none or dialog.confirm returned true }

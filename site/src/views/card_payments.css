@@ -1,0 +1,1 @@
+p { min-width: 0; margin: 0; overflow-wrap: anywhere; }

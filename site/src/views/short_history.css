@@ -1,0 +1,1 @@
+p { margin: 0; }
