@@ -1,4 +1,4 @@
-import ../rules/helpers as fixtures { day }
+import ../rules/helpers as fixtures { day, outline }
 import ./helpers { books_in, card_header }
 import ./pasted { Pasted }
 
@@ -39,17 +39,18 @@ test "no day of the year changes a name, wherever it stands" {
   }
 }
 
-// Each stream's kind and its part of an ordinary month, if these are paid in January to March.
-fn streams_of(descriptions: [Text]) -> List<Text> {
+// A payment with each description, in January to March.
+fn paid_as(descriptions: [Text]) -> Pasted {
   rows = List.filled_by(3, at => "2026-0{at + 1}-05,{descriptions[at]},15.00")
-  books_in(Pasted { text: "{card_header}\n{rows.join("\n")}" }).streams
-    .map(it => "{it.source.kind().name} {it.ordinary()}")
+  Pasted { text: "{card_header}\n{rows.join("\n")}" }
 }
 
 test "a date in words doesn't hide a bill, but a month with no day is part of a name" {
   year = each(" 2026", "")
-  expect streams_of(["JAN", "FEB", "MAR"].map(it => "NETFLIX ON 05 {it}{year}")) == ["monthly 1500"]
-  expect streams_of(["April Cafe", "May Cafe", "June Cafe"]) == List.filled(3, Text("one_time 0"))
+  dated = paid_as(["JAN", "FEB", "MAR"].map(it => "NETFLIX ON 05 {it}{year}"))
+  expect outline.of(books_in(dated)) == ["monthly x3 adds 1500"]
+  cafes = paid_as(["April Cafe", "May Cafe", "June Cafe"])
+  expect outline.of(books_in(cafes)) == List.filled(3, Text("one_time x1 adds 0"))
 }
 
 // D is the day, M the month and Y the year.

@@ -1,8 +1,7 @@
 import random
-import ./books { Books }
 import ./helpers {
-  books_of, day, due_date, paid, paid_every, paid_monthly, purchases_every, purchases_on, shifted,
-  two_years_of_rent,
+  books_of, day, due_date, outline, paid, paid_every, paid_monthly, purchases_every, purchases_on,
+  shifted, two_years_of_rent,
 }
 import ./kinds { Cadence }
 import ./transaction { Transaction }
@@ -151,27 +150,12 @@ fn in_both_years(merchant: Str, rows: [(Str, Int)]) -> List<Transaction> {
   [2025, 2026].flat_map(year => rows.map(((on, cents)) => paid("{year}-{on}", merchant, cents)))
 }
 
-// Each stream's rhythm or kind, its number of transactions, and what it adds to an ordinary month.
-fn streams_in(books: Books) -> List<Text> {
-  books.streams
-    .filter(it => it.source.merchant is not "Landlord" | "Deli")
-    .map(it => {
-      name = if it.source.pattern is :bill(cadence, _) {
-        cadence.name
-      } else {
-        it.source.kind().name
-      }
-
-      "{name} {it.entries.size}: {it.ordinary()}"
-    })
-    .sorted()
-}
-
 test "a car policy and a home policy are two bills, though they fall three months apart" {
   policies =
     in_both_years("State Farm", [("02-10", 600_00), ("05-20", 1_200_00), ("08-10", 600_00)])
   books = books_of(two_years_of_rent() + policies)
-  expect streams_in(books) == ["half_yearly 4: 10000", "yearly 2: 10000"]
+  expect outline.of(books, merchant: "State Farm")
+    == ["half_yearly x4 adds 10000", "yearly x2 adds 10000"]
   expect books.ordinary().total() == 1_200_00 and books.to_set_aside() == 200_00
 }
 
@@ -180,7 +164,8 @@ test "a quarterly bill that's dearer each summer is one bill" {
     ("02-10", 90_00), ("05-10", 90_00), ("08-10", 150_00), ("11-10", 90_00),
   ])
   books = books_of(two_years_of_rent() + water)
-  expect streams_in(books) == ["quarterly 8: 3500"] and books.ordinary().total() == 1_035_00
+  expect outline.of(books, merchant: "City Water") == ["quarterly x8 adds 3500"]
+  expect books.ordinary().total() == 1_035_00
 }
 
 test "rarer bills that repeat their own prices are found as each would be alone" (seed: u32) {
@@ -203,7 +188,7 @@ test "rarer bills that repeat their own prices are found as each would be alone"
     }
   }
 
-  expect streams_in(books_of(policies)) == streams_in(books_of(renamed))
+  expect outline.of(books_of(policies)).sorted() == outline.of(books_of(renamed)).sorted()
 }
 
 test "a quarterly bill stays one bill, unless its price just alternates" (seed: u32) {
@@ -233,14 +218,14 @@ test "two policies stay apart through a rise, beside a fee, or beside a monthly 
     // On the empty beat, it can't be told from a quarterly bill's cheap season until it's set.
     (
       [Transaction { ..paid("2025-11-15", "Insurer", 25_00), choice: :one_time }],
-      ["one_time 1: 0"],
+      ["one_time x1 adds 0"],
     ),
-    ([paid("2025-10-01", "Insurer", 25_00)], ["one_time 1: 0"]),
-    ([paid("2026-03-01", "Insurer", 200_00)], ["one_time 1: 0"]),
-    (paid_monthly("2025-01-05", "Insurer", List.filled(24, 20_00)), ["monthly 24: 2000"]),
+    ([paid("2025-10-01", "Insurer", 25_00)], ["one_time x1 adds 0"]),
+    ([paid("2026-03-01", "Insurer", 200_00)], ["one_time x1 adds 0"]),
+    (paid_monthly("2025-01-05", "Insurer", List.filled(24, 20_00)), ["monthly x24 adds 2000"]),
   )
-  expect streams_in(books_of(two_years_of_rent() + policies + others))
-    == (found + ["half_yearly 4: 10000", "yearly 2: 10000"]).sorted()
+  expect outline.of(books_of(two_years_of_rent() + policies + others), merchant: "Insurer").sorted()
+    == (found + ["half_yearly x4 adds 10000", "yearly x2 adds 10000"]).sorted()
 }
 
 test "a monthly bill whose prices come back each year is one bill, even with a break" {
@@ -257,9 +242,10 @@ test "three policies that fill every quarter are one bill, until one of them end
       at => paid("{due_date(day("2024-{on}"), times, at)}", "Insurer", cents),
     )
   )
-  expect streams_in(books_of(policies)) == ["quarterly 12: 22500"]
+  expect outline.of(books_of(policies)) == ["quarterly x12 adds 22500"]
   ended = policies.filter(it => it.date != day("2026-05-12"))
-  expect streams_in(books_of(ended)) == ["half_yearly 6: 10000", "yearly 2: 0", "yearly 3: 2500"]
+  expect outline.of(books_of(ended))
+    == ["half_yearly x6 adds 10000", "yearly x2 adds 0", "yearly x3 adds 2500"]
 }
 
 test "a quarterly bill isn't three bills because one of its seasons became much dearer" {

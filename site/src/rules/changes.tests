@@ -1,7 +1,7 @@
 import random
 import time
 import ./averages { divide }
-import ./helpers { books_of, day, due_date, paid, paid_every, paid_monthly, shifted }
+import ./helpers { books_of, day, due_date, outline, paid, paid_every, paid_monthly, shifted }
 import ./kinds { Cadence }
 import ./transaction { Transaction }
 
@@ -39,33 +39,27 @@ test "after a change from any rhythm to any other, just the new one counts" (see
   expect books.at_latest_prices() == books.ordinary().total()
 }
 
-// Each stream's rhythm or kind, its number of transactions, and what it adds to an ordinary month.
-fn summary(transactions: [Transaction]) -> List<Text> {
-  books_of(transactions).streams.sorted_by(it => it.entries[0].date()).map(it => {
-    name = if it.source.pattern is :bill(cadence, _) { cadence.name } else { it.source.kind().name }
-    "{name} {it.entries.size}: {it.ordinary()}"
-  })
-}
-
 test "it takes three payments in the new rhythm" {
   monthly = paid_monthly("2025-01-10", "Club", List.filled(12, 100_00))
   quarterly = spell(day("2026-01-10"), :quarterly, 3, 300_00)
   expect books_of(monthly + quarterly[..2]).streams.map(it => it.source.kind()) == [:monthly]
-  expect summary(monthly + quarterly) == ["monthly 12: 0", "quarterly 3: 10000"]
+  expect outline.of(books_of(monthly + quarterly))
+    == ["monthly x12 adds 0", "quarterly x3 adds 10000"]
 }
 
 test "a rhythm can change back" {
   monthly = ["2024-01-10", "2025-10-10"].map(it => spell(day(it), :monthly, 12, 100_00))
-  expect summary(monthly[0] + spell(day("2025-01-10"), :quarterly, 3, 300_00) + monthly[1][..3])
-    == ["monthly 12: 0", "quarterly 3: 0", "monthly 3: 10000"]
+  expect outline.of(
+    books_of(monthly[0] + spell(day("2025-01-10"), :quarterly, 3, 300_00) + monthly[1][..3])
+  ) == ["monthly x12 adds 0", "quarterly x3 adds 0", "monthly x3 adds 10000"]
 }
 
 test "a fee on any day doesn't hide a change" {
   payments =
     spell(day("2025-01-10"), :monthly, 12, 100_00) + spell(day("2026-01-10"), :quarterly, 4, 300_00)
   for date in day("2025-01-01").through(day("2026-11-30")) {
-    expect summary(payments + [paid("{date}", "Club", 20_00)]).sorted()
-      == ["monthly 12: 0", "one_time 1: 0", "quarterly 4: 10000"]
+    expect outline.of(books_of(payments + [paid("{date}", "Club", 20_00)])).sorted()
+      == ["monthly x12 adds 0", "one_time x1 adds 0", "quarterly x4 adds 10000"]
   }
 }
 
@@ -80,7 +74,7 @@ test "a change is found among shopping, and in a metered bill" {
     spell(day("2025-01-10"), :monthly, 12, 40_00) + spell(day("2026-01-10"), :quarterly, 3, 120_00)
   for at, edit payment in water { payment.cents += at * 1_00 }
 
-  expect summary(water) == ["monthly 12: 0", "quarterly 3: 4433"]
+  expect outline.of(books_of(water)) == ["monthly x12 adds 0", "quarterly x3 adds 4433"]
 }
 
 test "a new bill doesn't replace one that isn't due, unless it follows on at the same cost" {
@@ -97,7 +91,7 @@ test "a new bill doesn't replace one that isn't due, unless it follows on at the
 test "a summer camp doesn't replace the school that's on its break" {
   terms = ["2024-09-01", "2025-09-01"].flat_map(it => spell(day(it), :monthly, 10, 500_00))
   camp = spell(day("2026-07-06"), :weekly, 7, 90_00)
-  expect summary(terms + camp) == ["monthly 20: 41667", "weekly 7: 39000"]
+  expect outline.of(books_of(terms + camp)) == ["monthly x20 adds 41667", "weekly x7 adds 39000"]
 }
 
 test "of two bills side by side, the one that goes on stays whole" (seed: u32) {
@@ -119,18 +113,19 @@ test "a metered bill that began beside another isn't cut where that one ends" {
   var water = spell(day("2025-01-17"), :monthly, 12, 55_00)
   for at, edit payment in water { payment.cents += at * 12 }
 
-  expect summary(spell(day("2025-01-06"), :weekly, 20, 20_00) + water)
-    == ["weekly 20: 0", "monthly 12: 5566"]
+  expect outline.of(books_of(spell(day("2025-01-06"), :weekly, 20, 20_00) + water))
+    == ["weekly x20 adds 0", "monthly x12 adds 5566"]
 }
 
 test "February's payments, which fit every two weeks too, go by their price" {
   fortnightly = spell(day("2025-08-02"), :fortnightly, 13, 624_00)
   twice_monthly = spell(day("2026-02-01"), :twice_monthly, 12, 676_00)
-  expect summary(fortnightly + twice_monthly) == ["fortnightly 13: 0", "twice_monthly 12: 135200"]
+  expect outline.of(books_of(fortnightly + twice_monthly))
+    == ["fortnightly x13 adds 0", "twice_monthly x12 adds 135200"]
 }
 
 test "the twelfth payment every two weeks counts, though it's on one of the new days" {
   fortnightly = spell(day("2013-11-03"), :fortnightly, 12, 600_00)
-  expect summary(fortnightly + spell(day("2014-04-20"), :twice_monthly, 13, 600_00))
-    == ["fortnightly 12: 0", "twice_monthly 13: 120000"]
+  expect outline.of(books_of(fortnightly + spell(day("2014-04-20"), :twice_monthly, 13, 600_00)))
+    == ["fortnightly x12 adds 0", "twice_monthly x13 adds 120000"]
 }

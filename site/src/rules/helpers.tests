@@ -1,6 +1,7 @@
 import random
 import time
 import ./books { Books }
+import ./stream { Stream }
 import ./transaction { Choice, Purchase, Transaction }
 
 pub fn day(text: Str) -> time.Date { time.Date.parse(text) else panic("that isn't a date") }
@@ -55,6 +56,40 @@ pub fn paid_every(
 
 pub fn books_of(transactions: [Transaction]) -> Books {
   Books.of(transactions) else panic("there are no transactions")
+}
+
+// What an outline can say of a stream. Its `rhythm` is its kind, unless it's a bill.
+pub type Detail = merchant | category | rhythm | count | ordinary | latest | dates
+
+// A way to describe streams. By default, "monthly x12 adds 10000" is a bill with twelve
+// transactions that adds $100 to an ordinary month.
+pub data Outline {
+  details: List<Detail> = [:rhythm, :count, :ordinary],
+  has_only_bills: Bool = false,
+}
+
+pub const outline = Outline {}
+
+// A line for each stream, or for each of one merchant's, with the oldest first.
+pub fn Outline.of(self, books: Books, merchant: Str? = none) -> List<Text> {
+  books.streams
+    .filter(it => merchant is none or merchant == it.source.merchant)
+    .filter(it => not @has_only_bills or it.source.pattern is :bill(_, _))
+    .sorted_by(it => it.entries[0].date())
+    .map(stream => @details.map(it => it.describe(stream)).join(" "))
+}
+
+fn Detail.describe(self, stream: Stream) -> Text {
+  source = stream.source
+  match self {
+    :merchant => source.merchant
+    :category => source.category
+    :rhythm => if source.pattern is :bill(cadence, _) { cadence.name } else { source.kind().name }
+    :count => "x{stream.entries.size}"
+    :ordinary => "adds {stream.ordinary()}"
+    :latest => "lately {stream.at_latest_price()}"
+    :dates => stream.entries.map(it => "{it.date()}").join(" ")
+  }
 }
 
 // A household that's small enough to work out by hand. It covers March 2025 to April 2026, and its

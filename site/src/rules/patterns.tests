@@ -3,8 +3,8 @@ import random
 import ./books { Books }
 import ./corrections { Correction, Treatment }
 import ./helpers {
-  books_of, day, draw_statement, paid, paid_every, paid_monthly, quarter_of_groceries, set_to,
-  year_of_rent,
+  Outline, books_of, day, draw_statement, paid, paid_every, paid_monthly, quarter_of_groceries,
+  set_to, year_of_rent,
 }
 import ./kinds { Kind }
 import ./ledger { classify }
@@ -13,20 +13,11 @@ import ./reasons { Cause }
 import ./split { Split }
 import ./transaction { Choice }
 
+const bill_outline = Outline { has_only_bills: true }
+
 fn counted_as(treatment: Treatment, merchant: Text, transactions: [Transaction]) -> Books {
   corrections = Map.of([merchant], it => (it, Correction { treatment }))
   Books.of(transactions, corrections: corrections) else panic("there are transactions")
-}
-
-// Each of the merchant's bills, with its number of payments and what it adds to an ordinary month.
-fn bills_of(books: Books, merchant: Str) -> List<Text> {
-  books.streams
-    .filter(it => it.source.merchant == merchant)
-    .filter_map(stream => {
-      :bill(cadence, _) = stream.source.pattern else return none
-      "{cadence.name} x{stream.purchases().size}: {stream.ordinary()}"
-    })
-    .sorted()
 }
 
 test "a one-time purchase leaves its habit's average, even if the merchant is counted as a habit" {
@@ -40,13 +31,14 @@ test "a one-time purchase leaves its habit's average, even if the merchant is co
 test "a one-time repair leaves its bill's usual price" {
   rows = year_of_rent()
     + paid_monthly("2026-07-12", "City Gas", [350_00, 100_00, 120_00, 110_00, 130_00, 90_00])
-  expect bills_of(books_of(rows), "City Gas") == ["monthly x6: 15000"]
-  expect bills_of(books_of(set_to(rows, :one_time, [350_00])), "City Gas") == ["monthly x5: 11000"]
+  expect bill_outline.of(books_of(rows), merchant: "City Gas") == ["monthly x6 adds 15000"]
+  expect bill_outline.of(books_of(set_to(rows, :one_time, [350_00])), merchant: "City Gas")
+    == ["monthly x5 adds 11000"]
 }
 
 test "two payments that are left don't make a monthly bill" {
   rows = paid_monthly("2026-01-05", "Gym", [40_00, 40_00, 41_00])
-  expect bills_of(books_of(rows), "Gym") == ["monthly x3: 4033"]
+  expect bill_outline.of(books_of(rows), merchant: "Gym") == ["monthly x3 adds 4033"]
   expect books_of(set_to(rows, :one_time, [41_00])).ordinary() == Split {}
 }
 
@@ -95,8 +87,8 @@ test "a purchase that's set to a yearly bill is spread over the year, as timing"
 test "two from one merchant are two bills, even if they're alike" {
   second = each(paid("2026-08-10", "Geico", 600_00), paid("2026-02-10", "Geico", 600_00))
   rows = year_of_rent() + [paid("2026-02-10", "Geico", 600_00), second]
-  expect bills_of(books_of(set_to(rows, :yearly, [600_00])), "Geico")
-    == ["yearly x1: 5000", "yearly x1: 5000"]
+  expect bill_outline.of(books_of(set_to(rows, :yearly, [600_00])), merchant: "Geico")
+    == ["yearly x1 adds 5000", "yearly x1 adds 5000"]
 }
 
 test "a yearly bill leaves its habit, and goes before what its merchant is counted as" {
@@ -110,32 +102,37 @@ test "a yearly bill leaves its habit, and goes before what its merchant is count
 test "a yearly bill leaves a monthly one" {
   rows = year_of_rent()
     + paid_monthly("2026-07-12", "City Gas", [360_00, 100_00, 120_00, 110_00, 130_00, 90_00])
-  expect bills_of(books_of(set_to(rows, :yearly, [360_00])), "City Gas")
-    == ["monthly x5: 11000", "yearly x1: 3000"]
+  expect bill_outline.of(books_of(set_to(rows, :yearly, [360_00])), merchant: "City Gas")
+    == ["yearly x1 adds 3000", "monthly x5 adds 11000"]
 }
 
 test "a yearly bill stays in one that comes every three, six or twelve months" {
-  (days, bill) =
-    each((91, "quarterly x3: 4000"), (182, "half_yearly x3: 2000"), (365, "yearly x3: 1000"))
+  (days, bill) = each(
+    (91, "quarterly x3 adds 4000"),
+    (182, "half_yearly x3 adds 2000"),
+    (365, "yearly x3 adds 1000"),
+  )
   var rows = paid_every(days, "2024-01-10", "Water", List.filled(3, 120_00))
   rows[each(0..3)].choice = :yearly
-  expect bills_of(books_of(rows), "Water") == [bill]
+  expect bill_outline.of(books_of(rows), merchant: "Water") == [bill]
 
   // Another of the merchant's purchases can be a bill of its own beside it.
   rows.push(Transaction { ..rows[2], cents: 2_400_00, choice: :yearly })
-  expect bills_of(books_of(rows), "Water") == [Text(bill), "yearly x1: 20000"].sorted()
+  expect bill_outline.of(books_of(rows), merchant: "Water") == [bill, "yearly x1 adds 20000"]
 }
 
 test "a bill keeps just the payments that are set, if its merchant is counted as something else" {
   treatment = each(Treatment.habit, Treatment.one_time)
   rows = paid_every(365, "2026-03-10", "State Farm", [1_200_00, 1_260_00])
   (prices, bill): (List<Int>, Text) = each(
-    ([1_200_00], "yearly x1: 10000"),
-    ([1_260_00], "yearly x1: 10500"),
-    ([1_200_00, 1_260_00], "yearly x2: 10000"),
+    ([1_200_00], "yearly x1 adds 10000"),
+    ([1_260_00], "yearly x1 adds 10500"),
+    ([1_200_00, 1_260_00], "yearly x2 adds 10000"),
   )
-  expect bills_of(counted_as(treatment, "State Farm", set_to(rows, :yearly, prices)), "State Farm")
-    == [bill]
+  expect bill_outline.of(
+    counted_as(treatment, "State Farm", set_to(rows, :yearly, prices)),
+    merchant: "State Farm",
+  ) == [bill]
 }
 
 test "a yearly bill of one payment stops once it's over 40 days overdue" {
@@ -155,14 +152,15 @@ test "a renewal that isn't found is a second bill once it's set, until the first
 test "one payment doesn't replace its merchant's other bill" {
   rows = paid_every(7, "2026-10-01", "Piano", List.filled(10, 30_00))
     + [paid("2026-12-28", "Piano", 240_00)]
-  expect bills_of(books_of(set_to(rows, :yearly, [240_00])), "Piano")
-    == ["weekly x10: 13000", "yearly x1: 2000"]
+  expect bill_outline.of(books_of(set_to(rows, :yearly, [240_00])), merchant: "Piano")
+    == ["weekly x10 adds 13000", "yearly x1 adds 2000"]
 }
 
 test "a new monthly policy doesn't stop a purchase that's set to a yearly bill" {
   rows = insured_year() + paid_monthly("2026-04-10", "State Farm", List.filled(9, 90_00))
   books = books_of(set_to(rows, :yearly, [1_200_00]))
-  expect bills_of(books, "State Farm") == ["monthly x9: 9000", "yearly x1: 10000"]
+  expect bill_outline.of(books, merchant: "State Farm")
+    == ["yearly x1 adds 10000", "monthly x9 adds 9000"]
   expect books.ordinary().total() == 1_190_00
 }
 

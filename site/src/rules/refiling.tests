@@ -1,23 +1,12 @@
 import random
-import ./helpers { books_of, day, due_date, paid, paid_every, paid_monthly, shifted }
+import ./helpers {
+  Detail, Outline, books_of, day, due_date, paid, paid_every, paid_monthly, shifted,
+}
 import ./kinds { Cadence }
 import ./transaction { Transaction }
 
-// Each stream's category, rhythm, payments and cost, whatever the bank filed them under.
-fn outline(transactions: [Transaction]) -> List<Text> {
-  books_of(transactions).streams
-    .map(it => {
-      name = if it.source.pattern is :bill(cadence, _) {
-        cadence.name
-      } else {
-        it.source.kind().name
-      }
-
-      dates = it.entries.map(entry => "{entry.date()}").join(" ")
-      "{it.source.category}, {name}, {it.ordinary()}, {it.at_latest_price()}: {dates}"
-    })
-    .sorted()
-}
+const everything = Outline { details: Detail.all }
+const filed_bills = Outline { details: [:category, :count], has_only_bills: true }
 
 // Files the payments from this one on under Bills, or else each under its own category or one of
 // two others.
@@ -48,7 +37,7 @@ test "an established bill is the same, whatever categories its later payments ge
 
   var refiled = copy payments
   refile(edit dice, edit refiled, established)
-  expect outline(refiled) == outline(payments)
+  expect everything.of(books_of(refiled)) == everything.of(books_of(payments))
 }
 
 test "bills that run side by side stay apart, when one ends or either is refiled" (seed: u32) {
@@ -64,21 +53,13 @@ test "bills that run side by side stay apart, when one ends or either is refiled
     )
   )
 
-  before = outline(bills.flatten())
+  before = everything.of(books_of(bills.flatten()))
   expect before.size == 2
   for edit bill in bills {
     if dice.chance(0.7) { refile(edit dice, edit bill, dice.between(4, bill.size)) }
   }
 
-  expect outline(bills.flatten()) == before
-}
-
-// Each bill's category and number of payments.
-fn bills_in(transactions: [Transaction]) -> List<(Text, Int)> {
-  books_of(transactions).streams
-    .filter(it => it.source.pattern is :bill(_, _))
-    .map(it => (it.source.category, it.entries.size))
-    .sorted()
+  expect everything.of(books_of(bills.flatten())) == before
 }
 
 fn rent_and(later: [(Str, Int)]) -> List<Transaction> {
@@ -87,32 +68,34 @@ fn rent_and(later: [(Str, Int)]) -> List<Transaction> {
 }
 
 test "a refiled bill may be late or miss a month, but one payment has to be on its beat in time" {
-  expect bills_in(rent_and([("07-13", 900_00), ("08-01", 900_00)])) == [("Home", 8)]
-  expect bills_in(rent_and([("08-01", 950_00)])) == [("Home", 7)]
-  expect bills_in(rent_and([("07-17", 900_00)])) == [("Home", 6)]
-  expect bills_in(rent_and([("09-01", 900_00), ("10-01", 900_00), ("11-01", 900_00)]))
-    == [("Home", 6), ("Rent", 3)]
+  expect filed_bills.of(books_of(rent_and([("07-13", 900_00), ("08-01", 900_00)]))) == ["Home x8"]
+  expect filed_bills.of(books_of(rent_and([("08-01", 950_00)]))) == ["Home x7"]
+  expect filed_bills.of(books_of(rent_and([("07-17", 900_00)]))) == ["Home x6"]
+  expect filed_bills.of(books_of(rent_and([
+    ("09-01", 900_00), ("10-01", 900_00), ("11-01", 900_00),
+  ]))) == ["Home x6", "Rent x3"]
 }
 
 test "a refiled payment is within a third of a set price, unless its own price repeats" {
-  expect bills_in(rent_and([("07-01", 1_200_00)])) == [("Home", 7)]
-  expect bills_in(rent_and([("07-01", 1_200_01)])) == [("Home", 6)]
-  expect bills_in(rent_and([("07-01", 1_400_00), ("08-01", 1_400_00)])) == [("Home", 8)]
+  expect filed_bills.of(books_of(rent_and([("07-01", 1_200_00)]))) == ["Home x7"]
+  expect filed_bills.of(books_of(rent_and([("07-01", 1_200_01)]))) == ["Home x6"]
+  expect filed_bills.of(books_of(rent_and([("07-01", 1_400_00), ("08-01", 1_400_00)])))
+    == ["Home x8"]
 }
 
 test "a payment that was refunded in full doesn't carry a bill on" {
-  expect bills_in(rent_and([("07-01", 900_00), ("07-03", -900_00)])) == [("Home", 6)]
+  expect filed_bills.of(books_of(rent_and([("07-01", 900_00), ("07-03", -900_00)]))) == ["Home x6"]
 }
 
 test "a partial refund of a refiled payment reduces the bill's category" {
-  expect bills_in(rent_and([("07-01", 900_00), ("07-03", -50_00)])) == [("Home", 8)]
+  expect filed_bills.of(books_of(rent_and([("07-01", 900_00), ("07-03", -50_00)]))) == ["Home x8"]
 }
 
 test "a bill comes back from its yearly break under another category, at a new price" {
   terms =
     ["2024-09-01", "2025-09-01"].flat_map(it => paid_monthly(it, "School", List.filled(10, 500_00)))
-  expect bills_in(terms + [paid("2026-09-03", "School", 540_00, category: "Kids")])
-    == [("Home", 21)]
+  expect filed_bills.of(books_of(terms + [paid("2026-09-03", "School", 540_00, category: "Kids")]))
+    == ["Home x21"]
 }
 
 test "a bill that changes its rhythm is the same wherever it's refiled" {
@@ -143,39 +126,39 @@ test "shopping in another category joins no subscription, and hides none that's 
     dice.between(50, 100),
     at => paid("{shifted(day("2025-01-01"), dice.below(730))}", "Shop", 9_00 + at * 25),
   )
-  expect bills_in(fees + shopping) == [("Media", fees.size)]
+  expect filed_bills.of(books_of(fees + shopping)) == ["Media x{fees.size}"]
 }
 
 test "a bill that starts during another's break, at a price of its own, stays apart" {
   terms =
     ["2024-09-01", "2025-09-01"].flat_map(it => paid_monthly(it, "School", List.filled(10, 500_00)))
   meals = paid_monthly("2025-07-01", "School", List.filled(14, 200_00), category: "Food")
-  expect bills_in(terms + meals) == [("Food", 14), ("Home", 20)]
+  expect filed_bills.of(books_of(terms + meals)) == ["Home x20", "Food x14"]
 }
 
 test "a bill is followed over its first break, if it's back a year after it began" {
   (count, back, bills) = each((10, "2025-09-01", 1), (10, "2025-10-01", 2), (6, "2025-09-01", 2))
   first = paid_monthly("2024-09-01", "School", List.filled(count, 500_00))
   second = paid_monthly(back, "School", List.filled(10, 500_00), category: "Kids")
-  expect bills_in(first + second).size == bills
+  expect filed_bills.of(books_of(first + second)).size == bills
 }
 
 test "a bill isn't counted twice when it's refiled just after its rhythm has changed" {
   yearly = paid_every(365, "2023-03-10", "Club", List.filled(4, 120_00))
   monthly = paid_monthly("2026-04-10", "Club", List.filled(3, 120_00), category: "Fun")
-  expect bills_in(yearly + monthly) == [("Home", 3), ("Home", 4)]
+  expect filed_bills.of(books_of(yearly + monthly)) == ["Home x3", "Home x4"]
   expect books_of(yearly + monthly).ordinary().total() == 120_00
 }
 
 test "a bill doesn't pick its price out of a new rhythm in another category" {
   lessons = paid_every(14, "2025-01-06", "Club", List.filled(20, 50_00))
   monthly = paid_monthly("2025-10-13", "Club", [50_00, 50_00, 55_00], category: "Fun")
-  expect bills_in(lessons + monthly) == [("Fun", 3), ("Home", 20)]
+  expect filed_bills.of(books_of(lessons + monthly)) == ["Home x20", "Fun x3"]
 }
 
 test "a bill that ended long ago has no call on another's refiled payment" {
   ended = paid_monthly("2025-01-05", "City", List.filled(4, 60_00), category: "Trash")
   water = paid_monthly("2025-01-03", "City", List.filled(12, 60_00), category: "Water")
-  expect bills_in(ended + water + [paid("2026-01-05", "City", 60_00)])
-    == [("Trash", 4), ("Water", 13)]
+  expect filed_bills.of(books_of(ended + water + [paid("2026-01-05", "City", 60_00)]))
+    == ["Water x13", "Trash x4"]
 }

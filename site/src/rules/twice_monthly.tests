@@ -1,6 +1,8 @@
 import random
 import time
-import ./helpers { books_of, day, paid, paid_every, paid_monthly, shifted, year_of_daycare }
+import ./helpers {
+  Outline, books_of, day, paid, paid_every, paid_monthly, shifted, year_of_daycare,
+}
 import ./split { Split }
 import ./transaction { Transaction }
 
@@ -30,13 +32,7 @@ fn draw_dates(edit dice: random.Rng, days: [Int]) -> List<time.Date> {
     .sorted()
 }
 
-// Each stream's rhythm, or else its kind, and how many transactions it has.
-fn rhythms(transactions: [Transaction]) -> List<Text> {
-  books_of(transactions).streams.map(it => match it.source.pattern {
-    :bill(cadence, _) => "{cadence.label}: {it.entries.size}"
-    else => "{it.source.kind().label}: {it.entries.size}"
-  })
-}
+const rhythms = Outline { details: [:rhythm, :count] }
 
 test "a bill on any two days of the month has 24 payments a year" (seed: u32) {
   var dice = random.new(seed)
@@ -46,7 +42,7 @@ test "a bill on any two days of the month has 24 payments a year" (seed: u32) {
   // Shifts can make a shorter history look just like every 14 days.
   count = dice.between(if step == 0 { 6 } else { 12 }, 60)
   payments = daycare_due(draw_dates(edit dice, days)[..count], step)
-  expect rhythms(payments) == ["Twice a month: {count}"]
+  expect rhythms.of(books_of(payments)) == ["twice_monthly x{count}"]
   expect books_of(payments).ordinary() == Split { monthly: 1_200_00 }
 }
 
@@ -55,7 +51,7 @@ test "a bill that comes every 14 days has 26, however short its history" (seed: 
   (start, count) = (shifted(day("2020-01-01"), dice.below(3650)), each(4, 6, 7, 8, 12, 26, 60))
   due = shifted(start.monday(), dice.below(4))
   payments = daycare_due(List.filled_by(count, at => shifted(due, 14 * at)), dice.below(2))
-  expect rhythms(payments) == ["Every 2 weeks: {count}"]
+  expect rhythms.of(books_of(payments)) == ["fortnightly x{count}"]
   expect books_of(payments).ordinary() == Split { weekly: 1_300_00 }
 }
 
@@ -71,30 +67,30 @@ test "a bill that has cost the same in every month of a year adds just that" (se
 }
 
 test "it takes six payments at a set price" {
-  expect rhythms(year_of_daycare([5, 20])[..6]) == ["Twice a month: 6"]
-  expect not rhythms(year_of_daycare([5, 20])[..5]).has("Twice a month: 5")
+  expect rhythms.of(books_of(year_of_daycare([5, 20])[..6])) == ["twice_monthly x6"]
+  expect not rhythms.of(books_of(year_of_daycare([5, 20])[..5])).has("twice_monthly x5")
 
   var shopping = year_of_daycare([5, 20])
   for at, edit purchase in shopping { purchase.cents += at }
 
-  expect rhythms(shopping) == ["Habits: 24"]
+  expect rhythms.of(books_of(shopping)) == ["habit x24"]
 }
 
 test "a short history that fits both goes by whether every other payment is 28 days on" {
   dates = ["02-01", "02-15", "03-01", "03-15"].map(it => day("2026-{it}"))
   (fifth, sixth, rhythm) = each(
-    ("04-01", "04-15", "Twice a month"),
-    ("03-29", "04-12", "Every 2 weeks"),
-    ("03-30", "04-14", "Every 2 weeks"),  // This is a tie.
+    ("04-01", "04-15", "twice_monthly"),
+    ("03-29", "04-12", "fortnightly"),
+    ("03-30", "04-14", "fortnightly"),  // This is a tie.
   )
-  expect rhythms(daycare_due(dates + [day("2026-{fifth}"), day("2026-{sixth}")], 0))
-    == ["{rhythm}: 6"]
+  expect rhythms.of(books_of(daycare_due(dates + [day("2026-{fifth}"), day("2026-{sixth}")], 0)))
+    == ["{rhythm} x6"]
 }
 
 test "two days that are close together aren't mistaken for the day between" {
   dates = List.filled_by(9, at => day("2023-11-18").plus_months(at) else panic("it's in 2024"))
     + List.filled_by(9, at => day("2023-12-13").plus_months(at) else panic("it's in 2024"))
-  expect rhythms(daycare_due(dates, 1)) == ["Twice a month: 18"]
+  expect rhythms.of(books_of(daycare_due(dates, 1))) == ["twice_monthly x18"]
 }
 
 test "a late payment stays in the bill, and a missed one doesn't break it" {
@@ -102,7 +98,7 @@ test "a late payment stays in the bill, and a missed one doesn't break it" {
   edit late = daycare[each(1..24)]
   late.date = shifted(late.date, 9)
   _ = daycare.remove(10)
-  expect rhythms(daycare) == ["Twice a month: 23"]
+  expect rhythms.of(books_of(daycare)) == ["twice_monthly x23"]
   expect books_of(daycare).ordinary() == Split { monthly: 1_200_00 }
 }
 
@@ -110,7 +106,7 @@ test "a fee or a double charge on any day stays out" {
   cents = each(25_00, 200_00, 600_00)
   for date in day("2026-01-01").through(day("2026-12-27")) {
     daycare = year_of_daycare([1, 15]) + [paid("{date}", "Daycare", cents)]
-    expect rhythms(daycare).sorted() == ["One-time: 1", "Twice a month: 24"]
+    expect rhythms.of(books_of(daycare)).sorted() == ["one_time x1", "twice_monthly x24"]
     expect books_of(daycare).at_latest_prices() == 1_200_00
   }
 }
@@ -132,18 +128,19 @@ test "a summer's break counts only the payments that were made" {
 }
 
 test "other rhythms aren't taken for twice a month" {
-  expect rhythms(paid_every(each(10, 11, 18, 21), "2026-01-01", "Barber", List.filled(12, 30_00)))
-    == ["Habits: 12"]
+  expect rhythms.of(
+    books_of(paid_every(each(10, 11, 18, 21), "2026-01-01", "Barber", List.filled(12, 30_00)))
+  ) == ["habit x12"]
 
   visits = ["01-03", "01-22", "02-07", "02-18", "03-10", "03-26"].map(
     it => paid("2026-{it}", "Barber", 30_00)
   )
-  expect rhythms(visits) == ["Habits: 6"]
+  expect rhythms.of(books_of(visits)) == ["habit x6"]
 
   music = paid_monthly("2026-01-03", "Apps", List.filled(12, 9_99))
-  expect rhythms(music + paid_monthly("2026-01-18", "Apps", List.filled(12, 11_99)))
-    == ["Every month: 12", "Every month: 12"]
-  expect rhythms(music + music[4..7]) == ["Every month: 12", "Every month: 3"]
+  expect rhythms.of(books_of(music + paid_monthly("2026-01-18", "Apps", List.filled(12, 11_99))))
+    == ["monthly x12", "monthly x12"]
+  expect rhythms.of(books_of(music + music[4..7])) == ["monthly x12", "monthly x3"]
 }
 
 test "a month's fee counts as itself, though it's split over four weeks or five" {
@@ -163,5 +160,5 @@ test "four payments in five have to be within 4 days of theirs" {
     daycare[at].date = shifted(daycare[at].date, days_late)
   }
 
-  expect (rhythms(daycare) == ["Twice a month: 20"]) == is_found
+  expect (rhythms.of(books_of(daycare)) == ["twice_monthly x20"]) == is_found
 }
