@@ -1,11 +1,13 @@
 // A card whose export is shorter than that of the account which pays it.
 import random
-import time
 import ../rules/books { Books }
 import ../rules/corrections { Correction }
-import ../rules/helpers as fixtures { day, due_date, shifted }
+import ../rules/helpers as fixtures { day, paid, paid_every, paid_monthly, shifted }
 import ../rules/months { Month }
-import ./helpers { books_in, card_header, checking_header, each_month, visa, year, year_of_autopay }
+import ../rules/transaction { Transaction }
+import ./helpers {
+  as_export, books_in, card_header, checking_header, each_month, visa, year, year_of_autopay,
+}
 import ./movements { RowKey }
 import ./pasted { Pasted }
 
@@ -27,64 +29,42 @@ test "with no export of the card, its payments are a bill" {
     == [(:monthly, 75_00)]
 }
 
-data Dated { date: time.Date, description: Text, dollars: Int }
-
-fn export_of(header: Str, rows: [Dated]) -> Text {
-  "{header}\n{rows.map(it => "{it.date},{it.description},{it.dollars}\n").join("")}"
-}
-
-fn monthly(first: time.Date, description: Str, dollars: [Int]) -> List<Dated> {
-  List.filled_by(dollars.size, at => Dated {
-    date: due_date(first, 12, at),
-    description,
-    dollars: dollars[at],
-  })
-}
-
 test "wherever a card's exports begin and end, paying it adds only to the month it's paid in" (
   seed: u32,
 ) {
   var dice = random.new(seed)
   start = day("2025-01-01")
   swing = [0, 700][dice.below(2)]
-  amounts = List.filled_by(24, _ => 301 + dice.between(0, swing))
-  payments = monthly(shifted(start, dice.between(5, 27)), "Visa Online", amounts)
-  received = payments.map(it => Dated {
-    date: shifted(it.date, dice.between(-5, 5)),
-    description: "Payment",
-    dollars: -it.dollars,
-  })
-
+  amounts = List.filled_by(24, _ => 100 * (301 + dice.between(0, swing)))
+  payments = paid_monthly("{shifted(start, dice.between(5, 27))}", "Visa Online", amounts)
+  received =
+    payments.map(it => paid("{shifted(it.date, dice.between(-5, 5))}", "Payment", -it.cents))
   card = received
-    + monthly(shifted(start, dice.below(28)), "Gym", List.filled(24, 60))
-    + List.filled_by(104, week => Dated {
-      date: shifted(start, 7 * week),
-      description: "Grocer",
-      dollars: dice.between(20, 200),
-    })
+    + paid_monthly("{shifted(start, dice.below(28))}", "Gym", List.filled(24, 60_00))
+    + paid_every(7, "{start}", "Grocer", List.filled_by(104, _ => 100 * dice.between(20, 200)))
 
   // One export, or two with months between them.
-  var exports = "", here = List<Dated>(), from = shifted(start, dice.below(300))
+  var exports = "", here = List<Transaction>(), from = shifted(start, dice.below(300))
   for _ in 0..dice.between(1, 2) {
     to = shifted(from, dice.between(45, 300))
     rows = card.filter(it => from <= it.date <= to)
-    exports.add(export_of(checking_header, rows))
+    exports.add(as_export(checking_header, rows))
     here.append(rows)
     from = shifted(to, dice.between(90, 200))
   }
 
-  rent = monthly(start, "Landlord", List.filled(24, 1_200))
-    + [Dated { date: day("2026-12-31"), description: "Deli", dollars: 5 }]
+  rent = paid_monthly("{start}", "Landlord", List.filled(24, 1_200_00))
+    + [paid("2026-12-31", "Deli", 5_00)]
   paired = List.filled_by(24, at => at).filter(at => here.has(received[at])).map(at => payments[at])
   [all, fewer] = [payments, paired].map(it => books_in(Pasted {
-    text: export_of(card_header, rent + it) + exports,
+    text: as_export(card_header, rent + it) + exports,
   })) else panic("there are two")
 
   expect all.ordinary() == fewer.ordinary() and all.one_time_average() == fewer.one_time_average()
   for month in all.period.months() {
     unpaired = payments.filter(it => it.date.year_month() == month and not paired.has(it))
     expect Month.of(all, month).paid.total()
-      == Month.of(fewer, month).paid.total() + unpaired.sum(it => it.dollars * 100)
+      == Month.of(fewer, month).paid.total() + unpaired.sum(it => it.cents)
   }
 }
 

@@ -2,13 +2,19 @@
 import random
 import time
 import ../rules/books { Books }
-import ../rules/endings { early_endings }
-import ../rules/helpers { day, quarter_of_groceries, shifted }
+import ../rules/helpers { books_with_endings, day, quarter_of_groceries, shifted, year_of_rent }
+import ../rules/transaction { Transaction }
 import ./exports { ExportSettings }
 import ./pasted { Pasted }
 
 pub const checking_header = "Posted,Description,Amount"
 pub const card_header = "Date,Description,Amount"
+
+// A row with the date, the merchant and the amount of each transaction.
+pub fn as_export(header: Str, transactions: [Transaction]) -> Text {
+  rows = transactions.map(it => "{it.date},{it.merchant},{(F64(it.cents) / 100.0).to_fixed(2)}\n")
+  "{header}\n{rows.join("")}"
+}
 
 // A row for each month from January on. `rest` has the description and the amount.
 pub fn each_month(on: Int, rest: Str, months: Int = 3) -> Text {
@@ -34,9 +40,7 @@ pub fn bank_and_visa() -> Text {
 }
 
 // The rent for all of 2026, and a last purchase that makes December whole.
-pub fn year() -> Text {
-  "{card_header}\n{each_month(1, "Landlord,1000.00", months: 12)}2026-12-30,Deli,5.00\n"
-}
+pub fn year() -> Text { as_export(card_header, year_of_rent()) }
 
 // The year's rent, and $75 to a card each month.
 pub fn year_of_autopay() -> Text { year() + each_month(25, "Visa Autopay,75.00", months: 12) }
@@ -49,16 +53,10 @@ pub fn visa(from: Str, to: Str) -> Text {
   "{checking_header}\n{rows.join("")}"
 }
 
-pub fn books_in(pasted: Pasted) -> Books {
-  transactions = pasted.read().transactions()
-  Books.of(transactions, endings: early_endings(transactions)) else panic("it has transactions")
-}
+pub fn books_in(pasted: Pasted) -> Books { books_with_endings(pasted.read().transactions()) }
 
 // The rent for three months, and $750 of groceries.
-pub fn quarter() -> Text {
-  rows = quarter_of_groceries().map(it => "{it.date},{it.merchant},{it.cents / 100}.00\n")
-  "{card_header}\n{rows.join("")}"
-}
+pub fn quarter() -> Text { as_export(card_header, quarter_of_groceries()) }
 
 pub fn named(text: Str, names: [Str]) -> Pasted {
   Pasted { text, settings: names.map(account => ExportSettings { account }) }

@@ -1,6 +1,5 @@
 import random
-import ../rules/books { Books }
-import ../rules/endings { early_endings }
+import ../rules/helpers as fixtures { books_with_endings }
 import ./exports { ExportSettings }
 import ./helpers { card, card_header, draw_rows, exported, named }
 import ./pasted { OpenedFile, Pasted }
@@ -38,8 +37,8 @@ test "within an account, a row counts as often as the export that has most of it
 
 // Each transaction as the books have it, with its account's name and its part of an ordinary month.
 fn figures(statement: Statement) -> List<Text> {
-  books = Books.of(statement.transactions(), endings: early_endings(statement.transactions()))
-    else return []
+  if statement.counted.is_empty() { return [] }
+  books = books_with_endings(statement.transactions())
   lines = books.streams.flat_map(stream => stream.entries.map(entry => {
     (source, account) = (entry.source, statement.accounts[entry.transaction.account].name)
     "{entry.date()} {entry.cents()} {account} {source.merchant} {source.category} "

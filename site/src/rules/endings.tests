@@ -1,18 +1,12 @@
 import random
-import ./books { Books }
-import ./helpers { books_of, day, draw_statement, paid, paid_every, paid_monthly, shifted }
+import ./helpers {
+  books_of, books_with_endings, day, draw_statement, paid, paid_every, paid_monthly, rent_in,
+  shifted,
+}
 import ./months { Month }
 
 fn on_card(transactions: [Transaction]) -> List<Transaction> {
   transactions.map(it => Transaction { ..it, account: 1 })
-}
-
-fn judged(transactions: [Transaction]) -> Books {
-  Books.of(transactions, endings: early_endings(transactions)) else panic("there are transactions")
-}
-
-fn year_of_rent() -> List<Transaction> {
-  paid_monthly("2026-01-01", "Landlord", List.filled(12, 1_000_00))
 }
 
 test "an account ends early if its last day is over 40 days before the statement's" {
@@ -35,7 +29,7 @@ test "an account's bills and habits count as they would if the statement ended w
   card = on_card(draw_statement(edit dice))
   alone = books_of(card)
   later = paid("{shifted(alone.period.last, dice.between(41, 900))}", "Vet", 9_00, category: "Pets")
-  together = judged(card + [later]).streams.filter(it => it.source.merchant != "Vet")
+  together = books_with_endings(card + [later]).streams.filter(it => it.source.merchant != "Vet")
   expect together.map(it => (it.source, it.ordinary()))
     == alone.streams.map(it => (it.source, it.ordinary()))
 }
@@ -48,12 +42,12 @@ test "a bill goes by the account that last paid it, or the later of two on one d
     (on_card(gym[..3]) + gym[3..].list(), 1_000_00),
     (on_card(gym) + [paid("2026-05-09", "Gym", -5_00)], 1_060_00),
   )
-  expect judged(year_of_rent() + payments + deli).ordinary().total() == ordinary
+  expect books_with_endings(rent_in(2026) + payments + deli).ordinary().total() == ordinary
 
   both = gym[3..].list() + on_card(gym[3..])
   year = Period { first: day("2026-01-01"), last: day("2026-12-31") }
   for paid_twice in [both, both.reversed()] {
-    expect period_for(paid_twice, year, early_endings(year_of_rent() + deli)) == year
+    expect period_for(paid_twice, year, early_endings(rent_in(2026) + deli)) == year
   }
 }
 
@@ -65,17 +59,17 @@ fn eating_out(first: Str, weeks: Int) -> List<Transaction> {
 
 test "a category's habit is found and averaged up to the end of the account that last paid it" {
   card = on_card(eating_out("2026-01-05", 13))
-  expect judged(year_of_rent() + card).ordinary().habit == 130_00
-  expect books_of(year_of_rent() + card).ordinary().habit == 0
+  expect books_with_endings(rent_in(2026) + card).ordinary().habit == 130_00
+  expect books_of(rent_in(2026) + card).ordinary().habit == 0
 
   // Once the bank account has taken it over, the card's restaurants are spread over the year too.
-  both = year_of_rent() + card + eating_out("2026-04-06", 39)
-  expect judged(both).ordinary().habit == 130_00
+  both = rent_in(2026) + card + eating_out("2026-04-06", 39)
+  expect books_with_endings(both).ordinary().habit == 130_00
 }
 
 test "days that an account is missing aren't put down to less spending" {
   visits = on_card(paid_every(11, "2026-03-02", "Deli", [20_00, 45_00, 30_00, 25_00, 30_00]))
-  books = judged(year_of_rent() + visits)
+  books = books_with_endings(rent_in(2026) + visits)
   expect books.ordinary().habit == 100_00
   months = books.period.months()[3..5].map(it => Month.of(books, it))
   expect months.map(it => (it.due_to(:timing), it.due_to(:extra))) == [(-50_00, 5_00), (-100_00, 0)]

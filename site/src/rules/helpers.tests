@@ -1,6 +1,7 @@
 import random
 import time
 import ./books { Books }
+import ./endings { early_endings }
 import ./stream { Stream }
 import ./transaction { Choice, Purchase, Transaction }
 
@@ -58,6 +59,12 @@ pub fn books_of(transactions: [Transaction]) -> Books {
   Books.of(transactions) else panic("there are no transactions")
 }
 
+// As the page has them, with an account that ends early judged up to its own last day.
+pub fn books_with_endings(transactions: [Transaction]) -> Books {
+  Books.of(transactions, endings: early_endings(transactions))
+    else panic("there are no transactions")
+}
+
 // What an outline can say of a stream. Its `rhythm` is its kind, unless it's a bill.
 pub type Detail = merchant | category | rhythm | count | ordinary | latest | dates
 
@@ -106,15 +113,17 @@ pub fn small_household() -> List<Transaction> {
     ]
 }
 
-// The rent for all of 2026, and a last purchase that makes December whole.
-pub fn year_of_rent() -> List<Transaction> {
-  paid_monthly("2026-01-01", "Landlord", List.filled(12, 1_000_00))
-    + [paid("2026-12-30", "Deli", 5_00, category: "Food")]
+// $1,000 on the 1st of each month, and nothing else.
+pub fn rent_in(year: Int) -> List<Transaction> {
+  paid_monthly("{year}-01-01", "Landlord", List.filled(12, 1_000_00))
 }
 
-pub fn two_years_of_rent() -> List<Transaction> {
-  paid_monthly("2025-01-01", "Landlord", List.filled(12, 1_000_00)) + year_of_rent()
+// The rent for all of 2026, and a last purchase that makes December whole.
+pub fn year_of_rent() -> List<Transaction> {
+  rent_in(2026) + [paid("2026-12-30", "Deli", 5_00, category: "Food")]
 }
+
+pub fn two_years_of_rent() -> List<Transaction> { rent_in(2025) + year_of_rent() }
 
 // The rent for three months, and $750 of groceries.
 pub fn quarter_of_groceries() -> List<Transaction> {
