@@ -1,7 +1,8 @@
 // A household with several accounts, read back from the page.
-import test_tabs { css, open_tab }
+import test_tabs { css }
 import ./helpers {
-  bill_rows, confirm, export_names, name_export, open_file, open_with_rows, ordinary, preview,
+  bill_rows, confirm, export_names, name_export, open_dialog, open_file, open_with_rows, ordinary,
+  preview,
 }
 import ./reading/helpers as samples
 
@@ -30,8 +31,7 @@ test "paying a card that isn't here is spending" {
 
 test "a second file is read by itself, and a bill is found across both" {
   set_time_limit(120s)
-  tab = open_tab("/")
-  tab.click("Paste your own")
+  tab = open_dialog()
   open_file(
     tab,
     "checking.csv",

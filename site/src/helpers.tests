@@ -2,11 +2,23 @@ import test_tabs { BrowserTab, css, open_tab }
 import ./rules/helpers as fixtures
 import ./rules/transaction { Transaction }
 
-// Pastes the text, and leaves the dialog open.
-pub fn preview(text: Str) -> BrowserTab {
+pub const gym = "2026-01-05, Gym, €40\n2026-02-05, Gym, €40\n2026-03-05, Gym, €40"
+
+pub fn open_dialog() -> BrowserTab {
   tab = open_tab("/")
   tab.click("Paste your own")
+  tab
+}
+
+// Pastes the text in place of the made-up family, and leaves the dialog open.
+pub fn paste(tab: BrowserTab, text: Str) {
+  tab.click("Paste your own")
   tab.paste("Rows", text)
+}
+
+pub fn preview(text: Str) -> BrowserTab {
+  tab = open_tab("/")
+  paste(tab, text)
   tab
 }
 

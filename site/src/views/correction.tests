@@ -1,5 +1,5 @@
 import test_tabs { css }
-import ../helpers { open_small_household, open_with_rows }
+import ../helpers { confirm, open_small_household, open_with_rows }
 
 with test_tabs
 
@@ -37,7 +37,7 @@ test "a correction outlasts an edit that spells its merchant another way, or emp
   tab.type("File it under", "Fun")
   tab.click("Edit transactions")
   tab.type("Rows", each("2026-01-05,NETFLIX COM,3,Media\n", "") + "2026-02-05,Netflix.com,4,Media")
-  tab.click("Find my ordinary month")
+  confirm(tab)
   expect tab.texts(css(".items .name")) == ["Fun"]
 
   tab.click(css(".purchase"))
@@ -58,7 +58,7 @@ test "the latest correction holds through a run of edits, however they spell thi
     (merchant, category) = spellings[next]
     tab.click("Edit transactions")
     tab.type("Rows", "2026-01-05,{merchant},4,Media\n2026-01-06,Gym,40,{category}")
-    tab.click("Find my ordinary month")
+    confirm(tab)
     expect tab.texts(css(".items .name")) == [category]
     expect tab.texts(css(".answer strong"))
       == [if treatment == "a habit" { "$4.00" } else { "$0.00" }]

@@ -1,5 +1,5 @@
 import test_tabs { BrowserTab, css, open_tab }
-import ../helpers { confirm, name_export, open_file, open_with_rows, ordinary, table_rows }
+import ../helpers { confirm, name_export, open_file, open_with_rows, ordinary, paste, table_rows }
 import ../reading/helpers as samples
 
 with test_tabs
@@ -114,8 +114,7 @@ test "a made-up family's merchant can be left out too, but not one's own of that
   before = ordinary(tab)
   count_as_not_spending(tab, "Treehouse Club")
   expect ordinary(tab) != before and tab.is_visible("Bring back Treehouse Club")
-  tab.click("Paste your own")
-  tab.paste("Rows", "2026-01-05,Treehouse Club,4")
+  paste(tab, "2026-01-05,Treehouse Club,4")
   expect tab.texts(css(".preview p"))
     == ["1 transaction from Jan 5, 2026 to Jan 5, 2026, for $4.00 in all."]
   confirm(tab)

@@ -1,8 +1,8 @@
 // Setting one purchase, read back from the page.
 import test_tabs { BrowserTab, css, open_tab }
 import ../helpers {
-  bill_rows, confirm, name_export, open_file, open_with_rows, ordinary, set_purchase, steps_to,
-  table_rows,
+  bill_rows, confirm, name_export, open_file, open_with_rows, ordinary, paste, set_purchase,
+  steps_to, table_rows,
 }
 import ../reading/helpers as samples
 
@@ -158,8 +158,7 @@ test "of two identical rows just one is set, through a new name, until they're f
   tab.click("Forget mine")
   tab.click("Forget them")
   expect tab.stored(:local, "household")?.contains("Swim") == false
-  tab.click("Paste your own")
-  tab.paste("Rows", rows)
+  paste(tab, rows)
   confirm(tab)
   expect ordinary(tab) == "$1,000.00"
 }
