@@ -1,5 +1,5 @@
 import test_tabs { css, open_tab }
-import ./helpers { open_small_household, open_with_rows }
+import ./helpers { bill_rows, open_small_household, open_with_rows }
 
 with test_tabs
 
@@ -53,4 +53,25 @@ test "clicking at random never breaks the page" {
   }
 
   tab.run_random_steps(60)
+}
+
+test "README.md's example gives the figures that it says" {
+  tab = open_with_rows("""
+    Date,Description,Amount
+    2026-01-01,Landlord,1000.00
+    2026-01-08,Grocer,90.00
+    2026-01-22,Grocer,110.00
+    2026-02-01,Landlord,1000.00
+    2026-02-10,Grocer,200.00
+    2026-02-14,Plumber,300.00
+    2026-03-01,Landlord,1000.00
+    2026-03-06,Grocer,120.00
+    2026-03-30,Grocer,80.00
+    """)
+  expect tab.texts(css(".answer strong, .figure"))
+    == ["$1,200.00", "$1,200.00", "$0.00", "+$100.00"]
+  expect bill_rows(tab) == ["Landlord|Every month||Mar 1, 2026|$1,000.00|$1,000.00|$1,000.00"]
+  expect tab.texts(css("[aria-label=Habits] .amount")) == ["$200.00"]
+  expect tab.is_visible("Why February 2026 cost $1,500.00")
+  expect tab.texts(css(".step b")) == ["$1,200.00", "$0.00", "$0.00", "+$300.00", "$1,500.00"]
 }
